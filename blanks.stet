@@ -4,6 +4,20 @@
 pub module
 
 import ./chain { Chain, Link }
+import ./layout { Layout, Placed, SectionId, Shape }
+import ./span
+
+// The lengths from min to max, inclusive. A max of none means that there's no upper bound.
+pub type Span = span.Span
+
+// How many items a blank may hold in the end, counting those in any blanks inside it.
+pub data Limits { min: Int = 0, max: Int? = none } where 0 <= min <= (max else min)
+
+pub fn Limits.exactly(length: Int) -> Limits {
+  require length >= 0
+
+  Limits { min: length, max: length }
+}
 
 // Names a blank. Use it only with the sequence that it came from, or a later copy of that.
 pub type Blank { number: Size }
@@ -14,20 +28,42 @@ Blank is Shown {
   fn text(self) -> Text { "blank {@number}" }
 }
 
-pub type Part<T: Owned> = item(T) | blank
+pub type Part<T: Owned> = item(T) | blank(Limits)
+
+fn Part.shape(self) -> Shape {
+  match self {
+    :item(_) => :item
+    :blank(limits) => :blank(Span { min: limits.min, max: limits.max.map(most => i128(most)) })
+  }
+}
 
 // The handles of the parts that one call added, in order.
 pub data Added { blanks: List<Blank> }
 
-pub type Refusal = not_open
+// The lengths that a fill could come to, and those that its blank has room for. None is in both.
+pub data Misfit { length: Span, room: Span }
+
+pub type Refusal = not_open | too_short(Misfit) | too_long(Misfit)
 
 Refusal is Shown {
   fn text(self) -> Text {
     match self {
       :not_open => "the blank isn't open"
+      :too_short(misfit) =>
+        "a fill of {misfit.length} is too short for a blank that takes {misfit.room}"
+      :too_long(misfit) =>
+        "a fill of {misfit.length} is too long for a blank that takes {misfit.room}"
     }
   }
 }
+
+fn check_fit(length: Span, room: Span) fails Refusal {
+  if length.max is some(most) and most < room.min { fail :too_short(Misfit { length, room }) }
+  if room.max is some(most) and length.min > most { fail :too_long(Misfit { length, room }) }
+}
+
+// Where an open blank is, in the order and in the layout.
+type Opening { link: Link, gap: SectionId }
 
 type Entry<T: Owned> = item(T) | blank(Blank)
 
@@ -36,17 +72,19 @@ pub type Sequence<T: Owned> {
   ready: List<T>,
   // The first open blank, and all that follows it.
   held: Chain<Entry<T>>,
-  open: Map<Blank, Link>,
+  layout: Layout,
+  open: Map<Blank, Opening>,
   blank_count: Size,
 }
 
 pub fn Sequence.new() -> Sequence<T> {
-  Sequence { ready: [], held: Chain.new(), open: Map(), blank_count: 0 }
+  Sequence { ready: [], held: Chain.new(), layout: Layout.new(), open: Map(), blank_count: 0 }
 }
 
 // Adds items and blanks at the end.
 pub fn Sequence.extend(edit self, take parts: List<Part<T>>) -> ignorable Added {
-  added = @insert_before(chain.end, parts)
+  placed = @layout.append(parts.map(part => part.shape()))
+  added = @insert_before(chain.end, parts, placed)
   @advance()
   added
 }
@@ -55,13 +93,21 @@ pub fn Sequence.extend(edit self, take parts: List<Part<T>>) -> ignorable Added 
 pub fn Sequence.append(edit self, take value: T) { @extend([:item(value)]) }
 
 // Adds a blank at the end.
-pub fn Sequence.append_blank(edit self) -> Blank { @extend([:blank]).blanks[0] }
+pub fn Sequence.append_blank(edit self, limits: Limits = Limits {}) -> Blank {
+  @extend([:blank(limits)]).blanks[0]
+}
 
-// Replaces an open blank with items and further blanks. A fill that's refused changes nothing.
+// Replaces an open blank with items and further blanks, which its limits then bind together. It's
+// refused, and changes nothing, if there would be no way left to keep every blank's limits.
 pub fn Sequence.fill(edit self, blank: Blank, take parts: List<Part<T>>) -> ignorable Added
     fails Refusal {
-  link = @open.swap_remove(blank) else fail :not_open
-  added = @insert_before(link, parts)
+  Opening { link, gap } = @open.get(blank) else fail :not_open
+  shapes = parts.map(part => part.shape())
+  check_fit(layout.length_of(shapes), @layout.room(gap))
+
+  _ = @open.swap_remove(blank)
+  placed = @layout.fill(gap, shapes)
+  added = @insert_before(link, parts, placed)
   _ = @held.remove(link)
   @advance()
   added
@@ -75,15 +121,28 @@ pub fn Sequence.blocker(self) -> Blank? {
   if @held.get(@held.first()) is some(:blank(blank)) { blank } else { none }
 }
 
-fn Sequence.insert_before(edit self, next: Link, take parts: List<Part<T>>) -> Added {
+// Returns how many items would fill a blank now, or none if it isn't open. That can be narrower
+// than its own limits, because of those of the blanks around it.
+pub fn Sequence.room(self, blank: Blank) -> Span? { @layout.room((try @open.get(blank)).gap) }
+
+// Returns how long the sequence can end up if nothing more is appended, counting released items.
+pub fn Sequence.length(self) -> Span { @layout.length() }
+
+fn Sequence.insert_before(
+  edit self,
+  next: Link,
+  take parts: List<Part<T>>,
+  placed: Placed,
+) -> Added {
   var added = Added { blanks: [] }
   for part in take parts {
     match take part {
       :item(value) => _ = @held.insert_before(next, :item(value))
-      :blank => {
+      :blank(_) => {
         blank = Blank { number: @blank_count }
         @blank_count += 1
-        @open[blank] = @held.insert_before(next, :blank(blank))
+        link = @held.insert_before(next, :blank(blank))
+        @open[blank] = Opening { link, gap: placed.gaps[added.blanks.size] }
         added.blanks.push(blank)
       }
     }

@@ -14,7 +14,7 @@ test "items wait for every blank before them, and are released once" {
   sequence.fill(second, [:item(5)])
   expect sequence.blocker() == first and sequence.release() == []
 
-  inner = sequence.fill(first, [:item(2), :blank, :item(4)]).blanks[0]
+  inner = sequence.fill(first, [:item(2), :blank(Limits {}), :item(4)]).blanks[0]
   expect sequence.blocker() == inner and sequence.release() == [2]
 
   sequence.fill(inner, [:item(3)])
@@ -39,4 +39,45 @@ test "items needn't be copyable" {
   sequence.append(Ticket { seat: 2 })
   sequence.fill(blank, [:item(Ticket { seat: 1 })])
   expect sequence.release().map(ticket => ticket.seat) == [1, 2]
+}
+
+fn items(count: Size) -> List<Part<Int>> { List.filled_by(count, n => Part<Int>.item(n)) }
+
+test "a fill has to be within its blank's limits" {
+  var sequence = Sequence<Int>.new()
+  blank = sequence.append_blank(Limits { min: 2, max: 3 })
+  room = Span { min: 2, max: 3 }
+  expect sequence.fill(blank, items(1)) fails :too_short(Misfit { length: span.exactly(1), room })
+  expect sequence.fill(blank, items(4)) fails :too_long(Misfit { length: span.exactly(4), room })
+  expect sequence.fill(blank, [:blank(Limits { max: 1 })]) fails :too_short(_)
+  expect sequence.fill(blank, [:item(0), :blank(Limits { min: 3 })]) fails :too_long(_)
+  expect sequence.room(blank) == room and sequence.release() == []
+
+  count = each(2, 3)
+  sequence.fill(blank, items(count))
+  expect sequence.room(blank) is none and sequence.length() == span.exactly(count)
+}
+
+test "the blanks in a fill share the limits of the one that they replace" {
+  var sequence = Sequence<Int>.new()
+  outer = sequence.append_blank(Limits { min: 4, max: 5 })
+  inner = sequence.fill(outer, [:blank(Limits {}), :blank(Limits {})]).blanks
+  expect sequence.room(inner[0]) == Span { min: 0, max: 5 }
+
+  sequence.fill(inner[1], items(3))
+  expect sequence.room(inner[0]) == Span { min: 1, max: 2 }
+  expect sequence.fill(inner[0], items(0)) fails :too_short(_)
+  expect sequence.fill(inner[0], items(3)) fails :too_long(_)
+}
+
+test "a blank that can only be empty still holds back what follows" {
+  var sequence = Sequence<Int>.new()
+  blank = sequence.append_blank(Limits.exactly(0))
+  sequence.append(1)
+  expect sequence.release() == [] and sequence.blocker() == blank
+}
+
+test "a refusal says what was offered and what would fit" {
+  misfit = Misfit { length: span.exactly(4), room: Span { min: 2, max: 3 } }
+  expect "{Refusal.too_long(misfit)}" == "a fill of 4 is too long for a blank that takes 2 to 3"
 }
