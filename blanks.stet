@@ -4,7 +4,7 @@
 pub module
 
 import ./chain { Chain, Link }
-import ./layout { Layout, Placed, SectionId, Shape }
+import ./layout { Layout, Place, Placed, SectionId, Shape }
 import ./span
 
 // The lengths from min to max, inclusive. A max of none means that there's no upper bound.
@@ -28,6 +28,23 @@ Blank is Shown {
   fn text(self) -> Text { "blank {@number}" }
 }
 
+// Names an item, even after it has been released. Like a Blank, it belongs to one sequence.
+pub type Item { place: Place }
+
+Item is Equal
+
+// Where an item can end up, counting from 0. A latest of none means that there's no upper bound.
+pub data Position { earliest: i128, latest: i128? }
+
+pub fn Position.is_certain(self) -> Bool { @latest == @earliest }
+
+Position is Shown {
+  fn text(self) -> Text {
+    latest = @latest else return "{@earliest} or later"
+    if @is_certain() { "{latest}" } else { "{@earliest} to {latest}" }
+  }
+}
+
 pub type Part<T: Owned> = item(T) | blank(Limits)
 
 fn Part.shape(self) -> Shape {
@@ -38,7 +55,7 @@ fn Part.shape(self) -> Shape {
 }
 
 // The handles of the parts that one call added, in order.
-pub data Added { blanks: List<Blank> }
+pub data Added { items: List<Item>, blanks: List<Blank> }
 
 // The lengths that a fill could come to, and those that its blank has room for. None is in both.
 pub data Misfit { length: Span, room: Span }
@@ -90,7 +107,9 @@ pub fn Sequence.extend(edit self, take parts: List<Part<T>>) -> ignorable Added 
 }
 
 // Adds an item at the end.
-pub fn Sequence.append(edit self, take value: T) { @extend([:item(value)]) }
+pub fn Sequence.append(edit self, take value: T) -> ignorable Item {
+  @extend([:item(value)]).items[0]
+}
 
 // Adds a blank at the end.
 pub fn Sequence.append_blank(edit self, limits: Limits = Limits {}) -> Blank {
@@ -121,6 +140,12 @@ pub fn Sequence.blocker(self) -> Blank? {
   if @held.get(@held.first()) is some(:blank(blank)) { blank } else { none }
 }
 
+// Returns the earliest and latest position that an item can end up in. Later calls never widen it.
+pub fn Sequence.position(self, item: Item) -> Position {
+  offset = @layout.offset(item.place)
+  Position { earliest: offset.min, latest: offset.max }
+}
+
 // Returns how many items would fill a blank now, or none if it isn't open. That can be narrower
 // than its own limits, because of those of the blanks around it.
 pub fn Sequence.room(self, blank: Blank) -> Span? { @layout.room((try @open.get(blank)).gap) }
@@ -134,7 +159,7 @@ fn Sequence.insert_before(
   take parts: List<Part<T>>,
   placed: Placed,
 ) -> Added {
-  var added = Added { blanks: [] }
+  var added = Added { items: placed.items.map(place => Item { place }), blanks: [] }
   for part in take parts {
     match take part {
       :item(value) => _ = @held.insert_before(next, :item(value))

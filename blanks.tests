@@ -81,3 +81,39 @@ test "a refusal says what was offered and what would fit" {
   misfit = Misfit { length: span.exactly(4), room: Span { min: 2, max: 3 } }
   expect "{Refusal.too_long(misfit)}" == "a fill of 4 is too long for a blank that takes 2 to 3"
 }
+
+test "an item's range narrows as the blanks before it are filled" {
+  var sequence = Sequence<Int>.new()
+  bounded = sequence.append_blank(Limits { min: 1, max: 3 })
+  unbounded = sequence.append_blank()
+  item = sequence.append(9)
+  expect "{sequence.position(item)}" == "1 or later"
+  sequence.fill(unbounded, items(2))
+  expect "{sequence.position(item)}" == "3 to 5"
+  sequence.fill(bounded, items(2))
+  expect sequence.release()[4] == 9
+  expect "{sequence.position(item)}" == "4"
+}
+
+test "a position can be certain while blanks before it are still open" {
+  var sequence = Sequence<Int>.new()
+  outer = sequence.append_blank(Limits.exactly(10))
+  last = sequence.append(0)
+  inner = sequence.fill(outer, [:blank(Limits {}), :item(0), :blank(Limits { min: 2, max: 4 })])
+  expect sequence.position(last) == Position { earliest: 10, latest: 10 }
+  expect sequence.position(inner.items[0]) == Position { earliest: 5, latest: 7 }
+  expect not sequence.position(inner.items[0]).is_certain()
+
+  // This blank comes after the item, but it decides how much the one before has to take.
+  sequence.fill(inner.blanks[1], items(3))
+  expect sequence.position(inner.items[0]) == Position { earliest: 6, latest: 6 }
+  expect sequence.position(inner.items[0]).is_certain() and sequence.release() == []
+}
+
+test "the largest limits add up exactly" {
+  var sequence = Sequence<Int>.new()
+  for _ in 0..300 { _ = sequence.append_blank(Limits.exactly(Int.max_value())) }
+  item = sequence.append(0)
+  total = i128(Int.max_value()) * 300
+  expect sequence.position(item) == Position { earliest: total, latest: total }
+}

@@ -63,15 +63,37 @@ pub fn Layout.room(self, gap: SectionId) -> Span {
   // rest is all that's in the current section apart from the gap.
   var room = any_length, rest = @sections[gap].written(), id = gap
   while id != root {
-    start = @sections[id].start
+    Section { start, limits, .. } = @sections[id]
+    room = room.overlap(limits.minus(rest))
+
     parent = @sections[start.section]
-    room = room.overlap(@sections[id].limits.minus(rest))
     rest = rest.plus(parent.before(start.items, start.children))
     rest = rest.plus(parent.after(start.items, start.children + 1))
     id = start.section
   }
 
   room
+}
+
+// How many items can end up before a place.
+//
+// What follows it matters too: under a minimum, what can't go after the place has to go before it,
+// and under a maximum, what has to go after it leaves less room before.
+pub fn Layout.offset(self, place: Place) -> Span {
+  var id = place.section
+  var before = @sections[id].before(place.items, place.children)
+  var after = @sections[id].after(place.items, place.children)
+  while id != root {
+    Section { start, limits, .. } = @sections[id]
+    (before, after) = (before.overlap(limits.minus(after)), after.overlap(limits.minus(before)))
+
+    parent = @sections[start.section]
+    before = before.plus(parent.before(start.items, start.children))
+    after = after.plus(parent.after(start.items, start.children + 1))
+    id = start.section
+  }
+
+  before
 }
 
 // How long some new parts can be together, by their own limits.
