@@ -1,0 +1,131 @@
+import blanks { Added, Blank, Item, Limits, Part, Position, Sequence }
+import random
+import ./model { Model }
+
+type Handle = item(Item) | blank(Blank)
+
+// A sequence and its model. Each item's value is its number in the model.
+type Pair {
+  sequence: Sequence<Int> = Sequence.new(),
+  model: Model = Model.new(),
+  handles: List<Handle> = [],
+  released: List<Int> = [],
+}
+
+type Small = Int where 0 <= it <= 12
+
+// A blank has a minimum, and perhaps a maximum that's this much more.
+type Sketch = item | blank(Small, Small?)
+
+fn Pair.parts(self, sketches: [Sketch]) -> List<Part<Int>> {
+  List.filled_by(sketches.size, at => match sketches[at] {
+    :item => Part<Int>.item(@handles.size + at)
+    :blank(least, spread) => Part<Int>.blank(Limits { min: least, max: spread.map(n => least + n) })
+  })
+}
+
+fn Pair.remember(edit self, sketches: [Sketch], added: Added) {
+  var items = Deque.of(added.items), new_blanks = Deque.of(added.blanks)
+  for sketch in sketches {
+    @handles.push(match sketch {
+      :item => :item(items.pop_front() else panic("each item has a handle"))
+      :blank(_, _) => :blank(new_blanks.pop_front() else panic("each blank has a handle"))
+    })
+  }
+
+  expect items.is_empty() and new_blanks.is_empty()
+}
+
+fn Pair.extend(edit self, sketches: [Sketch]) {
+  parts = @parts(sketches)
+  @model.extend(parts)
+  added = @sequence.extend(parts)
+  @remember(sketches, added)
+}
+
+// Tries to fill one of the open blanks, and returns whether it did.
+fn Pair.fill(edit self, pick: Int, sketches: [Sketch]) -> ignorable Bool {
+  open = @model.order.filter(part => @model.part(part) is :blank(_))
+  if open.is_empty() { return false }
+  number = open[pick % open.size]
+  :blank(blank) = @handles[number] else panic("a blank has a blank's handle")
+  parts = @parts(sketches)
+  next = @model.filled(number, parts)
+  if not next.is_possible() {
+    expect @sequence.fill(blank, parts) fails :too_short(_) | :too_long(_)
+    return false
+  }
+
+  @model = next
+  added = @sequence.fill(blank, parts)
+  @remember(sketches, added)
+  true
+}
+
+fn Pair.release(edit self) {
+  @released.append(@sequence.release())
+  order = @model.order
+  finished = order.find_where(part => @model.part(part) is :blank(_)) else order.size
+  expect @released == order[..finished].map(part => Int(part))
+}
+
+fn Pair.compare(self) {
+  expect @sequence.length() == @model.length()
+  first_open = @model.order.map(part => @handles[part]).first_where(handle => handle is :blank(_))
+  expect @sequence.blocker().map(blank => Handle.blank(blank)) == first_open
+  for number, handle in @handles {
+    match handle {
+      :item(item) => {
+        offset = @model.offset(number)
+        expect @sequence.position(item) == Position { earliest: offset.min, latest: offset.max }
+      }
+      :blank(blank) if @model.order.has(number) =>
+        expect @sequence.room(blank) == @model.room(number)
+      :blank(blank) => expect @sequence.room(blank) is none
+    }
+  }
+}
+
+type Sketches = List<Sketch> where it.size <= 4
+type Step = extend(Sketches) | fill(u8, Sketches) | release
+type Steps = List<Step> where it.size <= 14
+
+test "every answer agrees with the model, after any steps" (steps: Steps) {
+  var pair = Pair {}
+  for step in steps {
+    match step {
+      :extend(sketches) => pair.extend(sketches)
+      :fill(pick, sketches) => pair.fill(pick, sketches)
+      :release => pair.release()
+    }
+
+    pair.compare()
+  }
+}
+
+fn random_sketch(edit rng: random.Rng) -> Sketch {
+  match rng.below(6) {
+    0 | 1 => :item
+    2 => :blank(0, none)
+    3 => :blank(Small(rng.below(4)), none)
+    else => :blank(Small(rng.below(4)), Small(rng.below(8)))
+  }
+}
+
+// Generated steps seldom nest deeply, so this keeps subdividing a single blank.
+test "every answer agrees with the model, where nested limits bind each other" {
+  var accepted = 0, refused = 0
+  for seed in 0..60 {
+    var rng = random.new(u64(seed)), pair = Pair {}
+    pair.extend([:blank(Small(6 + rng.below(7)), Small(rng.below(6))), :item])
+    for _ in 0..20 {
+      sketches = List.filled_by(rng.below(4), _ => random_sketch(edit rng))
+      if pair.sequence.blocker() is none { break }
+      if pair.fill(rng.below(100), sketches) { accepted += 1 } else { refused += 1 }
+      pair.compare()
+      pair.release()
+    }
+  }
+
+  expect accepted > 300 and refused > 300
+}
