@@ -113,8 +113,11 @@ pub fn Layout.append(edit self, shapes: [Shape]) -> Placed { @write(root, shapes
 
 // The length of the shapes has to overlap the gap's room.
 pub fn Layout.fill(edit self, gap: SectionId, shapes: [Shape]) -> Placed {
-  placed = @write(gap, shapes)
-  @sections[gap].is_open = false
+  // A worker that writes in installments ends each with a blank for the rest. With no limits of its
+  // own, that blank can be this section's gap again, so the tree doesn't get deeper each time.
+  continues = shapes.last() == :blank(any_length)
+  var placed = @write(gap, if continues { shapes[..shapes.size - 1] } else { shapes })
+  if continues { placed.gaps.push(gap) } else { @sections[gap].is_open = false }
   @update_ancestors(gap)
   placed
 }

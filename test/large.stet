@@ -1,0 +1,78 @@
+// Runs large sequences of several shapes. If any took quadratic time, it would run for many
+// minutes.
+import blanks { Blank, Item, Limits, Part, Position, Sequence }
+import random
+
+const count = 200_000
+
+data WrongAnswer { about: Text }
+
+fn check(is_right: Bool, about: Str) {
+  if not is_right { fail WrongAnswer { about } }
+}
+
+// Each shape ends up as the numbers from 0, in order.
+fn check_finished(edit sequence: Sequence<Int>, size: Size) {
+  check(sequence.blocker() is none, "the blocker")
+  check(sequence.release() == List.filled_by(size, n => Int(n)), "the final order")
+}
+
+fn side_by_side() {
+  var sequence = Sequence<Int>.new(), jobs = List<(Int, Blank, Item)>(), rng = random.new(1)
+  for n in 0..2 * count by 2 {
+    blank = sequence.append_blank(Limits { max: 3 })
+    jobs.push((n, blank, sequence.append(n + 1)))
+  }
+
+  rng.shuffle(edit jobs)
+  for (n, blank, item) in jobs {
+    sequence.fill(blank, [:item(n)])
+    position = sequence.position(item)
+    check(position.latest is some(latest) and position.earliest <= n + 1 <= latest, "a range")
+  }
+
+  check_finished(edit sequence, 2 * count)
+}
+
+fn in_installments() {
+  var sequence = Sequence<Int>.new()
+  var rest = sequence.append_blank(Limits.exactly(count))
+  for n in 0..count {
+    added = sequence.fill(rest, [:item(n), :blank(Limits {})])
+    check(sequence.position(added.items[0]) == Position { earliest: n, latest: n }, "a position")
+    rest = added.blanks[0]
+  }
+
+  sequence.fill(rest, [])
+  check_finished(edit sequence, count)
+}
+
+// A fill visits each blank around it, so this shape is quadratic, and is kept smaller.
+fn nested(depth: Size) {
+  var sequence = Sequence<Int>.new()
+  var middle = sequence.append_blank(Limits.exactly(2 * depth))
+  for n in 0..depth {
+    last = 2 * depth - 1 - n
+    added = sequence.fill(middle, [:item(n), :blank(Limits {}), :item(last)])
+    check(
+      sequence.position(added.items[1]) == Position { earliest: last, latest: last },
+      "a position",
+    )
+    middle = added.blanks[0]
+  }
+
+  sequence.fill(middle, [])
+  check_finished(edit sequence, 2 * depth)
+}
+
+fn timed<E>(name: Str, run: fn() fails E) fails E {
+  start = Clock.monotonic()
+  run()
+  Console.print("{name}: {Clock.monotonic() - start}")
+}
+
+fn main() {
+  timed("{count} blanks side by side", side_by_side)
+  timed("{count} installments", in_installments)
+  timed("2000 nested blanks", () => nested(2000))
+}
