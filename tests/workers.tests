@@ -1,0 +1,60 @@
+import blanks { Blank, Item, Limits, Position, Refusal, Sequence }
+import tasks
+
+// Each item's value is the position that it should end up in.
+type Draft {
+  sequence: Sequence<Int> = Sequence.new(),
+  promises: List<Promise> = [],
+  printed: List<Int> = [],
+}
+
+data Promise { item: Item, value: Int, position: Position }
+
+shared port Report = Draft { start, split, close, output }
+
+fn Draft.start(edit self, size: Int) -> Blank { @sequence.append_blank(Limits { max: size + 2 }) }
+
+fn Draft.split(edit self, blank: Blank, value: Int) -> List<Blank> fails Refusal {
+  added = @sequence.fill(blank, [:blank(Limits {}), :item(value), :blank(Limits {})])
+  item = added.items[0]
+  @promises.push(Promise { item, value, position: @sequence.position(item) })
+  @catch_up()
+  added.blanks
+}
+
+fn Draft.close(edit self, blank: Blank) fails Refusal {
+  @sequence.fill(blank, [])
+  @catch_up()
+}
+
+fn Draft.output(self) -> List<Int> { @printed }
+
+fn Draft.catch_up(edit self) {
+  @printed.append(@sequence.release())
+  for edit promise in @promises {
+    now = @sequence.position(promise.item)
+    expect promise.position.earliest <= now.earliest <= promise.value
+    expect now.latest is some(latest)
+      and promise.position.latest is some(promised)
+      and promise.value <= latest <= promised
+    promise.position = now
+  }
+}
+
+// Writes the middle number, and hands each half to another worker.
+fn write(blank: Blank, from: Int, to: Int, delays: [u8]) {
+  _ = tasks.sleep(Duration.from_ms(delays[from + to]))
+  if from == to { return Report.close(blank) }
+  middle = (from + to) / 2
+  halves = Report.split(blank, middle)
+  _ = tasks.all(
+    () => write(halves[0], from, middle, delays),
+    () => write(halves[1], middle + 1, to, delays),
+  )
+}
+
+test "however workers interleave, ranges only narrow and the report is the same" (delays: [u8; 31])
+    with Report = Draft {} {
+  write(Report.start(15), 0, 15, delays)
+  expect Report.output() == List.filled_by(15, n => Int(n))
+}
