@@ -1,5 +1,6 @@
 // A list of spans that can change one, or add up any run of them, in logarithmic time.
 
+import ./bounds { Bounds, only }
 import ./span { Span, exactly }
 
 pub type Totals {
@@ -7,10 +8,13 @@ pub type Totals {
   // The sums of spans 0 and 1, of 2 and 3, and so on. It's none until there's a pair.
   pairs: Box<Totals>?,
 }
+  claim if @pairs is some(pairs) { are_pairs_of(pairs.spans, @spans) } else { @spans.size < 2 }
 
 pub fn Totals.new() -> Totals { Totals { spans: [], pairs: none } }
 
 pub fn Totals.push(edit self, span: Span) {
+  claim @spans == old @spans + [span]
+
   @spans.push(span)
   if @spans.size % 2 == 1 { return }
 
@@ -24,6 +28,7 @@ pub fn Totals.push(edit self, span: Span) {
 
 pub fn Totals.set(edit self, at: Size, span: Span) {
   require at < @spans.size
+  claim @spans == (old @spans).with_item_at(at, span)
 
   @spans[at] = span
   pair = at / 2
@@ -33,12 +38,42 @@ pub fn Totals.set(edit self, at: Size, span: Span) {
 }
 
 // Adds up spans[from..to].
+// allow(deep-input): it makes at most three calls at each level, and each level is half the size.
 pub fn Totals.sum(self, from: Size, to: Size) -> Span {
   require from <= to <= @spans.size
+  claim result.bounds() == total(@spans, from, to)
+  decreases to - from
 
   if from == to { return exactly(0) }
+  proof total_splits(@spans, from, from + 1, to)
   if from % 2 == 1 { return @spans[from].plus(@sum(from + 1, to)) }
   if to % 2 == 1 { return @sum(from, to - 1).plus(@spans[to - 1]) }
   pairs = @pairs else panic("two spans make a pair")
+  proof pairs_add_up(pairs.spans, @spans, from / 2, to / 2)
   pairs.sum(from / 2, to / 2)
+}
+
+pub spec fn total(spans: [Span], from: Int, to: Int) -> Bounds {
+  if not 0 <= from < to <= spans.size { return only(0) }
+  total(spans, from, to - 1).plus(spans[to - 1].bounds())
+}
+
+spec fn are_pairs_of(pairs: [Span], spans: [Span]) -> Bool {
+  pairs.size == spans.size / 2 and every i, pair in pairs {
+    pair.bounds() == spans[2 * i].bounds().plus(spans[2 * i + 1].bounds())
+  }
+}
+
+pub proof fn total_splits(spans: [Span], from: Int, middle: Int, to: Int) {
+  require 0 <= from <= middle <= to <= spans.size
+  claim total(spans, from, to) == total(spans, from, middle).plus(total(spans, middle, to))
+
+  if middle < to { total_splits(spans, from, middle, to - 1) }
+}
+
+proof fn pairs_add_up(pairs: [Span], spans: [Span], from: Int, to: Int) {
+  require are_pairs_of(pairs, spans), 0 <= from <= to <= pairs.size
+  claim total(pairs, from, to) == total(spans, 2 * from, 2 * to)
+
+  if from < to { pairs_add_up(pairs, spans, from, to - 1) }
 }
