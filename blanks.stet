@@ -3,30 +3,22 @@
 
 pub module
 
-import ./chain { Chain, Link }
-import ./layout { Layout, Place, Placed, SectionId, Shape }
+import ./backlog { Backlog }
+import ./layout { Layout, Place, Shape }
+import ./parts as given
 import ./span
 
 // The lengths from min to max, inclusive. A max of none means that there's no upper bound.
 pub type Span = span.Span
 
 // How many items a blank may hold in the end, counting those in any blanks inside it.
-pub data Limits { min: Int = 0, max: Int? = none } where 0 <= min <= (max else min)
+pub type Limits = given.Limits
 
-pub fn Limits.exactly(length: Int) -> Limits {
-  require length >= 0
-
-  Limits { min: length, max: length }
-}
+// An `:item(value)` or a `:blank(limits)`.
+pub type Part<T: Owned> = given.Part<T>
 
 // Names a blank. Use it only with the sequence that it came from, or a later copy of that.
-pub type Blank { number: Size }
-
-Blank is Equal
-
-Blank is Shown {
-  fn text(self) -> Text { "blank {@number}" }
-}
+pub type Blank = backlog.Blank
 
 // Names an item, even after it has been released. Like a Blank, it belongs to one sequence.
 pub type Item { place: Place }
@@ -45,10 +37,8 @@ Position is Shown {
   }
 }
 
-pub type Part<T: Owned> = item(T) | blank(Limits)
-
-fn Part.shape(self) -> Shape {
-  match self {
+fn shape_of<T: Owned>(part: Part<T>) -> Shape {
+  match part {
     :item(_) => :item
     :blank(limits) => :blank(Span { min: limits.min, max: limits.max.map(most => i128(most)) })
   }
@@ -79,31 +69,17 @@ fn check_fit(length: Span, room: Span) fails Refusal {
   if room.max is some(most) and length.min > most { fail :too_long(Misfit { length, room }) }
 }
 
-// Where an open blank is, in the order and in the layout.
-type Opening { link: Link, gap: SectionId }
+pub type Sequence<T: Owned> { backlog: Backlog<T>, layout: Layout }
 
-type Entry<T: Owned> = item(T) | blank(Blank)
-
-pub type Sequence<T: Owned> {
-  // The items before the first open blank that haven't been released yet.
-  ready: List<T>,
-  // The first open blank, and all that follows it.
-  held: Chain<Entry<T>>,
-  layout: Layout,
-  open: Map<Blank, Opening>,
-  blank_count: Size,
-}
-
-pub fn Sequence.new() -> Sequence<T> {
-  Sequence { ready: [], held: Chain.new(), layout: Layout.new(), open: Map(), blank_count: 0 }
-}
+pub fn Sequence.new() -> Sequence<T> { Sequence { backlog: Backlog.new(), layout: Layout.new() } }
 
 // Adds items and blanks at the end.
 pub fn Sequence.extend(edit self, take parts: List<Part<T>>) -> ignorable Added {
-  placed = @layout.append(parts.map(part => part.shape()))
-  added = @insert_before(chain.end, parts, placed)
-  @advance()
-  added
+  placed = @layout.append(parts.map(part => shape_of(part)))
+  Added {
+    items: placed.items.map(place => Item { place }),
+    blanks: @backlog.append(parts, placed.gaps),
+  }
 }
 
 // Adds an item at the end.
@@ -120,25 +96,22 @@ pub fn Sequence.append_blank(edit self, limits: Limits = Limits {}) -> Blank {
 // refused, and changes nothing, if there would be no way left to keep every blank's limits.
 pub fn Sequence.fill(edit self, blank: Blank, take parts: List<Part<T>>) -> ignorable Added
     fails Refusal {
-  Opening { link, gap } = @open.get(blank) else fail :not_open
-  shapes = parts.map(part => part.shape())
-  check_fit(layout.length_of(shapes), @layout.room(gap))
+  if not @backlog.is_open(blank) { fail :not_open }
+  shapes = parts.map(part => shape_of(part))
+  check_fit(layout.length_of(shapes), @layout.room(blank.gap))
 
-  _ = @open.swap_remove(blank)
-  placed = @layout.fill(gap, shapes)
-  added = @insert_before(link, parts, placed)
-  _ = @held.remove(link)
-  @advance()
-  added
+  placed = @layout.fill(blank.gap, shapes)
+  Added {
+    items: placed.items.map(place => Item { place }),
+    blanks: @backlog.fill(blank, parts, placed.gaps),
+  }
 }
 
 // Takes out the items before the first open blank. Each item is released once, in its final order.
-pub fn Sequence.release(edit self) -> List<T> { replace(edit @ready, []) }
+pub fn Sequence.release(edit self) -> List<T> { @backlog.release() }
 
 // Returns the first open blank, which holds back all that follows it, or none if no blank is open.
-pub fn Sequence.blocker(self) -> Blank? {
-  if @held.get(@held.first()) is some(:blank(blank)) { blank } else { none }
-}
+pub fn Sequence.blocker(self) -> Blank? { @backlog.first_blank() }
 
 // Returns the earliest and latest position that an item can end up in. Later calls never widen it.
 pub fn Sequence.position(self, item: Item) -> Position {
@@ -148,38 +121,9 @@ pub fn Sequence.position(self, item: Item) -> Position {
 
 // Returns how many items would fill a blank now, or none if it isn't open. That can be narrower
 // than its own limits, because of those of the blanks around it.
-pub fn Sequence.room(self, blank: Blank) -> Span? { @layout.room((try @open.get(blank)).gap) }
+pub fn Sequence.room(self, blank: Blank) -> Span? {
+  if @backlog.is_open(blank) { @layout.room(blank.gap) } else { none }
+}
 
 // Returns how long the sequence can end up if nothing more is appended, counting released items.
 pub fn Sequence.length(self) -> Span { @layout.length() }
-
-fn Sequence.insert_before(
-  edit self,
-  next: Link,
-  take parts: List<Part<T>>,
-  placed: Placed,
-) -> Added {
-  var added = Added { items: placed.items.map(place => Item { place }), blanks: [] }
-  for part in take parts {
-    match take part {
-      :item(value) => _ = @held.insert_before(next, :item(value))
-      :blank(_) => {
-        blank = Blank { number: @blank_count }
-        @blank_count += 1
-        link = @held.insert_before(next, :blank(blank))
-        @open[blank] = Opening { link, gap: placed.gaps[added.blanks.size] }
-        added.blanks.push(blank)
-      }
-    }
-  }
-
-  added
-}
-
-// Makes ready the items that no blank holds back any longer.
-fn Sequence.advance(edit self) {
-  while @held.get(@held.first()) is some(:item(_)) {
-    :item(value) = @held.remove(@held.first()) else never
-    @ready.push(value)
-  }
-}

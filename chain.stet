@@ -17,16 +17,18 @@ pub fn Chain.new() -> Chain<T> {
 // Returns `end` if the chain is empty.
 pub fn Chain.first(self) -> Link { @cells[end].next }
 
-pub fn Chain.get(self, link: Link) -> read T? { try @cells[link].value }
+pub fn Chain.get(self, link: Link) -> read T? { try (try @cells.get(link)).value }
 
-pub fn Chain.insert_before(edit self, next: Link, take value: T) -> Link {
+// The link that the next value to be inserted will get.
+pub fn Chain.next_link(self) -> Link { @vacant.last() else @cells.size }
+
+pub fn Chain.insert_before(edit self, next: Link, take value: T) {
   previous = @cells[next].previous
   cell = Cell<T> { value, previous, next }
   link = @vacant.pop() else @cells.size
   if link < @cells.size { @cells[link] = cell } else { @cells.push(cell) }
   @cells[previous].next = link
   @cells[next].previous = link
-  link
 }
 
 pub fn Chain.remove(edit self, link: Link) -> T {

@@ -10,7 +10,8 @@ test "a chain behaves like a list, and needs no more cells than it has ever used
       :insert(pick, value) => {
         at = Int(pick) % (model.size + 1)
         next = if at < model.size { model[at].0 } else { end }
-        model.insert(at, (chain.insert_before(next, value), value))
+        model.insert(at, (chain.next_link(), value))
+        chain.insert_before(next, value)
       }
       :remove(pick) => if not model.is_empty() {
         (link, value) = model.remove(Int(pick) % model.size)
