@@ -28,15 +28,32 @@ pub type Backlog<T: Owned> {
   held: Chain<Entry<T>>,
   blank_count: Size,
 }
+  claim are_labeled(@held, @blank_count)
+  claim @held.values.first() is not some(:item(_))
 
-pub fn Backlog.new() -> Backlog<T> { Backlog { ready: [], held: Chain.new(), blank_count: 0 } }
+pub fn Backlog.new() -> Backlog<T> {
+  claim result.entries().size == 0
 
-pub fn Backlog.is_open(self, blank: Blank) -> Bool { blank_at(@held, blank.link) == blank }
+  Backlog { ready: [], held: Chain.new(), blank_count: 0 }
+}
 
-pub fn Backlog.first_blank(self) -> Blank? { blank_at(@held, @held.first()) }
+pub fn Backlog.is_open(self, blank: Blank) -> Bool {
+  claim result == has_blank(@entries(), blank)
+
+  blank_at(@held, blank.link) == blank
+}
+
+pub fn Backlog.first_blank(self) -> Blank? {
+  claim result == first_blank_in(@entries())
+
+  blank_at(@held, @held.first())
+}
 
 // Here and in `fill`, there's one gap for each blank in the parts.
 pub fn Backlog.append(edit self, take new_parts: List<Part<T>>, gaps: [SectionId]) -> List<Blank> {
+  claim have_gaps(result, gaps)
+  claim identical(@entries(), (old self).entries() + entries_of(old new_parts, result))
+
   added = insert_parts(edit @held, chain.end, new_parts, gaps, @blank_count)
   @blank_count += added.size
   move_finished(edit @held, edit @ready)
@@ -49,6 +66,13 @@ pub fn Backlog.fill(
   take new_parts: List<Part<T>>,
   gaps: [SectionId],
 ) -> List<Blank> {
+  proved require @is_open(blank)
+  claim have_gaps(result, gaps) and not has_blank(@entries(), blank)
+  claim identical(
+    @entries(),
+    replaced((old self).entries(), blank, entries_of(old new_parts, result)),
+  )
+
   added = insert_parts(edit @held, blank.link, new_parts, gaps, @blank_count)
   @blank_count += added.size
   _ = @held.remove(blank.link)
@@ -56,7 +80,12 @@ pub fn Backlog.fill(
   added
 }
 
-pub fn Backlog.release(edit self) -> List<T> { replace(edit @ready, []) }
+pub fn Backlog.release(edit self) -> List<T> {
+  claim identical((old self).entries(), as_entries(result) + @entries())
+  claim @entries().first() is not some(:item(_))
+
+  replace(edit @ready, [])
+}
 
 fn blank_at<T: Owned>(held: Chain<Entry<T>>, link: Link) -> Blank? {
   if held.get(link) is some(:blank(blank)) { blank } else { none }
@@ -69,8 +98,27 @@ fn insert_parts<T: Owned>(
   gaps: [SectionId],
   first_number: Size,
 ) -> List<Blank> {
+  proved require (next == chain.end or held.links.has(next)) and are_labeled(held, first_number)
+  spec at = (old held).index_of(next)
+  claim have_gaps(result, gaps) and are_labeled(held, first_number + result.size)
+  claim identical(
+    held.values,
+    (old held.values)[..at] + entries_of(old new_parts, result) + (old held.values)[at..],
+  )
+
   var added = List<Blank>()
-  for part in take new_parts {
+  for done, part in take new_parts {
+    invariant have_gaps(added, gaps) and are_labeled(held, first_number + added.size)
+    invariant added.size == count_blanks((old new_parts)[..done])
+    invariant held.links.size == (old held.links).size + done
+      and (held.links.get(at + done) else chain.end) == next
+    invariant identical(
+      held.values,
+      (old held.values)[..at]
+        + entries_of((old new_parts)[..done], added)
+        + (old held.values)[at..],
+    )
+
     entry: Entry<T> = match take part {
       :item(value) => :item(value)
       :blank(_) => {
@@ -93,8 +141,79 @@ fn insert_parts<T: Owned>(
 
 // Moves the items that no blank holds back any longer.
 fn move_finished<T: Owned>(edit held: Chain<Entry<T>>, edit ready: List<T>) {
+  claim identical(as_entries(ready) + held.values, as_entries(old ready) + old held.values)
+  claim held.values.first() is not some(:item(_))
+  claim every count: Size {
+    if are_labeled(old held, count) { are_labeled(held, count) }
+  }
+
   while held.get(held.first()) is some(:item(_)) {
+    invariant identical(as_entries(ready) + held.values, as_entries(old ready) + old held.values)
+    invariant every count: Size {
+      if are_labeled(old held, count) { are_labeled(held, count) }
+    }
+
+    spec left = held.values.size
+
+    decreases left
+
     :item(value) = held.remove(held.first()) else never
     ready.push(value)
+  }
+}
+
+// The claims are written in terms of these definitions, which are never compiled.
+
+// All that hasn't been released, in order.
+pub spec fn Backlog.entries(self) -> [Entry<T>] { as_entries(@ready) + @held.values }
+
+pub spec fn as_entries<T: Owned>(items: [T]) -> [Entry<T>] {
+  items.map(item => Entry<T>.item(item))
+}
+
+// The entries for some parts, given the handles of their blanks.
+pub spec fn entries_of<T: Owned>(new_parts: [Part<T>], handles: [Blank]) -> [Entry<T>] {
+  last = new_parts.last() else return []
+  earlier = new_parts[..new_parts.size - 1]
+  if last is :item(value) { return entries_of(earlier, handles) + [Entry<T>.item(value)] }
+  handle = handles.last() else return []
+  entries_of(earlier, handles[..handles.size - 1]) + [Entry<T>.blank(handle)]
+}
+
+pub spec fn count_blanks<T: Owned>(new_parts: [Part<T>]) -> Int {
+  new_parts.count(part => part is :blank(_))
+}
+
+pub spec fn Entry.as_blank(self) -> Blank? {
+  if self is :blank(blank) { blank } else { none }
+}
+
+pub spec fn has_blank<T: Owned>(entries: [Entry<T>], blank: Blank) -> Bool {
+  any entry in entries { entry.as_blank() == blank }
+}
+
+pub spec fn first_blank_in<T: Owned>(entries: [Entry<T>]) -> Blank? {
+  entries[try entries.find_where(entry => entry is :blank(_))].as_blank()
+}
+
+pub spec fn replaced<T: Owned>(
+  entries: [Entry<T>],
+  blank: Blank,
+  filling: [Entry<T>],
+) -> [Entry<T>] {
+  at = entries.find_where(entry => entry.as_blank() == blank) else return entries
+  entries[..at] + filling + entries[at + 1..]
+}
+
+pub spec fn have_gaps(handles: [Blank], gaps: [SectionId]) -> Bool {
+  handles.size <= gaps.size and every at, handle in handles { handle.gap == gaps[at] }
+}
+
+// Each blank knows its own link, and has a number that has been given out.
+spec fn are_labeled<T: Owned>(held: Chain<Entry<T>>, blank_count: Int) -> Bool {
+  every at, entry in held.values {
+    if entry is :blank(blank) {
+      held.links.get(at) == blank.link and blank.number < blank_count
+    }
   }
 }
