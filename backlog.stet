@@ -51,8 +51,11 @@ pub fn Backlog.first_blank(self) -> Blank? {
 
 // Here and in `fill`, there's one gap for each blank in the parts.
 pub fn Backlog.append(edit self, take new_parts: List<Part<T>>, gaps: [SectionId]) -> List<Blank> {
-  claim have_gaps(result, gaps)
+  claim result.size == count_blanks(old new_parts) and have_gaps(result, gaps)
   claim identical(@entries(), (old self).entries() + entries_of(old new_parts, result))
+  claim every open: Blank {
+    if has_blank(@entries(), open) { has_blank((old self).entries(), open) or result.has(open) }
+  }
 
   added = insert_parts(edit @held, chain.end, new_parts, gaps, @blank_count)
   @blank_count += added.size
@@ -67,7 +70,13 @@ pub fn Backlog.fill(
   gaps: [SectionId],
 ) -> List<Blank> {
   proved require @is_open(blank)
-  claim have_gaps(result, gaps) and not has_blank(@entries(), blank)
+  claim result.size == count_blanks(old new_parts)
+    and have_gaps(result, gaps)
+    and not has_blank(@entries(), blank)
+  claim every open: Blank {
+    if has_blank(@entries(), open) { has_blank((old self).entries(), open) or result.has(open) }
+  }
+
   claim identical(
     @entries(),
     replaced((old self).entries(), blank, entries_of(old new_parts, result)),
@@ -100,7 +109,9 @@ fn insert_parts<T: Owned>(
 ) -> List<Blank> {
   proved require (next == chain.end or held.links.has(next)) and are_labeled(held, first_number)
   spec at = (old held).index_of(next)
-  claim have_gaps(result, gaps) and are_labeled(held, first_number + result.size)
+  claim result.size == count_blanks(old new_parts)
+    and have_gaps(result, gaps)
+    and are_labeled(held, first_number + result.size)
   claim identical(
     held.values,
     (old held.values)[..at] + entries_of(old new_parts, result) + (old held.values)[at..],
@@ -173,6 +184,10 @@ pub spec fn as_entries<T: Owned>(items: [T]) -> [Entry<T>] {
 
 // The entries for some parts, given the handles of their blanks.
 pub spec fn entries_of<T: Owned>(new_parts: [Part<T>], handles: [Blank]) -> [Entry<T>] {
+  claim every entry in result {
+    if entry is :blank(blank) { handles.has(blank) }
+  }
+
   last = new_parts.last() else return []
   earlier = new_parts[..new_parts.size - 1]
   if last is :item(value) { return entries_of(earlier, handles) + [Entry<T>.item(value)] }

@@ -3,7 +3,9 @@
 
 pub module
 
-import ./backlog { Backlog }
+import ./backlog {
+  Backlog, Entry, as_entries, count_blanks, entries_of, first_blank_in, has_blank, replaced,
+}
 import ./layout { Layout, Place, Shape }
 import ./parts as given
 import ./span
@@ -70,11 +72,33 @@ fn check_fit(length: Span, room: Span) fails Refusal {
 }
 
 pub type Sequence<T: Owned> { backlog: Backlog<T>, layout: Layout }
+  // Every blank can still meet its limits. proved.stet says what follows from this.
+  claim @layout.is_valid()
+  // Each open blank has a gap to itself.
+  claim every blank: Blank {
+    if has_blank(@backlog.entries(), blank) {
+      blank.gap != layout.root and @layout.is_open(blank.gap)
+    }
+  }
+  claim every a: Blank {
+    every b: Blank {
+      if has_blank(@backlog.entries(), a) and has_blank(@backlog.entries(), b) and a.gap == b.gap {
+        a == b
+      }
+    }
+  }
 
-pub fn Sequence.new() -> Sequence<T> { Sequence { backlog: Backlog.new(), layout: Layout.new() } }
+pub fn Sequence.new() -> Sequence<T> {
+  claim result.entries().size == 0
+
+  Sequence { backlog: Backlog.new(), layout: Layout.new() }
+}
 
 // Adds items and blanks at the end.
 pub fn Sequence.extend(edit self, take parts: List<Part<T>>) -> ignorable Added {
+  claim identical(@entries(), (old self).entries() + entries_of(old parts, result.blanks))
+  claim result.blanks.size == count_blanks(old parts) and result.items.all(item => @has(item))
+
   placed = @layout.append(parts.map(part => shape_of(part)))
   Added {
     items: placed.items.map(place => Item { place }),
@@ -96,8 +120,29 @@ pub fn Sequence.append_blank(edit self, limits: Limits = Limits {}) -> Blank {
 // refused, and changes nothing, if there would be no way left to keep every blank's limits.
 pub fn Sequence.fill(edit self, blank: Blank, take parts: List<Part<T>>) -> ignorable Added
     fails Refusal {
+  // It's refused just when the blank isn't open, or has no room for any length that the parts can
+  // have.
+  spec length = layout.bounds_of((old parts).map(part => shape_of(part)))
+  claim succeeds
+    == (has_blank((old self).entries(), blank)
+      and length.overlap((old @layout).room_bounds(blank.gap)).is_possible())
+  claim if fails { identical(self, old self) }
+
+  // The parts take the blank's place, and nothing else moves.
+  claim if succeeds {
+    identical(
+      @entries(),
+      replaced((old self).entries(), blank, entries_of(old parts, result.blanks)),
+    )
+  }
+
+  claim if succeeds {
+    result.blanks.size == count_blanks(old parts) and result.items.all(item => @has(item))
+  }
+
   if not @backlog.is_open(blank) { fail :not_open }
   shapes = parts.map(part => shape_of(part))
+  proof layout.room_is_possible(@layout, blank.gap)
   check_fit(layout.length_of(shapes), @layout.room(blank.gap))
 
   placed = @layout.fill(blank.gap, shapes)
@@ -108,10 +153,19 @@ pub fn Sequence.fill(edit self, blank: Blank, take parts: List<Part<T>>) -> igno
 }
 
 // Takes out the items before the first open blank. Each item is released once, in its final order.
-pub fn Sequence.release(edit self) -> List<T> { @backlog.release() }
+pub fn Sequence.release(edit self) -> List<T> {
+  claim identical((old self).entries(), as_entries(result) + @entries())
+  claim @entries().first() is not some(:item(_))
+
+  @backlog.release()
+}
 
 // Returns the first open blank, which holds back all that follows it, or none if no blank is open.
-pub fn Sequence.blocker(self) -> Blank? { @backlog.first_blank() }
+pub fn Sequence.blocker(self) -> Blank? {
+  claim result == first_blank_in(@entries())
+
+  @backlog.first_blank()
+}
 
 // Returns the earliest and latest position that an item can end up in. Later calls never widen it.
 pub fn Sequence.position(self, item: Item) -> Position {
@@ -127,3 +181,10 @@ pub fn Sequence.room(self, blank: Blank) -> Span? {
 
 // Returns how long the sequence can end up if nothing more is appended, counting released items.
 pub fn Sequence.length(self) -> Span { @layout.length() }
+
+// The claims are written in terms of these definitions, which are never compiled.
+
+// The items that haven't been released, and the open blanks, in order.
+internal spec fn Sequence.entries(self) -> [Entry<T>] { @backlog.entries() }
+
+internal spec fn Sequence.has(self, item: Item) -> Bool { @layout.has_place(item.place) }

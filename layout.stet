@@ -4,8 +4,11 @@
 // blank. An open section has a gap at its end, which may yet take any number of items that the
 // limits allow. A section's limits go on binding all that's inside it after it has been filled.
 
+part meaning, proofs/layout
+
+import ./bounds { Bounds, only, unlimited }
 import ./span { Span, any_length, exactly }
-import ./totals { Totals }
+import ./totals { Totals, total }
 
 pub type SectionId = Size
 
@@ -29,15 +32,20 @@ type Section {
   // The length of each child. `update_ancestors` keeps these current.
   children: Totals = Totals.new(),
   is_open: Bool = true,
+  child_ids: ProofOnly<List<SectionId>> = proof_only([]),
 }
 
 // These four go by what's inside the section, and ignore the limits of the sections around it.
 
 fn Section.before(self, items: Size, children: Size) -> Span {
+  claim result.bounds() == @bounds_before(items, children)
+
   exactly(items).plus(@children.sum(0, children))
 }
 
 fn Section.after(self, items: Size, children: Size) -> Span {
+  claim result.bounds() == @bounds_after(items, children)
+
   written = exactly(@item_count - items).plus(@children.sum(children, @children.spans.size))
   if @is_open { written.plus(any_length) } else { written }
 }
@@ -51,6 +59,8 @@ fn Section.length(self) -> Span { @after(0, 0).overlap(@limits) }
 pub type Layout { sections: List<Section> }
 
 pub fn Layout.new() -> Layout {
+  claim result.is_valid()
+
   start = Place { section: root, items: 0, children: 0 }
   Layout { sections: [Section { start, limits: any_length }] }
 }
@@ -60,9 +70,23 @@ pub fn Layout.length(self) -> Span { @sections[root].written() }
 
 // How many items an open section's gap can take, with every limit around it kept.
 pub fn Layout.room(self, gap: SectionId) -> Span {
+  proved require @is_valid() and @is_open(gap)
+  claim result.bounds() == @room_bounds(gap)
+
+  proof parts_are_possible(
+    @sections[gap],
+    @sections[gap].item_count,
+    @sections[gap].children.spans.size,
+  )
+
   // rest is all that's in the current section apart from the gap.
   var room = any_length, rest = @sections[gap].written(), id = gap
   while id != root {
+    invariant id < @sections.size and rest.bounds().is_possible() and room.min >= 0
+    invariant room.bounds().overlap(@allowed(id).minus(rest.bounds())) == @room_bounds(gap)
+    decreases id
+
+    proof parent_splits(self, id)
     Section { start, limits, .. } = @sections[id]
     room = room.overlap(limits.minus(rest))
 
@@ -80,10 +104,16 @@ pub fn Layout.room(self, gap: SectionId) -> Span {
 // What follows it matters too: under a minimum, what can't go after the place has to go before it,
 // and under a maximum, what has to go after it leaves less room before.
 pub fn Layout.offset(self, place: Place) -> Span {
+  proved require @is_valid()
+  claim result.bounds() == @offset_bounds(place)
+
   var id = place.section
   var before = @sections[id].before(place.items, place.children)
   var after = @sections[id].after(place.items, place.children)
   while id != root {
+    invariant @offset_from(id, before.bounds(), after.bounds()) == @offset_bounds(place)
+    decreases id
+
     Section { start, limits, .. } = @sections[id]
     (before, after) = (before.overlap(limits.minus(after)), after.overlap(limits.minus(before)))
 
@@ -98,8 +128,12 @@ pub fn Layout.offset(self, place: Place) -> Span {
 
 // How long some new parts can be together, by their own limits.
 pub fn length_of(shapes: [Shape]) -> Span {
+  claim result.bounds() == bounds_of(shapes)
+
   var length = exactly(0)
-  for shape in shapes {
+  for at, shape in shapes {
+    invariant length.bounds() == bounds_of(shapes[..at])
+
     length = length.plus(match shape {
       :item => exactly(1)
       :blank(limits) => limits
@@ -109,22 +143,60 @@ pub fn length_of(shapes: [Shape]) -> Span {
   length
 }
 
-pub fn Layout.append(edit self, shapes: [Shape]) -> Placed { @write(root, shapes) }
+pub fn Layout.append(edit self, shapes: [Shape]) -> Placed {
+  proved require @is_valid() and every shape in shapes { shape.is_possible() }
+  claim @is_valid() and @follows(old self) and result.items.all(place => @has_place(place))
+  claim @opened(result.gaps, old self)
+  claim every id: SectionId {
+    if (old self).is_open(id) { @is_open(id) }
+  }
 
-// The length of the shapes has to overlap the gap's room.
+  @write(root, shapes)
+}
+
 pub fn Layout.fill(edit self, gap: SectionId, shapes: [Shape]) -> Placed {
+  proved require @is_valid() and @is_open(gap) and gap != root
+  proved require every shape in shapes { shape.is_possible() }
+  proved require bounds_of(shapes).overlap(@room_bounds(gap)).is_possible()
+  claim @is_valid() and @follows(old self) and result.items.all(place => @has_place(place))
+  claim every id in result.gaps { @is_open(id) and (id == gap or not (old self).is_open(id)) }
+  claim every j in 0..result.gaps.size {
+    every i in 0..j { result.gaps[i] != result.gaps[j] }
+  }
+
+  claim every id: SectionId {
+    if (old self).is_open(id) and id != gap { @is_open(id) }
+  }
+
   // A worker that writes in installments ends each with a blank for the rest. With no limits of its
   // own, that blank can be this section's gap again, so the tree doesn't get deeper each time.
   continues = shapes.last() == :blank(any_length)
   var placed = @write(gap, if continues { shapes[..shapes.size - 1] } else { shapes })
   if continues { placed.gaps.push(gap) } else { @sections[gap].is_open = false }
+  proof allowed_is_unchanged(self, old self, gap)
+  proof contents_are_allowed(old self, gap)
+  spec earlier = (old @sections)[gap]
+  proof parts_are_possible(earlier, earlier.item_count, earlier.children.spans.size)
+  prove @sections[gap].contents() == earlier.bounds_written().plus(bounds_of(shapes))
   @update_ancestors(gap)
   placed
 }
 
 fn Layout.write(edit self, id: SectionId, shapes: [Shape]) -> Placed {
+  proved require every shape in shapes { shape.is_possible() }
+  proved require @is_current_except(id) and @is_open(id)
+  claim @is_current_except(id) and @only_grew(id, old self)
+  claim @sections[id].bounds_written()
+    == (old @sections)[id].bounds_written().plus(bounds_of(shapes))
+  claim @opened(result.gaps, old self) and result.items.all(place => @has_place(place))
+
   var placed = Placed { items: [], gaps: [] }
-  for shape in shapes {
+  for at, shape in shapes {
+    invariant @is_current_except(id) and @only_grew(id, old self)
+    invariant @opened(placed.gaps, old self) and placed.items.all(place => @has_place(place))
+    invariant @sections[id].bounds_written()
+      == (old @sections)[id].bounds_written().plus(bounds_of(shapes[..at]))
+
     match shape {
       :item => placed.items.push(@add_item(id))
       :blank(limits) => placed.gaps.push(@add_child(id, limits))
@@ -135,16 +207,28 @@ fn Layout.write(edit self, id: SectionId, shapes: [Shape]) -> Placed {
 }
 
 fn Layout.add_item(edit self, id: SectionId) -> Place {
+  proved require @is_current_except(id) and @is_open(id)
+  claim @is_current_except(id) and @only_grew(id, old self)
+  claim @sections[id].bounds_written() == (old @sections)[id].bounds_written().plus(only(1))
+
   place = @end_of(id)
   @sections[id].item_count += 1
   place
 }
 
 fn Layout.add_child(edit self, id: SectionId, limits: Span) -> SectionId {
+  proved require limits.bounds().is_possible()
+  proved require @is_current_except(id) and @is_open(id)
+  claim @is_current_except(id) and @only_grew(id, old self)
+  claim @sections[id].bounds_written() == (old @sections)[id].bounds_written().plus(limits.bounds())
+
   start = @end_of(id)
+  proof totals.total_ignores_push(@sections[id].children.spans, limits, start.children)
   @sections[id].children.push(limits)
+  child = @sections.size
+  @sections[id].child_ids = proof_only(@sections[id].child_ids + [child])
   @sections.push(Section { start, limits })
-  @sections.size - 1
+  child
 }
 
 fn Layout.end_of(self, id: SectionId) -> Place {
@@ -153,11 +237,29 @@ fn Layout.end_of(self, id: SectionId) -> Place {
 }
 
 fn Layout.update_ancestors(edit self, changed: SectionId) {
+  proved require @can_pass_up(changed)
+  claim @is_valid() and @follows(old self)
+
   var id = changed
   while id != root {
-    start = @sections[id].start
-    length = @sections[id].length()
-    @sections[start.section].children.set(start.children, length)
-    id = start.section
+    invariant @can_pass_up(id) and @follows(old self)
+    decreases id
+
+    @update_parent(id)
+    id = @sections[id].start.section
   }
+}
+
+fn Layout.update_parent(edit self, id: SectionId) {
+  proved require id != root and @can_pass_up(id)
+  claim @follows(old self) and @can_pass_up(@sections[id].start.section)
+
+  start = @sections[id].start
+  proof parent_splits(self, id)
+  proof contents_are_allowed(self, start.section)
+  length = @sections[id].length()
+  @sections[start.section].children.set(start.children, length)
+  prove @is_tree()
+  proof parent_splits(self, id)
+  proof allowed_is_unchanged(self, old self, start.section)
 }

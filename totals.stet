@@ -77,3 +77,17 @@ proof fn pairs_add_up(pairs: [Span], spans: [Span], from: Int, to: Int) {
 
   if from < to { pairs_add_up(pairs, spans, from, to - 1) }
 }
+
+pub proof fn total_is_possible(spans: [Span], from: Int, to: Int) {
+  require every span in spans { span.bounds().is_possible() }
+  claim total(spans, from, to).is_possible()
+
+  if 0 <= from < to { total_is_possible(spans, from, to - 1) }
+}
+
+pub proof fn total_ignores_push(spans: [Span], span: Span, to: Int) {
+  require 0 <= to <= spans.size
+  claim total(spans + [span], 0, to) == total(spans, 0, to)
+
+  if to > 0 { total_ignores_push(spans, span, to - 1) }
+}

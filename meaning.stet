@@ -1,0 +1,214 @@
+// The terms that the layout's claims are written in. None of this is compiled.
+
+part of layout
+
+// What a layout means
+
+// An ending gives every section a final length, in a way that keeps all the limits. It reads none
+// of the spans that the layout has worked out.
+pub spec fn Layout.is_ending(self, lengths: [Int]) -> Bool {
+  lengths.size == @sections.size
+    and every id, section in @sections { section.can_end(lengths[id], lengths) }
+}
+
+spec fn Section.can_end(self, length: Int, lengths: [Int]) -> Bool {
+  written = @item_count + final_total(@child_ids, @child_ids.size, lengths)
+  @limits.bounds().has(length) and if @is_open { written <= length } else { written == length }
+}
+
+// The final length of the first few of some sections.
+spec fn final_total(ids: [SectionId], count: Int, lengths: [Int]) -> Int {
+  if not 0 < count <= ids.size { return 0 }
+  final_total(ids, count - 1, lengths) + (lengths.get(ids[count - 1]) else 0)
+}
+
+// How many items come before a place in an ending.
+pub spec fn Layout.final_position(self, place: Place, lengths: [Int]) -> Int {
+  decreases place.section
+
+  section = @sections.get(place.section) else return 0
+  inside = place.items + final_total(section.child_ids, place.children, lengths)
+  if section.start.section < place.section {
+    @final_position(section.start, lengths) + inside
+  } else {
+    inside
+  }
+}
+
+// What the code works out
+
+spec fn Section.bounds_before(self, items: Int, children: Int) -> Bounds {
+  only(items).plus(total(@children.spans, 0, children))
+}
+
+spec fn Section.bounds_after(self, items: Int, children: Int) -> Bounds {
+  written = only(@item_count - items).plus(total(@children.spans, children, @children.spans.size))
+  if @is_open { written.plus(unlimited()) } else { written }
+}
+
+spec fn Section.bounds_written(self) -> Bounds { @bounds_before(@item_count, @children.spans.size) }
+
+spec fn Section.contents(self) -> Bounds { @bounds_after(0, 0) }
+
+spec fn Section.bounds(self) -> Bounds { @contents().overlap(@limits.bounds()) }
+
+// All that's in a section apart from the child that starts at a place.
+spec fn Section.bounds_around(self, start: Place) -> Bounds {
+  @bounds_before(start.items, start.children).plus(@bounds_after(start.items, start.children + 1))
+}
+
+spec fn Layout.has_parent(self, id: Int) -> Bool {
+  0 <= id < @sections.size and @sections[id].start.section < id
+}
+
+// The lengths that a section's limits and its surroundings allow it, whatever is inside it.
+spec fn Layout.allowed(self, id: Int) -> Bounds {
+  decreases max(id, 0)
+
+  if not @has_parent(id) { return unlimited() }
+  Section { start, limits, .. } = @sections[id]
+  siblings = @sections[start.section].bounds_around(start)
+  limits.bounds().overlap(@allowed(start.section).minus(siblings))
+}
+
+pub spec fn Layout.room_bounds(self, gap: SectionId) -> Bounds {
+  section = @sections.get(gap) else return unlimited()
+  @allowed(gap).minus(section.bounds_written())
+}
+
+// The offset of a point, given what's before and after it in one section.
+spec fn Layout.offset_from(self, id: Int, before: Bounds, after: Bounds) -> Bounds {
+  decreases max(id, 0)
+
+  if not @has_parent(id) { return before }
+  Section { start, limits, .. } = @sections[id]
+  parent = @sections[start.section]
+  @offset_from(
+    start.section,
+    before.overlap(limits.bounds().minus(after))
+      .plus(parent.bounds_before(start.items, start.children)),
+    after.overlap(limits.bounds().minus(before))
+      .plus(parent.bounds_after(start.items, start.children + 1)),
+  )
+}
+
+pub spec fn Layout.offset_bounds(self, place: Place) -> Bounds {
+  section = @sections.get(place.section) else return unlimited()
+  before = section.bounds_before(place.items, place.children)
+  @offset_from(place.section, before, section.bounds_after(place.items, place.children))
+}
+
+pub spec fn bounds_of(shapes: [Shape]) -> Bounds {
+  claim if every shape in shapes { shape.is_possible() } { result.is_possible() }
+
+  last = shapes.last() else return only(0)
+  bounds_of(shapes[..shapes.size - 1])
+    .plus(if last is :blank(limits) { limits.bounds() } else { only(1) })
+}
+
+// What stays true of a layout
+
+pub spec fn Shape.is_possible(self) -> Bool {
+  if self is :blank(limits) { limits.bounds().is_possible() } else { true }
+}
+
+pub spec fn Layout.has_place(self, place: Place) -> Bool {
+  place.section < @sections.size
+    and place.items <= @sections[place.section].item_count
+    and place.children <= @sections[place.section].children.spans.size
+}
+
+pub spec fn Layout.is_open(self, id: SectionId) -> Bool {
+  id < @sections.size and @sections[id].is_open
+}
+
+// Parents and children agree about each other.
+spec fn Layout.is_tree(self) -> Bool {
+  @is_open(root)
+    and @sections[root].limits == any_length
+    and (every id in 0..@sections.size { @sections[id].is_well_formed() })
+    and (every id in 1..@sections.size { @is_in_parent(id) })
+    and every id in 0..@sections.size {
+      every at in 0..@sections[id].child_ids.size { @has_child(id, at) }
+    }
+}
+
+spec fn Section.is_well_formed(self) -> Bool {
+  @limits.bounds().is_possible()
+    and @child_ids.size == @children.spans.size
+    and every span in @children.spans { span.bounds().is_possible() }
+}
+
+spec fn Layout.is_in_parent(self, id: Int) -> Bool {
+  if not @has_parent(id) { return false }
+  start = @sections[id].start
+  parent = @sections[start.section]
+  start.items <= parent.item_count
+    and start.children < parent.child_ids.size
+    and parent.child_ids[start.children] == id
+}
+
+spec fn Layout.has_child(self, id: Int, at: Int) -> Bool {
+  if not (0 <= id < @sections.size and 0 <= at < @sections[id].child_ids.size) { return false }
+  child = @sections[id].child_ids[at]
+  id < child < @sections.size
+    and @sections[child].start.section == id
+    and @sections[child].start.children == at
+}
+
+// The length that a section's parent has on record for it.
+spec fn Layout.recorded(self, id: Int) -> Bounds {
+  if not @has_parent(id) { return unlimited() }
+  start = @sections[id].start
+  spans = @sections[start.section].children.spans
+  if start.children < spans.size { spans[start.children].bounds() } else { unlimited() }
+}
+
+spec fn Layout.is_current_except(self, changed: Int) -> Bool {
+  @is_tree()
+    and every id in 1..@sections.size { id == changed or @recorded(id) == @sections[id].bounds() }
+}
+
+// Every recorded length is current, and so every section can still meet its limits.
+pub spec fn Layout.is_valid(self) -> Bool { @is_current_except(root) }
+
+// Since an earlier layout, only open sections have grown, and lengths have only narrowed.
+pub spec fn Layout.follows(self, earlier: Layout) -> Bool {
+  earlier.sections.size <= @sections.size
+    and every id in 0..earlier.sections.size { @sections[id].follows(earlier.sections[id]) }
+}
+
+spec fn Section.follows(self, earlier: Section) -> Bool {
+  (spans, earlier_spans) = (@children.spans, earlier.children.spans)
+  @start == earlier.start
+    and @limits == earlier.limits
+    and @item_count >= earlier.item_count
+    and spans.size >= earlier_spans.size
+    and (earlier.is_open
+      or (not @is_open and @item_count == earlier.item_count and spans.size == earlier_spans.size))
+    and every at in 0..earlier_spans.size {
+      spans[at].bounds().is_within(earlier_spans[at].bounds())
+    }
+}
+
+// One section has been written to and is still open, and no other has changed.
+spec fn Layout.only_grew(self, id: SectionId, earlier: Layout) -> Bool {
+  @follows(earlier) and @is_open(id) and every other in 0..earlier.sections.size {
+    other == id or identical(@sections[other], earlier.sections[other])
+  }
+}
+
+// One section has narrowed to a length that it's allowed, and its parent doesn't know yet.
+spec fn Layout.can_pass_up(self, id: SectionId) -> Bool {
+  id < @sections.size
+    and @is_current_except(id)
+    and @sections[id].bounds().is_within(@recorded(id))
+    and @sections[id].contents().overlap(@allowed(id)).is_possible()
+}
+
+// These sections are open, new since an earlier layout, and in the order that they were made.
+pub spec fn Layout.opened(self, ids: [SectionId], earlier: Layout) -> Bool {
+  (every id in ids { @is_open(id) and id >= earlier.sections.size }) and every j in 0..ids.size {
+    every i in 0..j { ids[i] < ids[j] }
+  }
+}

@@ -1,0 +1,66 @@
+// Lemmas for the layout's claims.
+
+part of layout
+
+proof fn parts_are_possible(section: Section, items: Int, children: Int) {
+  require section.is_well_formed(), 0 <= items <= section.item_count
+  claim section.bounds_before(items, children).is_possible()
+  claim section.bounds_after(items, children).is_possible()
+
+  totals.total_is_possible(section.children.spans, 0, children)
+  totals.total_is_possible(section.children.spans, children, section.children.spans.size)
+}
+
+// A parent's contents are one child and what's around it.
+proof fn parent_splits(layout: Layout, id: Int) {
+  require layout.is_tree(), 0 < id < layout.sections.size
+
+  spec start = layout.sections[id].start
+  claim layout.is_in_parent(id)
+  spec parent = layout.sections[start.section]
+  claim parent.contents() == layout.recorded(id).plus(parent.bounds_around(start))
+  claim layout.recorded(id).is_possible()
+  claim parent.bounds_before(start.items, start.children).is_possible()
+  claim parent.bounds_after(start.items, start.children + 1).is_possible()
+
+  spans = parent.children.spans
+  totals.total_splits(spans, 0, start.children + 1, spans.size)
+  parts_are_possible(parent, start.items, start.children)
+  parts_are_possible(parent, start.items, start.children + 1)
+}
+
+// What a section is allowed depends only on the sections before it.
+proof fn allowed_is_unchanged(layout: Layout, earlier: Layout, id: Int) {
+  require 0 <= id < earlier.sections.size <= layout.sections.size
+  require every other in 0..id { identical(layout.sections[other], earlier.sections[other]) }
+  require layout.sections[id].start == earlier.sections[id].start
+  require layout.sections[id].limits == earlier.sections[id].limits
+  claim layout.allowed(id) == earlier.allowed(id)
+  decreases id
+
+  if layout.has_parent(id) {
+    allowed_is_unchanged(layout, earlier, layout.sections[id].start.section)
+  }
+}
+
+proof fn contents_are_allowed(layout: Layout, id: Int) {
+  require layout.is_tree(), 0 <= id < layout.sections.size
+  require every other in 1..=id { layout.recorded(other) == layout.sections[other].bounds() }
+  claim layout.sections[id].contents().overlap(layout.allowed(id)).is_possible()
+  decreases id
+
+  parts_are_possible(layout.sections[id], 0, 0)
+  if id != root {
+    parent_splits(layout, id)
+    contents_are_allowed(layout, layout.sections[id].start.section)
+  }
+}
+
+pub proof fn room_is_possible(layout: Layout, gap: SectionId) {
+  require layout.is_valid(), layout.is_open(gap)
+  claim layout.room_bounds(gap).is_possible()
+
+  section = layout.sections[gap]
+  parts_are_possible(section, section.item_count, section.children.spans.size)
+  contents_are_allowed(layout, gap)
+}
