@@ -6,6 +6,7 @@ pub module
 import ./backlog {
   Backlog, Entry, as_entries, count_blanks, entries_of, first_blank_in, has_blank, replaced,
 }
+import ./bounds { Bounds }
 import ./layout { Layout, Place, Shape }
 import ./parts as given
 import ./span
@@ -98,8 +99,10 @@ pub fn Sequence.new() -> Sequence<T> {
 pub fn Sequence.extend(edit self, take parts: List<Part<T>>) -> ignorable Added {
   claim identical(@entries(), (old self).entries() + entries_of(old parts, result.blanks))
   claim result.blanks.size == count_blanks(old parts) and result.items.all(item => @has(item))
+  claim @narrows(old self)
 
   placed = @layout.append(parts.map(part => shape_of(part)))
+  proof layout.offsets_narrow(@layout, old @layout)
   Added {
     items: placed.items.map(place => Item { place }),
     blanks: @backlog.append(parts, placed.gaps),
@@ -127,6 +130,7 @@ pub fn Sequence.fill(edit self, blank: Blank, take parts: List<Part<T>>) -> igno
     == (has_blank((old self).entries(), blank)
       and length.overlap((old @layout).room_bounds(blank.gap)).is_possible())
   claim if fails { identical(self, old self) }
+  claim @narrows(old self)
 
   // The parts take the blank's place, and nothing else moves.
   claim if succeeds {
@@ -146,6 +150,7 @@ pub fn Sequence.fill(edit self, blank: Blank, take parts: List<Part<T>>) -> igno
   check_fit(layout.length_of(shapes), @layout.room(blank.gap))
 
   placed = @layout.fill(blank.gap, shapes)
+  proof layout.offsets_narrow(@layout, old @layout)
   Added {
     items: placed.items.map(place => Item { place }),
     blanks: @backlog.fill(blank, parts, placed.gaps),
@@ -169,6 +174,8 @@ pub fn Sequence.blocker(self) -> Blank? {
 
 // Returns the earliest and latest position that an item can end up in. Later calls never widen it.
 pub fn Sequence.position(self, item: Item) -> Position {
+  claim result.earliest == @range(item).min and result.latest == @range(item).max
+
   offset = @layout.offset(item.place)
   Position { earliest: offset.min, latest: offset.max }
 }
@@ -188,3 +195,12 @@ pub fn Sequence.length(self) -> Span { @layout.length() }
 internal spec fn Sequence.entries(self) -> [Entry<T>] { @backlog.entries() }
 
 internal spec fn Sequence.has(self, item: Item) -> Bool { @layout.has_place(item.place) }
+
+internal spec fn Sequence.range(self, item: Item) -> Bounds { @layout.offset_bounds(item.place) }
+
+// It has all of an earlier sequence's items, and none of their ranges is wider.
+spec fn Sequence.narrows(self, earlier: Sequence<T>) -> Bool {
+  every item: Item {
+    if earlier.has(item) { @has(item) and @range(item).is_within(earlier.range(item)) }
+  }
+}

@@ -4,7 +4,7 @@
 // blank. An open section has a gap at its end, which may yet take any number of items that the
 // limits allow. A section's limits go on binding all that's inside it after it has been filled.
 
-part meaning, proofs/layout
+part meaning, proofs/layout, proofs/narrowing
 
 import ./bounds { Bounds, only, unlimited }
 import ./span { Span, any_length, exactly }
@@ -111,7 +111,8 @@ pub fn Layout.offset(self, place: Place) -> Span {
   var before = @sections[id].before(place.items, place.children)
   var after = @sections[id].after(place.items, place.children)
   while id != root {
-    invariant @offset_from(id, before.bounds(), after.bounds()) == @offset_bounds(place)
+    invariant @offset_from(id, Sides { before: before.bounds(), after: after.bounds() })
+      == @offset_bounds(place)
     decreases id
 
     Section { start, limits, .. } = @sections[id]

@@ -76,26 +76,39 @@ pub spec fn Layout.room_bounds(self, gap: SectionId) -> Bounds {
   @allowed(gap).minus(section.bounds_written())
 }
 
-// The offset of a point, given what's before and after it in one section.
-spec fn Layout.offset_from(self, id: Int, before: Bounds, after: Bounds) -> Bounds {
+// What's before a point and what's after it, within one section.
+spec data Sides { before: Bounds, after: Bounds }
+
+spec fn Section.sides(self, place: Place) -> Sides {
+  Sides {
+    before: @bounds_before(place.items, place.children),
+    after: @bounds_after(place.items, place.children),
+  }
+}
+
+// The sides of the same point, one section further out.
+spec fn Layout.in_parent(self, id: Int, sides: Sides) -> Sides {
+  if not @has_parent(id) { return sides }
+  Section { start, limits, .. } = @sections[id]
+  before = sides.before.overlap(limits.bounds().minus(sides.after))
+  after = sides.after.overlap(limits.bounds().minus(sides.before))
+  parent = @sections[start.section]
+  Sides {
+    before: before.plus(parent.bounds_before(start.items, start.children)),
+    after: after.plus(parent.bounds_after(start.items, start.children + 1)),
+  }
+}
+
+spec fn Layout.offset_from(self, id: Int, sides: Sides) -> Bounds {
   decreases max(id, 0)
 
-  if not @has_parent(id) { return before }
-  Section { start, limits, .. } = @sections[id]
-  parent = @sections[start.section]
-  @offset_from(
-    start.section,
-    before.overlap(limits.bounds().minus(after))
-      .plus(parent.bounds_before(start.items, start.children)),
-    after.overlap(limits.bounds().minus(before))
-      .plus(parent.bounds_after(start.items, start.children + 1)),
-  )
+  if not @has_parent(id) { return sides.before }
+  @offset_from(@sections[id].start.section, @in_parent(id, sides))
 }
 
 pub spec fn Layout.offset_bounds(self, place: Place) -> Bounds {
   section = @sections.get(place.section) else return unlimited()
-  before = section.bounds_before(place.items, place.children)
-  @offset_from(place.section, before, section.bounds_after(place.items, place.children))
+  @offset_from(place.section, section.sides(place))
 }
 
 pub spec fn bounds_of(shapes: [Shape]) -> Bounds {

@@ -91,3 +91,11 @@ pub proof fn total_ignores_push(spans: [Span], span: Span, to: Int) {
 
   if to > 0 { total_ignores_push(spans, span, to - 1) }
 }
+
+pub proof fn total_narrows(spans: [Span], earlier: [Span], from: Int, to: Int) {
+  require 0 <= from <= to <= earlier.size <= spans.size
+  require every at in 0..earlier.size { spans[at].bounds().is_within(earlier[at].bounds()) }
+  claim total(spans, from, to).is_within(total(earlier, from, to))
+
+  if from < to { total_narrows(spans, earlier, from, to - 1) }
+}

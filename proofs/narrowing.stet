@@ -1,0 +1,53 @@
+// Why a place's range of positions only narrows.
+
+part of layout
+
+pub proof fn offsets_narrow(layout: Layout, earlier: Layout) {
+  require layout.is_valid(), earlier.is_valid(), layout.follows(earlier)
+  claim every place: Place {
+    if earlier.has_place(place) {
+      layout.has_place(place)
+        and layout.offset_bounds(place).is_within(earlier.offset_bounds(place))
+    }
+  } by {
+    offset_narrows(layout, earlier, place)
+  }
+}
+
+proof fn offset_narrows(layout: Layout, earlier: Layout, place: Place) {
+  require layout.is_valid(), earlier.is_valid(), layout.follows(earlier), earlier.has_place(place)
+  claim layout.has_place(place)
+  claim layout.offset_bounds(place).is_within(earlier.offset_bounds(place))
+
+  (now, then) = (layout.sections[place.section], earlier.sections[place.section])
+  sides_narrow(now, then, place.items, place.children)
+  climb_narrows(layout, earlier, place.section, now.sides(place), then.sides(place))
+}
+
+proof fn climb_narrows(layout: Layout, earlier: Layout, id: Int, now: Sides, then: Sides) {
+  require layout.is_tree(), earlier.is_tree(), layout.follows(earlier)
+  require 0 <= id < earlier.sections.size
+  require now.before.is_within(then.before), now.after.is_within(then.after)
+  claim layout.offset_from(id, now).is_within(earlier.offset_from(id, then))
+  decreases id
+
+  if id != root {
+    parent_splits(earlier, id)
+    Place { section: parent, items, children } = earlier.sections[id].start
+    sides_narrow(layout.sections[parent], earlier.sections[parent], items, children)
+    sides_narrow(layout.sections[parent], earlier.sections[parent], items, children + 1)
+    climb_narrows(layout, earlier, parent, layout.in_parent(id, now), earlier.in_parent(id, then))
+  }
+}
+
+proof fn sides_narrow(now: Section, then: Section, items: Int, children: Int) {
+  require now.is_well_formed(), now.follows(then), 0 <= children <= then.children.spans.size
+  claim now.bounds_before(items, children).is_within(then.bounds_before(items, children))
+  claim now.bounds_after(items, children).is_within(then.bounds_after(items, children))
+
+  (spans, earlier_spans) = (now.children.spans, then.children.spans)
+  totals.total_narrows(spans, earlier_spans, 0, children)
+  totals.total_narrows(spans, earlier_spans, children, earlier_spans.size)
+  totals.total_splits(spans, children, earlier_spans.size, spans.size)
+  totals.total_is_possible(spans, earlier_spans.size, spans.size)
+}
