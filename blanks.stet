@@ -24,7 +24,7 @@ pub type Part<T: Owned> = given.Part<T>
 pub type Blank = backlog.Blank
 
 // Names an item, even after it has been released. Like a Blank, it belongs to one sequence.
-pub type Item { place: Place }
+pub type Item { internal readonly place: Place }
 
 Item is Equal
 
@@ -72,7 +72,7 @@ fn check_fit(length: Span, room: Span) fails Refusal {
   if room.max is some(most) and length.min > most { fail :too_long(Misfit { length, room }) }
 }
 
-pub type Sequence<T: Owned> { backlog: Backlog<T>, layout: Layout }
+pub type Sequence<T: Owned> { backlog: Backlog<T>, internal readonly layout: Layout }
   // Every blank can still meet its limits. proved.stet says what follows from this.
   claim @layout.is_valid()
   // Each open blank has a gap to itself.

@@ -12,8 +12,12 @@ pub spec fn Layout.is_ending(self, lengths: [Int]) -> Bool {
 }
 
 spec fn Section.can_end(self, length: Int, lengths: [Int]) -> Bool {
-  written = @item_count + final_total(@child_ids, @child_ids.size, lengths)
+  written = @final_written(lengths)
   @limits.bounds().has(length) and if @is_open { written <= length } else { written == length }
+}
+
+spec fn Section.final_written(self, lengths: [Int]) -> Int {
+  @item_count + final_total(@child_ids, @child_ids.size, lengths)
 }
 
 // The final length of the first few of some sections.
@@ -24,15 +28,25 @@ spec fn final_total(ids: [SectionId], count: Int, lengths: [Int]) -> Int {
 
 // How many items come before a place in an ending.
 pub spec fn Layout.final_position(self, place: Place, lengths: [Int]) -> Int {
-  decreases place.section
-
   section = @sections.get(place.section) else return 0
   inside = place.items + final_total(section.child_ids, place.children, lengths)
-  if section.start.section < place.section {
-    @final_position(section.start, lengths) + inside
-  } else {
-    inside
-  }
+  @final_start(place.section, lengths) + inside
+}
+
+spec fn Layout.final_start(self, id: Int, lengths: [Int]) -> Int {
+  decreases max(id, 0)
+
+  if not @has_parent(id) { return 0 }
+  Place { section: parent, items, children } = @sections[id].start
+  @final_start(parent, lengths)
+    + items
+    + final_total(@sections[parent].child_ids, children, lengths)
+}
+
+// How many items a section's gap takes in an ending.
+pub spec fn Layout.final_gap(self, gap: SectionId, lengths: [Int]) -> Int {
+  section = @sections.get(gap) else return 0
+  (lengths.get(gap) else 0) - section.final_written(lengths)
 }
 
 // What the code works out
