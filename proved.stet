@@ -2,7 +2,7 @@
 
 import ./backlog { has_blank }
 import ./blanks { Blank, Item, Part, Sequence }
-import ./layout
+import ./layout { Packing }
 
 pub type Change = extend(List<Part<Int>>) | fill(Blank, List<Part<Int>>) | release
 
@@ -49,4 +49,41 @@ pub proof fn room_holds(sequence: Sequence<Int>, blank: Blank, ending: [Int]) {
   claim sequence.room(blank) is some(room) and room.bounds().has(final)
 
   layout.room_holds(sequence.layout, ending, blank.gap)
+}
+
+// No sequence is a dead end: there's always a way to finish it that keeps every limit.
+pub proof fn can_be_finished(sequence: Sequence<Int>) {
+  spec packing = Packing { toward: :front, slack: 0 }
+  claim sequence.layout.is_ending(sequence.layout.packed(packing))
+
+  layout.packed_is_ending(sequence.layout, packing)
+}
+
+// Some ending puts an item at its earliest position.
+pub proof fn earliest_is_reached(sequence: Sequence<Int>, item: Item) {
+  require sequence.has(item)
+
+  spec packing = Packing { toward: :front, slack: 0 }
+  spec ending = sequence.layout.packed(packing)
+  claim sequence.layout.is_ending(ending)
+  claim sequence.layout.final_position(item.place, ending) == sequence.range(item).min
+
+  layout.packed_is_ending(sequence.layout, packing)
+  layout.packed_offset(sequence.layout, packing, item.place)
+}
+
+// Some ending puts an item at its latest position, or if it has none, as far on as you like.
+pub proof fn latest_is_reached(sequence: Sequence<Int>, item: Item, far: Int) {
+  require sequence.has(item)
+
+  spec latest = sequence.range(item).max
+  spec packing = Packing { toward: :back, slack: max(latest else far, 0) }
+  spec ending = sequence.layout.packed(packing)
+  spec final = sequence.layout.final_position(item.place, ending)
+  claim sequence.layout.is_ending(ending)
+  claim if latest is none { final >= far } else { latest == final }
+
+  layout.packed_is_ending(sequence.layout, packing)
+  layout.packed_offset(sequence.layout, packing, item.place)
+  layout.offset_holds(sequence.layout, ending, item.place)
 }
