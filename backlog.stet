@@ -70,6 +70,7 @@ pub fn Backlog.fill(
   gaps: [SectionId],
 ) -> List<Blank> {
   proved require @is_open(blank)
+  claim every handle in result { not has_blank((old self).entries(), handle) }
   claim result.size == count_blanks(old new_parts)
     and have_gaps(result, gaps)
     and not has_blank(@entries(), blank)
@@ -117,9 +118,12 @@ fn insert_parts<T: Owned>(
     (old held.values)[..at] + entries_of(old new_parts, result) + (old held.values)[at..],
   )
 
+  claim every handle in result { handle.number >= first_number }
+
   var added = List<Blank>()
   for done, part in take new_parts {
     invariant have_gaps(added, gaps) and are_labeled(held, first_number + added.size)
+    invariant every handle in added { handle.number >= first_number }
     invariant added.size == count_blanks((old new_parts)[..done])
     invariant held.links.size == (old held.links).size + done
       and (held.links.get(at + done) else chain.end) == next

@@ -144,6 +144,10 @@ pub fn Sequence.fill(edit self, blank: Blank, take parts: List<Part<T>>) -> igno
     result.blanks.size == count_blanks(old parts) and result.items.all(item => @has(item))
   }
 
+  claim if succeeds {
+    every added in result.blanks { not has_blank((old self).entries(), added) }
+  }
+
   if not @backlog.is_open(blank) { fail :not_open }
   shapes = parts.map(part => shape_of(part))
   proof layout.room_is_possible(@layout, blank.gap)

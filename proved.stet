@@ -1,8 +1,33 @@
 // Laws about several calls. This file is only here for its proofs, and users can't import it.
 
-import ./backlog { has_blank }
+part proofs/order
+
+import ./backlog { Entry, count_blanks, entries_of, has_blank, replaced }
 import ./blanks { Blank, Item, Part, Sequence }
 import ./layout { Packing }
+
+pub data Fill { blank: Blank, parts: List<Part<Int>> }
+
+// Two fills leave the same items and blanks in the same order, whichever is made first.
+pub fn fills_commute(sequence: Sequence<Int>, a: Fill, b: Fill) -> ProofOnly<Bool> {
+  proved require has_blank(sequence.entries(), a.blank) and has_blank(sequence.entries(), b.blank)
+  proved require a.blank != b.blank
+  claim if succeeds { result }
+
+  var one = copy sequence, other = copy sequence
+  a_first = one.fill(a.blank, a.parts).blanks
+  b_second = one.fill(b.blank, b.parts).blanks
+  b_first = other.fill(b.blank, b.parts).blanks
+  a_second = other.fill(a.blank, a.parts).blanks
+  proof two_fills(sequence.entries(), a, a_first, b, b_second)
+  proof two_fills(sequence.entries(), b, b_first, a, a_second)
+  proof_only(outline(one.entries()) == outline(other.entries()))
+}
+
+// The entries without their blanks' handles, which do depend on the order of the calls.
+spec fn outline(entries: [Entry<Int>]) -> [Int?] {
+  entries.map(entry => if entry is :item(value) { some(value) } else { none })
+}
 
 pub type Change = extend(List<Part<Int>>) | fill(Blank, List<Part<Int>>) | release
 

@@ -1,0 +1,64 @@
+// Why the order of two fills doesn't matter.
+
+part of proved
+
+spec fn outline_of(parts: [Part<Int>]) -> [Int?] {
+  parts.map(part => if part is :item(value) { some(value) } else { none })
+}
+
+spec fn index_of(entries: [Entry<Int>], blank: Blank) -> Int {
+  entries.find_where(entry => entry.as_blank() == blank) else entries.size
+}
+
+// The outline with two blanks replaced, of which `left`'s comes first.
+spec fn with_both(entries: [Entry<Int>], left: Fill, right: Fill) -> [Int?] {
+  (i, j) = (index_of(entries, left.blank), index_of(entries, right.blank))
+  if not i < j < entries.size { return [] }
+  outline(entries[..i])
+    + outline_of(left.parts)
+    + outline(entries[i + 1..j])
+    + outline_of(right.parts)
+    + outline(entries[j + 1..])
+}
+
+proof fn two_fills(
+  entries: [Entry<Int>],
+  a: Fill,
+  a_handles: [Blank],
+  b: Fill,
+  b_handles: [Blank],
+) {
+  require has_blank(entries, a.blank), has_blank(entries, b.blank), a.blank != b.blank
+  require a_handles.size == count_blanks(a.parts), b_handles.size == count_blanks(b.parts)
+  require not a_handles.has(b.blank)
+
+  spec a_entries = entries_of(a.parts, a_handles)
+  spec b_entries = entries_of(b.parts, b_handles)
+  spec once = replaced(entries, a.blank, a_entries)
+  spec twice = replaced(once, b.blank, b_entries)
+  spec i = index_of(entries, a.blank)
+  spec j = index_of(entries, b.blank)
+  claim i != j
+  claim outline(twice) == if i < j { with_both(entries, a, b) } else { with_both(entries, b, a) }
+
+  handles_are_ignored(a.parts, a_handles)
+  handles_are_ignored(b.parts, b_handles)
+  prove once == entries[..i] + a_entries + entries[i + 1..]
+  if i < j {
+    prove index_of(once, b.blank) == j + a_entries.size - 1
+    prove twice == entries[..i] + a_entries + entries[i + 1..j] + b_entries + entries[j + 1..]
+  } else {
+    prove index_of(once, b.blank) == j
+    prove twice == entries[..j] + b_entries + entries[j + 1..i] + a_entries + entries[i + 1..]
+  }
+}
+
+proof fn handles_are_ignored(parts: [Part<Int>], handles: [Blank]) {
+  require handles.size == count_blanks(parts)
+  claim outline(entries_of(parts, handles)) == outline_of(parts)
+
+  if parts.last() is some(last) {
+    used = if last is :blank(_) { 1 } else { 0 }
+    handles_are_ignored(parts[..parts.size - 1], handles[..handles.size - used])
+  }
+}
