@@ -187,6 +187,9 @@ pub fn Sequence.position(self, item: Item) -> Position {
 // Returns how many items would fill a blank now, or none if it isn't open. That can be narrower
 // than its own limits, because of those of the blanks around it.
 pub fn Sequence.room(self, blank: Blank) -> Span? {
+  claim (result is not none) == has_blank(@entries(), blank)
+  claim if result is some(room) { room.bounds() == @layout.room_bounds(blank.gap) }
+
   if @backlog.is_open(blank) { @layout.room(blank.gap) } else { none }
 }
 

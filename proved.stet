@@ -71,7 +71,7 @@ pub proof fn room_holds(sequence: Sequence<Int>, blank: Blank, ending: [Int]) {
   require has_blank(sequence.entries(), blank), sequence.layout.is_ending(ending)
 
   spec final = sequence.layout.final_gap(blank.gap, ending)
-  claim sequence.room(blank) is some(room) and room.bounds().has(final)
+  claim sequence.layout.room_bounds(blank.gap).has(final)
 
   layout.room_holds(sequence.layout, ending, blank.gap)
 }
