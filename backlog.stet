@@ -122,8 +122,6 @@ fn insert_parts<T: Owned>(
 
   var added = List<Blank>()
   for done, part in take new_parts {
-    invariant have_gaps(added, gaps) and are_labeled(held, first_number + added.size)
-    invariant every handle in added { handle.number >= first_number }
     invariant added.size == count_blanks((old new_parts)[..done])
     invariant held.links.size == (old held.links).size + done
       and (held.links.get(at + done) else chain.end) == next
@@ -163,11 +161,6 @@ fn move_finished<T: Owned>(edit held: Chain<Entry<T>>, edit ready: List<T>) {
   }
 
   while held.get(held.first()) is some(:item(_)) {
-    invariant identical(as_entries(ready) + held.values, as_entries(old ready) + old held.values)
-    invariant every count: Size {
-      if are_labeled(old held, count) { are_labeled(held, count) }
-    }
-
     spec left = held.values.size
 
     decreases left

@@ -132,9 +132,7 @@ pub fn length_of(shapes: [Shape]) -> Span {
   claim result.bounds() == bounds_of(shapes)
 
   var length = exactly(0)
-  for at, shape in shapes {
-    invariant length.bounds() == bounds_of(shapes[..at])
-
+  for shape in shapes {
     length = length.plus(match shape {
       :item => exactly(1)
       :blank(limits) => limits
@@ -193,7 +191,6 @@ fn Layout.write(edit self, id: SectionId, shapes: [Shape]) -> Placed {
 
   var placed = Placed { items: [], gaps: [] }
   for at, shape in shapes {
-    invariant @is_current_except(id) and @only_grew(id, old self)
     invariant @opened(placed.gaps, old self) and placed.items.all(place => @has_place(place))
     invariant @sections[id].bounds_written()
       == (old @sections)[id].bounds_written().plus(bounds_of(shapes[..at]))
@@ -243,6 +240,7 @@ fn Layout.update_ancestors(edit self, changed: SectionId) {
 
   var id = changed
   while id != root {
+    // Only this section's recorded length is out of date.
     invariant @can_pass_up(id) and @follows(old self)
     decreases id
 

@@ -47,7 +47,6 @@ proof fn allowed_holds(layout: Layout, lengths: [Int], id: Int) {
   decreases id
 
   if id != root {
-    parent_splits(layout, id)
     Place { section: parent, items, children } = layout.sections[id].start
     sides_hold(layout, lengths, parent, items, children, children + 1)
     allowed_holds(layout, lengths, parent)
@@ -67,7 +66,7 @@ proof fn sides_hold(layout: Layout, lengths: [Int], id: Int, items: Int, from: I
   claim section.bounds_after(items, to).has(lengths[id] - items - final_total(ids, to, lengths))
 
   total_holds(layout, lengths, id, 0, from)
-  total_holds(layout, lengths, id, to, ids.size)
+  total_holds(layout, lengths, id, to, ids.size)  // The same, for the other side.
 }
 
 proof fn total_holds(layout: Layout, lengths: [Int], id: Int, from: Int, to: Int) {
@@ -84,7 +83,6 @@ proof fn total_holds(layout: Layout, lengths: [Int], id: Int, from: Int, to: Int
   decreases (layout.sections.size - id, to)
 
   if from < to {
-    prove layout.has_child(id, to - 1)
     child = ids[to - 1]
     total_holds(layout, lengths, id, from, to - 1)
     total_holds(layout, lengths, child, 0, layout.sections[child].child_ids.size)

@@ -8,7 +8,6 @@ proof fn parts_are_possible(section: Section, items: Int, children: Int) {
   claim section.bounds_after(items, children).is_possible()
 
   totals.total_is_possible(section.children.spans, 0, children)
-  totals.total_is_possible(section.children.spans, children, section.children.spans.size)
 }
 
 // A parent's contents are one child and what's around it.
@@ -26,7 +25,6 @@ proof fn parent_splits(layout: Layout, id: Int) {
   spans = parent.children.spans
   totals.total_splits(spans, 0, start.children + 1, spans.size)
   parts_are_possible(parent, start.items, start.children)
-  parts_are_possible(parent, start.items, start.children + 1)
 }
 
 // What a section is allowed depends only on the sections before it.
@@ -49,7 +47,6 @@ proof fn contents_are_allowed(layout: Layout, id: Int) {
   claim layout.sections[id].contents().overlap(layout.allowed(id)).is_possible()
   decreases id
 
-  parts_are_possible(layout.sections[id], 0, 0)
   if id != root {
     parent_splits(layout, id)
     contents_are_allowed(layout, layout.sections[id].start.section)

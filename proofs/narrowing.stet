@@ -32,7 +32,6 @@ proof fn climb_narrows(layout: Layout, earlier: Layout, id: Int, now: Sides, the
   decreases id
 
   if id != root {
-    parent_splits(earlier, id)
     Place { section: parent, items, children } = earlier.sections[id].start
     sides_narrow(layout.sections[parent], earlier.sections[parent], items, children)
     sides_narrow(layout.sections[parent], earlier.sections[parent], items, children + 1)
@@ -46,6 +45,8 @@ proof fn sides_narrow(now: Section, then: Section, items: Int, children: Int) {
   claim now.bounds_after(items, children).is_within(then.bounds_after(items, children))
 
   (spans, earlier_spans) = (now.children.spans, then.children.spans)
+
+  // The old children have narrowed on both sides, and any new ones are where the gap was.
   totals.total_narrows(spans, earlier_spans, 0, children)
   totals.total_narrows(spans, earlier_spans, children, earlier_spans.size)
   totals.total_splits(spans, children, earlier_spans.size, spans.size)

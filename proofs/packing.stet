@@ -84,7 +84,6 @@ proof fn packed_length_fits(layout: Layout, packing: Packing, id: Int) {
   parts_are_possible(layout.sections[id], 0, 0)
   if id != root {
     Place { section: parent, children, .. } = layout.sections[id].start
-    parent_splits(layout, id)
     packed_length_fits(layout, packing, parent)
     child_is_between(layout.sections[parent], children)
   }
@@ -115,7 +114,6 @@ proof fn packed_total_is_cut(layout: Layout, packing: Packing, id: Int, count: I
   if count == 0 {
     packed_length_fits(layout, packing, id)
   } else {
-    prove layout.has_child(id, count - 1)
     packed_total_is_cut(layout, packing, id, count - 1)
   }
 }
@@ -157,7 +155,6 @@ proof fn packed_climb(layout: Layout, packing: Packing, id: Int, sides: Sides) {
   decreases id
 
   if id != root {
-    parent_splits(layout, id)
     Place { section: parent, children, .. } = layout.sections[id].start
     packed_length_fits(layout, packing, parent)
     packed_total_is_cut(layout, packing, parent, children)
