@@ -1,2 +1,65 @@
 # blanks
-A Stet package for a sequence with blanks of unknown length, which are filled later, in any order.
+A Stet package for a sequence with blanks of unknown length, such as a report that several workers write. You append items and blanks, and fill the blanks in any order, possibly with more blanks. It says where each item can still end up, releases the finished prefix, and names the blank that's holding back the rest.
+
+Add it with `stet add DIR local/blanks`, where DIR is this folder.
+
+```stet
+import local/blanks { Limits, Sequence }
+
+fn main() {
+  var report = Sequence<Text>.new()
+  report.append("Title")
+  body = report.append_blank(Limits { min: 1, max: 3 })
+  footer = report.append("Footer")
+  Console.print("{report.position(footer)}")  // 2 to 4
+  Console.print(report.release().join(", "))  // Title
+
+  // The new blank gets what's left of the body's limits.
+  rest = report.fill(body, [:item("One"), :item("Two"), :blank(Limits {})]).blanks[0]
+  Console.print("{report.position(footer)}")  // 3 to 4
+  Console.print("{report.blocker() == rest}")  // true
+
+  _ = report.fill(rest, [:item("Three"), :item("Four")]) catch refusal {
+    Console.print("{refusal}")  // a fill of 2 is too long for a blank that takes 0 to 1
+  }
+
+  report.fill(rest, [])
+  Console.print(report.release().join(", "))  // One, Two, Footer
+}
+```
+demo/main.stet is a longer program, which `stet build demo/main.stet -o tmp/demo` builds. tests/workers.tests shows tasks sharing a sequence.
+
+| Call | What it does |
+|-|-|
+| `append(value)` | Adds an item at the end, and returns its `Item` handle. |
+| `append_blank(limits)` | Adds a blank at the end, and returns its `Blank` handle. Either limit, or both, can be left out, and `Limits.exactly(n)` sets both. |
+| `extend(parts)` | Adds a list of `:item(value)` and `:blank(limits)`, and returns their handles as `items` and `blanks`. |
+| `fill(blank, parts)` | The same, in place of an open blank. It fails with `:not_open`, `:too_short` or `:too_long`, and then changes nothing. |
+| `position(item)` | Returns the `earliest` and `latest` position of any item, even a released one. `is_certain()` says whether they're equal. |
+| `release()` | Takes out the items before the first open blank. |
+| `blocker()` | Returns the first open blank, or none. A `Blank` can be a Map's key, to find its name or its worker. |
+| `room(blank)` | Returns the `min` and `max` items that would fill a blank now, or none if it isn't open. |
+| `length()` | Returns the `min` and `max` final length of all that's been appended. |
+
+- **Positions** count from 0, and include released items. They're i128s, so that the largest limits can be added up. A `latest` or a `max` of none means that there's no upper bound.
+- **A blank's limits bind all that ends up inside it.** Blanks in one fill share them, so filling one can leave another less room, or more to make up. If two fills can't both fit, the later one is refused. To prevent that, give the inner blanks limits whose sums are within the outer's room.
+- **A handle belongs to one sequence,** and to later copies of it. Another sequence may mistake it for one of its own, or in `position`, panic.
+
+## Cost
+Appending and releasing take constant time for each part, amortized. `fill`, `position` and `room` also visit each enclosing blank, in time logarithmic in the number of blanks beside it. Filling 200,000 blanks in random order takes about half a second. Nesting is slower: 2,000 blanks, each inside the last, take 50 ms in all, and 20,000 take 5 s. A blank with no limits at the very end of a fill doesn't count as nesting, so a worker can write in any number of installments.
+
+A released item's memory is reused. A blank keeps a few hundred bytes until the sequence is dropped, so that old items still have positions.
+
+## What's proved
+- A fill puts its parts where its blank was, and moves nothing else. Two accepted fills leave the same order, whichever is made first.
+- `release` returns just the items before the first open blank, in order, and takes them out. `blocker` is that blank.
+- An item's range never widens, whatever is appended, filled or released.
+- However the sequence is finished, each item ends up within its range. Some way of finishing puts it at its earliest position, and some at its latest, or as far on as you like if it has none.
+- There's always a way to finish that keeps every blank's limits, including those of filled blanks.
+- A fill is refused just when its blank isn't open, or none of its possible lengths is in the blank's room. No way of finishing gives a blank a length outside its room. A refused fill changes nothing.
+
+The claims are in blanks.stet and proved.stet, and meaning.stet defines a way of finishing. They're checked for sequences of Int, and cover calls that return.
+
+**Only tested:** The proofs about positions and limits are about a tree of lengths that's kept beside the items. That this tree records each part where you put it, with the limits that you gave, is tested by comparing every answer with an independent model. So are `length`, and that no call panics.
+
+**Checked at run time:** Making `Limits` with a negative minimum, or a maximum below the minimum, panics.

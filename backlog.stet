@@ -5,7 +5,6 @@ import ./chain { Chain, Link }
 import ./layout { SectionId }
 import ./parts { Part }
 
-// Names a blank. Use it only with the sequence that it came from, or a later copy of that.
 pub type Blank {
   // Links and gaps are used again, but a number never is.
   number: Size,

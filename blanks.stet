@@ -40,13 +40,6 @@ Position is Shown {
   }
 }
 
-fn shape_of<T: Owned>(part: Part<T>) -> Shape {
-  match part {
-    :item(_) => :item
-    :blank(limits) => :blank(Span { min: limits.min, max: limits.max.map(most => i128(most)) })
-  }
-}
-
 // The handles of the parts that one call added, in order.
 pub data Added { items: List<Item>, blanks: List<Blank> }
 
@@ -67,11 +60,19 @@ Refusal is Shown {
   }
 }
 
+fn shape_of<T: Owned>(part: Part<T>) -> Shape {
+  match part {
+    :item(_) => :item
+    :blank(limits) => :blank(Span { min: limits.min, max: limits.max.map(most => i128(most)) })
+  }
+}
+
 fn check_fit(length: Span, room: Span) fails Refusal {
   if length.max is some(most) and most < room.min { fail :too_short(Misfit { length, room }) }
   if room.max is some(most) and length.min > most { fail :too_long(Misfit { length, room }) }
 }
 
+// The backlog decides the order, and the layout decides lengths and positions.
 pub type Sequence<T: Owned> { backlog: Backlog<T>, internal readonly layout: Layout }
   // Every blank can still meet its limits. proved.stet says what follows from this.
   claim @layout.is_valid()

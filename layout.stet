@@ -32,6 +32,7 @@ type Section {
   // The length of each child. `update_ancestors` keeps these current.
   children: Totals = Totals.new(),
   is_open: Bool = true,
+  // The code only walks up the tree, but the proofs also go down.
   child_ids: ProofOnly<List<SectionId>> = proof_only([]),
 }
 
