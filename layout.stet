@@ -158,6 +158,7 @@ pub fn Layout.fill(edit self, gap: SectionId, shapes: [Shape]) -> Placed {
   proved require @is_valid() and @is_open(gap) and gap != root
   proved require every shape in shapes { shape.is_possible() }
   proved require bounds_of(shapes).overlap(@room_bounds(gap)).is_possible()
+  claim @sections[gap].contents() == (old @sections)[gap].bounds_written().plus(bounds_of(shapes))
   claim @is_valid() and @follows(old self) and result.items.all(place => @has_place(place))
   claim every id in result.gaps { @is_open(id) and (id == gap or not (old self).is_open(id)) }
   claim every j in 0..result.gaps.size {
@@ -238,11 +239,13 @@ fn Layout.end_of(self, id: SectionId) -> Place {
 fn Layout.update_ancestors(edit self, changed: SectionId) {
   proved require @can_pass_up(changed)
   claim @is_valid() and @follows(old self)
+  claim identical(@sections[changed], (old @sections)[changed])
 
   var id = changed
   while id != root {
     // Only this section's recorded length is out of date.
     invariant @can_pass_up(id) and @follows(old self)
+    invariant id <= changed and identical(@sections[changed], (old @sections)[changed])
     decreases id
 
     @update_parent(id)
