@@ -1,4 +1,4 @@
-import blanks { Added, Blank, Item, Limits, Part, Position, Sequence }
+import blanks { Added, Blank, Item, Limits, Misfit, Part, Position, Refusal, Sequence }
 import random
 import ./model { Model }
 
@@ -52,7 +52,7 @@ fn Pair.fill(edit self, pick: Int, sketches: [Sketch]) -> ignorable Bool {
   parts = @parts(sketches)
   next = @model.filled(number, parts)
   if not next.is_possible() {
-    expect @sequence.fill(blank, parts) fails :too_short(_) | :too_long(_)
+    expect @refusal(blank, parts) == misfit_refusal(@model, number, parts)
     return false
   }
 
@@ -60,6 +60,31 @@ fn Pair.fill(edit self, pick: Int, sketches: [Sketch]) -> ignorable Bool {
   added = @sequence.fill(blank, parts)
   @remember(sketches, added)
   true
+}
+
+// Tries to fill a blank that has been filled already, if there is one.
+fn Pair.fill_again(edit self, pick: Int, sketches: [Sketch]) {
+  var filled = List<Blank>()
+  for number, handle in @handles {
+    if handle is :blank(blank) and not @model.order.has(number) { filled.push(blank) }
+  }
+
+  if filled.is_empty() { return }
+  expect @refusal(filled[pick % filled.size], @parts(sketches)) == :not_open
+}
+
+// Returns none if the fill is accepted.
+fn Pair.refusal(edit self, blank: Blank, parts: List<Part<Int>>) -> Refusal? {
+  _ = @sequence.fill(blank, parts) catch refusal { return refusal }
+  none
+}
+
+// The refusal for parts that the model has found not to fit.
+fn misfit_refusal(model: Model, blank: Size, parts: [Part<Int>]) -> Refusal {
+  var alone = Model.new()
+  alone.extend(parts)
+  misfit = Misfit { length: alone.length(), room: model.room(blank) }
+  if misfit.length.min < misfit.room.min { :too_short(misfit) } else { :too_long(misfit) }
 }
 
 fn Pair.release(edit self) {
@@ -87,7 +112,7 @@ fn Pair.compare(self) {
 }
 
 type Sketches = List<Sketch> where it.size <= 4
-type Step = extend(Sketches) | fill(u8, Sketches) | release
+type Step = extend(Sketches) | fill(u8, Sketches) | fill_again(u8, Sketches) | release
 type Steps = List<Step> where it.size <= 14
 
 test "every answer agrees with the model, after any steps" (steps: Steps) {
@@ -96,6 +121,7 @@ test "every answer agrees with the model, after any steps" (steps: Steps) {
     match step {
       :extend(sketches) => pair.extend(sketches)
       :fill(pick, sketches) => pair.fill(pick, sketches)
+      :fill_again(pick, sketches) => pair.fill_again(pick, sketches)
       :release => pair.release()
     }
 
@@ -122,10 +148,33 @@ test "every answer agrees with the model, where nested limits bind each other" {
       sketches = List.filled_by(rng.below(4), _ => random_sketch(edit rng))
       if pair.sequence.blocker() is none { break }
       if pair.fill(rng.below(100), sketches) { accepted += 1 } else { refused += 1 }
+      pair.fill_again(seed + accepted + refused, sketches)
       pair.compare()
       pair.release()
     }
   }
 
   expect accepted > 300 and refused > 300
+}
+
+// An installment's last blank takes over the gap of the blank that it fills, and may get its link.
+test "a blank that was filled by an installment can't be filled again" {
+  installment: List<Sketch> = each([:blank(0, none)], [:item, :blank(0, none)])
+  var pair = Pair {}
+  pair.extend([:blank(2, 4), :item])
+  for filled in 1..=4 {
+    expect pair.fill(0, installment)
+    for pick in 0..filled {
+      pair.fill_again(pick, [])
+      pair.fill_again(pick, [:item, :item])
+      pair.fill_again(pick, installment)
+      pair.compare()
+    }
+
+    pair.release()
+  }
+
+  expect pair.fill(0, [:item, :item])
+  pair.compare()
+  pair.release()
 }
