@@ -43,6 +43,18 @@ fn Pair.extend(edit self, sketches: [Sketch]) {
   @remember(sketches, added)
 }
 
+fn Pair.append(edit self, sketch: Sketch) {
+  parts = @parts([sketch])
+  @model.extend(parts)
+  handle: Handle = match parts[0] {
+    :item(value) => :item(@sequence.append(value))
+    :blank(Limits { min: 0, max: none }) => :blank(@sequence.append_blank())
+    :blank(limits) => :blank(@sequence.append_blank(limits))
+  }
+
+  @handles.push(handle)
+}
+
 // Tries to fill one of the open blanks, and returns whether it did.
 fn Pair.fill(edit self, pick: Int, sketches: [Sketch]) -> ignorable Bool {
   open = @model.order.filter(part => @model.part(part) is :blank(_))
@@ -112,13 +124,21 @@ fn Pair.compare(self) {
 }
 
 type Sketches = List<Sketch> where it.size <= 4
-type Step = extend(Sketches) | fill(u8, Sketches) | fill_again(u8, Sketches) | release
+
+type Step =
+  | append(Sketch)
+  | extend(Sketches)
+  | fill(u8, Sketches)
+  | fill_again(u8, Sketches)
+  | release
+
 type Steps = List<Step> where it.size <= 14
 
 test "every answer agrees with the model, after any steps" (steps: Steps) {
   var pair = Pair {}
   for step in steps {
     match step {
+      :append(sketch) => pair.append(sketch)
       :extend(sketches) => pair.extend(sketches)
       :fill(pick, sketches) => pair.fill(pick, sketches)
       :fill_again(pick, sketches) => pair.fill_again(pick, sketches)
