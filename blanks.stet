@@ -3,6 +3,8 @@
 
 pub module
 
+part proofs/parts
+
 import ./backlog {
   Backlog, Entry, as_entries, count_blanks, entries_of, first_blank_in, has_blank, replaced,
 }
@@ -126,10 +128,15 @@ pub fn Sequence.fill(edit self, blank: Blank, take parts: List<Part<T>>) -> igno
     fails Refusal {
   // It's refused just when the blank isn't open, or has no room for any length that the parts can
   // have.
-  spec length = layout.bounds_of((old parts).map(part => shape_of(part)))
-  claim succeeds
-    == (has_blank((old self).entries(), blank)
-      and length.overlap((old @layout).room_bounds(blank.gap)).is_possible())
+  spec length = given.length_of(old parts)
+  spec room = (old @layout).room_bounds(blank.gap)
+  spec is_open = has_blank((old self).entries(), blank)
+  claim succeeds == (is_open and length.overlap(room).is_possible())
+
+  // A refusal gives the true reason.
+  claim (fails :not_open) == not is_open
+  claim if fails :too_short(misfit) { misfit.is_of(length, room) and not length.reaches(room.min) }
+  claim if fails :too_long(misfit) { misfit.is_of(length, room) and not room.reaches(length.min) }
   claim if fails { identical(self, old self) }
   claim @narrows(old self)
 
@@ -151,6 +158,7 @@ pub fn Sequence.fill(edit self, blank: Blank, take parts: List<Part<T>>) -> igno
 
   if not @backlog.is_open(blank) { fail :not_open }
   shapes = parts.map(part => shape_of(part))
+  proof shapes_keep_length(parts, shapes)
   proof layout.room_is_possible(@layout, blank.gap)
   check_fit(layout.length_of(shapes), @layout.room(blank.gap))
 
@@ -205,6 +213,10 @@ internal spec fn Sequence.entries(self) -> [Entry<T>] { @backlog.entries() }
 internal spec fn Sequence.has(self, item: Item) -> Bool { @layout.has_place(item.place) }
 
 internal spec fn Sequence.range(self, item: Item) -> Bounds { @layout.offset_bounds(item.place) }
+
+spec fn Misfit.is_of(self, length: Bounds, room: Bounds) -> Bool {
+  @length.bounds() == length and @room.bounds() == room
+}
 
 // It has all of an earlier sequence's items, and none of their ranges is wider.
 spec fn Sequence.narrows(self, earlier: Sequence<T>) -> Bool {
