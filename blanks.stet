@@ -8,8 +8,8 @@ part proofs/parts
 import ./backlog {
   Backlog, Entry, as_entries, count_blanks, entries_of, first_blank_in, has_blank, replaced,
 }
-import ./bounds { Bounds }
-import ./layout { Layout, Place, Shape }
+import ./bounds { Bounds, unlimited }
+import ./layout { Filling, Layout, Place, Shape }
 import ./parts as given
 import ./span
 
@@ -103,8 +103,11 @@ pub fn Sequence.extend(edit self, take parts: List<Part<T>>) -> ignorable Added 
   claim identical(@entries(), (old self).entries() + entries_of(old parts, result.blanks))
   claim result.blanks.size == count_blanks(old parts) and result.items.all(item => @has(item))
   claim @narrows(old self)
+  claim @binds(result.blanks, old parts, unlimited())
 
-  placed = @layout.append(parts.map(part => shape_of(part)))
+  shapes = parts.map(part => shape_of(part))
+  placed = @layout.append(shapes)
+  proof appended_rooms(@layout, parts, shapes, placed, old @layout)
   proof layout.offsets_narrow(@layout, old @layout)
   Added {
     items: placed.items.map(place => Item { place }),
@@ -156,6 +159,8 @@ pub fn Sequence.fill(edit self, blank: Blank, take parts: List<Part<T>>) -> igno
     every added in result.blanks { not has_blank((old self).entries(), added) }
   }
 
+  claim if succeeds { @binds(result.blanks, old parts, room) }
+
   if not @backlog.is_open(blank) { fail :not_open }
   shapes = parts.map(part => shape_of(part))
   proof shapes_keep_length(parts, shapes)
@@ -163,6 +168,8 @@ pub fn Sequence.fill(edit self, blank: Blank, take parts: List<Part<T>>) -> igno
   check_fit(layout.length_of(shapes), @layout.room(blank.gap))
 
   placed = @layout.fill(blank.gap, shapes)
+  spec filling = Filling { gap: blank.gap, shapes, places: placed.items, gaps: placed.gaps }
+  proof new_rooms(@layout, parts, filling, old @layout)
   proof layout.offsets_narrow(@layout, old @layout)
   Added {
     items: placed.items.map(place => Item { place }),
@@ -213,6 +220,17 @@ internal spec fn Sequence.entries(self) -> [Entry<T>] { @backlog.entries() }
 internal spec fn Sequence.has(self, item: Item) -> Bool { @layout.has_place(item.place) }
 
 internal spec fn Sequence.range(self, item: Item) -> Bounds { @layout.offset_bounds(item.place) }
+
+// The nth handle is for the nth blank in the parts. It has room for just what the limits given for
+// that blank allow, of the room that the other parts leave.
+internal spec fn Sequence.binds(self, handles: [Blank], parts: [Part<T>], room: Bounds) -> Bool {
+  every at, part in parts {
+    if part is :blank(_) {
+      handles.get(count_blanks(parts[..at])) is some(handle)
+        and @layout.room_bounds(handle.gap) == given.share_of(room, parts, at)
+    }
+  }
+}
 
 spec fn Misfit.is_of(self, length: Bounds, room: Bounds) -> Bool {
   @length.bounds() == length and @room.bounds() == room

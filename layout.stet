@@ -4,7 +4,7 @@
 // blank. An open section has a gap at its end, which may yet take any number of items that the
 // limits allow. A section's limits go on binding all that's inside it after it has been filled.
 
-part meaning, proofs/layout, proofs/narrowing, proofs/endings, proofs/packing
+part meaning, proofs/layout, proofs/filling, proofs/narrowing, proofs/endings, proofs/packing
 
 import ./bounds { Bounds, only, unlimited }
 import ./span { Span, any_length, exactly }
@@ -151,6 +151,9 @@ pub fn Layout.append(edit self, shapes: [Shape]) -> Placed {
     if (old self).is_open(id) { @is_open(id) }
   }
 
+  claim @is_after(appending(shapes, result.items, result.gaps), old self)
+
+  prove written_of(shapes + [Shape.blank(any_length)]) == shapes
   @write(root, shapes)
 }
 
@@ -169,6 +172,8 @@ pub fn Layout.fill(edit self, gap: SectionId, shapes: [Shape]) -> Placed {
     if (old self).is_open(id) and id != gap { @is_open(id) }
   }
 
+  claim @is_after(Filling { gap, shapes, places: result.items, gaps: result.gaps }, old self)
+
   // A worker that writes in installments ends each with a blank for the rest. With no limits of its
   // own, that blank can be this section's gap again, so the tree doesn't get deeper each time.
   continues = shapes.last() == :blank(any_length)
@@ -179,7 +184,9 @@ pub fn Layout.fill(edit self, gap: SectionId, shapes: [Shape]) -> Placed {
   spec earlier = (old @sections)[gap]
   proof parts_are_possible(earlier, earlier.item_count, earlier.children.spans.size)
   prove @sections[gap].contents() == earlier.bounds_written().plus(bounds_of(shapes))
+  prove @wrote(gap, written_of(shapes), placed.items, old self)
   @update_ancestors(gap)
+  prove @wrote(gap, written_of(shapes), placed.items, old self)
   placed
 }
 
@@ -190,12 +197,18 @@ fn Layout.write(edit self, id: SectionId, shapes: [Shape]) -> Placed {
   claim @sections[id].bounds_written()
     == (old @sections)[id].bounds_written().plus(bounds_of(shapes))
   claim @opened(result.gaps, old self) and result.items.all(place => @has_place(place))
+  claim @wrote(id, shapes, result.items, old self)
+  claim result.gaps.size == blanks_in(shapes)
+    and every n, gap in result.gaps { gap == (old @sections).size + n }
 
   var placed = Placed { items: [], gaps: [] }
   for at, shape in shapes {
     invariant @opened(placed.gaps, old self) and placed.items.all(place => @has_place(place))
     invariant @sections[id].bounds_written()
       == (old @sections)[id].bounds_written().plus(bounds_of(shapes[..at]))
+    invariant @wrote(id, shapes[..at], placed.items, old self)
+    invariant placed.gaps.size == blanks_in(shapes[..at])
+      and every n, gap in placed.gaps { gap == (old @sections).size + n }
 
     match shape {
       :item => placed.items.push(@add_item(id))
@@ -240,15 +253,21 @@ fn Layout.update_ancestors(edit self, changed: SectionId) {
   proved require @can_pass_up(changed)
   claim @is_valid() and @follows(old self)
   claim identical(@sections[changed], (old @sections)[changed])
+  claim @is_as_written(old self) and @allowed(changed) == (old self).allowed(changed)
 
   var id = changed
   while id != root {
     // Only this section's recorded length is out of date.
     invariant @can_pass_up(id) and @follows(old self)
     invariant id <= changed and identical(@sections[changed], (old @sections)[changed])
+    invariant @is_as_written(old self) and @allowed(changed) == (old self).allowed(changed)
+    invariant (old self).is_inside(changed, id)
     decreases id
 
+    spec earlier = self
     @update_parent(id)
+    proof allowed_inside_is_unchanged(self, earlier, old self, changed, id)
+    proof is_inside_parent(old self, changed, id)
     id = @sections[id].start.section
   }
 }
@@ -256,6 +275,8 @@ fn Layout.update_ancestors(edit self, changed: SectionId) {
 fn Layout.update_parent(edit self, id: SectionId) {
   proved require id != root and @can_pass_up(id)
   claim @follows(old self) and @can_pass_up(@sections[id].start.section)
+  claim @is_as_written(old self) and @allowed(id) == (old self).allowed(id)
+  claim every other in id..@sections.size { identical(@sections[other], (old @sections)[other]) }
 
   start = @sections[id].start
   proof parent_splits(self, id)
@@ -265,4 +286,8 @@ fn Layout.update_parent(edit self, id: SectionId) {
   prove @is_tree()
   proof parent_splits(self, id)
   proof allowed_is_unchanged(self, old self, start.section)
+  spec spans = @sections[start.section].children.spans
+  spec earlier_spans = (old @sections)[start.section].children.spans
+  proof totals.totals_agree(spans, earlier_spans, 0, start.children)
+  proof totals.totals_agree(spans, earlier_spans, start.children + 1, spans.size)
 }

@@ -239,3 +239,108 @@ pub spec fn Layout.opened(self, ids: [SectionId], earlier: Layout) -> Bool {
     every i in 0..j { ids[i] < ids[j] }
   }
 }
+
+// What a call records
+
+pub spec fn blanks_in(shapes: [Shape]) -> Int { shapes.count(shape => shape is :blank(_)) }
+
+// A place is where this section will end, once some more shapes have been written to it.
+spec fn Section.ends_at(self, place: Place, more: [Shape]) -> Bool {
+  place.items == @item_count + more.size - blanks_in(more)
+    and place.children == @children.spans.size + blanks_in(more)
+}
+
+// Nothing has been written to it since an earlier time, though its children may have narrowed.
+spec fn Section.is_as_written(self, earlier: Section) -> Bool {
+  @item_count == earlier.item_count
+    and @children.spans.size == earlier.children.spans.size
+    and @is_open == earlier.is_open
+}
+
+spec fn Layout.is_as_written(self, earlier: Layout) -> Bool {
+  @sections.size == earlier.sections.size
+    and every id in 0..@sections.size { @sections[id].is_as_written(earlier.sections[id]) }
+}
+
+spec fn Section.is_new(self) -> Bool { @item_count == 0 and @children.spans.size == 0 and @is_open }
+
+// Since an earlier layout, just these shapes have been written, at the end of one section. Each
+// blank has become a new section with that blank's limits, and each item has one of the places.
+spec fn Layout.wrote(
+  self,
+  id: SectionId,
+  shapes: [Shape],
+  places: [Place],
+  earlier: Layout,
+) -> Bool {
+  first = earlier.sections.size
+  if not (id < first and @sections.size == first + blanks_in(shapes)) { return false }
+  (section, was) = (@sections[id], earlier.sections[id])
+  places.size == shapes.size - blanks_in(shapes)
+    and section.item_count == was.item_count + places.size
+    and section.children.spans.size == was.children.spans.size + blanks_in(shapes)
+    and was.children.spans.is_prefix_of(section.children.spans)
+    and (every other in 0..first {
+      other == id or @sections[other].is_as_written(earlier.sections[other])
+    })
+    and (every child in first..@sections.size {
+      @sections[child].is_new()
+        and @sections[child].start.section == id
+        and @sections[child].start.children == was.children.spans.size + child - first
+    })
+    and every at, shape in shapes {
+      match shape {
+        :item => places.get(at - blanks_in(shapes[..at])) is some(place)
+          and place.section == id
+          and was.ends_at(place, shapes[..at])
+        :blank(limits) => @sections.get(first + blanks_in(shapes[..at])) is some(child)
+          and child.limits == limits
+          and was.ends_at(child.start, shapes[..at])
+      }
+    }
+}
+
+// The shapes that a fill writes. A last blank with no limits is left as the section's own gap.
+spec fn written_of(shapes: [Shape]) -> [Shape] {
+  if shapes.last() == :blank(any_length) { shapes[..shapes.size - 1] } else { shapes }
+}
+
+// A fill as the layout sees it, with the places of its items and the gaps of its blanks.
+pub spec data Filling {
+  gap: SectionId,
+  shapes: List<Shape>,
+  places: List<Place>,
+  gaps: List<SectionId>,
+}
+
+// Appending is filling the root's gap with the shapes, and a last blank that keeps it open.
+pub spec fn appending(shapes: [Shape], places: [Place], gaps: [SectionId]) -> Filling {
+  Filling { gap: root, shapes: shapes + [Shape.blank(any_length)], places, gaps: gaps + [root] }
+}
+
+// It's what a fill has made of an earlier layout.
+pub spec fn Layout.is_after(self, filling: Filling, earlier: Layout) -> Bool {
+  opaque
+
+  Filling { gap, shapes, places, gaps } = filling
+  written = written_of(shapes)
+  @is_valid()
+    and earlier.is_valid()
+    and @follows(earlier)
+    and earlier.is_open(gap)
+    and @wrote(gap, written, places, earlier)
+    and @is_open(gap) == (written.size < shapes.size)
+    and @allowed(gap) == earlier.allowed(gap)
+    and gaps.size == blanks_in(shapes)
+    and every n, id in gaps {
+      id == if n < blanks_in(written) { earlier.sections.size + n } else { gap }
+    }
+}
+
+// A section is another, or is somewhere inside it.
+spec fn Layout.is_inside(self, id: Int, outer: Int) -> Bool {
+  decreases max(id, 0)
+  claim if result { outer <= id }
+
+  id == outer or (@has_parent(id) and @is_inside(@sections[id].start.section, outer))
+}

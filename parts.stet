@@ -22,6 +22,16 @@ internal spec fn Part.bounds(self) -> Bounds {
 
 // How long some parts can be together, by the limits that the caller gave.
 pub spec fn length_of<T: Owned>(parts: [Part<T>]) -> Bounds {
+  claim result.is_possible()
+
   last = parts.last() else return only(0)
   length_of(parts[..parts.size - 1]).plus(last.bounds())
+}
+
+// The lengths that one of some parts can have, if they all have to fit in a room.
+internal spec fn share_of<T: Owned>(room: Bounds, parts: [Part<T>], at: Int) -> Bounds {
+  require 0 <= at < parts.size
+
+  others = length_of(parts[..at]).plus(length_of(parts[at + 1..]))
+  parts[at].bounds().overlap(room.minus(others))
 }

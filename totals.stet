@@ -99,3 +99,11 @@ pub proof fn total_narrows(spans: [Span], earlier: [Span], from: Int, to: Int) {
 
   if from < to { total_narrows(spans, earlier, from, to - 1) }
 }
+
+pub proof fn totals_agree(spans: [Span], others: [Span], from: Int, to: Int) {
+  require 0 <= from <= to <= spans.size, to <= others.size
+  require every at in from..to { spans[at] == others[at] }
+  claim total(spans, from, to) == total(others, from, to)
+
+  if from < to { totals_agree(spans, others, from, to - 1) }
+}

@@ -61,3 +61,37 @@ pub proof fn room_is_possible(layout: Layout, gap: SectionId) {
   parts_are_possible(section, section.item_count, section.children.spans.size)
   contents_are_allowed(layout, gap)
 }
+
+proof fn is_inside_parent(layout: Layout, id: Int, outer: Int) {
+  require layout.is_inside(id, outer), layout.has_parent(outer)
+  claim layout.is_inside(id, layout.sections[outer].start.section)
+  decreases max(id, 0)
+
+  if id != outer {
+    is_inside_parent(layout, layout.sections[id].start.section, outer)
+  }
+}
+
+// What's inside a section only sees its surroundings through what that section is allowed.
+proof fn allowed_inside_is_unchanged(
+  layout: Layout,
+  earlier: Layout,
+  first: Layout,
+  id: Int,
+  outer: Int,
+) {
+  require 0 <= outer <= id < layout.sections.size
+  require layout.sections.size == earlier.sections.size == first.sections.size
+  require earlier.follows(first), first.is_inside(id, outer)
+  require every other in outer..layout.sections.size {
+    identical(layout.sections[other], earlier.sections[other])
+  }
+
+  require layout.allowed(outer) == earlier.allowed(outer)
+  claim layout.allowed(id) == earlier.allowed(id)
+  decreases id
+
+  if id != outer {
+    allowed_inside_is_unchanged(layout, earlier, first, first.sections[id].start.section, outer)
+  }
+}

@@ -19,3 +19,47 @@ proof fn shapes_keep_length<T: Owned>(parts: [Part<T>], shapes: [Shape]) {
     shapes_keep_length(parts[..parts.size - 1], shapes[..shapes.size - 1])
   }
 }
+
+proof fn shapes_keep_count<T: Owned>(parts: [Part<T>], shapes: [Shape], to: Int) {
+  require 0 <= to <= parts.size, to <= shapes.size, are_shapes_of(shapes[..to], parts[..to])
+  claim layout.blanks_in(shapes[..to]) == count_blanks(parts[..to])
+
+  if to > 0 { shapes_keep_count(parts, shapes, to - 1) }
+}
+
+proof fn new_rooms<T: Owned>(now: Layout, parts: [Part<T>], filling: Filling, earlier: Layout) {
+  require now.is_after(filling, earlier), are_shapes_of(filling.shapes, parts)
+  claim every at, part in parts {
+    if part is :blank(_) {
+      filling.gaps.get(count_blanks(parts[..at])) is some(gap)
+        and now.room_bounds(gap) == given.share_of(earlier.room_bounds(filling.gap), parts, at)
+    }
+  } by {
+    layout.new_room(now, filling, earlier, at)
+    shapes_keep_count(parts, filling.shapes, at)
+    shapes_keep_length(parts[..at], filling.shapes[..at])
+    shapes_keep_length(parts[at + 1..], filling.shapes[at + 1..])
+  }
+}
+
+proof fn appended_rooms<T: Owned>(
+  now: Layout,
+  parts: [Part<T>],
+  shapes: [Shape],
+  placed: layout.Placed,
+  earlier: Layout,
+) {
+  spec filling = layout.appending(shapes, placed.items, placed.gaps)
+
+  require now.is_after(filling, earlier), are_shapes_of(shapes, parts)
+
+  claim every at, part in parts {
+    if part is :blank(_) {
+      placed.gaps.get(count_blanks(parts[..at])) is some(gap)
+        and now.room_bounds(gap) == part.bounds()
+    }
+  } by {
+    layout.new_room(now, filling, earlier, at)
+    shapes_keep_count(parts, filling.shapes, at)
+  }
+}
