@@ -184,6 +184,10 @@ pub spec fn entries_of<T: Owned>(new_parts: [Part<T>], handles: [Blank]) -> [Ent
     if entry is :blank(blank) { handles.has(blank) }
   }
 
+  claim if handles.size == count_blanks(new_parts) {
+    result.size == new_parts.size and every handle in handles { has_blank(result, handle) }
+  }
+
   last = new_parts.last() else return []
   earlier = new_parts[..new_parts.size - 1]
   if last is :item(value) { return entries_of(earlier, handles) + [Entry<T>.item(value)] }

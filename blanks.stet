@@ -9,7 +9,7 @@ import ./backlog {
   Backlog, Entry, as_entries, count_blanks, entries_of, first_blank_in, has_blank, replaced,
 }
 import ./bounds { Bounds, unlimited }
-import ./layout { Filling, Layout, Place, Shape }
+import ./layout { Ending, Filling, Layout, Place, Shape }
 import ./parts as given
 import ./span
 
@@ -104,10 +104,17 @@ pub fn Sequence.extend(edit self, take parts: List<Part<T>>) -> ignorable Added 
   claim result.blanks.size == count_blanks(old parts) and result.items.all(item => @has(item))
   claim @narrows(old self)
   claim @binds(result.blanks, old parts, unlimited())
+  claim every added in result.blanks { has_blank(@entries(), added) }
+  claim @refines(old self, none)
 
   shapes = parts.map(part => shape_of(part))
   placed = @layout.append(shapes)
   proof appended_rooms(@layout, parts, shapes, placed, old @layout)
+  proof endings_carry_back(
+    @layout,
+    layout.appending(shapes, placed.items, placed.gaps),
+    old @layout,
+  )
   proof layout.offsets_narrow(@layout, old @layout)
   Added {
     items: placed.items.map(place => Item { place }),
@@ -159,7 +166,25 @@ pub fn Sequence.fill(edit self, blank: Blank, take parts: List<Part<T>>) -> igno
     every added in result.blanks { not has_blank((old self).entries(), added) }
   }
 
-  claim if succeeds { @binds(result.blanks, old parts, room) }
+  claim if succeeds {
+    every j, added in result.blanks {
+      has_blank(@entries(), added) and not result.blanks[..j].has(added)
+    }
+  }
+
+  // The new blanks are bound by their own limits, and all the parts by those of the old one.
+  claim if succeeds {
+    @binds(result.blanks, old parts, room) and @refines(old self, blank)
+  }
+
+  claim if succeeds {
+    every ending: Ending {
+      if @is_ending(ending) {
+        (old self).final_length(blank, ending)
+          == result.items.size + @final_total(result.blanks, ending)
+      }
+    }
+  }
 
   if not @backlog.is_open(blank) { fail :not_open }
   shapes = parts.map(part => shape_of(part))
@@ -171,16 +196,21 @@ pub fn Sequence.fill(edit self, blank: Blank, take parts: List<Part<T>>) -> igno
   spec filling = Filling { gap: blank.gap, shapes, places: placed.items, gaps: placed.gaps }
   proof new_rooms(@layout, parts, filling, old @layout)
   proof layout.offsets_narrow(@layout, old @layout)
-  Added {
+  proof endings_carry_back(@layout, filling, old @layout)
+  added = Added {
     items: placed.items.map(place => Item { place }),
     blanks: @backlog.fill(blank, parts, placed.gaps),
   }
+
+  proof totals_by_gap(@layout, added.blanks, placed.gaps)
+  added
 }
 
 // Takes out the items before the first open blank. Each item is released once, in its final order.
 pub fn Sequence.release(edit self) -> List<T> {
   claim identical((old self).entries(), as_entries(result) + @entries())
   claim @entries().first() is not some(:item(_))
+  claim identical(@layout, old @layout) and @refines(old self, none)
 
   @backlog.release()
 }
@@ -220,6 +250,36 @@ internal spec fn Sequence.entries(self) -> [Entry<T>] { @backlog.entries() }
 internal spec fn Sequence.has(self, item: Item) -> Bool { @layout.has_place(item.place) }
 
 internal spec fn Sequence.range(self, item: Item) -> Bounds { @layout.offset_bounds(item.place) }
+
+internal spec fn Sequence.is_ending(self, ending: Ending) -> Bool {
+  @layout.is_ending(ending.lengths)
+}
+
+// How many items an open blank gets in an ending.
+internal spec fn Sequence.final_length(self, blank: Blank, ending: Ending) -> Int {
+  @layout.final_gap(blank.gap, ending.lengths)
+}
+
+internal spec fn Sequence.final_total(self, handles: [Blank], ending: Ending) -> Int {
+  handles.sum(blank => @final_length(blank, ending))
+}
+
+// Each of its endings is also one of an earlier sequence. The blanks that were open then, apart
+// from one that has been filled, are open now and get the same lengths.
+internal spec fn Sequence.refines(self, earlier: Sequence<T>, filled: Blank?) -> Bool {
+  (every ending: Ending {
+    if @is_ending(ending) { earlier.is_ending(ending) }
+  })
+    and every blank: Blank {
+      if has_blank(earlier.entries(), blank) and blank != filled {
+        has_blank(@entries(), blank) and every ending: Ending {
+          if @is_ending(ending) {
+            @final_length(blank, ending) == earlier.final_length(blank, ending)
+          }
+        }
+      }
+    }
+}
 
 // The nth handle is for the nth blank in the parts. It has room for just what the limits given for
 // that blank allow, of the room that the other parts leave.

@@ -5,11 +5,15 @@ part of layout
 // What a layout means
 
 // An ending gives every section a final length, in a way that keeps all the limits. It reads none
-// of the spans that the layout has worked out.
+// of the spans that the layout has worked out. It may go on to sections that don't exist yet, so
+// that it can be an ending both before a fill and after it.
 pub spec fn Layout.is_ending(self, lengths: [Int]) -> Bool {
-  lengths.size == @sections.size
+  lengths.size >= @sections.size
     and every id, section in @sections { section.can_end(lengths[id], lengths) }
 }
+
+// An `every` needs this to range over lengths of any size.
+pub spec data Ending { lengths: List<Int> }
 
 spec fn Section.can_end(self, length: Int, lengths: [Int]) -> Bool {
   written = @final_written(lengths)

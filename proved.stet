@@ -1,10 +1,11 @@
 // Laws about several calls. This file is only here for its proofs, and users can't import it.
 
-part proofs/order
+part proofs/limits, proofs/order
 
 import ./backlog { Entry, count_blanks, entries_of, has_blank, replaced }
-import ./blanks { Blank, Item, Part, Sequence }
-import ./layout { Packing }
+import ./blanks { Added, Blank, Item, Part, Sequence }
+import ./bounds { Bounds }
+import ./layout { Ending, Packing }
 
 pub data Fill { blank: Blank, parts: List<Part<Int>> }
 
@@ -51,6 +52,64 @@ pub fn range_only_narrows(edit sequence: Sequence<Int>, item: Item, changes: [Ch
   if last.earliest < first.earliest { return false }
   promised = first.latest else return true
   last.latest is some(latest) and latest <= promised
+}
+
+// Fills the target, or appends if there's none. It returns none if the fill is refused.
+fn add(edit sequence: Sequence<Int>, target: Blank?, parts: List<Part<Int>>) -> Added? {
+  blank = target else return sequence.extend(parts)
+  sequence.fill(blank, parts) catch _ { return none }
+}
+
+// Once a blank and all the blanks inside it have been filled, the number of items that went into
+// them is within the limits that the caller gave for it.
+pub fn limits_are_kept(
+  edit sequence: Sequence<Int>,
+  target: Blank?,
+  parts: List<Part<Int>>,
+  at: Size,
+  changes: [Change],
+) -> Bool {
+  claim result
+
+  :blank(limits) = parts.get(at) else return true
+  first = add(edit sequence, target, parts) else return true
+  var inside: List<Blank> = [first.blanks[parts[..at].count(part => part is :blank(_))]]
+  var count = 0
+  spec allowed = parts[at].bounds()
+  proof starts_within(sequence, inside[0], allowed)
+  for change in changes {
+    invariant is_bound(sequence, inside, count, allowed)
+
+    spec earlier = sequence
+    match change {
+      :extend(more) => {
+        _ = sequence.extend(more)
+        proof stays_bound(sequence, earlier, none, inside, count, allowed)
+      }
+      :fill(blank, more) => {
+        added = sequence.fill(blank, more) catch _ { continue }
+        if inside.find(blank) is some(index) {
+          proof splits_bound(sequence, earlier, inside, index, added, count, allowed)
+          _ = inside.remove(index)
+          inside.extend(added.blanks)
+          count += added.items.size
+        } else {
+          proof stays_bound(sequence, earlier, blank, inside, count, allowed)
+        }
+      }
+      :release => {
+        _ = sequence.release()
+        proof stays_bound(sequence, earlier, none, inside, count, allowed)
+      }
+    }
+  }
+
+  proof can_be_finished(sequence)
+  prove sequence.is_ending(Ending {
+    lengths: sequence.layout.packed(Packing { toward: :front, slack: 0 }),
+  })
+
+  not inside.is_empty() or limits.min <= count <= (limits.max else count)
 }
 
 // The rest are about endings. An ending is a way that the sequence could be finished: a final

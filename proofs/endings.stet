@@ -25,7 +25,7 @@ pub proof fn room_holds(layout: Layout, lengths: [Int], gap: SectionId) {
 
 // For a point that ends up with `inside` of its section's items before it.
 proof fn climb_holds(layout: Layout, lengths: [Int], id: Int, sides: Sides, inside: Int) {
-  require layout.is_valid(), layout.is_ending(lengths), 0 <= id < lengths.size
+  require layout.is_valid(), layout.is_ending(lengths), 0 <= id < layout.sections.size
   require sides.before.has(inside),
     sides.after.has(lengths[id] - inside),
     0 <= inside <= lengths[id]
@@ -42,7 +42,7 @@ proof fn climb_holds(layout: Layout, lengths: [Int], id: Int, sides: Sides, insi
 }
 
 proof fn allowed_holds(layout: Layout, lengths: [Int], id: Int) {
-  require layout.is_valid(), layout.is_ending(lengths), 0 <= id < lengths.size
+  require layout.is_valid(), layout.is_ending(lengths), 0 <= id < layout.sections.size
   claim layout.allowed(id).has(lengths[id])
   decreases id
 

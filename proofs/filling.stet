@@ -1,4 +1,4 @@
-// What a fill means for the blanks that it adds.
+// What a fill means for the blanks that it adds, and for the ways of finishing.
 
 part of layout
 
@@ -76,5 +76,84 @@ proof fn run_is_recorded(
       prove layout.sections[child].is_new() and layout.sections[child].limits == limits
       prove layout.recorded(child) == limits.bounds()
     }
+  }
+}
+
+// A way of finishing after a fill was one before it too, in which the gap took all the new parts.
+pub proof fn ending_carries_back(
+  layout: Layout,
+  filling: Filling,
+  earlier: Layout,
+  lengths: [Int],
+) {
+  require layout.is_after(filling, earlier), layout.is_ending(lengths)
+  claim earlier.is_ending(lengths)
+  claim every id: SectionId {
+    if earlier.is_open(id) and id != filling.gap {
+      layout.final_gap(id, lengths) == earlier.final_gap(id, lengths)
+    }
+  }
+
+  claim earlier.final_gap(filling.gap, lengths)
+    == filling.places.size + filling.gaps.sum(id => layout.final_gap(id, lengths))
+
+  prove every id, section in earlier.sections {
+    id == filling.gap
+      or layout.sections[id].final_written(lengths) == section.final_written(lengths)
+  } by {
+    children_are_kept(layout, earlier, id, section.child_ids.size, lengths)
+  }
+
+  count = blanks_in(written_of(filling.shapes))
+  children_are_kept(
+    layout,
+    earlier,
+    filling.gap,
+    earlier.sections[filling.gap].child_ids.size,
+    lengths,
+  )
+  new_children_add_up(layout, filling, earlier, count, lengths)
+  prove filling.gaps.size == count + if layout.is_open(filling.gap) { 1 } else { 0 }
+}
+
+proof fn children_are_kept(layout: Layout, earlier: Layout, id: Int, count: Int, lengths: [Int]) {
+  require layout.is_tree(), earlier.is_tree(), layout.follows(earlier)
+  require 0 <= id < earlier.sections.size, 0 <= count <= earlier.sections[id].child_ids.size
+  claim final_total(layout.sections[id].child_ids, count, lengths)
+    == final_total(earlier.sections[id].child_ids, count, lengths)
+  decreases count
+
+  if count > 0 {
+    children_are_kept(layout, earlier, id, count - 1, lengths)
+    prove earlier.has_child(id, count - 1)
+    prove layout.is_in_parent(earlier.sections[id].child_ids[count - 1])
+  }
+}
+
+proof fn new_children_add_up(
+  layout: Layout,
+  filling: Filling,
+  earlier: Layout,
+  count: Int,
+  lengths: [Int],
+) {
+  require layout.is_after(filling, earlier), layout.is_ending(lengths)
+  require 0 <= count <= blanks_in(written_of(filling.shapes))
+
+  spec ids = layout.sections[filling.gap].child_ids
+  spec first = earlier.sections[filling.gap].child_ids.size
+  spec added = final_total(ids, first + count, lengths) - final_total(ids, first, lengths)
+  claim count <= filling.gaps.size
+  claim added == filling.gaps[..count].sum(id => layout.final_gap(id, lengths)) and added >= 0
+
+  decreases count
+
+  if count > 0 {
+    new_children_add_up(layout, filling, earlier, count - 1, lengths)
+    child = earlier.sections.size + count - 1
+    prove layout.is_in_parent(child) and filling.gaps[count - 1] == child
+    prove ids[first + count - 1] == child
+    prove layout.final_gap(filling.gaps[count - 1], lengths) == lengths[child]
+      and lengths[child] >= 0
   }
 }

@@ -29,6 +29,11 @@ proof fn shapes_keep_count<T: Owned>(parts: [Part<T>], shapes: [Shape], to: Int)
 
 proof fn new_rooms<T: Owned>(now: Layout, parts: [Part<T>], filling: Filling, earlier: Layout) {
   require now.is_after(filling, earlier), are_shapes_of(filling.shapes, parts)
+  claim filling.gaps.size == count_blanks(parts)
+      and filling.places.size == parts.size - filling.gaps.size by {
+    shapes_keep_count(parts, filling.shapes, parts.size)
+  }
+
   claim every at, part in parts {
     if part is :blank(_) {
       filling.gaps.get(count_blanks(parts[..at])) is some(gap)
@@ -61,5 +66,35 @@ proof fn appended_rooms<T: Owned>(
   } by {
     layout.new_room(now, filling, earlier, at)
     shapes_keep_count(parts, filling.shapes, at)
+  }
+}
+
+proof fn endings_carry_back(now: Layout, filling: Filling, earlier: Layout) {
+  require now.is_after(filling, earlier)
+  claim every ending: Ending {
+    if now.is_ending(ending.lengths) {
+      earlier.is_ending(ending.lengths)
+        and earlier.final_gap(filling.gap, ending.lengths)
+          == filling.places.size + filling.gaps.sum(id => now.final_gap(id, ending.lengths))
+        and every id: Size {
+          if earlier.is_open(id) and id != filling.gap {
+            now.final_gap(id, ending.lengths) == earlier.final_gap(id, ending.lengths)
+          }
+        }
+    }
+  } by {
+    layout.ending_carries_back(now, filling, earlier, ending.lengths)
+  }
+}
+
+proof fn totals_by_gap(now: Layout, handles: [Blank], gaps: [Size]) {
+  require backlog.have_gaps(handles, gaps), handles.size == gaps.size
+  claim every ending: Ending {
+    handles.sum(blank => now.final_gap(blank.gap, ending.lengths))
+      == gaps.sum(gap => now.final_gap(gap, ending.lengths))
+  }
+
+  if gaps.size > 0 {
+    totals_by_gap(now, handles[..gaps.size - 1], gaps[..gaps.size - 1])
   }
 }
