@@ -3,7 +3,7 @@
 
 pub module
 
-part proofs/parts
+part rows, proofs/parts, proofs/rows
 
 import ./backlog {
   Backlog, Entry, as_entries, count_blanks, entries_of, first_blank_in, has_blank, replaced,
@@ -75,7 +75,14 @@ fn check_fit(length: Span, room: Span) fails Refusal {
 }
 
 // The backlog decides the order, and the layout decides lengths and positions.
-pub type Sequence<T: Owned> { backlog: Backlog<T>, internal readonly layout: Layout }
+pub type Sequence<T: Owned> {
+  backlog: Backlog<T>,
+  internal readonly layout: Layout,
+  // Every item, released or not, and every open blank, in order.
+  internal readonly rows: ProofOnly<List<Row<T>>> = proof_only([]),
+}
+  // The backlog and the layout agree about the order.
+  claim end_with(@rows, @backlog.entries()) and are_laid_out(@rows, @layout)
   // Every blank can still meet its limits. proved.stet says what follows from this.
   claim @layout.is_valid()
   // Each open blank has a gap to itself.
@@ -93,7 +100,7 @@ pub type Sequence<T: Owned> { backlog: Backlog<T>, internal readonly layout: Lay
   }
 
 pub fn Sequence.new() -> Sequence<T> {
-  claim result.entries().size == 0
+  claim result.entries().size == 0 and result.rows.size == 0
 
   Sequence { backlog: Backlog.new(), layout: Layout.new() }
 }
@@ -102,6 +109,8 @@ pub fn Sequence.new() -> Sequence<T> {
 pub fn Sequence.extend(edit self, take parts: List<Part<T>>) -> ignorable Added {
   claim identical(@entries(), (old self).entries() + entries_of(old parts, result.blanks))
   claim result.blanks.size == count_blanks(old parts) and result.items.all(item => @has(item))
+  claim result.items.size == (old parts).size - result.blanks.size
+  claim identical(@rows, old @rows + rows_of(old parts, result.items, result.blanks))
   claim @narrows(old self)
   claim @binds(result.blanks, old parts, unlimited())
   claim every added in result.blanks { has_blank(@entries(), added) }
@@ -110,16 +119,19 @@ pub fn Sequence.extend(edit self, take parts: List<Part<T>>) -> ignorable Added 
   shapes = parts.map(part => shape_of(part))
   placed = @layout.append(shapes)
   proof appended_rooms(@layout, parts, shapes, placed, old @layout)
-  proof endings_carry_back(
-    @layout,
-    layout.appending(shapes, placed.items, placed.gaps),
-    old @layout,
-  )
+  spec filling = layout.appending(shapes, placed.items, placed.gaps)
+  proof endings_carry_back(@layout, filling, old @layout)
   proof layout.offsets_narrow(@layout, old @layout)
-  Added {
+  added = Added {
     items: placed.items.map(place => Item { place }),
     blanks: @backlog.append(parts, placed.gaps),
   }
+
+  proof shapes_keep_count(old parts, shapes, shapes.size)
+  proof rows_are_entries(old parts, added.items, added.blanks)
+  proof extend_keeps_layout(@layout, @rows, old parts, added, filling, old @layout)
+  @rows = proof_only(@rows + rows_of(old parts, added.items, added.blanks))
+  added
 }
 
 // Adds an item at the end.
@@ -172,6 +184,16 @@ pub fn Sequence.fill(edit self, blank: Blank, take parts: List<Part<T>>) -> igno
     }
   }
 
+  claim if succeeds {
+    result.items.size == (old parts).size - result.blanks.size
+      and identical(
+        @rows,
+        with_filling(old @rows, blank, rows_of(old parts, result.items, result.blanks)),
+      )
+  }
+
+  claim @released_count() == (old self).released_count()
+
   // The new blanks are bound by their own limits, and all the parts by those of the old one.
   claim if succeeds {
     @binds(result.blanks, old parts, room) and @refines(old self, blank)
@@ -203,6 +225,17 @@ pub fn Sequence.fill(edit self, blank: Blank, take parts: List<Part<T>>) -> igno
   }
 
   proof totals_by_gap(@layout, added.blanks, placed.gaps)
+  proof fill_keeps_entries(@rows, (old self).entries(), blank, old parts, added)
+  proof fill_keeps_layout(
+    @layout,
+    @rows,
+    row_of(@rows, blank),
+    old parts,
+    added,
+    filling,
+    old @layout,
+  )
+  @rows = proof_only(with_filling(@rows, blank, rows_of(old parts, added.items, added.blanks)))
   added
 }
 
@@ -246,6 +279,8 @@ pub fn Sequence.length(self) -> Span { @layout.length() }
 
 // The items that haven't been released, and the open blanks, in order.
 internal spec fn Sequence.entries(self) -> [Entry<T>] { @backlog.entries() }
+
+internal spec fn Sequence.released_count(self) -> Int { @rows.size - @entries().size }
 
 internal spec fn Sequence.has(self, item: Item) -> Bool { @layout.has_place(item.place) }
 

@@ -53,6 +53,12 @@ pub spec fn Layout.final_gap(self, gap: SectionId, lengths: [Int]) -> Int {
   (lengths.get(gap) else 0) - section.final_written(lengths)
 }
 
+// How many items come before a section's gap in an ending.
+pub spec fn Layout.gap_start(self, gap: SectionId, lengths: [Int]) -> Int {
+  section = @sections.get(gap) else return 0
+  @final_start(gap, lengths) + section.final_written(lengths)
+}
+
 // What the code works out
 
 spec fn Section.bounds_before(self, items: Int, children: Int) -> Bounds {

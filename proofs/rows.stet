@@ -1,0 +1,276 @@
+// Why the tree of lengths keeps the rows in their order.
+
+part of blanks
+
+// The handles are those of a filling, which for an append has one more blank than the parts.
+spec fn Added.is_from<T: Owned>(self, parts: [Part<T>], filling: Filling) -> Bool {
+  parts.size <= filling.shapes.size
+    and are_shapes_of(filling.shapes[..parts.size], parts)
+    and @blanks.size == count_blanks(parts)
+    and @items.size == parts.size - @blanks.size
+    and backlog.have_gaps(@blanks, filling.gaps)
+    and every n, item in @items { filling.places.get(n) == item.place }
+}
+
+proof fn row_is_part<T: Owned>(
+  now: Layout,
+  parts: [Part<T>],
+  added: Added,
+  filling: Filling,
+  at: Int,
+  ending: Ending,
+) {
+  require added.is_from(parts, filling), 0 <= at < parts.size
+
+  spec row = rows_of(parts, added.items, added.blanks)[at]
+  claim row.final_start(now, ending) == now.part_start(filling, at, ending.lengths)
+  claim row.final_length(now, ending) == now.part_length(filling, at, ending.lengths)
+
+  shapes_keep_count(parts, filling.shapes, at)
+}
+
+proof fn new_rows_meet<T: Owned>(
+  now: Layout,
+  parts: [Part<T>],
+  added: Added,
+  filling: Filling,
+  earlier: Layout,
+  ending: Ending,
+) {
+  require now.is_after(filling, earlier),
+    now.is_ending(ending.lengths),
+    added.is_from(parts, filling)
+
+  spec rows = rows_of(parts, added.items, added.blanks)
+  spec from = earlier.gap_start(filling.gap, ending.lengths)
+  spec to = if parts.size < filling.shapes.size {
+    now.part_start(filling, parts.size, ending.lengths)
+  } else {
+    from + earlier.final_gap(filling.gap, ending.lengths)
+  }
+
+  claim every at in 0..=rows.size { meet_at(rows, at, from, to, now, ending) } by {
+    layout.parts_meet(now, filling, earlier, at, ending.lengths)
+    if at > 0 { row_is_part(now, parts, added, filling, at - 1, ending) }
+    if at < parts.size { row_is_part(now, parts, added, filling, at, ending) }
+  }
+}
+
+proof fn old_rows_stay<T: Owned>(
+  now: Layout,
+  rows: [Row<T>],
+  from: Int,
+  to: Int,
+  filling: Filling,
+  earlier: Layout,
+  ending: Ending,
+) {
+  require now.is_after(filling, earlier), now.is_ending(ending.lengths)
+  require every row in rows {
+    row.is_in(earlier) and not (row is :blank(blank) and blank.gap == filling.gap)
+  }
+
+  require lie_between(rows, from, to, earlier, ending)
+  claim lie_between(rows, from, to, now, ending)
+
+  layout.ending_carries_back(now, filling, earlier, ending.lengths)
+  layout.positions_are_kept(now, filling, earlier, ending.lengths)
+  prove every row in rows {
+    row.final_start(now, ending) == row.final_start(earlier, ending)
+      and row.final_length(now, ending) == row.final_length(earlier, ending)
+  }
+
+  prove every at in 0..=rows.size { meet_at(rows, at, from, to, now, ending) } by {
+    prove meet_at(rows, at, from, to, earlier, ending)
+  }
+}
+
+proof fn runs_join<T: Owned>(
+  left: [Row<T>],
+  right: [Row<T>],
+  from: Int,
+  middle: Int,
+  to: Int,
+  tree: Layout,
+  ending: Ending,
+) {
+  require lie_between(left, from, middle, tree, ending),
+    lie_between(right, middle, to, tree, ending)
+  claim every at in 0..=left.size + right.size {
+    meet_at(left + right, at, from, to, tree, ending)
+  } by {
+    if at <= left.size { prove meet_at(left, at, from, middle, tree, ending) }
+    if at >= left.size {
+      prove meet_at(right, at - left.size, middle, to, tree, ending)
+    }
+  }
+}
+
+proof fn run_splits<T: Owned>(
+  rows: [Row<T>],
+  cut: Int,
+  from: Int,
+  to: Int,
+  tree: Layout,
+  ending: Ending,
+) {
+  require lie_between(rows, from, to, tree, ending), 0 <= cut < rows.size
+
+  spec start = rows[cut].final_start(tree, ending)
+  spec end = start + rows[cut].final_length(tree, ending)
+  claim every at in 0..=cut { meet_at(rows[..cut], at, from, start, tree, ending) } by {
+    prove meet_at(rows, at, from, to, tree, ending)
+  }
+
+  claim every at in 0..rows.size - cut { meet_at(rows[cut + 1..], at, end, to, tree, ending) } by {
+    prove meet_at(rows, cut + 1 + at, from, to, tree, ending)
+  }
+}
+
+proof fn extend_keeps_layout<T: Owned>(
+  now: Layout,
+  rows: [Row<T>],
+  parts: [Part<T>],
+  added: Added,
+  filling: Filling,
+  earlier: Layout,
+) {
+  require now.is_after(filling, earlier), added.is_from(parts, filling), are_laid_out(rows, earlier)
+  require filling.gap == layout.root,
+    filling.shapes.get(parts.size) is some(:blank(_)),
+    filling.gaps.get(added.blanks.size) == layout.root
+
+  spec new_rows = rows_of(parts, added.items, added.blanks)
+
+  require every item in added.items { now.has_place(item.place) }
+  require every blank in added.blanks { blank.gap != layout.root and now.is_open(blank.gap) }
+
+  claim are_laid_out(rows + new_rows, now)
+
+  shapes_keep_count(parts, filling.shapes, parts.size)
+  prove every row in rows { row.is_in(earlier) }
+  prove every row in rows { row.is_in(now) }
+  prove every row in new_rows { row.is_in(now) }
+  prove every ending: Ending {
+    if now.is_ending(ending.lengths) {
+      lie_between(rows + new_rows, 0, now.gap_start(layout.root, ending.lengths), now, ending)
+    }
+  } by {
+    middle = earlier.gap_start(layout.root, ending.lengths)
+    layout.ending_carries_back(now, filling, earlier, ending.lengths)
+    old_rows_stay(now, rows, 0, middle, filling, earlier, ending)
+    new_rows_meet(now, parts, added, filling, earlier, ending)
+    runs_join(rows, new_rows, 0, middle, now.gap_start(layout.root, ending.lengths), now, ending)
+  }
+}
+
+proof fn fill_keeps_layout<T: Owned>(
+  now: Layout,
+  rows: [Row<T>],
+  cut: Int,
+  parts: [Part<T>],
+  added: Added,
+  filling: Filling,
+  earlier: Layout,
+) {
+  require now.is_after(filling, earlier), added.is_from(parts, filling), are_laid_out(rows, earlier)
+  require 0 <= cut < rows.size, filling.shapes.size == parts.size
+  require every at, row in rows {
+    (row is :blank(blank) and blank.gap == filling.gap) == (at == cut)
+  }
+
+  require every item in added.items { now.has_place(item.place) }
+  require every blank in added.blanks { blank.gap != layout.root and now.is_open(blank.gap) }
+
+  spec new_rows = rows_of(parts, added.items, added.blanks)
+  spec spliced = rows[..cut] + new_rows + rows[cut + 1..]
+  claim are_laid_out(spliced, now)
+
+  prove every row in rows { row.is_in(earlier) }
+  prove every at, row in rows { at == cut or row.is_in(now) }
+  prove every row in new_rows { row.is_in(now) }
+  prove filling.gap != layout.root
+  prove every ending: Ending {
+    if now.is_ending(ending.lengths) {
+      lie_between(spliced, 0, now.gap_start(layout.root, ending.lengths), now, ending)
+    }
+  } by {
+    from = earlier.gap_start(filling.gap, ending.lengths)
+    to = from + earlier.final_gap(filling.gap, ending.lengths)
+    end = earlier.gap_start(layout.root, ending.lengths)
+    layout.ending_carries_back(now, filling, earlier, ending.lengths)
+    layout.positions_are_kept(now, filling, earlier, ending.lengths)
+    run_splits(rows, cut, 0, end, earlier, ending)
+    old_rows_stay(now, rows[..cut], 0, from, filling, earlier, ending)
+    old_rows_stay(now, rows[cut + 1..], to, end, filling, earlier, ending)
+    new_rows_meet(now, parts, added, filling, earlier, ending)
+    runs_join(rows[..cut], new_rows, 0, from, to, now, ending)
+    runs_join(rows[..cut] + new_rows, rows[cut + 1..], 0, to, end, now, ending)
+  }
+}
+
+proof fn rows_are_entries<T: Owned>(parts: [Part<T>], items: [Item], handles: [Blank]) {
+  require handles.size == count_blanks(parts), items.size == parts.size - handles.size
+  claim every at, entry in entries_of(parts, handles) {
+    identical(entry, rows_of(parts, items, handles)[at].entry())
+  }
+
+  if parts.last() is some(last) {
+    used = if last is :blank(_) { 1 } else { 0 }
+    rows_are_entries(
+      parts[..parts.size - 1],
+      items[..items.size - 1 + used],
+      handles[..handles.size - used],
+    )
+  }
+}
+
+spec fn row_of<T: Owned>(rows: [Row<T>], blank: Blank) -> Int {
+  rows.find_where(row => row.is_for(blank)) else rows.size
+}
+
+proof fn fill_keeps_entries<T: Owned>(
+  rows: [Row<T>],
+  entries: [Entry<T>],
+  blank: Blank,
+  parts: [Part<T>],
+  added: Added,
+) {
+  require end_with(rows, entries), has_blank(entries, blank)
+  require added.blanks.size == count_blanks(parts),
+    added.items.size == parts.size - added.blanks.size
+
+  spec after = replaced(entries, blank, entries_of(parts, added.blanks))
+
+  require not has_blank(after, blank)
+  require every other: Blank {
+    if has_blank(entries, other) and other.gap == blank.gap { other == blank }
+  }
+
+  spec new_rows = rows_of(parts, added.items, added.blanks)
+  spec cut = row_of(rows, blank)
+  claim cut < rows.size
+  claim end_with(with_filling(rows, blank, new_rows), after)
+  claim with_filling(rows, blank, new_rows).size - after.size == rows.size - entries.size
+  claim every at, row in rows {
+    (row is :blank(other) and other.gap == blank.gap) == (at == cut)
+  }
+
+  rows_are_entries(parts, added.items, added.blanks)
+  released = rows.size - entries.size
+  index = entries.find_where(entry => entry.as_blank() == blank) else entries.size
+  prove index < entries.size and rows[released + index].is_for(blank)
+  prove every at in 0..released + index { not rows[at].is_for(blank) } by {
+    if at >= released { prove identical(entries[at - released], rows[at].entry()) }
+  }
+
+  prove cut == released + index
+  prove every at, row in rows {
+    (row is :blank(other) and other.gap == blank.gap) == (at == cut)
+  } by {
+    if at >= released { prove identical(entries[at - released], rows[at].entry()) }
+    if at > cut {
+      prove identical(after[at - released + parts.size - 1], entries[at - released])
+    }
+  }
+}
