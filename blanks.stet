@@ -8,7 +8,7 @@ part rows, proofs/parts, proofs/rows
 import ./backlog {
   Backlog, Entry, as_entries, count_blanks, entries_of, first_blank_in, has_blank, replaced,
 }
-import ./bounds { Bounds, unlimited }
+import ./bounds { Bounds, only, unlimited }
 import ./layout { Ending, Filling, Layout, Place, Shape }
 import ./parts as given
 import ./span
@@ -111,7 +111,7 @@ pub fn Sequence.extend(edit self, take parts: List<Part<T>>) -> ignorable Added 
   claim result.blanks.size == count_blanks(old parts) and result.items.all(item => @has(item))
   claim result.items.size == (old parts).size - result.blanks.size
   claim identical(@rows, old @rows + rows_of(old parts, result.items, result.blanks))
-  claim @narrows(old self)
+  claim @narrows(old self) and @keeps_released(old self)
   claim @binds(result.blanks, old parts, unlimited())
   claim every added in result.blanks { has_blank(@entries(), added) }
   claim @refines(old self, none)
@@ -192,7 +192,7 @@ pub fn Sequence.fill(edit self, blank: Blank, take parts: List<Part<T>>) -> igno
       )
   }
 
-  claim @released_count() == (old self).released_count()
+  claim @keeps_released(old self)
 
   // The new blanks are bound by their own limits, and all the parts by those of the old one.
   claim if succeeds {
@@ -245,6 +245,16 @@ pub fn Sequence.release(edit self) -> List<T> {
   claim @entries().first() is not some(:item(_))
   claim identical(@layout, old @layout) and @refines(old self, none)
 
+  // An item's position is its index among all that have been released.
+  spec first = (old self).released_count()
+  claim identical(@rows, old @rows) and @released_count() == first + result.size
+  claim every n, value in result {
+    @rows[first + n] is :item(item, own)
+      and identical(own, value)
+      and @range(item) == only(first + n)
+  }
+
+  proof prefix_is_certain(@rows, @layout)
   @backlog.release()
 }
 
@@ -281,6 +291,11 @@ pub fn Sequence.length(self) -> Span { @layout.length() }
 internal spec fn Sequence.entries(self) -> [Entry<T>] { @backlog.entries() }
 
 internal spec fn Sequence.released_count(self) -> Int { @rows.size - @entries().size }
+
+internal spec fn Sequence.keeps_released(self, earlier: Sequence<T>) -> Bool {
+  @released_count() == earlier.released_count()
+    and every at in 0..@released_count() { identical(@rows[at], earlier.rows[at]) }
+}
 
 internal spec fn Sequence.has(self, item: Item) -> Bool { @layout.has_place(item.place) }
 
@@ -332,7 +347,7 @@ spec fn Misfit.is_of(self, length: Bounds, room: Bounds) -> Bool {
 }
 
 // It has all of an earlier sequence's items, and none of their ranges is wider.
-spec fn Sequence.narrows(self, earlier: Sequence<T>) -> Bool {
+internal spec fn Sequence.narrows(self, earlier: Sequence<T>) -> Bool {
   every item: Item {
     if earlier.has(item) { @has(item) and @range(item).is_within(earlier.range(item)) }
   }

@@ -1,10 +1,10 @@
 // Laws about several calls. This file is only here for its proofs, and users can't import it.
 
-part proofs/limits, proofs/order
+part proofs/limits, proofs/order, proofs/output
 
 import ./backlog { Entry, count_blanks, entries_of, has_blank, replaced }
-import ./blanks { Added, Blank, Item, Part, Sequence }
-import ./bounds { Bounds }
+import ./blanks { Added, Blank, Item, Part, Row, Sequence }
+import ./bounds { Bounds, only }
 import ./layout { Ending, Packing }
 
 pub data Fill { blank: Blank, parts: List<Part<Int>> }
@@ -58,6 +58,83 @@ pub fn range_only_narrows(edit sequence: Sequence<Int>, item: Item, changes: [Ch
 fn add(edit sequence: Sequence<Int>, target: Blank?, parts: List<Part<Int>>) -> Added? {
   blank = target else return sequence.extend(parts)
   sequence.fill(blank, parts) catch _ { return none }
+}
+
+// A sequence, and all that it has released since it was new.
+type Run { sequence: Sequence<Int>, output: List<Int> }
+  claim @output.size == @sequence.released_count()
+  claim every at, value in @output { is_released_at(@sequence, at, value) }
+
+fn Run.apply(edit self, changes: [Change]) {
+  claim keeps_items(@sequence, old @sequence)
+
+  for change in changes {
+    invariant keeps_items(@sequence, old @sequence)
+
+    @step(change)
+  }
+}
+
+fn Run.step(edit self, change: Change) {
+  claim keeps_items(@sequence, old @sequence)
+
+  match change {
+    :extend(parts) => _ = @add(none, parts)
+    :fill(blank, parts) => _ = @add(blank, parts)
+    :release => @release()
+  }
+}
+
+fn Run.add(edit self, target: Blank?, parts: List<Part<Int>>) -> Added? {
+  claim keeps_items(@sequence, old @sequence)
+  claim if result is some(added) {
+    added.items.size == parts.size - count_blanks(parts)
+      and added.blanks.size == count_blanks(parts)
+      and every row in blanks.rows_of(parts, added.items, added.blanks) { @sequence.rows.has(row) }
+  }
+
+  add(edit @sequence, target, parts)
+}
+
+fn Run.release(edit self) {
+  claim keeps_items(@sequence, old @sequence)
+  claim @sequence.entries().first() is not some(:item(_))
+
+  @output.append(@sequence.release())
+}
+
+// From a new sequence on, `release` hands out each item at an index that's within any range that
+// was given for its handle. The nth handle in `Added.items` is the one for the nth item in the
+// parts.
+pub fn item_comes_out_in_range(
+  before: [Change],
+  target: Blank?,
+  parts: List<Part<Int>>,
+  at: Size,
+  between: [Change],
+  after: [Change],
+) -> Bool {
+  claim result
+
+  var run = Run { sequence: Sequence.new(), output: [] }
+  run.apply(before)
+  :item(value) = parts.get(at) else return true
+  added = run.add(target, parts) else return true
+  item = added.items[at - parts[..at].count(part => part is :blank(_))]
+  prove blanks.rows_of(parts, added.items, added.blanks)[at] == Row<Int>.item(item, value)
+  run.apply(between)
+  promised = run.sequence.position(item)
+  run.apply(after)
+  run.release()
+
+  // It's only still inside if a blank is open, and then it can't come before any that's out.
+  last = run.sequence.position(item)
+  proof is_out_or_later(run, item, value)
+  if last.earliest >= run.output.size { return run.sequence.blocker() is not none }
+  index = Int(last.earliest)
+  last.is_certain()
+    and run.output[index] == value
+    and promised.earliest <= index <= (promised.latest else index)
 }
 
 // Once a blank and all the blanks inside it have been filled, the number of items that went into

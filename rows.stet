@@ -115,3 +115,8 @@ spec fn are_laid_out<T: Owned>(rows: [Row<T>], tree: Layout) -> Bool {
     }
   }
 }
+
+// How many items some rows come to in an ending.
+internal spec fn total_length<T: Owned>(rows: [Row<T>], tree: Layout, ending: Ending) -> Int {
+  rows.sum(row => row.final_length(tree, ending))
+}

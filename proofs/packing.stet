@@ -181,3 +181,25 @@ proof fn cuts_nest(layout: Layout, id: Int, sides: Sides, whole: Int, toward: To
   parent_splits(layout, id)
   child_is_between(parent, start.children)
 }
+
+// A range holds in every ending, and is no wider than they make it.
+pub proof fn offset_is_tight(layout: Layout, place: Place, bounds: Bounds) {
+  require layout.is_valid(), layout.has_place(place)
+  require every ending: Ending {
+    if layout.is_ending(ending.lengths) { bounds.has(layout.final_position(place, ending.lengths)) }
+  }
+
+  claim layout.offset_bounds(place).is_within(bounds)
+    and layout.offset_bounds(place).reaches(layout.offset_bounds(place).min)
+
+  front = Packing { toward: :front, slack: 0 }
+  packed_is_ending(layout, front)
+  packed_offset(layout, front, place)
+  offset_holds(layout, layout.packed(front), place)
+  prove bounds.has(layout.final_position(place, Ending { lengths: layout.packed(front) }.lengths))
+
+  back = Packing { toward: :back, slack: max(bounds.max else 0, 0) + 1 }
+  packed_is_ending(layout, back)
+  packed_offset(layout, back, place)
+  prove bounds.has(layout.final_position(place, Ending { lengths: layout.packed(back) }.lengths))
+}

@@ -274,3 +274,84 @@ proof fn fill_keeps_entries<T: Owned>(
     }
   }
 }
+
+// In any ending, a row comes after just what the rows before it come to.
+internal proof fn starts_after_total<T: Owned>(
+  rows: [Row<T>],
+  tree: Layout,
+  at: Int,
+  ending: Ending,
+) {
+  require are_laid_out(rows, tree), tree.is_ending(ending.lengths), 0 <= at <= rows.size
+
+  spec end = tree.gap_start(layout.root, ending.lengths)
+  claim total_length(rows[..at], tree, ending)
+    == if at < rows.size { rows[at].final_start(tree, ending) } else { end }
+
+  decreases at
+
+  prove meet_at(rows, at, 0, end, tree, ending)
+  if at > 0 { starts_after_total(rows, tree, at - 1, ending) }
+}
+
+// An item with no blank before it can only be at its own index.
+proof fn prefix_is_certain<T: Owned>(rows: [Row<T>], tree: Layout) {
+  require tree.is_valid(), are_laid_out(rows, tree)
+  claim every at, row in rows {
+    if row is :item(item, _) and every earlier in 0..at { rows[earlier] is :item(_, _) } {
+      tree.offset_bounds(item.place) == only(at)
+    }
+  } by {
+    item_is_certain(rows, tree, at)
+  }
+}
+
+proof fn item_is_certain<T: Owned>(rows: [Row<T>], tree: Layout, at: Int) {
+  require tree.is_valid(), are_laid_out(rows, tree), 0 <= at < rows.size
+  require every earlier in 0..at { rows[earlier] is :item(_, _) }
+  claim if rows[at] is :item(item, _) { tree.offset_bounds(item.place) == only(at) }
+
+  if rows[at] is :item(item, _) {
+    prove every ending: Ending {
+      if tree.is_ending(ending.lengths) { tree.final_position(item.place, ending.lengths) == at }
+    } by {
+      starts_after_total(rows, tree, at, ending)
+      prove total_length(rows[..at], tree, ending) == at
+    }
+
+    prove rows[at].is_in(tree)
+    layout.offset_is_tight(tree, item.place, only(at))
+  }
+}
+
+internal proof fn released_is_certain<T: Owned>(sequence: Sequence<T>, at: Int) {
+  require 0 <= at < sequence.released_count()
+  claim sequence.rows[at] is :item(item, _) and sequence.range(item) == only(at)
+
+  item_is_certain(sequence.rows, sequence.layout, at)
+}
+
+// An item that hasn't been released can't end up before one that has.
+internal proof fn comes_after_released<T: Owned>(sequence: Sequence<T>, at: Int) {
+  require sequence.released_count() <= at < sequence.rows.size
+  claim if sequence.rows[at] is :item(item, _) {
+    sequence.range(item).min >= sequence.released_count()
+  }
+
+  (rows, tree, released) = (sequence.rows, sequence.layout, sequence.released_count())
+  if rows[at] is :item(item, _) {
+    prove every row in rows { row.is_in(tree) }
+    prove every ending: Ending {
+      if tree.is_ending(ending.lengths) {
+        tree.final_position(item.place, ending.lengths) >= released
+      }
+    } by {
+      starts_after_total(rows, tree, at, ending)
+      prove total_length(rows[..released], tree, ending) == released
+      prove every row in rows[released..at] { row.final_length(tree, ending) >= 0 }
+      prove total_length(rows[released..at], tree, ending) >= 0
+    }
+
+    layout.offset_is_tight(tree, item.place, Bounds { min: released, max: none })
+  }
+}
