@@ -85,6 +85,8 @@ pub type Sequence<T: Owned> {
   claim end_with(@rows, @backlog.entries()) and are_laid_out(@rows, @layout)
   // Every blank can still meet its limits. proved.stet says what follows from this.
   claim @layout.is_valid()
+  // No call widens an item's range.
+  claim every pub method { @narrows(old self) }
   // Each open blank has a gap to itself.
   claim every blank: Blank {
     if has_blank(@backlog.entries(), blank) {
@@ -111,9 +113,12 @@ pub fn Sequence.extend(edit self, take parts: List<Part<T>>) -> ignorable Added 
   claim result.blanks.size == count_blanks(old parts) and result.items.all(item => @has(item))
   claim result.items.size == (old parts).size - result.blanks.size
   claim identical(@rows, old @rows + rows_of(old parts, result.items, result.blanks))
-  claim @narrows(old self) and @keeps_released(old self)
+  claim @keeps_released(old self)
   claim @binds(result.blanks, old parts, unlimited())
-  claim every added in result.blanks { has_blank(@entries(), added) }
+  claim every added in result.blanks {
+    has_blank(@entries(), added) and not has_blank((old self).entries(), added)
+  }
+
   claim @refines(old self, none)
 
   shapes = parts.map(part => shape_of(part))
@@ -136,11 +141,21 @@ pub fn Sequence.extend(edit self, take parts: List<Part<T>>) -> ignorable Added 
 
 // Adds an item at the end.
 pub fn Sequence.append(edit self, take value: T) -> ignorable Item {
+  claim identical(@entries(), (old self).entries() + [Entry<T>.item(old value)])
+  claim identical(@rows, old @rows + [Row<T>.item(result, old value)]) and @has(result)
+  claim @keeps_released(old self) and @refines(old self, none)
+
   @extend([:item(value)]).items[0]
 }
 
 // Adds a blank at the end.
 pub fn Sequence.append_blank(edit self, limits: Limits = Limits {}) -> Blank {
+  claim identical(@entries(), (old self).entries() + [Entry<T>.blank(result)])
+  claim identical(@rows, old @rows + [Row<T>.blank(result)])
+  claim not has_blank((old self).entries(), result)
+  claim @layout.room_bounds(result.gap) == Bounds { min: limits.min, max: limits.max }
+  claim @keeps_released(old self) and @refines(old self, none)
+
   @extend([:blank(limits)]).blanks[0]
 }
 
@@ -160,7 +175,6 @@ pub fn Sequence.fill(edit self, blank: Blank, take parts: List<Part<T>>) -> igno
   claim if fails :too_short(misfit) { misfit.is_of(length, room) and not length.reaches(room.min) }
   claim if fails :too_long(misfit) { misfit.is_of(length, room) and not room.reaches(length.min) }
   claim if fails { identical(self, old self) }
-  claim @narrows(old self)
 
   // The parts take the blank's place, and nothing else moves.
   claim if succeeds {
@@ -283,7 +297,11 @@ pub fn Sequence.room(self, blank: Blank) -> Span? {
 }
 
 // Returns how long the sequence can end up if nothing more is appended, counting released items.
-pub fn Sequence.length(self) -> Span { @layout.length() }
+pub fn Sequence.length(self) -> Span {
+  claim result.bounds() == @lengths()
+
+  @layout.length()
+}
 
 // The claims are written in terms of these definitions, which are never compiled.
 
@@ -298,6 +316,8 @@ internal spec fn Sequence.keeps_released(self, earlier: Sequence<T>) -> Bool {
 }
 
 internal spec fn Sequence.has(self, item: Item) -> Bool { @layout.has_place(item.place) }
+
+internal spec fn Sequence.lengths(self) -> Bounds { @layout.length_bounds() }
 
 internal spec fn Sequence.range(self, item: Item) -> Bounds { @layout.offset_bounds(item.place) }
 

@@ -73,7 +73,11 @@ pub fn Layout.new() -> Layout {
 }
 
 // How long the whole can end up, if nothing more is appended.
-pub fn Layout.length(self) -> Span { @sections[root].written() }
+pub fn Layout.length(self) -> Span {
+  claim result.bounds() == @length_bounds()
+
+  @sections[root].written()
+}
 
 // How many items an open section's gap can take, with every limit around it kept.
 pub fn Layout.room(self, gap: SectionId) -> Span {

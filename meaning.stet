@@ -95,6 +95,11 @@ spec fn Layout.allowed(self, id: Int) -> Bounds {
   limits.bounds().overlap(@allowed(start.section).minus(siblings))
 }
 
+pub spec fn Layout.length_bounds(self) -> Bounds {
+  section = @sections.get(root) else return unlimited()
+  section.bounds_written()
+}
+
 pub spec fn Layout.room_bounds(self, gap: SectionId) -> Bounds {
   section = @sections.get(gap) else return unlimited()
   @allowed(gap).minus(section.bounds_written())

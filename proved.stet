@@ -3,7 +3,7 @@
 part proofs/limits, proofs/order, proofs/output
 
 import ./backlog { Entry, count_blanks, entries_of, has_blank, replaced }
-import ./blanks { Added, Blank, Item, Part, Row, Sequence }
+import ./blanks { Added, Blank, Item, Part, Row, Sequence, total_length }
 import ./bounds { Bounds, only }
 import ./layout { Ending, Packing }
 
@@ -247,4 +247,42 @@ pub proof fn latest_is_reached(sequence: Sequence<Int>, item: Item, far: Int) {
   layout.packed_is_ending(sequence.layout, packing)
   layout.packed_offset(sequence.layout, packing, item.place)
   layout.offset_holds(sequence.layout, ending, item.place)
+}
+
+// However the sequence is finished, its items and what its open blanks get come to a length that
+// `length` allows.
+pub proof fn length_holds(sequence: Sequence<Int>, ending: Ending) {
+  require sequence.is_ending(ending)
+
+  claim sequence.lengths().has(total_length(sequence.rows, sequence.layout, ending))
+
+  blanks.starts_after_total(sequence.rows, sequence.layout, sequence.rows.size, ending)
+  layout.length_holds(sequence.layout, ending.lengths)
+}
+
+// Some ending has the least length.
+pub proof fn shortest_is_reached(sequence: Sequence<Int>) {
+  spec packing = Packing { toward: :front, slack: 0 }
+  spec ending = Ending { lengths: sequence.layout.packed(packing) }
+  claim sequence.is_ending(ending)
+  claim total_length(sequence.rows, sequence.layout, ending) == sequence.lengths().min
+
+  layout.packed_is_ending(sequence.layout, packing)
+  layout.packed_whole(sequence.layout, packing)
+  blanks.starts_after_total(sequence.rows, sequence.layout, sequence.rows.size, ending)
+}
+
+// Some ending has the greatest length, or if there's none, is as long as you like.
+pub proof fn longest_is_reached(sequence: Sequence<Int>, far: Int) {
+  spec longest = sequence.lengths().max
+  spec packing = Packing { toward: :back, slack: max(longest else far, 0) }
+  spec ending = Ending { lengths: sequence.layout.packed(packing) }
+  spec final = total_length(sequence.rows, sequence.layout, ending)
+  claim sequence.is_ending(ending)
+  claim if longest is some(most) { final == most } else { final >= far }
+
+  layout.packed_is_ending(sequence.layout, packing)
+  layout.packed_whole(sequence.layout, packing)
+  layout.length_holds(sequence.layout, ending.lengths)
+  blanks.starts_after_total(sequence.rows, sequence.layout, sequence.rows.size, ending)
 }

@@ -88,3 +88,11 @@ proof fn total_holds(layout: Layout, lengths: [Int], id: Int, from: Int, to: Int
     total_holds(layout, lengths, child, 0, layout.sections[child].child_ids.size)
   }
 }
+
+// The length of the whole is the offset of the root's end.
+pub proof fn length_holds(layout: Layout, lengths: [Int]) {
+  require layout.is_valid(), layout.is_ending(lengths)
+  claim layout.length_bounds().has(layout.gap_start(root, lengths))
+
+  offset_holds(layout, lengths, layout.end_of(root))
+}

@@ -141,6 +141,13 @@ pub proof fn packed_offset(layout: Layout, packing: Packing, place: Place) {
   packed_climb(layout, packing, id, section.sides(place))
 }
 
+pub proof fn packed_whole(layout: Layout, packing: Packing) {
+  require layout.is_valid(), packing.slack >= 0
+  claim packing.puts_at_edge(layout.gap_start(root, layout.packed(packing)), layout.length_bounds())
+
+  packed_offset(layout, packing, layout.end_of(root))
+}
+
 proof fn packed_climb(layout: Layout, packing: Packing, id: Int, sides: Sides) {
   require layout.is_valid(), packing.slack >= 0, 0 <= id < layout.sections.size
   require sides.can_lean(layout.sections[id].contents())
