@@ -208,6 +208,10 @@ pub fn Sequence.fill(edit self, blank: Blank, take parts: List<Part<T>>) -> igno
 
   claim @keeps_released(old self)
 
+  claim if succeeds {
+    @layout.is_after(filling_of(blank, old parts, result), old @layout)
+  }
+
   // The new blanks are bound by their own limits, and all the parts by those of the old one.
   claim if succeeds {
     @binds(result.blanks, old parts, room) and @refines(old self, blank)
@@ -238,6 +242,7 @@ pub fn Sequence.fill(edit self, blank: Blank, take parts: List<Part<T>>) -> igno
     blanks: @backlog.fill(blank, parts, placed.gaps),
   }
 
+  prove filling_of(blank, old parts, added) == filling
   proof totals_by_gap(@layout, added.blanks, placed.gaps)
   proof fill_keeps_entries(@rows, (old self).entries(), blank, old parts, added)
   proof fill_keeps_layout(
@@ -359,6 +364,22 @@ internal spec fn Sequence.binds(self, handles: [Blank], parts: [Part<T>], room: 
       handles.get(count_blanks(parts[..at])) is some(handle)
         and @layout.room_bounds(handle.gap) == given.share_of(room, parts, at)
     }
+  }
+}
+
+internal spec fn shapes_of<T: Owned>(parts: [Part<T>]) -> [Shape] {
+  claim are_shapes_of(result, parts)
+  claim layout.bounds_of(result) == given.length_of(parts) by { shapes_keep_length(parts, result) }
+
+  parts.map(part => shape_of(part))
+}
+
+internal spec fn filling_of<T: Owned>(blank: Blank, parts: [Part<T>], added: Added) -> Filling {
+  Filling {
+    gap: blank.gap,
+    shapes: shapes_of(parts),
+    places: added.items.map(item => item.place),
+    gaps: added.blanks.map(handle => handle.gap),
   }
 }
 

@@ -4,13 +4,8 @@
 // blank. An open section has a gap at its end, which may yet take any number of items that the
 // limits allow. A section's limits go on binding all that's inside it after it has been filled.
 
-part meaning
-part proofs/layout
-part proofs/filling
-part proofs/positions
-part proofs/narrowing
-part proofs/endings
-part proofs/packing
+part meaning, proofs/layout, proofs/narrowing, proofs/endings, proofs/packing
+part proofs/filling, proofs/positions, proofs/swapping
 
 import ./bounds { Bounds, only, unlimited }
 import ./span { Span, any_length, exactly }

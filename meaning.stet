@@ -220,6 +220,13 @@ pub spec fn Layout.follows(self, earlier: Layout) -> Bool {
     and every id in 0..earlier.sections.size { @sections[id].follows(earlier.sections[id]) }
 }
 
+// The same, of just the first few sections.
+spec fn Layout.follows_below(self, earlier: Layout, count: Int) -> Bool {
+  count <= @sections.size
+    and count <= earlier.sections.size
+    and every id in 0..count { @sections[id].follows(earlier.sections[id]) }
+}
+
 spec fn Section.follows(self, earlier: Section) -> Bool {
   (spans, earlier_spans) = (@children.spans, earlier.children.spans)
   @start == earlier.start

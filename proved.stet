@@ -5,9 +5,34 @@ part proofs/limits, proofs/order, proofs/output
 import ./backlog { Entry, count_blanks, entries_of, has_blank, replaced }
 import ./blanks { Added, Blank, Item, Part, Row, Sequence, total_length }
 import ./bounds { Bounds, only }
-import ./layout { Ending, Packing }
+import ./layout { Ending, Filling, Packing, TwoFills }
 
 pub data Fill { blank: Blank, parts: List<Part<Int>> }
+
+// Two fills that are accepted in one order are accepted in the other.
+pub fn fills_fit_either_way(sequence: Sequence<Int>, a: Fill, b: Fill) -> Bool {
+  proved require has_blank(sequence.entries(), a.blank) and has_blank(sequence.entries(), b.blank)
+  proved require a.blank != b.blank
+  claim result
+
+  var one = copy sequence, other = copy sequence
+  a_first = one.fill(a.blank, a.parts) catch _ { return true }
+  spec once = one.layout
+  b_second = one.fill(b.blank, b.parts) catch _ { return true }
+  spec fills = TwoFills {
+    base: sequence.layout,
+    first: a.filling(a_first),
+    once,
+    second: b.filling(b_second),
+    twice: one.layout,
+  }
+
+  proof layout.second_fits_first(fills)
+  b_first = other.fill(b.blank, b.parts) catch _ { return false }
+  proof layout.first_fits_second(fills, b.filling(b_first), other.layout)
+  _ = other.fill(a.blank, a.parts) catch _ { return false }
+  true
+}
 
 // Two fills leave the same items and blanks in the same order, whichever is made first.
 pub fn fills_commute(sequence: Sequence<Int>, a: Fill, b: Fill) -> ProofOnly<Bool> {
@@ -56,6 +81,16 @@ pub fn range_only_narrows(edit sequence: Sequence<Int>, item: Item, changes: [Ch
 
 // Fills the target, or appends if there's none. It returns none if the fill is refused.
 fn add(edit sequence: Sequence<Int>, target: Blank?, parts: List<Part<Int>>) -> Added? {
+  claim if result is some(added) {
+    every at, part in parts {
+      if part is :blank(_) {
+        added.blanks.get(count_blanks(parts[..at])) is some(handle)
+          and has_blank(sequence.entries(), handle)
+          and sequence.layout.room_bounds(handle.gap).is_within(part.bounds())
+      }
+    }
+  }
+
   blank = target else return sequence.extend(parts)
   sequence.fill(blank, parts) catch _ { return none }
 }

@@ -25,8 +25,7 @@ proof fn offset_narrows(layout: Layout, earlier: Layout, place: Place) {
 }
 
 proof fn climb_narrows(layout: Layout, earlier: Layout, id: Int, now: Sides, then: Sides) {
-  require layout.is_tree(), earlier.is_tree(), layout.follows(earlier)
-  require 0 <= id < earlier.sections.size
+  require layout.is_tree(), earlier.is_tree(), 0 <= id, layout.follows_below(earlier, id + 1)
   require now.before.is_within(then.before), now.after.is_within(then.after)
   claim layout.offset_from(id, now).is_within(earlier.offset_from(id, then))
   decreases id
@@ -51,4 +50,27 @@ proof fn sides_narrow(now: Section, then: Section, items: Int, children: Int) {
   totals.total_narrows(spans, earlier_spans, children, earlier_spans.size)
   totals.total_splits(spans, children, earlier_spans.size, spans.size)
   totals.total_is_possible(spans, earlier_spans.size, spans.size)
+}
+
+proof fn allowed_narrows(layout: Layout, earlier: Layout, id: Int) {
+  require layout.is_tree(), earlier.is_tree(), 0 <= id, layout.follows_below(earlier, id + 1)
+  claim layout.allowed(id).is_within(earlier.allowed(id))
+  decreases id
+
+  if id != root {
+    Place { section: parent, items, children } = earlier.sections[id].start
+    sides_narrow(layout.sections[parent], earlier.sections[parent], items, children)
+    sides_narrow(layout.sections[parent], earlier.sections[parent], items, children + 1)
+    allowed_narrows(layout, earlier, parent)
+  }
+}
+
+proof fn room_narrows(layout: Layout, earlier: Layout, gap: SectionId) {
+  require layout.is_tree(), earlier.is_tree(), layout.follows_below(earlier, gap + 1)
+  require layout.sections[gap].is_as_written(earlier.sections[gap])
+  claim layout.room_bounds(gap).is_within(earlier.room_bounds(gap))
+
+  was = earlier.sections[gap]
+  sides_narrow(layout.sections[gap], was, was.item_count, was.children.spans.size)
+  allowed_narrows(layout, earlier, gap)
 }

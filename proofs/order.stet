@@ -2,6 +2,8 @@
 
 part of proved
 
+spec fn Fill.filling(self, added: Added) -> Filling { blanks.filling_of(@blank, @parts, added) }
+
 spec fn outline_of(parts: [Part<Int>]) -> [Int?] {
   parts.map(part => if part is :item(value) { some(value) } else { none })
 }

@@ -1,0 +1,215 @@
+// Why two fills can be swapped. The two orders number their new sections differently, but agree
+// about every section that was there before.
+
+part of layout
+
+// The limits of each blank among some shapes.
+spec fn limits_in(shapes: [Shape]) -> [Span] {
+  claim result.size == blanks_in(shapes)
+
+  last = shapes.last() else return []
+  earlier = limits_in(shapes[..shapes.size - 1])
+  if last is :blank(limits) { earlier + [limits] } else { earlier }
+}
+
+// Since a base layout, a gap has been filled with these shapes, and their blanks are untouched.
+spec fn Layout.holds(self, gap: SectionId, shapes: [Shape], base: Layout) -> Bool {
+  if not (gap < base.sections.size and gap < @sections.size) { return false }
+  (section, was, written) = (@sections[gap], base.sections[gap], written_of(shapes))
+  count = was.children.spans.size
+  was.is_open
+    and section.is_open == (written.size < shapes.size)
+    and section.item_count == was.item_count + written.size - blanks_in(written)
+    and section.children.spans.size == count + blanks_in(written)
+    and every at in count..section.children.spans.size {
+      limits_in(written).get(at - count) is some(limits)
+        and section.children.spans[at].bounds() == limits.bounds()
+    }
+}
+
+proof fn new_limits(
+  layout: Layout,
+  id: SectionId,
+  shapes: [Shape],
+  places: [Place],
+  earlier: Layout,
+  to: Int,
+) {
+  require layout.wrote(id, shapes, places, earlier), 0 <= to <= shapes.size
+  claim every n, limits in limits_in(shapes[..to]) {
+    layout.sections.get(earlier.sections.size + n) is some(child) and child.limits == limits
+  }
+
+  decreases to
+
+  if to > 0 {
+    new_limits(layout, id, shapes, places, earlier, to - 1)
+    prove shapes[..to][..to - 1] == shapes[..to - 1]
+  }
+}
+
+// A fill is on record in the layout that it makes, and in any later one that leaves it alone.
+proof fn fill_is_held(
+  later: Layout,
+  layout: Layout,
+  filling: Filling,
+  earlier: Layout,
+  base: Layout,
+) {
+  require layout.is_after(filling, earlier), later.is_valid(), later.follows(layout)
+  require filling.gap < base.sections.size,
+    earlier.sections[filling.gap].is_as_written(base.sections[filling.gap])
+  require later.sections[filling.gap].is_as_written(layout.sections[filling.gap])
+  require every child in earlier.sections.size..layout.sections.size {
+    later.sections[child].is_new()
+  }
+
+  claim later.holds(filling.gap, filling.shapes, base)
+
+  written = written_of(filling.shapes)
+  spans = later.sections[filling.gap].children.spans
+  count = base.sections[filling.gap].children.spans.size
+  new_limits(layout, filling.gap, written, filling.places, earlier, written.size)
+  prove written[..written.size] == written
+  prove every at in count..spans.size {
+    limits_in(written).get(at - count) is some(limits) and spans[at].bounds() == limits.bounds()
+  } by {
+    child = earlier.sections.size + at - count
+    prove layout.sections[child].limits == limits_in(written)[at - count]
+    prove later.sections[child].is_new()
+      and later.is_in_parent(child)
+      and later.sections[child].is_well_formed()
+    prove later.recorded(child) == spans[at].bounds()
+  }
+}
+
+// Of the sections in a base layout, one layout has written at least what another has.
+spec fn Layout.includes(self, other: Layout, base: Layout) -> Bool {
+  @follows(base) and other.follows(base) and every id, was in base.sections {
+    @sections[id].includes(other.sections[id], was.children.spans.size)
+  }
+}
+
+spec fn Section.includes(self, other: Section, old_children: Int) -> Bool {
+  (@is_as_written(other) or (other.is_open and other.item_count <= @item_count))
+    and 0 <= old_children <= other.children.spans.size <= @children.spans.size
+    and every at in old_children..other.children.spans.size {
+      @children.spans[at].bounds() == other.children.spans[at].bounds()
+    }
+}
+
+// Then its recorded lengths are no wider, since they depend only on what has been written.
+proof fn included_is_followed(layout: Layout, other: Layout, base: Layout, from: Int) {
+  require layout.is_valid(), other.is_valid(), base.is_tree(), layout.includes(other, base)
+  require 0 <= from <= base.sections.size
+  claim every id in from..base.sections.size { layout.sections[id].follows(other.sections[id]) }
+  decreases base.sections.size - from
+
+  if from < base.sections.size {
+    included_is_followed(layout, other, base, from + 1)
+    (spans, others) = (layout.sections[from].children.spans, other.sections[from].children.spans)
+    prove layout.sections[from].includes(
+      other.sections[from],
+      base.sections[from].children.spans.size,
+    )
+    prove every at in 0..base.sections[from].child_ids.size {
+      spans[at].bounds().is_within(others[at].bounds())
+    } by {
+      prove base.has_child(from, at)
+      child = base.sections[from].child_ids[at]
+      sides_narrow(layout.sections[child], other.sections[child], 0, 0)
+      prove layout.recorded(child) == spans[at].bounds()
+        and other.recorded(child) == others[at].bounds()
+      prove layout.sections[child].bounds().is_within(other.sections[child].bounds())
+    }
+  }
+}
+
+// Two fills of different gaps in a base layout, one after the other, and the layouts that they
+// make.
+pub spec data TwoFills {
+  base: Layout,
+  first: Filling,
+  once: Layout,
+  second: Filling,
+  twice: Layout,
+}
+
+pub spec fn TwoFills.is_valid(self) -> Bool {
+  @once.is_after(@first, @base)
+    and @twice.is_after(@second, @once)
+    and @base.is_open(@second.gap)
+    and @first.gap != @second.gap
+}
+
+proof fn both_are_held(fills: TwoFills) {
+  require fills.is_valid()
+
+  spec base = fills.base
+  spec twice = fills.twice
+  claim base.is_valid() and twice.is_valid() and twice.follows(base)
+  claim twice.holds(fills.first.gap, fills.first.shapes, base)
+  claim twice.holds(fills.second.gap, fills.second.shapes, base)
+  claim every id, was in base.sections {
+    id == fills.first.gap or id == fills.second.gap or twice.sections[id].is_as_written(was)
+  }
+
+  follows_twice(twice, fills.once, base)
+  fill_is_held(twice, fills.once, fills.first, base, base)
+  fill_is_held(twice, twice, fills.second, fills.once, base)
+}
+
+proof fn follows_twice(last: Layout, middle: Layout, first: Layout) {
+  require last.follows(middle), middle.follows(first)
+  claim last.follows(first)
+}
+
+pub spec fn Layout.fits(self, gap: SectionId, shapes: [Shape]) -> Bool {
+  bounds_of(shapes).overlap(@room_bounds(gap)).is_possible()
+}
+
+// A fill that fits after another would have fitted before it.
+pub proof fn second_fits_first(fills: TwoFills) {
+  require fills.is_valid(), fills.once.fits(fills.second.gap, fills.second.shapes)
+  require bounds_of(fills.second.shapes).is_possible()
+  claim fills.base.fits(fills.second.gap, fills.second.shapes)
+
+  room_narrows(fills.once, fills.base, fills.second.gap)
+}
+
+// If the second fill is made alone, the first still fits after it.
+pub proof fn first_fits_second(fills: TwoFills, filling: Filling, alone: Layout) {
+  require fills.is_valid(), alone.is_after(filling, fills.base)
+  require filling.gap == fills.second.gap, filling.shapes == fills.second.shapes
+  require bounds_of(fills.first.shapes).is_possible()
+  claim alone.fits(fills.first.gap, fills.first.shapes)
+
+  (base, twice, gap) = (fills.base, fills.twice, fills.first.gap)
+  both_are_held(fills)
+  fill_is_held(alone, alone, filling, base, base)
+  prove twice.includes(alone, base)
+  included_is_followed(twice, alone, base, 0)
+
+  // With both made, the first one's section has a length that it's allowed.
+  contents_are_allowed(twice, gap)
+  allowed_narrows(twice, alone, gap)
+
+  // That length is what was in the section already, and one that the first fill can have.
+  was = alone.sections[gap]
+  count = was.children.spans.size
+  spans = twice.sections[gap].children.spans
+  written = written_of(fills.first.shapes)
+  prove was.is_as_written(base.sections[gap])
+  sides_narrow(twice.sections[gap], was, was.item_count, count)
+  run_is_recorded(fills.once, gap, written, fills.first.places, base, 0, written.size)
+  totals.total_narrows(spans, fills.once.sections[gap].children.spans, count, spans.size)
+  totals.total_splits(spans, 0, count, spans.size)
+  prove written[0..written.size] == written
+    and written[..written.size] == written
+    and blanks_in(written[..0]) == 0
+  prove twice.sections[gap].bounds_after(was.item_count, count)
+    .is_within(bounds_of(fills.first.shapes))
+  prove twice.sections[gap].contents()
+    .is_within(was.bounds_written().plus(bounds_of(fills.first.shapes)))
+  parts_are_possible(was, was.item_count, count)
+}
