@@ -50,6 +50,71 @@ pub fn fills_commute(sequence: Sequence<Int>, a: Fill, b: Fill) -> ProofOnly<Boo
   proof_only(outline(one.entries()) == outline(other.entries()))
 }
 
+// They also leave the same positions, rooms and length.
+pub fn fills_leave_the_same_answers(sequence: Sequence<Int>, a: Fill, b: Fill) -> ProofOnly<Bool> {
+  proved require has_blank(sequence.entries(), a.blank) and has_blank(sequence.entries(), b.blank)
+  proved require a.blank != b.blank
+  claim if succeeds { result }
+
+  var one = copy sequence, other = copy sequence
+  a_first = one.fill(a.blank, a.parts)
+  b_first = other.fill(b.blank, b.parts)
+  spec (after_a, after_b) = (one.layout, other.layout)
+  b_second = one.fill(b.blank, b.parts)
+  a_second = other.fill(a.blank, a.parts)
+  spec ab = TwoFills {
+    base: sequence.layout,
+    first: a.filling(a_first),
+    once: after_a,
+    second: b.filling(b_second),
+    twice: one.layout,
+  }
+
+  spec ba = TwoFills {
+    base: sequence.layout,
+    first: b.filling(b_first),
+    once: after_b,
+    second: a.filling(a_second),
+    twice: other.layout,
+  }
+
+  proof layout.swap_keeps_the_rest(ab, ba)
+  proof layout.swap_keeps_the_new(ab, ba)
+  proof layout.swap_keeps_the_new(ba, ab)
+  proof_only(
+    agree_on_old(one, other, sequence)
+      and agree_on_new(one, a_first, other, a_second)
+      and agree_on_new(other, b_first, one, b_second)
+  )
+}
+
+spec fn agree_on_old(one: Sequence<Int>, other: Sequence<Int>, earlier: Sequence<Int>) -> Bool {
+  one.lengths() == other.lengths()
+    and (every item: Item {
+      if earlier.has(item) { one.range(item) == other.range(item) }
+    })
+    and every blank: Blank {
+      if has_blank(earlier.entries(), blank) {
+        one.layout.room_bounds(blank.gap) == other.layout.room_bounds(blank.gap)
+      }
+    }
+}
+
+// For the handles that one fill returned in each of two sequences.
+spec fn agree_on_new(
+  one: Sequence<Int>,
+  in_one: Added,
+  other: Sequence<Int>,
+  in_other: Added,
+) -> Bool {
+  in_one.items.size == in_other.items.size
+    and in_one.blanks.size == in_other.blanks.size
+    and (every n, item in in_one.items { one.range(item) == other.range(in_other.items[n]) })
+    and every n, blank in in_one.blanks {
+      one.layout.room_bounds(blank.gap) == other.layout.room_bounds(in_other.blanks[n].gap)
+    }
+}
+
 // The entries without their blanks' handles, which do depend on the order of the calls.
 spec fn outline(entries: [Entry<Int>]) -> [Int?] {
   entries.map(entry => if entry is :item(value) { some(value) } else { none })

@@ -213,3 +213,177 @@ pub proof fn first_fits_second(fills: TwoFills, filling: Filling, alone: Layout)
     .is_within(was.bounds_written().plus(bounds_of(fills.first.shapes)))
   parts_are_possible(was, was.item_count, count)
 }
+
+// They're the same two fills, in opposite orders.
+pub spec fn TwoFills.is_swap_of(self, other: TwoFills) -> Bool {
+  @is_valid()
+    and other.is_valid()
+    and identical(@base, other.base)
+    and @first.gap == other.second.gap
+    and @first.shapes == other.second.shapes
+    and @second.gap == other.first.gap
+    and @second.shapes == other.first.shapes
+}
+
+// Neither order leaves any wider a range or room than the other, so the two leave the same.
+proof fn swap_follows(one: TwoFills, other: TwoFills) {
+  require one.is_swap_of(other)
+  claim one.twice.is_valid() and other.twice.is_valid()
+  claim one.twice.follows_below(other.twice, one.base.sections.size)
+  claim every id in 0..one.base.sections.size {
+    one.twice.sections[id].is_as_written(other.twice.sections[id])
+  }
+
+  both_are_held(one)
+  both_are_held(other)
+  prove one.twice.includes(other.twice, one.base)
+  included_is_followed(one.twice, other.twice, one.base, 0)
+}
+
+proof fn swap_keeps_offset(one: TwoFills, other: TwoFills, place: Place) {
+  require one.is_swap_of(other), place.section < one.base.sections.size, one.twice.has_place(place)
+  claim one.twice.offset_bounds(place) == other.twice.offset_bounds(place)
+
+  swap_follows(one, other)
+  swap_follows(other, one)
+  (left, right) = (one.twice.sections[place.section], other.twice.sections[place.section])
+  sides_narrow(left, right, place.items, place.children)
+  sides_narrow(right, left, place.items, place.children)
+  climb_narrows(one.twice, other.twice, place.section, left.sides(place), right.sides(place))
+  climb_narrows(other.twice, one.twice, place.section, right.sides(place), left.sides(place))
+}
+
+proof fn swap_keeps_room(one: TwoFills, other: TwoFills, gap: SectionId) {
+  require one.is_swap_of(other), gap < one.base.sections.size
+  claim one.twice.room_bounds(gap) == other.twice.room_bounds(gap)
+
+  swap_follows(one, other)
+  swap_follows(other, one)
+  room_narrows(one.twice, other.twice, gap)
+  room_narrows(other.twice, one.twice, gap)
+}
+
+// The two orders agree about all that was there before.
+pub proof fn swap_keeps_the_rest(one: TwoFills, other: TwoFills) {
+  require one.is_swap_of(other)
+  claim every place: Place {
+    if one.base.has_place(place) {
+      one.twice.offset_bounds(place) == other.twice.offset_bounds(place)
+    }
+  } by {
+    both_are_held(one)
+    swap_keeps_offset(one, other, place)
+  }
+
+  claim every gap: SectionId {
+    if one.base.is_open(gap) { one.twice.room_bounds(gap) == other.twice.room_bounds(gap) }
+  } by {
+    swap_keeps_room(one, other, gap)
+  }
+
+  claim one.twice.length_bounds() == other.twice.length_bounds() by {
+    swap_follows(one, other)
+    swap_keeps_offset(one, other, one.twice.end_of(root))
+  }
+}
+
+// They also agree about what the fill that's first in one of them adds.
+pub proof fn swap_keeps_the_new(one: TwoFills, other: TwoFills) {
+  require one.is_swap_of(other)
+  claim one.first.places == other.second.places by {
+    written = written_of(one.first.shapes)
+    prove one.base.sections[one.first.gap].is_as_written(other.once.sections[one.first.gap])
+    places_agree(one, other, written.size)
+    prove written[..written.size] == written
+  }
+
+  claim every place in one.first.places {
+    one.twice.offset_bounds(place) == other.twice.offset_bounds(place)
+  } by {
+    written = written_of(one.first.shapes)
+    places_agree(one, other, written.size)
+    prove written[..written.size] == written
+    prove one.once.has_place(place) and place.section == one.first.gap
+    swap_keeps_offset(one, other, place)
+  }
+
+  claim one.first.gaps.size == other.second.gaps.size
+  claim every n, gap in one.first.gaps {
+    one.twice.room_bounds(gap) == other.twice.room_bounds(other.second.gaps[n])
+  } by {
+    if n < blanks_in(written_of(one.first.shapes)) {
+      swap_keeps_new_room(one, other, n)
+    } else {
+      swap_keeps_room(one, other, gap)
+    }
+  }
+}
+
+proof fn places_agree(one: TwoFills, other: TwoFills, to: Int) {
+  spec written = written_of(one.first.shapes)
+
+  require one.is_swap_of(other), 0 <= to <= written.size
+
+  claim every n in 0..to - blanks_in(written[..to]) {
+    one.first.places.get(n) is some(place)
+      and other.second.places.get(n) == place
+      and place.section == one.first.gap
+      and one.once.has_place(place)
+  }
+
+  decreases to
+
+  if to > 0 {
+    places_agree(one, other, to - 1)
+    prove other.once.sections[one.first.gap].is_as_written(one.base.sections[one.first.gap])
+    prove blanks_in(written[..to - 1]) <= blanks_in(written)
+    prove blanks_in(written[..to])
+      == blanks_in(written[..to - 1]) + if written[to - 1] is :item { 0 } else { 1 }
+  }
+}
+
+proof fn swap_keeps_new_room(one: TwoFills, other: TwoFills, n: Int) {
+  spec written = written_of(one.first.shapes)
+
+  require one.is_swap_of(other), 0 <= n < blanks_in(written)
+
+  claim n < one.first.gaps.size and n < other.second.gaps.size
+  claim one.twice.room_bounds(one.first.gaps[n]) == other.twice.room_bounds(other.second.gaps[n])
+
+  gap = one.first.gap
+  (left, right) = (one.first.gaps[n], other.second.gaps[n])
+  swap_follows(one, other)
+  swap_follows(other, one)
+  new_limits(one.once, gap, written, one.first.places, one.base, written.size)
+  new_limits(other.twice, gap, written, other.second.places, other.once, written.size)
+  prove written[..written.size] == written
+  prove left == one.base.sections.size + n and right == other.once.sections.size + n
+  prove one.once.sections[left].limits == limits_in(written)[n]
+    and other.twice.sections[right].limits == limits_in(written)[n]
+  prove one.twice.sections[left].is_new() and other.twice.sections[right].is_new()
+  prove other.once.sections[gap].is_as_written(one.base.sections[gap])
+  twin_room_narrows(one.twice, other.twice, left, right)
+  twin_room_narrows(other.twice, one.twice, right, left)
+}
+
+// For two new sections with the same limits, which are the same child of the same parent.
+proof fn twin_room_narrows(layout: Layout, other: Layout, id: SectionId, twin: SectionId) {
+  require layout.is_tree(), other.is_tree(), layout.has_parent(id), other.has_parent(twin)
+
+  spec left = layout.sections[id]
+  spec right = other.sections[twin]
+
+  require left.is_new(), right.is_new(), left.limits == right.limits
+  require left.start.section == right.start.section, left.start.children == right.start.children
+  require layout.follows_below(other, left.start.section + 1)
+
+  claim layout.room_bounds(id).is_within(other.room_bounds(twin))
+
+  Place { section: parent, items, children } = right.start
+  allowed_narrows(layout, other, parent)
+  sides_narrow(layout.sections[parent], other.sections[parent], items, children)
+  sides_narrow(layout.sections[parent], other.sections[parent], items, children + 1)
+  prove layout.sections[parent].bounds_around(left.start)
+    == layout.sections[parent].bounds_around(right.start)
+  prove layout.allowed(id).is_within(other.allowed(twin))
+}
