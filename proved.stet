@@ -6,6 +6,7 @@ import ./backlog { Entry, count_blanks, entries_of, has_blank, replaced }
 import ./blanks { Added, Blank, Item, Part, Row, Sequence, total_length }
 import ./bounds { Bounds, only }
 import ./layout { Ending, Filling, Packing, TwoFills }
+import ./parts as given
 
 pub data Fill { blank: Blank, parts: List<Part<Int>> }
 
@@ -318,6 +319,37 @@ pub proof fn can_be_finished(sequence: Sequence<Int>) {
   claim sequence.layout.is_ending(sequence.layout.packed(packing))
 
   layout.packed_is_ending(sequence.layout, packing)
+}
+
+// Any ending can be carried out. Filling an open blank with as many items as the ending gives it is
+// accepted, and leaves the same ending for the other blanks, with each item where it was to be.
+pub fn ending_can_be_followed(edit sequence: Sequence<Int>, fill: Fill, ending: ProofOnly<Ending>) {
+  proved require has_blank(sequence.entries(), fill.blank) and sequence.is_ending(ending)
+  proved require every part in fill.parts { part is :item(_) }
+  proved require fill.parts.size == sequence.final_length(fill.blank, ending)
+  claim succeeds and sequence.is_ending(ending) and sequence.refines(old sequence, fill.blank)
+  claim every item: Item {
+    if (old sequence).has(item) {
+      sequence.layout.final_position(item.place, ending.lengths)
+        == (old sequence).layout.final_position(item.place, ending.lengths)
+    }
+  }
+
+  proof room_holds(sequence, fill.blank, ending.lengths)
+  proof length_of_items(fill.parts)
+  added = sequence.fill(fill.blank, fill.parts)
+  proof layout.ending_carries_on(
+    sequence.layout,
+    fill.filling(added),
+    old sequence.layout,
+    ending.lengths,
+  )
+  proof layout.positions_are_kept(
+    sequence.layout,
+    fill.filling(added),
+    old sequence.layout,
+    ending.lengths,
+  )
 }
 
 // Some ending puts an item at its earliest position.

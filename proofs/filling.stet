@@ -157,3 +157,16 @@ proof fn new_children_add_up(
       and lengths[child] >= 0
   }
 }
+
+// A fill of just as many items as an ending gives the gap leaves that ending possible.
+pub proof fn ending_carries_on(layout: Layout, filling: Filling, earlier: Layout, lengths: [Int]) {
+  require layout.is_after(filling, earlier), earlier.is_ending(lengths)
+  require every shape in filling.shapes { shape is :item }
+  require filling.shapes.size == earlier.final_gap(filling.gap, lengths)
+  claim layout.is_ending(lengths)
+
+  prove written_of(filling.shapes) == filling.shapes and blanks_in(filling.shapes) == 0
+  prove every id, section in layout.sections { section.can_end(lengths[id], lengths) } by {
+    children_are_kept(layout, earlier, id, earlier.sections[id].child_ids.size, lengths)
+  }
+}

@@ -84,3 +84,10 @@ proof fn splits_bound(
       == earlier.final_total(rest, ending) + earlier.final_length(inside[at], ending)
   }
 }
+
+proof fn length_of_items(parts: [Part<Int>]) {
+  require every part in parts { part is :item(_) }
+  claim given.length_of(parts) == only(parts.size)
+
+  if parts.size > 0 { length_of_items(parts[..parts.size - 1]) }
+}
