@@ -158,7 +158,6 @@ pub fn Layout.append(edit self, shapes: [Shape]) -> Placed {
 
   claim @is_after(appending(shapes, result.items, result.gaps), old self)
 
-  prove written_of(shapes + [Shape.blank(any_length)]) == shapes
   @write(root, shapes)
 }
 
@@ -212,8 +211,6 @@ fn Layout.write(edit self, id: SectionId, shapes: [Shape]) -> Placed {
     invariant @sections[id].bounds_written()
       == (old @sections)[id].bounds_written().plus(bounds_of(shapes[..at]))
     invariant @wrote(id, shapes[..at], placed.items, old self)
-    invariant placed.gaps.size == blanks_in(shapes[..at])
-      and every n, gap in placed.gaps { gap == (old @sections).size + n }
 
     match shape {
       :item => placed.items.push(@add_item(id))
@@ -264,6 +261,8 @@ fn Layout.update_ancestors(edit self, changed: SectionId) {
   while id != root {
     // Only this section's recorded length is out of date.
     invariant @can_pass_up(id) and @follows(old self)
+
+    // What the changed section is allowed depends on no length that's on the way up from it.
     invariant id <= changed and identical(@sections[changed], (old @sections)[changed])
     invariant @is_as_written(old self) and @allowed(changed) == (old self).allowed(changed)
     invariant (old self).is_inside(changed, id)

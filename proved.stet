@@ -169,11 +169,7 @@ type Run { sequence: Sequence<Int>, output: List<Int> }
 fn Run.apply(edit self, changes: [Change]) {
   claim keeps_items(@sequence, old @sequence)
 
-  for change in changes {
-    invariant keeps_items(@sequence, old @sequence)
-
-    @step(change)
-  }
+  for change in changes { @step(change) }
 }
 
 fn Run.step(edit self, change: Change) {

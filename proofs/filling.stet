@@ -70,7 +70,6 @@ proof fn run_is_recorded(
 
   if from < to {
     run_is_recorded(layout, id, shapes, places, earlier, from, to - 1)
-    prove shapes[from..to][..to - from - 1] == shapes[from..to - 1]
     if shapes[to - 1] is :blank(limits) {
       child = earlier.sections.size + last - 1
       prove layout.sections[child].is_new() and layout.sections[child].limits == limits
@@ -113,7 +112,6 @@ pub proof fn ending_carries_back(
     lengths,
   )
   new_children_add_up(layout, filling, earlier, count, lengths)
-  prove filling.gaps.size == count + if layout.is_open(filling.gap) { 1 } else { 0 }
 }
 
 proof fn children_are_kept(layout: Layout, earlier: Layout, id: Int, count: Int, lengths: [Int]) {
@@ -126,7 +124,6 @@ proof fn children_are_kept(layout: Layout, earlier: Layout, id: Int, count: Int,
   if count > 0 {
     children_are_kept(layout, earlier, id, count - 1, lengths)
     prove earlier.has_child(id, count - 1)
-    prove layout.is_in_parent(earlier.sections[id].child_ids[count - 1])
   }
 }
 
@@ -153,8 +150,6 @@ proof fn new_children_add_up(
     child = earlier.sections.size + count - 1
     prove layout.is_in_parent(child) and filling.gaps[count - 1] == child
     prove ids[first + count - 1] == child
-    prove layout.final_gap(filling.gaps[count - 1], lengths) == lengths[child]
-      and lengths[child] >= 0
   }
 }
 

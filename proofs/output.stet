@@ -23,7 +23,6 @@ proof fn is_out_or_later(run: Run, item: Item, value: Int) {
 
   at = run.sequence.rows.find(Row<Int>.item(item, value)) else 0
   if at < run.output.size {
-    prove is_released_at(run.sequence, at, run.output[at])
     blanks.released_is_certain(run.sequence, at)
   } else {
     blanks.comes_after_released(run.sequence, at)

@@ -203,10 +203,8 @@ pub proof fn offset_is_tight(layout: Layout, place: Place, bounds: Bounds) {
   packed_is_ending(layout, front)
   packed_offset(layout, front, place)
   offset_holds(layout, layout.packed(front), place)
-  prove bounds.has(layout.final_position(place, Ending { lengths: layout.packed(front) }.lengths))
 
   back = Packing { toward: :back, slack: max(bounds.max else 0, 0) + 1 }
-  packed_is_ending(layout, back)
+  packed_is_ending(layout, back)  // The same, for the other end.
   packed_offset(layout, back, place)
-  prove bounds.has(layout.final_position(place, Ending { lengths: layout.packed(back) }.lengths))
 }

@@ -30,9 +30,7 @@ proof fn shapes_keep_count<T: Owned>(parts: [Part<T>], shapes: [Shape], to: Int)
 proof fn new_rooms<T: Owned>(now: Layout, parts: [Part<T>], filling: Filling, earlier: Layout) {
   require now.is_after(filling, earlier), are_shapes_of(filling.shapes, parts)
   claim filling.gaps.size == count_blanks(parts)
-      and filling.places.size == parts.size - filling.gaps.size by {
-    shapes_keep_count(parts, filling.shapes, parts.size)
-  }
+    and filling.places.size == parts.size - filling.gaps.size
 
   claim every at, part in parts {
     if part is :blank(_) {
@@ -42,6 +40,8 @@ proof fn new_rooms<T: Owned>(now: Layout, parts: [Part<T>], filling: Filling, ea
   } by {
     layout.new_room(now, filling, earlier, at)
     shapes_keep_count(parts, filling.shapes, at)
+
+    // The other parts are those before this one, and those after it.
     shapes_keep_length(parts[..at], filling.shapes[..at])
     shapes_keep_length(parts[at + 1..], filling.shapes[at + 1..])
   }

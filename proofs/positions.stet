@@ -51,12 +51,6 @@ pub proof fn parts_meet(
     earlier.sections[filling.gap].child_ids.size,
     lengths,
   )
-  prove layout.mark(filling, earlier, 0, lengths) == from
-  prove layout.mark(filling, earlier, written.size, lengths)
-    == layout.gap_start(filling.gap, lengths)
-  if written.size < filling.shapes.size {
-    prove filling.gaps[blanks_in(filling.shapes[..written.size])] == filling.gap
-  }
 
   if at < written.size { part_is_at_mark(layout, filling, earlier, at, lengths) }
   if 0 < at <= written.size { part_is_at_mark(layout, filling, earlier, at - 1, lengths) }
@@ -98,9 +92,6 @@ proof fn part_is_at_mark(
     child = earlier.sections.size + blanks
     prove blanks < blanks_in(written) and blanks_in(filling.shapes[..at + 1]) == blanks + 1
     prove layout.is_in_parent(child) and filling.gaps[blanks] == child
-    prove layout.sections[child].final_written(lengths) == 0
-  } else {
-    prove blanks_in(filling.shapes[..at + 1]) == blanks
   }
 }
 
@@ -112,6 +103,7 @@ pub proof fn positions_are_kept(layout: Layout, filling: Filling, earlier: Layou
         and layout.final_position(place, lengths) == earlier.final_position(place, lengths)
     }
   } by {
+    // Its section starts where it did, and has the same children before it.
     start_is_kept(layout, earlier, place.section, lengths)
     children_are_kept(layout, earlier, place.section, place.children, lengths)
   }
@@ -120,9 +112,6 @@ pub proof fn positions_are_kept(layout: Layout, filling: Filling, earlier: Layou
     if earlier.is_open(id) and id != filling.gap {
       layout.gap_start(id, lengths) == earlier.gap_start(id, lengths)
     }
-  } by {
-    start_is_kept(layout, earlier, id, lengths)
-    children_are_kept(layout, earlier, id, earlier.sections[id].child_ids.size, lengths)
   }
 }
 

@@ -73,16 +73,9 @@ proof fn old_rows_stay<T: Owned>(
   require lie_between(rows, from, to, earlier, ending)
   claim lie_between(rows, from, to, now, ending)
 
+  // Each row keeps its length, and its start.
   layout.ending_carries_back(now, filling, earlier, ending.lengths)
   layout.positions_are_kept(now, filling, earlier, ending.lengths)
-  prove every row in rows {
-    row.final_start(now, ending) == row.final_start(earlier, ending)
-      and row.final_length(now, ending) == row.final_length(earlier, ending)
-  }
-
-  prove every at in 0..=rows.size { meet_at(rows, at, from, to, now, ending) } by {
-    prove meet_at(rows, at, from, to, earlier, ending)
-  }
 }
 
 proof fn runs_join<T: Owned>(
@@ -96,14 +89,7 @@ proof fn runs_join<T: Owned>(
 ) {
   require lie_between(left, from, middle, tree, ending),
     lie_between(right, middle, to, tree, ending)
-  claim every at in 0..=left.size + right.size {
-    meet_at(left + right, at, from, to, tree, ending)
-  } by {
-    if at <= left.size { prove meet_at(left, at, from, middle, tree, ending) }
-    if at >= left.size {
-      prove meet_at(right, at - left.size, middle, to, tree, ending)
-    }
-  }
+  claim every at in 0..=left.size + right.size { meet_at(left + right, at, from, to, tree, ending) }
 }
 
 proof fn run_splits<T: Owned>(
@@ -118,13 +104,9 @@ proof fn run_splits<T: Owned>(
 
   spec start = rows[cut].final_start(tree, ending)
   spec end = start + rows[cut].final_length(tree, ending)
-  claim every at in 0..=cut { meet_at(rows[..cut], at, from, start, tree, ending) } by {
-    prove meet_at(rows, at, from, to, tree, ending)
-  }
+  claim every at in 0..=cut { meet_at(rows[..cut], at, from, start, tree, ending) }
 
-  claim every at in 0..rows.size - cut { meet_at(rows[cut + 1..], at, end, to, tree, ending) } by {
-    prove meet_at(rows, cut + 1 + at, from, to, tree, ending)
-  }
+  claim every at in 0..rows.size - cut { meet_at(rows[cut + 1..], at, end, to, tree, ending) }
 }
 
 proof fn extend_keeps_layout<T: Owned>(
@@ -147,10 +129,6 @@ proof fn extend_keeps_layout<T: Owned>(
 
   claim are_laid_out(rows + new_rows, now)
 
-  shapes_keep_count(parts, filling.shapes, parts.size)
-  prove every row in rows { row.is_in(earlier) }
-  prove every row in rows { row.is_in(now) }
-  prove every row in new_rows { row.is_in(now) }
   prove every ending: Ending {
     if now.is_ending(ending.lengths) {
       lie_between(rows + new_rows, 0, now.gap_start(layout.root, ending.lengths), now, ending)
@@ -160,7 +138,6 @@ proof fn extend_keeps_layout<T: Owned>(
     layout.ending_carries_back(now, filling, earlier, ending.lengths)
     old_rows_stay(now, rows, 0, middle, filling, earlier, ending)
     new_rows_meet(now, parts, added, filling, earlier, ending)
-    runs_join(rows, new_rows, 0, middle, now.gap_start(layout.root, ending.lengths), now, ending)
   }
 }
 
@@ -187,8 +164,6 @@ proof fn fill_keeps_layout<T: Owned>(
   claim are_laid_out(spliced, now)
 
   prove every row in rows { row.is_in(earlier) }
-  prove every at, row in rows { at == cut or row.is_in(now) }
-  prove every row in new_rows { row.is_in(now) }
   prove filling.gap != layout.root
   prove every ending: Ending {
     if now.is_ending(ending.lengths) {
@@ -201,9 +176,13 @@ proof fn fill_keeps_layout<T: Owned>(
     layout.ending_carries_back(now, filling, earlier, ending.lengths)
     layout.positions_are_kept(now, filling, earlier, ending.lengths)
     run_splits(rows, cut, 0, end, earlier, ending)
+
+    // The rows on each side stay where they were, and the new ones cover the gap between.
     old_rows_stay(now, rows[..cut], 0, from, filling, earlier, ending)
     old_rows_stay(now, rows[cut + 1..], to, end, filling, earlier, ending)
     new_rows_meet(now, parts, added, filling, earlier, ending)
+
+    // So the three runs join up.
     runs_join(rows[..cut], new_rows, 0, from, to, now, ending)
     runs_join(rows[..cut] + new_rows, rows[cut + 1..], 0, to, end, now, ending)
   }
@@ -260,19 +239,6 @@ proof fn fill_keeps_entries<T: Owned>(
   released = rows.size - entries.size
   index = entries.find_where(entry => entry.as_blank() == blank) else entries.size
   prove index < entries.size and rows[released + index].is_for(blank)
-  prove every at in 0..released + index { not rows[at].is_for(blank) } by {
-    if at >= released { prove identical(entries[at - released], rows[at].entry()) }
-  }
-
-  prove cut == released + index
-  prove every at, row in rows {
-    (row is :blank(other) and other.gap == blank.gap) == (at == cut)
-  } by {
-    if at >= released { prove identical(entries[at - released], rows[at].entry()) }
-    if at > cut {
-      prove identical(after[at - released + parts.size - 1], entries[at - released])
-    }
-  }
 }
 
 // In any ending, a row comes after just what the rows before it come to.
@@ -290,7 +256,6 @@ internal proof fn starts_after_total<T: Owned>(
 
   decreases at
 
-  prove meet_at(rows, at, 0, end, tree, ending)
   if at > 0 { starts_after_total(rows, tree, at - 1, ending) }
 }
 
@@ -316,10 +281,8 @@ proof fn item_is_certain<T: Owned>(rows: [Row<T>], tree: Layout, at: Int) {
       if tree.is_ending(ending.lengths) { tree.final_position(item.place, ending.lengths) == at }
     } by {
       starts_after_total(rows, tree, at, ending)
-      prove total_length(rows[..at], tree, ending) == at
     }
 
-    prove rows[at].is_in(tree)
     layout.offset_is_tight(tree, item.place, only(at))
   }
 }
@@ -340,7 +303,6 @@ internal proof fn comes_after_released<T: Owned>(sequence: Sequence<T>, at: Int)
 
   (rows, tree, released) = (sequence.rows, sequence.layout, sequence.released_count())
   if rows[at] is :item(item, _) {
-    prove every row in rows { row.is_in(tree) }
     prove every ending: Ending {
       if tree.is_ending(ending.lengths) {
         tree.final_position(item.place, ending.lengths) >= released
@@ -349,7 +311,6 @@ internal proof fn comes_after_released<T: Owned>(sequence: Sequence<T>, at: Int)
       starts_after_total(rows, tree, at, ending)
       prove total_length(rows[..released], tree, ending) == released
       prove every row in rows[released..at] { row.final_length(tree, ending) >= 0 }
-      prove total_length(rows[released..at], tree, ending) >= 0
     }
 
     layout.offset_is_tight(tree, item.place, Bounds { min: released, max: none })

@@ -42,10 +42,7 @@ proof fn new_limits(
 
   decreases to
 
-  if to > 0 {
-    new_limits(layout, id, shapes, places, earlier, to - 1)
-    prove shapes[..to][..to - 1] == shapes[..to - 1]
-  }
+  if to > 0 { new_limits(layout, id, shapes, places, earlier, to - 1) }
 }
 
 // A fill is on record in the layout that it makes, and in any later one that leaves it alone.
@@ -70,7 +67,6 @@ proof fn fill_is_held(
   spans = later.sections[filling.gap].children.spans
   count = base.sections[filling.gap].children.spans.size
   new_limits(layout, filling.gap, written, filling.places, earlier, written.size)
-  prove written[..written.size] == written
   prove every at in count..spans.size {
     limits_in(written).get(at - count) is some(limits) and spans[at].bounds() == limits.bounds()
   } by {
@@ -108,19 +104,11 @@ proof fn included_is_followed(layout: Layout, other: Layout, base: Layout, from:
   if from < base.sections.size {
     included_is_followed(layout, other, base, from + 1)
     (spans, others) = (layout.sections[from].children.spans, other.sections[from].children.spans)
-    prove layout.sections[from].includes(
-      other.sections[from],
-      base.sections[from].children.spans.size,
-    )
     prove every at in 0..base.sections[from].child_ids.size {
       spans[at].bounds().is_within(others[at].bounds())
     } by {
-      prove base.has_child(from, at)
       child = base.sections[from].child_ids[at]
       sides_narrow(layout.sections[child], other.sections[child], 0, 0)
-      prove layout.recorded(child) == spans[at].bounds()
-        and other.recorded(child) == others[at].bounds()
-      prove layout.sections[child].bounds().is_within(other.sections[child].bounds())
     }
   }
 }
@@ -204,9 +192,6 @@ pub proof fn first_fits_second(fills: TwoFills, filling: Filling, alone: Layout)
   run_is_recorded(fills.once, gap, written, fills.first.places, base, 0, written.size)
   totals.total_narrows(spans, fills.once.sections[gap].children.spans, count, spans.size)
   totals.total_splits(spans, 0, count, spans.size)
-  prove written[0..written.size] == written
-    and written[..written.size] == written
-    and blanks_in(written[..0]) == 0
   prove twice.sections[gap].bounds_after(was.item_count, count)
     .is_within(bounds_of(fills.first.shapes))
   prove twice.sections[gap].contents()
@@ -236,7 +221,6 @@ proof fn swap_follows(one: TwoFills, other: TwoFills) {
 
   both_are_held(one)
   both_are_held(other)
-  prove one.twice.includes(other.twice, one.base)
   included_is_followed(one.twice, other.twice, one.base, 0)
 }
 
@@ -272,7 +256,7 @@ pub proof fn swap_keeps_the_rest(one: TwoFills, other: TwoFills) {
     }
   } by {
     both_are_held(one)
-    swap_keeps_offset(one, other, place)
+    swap_keeps_offset(one, other, place)  // The place is still there, so this applies.
   }
 
   claim every gap: SectionId {
@@ -292,18 +276,12 @@ pub proof fn swap_keeps_the_new(one: TwoFills, other: TwoFills) {
   require one.is_swap_of(other)
   claim one.first.places == other.second.places by {
     written = written_of(one.first.shapes)
-    prove one.base.sections[one.first.gap].is_as_written(other.once.sections[one.first.gap])
     places_agree(one, other, written.size)
-    prove written[..written.size] == written
   }
 
   claim every place in one.first.places {
     one.twice.offset_bounds(place) == other.twice.offset_bounds(place)
   } by {
-    written = written_of(one.first.shapes)
-    places_agree(one, other, written.size)
-    prove written[..written.size] == written
-    prove one.once.has_place(place) and place.section == one.first.gap
     swap_keeps_offset(one, other, place)
   }
 
@@ -336,7 +314,6 @@ proof fn places_agree(one: TwoFills, other: TwoFills, to: Int) {
   if to > 0 {
     places_agree(one, other, to - 1)
     prove other.once.sections[one.first.gap].is_as_written(one.base.sections[one.first.gap])
-    prove blanks_in(written[..to - 1]) <= blanks_in(written)
     prove blanks_in(written[..to])
       == blanks_in(written[..to - 1]) + if written[to - 1] is :item { 0 } else { 1 }
   }
@@ -356,7 +333,6 @@ proof fn swap_keeps_new_room(one: TwoFills, other: TwoFills, n: Int) {
   swap_follows(other, one)
   new_limits(one.once, gap, written, one.first.places, one.base, written.size)
   new_limits(other.twice, gap, written, other.second.places, other.once, written.size)
-  prove written[..written.size] == written
   prove left == one.base.sections.size + n and right == other.once.sections.size + n
   prove one.once.sections[left].limits == limits_in(written)[n]
     and other.twice.sections[right].limits == limits_in(written)[n]
@@ -385,5 +361,4 @@ proof fn twin_room_narrows(layout: Layout, other: Layout, id: SectionId, twin: S
   sides_narrow(layout.sections[parent], other.sections[parent], items, children + 1)
   prove layout.sections[parent].bounds_around(left.start)
     == layout.sections[parent].bounds_around(right.start)
-  prove layout.allowed(id).is_within(other.allowed(twin))
 }
