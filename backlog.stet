@@ -52,6 +52,7 @@ pub fn Backlog.first_blank(self) -> Blank? {
 pub fn Backlog.append(edit self, take new_parts: List<Part<T>>, gaps: [SectionId]) -> List<Blank> {
   claim result.size == count_blanks(old new_parts) and have_gaps(result, gaps)
   claim identical(@entries(), (old self).entries() + entries_of(old new_parts, result))
+  claim @keeps_filled(old self)
   claim every open: Blank {
     if has_blank(@entries(), open) { has_blank((old self).entries(), open) or result.has(open) }
   }
@@ -69,6 +70,7 @@ pub fn Backlog.fill(
   gaps: [SectionId],
 ) -> List<Blank> {
   proved require @is_open(blank)
+  claim @keeps_filled(old self) and @is_filled(blank)
   claim every handle in result { not has_blank((old self).entries(), handle) }
   claim result.size == count_blanks(old new_parts)
     and have_gaps(result, gaps)
@@ -173,6 +175,17 @@ fn move_finished<T: Owned>(edit held: Chain<Entry<T>>, edit ready: List<T>) {
 
 // All that hasn't been released, in order.
 pub spec fn Backlog.entries(self) -> [Entry<T>] { as_entries(@ready) + @held.values }
+
+// Its number has been given out, and it isn't open.
+pub spec fn Backlog.is_filled(self, blank: Blank) -> Bool {
+  blank.number < @blank_count and not has_blank(@entries(), blank)
+}
+
+pub spec fn Backlog.keeps_filled(self, earlier: Backlog<T>) -> Bool {
+  every blank: Blank {
+    if earlier.is_filled(blank) { @is_filled(blank) }
+  }
+}
 
 pub spec fn as_entries<T: Owned>(items: [T]) -> [Entry<T>] {
   items.map(item => Entry<T>.item(item))

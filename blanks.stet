@@ -85,8 +85,8 @@ pub type Sequence<T: Owned> {
   claim end_with(@rows, @backlog.entries()) and are_laid_out(@rows, @layout)
   // Every blank can still meet its limits. proved.stet says what follows from this.
   claim @layout.is_valid()
-  // No call widens an item's range.
-  claim every pub method { @narrows(old self) }
+  // No call widens an item's range, or reopens a blank, though its link and its gap are used again.
+  claim every pub method { @narrows(old self) and @backlog.keeps_filled(old @backlog) }
   // Each open blank has a gap to itself.
   claim every blank: Blank {
     if has_blank(@backlog.entries(), blank) {
@@ -174,7 +174,7 @@ pub fn Sequence.fill(edit self, blank: Blank, take parts: List<Part<T>>) -> igno
   claim (fails :not_open) == not is_open
   claim if fails :too_short(misfit) { misfit.is_of(length, room) and not length.reaches(room.min) }
   claim if fails :too_long(misfit) { misfit.is_of(length, room) and not room.reaches(length.min) }
-  claim if fails { identical(self, old self) }
+  claim if fails { identical(self, old self) } else { @backlog.is_filled(blank) }
 
   // The parts take the blank's place, and nothing else moves.
   claim if succeeds {
