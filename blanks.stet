@@ -3,7 +3,7 @@
 
 pub module
 
-part rows, proofs/parts, proofs/rows
+part terms, rows, proofs/parts, proofs/rows
 
 import ./backlog {
   Backlog, Entry, as_entries, count_blanks, entries_of, first_blank_in, has_blank, replaced,
@@ -109,17 +109,15 @@ pub fn Sequence.new() -> Sequence<T> {
 
 // Adds items and blanks at the end.
 pub fn Sequence.extend(edit self, take parts: List<Part<T>>) -> ignorable Added {
+  claim @has_added(result, old parts, old self)
+
+  // The parts come last, each with its own handle, and nothing else moves.
   claim identical(@entries(), (old self).entries() + entries_of(old parts, result.blanks))
-  claim result.blanks.size == count_blanks(old parts) and result.items.all(item => @has(item))
-  claim result.items.size == (old parts).size - result.blanks.size
   claim identical(@rows, old @rows + rows_of(old parts, result.items, result.blanks))
   claim @keeps_released(old self)
-  claim @binds(result.blanks, old parts, unlimited())
-  claim every added in result.blanks {
-    has_blank(@entries(), added) and not has_blank((old self).entries(), added)
-  }
 
-  claim @refines(old self, none)
+  // The new blanks are bound by their own limits alone.
+  claim @binds(result.blanks, old parts, unlimited()) and @refines(old self, none)
 
   shapes = parts.map(part => shape_of(part))
   placed = @layout.append(shapes)
@@ -174,9 +172,13 @@ pub fn Sequence.fill(edit self, blank: Blank, take parts: List<Part<T>>) -> igno
   claim (fails :not_open) == not is_open
   claim if fails :too_short(misfit) { misfit.is_of(length, room) and not length.reaches(room.min) }
   claim if fails :too_long(misfit) { misfit.is_of(length, room) and not room.reaches(length.min) }
-  claim if fails { identical(self, old self) } else { @backlog.is_filled(blank) }
+  claim if fails { identical(self, old self) }
 
-  // The parts take the blank's place, and nothing else moves.
+  // The parts take the blank's place, each with its own handle, and nothing else moves.
+  claim if succeeds {
+    @has_added(result, old parts, old self) and @backlog.is_filled(blank)
+  }
+
   claim if succeeds {
     identical(
       @entries(),
@@ -185,32 +187,17 @@ pub fn Sequence.fill(edit self, blank: Blank, take parts: List<Part<T>>) -> igno
   }
 
   claim if succeeds {
-    result.blanks.size == count_blanks(old parts) and result.items.all(item => @has(item))
+    identical(
+      @rows,
+      with_filling(old @rows, blank, rows_of(old parts, result.items, result.blanks)),
+    )
   }
-
-  claim if succeeds {
-    every added in result.blanks { not has_blank((old self).entries(), added) }
-  }
-
-  claim if succeeds {
-    every j, added in result.blanks {
-      has_blank(@entries(), added) and not result.blanks[..j].has(added)
-    }
-  }
-
-  claim if succeeds {
-    result.items.size == (old parts).size - result.blanks.size
-      and identical(
-        @rows,
-        with_filling(old @rows, blank, rows_of(old parts, result.items, result.blanks)),
-      )
-  }
-
-  claim @keeps_released(old self)
 
   claim if succeeds {
     @layout.is_after(filling_of(blank, old parts, result), old @layout)
   }
+
+  claim @keeps_released(old self)
 
   // The new blanks are bound by their own limits, and all the parts by those of the old one.
   claim if succeeds {
@@ -306,90 +293,4 @@ pub fn Sequence.length(self) -> Span {
   claim result.bounds() == @lengths()
 
   @layout.length()
-}
-
-// The claims are written in terms of these definitions, which are never compiled.
-
-// The items that haven't been released, and the open blanks, in order.
-internal spec fn Sequence.entries(self) -> [Entry<T>] { @backlog.entries() }
-
-internal spec fn Sequence.released_count(self) -> Int { @rows.size - @entries().size }
-
-internal spec fn Sequence.keeps_released(self, earlier: Sequence<T>) -> Bool {
-  @released_count() == earlier.released_count()
-    and every at in 0..@released_count() { identical(@rows[at], earlier.rows[at]) }
-}
-
-internal spec fn Sequence.has(self, item: Item) -> Bool { @layout.has_place(item.place) }
-
-internal spec fn Sequence.lengths(self) -> Bounds { @layout.length_bounds() }
-
-internal spec fn Sequence.range(self, item: Item) -> Bounds { @layout.offset_bounds(item.place) }
-
-internal spec fn Sequence.is_ending(self, ending: Ending) -> Bool {
-  @layout.is_ending(ending.lengths)
-}
-
-// How many items an open blank gets in an ending.
-internal spec fn Sequence.final_length(self, blank: Blank, ending: Ending) -> Int {
-  @layout.final_gap(blank.gap, ending.lengths)
-}
-
-internal spec fn Sequence.final_total(self, handles: [Blank], ending: Ending) -> Int {
-  handles.sum(blank => @final_length(blank, ending))
-}
-
-// Each of its endings is also one of an earlier sequence. The blanks that were open then, apart
-// from one that has been filled, are open now and get the same lengths.
-internal spec fn Sequence.refines(self, earlier: Sequence<T>, filled: Blank?) -> Bool {
-  (every ending: Ending {
-    if @is_ending(ending) { earlier.is_ending(ending) }
-  })
-    and every blank: Blank {
-      if has_blank(earlier.entries(), blank) and blank != filled {
-        has_blank(@entries(), blank) and every ending: Ending {
-          if @is_ending(ending) {
-            @final_length(blank, ending) == earlier.final_length(blank, ending)
-          }
-        }
-      }
-    }
-}
-
-// The nth handle is for the nth blank in the parts. It has room for just what the limits given for
-// that blank allow, of the room that the other parts leave.
-internal spec fn Sequence.binds(self, handles: [Blank], parts: [Part<T>], room: Bounds) -> Bool {
-  every at, part in parts {
-    if part is :blank(_) {
-      handles.get(count_blanks(parts[..at])) is some(handle)
-        and @layout.room_bounds(handle.gap) == given.share_of(room, parts, at)
-    }
-  }
-}
-
-internal spec fn shapes_of<T: Owned>(parts: [Part<T>]) -> [Shape] {
-  claim are_shapes_of(result, parts)
-  claim layout.bounds_of(result) == given.length_of(parts) by { shapes_keep_length(parts, result) }
-
-  parts.map(part => shape_of(part))
-}
-
-internal spec fn filling_of<T: Owned>(blank: Blank, parts: [Part<T>], added: Added) -> Filling {
-  Filling {
-    gap: blank.gap,
-    shapes: shapes_of(parts),
-    places: added.items.map(item => item.place),
-    gaps: added.blanks.map(handle => handle.gap),
-  }
-}
-
-spec fn Misfit.is_of(self, length: Bounds, room: Bounds) -> Bool {
-  @length.bounds() == length and @room.bounds() == room
-}
-
-// It has all of an earlier sequence's items, and none of their ranges is wider.
-internal spec fn Sequence.narrows(self, earlier: Sequence<T>) -> Bool {
-  every item: Item {
-    if earlier.has(item) { @has(item) and @range(item).is_within(earlier.range(item)) }
-  }
 }

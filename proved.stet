@@ -79,9 +79,9 @@ pub fn fills_leave_the_same_answers(sequence: Sequence<Int>, a: Fill, b: Fill) -
     twice: other.layout,
   }
 
-  proof layout.swap_keeps_the_rest(ab, ba)
-  proof layout.swap_keeps_the_new(ab, ba)
-  proof layout.swap_keeps_the_new(ba, ab)
+  proof old_answers_agree(one, other, sequence, ab, ba)
+  proof new_answers_agree(one, a_first, other, a_second, a, ab, ba)
+  proof new_answers_agree(other, b_first, one, b_second, b, ba, ab)
   proof_only(
     agree_on_old(one, other, sequence)
       and agree_on_new(one, a_first, other, a_second)
@@ -90,6 +90,8 @@ pub fn fills_leave_the_same_answers(sequence: Sequence<Int>, a: Fill, b: Fill) -
 }
 
 spec fn agree_on_old(one: Sequence<Int>, other: Sequence<Int>, earlier: Sequence<Int>) -> Bool {
+  opaque
+
   one.lengths() == other.lengths()
     and (every item: Item {
       if earlier.has(item) { one.range(item) == other.range(item) }
@@ -108,6 +110,8 @@ spec fn agree_on_new(
   other: Sequence<Int>,
   in_other: Added,
 ) -> Bool {
+  opaque
+
   in_one.items.size == in_other.items.size
     and in_one.blanks.size == in_other.blanks.size
     and (every n, item in in_one.items { one.range(item) == other.range(in_other.items[n]) })
@@ -288,6 +292,7 @@ pub fn limits_are_kept(
 
 // The rest are about endings. An ending is a way that the sequence could be finished: a final
 // length for each blank, open or filled, that's within its limits and adds up (see meaning.stet).
+// Sequence's own claim says that an item's position in an ending is what comes before it in order.
 
 // However the sequence is finished, an item ends up within its range.
 pub proof fn position_holds(sequence: Sequence<Int>, item: Item, ending: [Int]) {

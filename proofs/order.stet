@@ -64,3 +64,42 @@ proof fn handles_are_ignored(parts: [Part<Int>], handles: [Blank]) {
     handles_are_ignored(parts[..parts.size - 1], handles[..handles.size - used])
   }
 }
+
+proof fn old_answers_agree(
+  one: Sequence<Int>,
+  other: Sequence<Int>,
+  earlier: Sequence<Int>,
+  ab: TwoFills,
+  ba: TwoFills,
+) {
+  require ab.is_swap_of(ba), identical(ab.base, earlier.layout)
+  require identical(ab.twice, one.layout), identical(ba.twice, other.layout)
+  claim agree_on_old(one, other, earlier)
+
+  layout.swap_keeps_the_rest(ab, ba)
+}
+
+proof fn new_answers_agree(
+  one: Sequence<Int>,
+  in_one: Added,
+  other: Sequence<Int>,
+  in_other: Added,
+  fill: Fill,
+  ab: TwoFills,
+  ba: TwoFills,
+) {
+  require ab.is_swap_of(ba), ab.first == fill.filling(in_one), ba.second == fill.filling(in_other)
+  require identical(ab.twice, one.layout), identical(ba.twice, other.layout)
+  claim agree_on_new(one, in_one, other, in_other)
+
+  layout.swap_keeps_the_new(ab, ba)
+
+  // Each handle stands for the place or the gap with the same index.
+  prove every n, item in in_one.items {
+    ab.first.places[n] == item.place and ba.second.places[n] == in_other.items[n].place
+  }
+
+  prove every n, blank in in_one.blanks {
+    ab.first.gaps[n] == blank.gap and ba.second.gaps[n] == in_other.blanks[n].gap
+  }
+}

@@ -1,0 +1,100 @@
+// The terms that a sequence's claims are written in. None of this is compiled.
+
+part of blanks
+
+// The items that haven't been released, and the open blanks, in order.
+internal spec fn Sequence.entries(self) -> [Entry<T>] { @backlog.entries() }
+
+internal spec fn Sequence.released_count(self) -> Int { @rows.size - @entries().size }
+
+// It has released the same items as an earlier sequence.
+internal spec fn Sequence.keeps_released(self, earlier: Sequence<T>) -> Bool {
+  @released_count() == earlier.released_count()
+    and every at in 0..@released_count() { identical(@rows[at], earlier.rows[at]) }
+}
+
+internal spec fn Sequence.has(self, item: Item) -> Bool { @layout.has_place(item.place) }
+
+// There's one handle for each part, and the blanks among them are open, new and all different.
+spec fn Sequence.has_added(self, added: Added, parts: [Part<T>], earlier: Sequence<T>) -> Bool {
+  added.blanks.size == count_blanks(parts)
+    and added.items.size == parts.size - added.blanks.size
+    and added.items.all(item => @has(item))
+    and every n, blank in added.blanks {
+      has_blank(@entries(), blank)
+        and not has_blank(earlier.entries(), blank)
+        and not added.blanks[..n].has(blank)
+    }
+}
+
+internal spec fn Sequence.lengths(self) -> Bounds { @layout.length_bounds() }
+
+internal spec fn Sequence.range(self, item: Item) -> Bounds { @layout.offset_bounds(item.place) }
+
+internal spec fn Sequence.is_ending(self, ending: Ending) -> Bool {
+  @layout.is_ending(ending.lengths)
+}
+
+// How many items an open blank gets in an ending.
+internal spec fn Sequence.final_length(self, blank: Blank, ending: Ending) -> Int {
+  @layout.final_gap(blank.gap, ending.lengths)
+}
+
+internal spec fn Sequence.final_total(self, handles: [Blank], ending: Ending) -> Int {
+  handles.sum(blank => @final_length(blank, ending))
+}
+
+// Each of its endings is also one of an earlier sequence. The blanks that were open then, apart
+// from one that has been filled, are open now and get the same lengths.
+internal spec fn Sequence.refines(self, earlier: Sequence<T>, filled: Blank?) -> Bool {
+  (every ending: Ending {
+    if @is_ending(ending) { earlier.is_ending(ending) }
+  })
+    and every blank: Blank {
+      if has_blank(earlier.entries(), blank) and blank != filled {
+        has_blank(@entries(), blank) and every ending: Ending {
+          if @is_ending(ending) {
+            @final_length(blank, ending) == earlier.final_length(blank, ending)
+          }
+        }
+      }
+    }
+}
+
+// The nth handle is for the nth blank in the parts. It has room for just what the limits given for
+// that blank allow, of the room that the other parts leave.
+internal spec fn Sequence.binds(self, handles: [Blank], parts: [Part<T>], room: Bounds) -> Bool {
+  every at, part in parts {
+    if part is :blank(_) {
+      handles.get(count_blanks(parts[..at])) is some(handle)
+        and @layout.room_bounds(handle.gap) == given.share_of(room, parts, at)
+    }
+  }
+}
+
+internal spec fn shapes_of<T: Owned>(parts: [Part<T>]) -> [Shape] {
+  claim are_shapes_of(result, parts)
+  claim layout.bounds_of(result) == given.length_of(parts) by { shapes_keep_length(parts, result) }
+
+  parts.map(part => shape_of(part))
+}
+
+internal spec fn filling_of<T: Owned>(blank: Blank, parts: [Part<T>], added: Added) -> Filling {
+  Filling {
+    gap: blank.gap,
+    shapes: shapes_of(parts),
+    places: added.items.map(item => item.place),
+    gaps: added.blanks.map(handle => handle.gap),
+  }
+}
+
+spec fn Misfit.is_of(self, length: Bounds, room: Bounds) -> Bool {
+  @length.bounds() == length and @room.bounds() == room
+}
+
+// It has all of an earlier sequence's items, and none of their ranges is wider.
+internal spec fn Sequence.narrows(self, earlier: Sequence<T>) -> Bool {
+  every item: Item {
+    if earlier.has(item) { @has(item) and @range(item).is_within(earlier.range(item)) }
+  }
+}
