@@ -4,9 +4,9 @@
 - **When does a fill that has blanks of its own break a limit?** SPEC.md doesn't say. Here it's refused only if no way of filling the new blanks could keep the limits. So a blank of at most 5 may be filled with two blanks that have no maximum, which then share the 5. The other reading would refuse that fill, and make workers divide their room in advance.
 
 ## Rules that always hold
-1. The final order never depends on the order in which blanks were filled.
+1. The final order never depends on the order in which blanks were filled, and nor does whether all the fills are accepted.
 2. Nothing is released while an open blank precedes it. Everything before the first open blank is released, once, and that blank is the one named as holding back the rest.
 3. An item ends up within the range of positions that it was given, and could end up at either end of it.
 4. An item's range of positions only narrows.
-5. No blank ends up outside its limits, and there's always a way to finish. A fill is refused just when it would make that impossible, or its blank isn't open.
-6. A refused fill changes nothing.
+5. No blank ends up outside its limits, and there's always a way to finish. A fill is refused just when it would make that impossible, or its blank isn't open. A blank is filled only once.
+6. A refused fill gives the true reason, and changes nothing.

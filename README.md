@@ -51,15 +51,32 @@ Appending and releasing take constant time for each part, amortized. `fill`, `po
 A released item's memory is reused. A blank keeps a few hundred bytes until the sequence is dropped, so that old items still have positions.
 
 ## What's proved
-- A fill puts its parts where its blank was, and moves nothing else. Two accepted fills leave the same order, whichever is made first.
+**Order**
+- `append`, `append_blank` and `extend` add their parts at the end, and a fill puts its parts where its blank was. Nothing else moves. The nth handle in `items` is for the nth item that you gave, and likewise for `blanks`.
 - `release` returns just the items before the first open blank, in order, and takes them out. `blocker` is that blank.
+- If two blanks are open, and fills of them are accepted in one order, they're accepted in the other. Both orders leave the same items and blanks in the same order, with the same positions, rooms and length.
+
+**Positions**
 - An item's range never widens, whatever is appended, filled or released.
-- However the sequence is finished, each item ends up within its range. Some way of finishing puts it at its earliest position, and some at its latest, or as far on as you like if it has none.
-- There's always a way to finish that keeps every blank's limits, including those of filled blanks.
-- A fill is refused just when its blank isn't open, or none of its possible lengths is in the blank's room. No way of finishing gives a blank a length outside its room. A refused fill changes nothing.
+- An item's index, among all that `release` has handed out, is within every range that was given for its handle. Once it's out, its position is certain, and is that index.
+- Some way of finishing puts an item at its earliest position, and some at its latest, or as far on as you like if it has none.
+- However the sequence is finished, its length is within `length()`. Both ends of that can be reached in the same sense.
 
-The claims are in blanks.stet and proved.stet, and meaning.stet defines a way of finishing. They're checked for sequences of Int, and cover calls that return.
+**Limits**
+- A new blank's room is just what the limits that you gave allow, of the room that the other parts of its fill leave. Once it and all the blanks inside it are filled, the number of items that went into them is within those limits.
+- There's always a way to finish that keeps every blank's limits, including those of filled blanks. Any such way can be carried out: filling an open blank with as many items as it gives that blank is accepted, and leaves the rest of it possible.
+- A fill is refused just when its blank isn't open, or none of its possible lengths is in the blank's room. No way of finishing gives a blank a length outside its room. A blank that has been filled is never open again.
+- A refusal gives the true reason, with the fill's lengths and the blank's room, and changes nothing.
 
-**Only tested:** The proofs about positions and limits are about a tree of lengths that's kept beside the items. That this tree records each part where you put it, with the limits that you gave, is tested by comparing every answer with an independent model. So are `length`, and that no call panics.
+The claims are in blanks.stet and proved.stet. terms.stet and rows.stet define their words, and meaning.stet defines a way of finishing.
+
+**Where the proofs stop:** They're checked for sequences of Int, and cover calls that return. They say nothing useful about a handle from another sequence. A way of finishing only fills blanks, so appending can take the length past an earlier `length()`.
+
+**Only tested:**
+- That more than two fills can be made in any order. tests/any_order.tests writes whole reports in random orders.
+- That no call panics or runs forever. Sums and indexes that aren't proved safe are checked as they run, so they can't give a wrong answer.
+- How a position, a span or a refusal is printed, and that large sequences don't take quadratic time, apart from nesting.
+
+The tests also compare every answer and every refusal with an independent model.
 
 **Checked at run time:** Making `Limits` with a negative minimum, or a maximum below the minimum, panics.
