@@ -262,10 +262,12 @@ fn Layout.update_ancestors(edit self, changed: SectionId) {
     // Only this section's recorded length is out of date.
     invariant @can_pass_up(id) and @follows(old self)
 
-    // What the changed section is allowed depends on no length that's on the way up from it.
+    // The walk only goes up, so it never comes back to the changed section.
     invariant id <= changed and identical(@sections[changed], (old @sections)[changed])
+
+    // What that section is allowed depends on no length that's on the way up from it.
     invariant @is_as_written(old self) and @allowed(changed) == (old self).allowed(changed)
-    invariant (old self).is_inside(changed, id)
+    invariant (old self).is_inside(changed, id)  // And this one is on the way up.
     decreases id
 
     spec earlier = self

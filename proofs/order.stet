@@ -94,11 +94,12 @@ proof fn new_answers_agree(
 
   layout.swap_keeps_the_new(ab, ba)
 
-  // Each handle stands for the place or the gap with the same index.
+  // Each item's handle stands for the place with the same index.
   prove every n, item in in_one.items {
     ab.first.places[n] == item.place and ba.second.places[n] == in_other.items[n].place
   }
 
+  // Likewise for the blanks.
   prove every n, blank in in_one.blanks {
     ab.first.gaps[n] == blank.gap and ba.second.gaps[n] == in_other.blanks[n].gap
   }

@@ -39,7 +39,6 @@ proof fn new_rooms<T: Owned>(now: Layout, parts: [Part<T>], filling: Filling, ea
     }
   } by {
     layout.new_room(now, filling, earlier, at)
-    shapes_keep_count(parts, filling.shapes, at)
 
     // The other parts are those before this one, and those after it.
     shapes_keep_length(parts[..at], filling.shapes[..at])

@@ -311,12 +311,7 @@ proof fn places_agree(one: TwoFills, other: TwoFills, to: Int) {
 
   decreases to
 
-  if to > 0 {
-    places_agree(one, other, to - 1)
-    prove other.once.sections[one.first.gap].is_as_written(one.base.sections[one.first.gap])
-    prove blanks_in(written[..to])
-      == blanks_in(written[..to - 1]) + if written[to - 1] is :item { 0 } else { 1 }
-  }
+  if to > 0 { places_agree(one, other, to - 1) }
 }
 
 proof fn swap_keeps_new_room(one: TwoFills, other: TwoFills, n: Int) {
