@@ -122,3 +122,15 @@ test "the largest limits add up exactly" {
   total = i128(Int.max_value()) * 300
   expect sequence.position(item) == Position { earliest: total, latest: total }
 }
+
+// If each fill visited all the earlier ones, this would run out of steps.
+test "a worker can write many installments that each say that more is to come" {
+  var sequence = Sequence<Int>.new()
+  var rest = sequence.append_blank()
+  for n in 0..100_000 {
+    rest = sequence.fill(rest, [:item(n), :blank(Limits { min: 1 })]).blanks[0]
+    expect sequence.release() == [n]
+  }
+
+  expect sequence.fill(rest, []) fails :too_short(_)
+}
