@@ -95,6 +95,8 @@ spec fn Layout.allowed(self, id: Int) -> Bounds {
   limits.bounds().overlap(@allowed(start.section).minus(siblings))
 }
 
+pub spec fn Layout.section_count(self) -> Int { @sections.size }
+
 pub spec fn Layout.length_bounds(self) -> Bounds {
   section = @sections.get(root) else return unlimited()
   section.bounds_written()

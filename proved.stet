@@ -3,7 +3,7 @@
 part proofs/limits, proofs/order, proofs/output
 
 import ./backlog { Entry, count_blanks, entries_of, has_blank, replaced }
-import ./blanks { Added, Blank, Item, Part, Row, Sequence, total_length }
+import ./blanks { Added, Blank, Item, Limits, Part, Row, Sequence, total_length }
 import ./bounds { Bounds, only }
 import ./layout { Ending, Filling, Packing, TwoFills }
 import ./parts as given
@@ -288,6 +288,27 @@ pub fn limits_are_kept(
   })
 
   not inside.is_empty() or limits.min <= count <= (limits.max else count)
+}
+
+// Some items, and the limits of a blank for what's still to come.
+pub data Installment { items: List<Int>, rest: Limits }
+
+// However many installments a worker writes, and whatever their limits, they add at most one
+// section to the tree of lengths. So they don't pile up in memory, or in the way of later calls.
+pub fn installments_do_not_nest(
+  edit sequence: Sequence<Int>,
+  blank: Blank,
+  installments: [Installment],
+) {
+  claim sequence.layout.section_count() <= (old sequence).layout.section_count() + 1
+
+  var rest = blank
+  for installment in installments {
+    var parts = installment.items.map(value => Part<Int>.item(value))
+    parts.push(:blank(installment.rest))
+    added = sequence.fill(rest, parts) catch _ { continue }
+    rest = added.blanks[0]
+  }
 }
 
 // The rest are about endings. An ending is a way that the sequence could be finished: a final

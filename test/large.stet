@@ -34,11 +34,12 @@ fn side_by_side() {
   check_finished(edit sequence, 2 * count)
 }
 
-fn in_installments() {
+// `limits` gives those of the blank for the rest, from the number of items that are still to come.
+fn in_installments(limits: fn(Size) -> Limits) {
   var sequence = Sequence<Int>.new()
   var rest = sequence.append_blank(Limits.exactly(count))
   for n in 0..count {
-    added = sequence.fill(rest, [:item(n), :blank(Limits {})])
+    added = sequence.fill(rest, [:item(n), :blank(limits(count - 1 - n))])
     check(sequence.position(added.items[0]) == Position { earliest: n, latest: n }, "a position")
     rest = added.blanks[0]
   }
@@ -73,6 +74,9 @@ fn timed<E>(name: Str, run: fn() fails E) fails E {
 
 fn main() {
   timed("{count} blanks side by side", side_by_side)
-  timed("{count} installments", in_installments)
+  timed("{count} installments", () => in_installments(_ => Limits {}))
+  timed("the same, with minimums", () => in_installments(left => Limits { min: min(left, 1) }))
+  timed("the same, with maximums", () => in_installments(left => Limits { max: left }))
+  timed("the same, with both", () => in_installments(left => Limits.exactly(left)))
   timed("2000 nested blanks", () => nested(2000))
 }
