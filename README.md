@@ -46,7 +46,9 @@ demo/main.stet is a longer program, which `stet build demo/main.stet -o tmp/demo
 - **A handle belongs to one sequence,** and to later copies of it. Another sequence may mistake it for one of its own, or in `position`, panic.
 
 ## Cost
-Appending and releasing take constant time for each part, amortized. `fill`, `position` and `room` also visit each enclosing blank, in time logarithmic in the number of blanks beside it. Filling 200,000 blanks in random order takes about half a second. Nesting is slower: 2,000 blanks, each inside the last, take 50 ms in all, and 20,000 take 5 s. A blank with no limits at the very end of a fill doesn't count as nesting, so a worker can write in any number of installments.
+Appending and releasing take constant time for each part, amortized. `fill`, `position` and `room` also visit each enclosing blank, in time logarithmic in the number of blanks beside it. Filling 200,000 blanks in random order takes about half a second. Nesting is slower: 2,000 blanks, each inside the last, take 50 ms in all, and 20,000 take 5 s.
+
+A worker can write in any number of installments, each of them some items and then a blank for the rest, with any limits. The whole run adds at most one level of nesting, and a blank with no limits at the very end of any fill adds none. Every other blank in a fill adds a level. So a worker that keeps handing out blanks should give the one for the rest no limits, since the outer limits bind it anyway.
 
 A released item's memory is reused. A blank keeps a few hundred bytes until the sequence is dropped, so that old items still have positions.
 
@@ -67,6 +69,9 @@ A released item's memory is reused. A blank keeps a few hundred bytes until the 
 - There's always a way to finish that keeps every blank's limits, including those of filled blanks. Any such way can be carried out: filling an open blank with as many items as it gives that blank is accepted, and leaves the rest of it possible.
 - A fill is refused just when its blank isn't open, or none of its possible lengths is in the blank's room. No way of finishing gives a blank a length outside its room. A blank that has been filled is never open again.
 - A refusal gives the true reason, with the fill's lengths and the blank's room, and changes nothing.
+
+**Cost**
+- However many installments a worker writes, they add at most one level of nesting.
 
 The claims are in blanks.stet and proved.stet. terms.stet and rows.stet define their words, and meaning.stet defines a way of finishing.
 

@@ -28,6 +28,7 @@ pub data Placed { items: List<Place>, gaps: List<SectionId> }
 type Section {
   // Where it starts in its parent. The root's isn't used.
   start: Place,
+  // Those of the blank that it began as, and of any later ones that took over its gap.
   limits: Span,
   item_count: Size = 0,
   // The length of each child. `update_ancestors` keeps these current.
@@ -55,6 +56,25 @@ fn Section.after(self, items: Size, children: Size) -> Span {
 fn Section.written(self) -> Span { @before(@item_count, @children.spans.size) }
 
 fn Section.length(self) -> Span { @after(0, 0).overlap(@limits) }
+
+// A worker that writes in installments ends each with a blank for the rest. Where it can, that
+// blank becomes this section's gap again, so that the tree doesn't get deeper each time. Returns
+// the limits that the section then needs, or none if the shapes don't end in such a blank.
+fn Section.limits_to_continue(self, shapes: [Shape]) -> Span? {
+  proved require @is_well_formed()
+  claim (result is not none) == @continues(shapes)
+  claim if result is some(limits) {
+    limits.bounds() == @limits.bounds().overlap(@bound_by(shapes))
+  }
+
+  :blank(rest) = shapes.last() else return none
+  if rest == any_length { return @limits }
+
+  // A limit on the rest is a limit on the whole only if the length before it is fixed.
+  before = shapes[..shapes.size - 1]
+  if @children.spans.size > 0 or before.any(shape => shape is :blank(_)) { return none }
+  @limits.overlap(exactly(@item_count + before.size).plus(rest))
+}
 
 // A parent comes before its children. Nesting may be as deep as the caller likes, so every walk up
 // the tree is a loop.
@@ -165,7 +185,6 @@ pub fn Layout.fill(edit self, gap: SectionId, shapes: [Shape]) -> Placed {
   proved require @is_valid() and @is_open(gap) and gap != root
   proved require every shape in shapes { shape.is_possible() }
   proved require bounds_of(shapes).overlap(@room_bounds(gap)).is_possible()
-  claim @sections[gap].contents() == (old @sections)[gap].bounds_written().plus(bounds_of(shapes))
   claim @is_valid() and @follows(old self) and result.items.all(place => @has_place(place))
   claim every id in result.gaps { @is_open(id) and (id == gap or not (old self).is_open(id)) }
   claim every j in 0..result.gaps.size {
@@ -178,19 +197,25 @@ pub fn Layout.fill(edit self, gap: SectionId, shapes: [Shape]) -> Placed {
 
   claim @is_after(Filling { gap, shapes, places: result.items, gaps: result.gaps }, old self)
 
-  // A worker that writes in installments ends each with a blank for the rest. With no limits of its
-  // own, that blank can be this section's gap again, so the tree doesn't get deeper each time.
-  continues = shapes.last() == :blank(any_length)
-  var placed = @write(gap, if continues { shapes[..shapes.size - 1] } else { shapes })
-  if continues { placed.gaps.push(gap) } else { @sections[gap].is_open = false }
-  proof allowed_is_unchanged(self, old self, gap)
+  continued = @sections[gap].limits_to_continue(shapes)
+  var placed = @write(gap, if continued is none { shapes } else { shapes[..shapes.size - 1] })
+  if continued is some(limits) {
+    @sections[gap].limits = limits
+    placed.gaps.push(gap)
+  } else {
+    @sections[gap].is_open = false
+  }
+
+  proof allowed_is_unchanged(self, old self, @sections[gap].start.section)
   proof contents_are_allowed(old self, gap)
   spec earlier = (old @sections)[gap]
   proof parts_are_possible(earlier, earlier.item_count, earlier.children.spans.size)
-  prove @sections[gap].contents() == earlier.bounds_written().plus(bounds_of(shapes))
-  prove @wrote(gap, written_of(shapes), placed.items, old self)
+  prove @allowed(gap) == (old self).allowed(gap).overlap(earlier.bound_by(shapes))
+  prove @sections[gap].contents().overlap(earlier.bound_by(shapes))
+    == earlier.bounds_written().plus(bounds_of(shapes))
+  prove @wrote(gap, earlier.written_of(shapes), placed.items, old self)
   @update_ancestors(gap)
-  prove @wrote(gap, written_of(shapes), placed.items, old self)
+  prove @wrote(gap, earlier.written_of(shapes), placed.items, old self)
   placed
 }
 

@@ -97,6 +97,10 @@ spec fn Layout.allowed(self, id: Int) -> Bounds {
 
 pub spec fn Layout.section_count(self) -> Int { @sections.size }
 
+pub spec fn Layout.is_leaf(self, id: SectionId) -> Bool {
+  @sections.get(id) is some(section) and section.children.spans.size == 0
+}
+
 pub spec fn Layout.length_bounds(self) -> Bounds {
   section = @sections.get(root) else return unlimited()
   section.bounds_written()
@@ -144,6 +148,7 @@ pub spec fn Layout.offset_bounds(self, place: Place) -> Bounds {
 
 pub spec fn bounds_of(shapes: [Shape]) -> Bounds {
   claim if every shape in shapes { shape.is_possible() } { result.is_possible() }
+  claim if every shape in shapes { shape is :item } { result == only(shapes.size) }
 
   last = shapes.last() else return only(0)
   bounds_of(shapes[..shapes.size - 1])
@@ -232,7 +237,7 @@ spec fn Layout.follows_below(self, earlier: Layout, count: Int) -> Bool {
 spec fn Section.follows(self, earlier: Section) -> Bool {
   (spans, earlier_spans) = (@children.spans, earlier.children.spans)
   @start == earlier.start
-    and @limits == earlier.limits
+    and @limits.bounds().is_within(earlier.limits.bounds())
     and @item_count >= earlier.item_count
     and spans.size >= earlier_spans.size
     and (earlier.is_open
@@ -244,8 +249,8 @@ spec fn Section.follows(self, earlier: Section) -> Bool {
 
 // One section has been written to and is still open, and no other has changed.
 spec fn Layout.only_grew(self, id: SectionId, earlier: Layout) -> Bool {
-  @follows(earlier) and @is_open(id) and every other in 0..earlier.sections.size {
-    other == id or identical(@sections[other], earlier.sections[other])
+  @follows(earlier) and @is_open(id) and every other, was in earlier.sections {
+    if other == id { @sections[id].limits == was.limits } else { identical(@sections[other], was) }
   }
 }
 
@@ -279,6 +284,7 @@ spec fn Section.is_as_written(self, earlier: Section) -> Bool {
   @item_count == earlier.item_count
     and @children.spans.size == earlier.children.spans.size
     and @is_open == earlier.is_open
+    and @limits == earlier.limits
 }
 
 spec fn Layout.is_as_written(self, earlier: Layout) -> Bool {
@@ -324,9 +330,31 @@ spec fn Layout.wrote(
     }
 }
 
-// The shapes that a fill writes. A last blank with no limits is left as the section's own gap.
-spec fn written_of(shapes: [Shape]) -> [Shape] {
-  if shapes.last() == :blank(any_length) { shapes[..shapes.size - 1] } else { shapes }
+// A fill ends in a blank that has limits, and that would be the only one that this section has had.
+spec fn Section.absorbs(self, shapes: [Shape]) -> Bool {
+  shapes.last() is some(:blank(rest))
+    and rest != any_length
+    and @children.spans.size + blanks_in(shapes) == 1
+}
+
+// A fill's last blank is left as this section's own gap.
+spec fn Section.continues(self, shapes: [Shape]) -> Bool {
+  shapes.last() == :blank(any_length) or @absorbs(shapes)
+}
+
+// The limits that a fill adds to this section's own.
+spec fn Section.bound_by(self, shapes: [Shape]) -> Bounds {
+  if @absorbs(shapes) { only(@item_count).plus(bounds_of(shapes)) } else { unlimited() }
+}
+
+// The shapes that a fill writes.
+spec fn Section.written_of(self, shapes: [Shape]) -> [Shape] {
+  if @continues(shapes) { shapes[..shapes.size - 1] } else { shapes }
+}
+
+spec fn Layout.written_of(self, filling: Filling) -> [Shape] {
+  section = @sections.get(filling.gap) else return []
+  section.written_of(filling.shapes)
 }
 
 // A fill as the layout sees it, with the places of its items and the gaps of its blanks.
@@ -347,14 +375,16 @@ pub spec fn Layout.is_after(self, filling: Filling, earlier: Layout) -> Bool {
   opaque
 
   Filling { gap, shapes, places, gaps } = filling
-  written = written_of(shapes)
+  was = earlier.sections.get(gap) else return false
+  written = was.written_of(shapes)
   @is_valid()
     and earlier.is_valid()
     and @follows(earlier)
     and earlier.is_open(gap)
     and @wrote(gap, written, places, earlier)
     and @is_open(gap) == (written.size < shapes.size)
-    and @allowed(gap) == earlier.allowed(gap)
+    and @sections[gap].limits.bounds() == was.limits.bounds().overlap(was.bound_by(shapes))
+    and @allowed(gap) == earlier.allowed(gap).overlap(was.bound_by(shapes))
     and gaps.size == blanks_in(shapes)
     and every n, id in gaps {
       id == if n < blanks_in(written) { earlier.sections.size + n } else { gap }

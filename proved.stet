@@ -304,9 +304,15 @@ pub fn installments_do_not_nest(
 
   var rest = blank
   for installment in installments {
+    invariant sequence.layout.section_count()
+      <= (old sequence).layout.section_count()
+        + if sequence.layout.is_leaf(rest.gap) { 1 } else { 0 }
+
     var parts = installment.items.map(value => Part<Int>.item(value))
     parts.push(:blank(installment.rest))
+    spec (earlier, fill) = (sequence.layout, Fill { blank: rest, parts })
     added = sequence.fill(rest, parts) catch _ { continue }
+    proof layout.installment_goes_on(sequence.layout, fill.filling(added), earlier)
     rest = added.blanks[0]
   }
 }

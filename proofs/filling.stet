@@ -17,7 +17,7 @@ pub proof fn new_room(layout: Layout, filling: Filling, earlier: Layout, at: Int
         == limits.bounds().overlap(earlier.room_bounds(filling.gap).minus(others))
   }
 
-  written = written_of(shapes)
+  written = earlier.written_of(filling)
   (section, was) = (layout.sections[filling.gap], earlier.sections[filling.gap])
   (spans, count) = (section.children.spans, was.children.spans.size)
   totals.totals_agree(spans, was.children.spans, 0, count)
@@ -103,7 +103,7 @@ pub proof fn ending_carries_back(
     children_are_kept(layout, earlier, id, section.child_ids.size, lengths)
   }
 
-  count = blanks_in(written_of(filling.shapes))
+  count = blanks_in(earlier.written_of(filling))
   children_are_kept(
     layout,
     earlier,
@@ -135,7 +135,7 @@ proof fn new_children_add_up(
   lengths: [Int],
 ) {
   require layout.is_after(filling, earlier), layout.is_ending(lengths)
-  require 0 <= count <= blanks_in(written_of(filling.shapes))
+  require 0 <= count <= blanks_in(earlier.written_of(filling))
 
   spec ids = layout.sections[filling.gap].child_ids
   spec first = earlier.sections[filling.gap].child_ids.size
@@ -160,8 +160,20 @@ pub proof fn ending_carries_on(layout: Layout, filling: Filling, earlier: Layout
   require filling.shapes.size == earlier.final_gap(filling.gap, lengths)
   claim layout.is_ending(lengths)
 
-  prove written_of(filling.shapes) == filling.shapes and blanks_in(filling.shapes) == 0
+  prove earlier.written_of(filling) == filling.shapes and blanks_in(filling.shapes) == 0
   prove every id, section in layout.sections { section.can_end(lengths[id], lengths) } by {
     children_are_kept(layout, earlier, id, earlier.sections[id].child_ids.size, lengths)
   }
+}
+
+// An installment adds no section to a leaf. If it does add one, the rest goes on in that, a new
+// leaf.
+pub proof fn installment_goes_on(layout: Layout, filling: Filling, earlier: Layout) {
+  require layout.is_after(filling, earlier)
+  require filling.shapes.last() is some(:blank(_)), blanks_in(filling.shapes) == 1
+
+  spec added = layout.section_count() - earlier.section_count()
+  claim filling.gaps.size == 1 and 0 <= added <= 1
+  claim if earlier.is_leaf(filling.gap) { added == 0 }
+  claim if earlier.is_leaf(filling.gap) or added == 1 { layout.is_leaf(filling.gaps[0]) }
 }

@@ -42,7 +42,7 @@ pub proof fn parts_meet(
   claim before
     == if at == filling.shapes.size { to } else { layout.part_start(filling, at, lengths) }
 
-  written = written_of(filling.shapes)
+  written = earlier.written_of(filling)
   start_is_kept(layout, earlier, filling.gap, lengths)
   children_are_kept(
     layout,
@@ -78,14 +78,14 @@ proof fn part_is_at_mark(
 ) {
   require layout.is_after(filling, earlier),
     layout.is_ending(lengths),
-    0 <= at < written_of(filling.shapes).size
+    0 <= at < earlier.written_of(filling).size
 
   spec start = layout.mark(filling, earlier, at, lengths)
   claim layout.part_start(filling, at, lengths) == start
   claim layout.mark(filling, earlier, at + 1, lengths)
     == start + layout.part_length(filling, at, lengths)
 
-  written = written_of(filling.shapes)
+  written = earlier.written_of(filling)
   prove written[..at] == filling.shapes[..at] and written[at] == filling.shapes[at]
   blanks = blanks_in(written[..at])
   if written[at] is :blank(_) {

@@ -15,10 +15,11 @@ spec fn limits_in(shapes: [Shape]) -> [Span] {
 // Since a base layout, a gap has been filled with these shapes, and their blanks are untouched.
 spec fn Layout.holds(self, gap: SectionId, shapes: [Shape], base: Layout) -> Bool {
   if not (gap < base.sections.size and gap < @sections.size) { return false }
-  (section, was, written) = (@sections[gap], base.sections[gap], written_of(shapes))
-  count = was.children.spans.size
+  (section, was) = (@sections[gap], base.sections[gap])
+  (written, count) = (was.written_of(shapes), was.children.spans.size)
   was.is_open
     and section.is_open == (written.size < shapes.size)
+    and section.limits.bounds() == was.limits.bounds().overlap(was.bound_by(shapes))
     and section.item_count == was.item_count + written.size - blanks_in(written)
     and section.children.spans.size == count + blanks_in(written)
     and every at in count..section.children.spans.size {
@@ -58,14 +59,15 @@ proof fn fill_is_held(
     earlier.sections[filling.gap].is_as_written(base.sections[filling.gap])
   require later.sections[filling.gap].is_as_written(layout.sections[filling.gap])
   require every child in earlier.sections.size..layout.sections.size {
-    later.sections[child].is_new()
+    later.sections[child].is_as_written(layout.sections[child])
   }
 
   claim later.holds(filling.gap, filling.shapes, base)
 
-  written = written_of(filling.shapes)
+  written = earlier.written_of(filling)
   spans = later.sections[filling.gap].children.spans
   count = base.sections[filling.gap].children.spans.size
+  prove base.written_of(filling) == written
   new_limits(layout, filling.gap, written, filling.places, earlier, written.size)
   prove every at in count..spans.size {
     limits_in(written).get(at - count) is some(limits) and spans[at].bounds() == limits.bounds()
@@ -76,6 +78,7 @@ proof fn fill_is_held(
       and later.is_in_parent(child)
       and later.sections[child].is_well_formed()
     prove later.recorded(child) == spans[at].bounds()
+    prove later.sections[child].limits == layout.sections[child].limits
   }
 }
 
@@ -88,6 +91,7 @@ spec fn Layout.includes(self, other: Layout, base: Layout) -> Bool {
 
 spec fn Section.includes(self, other: Section, old_children: Int) -> Bool {
   (@is_as_written(other) or (other.is_open and other.item_count <= @item_count))
+    and @limits.bounds().is_within(other.limits.bounds())
     and 0 <= old_children <= other.children.spans.size <= @children.spans.size
     and every at in old_children..other.children.spans.size {
       @children.spans[at].bounds() == other.children.spans[at].bounds()
@@ -186,16 +190,22 @@ pub proof fn first_fits_second(fills: TwoFills, filling: Filling, alone: Layout)
   was = alone.sections[gap]
   count = was.children.spans.size
   spans = twice.sections[gap].children.spans
-  written = written_of(fills.first.shapes)
+  written = base.written_of(fills.first)
   prove was.is_as_written(base.sections[gap])
   sides_narrow(twice.sections[gap], was, was.item_count, count)
   run_is_recorded(fills.once, gap, written, fills.first.places, base, 0, written.size)
   totals.total_narrows(spans, fills.once.sections[gap].children.spans, count, spans.size)
   totals.total_splits(spans, 0, count, spans.size)
-  prove twice.sections[gap].bounds_after(was.item_count, count)
-    .is_within(bounds_of(fills.first.shapes))
-  prove twice.sections[gap].contents()
-    .is_within(was.bounds_written().plus(bounds_of(fills.first.shapes)))
+  filled = was.bounds_written().plus(bounds_of(fills.first.shapes))
+  if base.sections[gap].absorbs(fills.first.shapes) {
+    prove twice.sections[gap].limits.bounds().is_within(filled)
+    prove twice.allowed(gap).is_within(filled)
+  } else {
+    prove twice.sections[gap].bounds_after(was.item_count, count)
+      .is_within(bounds_of(fills.first.shapes))
+    prove twice.sections[gap].contents().is_within(filled)
+  }
+
   parts_are_possible(was, was.item_count, count)
 }
 
@@ -275,7 +285,7 @@ pub proof fn swap_keeps_the_rest(one: TwoFills, other: TwoFills) {
 pub proof fn swap_keeps_the_new(one: TwoFills, other: TwoFills) {
   require one.is_swap_of(other)
   claim one.first.places == other.second.places by {
-    written = written_of(one.first.shapes)
+    written = one.base.written_of(one.first)
     places_agree(one, other, written.size)
   }
 
@@ -289,7 +299,7 @@ pub proof fn swap_keeps_the_new(one: TwoFills, other: TwoFills) {
   claim every n, gap in one.first.gaps {
     one.twice.room_bounds(gap) == other.twice.room_bounds(other.second.gaps[n])
   } by {
-    if n < blanks_in(written_of(one.first.shapes)) {
+    if n < blanks_in(one.base.written_of(one.first)) {
       swap_keeps_new_room(one, other, n)
     } else {
       swap_keeps_room(one, other, gap)
@@ -298,7 +308,7 @@ pub proof fn swap_keeps_the_new(one: TwoFills, other: TwoFills) {
 }
 
 proof fn places_agree(one: TwoFills, other: TwoFills, to: Int) {
-  spec written = written_of(one.first.shapes)
+  spec written = one.base.written_of(one.first)
 
   require one.is_swap_of(other), 0 <= to <= written.size
 
@@ -315,7 +325,7 @@ proof fn places_agree(one: TwoFills, other: TwoFills, to: Int) {
 }
 
 proof fn swap_keeps_new_room(one: TwoFills, other: TwoFills, n: Int) {
-  spec written = written_of(one.first.shapes)
+  spec written = one.base.written_of(one.first)
 
   require one.is_swap_of(other), 0 <= n < blanks_in(written)
 

@@ -55,9 +55,13 @@ fn Pair.append(edit self, sketch: Sketch) {
   @handles.push(handle)
 }
 
+fn Pair.open_blanks(self) -> List<Size> {
+  @model.order.filter(part => @model.part(part) is :blank(_))
+}
+
 // Tries to fill one of the open blanks, and returns whether it did.
 fn Pair.fill(edit self, pick: Int, sketches: [Sketch]) -> ignorable Bool {
-  open = @model.order.filter(part => @model.part(part) is :blank(_))
+  open = @open_blanks()
   if open.is_empty() { return false }
   number = open[pick % open.size]
   :blank(blank) = @handles[number] else panic("a blank has a blank's handle")
@@ -179,7 +183,8 @@ test "every answer agrees with the model, where nested limits bind each other" {
 
 // An installment's last blank takes over the gap of the blank that it fills, and may get its link.
 test "a blank that was filled by an installment can't be filled again" {
-  installment: List<Sketch> = each([:blank(0, none)], [:item, :blank(0, none)])
+  installment: List<Sketch> =
+    each([:blank(0, none)], [:item, :blank(0, none)], [:blank(1, 2)], [:item, :blank(1, 4)])
   var pair = Pair {}
   pair.extend([:blank(2, 4), :item])
   for filled in 1..=4 {
@@ -197,4 +202,18 @@ test "a blank that was filled by an installment can't be filled again" {
   expect pair.fill(0, [:item, :item])
   pair.compare()
   pair.release()
+}
+
+// An installment's limits are merged with those of the blank that it fills, unless that has had
+// other blanks.
+test "every answer agrees with the model, through a run of installments" (seed: u64) {
+  var rng = random.new(seed), pair = Pair {}
+  pair.extend([:blank(Small(rng.below(13)), Small(rng.below(13))), :item])
+  for _ in 0..8 {
+    var sketches = List.filled(rng.below(3), Sketch.item)
+    if rng.below(6) == 0 { sketches.push(random_sketch(edit rng)) }
+    sketches.push(random_sketch(edit rng))
+    pair.fill(pair.open_blanks().size - 1, sketches)
+    pair.compare()
+  }
 }
