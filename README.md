@@ -62,6 +62,7 @@ A released item's memory is reused. A blank keeps a few hundred bytes until the 
 - An item's range never widens, whatever is appended, filled or released.
 - An item's index, among all that `release` has handed out, is within every range that was given for its handle. Once it's out, its position is certain, and is that index.
 - Some way of finishing puts an item at its earliest position, and some at its latest, or as far on as you like if it has none.
+- `is_certain()` is true just when every way of finishing puts the item at its earliest position.
 - However the sequence is finished, its length is within `length()`. Both ends of that can be reached in the same sense.
 
 **Limits**

@@ -355,7 +355,8 @@ pub fn ending_can_be_followed(edit sequence: Sequence<Int>, fill: Fill, ending: 
   proved require has_blank(sequence.entries(), fill.blank) and sequence.is_ending(ending)
   proved require every part in fill.parts { part is :item(_) }
   proved require fill.parts.size == sequence.final_length(fill.blank, ending)
-  claim succeeds and sequence.is_ending(ending) and sequence.refines(old sequence, fill.blank)
+  claim succeeds and not has_blank(sequence.entries(), fill.blank)
+  claim sequence.is_ending(ending) and sequence.refines(old sequence, fill.blank)
   claim every item: Item {
     if (old sequence).has(item) {
       sequence.layout.final_position(item.place, ending.lengths)
@@ -407,6 +408,31 @@ pub proof fn latest_is_reached(sequence: Sequence<Int>, item: Item, far: Int) {
   layout.packed_is_ending(sequence.layout, packing)
   layout.packed_offset(sequence.layout, packing, item.place)
   layout.offset_holds(sequence.layout, ending, item.place)
+}
+
+// A position is called certain just when every ending puts the item there.
+pub fn certain_means_settled(sequence: Sequence<Int>, item: Item) -> Bool {
+  proved require sequence.has(item)
+  claim result == every ending: Ending {
+    if sequence.is_ending(ending) {
+      sequence.layout.final_position(item.place, ending.lengths) == sequence.range(item).min
+    }
+  }
+
+  spec range = sequence.range(item)
+  prove every ending: Ending {
+    if sequence.is_ending(ending) {
+      range.has(sequence.layout.final_position(item.place, ending.lengths))
+    }
+  } by {
+    position_holds(sequence, item, ending.lengths)
+  }
+
+  // If it isn't certain, this ending puts it later.
+  proof latest_is_reached(sequence, item, range.min + 1)
+  spec packing = Packing { toward: :back, slack: max(range.max else (range.min + 1), 0) }
+  prove sequence.is_ending(Ending { lengths: sequence.layout.packed(packing) })
+  sequence.position(item).is_certain()
 }
 
 // However the sequence is finished, its items and what its open blanks get come to a length that
