@@ -42,7 +42,7 @@ demo/main.stet is a longer program, which `stet build demo/main.stet -o tmp/demo
 | `length()` | Returns the `min` and `max` final length of all that's been appended. |
 
 - **Positions** count from 0, and include released items. They're i128s, so that the largest limits can be added up. A `latest` or a `max` of none means that there's no upper bound.
-- **A blank's limits bind all that ends up inside it.** Blanks in one fill share them, so filling one can leave another less room, or more to make up. If two fills can't both fit, the later one is refused. To prevent that, give the inner blanks limits whose sums are within the outer's room.
+- **A blank's limits bind all that ends up inside it.** Blanks in one fill share them, so filling one can leave another less room, or more to make up. If two fills can't both fit, the later one is refused. To prevent that, divide up the limits in every fill: its items and its blanks' limits have to add up to within the limits that were given for the blank that it fills. Going by `room` isn't enough, since a room that's shared can shrink.
 - **A handle belongs to one sequence,** and to later copies of it. Another sequence may mistake it for one of its own, or in `position`, panic.
 
 ## Cost
@@ -81,6 +81,7 @@ The claims are in blanks.stet and proved.stet. terms.stet and rows.stet define t
 **Only tested:**
 - That more than two fills can be made in any order. tests/any_order.tests writes whole reports in random orders.
 - That no call panics or runs forever. Sums and indexes that aren't proved safe are checked as they run, so they can't give a wrong answer.
+- That blanks never crowd each other if every fill divides up its limits.
 - How a position, a span or a refusal is printed, and that large sequences don't take quadratic time, apart from nesting.
 
 The tests also compare every answer and every refusal with an independent model.

@@ -1,3 +1,5 @@
+import random
+
 test "an empty sequence has nothing to release, and nothing holding it back" {
   var sequence = Sequence<Int>.new()
   expect sequence.release() == [] and sequence.blocker() is none
@@ -133,4 +135,45 @@ test "a worker can write many installments that each say that more is to come" {
   }
 
   expect sequence.fill(rest, []) fails :too_short(_)
+}
+
+test "dividing up a room that's shared doesn't protect the blanks that it's divided among" {
+  var sequence = Sequence<Int>.new()
+  outer = sequence.append_blank(Limits { max: 4 })
+  halves = sequence.fill(outer, [:blank(Limits {}), :blank(Limits {})]).blanks
+  expect sequence.room(halves[0]) == Span { min: 0, max: 4 }
+
+  inner = sequence.fill(halves[0], [:blank(Limits { max: 2 }), :blank(Limits { max: 2 })]).blanks
+  sequence.fill(halves[1], items(2))
+  sequence.fill(inner[0], items(2))
+  expect sequence.fill(inner[1], items(1)) fails :too_long(_)
+}
+
+data Share { blank: Blank, least: Int, most: Int }
+
+test "if every fill divides up its blank's own limits, each blank keeps all its room" (seed: u64) {
+  var sequence = Sequence<Int>.new(), rng = random.new(seed)
+  whole = sequence.append_blank(Limits { min: 20, max: 40 })
+  var open: List<Share> = [Share { blank: whole, least: 20, most: 40 }]
+  for _ in 0..16 {
+    Share { blank, least, most } = open.swap_remove(rng.below(open.size))
+    if not open.is_empty() and rng.below(3) == 0 {
+      sequence.fill(blank, items(Size(least + rng.below(most - least + 1))))
+      continue
+    }
+
+    count = Size(rng.below(min(least, 2) + 1))
+    left_least = rng.below(least - count + 1)
+    left_most = left_least + rng.below(most - least + 1)
+    (right_least, right_most) = (least - count - left_least, most - count - left_most)
+    var parts = items(count)
+    parts.push(:blank(Limits { min: left_least, max: left_most }))
+    parts.push(:blank(Limits { min: right_least, max: right_most }))
+    added = sequence.fill(blank, parts).blanks
+    open.push(Share { blank: added[0], least: left_least, most: left_most })
+    open.push(Share { blank: added[1], least: right_least, most: right_most })
+    for share in open {
+      expect sequence.room(share.blank) == Span { min: share.least, max: share.most }
+    }
+  }
 }
