@@ -43,14 +43,15 @@ demo/main.stet is a longer program, which `stet build demo/main.stet -o tmp/demo
 
 - **Positions** count from 0, and include released items. They're i128s, so that the largest limits can be added up. A `latest` or a `max` of none means that there's no upper bound.
 - **A blank's limits bind all that ends up inside it.** Blanks in one fill share them, so filling one can leave another less room, or more to make up. If two fills can't both fit, the later one is refused. To prevent that, divide up the limits in every fill: its items and its blanks' limits have to add up to within the limits that were given for the blank that it fills. Going by `room` isn't enough, since a room that's shared can shrink.
-- **A handle belongs to one sequence,** and to later copies of it. Another sequence may mistake it for one of its own, or in `position`, panic.
+- **A handle belongs to one sequence,** and to later copies of it. Nothing checks this. Two sequences that were built alike have equal handles, so a mix-up fills the wrong blank or gives a wrong position without warning, and `position` may panic. For the same reason, keep a separate Map of blanks for each sequence.
+- **A refused fill doesn't give its parts back.** If your items can't be copied, check `room` first.
 
 ## Cost
 Appending and releasing take constant time for each part, amortized. `fill`, `position` and `room` also visit each enclosing blank, in time logarithmic in the number of blanks beside it. Filling 200,000 blanks in random order takes about half a second. Nesting is slower: 2,000 blanks, each inside the last, take 50 ms in all, and 20,000 take 5 s.
 
-A worker can write in any number of installments, each of them some items and then a blank for the rest, with any limits. The whole run adds at most one level of nesting, and a blank with no limits at the very end of any fill adds none. Every other blank in a fill adds a level. So a worker that keeps handing out blanks should give the one for the rest no limits, since the outer limits bind it anyway.
+A worker can write in any number of installments, each of them some items and then a blank for the rest, with any limits. The whole run adds at most one level of nesting, and a blank with no limits at the very end of any fill adds none. Every other blank in a fill adds a level. So a worker that keeps handing out blanks should give the one for the rest no limits, and keep count of what's left by itself.
 
-A released item's memory is reused. A blank keeps a few hundred bytes until the sequence is dropped, so that old items still have positions.
+A released item's memory is reused. A blank keeps a few hundred bytes until the sequence is dropped, so that old items still have positions. A run of installments keeps no more than two blanks do.
 
 ## What's proved
 **Order**
