@@ -229,7 +229,6 @@ pub fn Sequence.fill(edit self, blank: Blank, take parts: List<Part<T>>) -> igno
     blanks: @backlog.fill(blank, parts, placed.gaps),
   }
 
-  prove filling_of(blank, old parts, added) == filling
   proof totals_by_gap(@layout, added.blanks, placed.gaps)
   proof fill_keeps_entries(@rows, (old self).entries(), blank, old parts, added)
   proof fill_keeps_layout(

@@ -232,7 +232,6 @@ fn Layout.write(edit self, id: SectionId, shapes: [Shape]) -> Placed {
 
   var placed = Placed { items: [], gaps: [] }
   for at, shape in shapes {
-    invariant @opened(placed.gaps, old self) and placed.items.all(place => @has_place(place))
     invariant @sections[id].bounds_written()
       == (old @sections)[id].bounds_written().plus(bounds_of(shapes[..at]))
     invariant @wrote(id, shapes[..at], placed.items, old self)

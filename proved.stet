@@ -419,6 +419,7 @@ pub fn certain_means_settled(sequence: Sequence<Int>, item: Item) -> Bool {
     }
   }
 
+  // Every ending is within the range, so a range of one position settles it.
   spec range = sequence.range(item)
   prove every ending: Ending {
     if sequence.is_ending(ending) {
@@ -428,10 +429,8 @@ pub fn certain_means_settled(sequence: Sequence<Int>, item: Item) -> Bool {
     position_holds(sequence, item, ending.lengths)
   }
 
-  // If it isn't certain, this ending puts it later.
+  // If the range is wider, some ending puts the item later.
   proof latest_is_reached(sequence, item, range.min + 1)
-  spec packing = Packing { toward: :back, slack: max(range.max else (range.min + 1), 0) }
-  prove sequence.is_ending(Ending { lengths: sequence.layout.packed(packing) })
   sequence.position(item).is_certain()
 }
 

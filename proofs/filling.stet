@@ -121,10 +121,7 @@ proof fn children_are_kept(layout: Layout, earlier: Layout, id: Int, count: Int,
     == final_total(earlier.sections[id].child_ids, count, lengths)
   decreases count
 
-  if count > 0 {
-    children_are_kept(layout, earlier, id, count - 1, lengths)
-    prove earlier.has_child(id, count - 1)
-  }
+  if count > 0 { children_are_kept(layout, earlier, id, count - 1, lengths) }
 }
 
 proof fn new_children_add_up(

@@ -174,7 +174,11 @@ proof fn fill_keeps_layout<T: Owned>(
     to = from + earlier.final_gap(filling.gap, ending.lengths)
     end = earlier.gap_start(layout.root, ending.lengths)
     layout.ending_carries_back(now, filling, earlier, ending.lengths)
+
+    // Nothing that was there moves.
     layout.positions_are_kept(now, filling, earlier, ending.lengths)
+
+    // The blank splits the old rows into two runs.
     run_splits(rows, cut, 0, end, earlier, ending)
 
     // The rows on each side stay where they were, and the new ones cover the gap between.
@@ -182,8 +186,10 @@ proof fn fill_keeps_layout<T: Owned>(
     old_rows_stay(now, rows[cut + 1..], to, end, filling, earlier, ending)
     new_rows_meet(now, parts, added, filling, earlier, ending)
 
-    // So the three runs join up.
+    // So the first two runs join up.
     runs_join(rows[..cut], new_rows, 0, from, to, now, ending)
+
+    // And together they join the third.
     runs_join(rows[..cut] + new_rows, rows[cut + 1..], 0, to, end, now, ending)
   }
 }

@@ -67,13 +67,11 @@ proof fn fill_is_held(
   written = earlier.written_of(filling)
   spans = later.sections[filling.gap].children.spans
   count = base.sections[filling.gap].children.spans.size
-  prove base.written_of(filling) == written
   new_limits(layout, filling.gap, written, filling.places, earlier, written.size)
   prove every at in count..spans.size {
     limits_in(written).get(at - count) is some(limits) and spans[at].bounds() == limits.bounds()
   } by {
     child = earlier.sections.size + at - count
-    prove layout.sections[child].limits == limits_in(written)[at - count]
     prove later.sections[child].is_new()
       and later.is_in_parent(child)
       and later.sections[child].is_well_formed()
@@ -147,6 +145,8 @@ proof fn both_are_held(fills: TwoFills) {
   }
 
   follows_twice(twice, fills.once, base)
+
+  // The second fill leaves the first on record.
   fill_is_held(twice, fills.once, fills.first, base, base)
   fill_is_held(twice, twice, fills.second, fills.once, base)
 }
