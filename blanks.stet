@@ -76,6 +76,7 @@ fn check_fit(length: Span, room: Span) fails Refusal {
 
 // The backlog decides the order, and the layout decides lengths and positions.
 pub type Sequence<T: Owned> {
+  internal readonly id: Int?,
   backlog: Backlog<T>,
   internal readonly layout: Layout,
   // Every item, released or not, and every open blank, in order.
@@ -101,10 +102,10 @@ pub type Sequence<T: Owned> {
     }
   }
 
-pub fn Sequence.new() -> Sequence<T> {
-  claim result.entries().size == 0 and result.rows.size == 0
+pub fn Sequence.new(id: Int? = none) -> Sequence<T> {
+  claim result.id == id and result.entries().size == 0 and result.rows.size == 0
 
-  Sequence { backlog: Backlog.new(), layout: Layout.new() }
+  Sequence { id, backlog: Backlog.new(), layout: Layout.new() }
 }
 
 // Adds items and blanks at the end.

@@ -1,0 +1,95 @@
+// Handles that are given to the wrong sequence.
+import blanks { Blank, Item, Limits, Part, Position, Sequence, Span }
+import runtime
+import sim
+import tasks
+
+// Reports from one outline differ only in their ids, their words and their limits.
+data Report { sequence: Sequence<Text>, title: Item, body: Blank, end: Item }
+
+fn report(id: Int?, name: Str, most: Int) -> Report {
+  var sequence = Sequence<Text>.new(id)
+  title = sequence.append(name)
+  body = sequence.append_blank(Limits { min: 1, max: most })
+  end = sequence.append("{name} end")
+  Report { sequence, title, body, end }
+}
+
+fn a_and_b() -> (Report, Report) { (report(1, "A", 3), report(2, "B", 9)) }
+
+const other_sequence = "the blank belongs to another sequence"
+
+// Tries a fill, and returns how its refusal is printed, or none if it's accepted.
+fn Report.refusal(edit self, blank: Blank, parts: List<Part<Text>>) -> Text? {
+  _ = @sequence.fill(blank, parts) catch refusal { return "{refusal}" }
+  none
+}
+
+test "one report's text doesn't go into another's blank" {
+  var (a, b) = a_and_b()
+  expect b.refusal(a.body, [:item("x")]) == other_sequence
+  expect b.sequence.room(b.body) == Span { min: 1, max: 9 }
+  expect b.sequence.position(b.end) == Position { earliest: 2, latest: 10 }
+  expect b.sequence.release() == ["B"]
+
+  a.sequence.fill(a.body, [:item("x")])
+  expect a.sequence.release() == ["A", "x", "A end"]
+}
+
+test "another sequence's blank is never called too long, too short or not open" {
+  var (a, b) = a_and_b()
+  expect b.refusal(a.body, List.filled(20, Part<Text>.item("x"))) == other_sequence
+  expect b.refusal(a.body, []) == other_sequence
+  b.sequence.fill(b.body, [:item("y")])
+  expect b.refusal(a.body, [:item("x")]) == other_sequence
+}
+
+test "another sequence's blank has no room" {
+  (a, b) = a_and_b()
+  expect b.sequence.room(a.body) is none
+}
+
+test "asking for the position of another sequence's item stops the program, and says why" {
+  (a, b) = a_and_b()
+  expect a.sequence.position(a.end) == Position { earliest: 2, latest: 4 }
+
+  asked = each(b.sequence, Sequence<Text>.new(3))
+  sim.allow_panics(1)
+  expect tasks.isolated(() => asked.position(a.end)) fails tasks.StopReport { .. }
+  expect runtime.last_stop() is some(stop)
+    and stop.message.contains("the item belongs to another sequence")
+}
+
+test "one Map can hold the handles of two sequences that were built alike" {
+  (a, b) = a_and_b()
+  expect a.body != b.body and a.title != b.title
+  expect Map.of_pairs([(a.body, "Ann"), (b.body, "Bob")]).size == 2
+}
+
+test "a copy takes the handles that were given out before it was made" {
+  a = report(1, "A", 3)
+  var draft = copy a.sequence
+  draft.fill(a.body, [:item("x"), :item("y")])
+  expect draft.position(a.end) == Position { earliest: 3, latest: 3 }
+  expect a.sequence.room(a.body) == Span { min: 1, max: 3 }
+  expect a.sequence.position(a.end) == Position { earliest: 2, latest: 4 }
+}
+
+test "having no id differs from every id that can be given" {
+  var sequences: List<Sequence<Text>> = [
+    Sequence.new(),
+    Sequence.new(0),
+    Sequence.new(-1),
+    Sequence.new(Int.min_value()),
+  ]
+  var handles = List<Blank>()
+  for edit sequence in sequences { handles.push(sequence.append_blank()) }
+  for own, edit sequence in sequences {
+    for at, blank in handles {
+      if at == own { continue }
+      expect sequence.fill(blank, [:item("x")]) fails refusal and "{refusal}" == other_sequence
+    }
+
+    expect sequence.fill(handles[own], [:item("x")]) succeeds
+  }
+}
