@@ -88,6 +88,8 @@ pub type Sequence<T: Owned> {
   claim @layout.is_valid()
   // No call widens an item's range, or reopens a blank, though its link and its gap are used again.
   claim every pub method { @narrows(old self) and @backlog.keeps_filled(old @backlog) }
+  // It keeps the id that it was made with.
+  claim every pub method { @id == old @id }
   // Each open blank has a gap to itself.
   claim every blank: Blank {
     if has_blank(@backlog.entries(), blank) {

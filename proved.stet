@@ -317,6 +317,78 @@ pub fn installments_do_not_nest(
   }
 }
 
+// Each call that gives out handles.
+pub type Request =
+  | append(Int)
+  | append_blank(Limits)
+  | extend(List<Part<Int>>)
+  | fill(Blank, List<Part<Int>>)
+  | blocker
+
+fn handles_from(edit sequence: Sequence<Int>, request: Request) -> Added {
+  match request {
+    :append(value) => Added { items: [sequence.append(value)], blanks: [] }
+    :append_blank(limits) => Added { items: [], blanks: [sequence.append_blank(limits)] }
+    :extend(parts) => sequence.extend(parts)
+    :fill(blank, parts) => sequence.fill(blank, parts)
+    :blocker => Added {
+      items: [],
+      blanks: if sequence.blocker() is some(first) { [first] } else { [] },
+    }
+  }
+}
+
+// Whichever call gave out a blank, it has no room in a sequence with another id, and can't be
+// filled there or change anything.
+pub fn blank_does_nothing_elsewhere(
+  edit giver: Sequence<Int>,
+  request: Request,
+  at: Size,
+  edit other: Sequence<Int>,
+  parts: List<Part<Int>>,
+) -> Bool {
+  proved require giver.id != other.id
+  claim identical(other, old other) and if succeeds { result }
+
+  added = handles_from(edit giver, request)
+  blank = added.blanks.get(at) else return true
+  if other.room(blank) is not none { return false }
+  _ = other.fill(blank, parts) catch _ { return true }
+  false
+}
+
+// Whichever call gave out an item, a sequence with another id never returns a position for it.
+pub fn item_has_no_position_elsewhere(
+  edit giver: Sequence<Int>,
+  request: Request,
+  at: Size,
+  other: Sequence<Int>,
+) -> Bool {
+  proved require giver.id != other.id
+  claim if succeeds { result }
+
+  added = handles_from(edit giver, request)
+  item = added.items.get(at) else return true
+  _ = other.position(item)
+  false
+}
+
+// Sequences with different ids never give out equal handles.
+pub fn handles_differ(
+  edit one: Sequence<Int>,
+  one_request: Request,
+  edit other: Sequence<Int>,
+  other_request: Request,
+) -> Bool {
+  proved require one.id != other.id
+  claim if succeeds { result }
+
+  from_one = handles_from(edit one, one_request)
+  from_other = handles_from(edit other, other_request)
+  not from_one.items.any(item => from_other.items.has(item))
+    and not from_one.blanks.any(blank => from_other.blanks.has(blank))
+}
+
 // The rest are about endings. An ending is a way that the sequence could be finished: a final
 // length for each blank, open or filled, that's within its limits and adds up (see meaning.stet).
 // Sequence's own claim says that an item's position in an ending is what comes before it in order.
