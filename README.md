@@ -7,7 +7,7 @@ Add it with `stet add DIR local/blanks`, where DIR is this folder.
 import local/blanks { Limits, Sequence }
 
 fn main() {
-  var report = Sequence<Text>.new()
+  var report = Sequence<Text>.new(id: 41)  // Give each sequence its own id, such as its job's number.
   report.append("Title")
   body = report.append_blank(Limits { min: 1, max: 3 })
   footer = report.append("Footer")
@@ -23,6 +23,11 @@ fn main() {
     Console.print("{refusal}")  // a fill of 2 is too long for a blank that takes 0 to 1
   }
 
+  var other = Sequence<Text>.new(id: 42)
+  _ = other.fill(rest, []) catch refusal {
+    Console.print("{refusal}")  // the blank belongs to another sequence
+  }
+
   report.fill(rest, [])
   Console.print(report.release().join(", "))  // One, Two, Footer
 }
@@ -31,19 +36,22 @@ demo/main.stet is a longer program, which `stet build demo/main.stet -o tmp/demo
 
 | Call | What it does |
 |-|-|
+| `Sequence.new(id)` | Makes an empty sequence. The id is any Int, and can be left out. |
 | `append(value)` | Adds an item at the end, and returns its `Item` handle. |
 | `append_blank(limits)` | Adds a blank at the end, and returns its `Blank` handle. Either limit, or both, can be left out, and `Limits.exactly(n)` sets both. |
 | `extend(parts)` | Adds a list of `:item(value)` and `:blank(limits)`, and returns their handles as `items` and `blanks`. |
-| `fill(blank, parts)` | The same, in place of an open blank. It fails with `:not_open`, `:too_short` or `:too_long`, and then changes nothing. |
-| `position(item)` | Returns the `earliest` and `latest` position of any item, even a released one. `is_certain()` says whether they're equal. |
+| `fill(blank, parts)` | The same, in place of an open blank. It fails with `:other_sequence`, `:not_open`, `:too_short` or `:too_long`, and then changes nothing. |
+| `position(item)` | Returns the `earliest` and `latest` position of any of its items, even a released one. `is_certain()` says whether they're equal. |
 | `release()` | Takes out the items before the first open blank. |
 | `blocker()` | Returns the first open blank, or none. A `Blank` can be a Map's key, to find its name or its worker. |
-| `room(blank)` | Returns the `min` and `max` items that would fill a blank now, or none if it isn't open. |
+| `room(blank)` | Returns the `min` and `max` items that would fill a blank now, or none if it isn't open or belongs to another sequence. |
 | `length()` | Returns the `min` and `max` final length of all that's been appended. |
+| `owns_item(item)`, `owns_blank(blank)` | Returns whether a handle belongs to this sequence. It never fails, and releasing the item or filling the blank doesn't change the answer. |
 
 - **Positions** count from 0, and include released items. They're i128s, so that the largest limits can be added up. A `latest` or a `max` of none means that there's no upper bound.
 - **A blank's limits bind all that ends up inside it.** Blanks in one fill share them, so filling one can leave another less room, or more to make up. If two fills can't both fit, the later one is refused. To prevent that, divide up the limits in every fill: its items and its blanks' limits have to add up to within the limits that were given for the blank that it fills. Going by `room` isn't enough, since a room that's shared can shrink.
-- **A handle belongs to one sequence,** and to later copies of it. Nothing checks this. Two sequences that were built alike have equal handles, so a mix-up fills the wrong blank or gives a wrong position without warning, and `position` may panic. For the same reason, keep a separate Map of blanks for each sequence.
+- **A handle belongs to the sequences that have the id of the one that gave it out.** A copy keeps its id. Sequences made without an id all share one, which differs from every id that you can give. In any other sequence, `fill` fails with `:other_sequence` before it looks for another reason, `room` returns none, and `position` panics with "the item belongs to another sequence". Handles with different ids are never equal, so one Map can hold the blanks of many sequences.
+- **Sequences that share an id can't be told apart.** That includes all those made without one, and copies that have gone separate ways. Their handles can be equal, so a mix-up among them can fill the wrong blank or give a wrong position without warning, and `position` may panic.
 - **A refused fill doesn't give its parts back.** If your items can't be copied, check `room` first.
 
 ## Cost
@@ -69,22 +77,27 @@ A released item's memory is reused. A blank keeps a few hundred bytes until the 
 **Limits**
 - A new blank's room is just what the limits that you gave allow, of the room that the other parts of its fill leave. Once it and all the blanks inside it are filled, the number of items that went into them is within those limits.
 - There's always a way to finish that keeps every blank's limits, including those of filled blanks. Any such way can be carried out: filling an open blank with as many items as it gives that blank is accepted, and leaves the rest of it possible.
-- A fill is refused just when its blank isn't open, or none of its possible lengths is in the blank's room. No way of finishing gives a blank a length outside its room. A blank that has been filled is never open again.
+- A fill is refused just when its blank belongs to another sequence, or isn't open, or none of its possible lengths is in the blank's room. No way of finishing gives a blank a length outside its room. A blank that has been filled is never open again.
 - A refusal gives the true reason, with the fill's lengths and the blank's room, and changes nothing.
+
+**Handles**
+- A sequence keeps the id that it was made with.
+- Whichever call gave out a handle, it does nothing in a sequence with another id. A fill is refused as `:other_sequence` and changes nothing, `room` is none, and `position` doesn't return.
+- Sequences with different ids never give out equal handles.
 
 **Cost**
 - However many installments a worker writes, they add at most one level of nesting.
 
 The claims are in blanks.stet and proved.stet. terms.stet and rows.stet define their words, and meaning.stet defines a way of finishing.
 
-**Where the proofs stop:** They're checked for sequences of Int, and cover calls that return. They say nothing useful about a handle from another sequence. A way of finishing only fills blanks, so appending can take the length past an earlier `length()`.
+**Where the proofs stop:** They're checked for sequences of Int, and cover calls that return. They say nothing useful about a handle from another sequence with the same id. A way of finishing only fills blanks, so appending can take the length past an earlier `length()`.
 
 **Only tested:**
 - That more than two fills can be made in any order. tests/any_order.tests writes whole reports in random orders.
-- That no call panics or runs forever. Sums and indexes that aren't proved safe are checked as they run, so they can't give a wrong answer.
+- That no call runs forever, or panics when it's given the sequence's own handles. Sums and indexes that aren't proved safe are checked as they run, so they can't give a wrong answer.
 - That blanks never crowd each other if every fill divides up its limits.
-- How a position, a span or a refusal is printed, and that large sequences don't take quadratic time, apart from nesting.
+- How a position, a span, a refusal or `position`'s panic is printed, and that large sequences don't take quadratic time, apart from nesting.
 
 The tests also compare every answer and every refusal with an independent model.
 
-**Checked at run time:** Making `Limits` with a negative minimum, or a maximum below the minimum, panics.
+**Checked at run time:** Making `Limits` with a negative minimum, or a maximum below the minimum, panics. So does asking for the position of an item that belongs to another sequence.

@@ -6,6 +6,7 @@ import ./layout { SectionId }
 import ./parts { Part }
 
 pub type Blank {
+  internal readonly sequence_id: Int?,
   // Links and gaps are used again, but a number never is.
   number: Size,
   link: Link,
@@ -49,15 +50,21 @@ pub fn Backlog.first_blank(self) -> Blank? {
 }
 
 // Here and in `fill`, there's one gap for each blank in the parts.
-pub fn Backlog.append(edit self, take new_parts: List<Part<T>>, gaps: [SectionId]) -> List<Blank> {
+pub fn Backlog.append(
+  edit self,
+  take new_parts: List<Part<T>>,
+  gaps: [SectionId],
+  sequence_id: Int?,
+) -> List<Blank> {
   claim result.size == count_blanks(old new_parts) and have_gaps(result, gaps)
+  claim every handle in result { handle.sequence_id == sequence_id }
   claim identical(@entries(), (old self).entries() + entries_of(old new_parts, result))
   claim @keeps_filled(old self)
   claim every open: Blank {
     if has_blank(@entries(), open) { has_blank((old self).entries(), open) or result.has(open) }
   }
 
-  added = insert_parts(edit @held, chain.end, new_parts, gaps, @blank_count)
+  added = insert_parts(edit @held, chain.end, new_parts, gaps, sequence_id, @blank_count)
   @blank_count += added.size
   move_finished(edit @held, edit @ready)
   added
@@ -72,6 +79,7 @@ pub fn Backlog.fill(
   proved require @is_open(blank)
   claim @keeps_filled(old self) and @is_filled(blank)
   claim every handle in result { not has_blank((old self).entries(), handle) }
+  claim every handle in result { handle.sequence_id == blank.sequence_id }
   claim result.size == count_blanks(old new_parts)
     and have_gaps(result, gaps)
     and not has_blank(@entries(), blank)
@@ -84,7 +92,7 @@ pub fn Backlog.fill(
     replaced((old self).entries(), blank, entries_of(old new_parts, result)),
   )
 
-  added = insert_parts(edit @held, blank.link, new_parts, gaps, @blank_count)
+  added = insert_parts(edit @held, blank.link, new_parts, gaps, blank.sequence_id, @blank_count)
   @blank_count += added.size
   _ = @held.remove(blank.link)
   move_finished(edit @held, edit @ready)
@@ -107,6 +115,7 @@ fn insert_parts<T: Owned>(
   next: Link,
   take new_parts: List<Part<T>>,
   gaps: [SectionId],
+  sequence_id: Int?,
   first_number: Size,
 ) -> List<Blank> {
   proved require (next == chain.end or held.links.has(next)) and are_labeled(held, first_number)
@@ -119,7 +128,9 @@ fn insert_parts<T: Owned>(
     (old held.values)[..at] + entries_of(old new_parts, result) + (old held.values)[at..],
   )
 
-  claim every handle in result { handle.number >= first_number }
+  claim every handle in result {
+    handle.sequence_id == sequence_id and handle.number >= first_number
+  }
 
   var added = List<Blank>()
   for done, part in take new_parts {
@@ -137,6 +148,7 @@ fn insert_parts<T: Owned>(
       :item(value) => :item(value)
       :blank(_) => {
         blank = Blank {
+          sequence_id,
           number: first_number + added.size,
           link: held.next_link(),
           gap: gaps[added.size],

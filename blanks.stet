@@ -22,11 +22,11 @@ pub type Limits = given.Limits
 // An `:item(value)` or a `:blank(limits)`.
 pub type Part<T: Owned> = given.Part<T>
 
-// Names a blank. Use it only with the sequence that it came from, or a later copy of that.
+// Names a blank. It belongs to the sequences that have the id of the one that gave it out.
 pub type Blank = backlog.Blank
 
-// Names an item, even after it has been released. Like a Blank, it belongs to one sequence.
-pub type Item { internal readonly place: Place }
+// Names an item, even after it has been released. It belongs to sequences just as a Blank does.
+pub type Item { internal readonly sequence_id: Int?, internal readonly place: Place }
 
 Item is Equal
 
@@ -48,11 +48,12 @@ pub data Added { items: List<Item>, blanks: List<Blank> }
 // The lengths that a fill could come to, and those that its blank has room for. None is in both.
 pub data Misfit { length: Span, room: Span }
 
-pub type Refusal = not_open | too_short(Misfit) | too_long(Misfit)
+pub type Refusal = other_sequence | not_open | too_short(Misfit) | too_long(Misfit)
 
 Refusal is Shown {
   fn text(self) -> Text {
     match self {
+      :other_sequence => "the blank belongs to another sequence"
       :not_open => "the blank isn't open"
       :too_short(misfit) =>
         "a fill of {misfit.length} is too short for a blank that takes {misfit.room}"
@@ -90,10 +91,10 @@ pub type Sequence<T: Owned> {
   claim every pub method { @narrows(old self) and @backlog.keeps_filled(old @backlog) }
   // It keeps the id that it was made with.
   claim every pub method { @id == old @id }
-  // Each open blank has a gap to itself.
+  // Each open blank belongs to it, and has a gap to itself.
   claim every blank: Blank {
     if has_blank(@backlog.entries(), blank) {
-      blank.gap != layout.root and @layout.is_open(blank.gap)
+      blank.sequence_id == @id and blank.gap != layout.root and @layout.is_open(blank.gap)
     }
   }
   claim every a: Blank {
@@ -104,11 +105,19 @@ pub type Sequence<T: Owned> {
     }
   }
 
+// The id tells its handles from those of other sequences. A copy keeps it. All sequences that are
+// made without one count as having the same id, which differs from every Int.
 pub fn Sequence.new(id: Int? = none) -> Sequence<T> {
   claim result.id == id and result.entries().size == 0 and result.rows.size == 0
 
   Sequence { id, backlog: Backlog.new(), layout: Layout.new() }
 }
+
+// Returns whether an item came from a sequence with this one's id, even if it has been released.
+pub fn Sequence.owns_item(self, item: Item) -> Bool { item.sequence_id == @id }
+
+// Returns whether a blank came from a sequence with this one's id, even if it has been filled.
+pub fn Sequence.owns_blank(self, blank: Blank) -> Bool { blank.sequence_id == @id }
 
 // Adds items and blanks at the end.
 pub fn Sequence.extend(edit self, take parts: List<Part<T>>) -> ignorable Added {
@@ -129,8 +138,8 @@ pub fn Sequence.extend(edit self, take parts: List<Part<T>>) -> ignorable Added 
   proof endings_carry_back(@layout, filling, old @layout)
   proof layout.offsets_narrow(@layout, old @layout)
   added = Added {
-    items: placed.items.map(place => Item { place }),
-    blanks: @backlog.append(parts, placed.gaps),
+    items: placed.items.map(place => Item { sequence_id: @id, place }),
+    blanks: @backlog.append(parts, placed.gaps, @id),
   }
 
   proof shapes_keep_count(old parts, shapes, shapes.size)
@@ -161,18 +170,20 @@ pub fn Sequence.append_blank(edit self, limits: Limits = Limits {}) -> Blank {
 }
 
 // Replaces an open blank with items and further blanks, which its limits then bind together. It's
-// refused, and changes nothing, if there would be no way left to keep every blank's limits.
+// refused, and changes nothing, if the blank belongs to another sequence, or there would be no way
+// left to keep every blank's limits.
 pub fn Sequence.fill(edit self, blank: Blank, take parts: List<Part<T>>) -> ignorable Added
     fails Refusal {
-  // It's refused just when the blank isn't open, or has no room for any length that the parts can
-  // have.
+  // It's refused just when the blank isn't one of this sequence's open ones, or has no room for any
+  // length that the parts can have.
   spec length = given.length_of(old parts)
   spec room = (old @layout).room_bounds(blank.gap)
   spec is_open = has_blank((old self).entries(), blank)
   claim succeeds == (is_open and length.overlap(room).is_possible())
 
   // A refusal gives the true reason.
-  claim (fails :not_open) == not is_open
+  claim (fails :other_sequence) == (blank.sequence_id != @id)
+  claim (fails :not_open) == (blank.sequence_id == @id and not is_open)
   claim if fails :too_short(misfit) { misfit.is_of(length, room) and not length.reaches(room.min) }
   claim if fails :too_long(misfit) { misfit.is_of(length, room) and not room.reaches(length.min) }
   claim if fails { identical(self, old self) }
@@ -216,6 +227,7 @@ pub fn Sequence.fill(edit self, blank: Blank, take parts: List<Part<T>>) -> igno
     }
   }
 
+  if not @owns_blank(blank) { fail :other_sequence }
   if not @backlog.is_open(blank) { fail :not_open }
   shapes = parts.map(part => shape_of(part))
   proof shapes_keep_length(parts, shapes)
@@ -228,7 +240,7 @@ pub fn Sequence.fill(edit self, blank: Blank, take parts: List<Part<T>>) -> igno
   proof layout.offsets_narrow(@layout, old @layout)
   proof endings_carry_back(@layout, filling, old @layout)
   added = Added {
-    items: placed.items.map(place => Item { place }),
+    items: placed.items.map(place => Item { sequence_id: @id, place }),
     blanks: @backlog.fill(blank, parts, placed.gaps),
   }
 
@@ -274,15 +286,18 @@ pub fn Sequence.blocker(self) -> Blank? {
 }
 
 // Returns the earliest and latest position that an item can end up in. Later calls never widen it.
+// It panics if the item belongs to another sequence, which `owns_item` can tell you first.
 pub fn Sequence.position(self, item: Item) -> Position {
   claim result.earliest == @range(item).min and result.latest == @range(item).max
+  claim item.sequence_id == @id
 
+  if not @owns_item(item) { panic("the item belongs to another sequence") }
   offset = @layout.offset(item.place)
   Position { earliest: offset.min, latest: offset.max }
 }
 
-// Returns how many items would fill a blank now, or none if it isn't open. That can be narrower
-// than its own limits, because of those of the blanks around it.
+// Returns how many items would fill a blank now, or none if it isn't open or belongs to another
+// sequence. That can be narrower than its own limits, because of those of the blanks around it.
 pub fn Sequence.room(self, blank: Blank) -> Span? {
   claim (result is not none) == has_blank(@entries(), blank)
   claim if result is some(room) { room.bounds() == @layout.room_bounds(blank.gap) }

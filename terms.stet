@@ -13,7 +13,9 @@ internal spec fn Sequence.keeps_released(self, earlier: Sequence<T>) -> Bool {
     and every at in 0..@released_count() { identical(@rows[at], earlier.rows[at]) }
 }
 
-internal spec fn Sequence.has(self, item: Item) -> Bool { @layout.has_place(item.place) }
+internal spec fn Sequence.has(self, item: Item) -> Bool {
+  item.sequence_id == @id and @layout.has_place(item.place)
+}
 
 // There's one handle for each part, and the blanks among them are open, new and all different.
 spec fn Sequence.has_added(self, added: Added, parts: [Part<T>], earlier: Sequence<T>) -> Bool {
