@@ -82,7 +82,8 @@ A released item's memory is reused. A blank keeps a few hundred bytes until the 
 
 **Handles**
 - A sequence keeps the id that it was made with.
-- Whichever call gave out a handle, it does nothing in a sequence with another id. A fill is refused as `:other_sequence` and changes nothing, `room` is none, and `position` doesn't return.
+- Whichever call gave out a handle, it belongs to that sequence and its later copies, whatever is appended, filled or released. `owns_item` and `owns_blank` are true of just the sequences with that id, and never panic.
+- A handle does nothing in a sequence with another id. A fill is refused as `:other_sequence` and changes nothing, `room` is none, and `position` doesn't return.
 - Sequences with different ids never give out equal handles.
 
 **Cost**

@@ -114,10 +114,18 @@ pub fn Sequence.new(id: Int? = none) -> Sequence<T> {
 }
 
 // Returns whether an item came from a sequence with this one's id, even if it has been released.
-pub fn Sequence.owns_item(self, item: Item) -> Bool { item.sequence_id == @id }
+pub fn Sequence.owns_item(self, item: Item) -> Bool {
+  claim never panics
+
+  item.sequence_id == @id
+}
 
 // Returns whether a blank came from a sequence with this one's id, even if it has been filled.
-pub fn Sequence.owns_blank(self, blank: Blank) -> Bool { blank.sequence_id == @id }
+pub fn Sequence.owns_blank(self, blank: Blank) -> Bool {
+  claim never panics
+
+  blank.sequence_id == @id
+}
 
 // Adds items and blanks at the end.
 pub fn Sequence.extend(edit self, take parts: List<Part<T>>) -> ignorable Added {

@@ -338,6 +338,37 @@ fn handles_from(edit sequence: Sequence<Int>, request: Request) -> Added {
   }
 }
 
+// Whichever call gave out a handle, it belongs to that sequence and to a later copy, whatever is
+// then done to either. It doesn't belong to a sequence with another id.
+pub fn handles_keep_their_owner(
+  edit giver: Sequence<Int>,
+  request: Request,
+  changes: [Change],
+  other: Sequence<Int>,
+) -> Bool {
+  claim if succeeds { result }
+
+  added = handles_from(edit giver, request)
+  var later = copy giver
+  for change in changes {
+    match change {
+      :extend(parts) => _ = later.extend(parts)
+      :fill(blank, parts) => _ = later.fill(blank, parts) catch _ { continue }
+      :release => _ = later.release()
+    }
+  }
+
+  is_shared = other.id == giver.id
+  added.items.all(
+    item => giver.owns_item(item) and later.owns_item(item) and other.owns_item(item) == is_shared
+  )
+    and added.blanks.all(
+      blank => giver.owns_blank(blank)
+        and later.owns_blank(blank)
+        and other.owns_blank(blank) == is_shared
+    )
+}
+
 // Whichever call gave out a blank, it has no room in a sequence with another id, and can't be
 // filled there or change anything.
 pub fn blank_does_nothing_elsewhere(

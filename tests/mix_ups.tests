@@ -66,6 +66,25 @@ test "one Map can hold the handles of two sequences that were built alike" {
   expect Map.of_pairs([(a.body, "Ann"), (b.body, "Bob")]).size == 2
 }
 
+test "a handle belongs to its own sequence alone, even once it's released or filled" {
+  var (a, b) = a_and_b()
+  added = a.sequence.fill(a.body, [:item("x"), :blank(Limits {})])
+  b.sequence.fill(b.body, [:item("y"), :blank(Limits {})])
+  expect a.sequence.release() == ["A", "x"] and b.sequence.release() == ["B", "y"]
+
+  blocker = try a.sequence.blocker()
+  for item in [added.items[0], a.title] {
+    expect a.sequence.owns_item(item) and not b.sequence.owns_item(item)
+  }
+
+  for blank in [added.blanks[0], blocker, a.body] {
+    expect a.sequence.owns_blank(blank) and not b.sequence.owns_blank(blank)
+  }
+
+  expect b.refusal(blocker, [:item("x")]) == other_sequence
+  expect a.sequence.room(blocker) == Span { min: 0, max: 2 }
+}
+
 test "a copy takes the handles that were given out before it was made" {
   a = report(1, "A", 3)
   var draft = copy a.sequence
