@@ -34,6 +34,25 @@ fn side_by_side() {
   check_finished(edit sequence, 2 * count)
 }
 
+// One Map holds the blanks of many sequences that were built alike. Each is first tried in another.
+fn many_alike() {
+  var sequences = List<Sequence<Int>>(), jobs = Map<Blank, Size>()
+  for id in 0..count {
+    var sequence = Sequence<Int>.new(id)
+    jobs[sequence.append_blank()] = id
+    sequences.push(sequence)
+  }
+
+  check(jobs.size == count, "the Map's size")
+  for blank, id in jobs {
+    _ = sequences[(id + 1) % count].fill(blank, [:item(1)]) catch :other_sequence {
+      sequences[id].fill(blank, [:item(0)])
+    }
+
+    check_finished(edit sequences[id], 1)
+  }
+}
+
 // `limits` gives those of the blank for the rest, from the number of items that are still to come.
 fn in_installments(limits: fn(Size) -> Limits) {
   var sequence = Sequence<Int>.new()
@@ -74,6 +93,7 @@ fn timed<E>(name: Str, run: fn() fails E) fails E {
 
 fn main() {
   timed("{count} blanks side by side", side_by_side)
+  timed("{count} sequences with their own ids", many_alike)
   timed("{count} installments", () => in_installments(_ => Limits {}))
   timed("the same, with minimums", () => in_installments(left => Limits { min: min(left, 1) }))
   timed("the same, with maximums", () => in_installments(left => Limits { max: left }))

@@ -1,5 +1,7 @@
 import blanks { Added, Blank, Item, Limits, Misfit, Part, Position, Refusal, Sequence }
 import random
+import sim
+import tasks
 import ./model { Model }
 
 type Handle = item(Item) | blank(Blank)
@@ -138,18 +140,67 @@ type Step =
 
 type Steps = List<Step> where it.size <= 14
 
+fn Pair.apply(edit self, step: Step) {
+  match step {
+    :append(sketch) => @append(sketch)
+    :extend(sketches) => @extend(sketches)
+    :fill(pick, sketches) => @fill(pick, sketches)
+    :fill_again(pick, sketches) => @fill_again(pick, sketches)
+    :release => @release()
+  }
+}
+
 test "every answer agrees with the model, after any steps" (steps: Steps) {
   var pair = Pair {}
   for step in steps {
-    match step {
-      :append(sketch) => pair.append(sketch)
-      :extend(sketches) => pair.extend(sketches)
-      :fill(pick, sketches) => pair.fill(pick, sketches)
-      :fill_again(pick, sketches) => pair.fill_again(pick, sketches)
-      :release => pair.release()
+    pair.apply(step)
+    pair.compare()
+  }
+}
+
+// Tries each handle that a sequence has given out. Where the ids are the same, it only asks whether
+// the handle belongs, since nothing more is promised of a sequence that has gone its own way.
+fn Pair.try_handles_of(edit self, giver: Pair, sketches: [Sketch]) {
+  belongs = @model.owns_handles_of(giver.model)
+  for handle in giver.handles {
+    expect belongs == match handle {
+      :item(item) => @sequence.owns_item(item)
+      :blank(blank) => @sequence.owns_blank(blank)
     }
 
-    pair.compare()
+    if belongs { continue }
+    expect not @handles.has(handle)
+    match handle {
+      :item(item) => {
+        sequence = @sequence
+        expect tasks.isolated(() => sequence.position(item)) fails tasks.StopReport { .. }
+      }
+      :blank(blank) => {
+        expect @sequence.room(blank) is none
+        expect @refusal(blank, @parts(sketches)) == :other_sequence
+      }
+    }
+  }
+}
+
+// There are few, so that two are often the same.
+type Id = Int where -1 <= it <= 1
+
+test "two sequences that start alike agree with their models, whatever handles are mixed up" (
+  ids: [Id?; 2],
+  outline: Sketches,
+  steps: Steps,
+  is_first: [Bool; 14],
+  sketches: Sketches,
+) {
+  sim.allow_panics(1000)
+  var pairs = ids.map(id => Pair { sequence: Sequence.new(id), model: Model.new(id) })
+  for edit pair in pairs { pair.extend(outline) }
+  for at, step in steps {
+    (giver, other) = if is_first[at] { (0, 1) } else { (1, 0) }
+    pairs[giver].apply(step)
+    pairs[other].try_handles_of(pairs[giver], sketches)
+    for pair in pairs { pair.compare() }
   }
 }
 

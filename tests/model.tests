@@ -8,6 +8,7 @@ data Stretch { from: Size, to: Size, limits: Limits }
 
 // Parts are numbered in the order that they were added.
 pub type Model {
+  id: Int?,
   parts: List<Part<Int>> = [],
   stretches: List<Stretch> = [],
   // Each says that a fill ends where its blank did.
@@ -18,7 +19,9 @@ pub type Model {
   last_point: Size = 0,
 }
 
-pub fn Model.new() -> Model { Model {} }
+pub fn Model.new(id: Int? = none) -> Model { Model { id } }
+
+pub fn Model.owns_handles_of(self, giver: Model) -> Bool { @id == giver.id }
 
 pub fn Model.part(self, number: Size) -> Part<Int> { @parts[number] }
 
