@@ -7,7 +7,8 @@ Add it with `stet add DIR local/blanks`, where DIR is this folder.
 import local/blanks { Limits, Sequence }
 
 fn main() {
-  var report = Sequence<Text>.new(id: 41)  // Give each sequence its own id, such as its job's number.
+  // Give each sequence its own id, such as its job's number, so that mix-ups are caught.
+  var report = Sequence<Text>.new(id: 41)
   report.append("Title")
   body = report.append_blank(Limits { min: 1, max: 3 })
   footer = report.append("Footer")
@@ -36,7 +37,7 @@ demo/main.stet is a longer program, which `stet build demo/main.stet -o tmp/demo
 
 | Call | What it does |
 |-|-|
-| `Sequence.new(id)` | Makes an empty sequence. The id is any Int, and can be left out. |
+| `Sequence.new(id)` | Makes an empty sequence. The id is any Int that you choose, and can be left out. |
 | `append(value)` | Adds an item at the end, and returns its `Item` handle. |
 | `append_blank(limits)` | Adds a blank at the end, and returns its `Blank` handle. Either limit, or both, can be left out, and `Limits.exactly(n)` sets both. |
 | `extend(parts)` | Adds a list of `:item(value)` and `:blank(limits)`, and returns their handles as `items` and `blanks`. |

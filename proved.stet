@@ -338,8 +338,8 @@ fn handles_from(edit sequence: Sequence<Int>, request: Request) -> Added {
   }
 }
 
-// Whichever call gave out a handle, it belongs to that sequence and to a later copy, whatever is
-// then done to either. It doesn't belong to a sequence with another id.
+// Whichever call gave out a handle, it belongs to that sequence, and to a later copy whatever is
+// done to that. It belongs to any other sequence just if the two have the same id.
 pub fn handles_keep_their_owner(
   edit giver: Sequence<Int>,
   request: Request,
