@@ -2,7 +2,7 @@
 // nothing of lengths.
 
 import ./chain { Chain, Link }
-import ./layout { SectionId }
+import ./layout { Layout, Place, SectionId }
 import ./parts { Part }
 
 pub type Blank {
@@ -11,6 +11,14 @@ pub type Blank {
   number: Size,
   link: Link,
   internal readonly gap: SectionId,
+  // What the gap's section already held. Each blank in a run of installments has the same gap.
+  items_before: Size,
+  children_before: Size,
+}
+
+// Where it starts, whether it's open or filled.
+internal fn Blank.place(self) -> Place {
+  Place { section: @gap, items: @items_before, children: @children_before }
 }
 
 Blank is Equal
@@ -49,22 +57,23 @@ pub fn Backlog.first_blank(self) -> Blank? {
   blank_at(@held, @held.first())
 }
 
-// Here and in `fill`, there's one gap for each blank in the parts.
+// Here and in `fill`, there's one gap for each blank in the parts, and the tree already has them.
 pub fn Backlog.append(
   edit self,
   take new_parts: List<Part<T>>,
   gaps: [SectionId],
+  tree: Layout,
   sequence_id: Int?,
 ) -> List<Blank> {
   claim result.size == count_blanks(old new_parts) and have_gaps(result, gaps)
-  claim every handle in result { handle.sequence_id == sequence_id }
+  claim every handle in result { handle.sequence_id == sequence_id and handle.is_at_gap(tree) }
   claim identical(@entries(), (old self).entries() + entries_of(old new_parts, result))
   claim @keeps_filled(old self)
   claim every open: Blank {
     if has_blank(@entries(), open) { has_blank((old self).entries(), open) or result.has(open) }
   }
 
-  added = insert_parts(edit @held, chain.end, new_parts, gaps, sequence_id, @blank_count)
+  added = insert_parts(edit @held, chain.end, new_parts, gaps, tree, sequence_id, @blank_count)
   @blank_count += added.size
   move_finished(edit @held, edit @ready)
   added
@@ -75,11 +84,15 @@ pub fn Backlog.fill(
   blank: Blank,
   take new_parts: List<Part<T>>,
   gaps: [SectionId],
+  tree: Layout,
 ) -> List<Blank> {
   proved require @is_open(blank)
   claim @keeps_filled(old self) and @is_filled(blank)
   claim every handle in result { not has_blank((old self).entries(), handle) }
-  claim every handle in result { handle.sequence_id == blank.sequence_id }
+  claim every handle in result {
+    handle.sequence_id == blank.sequence_id and handle.is_at_gap(tree)
+  }
+
   claim result.size == count_blanks(old new_parts)
     and have_gaps(result, gaps)
     and not has_blank(@entries(), blank)
@@ -92,7 +105,8 @@ pub fn Backlog.fill(
     replaced((old self).entries(), blank, entries_of(old new_parts, result)),
   )
 
-  added = insert_parts(edit @held, blank.link, new_parts, gaps, blank.sequence_id, @blank_count)
+  added =
+    insert_parts(edit @held, blank.link, new_parts, gaps, tree, blank.sequence_id, @blank_count)
   @blank_count += added.size
   _ = @held.remove(blank.link)
   move_finished(edit @held, edit @ready)
@@ -115,6 +129,7 @@ fn insert_parts<T: Owned>(
   next: Link,
   take new_parts: List<Part<T>>,
   gaps: [SectionId],
+  tree: Layout,
   sequence_id: Int?,
   first_number: Size,
 ) -> List<Blank> {
@@ -129,7 +144,7 @@ fn insert_parts<T: Owned>(
   )
 
   claim every handle in result {
-    handle.sequence_id == sequence_id and handle.number >= first_number
+    handle.sequence_id == sequence_id and handle.number >= first_number and handle.is_at_gap(tree)
   }
 
   var added = List<Blank>()
@@ -147,11 +162,14 @@ fn insert_parts<T: Owned>(
     entry: Entry<T> = match take part {
       :item(value) => :item(value)
       :blank(_) => {
+        start = tree.end_of(gaps[added.size])
         blank = Blank {
           sequence_id,
           number: first_number + added.size,
           link: held.next_link(),
-          gap: gaps[added.size],
+          gap: start.section,
+          items_before: start.items,
+          children_before: start.children,
         }
 
         added.push(blank)
@@ -244,6 +262,8 @@ pub spec fn replaced<T: Owned>(
   at = entries.find_where(entry => entry.as_blank() == blank) else return entries
   entries[..at] + filling + entries[at + 1..]
 }
+
+internal spec fn Blank.is_at_gap(self, tree: Layout) -> Bool { tree.is_end(@place()) }
 
 pub spec fn have_gaps(handles: [Blank], gaps: [SectionId]) -> Bool {
   handles.size <= gaps.size and every at, handle in handles { handle.gap == gaps[at] }

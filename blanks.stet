@@ -30,7 +30,8 @@ pub type Item { internal readonly sequence_id: Int?, internal readonly place: Pl
 
 Item is Equal
 
-// Where an item can end up, counting from 0. A latest of none means that there's no upper bound.
+// Where an item or a blank can end up, counting from 0. A latest of none means that there's no
+// upper bound.
 pub data Position { earliest: i128, latest: i128? }
 
 pub fn Position.is_certain(self) -> Bool { @latest == @earliest }
@@ -87,14 +88,17 @@ pub type Sequence<T: Owned> {
   claim end_with(@rows, @backlog.entries()) and are_laid_out(@rows, @layout)
   // Every blank can still meet its limits. proved.stet says what follows from this.
   claim @layout.is_valid()
-  // No call widens an item's range, or reopens a blank, though its link and its gap are used again.
+  // No call widens a range, or reopens a blank, though its link and its gap are used again.
   claim every pub method { @narrows(old self) and @backlog.keeps_filled(old @backlog) }
   // It keeps the id that it was made with.
   claim every pub method { @id == old @id }
-  // Each open blank belongs to it, and has a gap to itself.
+  // Each open blank belongs to it, has a gap to itself, and starts where that does.
   claim every blank: Blank {
     if has_blank(@backlog.entries(), blank) {
-      blank.sequence_id == @id and blank.gap != layout.root and @layout.is_open(blank.gap)
+      blank.sequence_id == @id
+        and blank.gap != layout.root
+        and @layout.is_open(blank.gap)
+        and blank.is_at_gap(@layout)
     }
   }
   claim every a: Blank {
@@ -147,7 +151,7 @@ pub fn Sequence.extend(edit self, take parts: List<Part<T>>) -> ignorable Added 
   proof layout.offsets_narrow(@layout, old @layout)
   added = Added {
     items: placed.items.map(place => Item { sequence_id: @id, place }),
-    blanks: @backlog.append(parts, placed.gaps, @id),
+    blanks: @backlog.append(parts, placed.gaps, @layout, @id),
   }
 
   proof shapes_keep_count(old parts, shapes, shapes.size)
@@ -249,7 +253,7 @@ pub fn Sequence.fill(edit self, blank: Blank, take parts: List<Part<T>>) -> igno
   proof endings_carry_back(@layout, filling, old @layout)
   added = Added {
     items: placed.items.map(place => Item { sequence_id: @id, place }),
-    blanks: @backlog.fill(blank, parts, placed.gaps),
+    blanks: @backlog.fill(blank, parts, placed.gaps, @layout),
   }
 
   proof totals_by_gap(@layout, added.blanks, placed.gaps)
@@ -301,6 +305,16 @@ pub fn Sequence.position(self, item: Item) -> Position {
 
   if not @owns_item(item) { panic("the item belongs to another sequence") }
   offset = @layout.offset(item.place)
+  Position { earliest: offset.min, latest: offset.max }
+}
+
+// The same for a blank, open or filled: where its first item goes, or would go if it had any.
+pub fn Sequence.blank_position(self, blank: Blank) -> Position {
+  claim result.earliest == @blank_range(blank).min and result.latest == @blank_range(blank).max
+  claim blank.sequence_id == @id
+
+  if not @owns_blank(blank) { panic("the blank belongs to another sequence") }
+  offset = @layout.offset(blank.place())
   Position { earliest: offset.min, latest: offset.max }
 }
 

@@ -270,7 +270,8 @@ fn Layout.add_child(edit self, id: SectionId, limits: Span) -> SectionId {
   child
 }
 
-fn Layout.end_of(self, id: SectionId) -> Place {
+// Where a section's gap starts.
+pub fn Layout.end_of(self, id: SectionId) -> Place {
   section = @sections[id]
   Place { section: id, items: section.item_count, children: section.children.spans.size }
 }

@@ -167,6 +167,11 @@ pub spec fn Layout.has_place(self, place: Place) -> Bool {
     and place.children <= @sections[place.section].children.spans.size
 }
 
+// Nothing has been written after it in its section.
+pub spec fn Layout.is_end(self, place: Place) -> Bool {
+  @sections.get(place.section) is some(section) and section.ends_at(place, [])
+}
+
 pub spec fn Layout.is_open(self, id: SectionId) -> Bool {
   id < @sections.size and @sections[id].is_open
 }
@@ -245,6 +250,15 @@ spec fn Section.follows(self, earlier: Section) -> Bool {
     and every at in 0..earlier_spans.size {
       spans[at].bounds().is_within(earlier_spans[at].bounds())
     }
+}
+
+// It has each place of an earlier layout, with no wider a range.
+pub spec fn Layout.narrows(self, earlier: Layout) -> Bool {
+  every place: Place {
+    if earlier.has_place(place) {
+      @has_place(place) and @offset_bounds(place).is_within(earlier.offset_bounds(place))
+    }
+  }
 }
 
 // One section has been written to and is still open, and no other has changed.

@@ -33,6 +33,10 @@ internal spec fn Sequence.lengths(self) -> Bounds { @layout.length_bounds() }
 
 internal spec fn Sequence.range(self, item: Item) -> Bounds { @layout.offset_bounds(item.place) }
 
+internal spec fn Sequence.blank_range(self, blank: Blank) -> Bounds {
+  @layout.offset_bounds(blank.place())
+}
+
 internal spec fn Sequence.is_ending(self, ending: Ending) -> Bool {
   @layout.is_ending(ending.lengths)
 }
@@ -94,9 +98,7 @@ spec fn Misfit.is_of(self, length: Bounds, room: Bounds) -> Bool {
   @length.bounds() == length and @room.bounds() == room
 }
 
-// It has all of an earlier sequence's items, and none of their ranges is wider.
+// It has all of an earlier sequence's items and blanks, and none of their ranges is wider.
 internal spec fn Sequence.narrows(self, earlier: Sequence<T>) -> Bool {
-  every item: Item {
-    if earlier.has(item) { @has(item) and @range(item).is_within(earlier.range(item)) }
-  }
+  @id == earlier.id and @layout.narrows(earlier.layout)
 }

@@ -117,14 +117,15 @@ fn Pair.compare(self) {
   first_open = @model.order.map(part => @handles[part]).first_where(handle => handle is :blank(_))
   expect @sequence.blocker().map(blank => Handle.blank(blank)) == first_open
   for number, handle in @handles {
+    offset = @model.offset(number)
+    position = Position { earliest: offset.min, latest: offset.max }
     match handle {
-      :item(item) => {
-        offset = @model.offset(number)
-        expect @sequence.position(item) == Position { earliest: offset.min, latest: offset.max }
+      :item(item) => expect @sequence.position(item) == position
+      :blank(blank) => {
+        expect @sequence.blank_position(blank) == position
+        expect @sequence.room(blank)
+          == if @model.order.has(number) { some(@model.room(number)) } else { none }
       }
-      :blank(blank) if @model.order.has(number) =>
-        expect @sequence.room(blank) == @model.room(number)
-      :blank(blank) => expect @sequence.room(blank) is none
     }
   }
 }
@@ -170,12 +171,13 @@ fn Pair.try_handles_of(edit self, giver: Pair, sketches: [Sketch]) {
 
     if belongs { continue }
     expect not @handles.has(handle)
+    sequence = @sequence
     match handle {
-      :item(item) => {
-        sequence = @sequence
-        expect tasks.isolated(() => sequence.position(item)) fails tasks.StopReport { .. }
+      :item(item) => expect tasks.isolated(() => sequence.position(item)) fails tasks.StopReport {
+        ..,
       }
       :blank(blank) => {
+        expect tasks.isolated(() => sequence.blank_position(blank)) fails tasks.StopReport { .. }
         expect @sequence.room(blank) is none
         expect @refusal(blank, @parts(sketches)) == :other_sequence
       }
