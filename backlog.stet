@@ -1,15 +1,14 @@
 // Keeps the items that haven't been released, and the open blanks among them, in order. It knows
 // nothing of lengths.
 
-import ./chain { Chain, Link }
+import ./chain { Chain, Link, are_distinct }
 import ./layout { Layout, Place, SectionId }
 import ./parts { Part }
 
 pub type Blank {
   internal readonly sequence_id: Int?,
-  // Links and gaps are used again, but a number never is.
+  // A gap is used again, but a number never is.
   number: Size,
-  link: Link,
   internal readonly gap: SectionId,
   // What the gap's section already held. Each blank in a run of installments has the same gap.
   items_before: Size,
@@ -34,21 +33,33 @@ pub type Backlog<T: Owned> {
   ready: List<T>,
   // The first open blank, and all that follows it.
   held: Chain<Entry<T>>,
+  // For each gap, the link of the last blank that had it.
+  links: List<Link>,
   blank_count: Size,
 }
-  claim are_labeled(@held, @blank_count)
+  claim are_labeled(@held, @links, @blank_count)
   claim @held.values.first() is not some(:item(_))
 
 pub fn Backlog.new() -> Backlog<T> {
   claim result.entries().size == 0
 
-  Backlog { ready: [], held: Chain.new(), blank_count: 0 }
+  Backlog { ready: [], held: Chain.new(), links: [], blank_count: 0 }
 }
 
 pub fn Backlog.is_open(self, blank: Blank) -> Bool {
   claim result == has_blank(@entries(), blank)
 
-  blank_at(@held, blank.link) == blank
+  @blank_of(blank.gap) == blank
+}
+
+// Returns the open blank that has a gap, if there is one.
+pub fn Backlog.blank_of(self, gap: SectionId) -> Blank? {
+  claim every blank: Blank {
+    (result == blank) == (has_blank(@entries(), blank) and blank.gap == gap)
+  }
+
+  blank = try blank_at(@held, try @links.get(gap))
+  if blank.gap == gap { blank } else { none }
 }
 
 pub fn Backlog.first_blank(self) -> Blank? {
@@ -65,6 +76,10 @@ pub fn Backlog.append(
   tree: Layout,
   sequence_id: Int?,
 ) -> List<Blank> {
+  proved require are_distinct(gaps) and every open: Blank {
+    if has_blank(@entries(), open) { not gaps.has(open.gap) }
+  }
+
   claim result.size == count_blanks(old new_parts) and have_gaps(result, gaps)
   claim every handle in result { handle.sequence_id == sequence_id and handle.is_at_gap(tree) }
   claim identical(@entries(), (old self).entries() + entries_of(old new_parts, result))
@@ -73,7 +88,16 @@ pub fn Backlog.append(
     if has_blank(@entries(), open) { has_blank((old self).entries(), open) or result.has(open) }
   }
 
-  added = insert_parts(edit @held, chain.end, new_parts, gaps, tree, sequence_id, @blank_count)
+  added = insert_parts(
+    edit @held,
+    edit @links,
+    chain.end,
+    new_parts,
+    gaps,
+    tree,
+    sequence_id,
+    @blank_count,
+  )
   @blank_count += added.size
   move_finished(edit @held, edit @ready)
   added
@@ -86,7 +110,11 @@ pub fn Backlog.fill(
   gaps: [SectionId],
   tree: Layout,
 ) -> List<Blank> {
-  proved require @is_open(blank)
+  proved require has_blank(@entries(), blank)
+  proved require are_distinct(gaps) and every open: Blank {
+    if has_blank(@entries(), open) and open != blank { not gaps.has(open.gap) }
+  }
+
   claim @keeps_filled(old self) and @is_filled(blank)
   claim every handle in result { not has_blank((old self).entries(), handle) }
   claim every handle in result {
@@ -105,10 +133,20 @@ pub fn Backlog.fill(
     replaced((old self).entries(), blank, entries_of(old new_parts, result)),
   )
 
-  added =
-    insert_parts(edit @held, blank.link, new_parts, gaps, tree, blank.sequence_id, @blank_count)
+  link = @links[blank.gap]
+  next = @held.after(link)
+  _ = @held.remove(link)
+  added = insert_parts(
+    edit @held,
+    edit @links,
+    next,
+    new_parts,
+    gaps,
+    tree,
+    blank.sequence_id,
+    @blank_count,
+  )
   @blank_count += added.size
-  _ = @held.remove(blank.link)
   move_finished(edit @held, edit @ready)
   added
 }
@@ -126,6 +164,7 @@ fn blank_at<T: Owned>(held: Chain<Entry<T>>, link: Link) -> Blank? {
 
 fn insert_parts<T: Owned>(
   edit held: Chain<Entry<T>>,
+  edit links: List<Link>,
   next: Link,
   take new_parts: List<Part<T>>,
   gaps: [SectionId],
@@ -133,11 +172,13 @@ fn insert_parts<T: Owned>(
   sequence_id: Int?,
   first_number: Size,
 ) -> List<Blank> {
-  proved require (next == chain.end or held.links.has(next)) and are_labeled(held, first_number)
+  proved require (next == chain.end or held.links.has(next))
+    and are_labeled(held, links, first_number)
+  proved require are_distinct(gaps) and are_free(gaps, held.values)
   spec at = (old held).index_of(next)
   claim result.size == count_blanks(old new_parts)
     and have_gaps(result, gaps)
-    and are_labeled(held, first_number + result.size)
+    and are_labeled(held, links, first_number + result.size)
   claim identical(
     held.values,
     (old held.values)[..at] + entries_of(old new_parts, result) + (old held.values)[at..],
@@ -150,6 +191,7 @@ fn insert_parts<T: Owned>(
   var added = List<Blank>()
   for done, part in take new_parts {
     invariant added.size == count_blanks((old new_parts)[..done])
+    invariant added.size <= gaps.size and are_free(gaps[added.size..], held.values)
     invariant held.links.size == (old held.links).size + done
       and (held.links.get(at + done) else chain.end) == next
     invariant identical(
@@ -166,12 +208,13 @@ fn insert_parts<T: Owned>(
         blank = Blank {
           sequence_id,
           number: first_number + added.size,
-          link: held.next_link(),
           gap: start.section,
           items_before: start.items,
           children_before: start.children,
         }
 
+        links.grow_to(blank.gap + 1, chain.end)
+        links[blank.gap] = held.next_link()
         added.push(blank)
         :blank(blank)
       }
@@ -187,9 +230,9 @@ fn insert_parts<T: Owned>(
 fn move_finished<T: Owned>(edit held: Chain<Entry<T>>, edit ready: List<T>) {
   claim identical(as_entries(ready) + held.values, as_entries(old ready) + old held.values)
   claim held.values.first() is not some(:item(_))
-  claim every count: Size {
-    if are_labeled(old held, count) { are_labeled(held, count) }
-  }
+  claim held.values.size <= (old held.values).size
+    and held.links == (old held.links)[(old held.links).size - held.links.size..]
+    and identical(held.values, (old held.values)[(old held.values).size - held.values.size..])
 
   while held.get(held.first()) is some(:item(_)) {
     spec left = held.values.size
@@ -269,11 +312,22 @@ pub spec fn have_gaps(handles: [Blank], gaps: [SectionId]) -> Bool {
   handles.size <= gaps.size and every at, handle in handles { handle.gap == gaps[at] }
 }
 
-// Each blank knows its own link, and has a number that has been given out.
-spec fn are_labeled<T: Owned>(held: Chain<Entry<T>>, blank_count: Int) -> Bool {
+// Each blank's link is on record for its gap, and its number has been given out.
+spec fn are_labeled<T: Owned>(held: Chain<Entry<T>>, links: [Link], blank_count: Int) -> Bool {
   every at, entry in held.values {
     if entry is :blank(blank) {
-      held.links.get(at) == blank.link and blank.number < blank_count
+      blank.gap < links.size
+        and held.links.get(at) == links[blank.gap]
+        and blank.number < blank_count
+    }
+  }
+}
+
+// No blank among the entries has any of the gaps.
+spec fn are_free<T: Owned>(gaps: [SectionId], entries: [Entry<T>]) -> Bool {
+  every entry in entries {
+    if entry is :blank(blank) {
+      every gap in gaps { gap != blank.gap }
     }
   }
 }

@@ -88,7 +88,7 @@ pub type Sequence<T: Owned> {
   claim end_with(@rows, @backlog.entries()) and are_laid_out(@rows, @layout)
   // Every blank can still meet its limits. proved.stet says what follows from this.
   claim @layout.is_valid()
-  // No call widens a range, or reopens a blank, though its link and its gap are used again.
+  // No call widens a range, or reopens a blank, though its gap is used again.
   claim every pub method { @narrows(old self) and @backlog.keeps_filled(old @backlog) }
   // It keeps the id that it was made with.
   claim every pub method { @id == old @id }

@@ -39,6 +39,14 @@ pub fn Chain.first(self) -> Link {
   @cells[end].next
 }
 
+// Returns `end` if the link is the last.
+pub fn Chain.after(self, link: Link) -> Link {
+  proved require @links.has(link)
+  claim result == (@links.get(@index_of(link) + 1) else end)
+
+  @cells[link].next
+}
+
 pub fn Chain.get(self, link: Link) -> read T? {
   claim identical(result, @values.get(@index_of(link)))
 
@@ -92,7 +100,7 @@ spec fn are_adjacent<T: Owned>(cells: [Cell<T>], previous: Link, next: Link) -> 
     and cells[next].previous == previous
 }
 
-spec fn are_distinct(links: [Link]) -> Bool {
+pub spec fn are_distinct(links: [Link]) -> Bool {
   every j in 0..links.size {
     every i in 0..j { links[i] != links[j] }
   }

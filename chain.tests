@@ -23,7 +23,8 @@ test "a chain behaves like a list, and needs no more cells than it has ever used
   }
 
   expect chain.cells.size == peak + 1
-  for (link, value) in model {
+  for at, (link, value) in model {
+    expect chain.after(link) == if at + 1 < model.size { model[at + 1].0 } else { end }
     expect chain.first() == link and chain.get(link) == value
     expect chain.remove(link) == value
   }
