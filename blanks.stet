@@ -30,6 +30,16 @@ pub type Item { internal readonly sequence_id: Int?, internal readonly place: Pl
 
 Item is Equal
 
+// An `:item(item)` or a `:blank(blank)`, for the calls that take either.
+pub type Handle = item(Item) | blank(Blank)
+
+internal fn Handle.place(self) -> Place {
+  match self {
+    :item(item) => item.place
+    :blank(blank) => blank.place()
+  }
+}
+
 // Where an item or a blank can end up, counting from 0. A latest of none means that there's no
 // upper bound.
 pub data Position { earliest: i128, latest: i128? }
@@ -313,9 +323,34 @@ pub fn Sequence.blank_position(self, blank: Blank) -> Position {
   claim result.earliest == @blank_range(blank).min and result.latest == @blank_range(blank).max
   claim blank.sequence_id == @id
 
-  if not @owns_blank(blank) { panic("the blank belongs to another sequence") }
+  @check_owner(:blank(blank))
   offset = @layout.offset(blank.place())
   Position { earliest: offset.min, latest: offset.max }
+}
+
+// Returns the blank to chase, or none if the position is certain. Of the open blanks before the
+// item or blank, it's the last whose own position is certain. It panics as `position` does.
+pub fn Sequence.waiting_on(self, handle: Handle) -> Blank? {
+  claim @has_handle(handle)
+
+  @check_owner(handle)
+  gap = try @layout.holdup(handle.place())
+  @backlog.blank_of(gap) else panic("every open gap has a blank")
+}
+
+// A handle whose place isn't here is from another sequence too, though it has the same id.
+fn Sequence.check_owner(self, handle: Handle) {
+  claim @has_handle(handle)
+
+  has_place = @layout.contains(handle.place())
+  match handle {
+    :item(item) => if not (@owns_item(item) and has_place) {
+      panic("the item belongs to another sequence")
+    }
+    :blank(blank) => if not (@owns_blank(blank) and has_place) {
+      panic("the blank belongs to another sequence")
+    }
+  }
 }
 
 // Returns how many items would fill a blank now, or none if it isn't open or belongs to another

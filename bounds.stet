@@ -12,6 +12,8 @@ pub spec fn Bounds.reaches(self, length: Int) -> Bool {
 
 pub spec fn Bounds.has(self, length: Int) -> Bool { @min <= length and @reaches(length) }
 
+pub spec fn Bounds.is_exact(self) -> Bool { @max == @min }
+
 // It has some length, and no negative ones.
 pub spec fn Bounds.is_possible(self) -> Bool { 0 <= @min and @reaches(@min) }
 

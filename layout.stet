@@ -4,7 +4,7 @@
 // blank. An open section has a gap at its end, which may yet take any number of items that the
 // limits allow. A section's limits go on binding all that's inside it after it has been filled.
 
-part meaning, proofs/layout, proofs/narrowing, proofs/endings, proofs/packing
+part frames, meaning, proofs/layout, proofs/narrowing, proofs/endings, proofs/packing
 part proofs/filling, proofs/positions, proofs/swapping
 
 import ./bounds { Bounds, only, unlimited }
@@ -34,8 +34,7 @@ type Section {
   // The length of each child. `update_ancestors` keeps these current.
   children: Totals = Totals.new(),
   is_open: Bool = true,
-  // The code only walks up the tree, but the proofs also go down.
-  child_ids: ProofOnly<List<SectionId>> = proof_only([]),
+  child_ids: List<SectionId> = [],
 }
 
 // These four go by what's inside the section, and ignore the limits of the sections around it.
@@ -92,6 +91,13 @@ pub fn Layout.length(self) -> Span {
   claim result.bounds() == @length_bounds()
 
   @sections[root].written()
+}
+
+pub fn Layout.contains(self, place: Place) -> Bool {
+  claim result == @has_place(place)
+
+  section = @sections.get(place.section) else return false
+  place.items <= section.item_count and place.children <= section.children.spans.size
 }
 
 // How many items an open section's gap can take, with every limit around it kept.
@@ -265,7 +271,7 @@ fn Layout.add_child(edit self, id: SectionId, limits: Span) -> SectionId {
   proof totals.total_ignores_push(@sections[id].children.spans, limits, start.children)
   @sections[id].children.push(limits)
   child = @sections.size
-  @sections[id].child_ids = proof_only(@sections[id].child_ids + [child])
+  @sections[id].child_ids.push(child)
   @sections.push(Section { start, limits })
   child
 }

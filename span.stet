@@ -21,6 +21,8 @@ pub const any_length = Span { min: 0, max: none }
 
 pub fn exactly(length: i128) -> Span { Span { min: length, max: length } }
 
+internal fn Span.is_exact(self) -> Bool { @max == @min }
+
 // The lengths that two parts can have together.
 internal fn Span.plus(self, other: Span) -> Span {
   claim result.bounds() == @bounds().plus(other.bounds())

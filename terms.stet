@@ -17,6 +17,13 @@ internal spec fn Sequence.has(self, item: Item) -> Bool {
   item.sequence_id == @id and @layout.has_place(item.place)
 }
 
+internal spec fn Sequence.has_handle(self, handle: Handle) -> Bool {
+  @layout.has_place(handle.place()) and match handle {
+    :item(item) => item.sequence_id == @id
+    :blank(blank) => blank.sequence_id == @id
+  }
+}
+
 // There's one handle for each part, and the blanks among them are open, new and all different.
 spec fn Sequence.has_added(self, added: Added, parts: [Part<T>], earlier: Sequence<T>) -> Bool {
   added.blanks.size == count_blanks(parts)

@@ -1,10 +1,8 @@
-import blanks { Added, Blank, Item, Limits, Misfit, Part, Position, Refusal, Sequence }
+import blanks { Added, Blank, Handle, Limits, Misfit, Part, Position, Refusal, Sequence }
 import random
 import sim
 import tasks
 import ./model { Model }
-
-type Handle = item(Item) | blank(Blank)
 
 // A sequence and its model. Each item's value is its number in the model.
 type Pair {
@@ -116,9 +114,14 @@ fn Pair.compare(self) {
   expect @sequence.length() == @model.length()
   first_open = @model.order.map(part => @handles[part]).first_where(handle => handle is :blank(_))
   expect @sequence.blocker().map(blank => Handle.blank(blank)) == first_open
+  waits = @model.waits()
   for number, handle in @handles {
     offset = @model.offset(number)
     position = Position { earliest: offset.min, latest: offset.max }
+    awaited = @sequence.waiting_on(handle)
+    expect awaited.map(blank => Handle.blank(blank)) == waits[number].map(blank => @handles[blank])
+    expect position.is_certain()
+      or (awaited is some(blank) and @sequence.room(blank) is some(room) and room.max != room.min)
     match handle {
       :item(item) => expect @sequence.position(item) == position
       :blank(blank) => {
@@ -172,6 +175,7 @@ fn Pair.try_handles_of(edit self, giver: Pair, sketches: [Sketch]) {
     if belongs { continue }
     expect not @handles.has(handle)
     sequence = @sequence
+    expect tasks.isolated(() => sequence.waiting_on(handle)) fails tasks.StopReport { .. }
     match handle {
       :item(item) => expect tasks.isolated(() => sequence.position(item)) fails tasks.StopReport {
         ..,

@@ -1,5 +1,5 @@
 // A book whose table of contents needs to know where each chapter starts.
-import blanks { Blank, Item, Limits, Part, Sequence }
+import blanks { Blank, Handle, Item, Limits, Part, Sequence }
 import runtime
 import sim
 import tasks
@@ -71,4 +71,42 @@ test "asking for the position of another book's blank stops the program, and say
   }
 
   expect stopped_with("the blank belongs to another sequence")
+}
+
+test "what's uncertain waits on the chapter that holds it up, and not on the table of contents" {
+  book = new_book()
+  for handle in [Handle.blank(book.two), :blank(book.three), :item(book.index)] {
+    expect book.sequence.waiting_on(handle) == book.one
+  }
+
+  for handle in [Handle.item(book.title), :blank(book.contents), :blank(book.one)] {
+    expect book.sequence.waiting_on(handle) is none
+  }
+}
+
+test "what follows a blank of known length doesn't wait on the blanks inside it" {
+  var sequence = Sequence<Text>.new()
+  a = sequence.append_blank(Limits { max: 3 })
+  b = sequence.append_blank(Limits.exactly(5))
+  c = sequence.append_blank(Limits { max: 2 })
+  end = sequence.append("End")
+  inner = sequence.fill(b, [:blank(Limits {}), :blank(Limits {})]).blanks
+  (p, q) = (inner[0], inner[1])
+  expect sequence.waiting_on(:item(end)) == a
+
+  sequence.fill(a, lines(1))
+  expect "{sequence.position(end)}" == "6 to 8" and sequence.waiting_on(:item(end)) == c
+  expect "{sequence.blank_position(q)}" == "1 to 6" and sequence.waiting_on(:blank(q)) == p
+
+  sequence.fill(c, [])
+  expect "{sequence.position(end)}" == "6" and sequence.waiting_on(:item(end)) is none
+  expect sequence.waiting_on(:blank(q)) == p
+}
+
+test "asking what another book's handle is waiting on stops the program, and says why" {
+  (first, second) = (new_book(1), new_book(2))
+  (handle, kind) = each((Handle.blank(first.two), "blank"), (Handle.item(first.index), "item"))
+  sim.allow_panics(1)
+  expect tasks.isolated(() => second.sequence.waiting_on(handle)) fails tasks.StopReport { .. }
+  expect stopped_with("the {kind} belongs to another sequence")
 }

@@ -15,6 +15,8 @@ pub type Model {
   joins: List<Stretch> = [],
   // The items and the open blanks, from first to last.
   pub readonly order: List<Size> = [],
+  // Every part, with a filled blank just ahead of all that's inside it.
+  outline: List<Size> = [],
   point_count: Size = 1,
   last_point: Size = 0,
 }
@@ -26,7 +28,7 @@ pub fn Model.owns_handles_of(self, giver: Model) -> Bool { @id == giver.id }
 pub fn Model.part(self, number: Size) -> Part<Int> { @parts[number] }
 
 pub fn Model.extend(edit self, parts: [Part<Int>]) {
-  @last_point = @insert(@order.size, @last_point, parts)
+  @last_point = @insert(@order.size, @outline.size, @last_point, parts)
 }
 
 // The result may be impossible.
@@ -34,17 +36,22 @@ pub fn Model.filled(self, blank: Size, parts: [Part<Int>]) -> Model {
   var next = copy self
   at = @order.find(blank) else panic("the blank is open")
   _ = next.order.remove(at)
-  end = next.insert(at, @stretches[blank].from, parts)
+  end = next.insert(at, @outline_index(blank) + 1, @stretches[blank].from, parts)
   next.joins.push(Stretch { from: end, to: @stretches[blank].to, limits: Limits { max: 0 } })
   next
 }
 
+fn Model.outline_index(self, part: Size) -> Size {
+  @outline.find(part) else panic("the part has been added")
+}
+
 // Returns the point at which the parts end.
-fn Model.insert(edit self, at: Size, start: Size, parts: [Part<Int>]) -> Size {
+fn Model.insert(edit self, at: Size, outline_at: Size, start: Size, parts: [Part<Int>]) -> Size {
   var from = start
   for index, part in parts {
     limits = if part is :blank(given) { given } else { Limits { min: 1, max: 1 } }
     @order.insert(at + index, @parts.size)
+    @outline.insert(outline_at + index, @parts.size)
     @parts.push(part)
     @stretches.push(Stretch { from, to: @point_count, limits })
     from = @point_count
@@ -94,4 +101,21 @@ pub fn Model.offset(self, part: Size) -> Span { @distance(0, @stretches[part].fr
 
 pub fn Model.room(self, part: Size) -> Span {
   @distance(@stretches[part].from, @stretches[part].to)
+}
+
+pub fn Model.is_open(self, part: Size) -> Bool { @parts[part] is :blank(_) and @order.has(part) }
+
+pub fn Model.is_certain(self, part: Size) -> Bool {
+  offset = @offset(part)
+  offset.max == offset.min
+}
+
+// For each part, the blank that it's waiting on.
+pub fn Model.waits(self) -> List<Size?> {
+  var waits = List<Size?>.filled(@parts.size, none), last: Size? = none
+  for part in @outline {
+    if not @is_certain(part) { waits[part] = last } else if @is_open(part) { last = part }
+  }
+
+  waits
 }
