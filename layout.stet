@@ -4,7 +4,7 @@
 // blank. An open section has a gap at its end, which may yet take any number of items that the
 // limits allow. A section's limits go on binding all that's inside it after it has been filled.
 
-part frames, meaning, proofs/layout, proofs/narrowing, proofs/endings, proofs/packing
+part frames, frontier, meaning, proofs/layout, proofs/narrowing, proofs/endings, proofs/packing
 part proofs/filling, proofs/positions, proofs/swapping
 
 import ./bounds { Bounds, only, unlimited }
