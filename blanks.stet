@@ -12,6 +12,7 @@ import ./bounds { Bounds, only, unlimited }
 import ./layout { Ending, Filling, Layout, Place, Shape }
 import ./parts as given
 import ./span
+import ./watches { Watches }
 
 // The lengths from min to max, inclusive. A max of none means that there's no upper bound.
 pub type Span = span.Span
@@ -53,6 +54,9 @@ Position is Shown {
   }
 }
 
+// Something that was watched, and the position that it's certain to end up in.
+pub data Collected { handle: Handle, position: i128 }
+
 // The handles of the parts that one call added, in order.
 pub data Added { items: List<Item>, blanks: List<Blank> }
 
@@ -91,6 +95,7 @@ pub type Sequence<T: Owned> {
   internal readonly id: Int?,
   backlog: Backlog<T>,
   internal readonly layout: Layout,
+  internal readonly watches: Watches,
   // Every item, released or not, and every open blank, in order.
   internal readonly rows: ProofOnly<List<Row<T>>> = proof_only([]),
 }
@@ -124,7 +129,7 @@ pub type Sequence<T: Owned> {
 pub fn Sequence.new(id: Int? = none) -> Sequence<T> {
   claim result.id == id and result.entries().size == 0 and result.rows.size == 0
 
-  Sequence { id, backlog: Backlog.new(), layout: Layout.new() }
+  Sequence { id, backlog: Backlog.new(), layout: Layout.new(), watches: Watches.new() }
 }
 
 // Returns whether an item came from a sequence with this one's id, even if it has been released.
@@ -155,6 +160,7 @@ pub fn Sequence.extend(edit self, take parts: List<Part<T>>) -> ignorable Added 
 
   shapes = parts.map(part => shape_of(part))
   placed = @layout.append(shapes)
+  @watches.note_write(@layout, layout.root)
   proof appended_rooms(@layout, parts, shapes, placed, old @layout)
   spec filling = layout.appending(shapes, placed.items, placed.gaps)
   proof endings_carry_back(@layout, filling, old @layout)
@@ -257,6 +263,7 @@ pub fn Sequence.fill(edit self, blank: Blank, take parts: List<Part<T>>) -> igno
   check_fit(layout.length_of(shapes), @layout.room(blank.gap))
 
   placed = @layout.fill(blank.gap, shapes)
+  @watches.note_write(@layout, blank.gap)
   spec filling = Filling { gap: blank.gap, shapes, places: placed.items, gaps: placed.gaps }
   proof new_rooms(@layout, parts, filling, old @layout)
   proof layout.offsets_narrow(@layout, old @layout)
@@ -337,6 +344,17 @@ pub fn Sequence.waiting_on(self, handle: Handle) -> Blank? {
   gap = try @layout.holdup(handle.place())
   @backlog.blank_of(gap) else panic("every open gap has a blank")
 }
+
+// Has `collect` return an item or a blank once its position is certain, which it may be already.
+// It does nothing if that's watched already, and panics as `position` does.
+pub fn Sequence.watch(edit self, handle: Handle) {
+  @check_owner(handle)
+  @watches.add(@layout, handle)
+}
+
+// Returns all that's watched and has a certain position, and stops watching it. It's in order of
+// position, and then of when each watch began.
+pub fn Sequence.collect(edit self) -> List<Collected> { @watches.collect(@layout) }
 
 // A handle whose place isn't here is from another sequence too, though it has the same id.
 fn Sequence.check_owner(self, handle: Handle) {

@@ -1,4 +1,4 @@
-import blanks { Added, Blank, Handle, Limits, Misfit, Part, Position, Refusal, Sequence }
+import blanks { Added, Blank, Collected, Handle, Limits, Misfit, Part, Position, Refusal, Sequence }
 import random
 import sim
 import tasks
@@ -110,6 +110,20 @@ fn Pair.release(edit self) {
   expect @released == order[..finished].map(part => Int(part))
 }
 
+// Watches one of the items and blanks that there have been, if there is one.
+fn Pair.watch(edit self, pick: Int) {
+  if @handles.is_empty() { return }
+  number = Size(pick % @handles.size)
+  @model.watch(number)
+  @sequence.watch(@handles[number])
+}
+
+fn Pair.collect(edit self) {
+  expected = @model.collect()
+  expect @sequence.collect()
+    == expected.map(((number, position)) => Collected { handle: @handles[number], position })
+}
+
 fn Pair.compare(self) {
   expect @sequence.length() == @model.length()
   first_open = @model.order.map(part => @handles[part]).first_where(handle => handle is :blank(_))
@@ -141,6 +155,8 @@ type Step =
   | fill(u8, Sketches)
   | fill_again(u8, Sketches)
   | release
+  | watch(u8)
+  | collect
 
 type Steps = List<Step> where it.size <= 14
 
@@ -151,6 +167,8 @@ fn Pair.apply(edit self, step: Step) {
     :fill(pick, sketches) => @fill(pick, sketches)
     :fill_again(pick, sketches) => @fill_again(pick, sketches)
     :release => @release()
+    :watch(pick) => @watch(pick)
+    :collect => @collect()
   }
 }
 
@@ -160,6 +178,13 @@ test "every answer agrees with the model, after any steps" (steps: Steps) {
     pair.apply(step)
     pair.compare()
   }
+
+  pair.collect()
+}
+
+fn watching(take sequence: Sequence<Int>, handle: Handle) -> Sequence<Int> {
+  sequence.watch(handle)
+  sequence
 }
 
 // Tries each handle that a sequence has given out. Where the ids are the same, it only asks whether
@@ -176,6 +201,7 @@ fn Pair.try_handles_of(edit self, giver: Pair, sketches: [Sketch]) {
     expect not @handles.has(handle)
     sequence = @sequence
     expect tasks.isolated(() => sequence.waiting_on(handle)) fails tasks.StopReport { .. }
+    expect tasks.isolated(() => watching(sequence, handle)) fails tasks.StopReport { .. }
     match handle {
       :item(item) => expect tasks.isolated(() => sequence.position(item)) fails tasks.StopReport {
         ..,
@@ -273,4 +299,26 @@ test "every answer agrees with the model, through a run of installments" (seed: 
     pair.fill(pair.open_blanks().size - 1, sketches)
     pair.compare()
   }
+}
+
+// Generated steps seldom watch much, or go on until the blanks are filled.
+test "every collection agrees with the model, whenever watching and collecting begin" (seed: u64) {
+  var rng = random.new(seed), pair = Pair {}
+  pair.extend([
+    random_sketch(edit rng),
+    :blank(Small(4 + rng.below(5)), Small(rng.below(2))),
+    :item,
+  ])
+  first_round = rng.below(6)
+  for round in 0..24 {
+    most = if round < 10 { 3 } else { 1 }
+    sketches = List.filled_by(rng.below(most + 1), _ => random_sketch(edit rng))
+    if rng.below(8) == 0 { pair.extend(sketches) } else { pair.fill(rng.below(100), sketches) }
+    if round < first_round { continue }
+    for _ in 0..rng.below(6) { pair.watch(rng.below(1000)) }
+    if rng.below(4) == 0 { pair.release() }
+    if rng.below(4) > 0 { pair.collect() }
+  }
+
+  pair.compare()
 }

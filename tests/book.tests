@@ -1,5 +1,5 @@
 // A book whose table of contents needs to know where each chapter starts.
-import blanks { Blank, Handle, Item, Limits, Part, Sequence }
+import blanks { Blank, Collected, Handle, Item, Limits, Part, Sequence }
 import runtime
 import sim
 import tasks
@@ -29,6 +29,12 @@ fn lines(count: Size) -> List<Part<Text>> { List.filled(count, Part<Text>.item("
 
 fn positions(sequence: Sequence<Text>, asked: [Blank]) -> List<Text> {
   asked.map(blank => "{sequence.blank_position(blank)}")
+}
+
+fn item_at(item: Item, position: Int) -> Collected { Collected { handle: :item(item), position } }
+
+fn blank_at(blank: Blank, position: Int) -> Collected {
+  Collected { handle: :blank(blank), position }
 }
 
 fn stopped_with(message: Str) -> Bool {
@@ -109,4 +115,122 @@ test "asking what another book's handle is waiting on stops the program, and say
   sim.allow_panics(1)
   expect tasks.isolated(() => second.sequence.waiting_on(handle)) fails tasks.StopReport { .. }
   expect stopped_with("the {kind} belongs to another sequence")
+}
+
+test "nothing is collected if nothing is watched" {
+  var book = new_book()
+  expect book.sequence.collect() == []
+}
+
+test "the chapters are collected as their positions become certain, though they're still open" {
+  var Book { sequence, contents, one, two, three, index, .. } = new_book()
+  for handle in [Handle.item(index), :blank(three), :blank(two), :blank(one)] {
+    sequence.watch(handle)
+  }
+
+  expect sequence.collect() == [blank_at(one, 4)]
+  expect sequence.collect() == []
+  sequence.fill(three, lines(2))
+  expect sequence.collect() == []
+  expect sequence.fill(one, lines(6)) fails :too_long(_)
+  expect sequence.collect() == []
+  sequence.fill(one, lines(3))
+  expect sequence.collect() == [blank_at(two, 7), blank_at(three, 11), item_at(index, 13)]
+  expect sequence.room(two) is not none
+
+  sequence.fill(contents, lines(3))
+  expect sequence.release().size == 7 and positions(sequence, [contents, one]) == ["1", "4"]
+}
+
+test "limits alone can make a position certain, and so can a fill after it" {
+  var sequence = Sequence<Text>.new()
+  outer = sequence.append_blank(Limits.exactly(10))
+  end = sequence.append("End")
+  added = sequence.fill(outer, [
+    :blank(Limits {}),
+    :item("x"),
+    :blank(Limits { min: 1, max: 4 }),
+    :item("y"),
+  ])
+  (p, x, q, y) = (added.blanks[0], added.items[0], added.blanks[1], added.items[1])
+  for item in [end, y, x] { sequence.watch(:item(item)) }
+  expect sequence.collect() == [item_at(y, 9), item_at(end, 10)]
+  expect "{sequence.position(x)}" == "4 to 7" and positions(sequence, [q]) == ["5 to 8"]
+  expect sequence.waiting_on(:item(x)) == p and sequence.waiting_on(:blank(q)) == p
+
+  sequence.fill(q, lines(3))
+  expect sequence.collect() == [item_at(x, 5)] and sequence.room(p) is not none
+}
+
+test "a fill that uses up a shared maximum makes the positions before it certain" {
+  var sequence = Sequence<Text>.new()
+  outer = sequence.append_blank(Limits { max: 6 })
+  added = sequence.fill(outer, [
+    :blank(Limits { min: 2 }),
+    :item("x"),
+    :blank(Limits {}),
+    :blank(Limits {}),
+  ])
+  x = added.items[0]
+  sequence.watch(:item(x))
+  expect "{sequence.position(x)}" == "2 to 5" and sequence.collect() == []
+
+  sequence.fill(added.blanks[2], lines(3))
+  expect sequence.collect() == [item_at(x, 2)]
+  expect positions(sequence, added.blanks) == ["0", "3", "3"]
+}
+
+test "ties come in the order that their watches began, and what's collected can be watched again" {
+  var sequence = Sequence<Text>.new()
+  a = sequence.append_blank(Limits { max: 2 })
+  b = sequence.append_blank()
+  in_b = sequence.fill(b, [:item("x"), :blank(Limits {})])
+  (x, c) = (in_b.items[0], in_b.blanks[0])
+  d = sequence.fill(c, [:item("y"), :blank(Limits {})]).blanks[0]
+  for handle in [Handle.item(x), :blank(b), :blank(a), :blank(d), :blank(c), :item(x)] {
+    sequence.watch(handle)
+  }
+
+  sequence.fill(a, [])
+  expect sequence.release() == ["x", "y"]
+  expect sequence.collect()
+    == [item_at(x, 0), blank_at(b, 0), blank_at(a, 0), blank_at(c, 1), blank_at(d, 2)]
+
+  sequence.watch(:item(x))
+  expect sequence.collect() == [item_at(x, 0)]
+}
+
+test "a copy starts with the same watches, and keeps its own from then on" {
+  var book = new_book()
+  book.sequence.watch(:blank(book.two))
+  var draft = copy book.sequence
+  draft.fill(book.one, lines(2))
+  expect draft.collect() == [blank_at(book.two, 6)]
+  expect book.sequence.collect() == []
+
+  book.sequence.fill(book.one, lines(5))
+  expect book.sequence.collect() == [blank_at(book.two, 9)]
+  expect draft.collect() == []
+}
+
+fn watch_in(take sequence: Sequence<Text>, handle: Handle) { sequence.watch(handle) }
+
+test "watching another book's handle stops the program, and says why" {
+  (first, second) = (new_book(1), new_book(2))
+  (handle, kind) = each((Handle.blank(first.two), "blank"), (Handle.item(first.index), "item"))
+  sim.allow_panics(1)
+  expect tasks.isolated(() => watch_in(second.sequence, handle)) fails tasks.StopReport { .. }
+  expect stopped_with("the {kind} belongs to another sequence")
+}
+
+test "so does watching what a copy has added, if the original has no such place" {
+  book = new_book()
+  var draft = copy book.sequence
+  afterword = draft.append_blank()
+  sim.allow_panics(1)
+  expect tasks.isolated(() => watch_in(book.sequence, :blank(afterword))) fails tasks.StopReport {
+    ..,
+  }
+
+  expect stopped_with("the blank belongs to another sequence")
 }

@@ -17,6 +17,8 @@ pub type Model {
   pub readonly order: List<Size> = [],
   // Every part, with a filled blank just ahead of all that's inside it.
   outline: List<Size> = [],
+  // The parts that are watched, in the order that their watches began.
+  watched: List<Size> = [],
   point_count: Size = 1,
   last_point: Size = 0,
 }
@@ -118,4 +120,13 @@ pub fn Model.waits(self) -> List<Size?> {
   }
 
   waits
+}
+
+pub fn Model.watch(edit self, part: Size) { @watched.push_unique(part) }
+
+// Returns each part with its position. The sort is stable.
+pub fn Model.collect(edit self) -> List<(Size, i128)> {
+  certain = @watched.filter(part => @is_certain(part))
+  @watched.retain(part => not certain.has(part))
+  certain.map(part => (part, @offset(part).min)).sorted_by(((_, position)) => position)
 }
