@@ -1,4 +1,4 @@
-import blanks { Blank, Item, Limits, Position, Refusal, Sequence }
+import blanks { Blank, Collected, Handle, Item, Limits, Position, Refusal, Sequence }
 import tasks
 
 // Each item's value is the position that it should end up in.
@@ -6,6 +6,7 @@ type Draft {
   sequence: Sequence<Int> = Sequence.new(),
   promises: List<Promise> = [],
   printed: List<Int> = [],
+  collected: Map<Handle, i128> = Map(),
 }
 
 data Promise { item: Item, value: Int, position: Position }
@@ -17,6 +18,7 @@ fn Draft.start(edit self, size: Int) -> Blank { @sequence.append_blank(Limits { 
 fn Draft.split(edit self, blank: Blank, value: Int) -> List<Blank> fails Refusal {
   added = @sequence.fill(blank, [:blank(Limits {}), :item(value), :blank(Limits {})])
   item = added.items[0]
+  @sequence.watch(:item(item))
   @promises.push(Promise { item, value, position: @sequence.position(item) })
   @catch_up()
   added.blanks
@@ -31,8 +33,14 @@ fn Draft.output(self) -> List<Int> { @printed }
 
 fn Draft.catch_up(edit self) {
   @printed.append(@sequence.release())
+  for Collected { handle, position } in @sequence.collect() {
+    expect @collected.put(handle, position) is none
+  }
+
   for edit promise in @promises {
     now = @sequence.position(promise.item)
+    expect @collected.get(:item(promise.item)).map(position => Int(position))
+      == if now.is_certain() { some(promise.value) } else { none }
     expect promise.position.earliest <= now.earliest <= promise.value
     expect now.latest is some(latest)
       and promise.position.latest is some(promised)
@@ -53,8 +61,9 @@ fn write(blank: Blank, from: Int, to: Int, delays: [u8]) {
   )
 }
 
-test "however workers interleave, ranges only narrow and the report is the same" (delays: [u8; 31])
-    with Report = Draft {} {
+test "however workers interleave, ranges narrow, watches end on time and the report is the same" (
+  delays: [u8; 31],
+) with Report = Draft {} {
   write(Report.start(15), 0, 15, delays)
   expect Report.output() == List.filled_by(15, n => Int(n))
 }
