@@ -105,6 +105,8 @@ pub type Sequence<T: Owned> {
   claim @layout.is_valid()
   // No call widens a range, or reopens a blank, though its gap is used again.
   claim every pub method { @narrows(old self) and @backlog.keeps_filled(old @backlog) }
+  // No call moves an item or a blank in any way of finishing that's left.
+  claim every pub method { @keeps_positions(old self) }
   // It keeps the id that it was made with.
   claim every pub method { @id == old @id }
   // Each open blank belongs to it, has a gap to itself, and starts where that does.
@@ -164,6 +166,7 @@ pub fn Sequence.extend(edit self, take parts: List<Part<T>>) -> ignorable Added 
   proof appended_rooms(@layout, parts, shapes, placed, old @layout)
   spec filling = layout.appending(shapes, placed.items, placed.gaps)
   proof endings_carry_back(@layout, filling, old @layout)
+  proof layout.fill_keeps_positions(@layout, filling, old @layout)
   proof layout.offsets_narrow(@layout, old @layout)
   added = Added {
     items: placed.items.map(place => Item { sequence_id: @id, place }),
@@ -268,6 +271,7 @@ pub fn Sequence.fill(edit self, blank: Blank, take parts: List<Part<T>>) -> igno
   proof new_rooms(@layout, parts, filling, old @layout)
   proof layout.offsets_narrow(@layout, old @layout)
   proof endings_carry_back(@layout, filling, old @layout)
+  proof layout.fill_keeps_positions(@layout, filling, old @layout)
   added = Added {
     items: placed.items.map(place => Item { sequence_id: @id, place }),
     blanks: @backlog.fill(blank, parts, placed.gaps, @layout),
@@ -327,8 +331,9 @@ pub fn Sequence.position(self, item: Item) -> Position {
 
 // The same for a blank, open or filled: where its first item goes, or would go if it had any.
 pub fn Sequence.blank_position(self, blank: Blank) -> Position {
-  claim result.earliest == @blank_range(blank).min and result.latest == @blank_range(blank).max
-  claim blank.sequence_id == @id
+  claim result.earliest == @range_of(:blank(blank)).min
+  claim result.latest == @range_of(:blank(blank)).max
+  claim @has_handle(:blank(blank))
 
   @check_owner(:blank(blank))
   offset = @layout.offset(blank.place())
@@ -348,13 +353,19 @@ pub fn Sequence.waiting_on(self, handle: Handle) -> Blank? {
 // Has `collect` return an item or a blank once its position is certain, which it may be already.
 // It does nothing if that's watched already, and panics as `position` does.
 pub fn Sequence.watch(edit self, handle: Handle) {
+  claim @has_handle(handle) and @only_watches_differ(old self)
+
   @check_owner(handle)
   @watches.add(@layout, handle)
 }
 
 // Returns all that's watched and has a certain position, and stops watching it. It's in order of
 // position, and then of when each watch began.
-pub fn Sequence.collect(edit self) -> List<Collected> { @watches.collect(@layout) }
+pub fn Sequence.collect(edit self) -> List<Collected> {
+  claim @only_watches_differ(old self)
+
+  @watches.collect(@layout)
+}
 
 // A handle whose place isn't here is from another sequence too, though it has the same id.
 fn Sequence.check_owner(self, handle: Handle) {

@@ -261,6 +261,21 @@ pub spec fn Layout.narrows(self, earlier: Layout) -> Bool {
   }
 }
 
+// Each of its endings is one of an earlier layout, and puts that one's places where it did then.
+pub spec fn Layout.keeps_positions(self, earlier: Layout) -> Bool {
+  opaque
+
+  every ending: Ending {
+    if @is_ending(ending.lengths) {
+      earlier.is_ending(ending.lengths) and every place: Place {
+        if earlier.has_place(place) {
+          @final_position(place, ending.lengths) == earlier.final_position(place, ending.lengths)
+        }
+      }
+    }
+  }
+}
+
 // One section has been written to and is still open, and no other has changed.
 spec fn Layout.only_grew(self, id: SectionId, earlier: Layout) -> Bool {
   @follows(earlier) and @is_open(id) and every other, was in earlier.sections {

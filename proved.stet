@@ -3,7 +3,7 @@
 part proofs/limits, proofs/order, proofs/output
 
 import ./backlog { Entry, count_blanks, entries_of, has_blank, replaced }
-import ./blanks { Added, Blank, Item, Limits, Part, Row, Sequence, total_length }
+import ./blanks { Added, Blank, Handle, Item, Limits, Part, Position, Row, Sequence, total_length }
 import ./bounds { Bounds, only }
 import ./layout { Ending, Filling, Packing, TwoFills }
 import ./parts as given
@@ -125,28 +125,82 @@ spec fn outline(entries: [Entry<Int>]) -> [Int?] {
   entries.map(entry => if entry is :item(value) { some(value) } else { none })
 }
 
-pub type Change = extend(List<Part<Int>>) | fill(Blank, List<Part<Int>>) | release
+pub type Change =
+  | extend(List<Part<Int>>)
+  | fill(Blank, List<Part<Int>>)
+  | release
+  | watch(Handle)
+  | collect
 
-// An item's range only narrows, whatever is done to the sequence.
-pub fn range_only_narrows(edit sequence: Sequence<Int>, item: Item, changes: [Change]) -> Bool {
-  proved require sequence.has(item)
+fn apply(edit sequence: Sequence<Int>, change: Change) {
+  claim sequence.narrows(old sequence) and sequence.keeps_positions(old sequence)
+
+  match change {
+    :extend(parts) => _ = sequence.extend(parts)
+    :fill(blank, parts) => _ = sequence.fill(blank, parts) catch _ { return }
+    :release => _ = sequence.release()
+    :watch(handle) => sequence.watch(handle)
+    :collect => _ = sequence.collect()
+  }
+}
+
+fn position_of(sequence: Sequence<Int>, handle: Handle) -> Position {
+  claim handle.sequence_id() == sequence.id
+  claim result.earliest == sequence.range_of(handle).min
+    and result.latest == sequence.range_of(handle).max
+
+  match handle {
+    :item(item) => sequence.position(item)
+    :blank(blank) => sequence.blank_position(blank)
+  }
+}
+
+// An item's or a blank's range only narrows, whatever is done to the sequence.
+pub fn range_only_narrows(edit sequence: Sequence<Int>, handle: Handle, changes: [Change]) -> Bool {
+  proved require sequence.has_handle(handle)
   claim result
 
-  first = sequence.position(item)
+  first = position_of(sequence, handle)
   for change in changes {
-    invariant sequence.has(item) and sequence.range(item).is_within((old sequence).range(item))
+    invariant sequence.has_handle(handle)
+      and sequence.range_of(handle).is_within((old sequence).range_of(handle))
 
-    match change {
-      :extend(parts) => _ = sequence.extend(parts)
-      :fill(blank, parts) => _ = sequence.fill(blank, parts) catch _ { continue }
-      :release => _ = sequence.release()
-    }
+    apply(edit sequence, change)
   }
 
-  last = sequence.position(item)
+  last = position_of(sequence, handle)
   if last.earliest < first.earliest { return false }
   promised = first.latest else return true
   last.latest is some(latest) and latest <= promised
+}
+
+// Take an open blank, and then fill it or do anything else. However the sequence is then finished,
+// the blank's position is what the rows that were before it come to.
+pub fn blank_ends_up_after_its_rows(
+  edit sequence: Sequence<Int>,
+  blank: Blank,
+  at: Size,
+  changes: [Change],
+) {
+  proved require sequence.rows.get(at) == Row<Int>.blank(blank)
+  claim sequence.has_handle(:blank(blank)) and every ending: Ending {
+    if sequence.is_ending(ending) {
+      sequence.final_position(:blank(blank), ending)
+        == total_length((old sequence).rows[..at], (old sequence).layout, ending)
+    }
+  }
+
+  proof blanks.open_blank_follows_rows(sequence, blank, at)
+  for change in changes {
+    invariant sequence.has_handle(:blank(blank)) and every ending: Ending {
+      if sequence.is_ending(ending) {
+        sequence.final_position(:blank(blank), ending)
+          == total_length((old sequence).rows[..at], (old sequence).layout, ending)
+      }
+    }
+
+    apply(edit sequence, change)
+  }
 }
 
 // Fills the target, or appends if there's none. It returns none if the fill is refused.
@@ -183,6 +237,8 @@ fn Run.step(edit self, change: Change) {
     :extend(parts) => _ = @add(none, parts)
     :fill(blank, parts) => _ = @add(blank, parts)
     :release => @release()
+    :watch(handle) => @sequence.watch(handle)
+    :collect => _ = @sequence.collect()
   }
 }
 
@@ -279,6 +335,14 @@ pub fn limits_are_kept(
         _ = sequence.release()
         proof stays_bound(sequence, earlier, none, inside, count, allowed)
       }
+      :watch(handle) => {
+        sequence.watch(handle)
+        proof stays_bound(sequence, earlier, none, inside, count, allowed)
+      }
+      :collect => {
+        _ = sequence.collect()
+        proof stays_bound(sequence, earlier, none, inside, count, allowed)
+      }
     }
   }
 
@@ -350,13 +414,7 @@ pub fn handles_keep_their_owner(
 
   added = handles_from(edit giver, request)
   var later = copy giver
-  for change in changes {
-    match change {
-      :extend(parts) => _ = later.extend(parts)
-      :fill(blank, parts) => _ = later.fill(blank, parts) catch _ { continue }
-      :release => _ = later.release()
-    }
-  }
+  for change in changes { apply(edit later, change) }
 
   is_shared = other.id == giver.id
   added.items.all(
@@ -388,19 +446,34 @@ pub fn blank_does_nothing_elsewhere(
   false
 }
 
-// Whichever call gave out an item, a sequence with another id never returns a position for it.
-pub fn item_has_no_position_elsewhere(
+// Each call that stops the program if its handle belongs to another sequence.
+pub type Question = position | waiting_on | watch
+
+// Whichever call gave out a handle, a sequence with another id never returns from one of those.
+pub fn handle_has_no_answer_elsewhere(
   edit giver: Sequence<Int>,
   request: Request,
-  at: Size,
-  other: Sequence<Int>,
+  handle: Handle,
+  edit other: Sequence<Int>,
+  question: Question,
 ) -> Bool {
   proved require giver.id != other.id
   claim if succeeds { result }
 
   added = handles_from(edit giver, request)
-  item = added.items.get(at) else return true
-  _ = other.position(item)
+  was_given = match handle {
+    :item(item) => added.items.has(item)
+    :blank(blank) => added.blanks.has(blank)
+  }
+
+  if not was_given { return true }
+  prove handle.sequence_id() == giver.id
+  match question {
+    :position => _ = position_of(other, handle)
+    :waiting_on => _ = other.waiting_on(handle)
+    :watch => other.watch(handle)
+  }
+
   false
 }
 
@@ -424,13 +497,13 @@ pub fn handles_differ(
 // length for each blank, open or filled, that's within its limits and adds up (see meaning.stet).
 // Sequence's own claim says that an item's position in an ending is what comes before it in order.
 
-// However the sequence is finished, an item ends up within its range.
-pub proof fn position_holds(sequence: Sequence<Int>, item: Item, ending: [Int]) {
-  require sequence.has(item), sequence.layout.is_ending(ending)
+// However the sequence is finished, an item or a blank ends up within its range.
+pub proof fn position_holds(sequence: Sequence<Int>, handle: Handle, ending: [Int]) {
+  require sequence.has_handle(handle), sequence.layout.is_ending(ending)
 
-  claim sequence.range(item).has(sequence.layout.final_position(item.place, ending))
+  claim sequence.range_of(handle).has(sequence.layout.final_position(handle.place(), ending))
 
-  layout.offset_holds(sequence.layout, ending, item.place)
+  layout.offset_holds(sequence.layout, ending, handle.place())
 }
 
 // No fill is refused needlessly: however the sequence is finished, what a blank gets is in its
@@ -484,57 +557,59 @@ pub fn ending_can_be_followed(edit sequence: Sequence<Int>, fill: Fill, ending: 
   )
 }
 
-// Some ending puts an item at its earliest position.
-pub proof fn earliest_is_reached(sequence: Sequence<Int>, item: Item) {
-  require sequence.has(item)
+// Some ending puts an item or a blank at its earliest position.
+pub proof fn earliest_is_reached(sequence: Sequence<Int>, handle: Handle) {
+  require sequence.has_handle(handle)
 
   spec packing = Packing { toward: :front, slack: 0 }
   spec ending = sequence.layout.packed(packing)
   claim sequence.layout.is_ending(ending)
-  claim sequence.layout.final_position(item.place, ending) == sequence.range(item).min
+  claim sequence.layout.final_position(handle.place(), ending) == sequence.range_of(handle).min
 
   layout.packed_is_ending(sequence.layout, packing)
-  layout.packed_offset(sequence.layout, packing, item.place)
+  layout.packed_offset(sequence.layout, packing, handle.place())
 }
 
-// Some ending puts an item at its latest position, or if it has none, as far on as you like.
-pub proof fn latest_is_reached(sequence: Sequence<Int>, item: Item, far: Int) {
-  require sequence.has(item)
+// Some ending puts an item or a blank at its latest position, or if it has none, as far on as you
+// like.
+pub proof fn latest_is_reached(sequence: Sequence<Int>, handle: Handle, far: Int) {
+  require sequence.has_handle(handle)
 
-  spec latest = sequence.range(item).max
+  spec latest = sequence.range_of(handle).max
   spec packing = Packing { toward: :back, slack: max(latest else far, 0) }
   spec ending = sequence.layout.packed(packing)
-  spec final = sequence.layout.final_position(item.place, ending)
+  spec final = sequence.layout.final_position(handle.place(), ending)
   claim sequence.layout.is_ending(ending)
   claim if latest is none { final >= far } else { latest == final }
 
   layout.packed_is_ending(sequence.layout, packing)
-  layout.packed_offset(sequence.layout, packing, item.place)
-  layout.offset_holds(sequence.layout, ending, item.place)
+  layout.packed_offset(sequence.layout, packing, handle.place())
+  layout.offset_holds(sequence.layout, ending, handle.place())
 }
 
-// A position is called certain just when every ending puts the item there.
-pub fn certain_means_settled(sequence: Sequence<Int>, item: Item) -> Bool {
-  proved require sequence.has(item)
+// A position is called certain just when every ending puts the item or the blank there.
+pub fn certain_means_settled(sequence: Sequence<Int>, handle: Handle) -> Bool {
+  proved require sequence.has_handle(handle)
   claim result == every ending: Ending {
     if sequence.is_ending(ending) {
-      sequence.layout.final_position(item.place, ending.lengths) == sequence.range(item).min
+      sequence.layout.final_position(handle.place(), ending.lengths)
+        == sequence.range_of(handle).min
     }
   }
 
   // Every ending is within the range, so a range of one position settles it.
-  spec range = sequence.range(item)
+  spec range = sequence.range_of(handle)
   prove every ending: Ending {
     if sequence.is_ending(ending) {
-      range.has(sequence.layout.final_position(item.place, ending.lengths))
+      range.has(sequence.layout.final_position(handle.place(), ending.lengths))
     }
   } by {
-    position_holds(sequence, item, ending.lengths)
+    position_holds(sequence, handle, ending.lengths)
   }
 
-  // If the range is wider, some ending puts the item later.
-  proof latest_is_reached(sequence, item, range.min + 1)
-  sequence.position(item).is_certain()
+  // If the range is wider, some ending puts it later.
+  proof latest_is_reached(sequence, handle, range.min + 1)
+  position_of(sequence, handle).is_certain()
 }
 
 // However the sequence is finished, its items and what its open blanks get come to a length that

@@ -18,9 +18,13 @@ internal spec fn Sequence.has(self, item: Item) -> Bool {
 }
 
 internal spec fn Sequence.has_handle(self, handle: Handle) -> Bool {
-  @layout.has_place(handle.place()) and match handle {
-    :item(item) => item.sequence_id == @id
-    :blank(blank) => blank.sequence_id == @id
+  handle.sequence_id() == @id and @layout.has_place(handle.place())
+}
+
+internal spec fn Handle.sequence_id(self) -> Int? {
+  match self {
+    :item(item) => item.sequence_id
+    :blank(blank) => blank.sequence_id
   }
 }
 
@@ -40,8 +44,8 @@ internal spec fn Sequence.lengths(self) -> Bounds { @layout.length_bounds() }
 
 internal spec fn Sequence.range(self, item: Item) -> Bounds { @layout.offset_bounds(item.place) }
 
-internal spec fn Sequence.blank_range(self, blank: Blank) -> Bounds {
-  @layout.offset_bounds(blank.place())
+internal spec fn Sequence.range_of(self, handle: Handle) -> Bounds {
+  @layout.offset_bounds(handle.place())
 }
 
 internal spec fn Sequence.is_ending(self, ending: Ending) -> Bool {
@@ -51,6 +55,11 @@ internal spec fn Sequence.is_ending(self, ending: Ending) -> Bool {
 // How many items an open blank gets in an ending.
 internal spec fn Sequence.final_length(self, blank: Blank, ending: Ending) -> Int {
   @layout.final_gap(blank.gap, ending.lengths)
+}
+
+// How many items come before an item or a blank in an ending.
+internal spec fn Sequence.final_position(self, handle: Handle, ending: Ending) -> Int {
+  @layout.final_position(handle.place(), ending.lengths)
 }
 
 internal spec fn Sequence.final_total(self, handles: [Blank], ending: Ending) -> Int {
@@ -108,4 +117,18 @@ spec fn Misfit.is_of(self, length: Bounds, room: Bounds) -> Bool {
 // It has all of an earlier sequence's items and blanks, and none of their ranges is wider.
 internal spec fn Sequence.narrows(self, earlier: Sequence<T>) -> Bool {
   @id == earlier.id and @layout.narrows(earlier.layout)
+}
+
+// Each of its endings is one of an earlier sequence, and puts that one's items and blanks where it
+// did then. So filling a blank doesn't lose its position.
+internal spec fn Sequence.keeps_positions(self, earlier: Sequence<T>) -> Bool {
+  @layout.keeps_positions(earlier.layout)
+}
+
+// Nothing differs from an earlier sequence but what's watched.
+internal spec fn Sequence.only_watches_differ(self, earlier: Sequence<T>) -> Bool {
+  @id == earlier.id
+    and identical(@backlog, earlier.backlog)
+    and identical(@layout, earlier.layout)
+    and identical(@rows, earlier.rows)
 }

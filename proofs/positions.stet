@@ -129,3 +129,28 @@ proof fn start_is_kept(layout: Layout, earlier: Layout, id: Int, lengths: [Int])
     children_are_kept(layout, earlier, parent, children, lengths)
   }
 }
+
+pub proof fn fill_keeps_positions(layout: Layout, filling: Filling, earlier: Layout) {
+  require layout.is_after(filling, earlier)
+  claim layout.keeps_positions(earlier)
+
+  prove every ending: Ending {
+    if layout.is_ending(ending.lengths) {
+      earlier.is_ending(ending.lengths) and every place: Place {
+        if earlier.has_place(place) {
+          layout.final_position(place, ending.lengths)
+            == earlier.final_position(place, ending.lengths)
+        }
+      }
+    }
+  } by {
+    ending_carries_back(layout, filling, earlier, ending.lengths)
+    positions_are_kept(layout, filling, earlier, ending.lengths)
+  }
+}
+
+// A place at the end of a section is where its gap starts.
+pub proof fn end_is_gap_start(layout: Layout, place: Place, lengths: [Int]) {
+  require layout.is_valid(), layout.is_end(place)
+  claim layout.final_position(place, lengths) == layout.gap_start(place.section, lengths)
+}

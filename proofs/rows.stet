@@ -322,3 +322,20 @@ internal proof fn comes_after_released<T: Owned>(sequence: Sequence<T>, at: Int)
     layout.offset_is_tight(tree, item.place, Bounds { min: released, max: none })
   }
 }
+
+// In any ending, an open blank's position is what the rows before it come to.
+internal proof fn open_blank_follows_rows<T: Owned>(sequence: Sequence<T>, blank: Blank, at: Int) {
+  require sequence.rows.get(at) is some(:blank(own)) and own == blank
+  claim has_blank(sequence.entries(), blank) and sequence.has_handle(:blank(blank))
+  claim every ending: Ending {
+    if sequence.is_ending(ending) {
+      sequence.final_position(:blank(blank), ending)
+        == total_length(sequence.rows[..at], sequence.layout, ending)
+    }
+  } by {
+    starts_after_total(sequence.rows, sequence.layout, at, ending)
+    layout.end_is_gap_start(sequence.layout, blank.place(), ending.lengths)
+  }
+
+  prove sequence.entries()[at - sequence.released_count()].as_blank() == blank
+}
