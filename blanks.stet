@@ -343,9 +343,18 @@ pub fn Sequence.blank_position(self, blank: Blank) -> Position {
 // Returns the blank to chase, or none if the position is certain. Of the open blanks before the
 // item or blank, it's the last whose own position is certain. It panics as `position` does.
 pub fn Sequence.waiting_on(self, handle: Handle) -> Blank? {
-  claim @has_handle(handle)
+  claim @has_handle(handle) and (result is none) == @range_of(handle).is_exact()
+  claim if result is some(blank) {
+    @is_certain_before(blank, handle) and every other: Blank {
+      if @is_certain_before(other, handle) and other != blank { @is_before(other, :blank(blank)) }
+    }
+  }
+
+  // So there's something that the blank's worker can still decide.
+  claim if result is some(blank) { not @layout.room_bounds(blank.gap).is_exact() }
 
   @check_owner(handle)
+  proof layout.gaps_are_points(@layout)
   gap = try @layout.holdup(handle.place())
   @backlog.blank_of(gap) else panic("every open gap has a blank")
 }

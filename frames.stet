@@ -9,6 +9,8 @@ data Frame { start: Span, end: Span }
 const root_frame = Frame { start: exactly(0), end: any_length }
 
 fn Section.offset_in(self, frame: Frame, items: Size, children: Size) -> Span {
+  claim result.bounds() == frame.ends().offset(@sides_at(items, children))
+
   frame.start.plus(@before(items, children)).overlap(frame.end.minus(@after(items, children)))
 }
 
@@ -16,12 +18,19 @@ fn Section.offset_in(self, frame: Frame, items: Size, children: Size) -> Span {
 // place's own position is certain.
 pub fn Layout.holdup(self, place: Place) -> SectionId? {
   proved require @is_valid() and @has_place(place)
+  claim (result is none) == @offset_bounds(place).is_exact()
+  claim if result is some(gap) { @is_holdup(gap, place.section, place.children) }
 
   if @offset(place).is_exact() { return none }
+  proof place_is_point(self, place)
+  proof climb_finds_holdup(self, place.section, place.children)
 
   // Positions are certain from that section's start until its first child of unknown length.
   var id = @last_with_certain_start(place.section)
   while @sections[id].children.spans.find_where(length => not length.is_exact()) is some(at) {
+    invariant id < @sections.size and @first_loose(id) == @first_loose(@anchor(place.section))
+    decreases @sections.size - id
+
     id = @sections[id].child_ids[at]
   }
 
@@ -30,15 +39,30 @@ pub fn Layout.holdup(self, place: Place) -> SectionId? {
 
 // Of a section and those around it, returns the innermost whose start is certain.
 fn Layout.last_with_certain_start(self, inner: SectionId) -> SectionId {
+  proved require @is_valid() and inner < @sections.size
+  claim result == @anchor(inner) and result < @sections.size
+
   var path = List<SectionId>(), outer = inner
   while outer != root {
+    invariant outer < @sections.size and (path.first() else outer) == inner
+    invariant every at, id in path {
+      @has_parent(id) and @sections[id].start.section == (path.get(at + 1) else outer)
+    }
+
+    decreases outer
+
     path.push(outer)
     outer = @sections[outer].start.section
   }
 
   var frame = root_frame, found = root
-  for id in reverse path {
+  for at, id in reverse path {
+    invariant frame.ends() == @ends(path.get(at) else root)
+    invariant found == @anchor(path.get(at) else root) and found < @sections.size
+
     Place { section: parent, items, children } = @sections[id].start
+    proof offset_is_framed(self, parent, items, children)
+    proof offset_is_framed(self, parent, items, children + 1)
     frame = Frame {
       start: @sections[parent].offset_in(frame, items, children),
       end: @sections[parent].offset_in(frame, items, children + 1),
@@ -48,4 +72,101 @@ fn Layout.last_with_certain_start(self, inner: SectionId) -> SectionId {
   }
 
   found
+}
+
+// The claims are written in terms of these definitions, which are never compiled.
+
+// A Frame as claims see it.
+spec data Ends { start: Bounds, end: Bounds }
+
+spec fn Frame.ends(self) -> Ends { Ends { start: @start.bounds(), end: @end.bounds() } }
+
+spec fn Ends.offset(self, sides: Sides) -> Bounds {
+  @start.plus(sides.before).overlap(@end.minus(sides.after))
+}
+
+spec fn Section.has_point(self, items: Int, children: Int) -> Bool {
+  0 <= items <= @item_count and 0 <= children <= @children.spans.size
+}
+
+spec fn Section.sides_at(self, items: Int, children: Int) -> Sides {
+  Sides { before: @bounds_before(items, children), after: @bounds_after(items, children) }
+}
+
+// This is `offset_bounds`, for numbers that needn't fit in a Place.
+spec fn Layout.offset_at(self, id: Int, items: Int, children: Int) -> Bounds {
+  section = @sections.get(id) else return unlimited()
+  @offset_from(id, section.sides_at(items, children))
+}
+
+// A section's true frame.
+spec fn Layout.ends(self, id: Int) -> Ends {
+  if not @has_parent(id) { return Ends { start: only(0), end: unlimited() } }
+  Place { section: parent, items, children } = @sections[id].start
+  Ends { start: @offset_at(parent, items, children), end: @offset_at(parent, items, children + 1) }
+}
+
+// The places that follow so many of a section's children are at certain positions.
+pub spec fn Layout.is_certain(self, id: Int, children: Int) -> Bool {
+  @offset_at(id, 0, children).is_exact()
+}
+
+// Which of a section's children another section is, or is inside.
+spec fn Layout.branch(self, id: Int, outer: Int) -> Int? {
+  decreases max(id, 0)
+
+  if not @has_parent(id) { return none }
+  start = @sections[id].start
+  if start.section == outer { start.children } else { @branch(start.section, outer) }
+}
+
+// A gap comes before the places that follow so many of a section's children. It's in one of those
+// children, or else it comes before the section itself.
+pub spec fn Layout.precedes(self, gap: Int, id: Int, children: Int) -> Bool {
+  decreases max(id, 0)
+
+  if @branch(gap, id) is some(at) and at < children { return true }
+  @has_parent(id) and @precedes(gap, @sections[id].start.section, @sections[id].start.children)
+}
+
+spec fn Layout.child_count(self, id: Int) -> Int {
+  section = @sections.get(id) else return 0
+  section.children.spans.size
+}
+
+spec fn Layout.has_certain_gap(self, id: Int) -> Bool { @is_certain(id, @child_count(id)) }
+
+// It's an open blank's gap, starts at a certain position, and has room for more than one length.
+spec fn Layout.is_loose_gap(self, gap: Int) -> Bool {
+  root < gap < @sections.size
+    and @is_open(gap)
+    and @has_certain_gap(gap)
+    and not @room_bounds(gap).is_exact()
+}
+
+// Of the gaps that come before a point and start at certain positions, it's the last, and is loose.
+pub spec fn Layout.is_holdup(self, gap: Int, id: Int, children: Int) -> Bool {
+  @is_loose_gap(gap) and @precedes(gap, id, children) and every other in 0..@sections.size {
+    if @precedes(other, id, children) and @has_certain_gap(other) {
+      other == gap or @precedes(other, gap, @child_count(gap))
+    }
+  }
+}
+
+// What `last_with_certain_start` finds.
+spec fn Layout.anchor(self, id: Int) -> Int {
+  decreases max(id, 0)
+
+  if @ends(id).start.is_exact() or not @has_parent(id) { return id }
+  @anchor(@sections[id].start.section)
+}
+
+// The section that's reached by going into the first child of unknown length, until there's none.
+spec fn Layout.first_loose(self, id: Int) -> Int {
+  decreases max(@sections.size - id, 0)
+
+  section = @sections.get(id) else return id
+  at = section.children.spans.find_where(length => not length.is_exact()) else return id
+  child = section.child_ids.get(at) else return id
+  if child > id { @first_loose(child) } else { id }
 }

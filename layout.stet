@@ -5,7 +5,7 @@
 // limits allow. A section's limits go on binding all that's inside it after it has been filled.
 
 part frames, frontier, meaning, proofs/layout, proofs/narrowing, proofs/endings, proofs/packing
-part proofs/filling, proofs/positions, proofs/swapping
+part proofs/filling, proofs/positions, proofs/swapping, proofs/frames, proofs/holdup
 
 import ./bounds { Bounds, only, unlimited }
 import ./span { Span, any_length, exactly }

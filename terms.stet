@@ -132,3 +132,13 @@ internal spec fn Sequence.only_watches_differ(self, earlier: Sequence<T>) -> Boo
     and identical(@layout, earlier.layout)
     and identical(@rows, earlier.rows)
 }
+
+// For an open blank. It isn't before itself, or before a blank that it's inside.
+internal spec fn Sequence.is_before(self, blank: Blank, handle: Handle) -> Bool {
+  @layout.precedes(blank.gap, handle.place().section, handle.place().children)
+}
+
+// It's open, it's before the handle, and its own position is certain.
+internal spec fn Sequence.is_certain_before(self, blank: Blank, handle: Handle) -> Bool {
+  has_blank(@entries(), blank) and @is_before(blank, handle) and @range_of(:blank(blank)).is_exact()
+}
