@@ -12,7 +12,7 @@ import ./bounds { Bounds, only, unlimited }
 import ./layout { Ending, Filling, Layout, Place, Shape }
 import ./parts as given
 import ./span
-import ./watches { Watches }
+import ./watches { Watches, Write }
 
 // The lengths from min to max, inclusive. A max of none means that there's no upper bound.
 pub type Span = span.Span
@@ -107,6 +107,9 @@ pub type Sequence<T: Owned> {
   claim every pub method { @narrows(old self) and @backlog.keeps_filled(old @backlog) }
   // No call moves an item or a blank in any way of finishing that's left.
   claim every pub method { @keeps_positions(old self) }
+  // No watch can be missed, and only these two calls begin or end one.
+  claim @watches.tracks(@layout)
+  claim every pub method except [watch, collect] { identical(@watches.turns, old @watches.turns) }
   // It keeps the id that it was made with.
   claim every pub method { @id == old @id }
   // Each open blank belongs to it, has a gap to itself, and starts where that does.
@@ -130,6 +133,7 @@ pub type Sequence<T: Owned> {
 // made without one count as having the same id, which differs from every Int.
 pub fn Sequence.new(id: Int? = none) -> Sequence<T> {
   claim result.id == id and result.entries().size == 0 and result.rows.size == 0
+  claim result.watches.turns.size == 0
 
   Sequence { id, backlog: Backlog.new(), layout: Layout.new(), watches: Watches.new() }
 }
@@ -162,9 +166,9 @@ pub fn Sequence.extend(edit self, take parts: List<Part<T>>) -> ignorable Added 
 
   shapes = parts.map(part => shape_of(part))
   placed = @layout.append(shapes)
-  @watches.note_write(@layout, layout.root)
   proof appended_rooms(@layout, parts, shapes, placed, old @layout)
   spec filling = layout.appending(shapes, placed.items, placed.gaps)
+  @watches.note_write(@layout, layout.root, proof_only(Write { filling, earlier: old @layout }))
   proof endings_carry_back(@layout, filling, old @layout)
   proof layout.fill_keeps_positions(@layout, filling, old @layout)
   proof layout.offsets_narrow(@layout, old @layout)
@@ -266,8 +270,8 @@ pub fn Sequence.fill(edit self, blank: Blank, take parts: List<Part<T>>) -> igno
   check_fit(layout.length_of(shapes), @layout.room(blank.gap))
 
   placed = @layout.fill(blank.gap, shapes)
-  @watches.note_write(@layout, blank.gap)
   spec filling = Filling { gap: blank.gap, shapes, places: placed.items, gaps: placed.gaps }
+  @watches.note_write(@layout, blank.gap, proof_only(Write { filling, earlier: old @layout }))
   proof new_rooms(@layout, parts, filling, old @layout)
   proof layout.offsets_narrow(@layout, old @layout)
   proof endings_carry_back(@layout, filling, old @layout)
@@ -354,7 +358,7 @@ pub fn Sequence.waiting_on(self, handle: Handle) -> Blank? {
   claim if result is some(blank) { not @layout.room_bounds(blank.gap).is_exact() }
 
   @check_owner(handle)
-  proof layout.gaps_are_points(@layout)
+  proof layout.places_are_points(@layout)
   gap = try @layout.holdup(handle.place())
   @backlog.blank_of(gap) else panic("every open gap has a blank")
 }
@@ -363,6 +367,7 @@ pub fn Sequence.waiting_on(self, handle: Handle) -> Blank? {
 // It does nothing if that's watched already, and panics as `position` does.
 pub fn Sequence.watch(edit self, handle: Handle) {
   claim @has_handle(handle) and @only_watches_differ(old self)
+  claim @watches.has_begun(handle, old @watches)
 
   @check_owner(handle)
   @watches.add(@layout, handle)
@@ -372,6 +377,7 @@ pub fn Sequence.watch(edit self, handle: Handle) {
 // position, and then of when each watch began.
 pub fn Sequence.collect(edit self) -> List<Collected> {
   claim @only_watches_differ(old self)
+  claim @watches.has_collected(result, @layout, old @watches)
 
   @watches.collect(@layout)
 }

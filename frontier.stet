@@ -30,10 +30,17 @@ pub type Frontier {
   stale: List<SectionId>,
 }
 
-pub fn Frontier.new() -> Frontier { Frontier { progress: [], stale: [] } }
+pub fn Frontier.new() -> Frontier {
+  claim result.is_unused()
+
+  Frontier { progress: [], stale: [] }
+}
 
 // Returns whether an `advance` has found a point to be certain.
 pub fn Frontier.has_passed(self, layout: Layout, point: Point) -> Bool {
+  proved require layout.is_valid()
+  claim result == @is_past(layout, point.section, point.children)
+
   progress = @progress.get(point.section) else return false
   last = layout.sections[point.section].child_ids.size
   point.children < progress.front or last - progress.back < point.children <= last
@@ -41,10 +48,20 @@ pub fn Frontier.has_passed(self, layout: Layout, point: Point) -> Bool {
 
 // This has to follow each write to a gap, which may change the length of every section around it.
 pub fn Frontier.note_write(edit self, layout: Layout, gap: SectionId) {
+  proved require layout.is_valid() and gap < layout.section_count() and @lists_stale()
+  claim @has_noted(layout, gap, old self)
+
   if @progress.is_empty() { return }
 
   var id = gap
   while id != root {
+    invariant id < layout.sections.size and @only_marked(old self)
+    invariant every outer, progress in @progress {
+      if layout.is_inside(gap, outer) { progress.is_stale or layout.is_inside(id, outer) }
+    }
+
+    decreases id
+
     if id < @progress.size { @mark_stale(id) }
     id = layout.sections[id].start.section
   }
@@ -54,12 +71,26 @@ pub fn Frontier.note_write(edit self, layout: Layout, gap: SectionId) {
 
 // Passes each point that has become certain since the last call, and returns those points.
 pub fn Frontier.advance(edit self, layout: Layout) -> List<Point> {
-  proved require layout.is_valid()
+  proved require layout.is_valid() and @tracks(layout)
+  claim @tracks(layout) and @has_gained(result, layout, old self)
+  claim every point: Point {
+    if layout.has_point(point) {
+      @is_past(layout, point.section, point.children)
+        == layout.is_certain(point.section, point.children)
+    }
+  }
 
-  while @progress.size < layout.sections.size { @add_section(layout) }
+  while @progress.size < layout.sections.size {
+    invariant @tracks(layout) and @has_gained([], layout, old self)
+
+    @add_section(layout)
+  }
 
   var passed = List<Point>()
   while @stale.last() is some(id) {
+    invariant @tracks(layout) and @progress.size == layout.sections.size
+    invariant @has_gained(passed, layout, old self)
+
     if @next_certain(layout, id) is some(step) {
       @pass(layout, step)
       passed.push(step.point)
@@ -69,10 +100,14 @@ pub fn Frontier.advance(edit self, layout: Layout) -> List<Point> {
     }
   }
 
+  proof nothing_is_missed(self, layout)
   passed
 }
 
 fn Frontier.mark_stale(edit self, id: SectionId) {
+  proved require id < @progress.size and @lists_stale()
+  claim @only_marked(old self) and @progress[id].is_stale
+
   if @progress[id].is_stale { return }
   @progress[id].is_stale = true
   @stale.push(id)
@@ -80,9 +115,12 @@ fn Frontier.mark_stale(edit self, id: SectionId) {
 
 // Starts on the next section, which may begin at a point that was passed before it was added.
 fn Frontier.add_section(edit self, layout: Layout) {
-  proved require layout.is_valid()
+  proved require layout.is_valid() and @tracks(layout) and @progress.size < layout.sections.size
+  claim @tracks(layout) and @has_gained([], layout, old self)
 
   id = @progress.size
+  proof if id != root { ends_are_points(layout, id) }
+  proof ends_fit(layout, id)
   start = layout.sections[id].start
   var frame = if id == root { root_frame } else { Frame { start: any_length, end: any_length } }
   if @has_passed(layout, start.point()) { frame.start = layout.offset(start) }
@@ -95,11 +133,17 @@ data Step { point: Point, offset: Span }
 
 // Tries each end of the run of points that haven't been passed in a section.
 fn Frontier.next_certain(self, layout: Layout, id: SectionId) -> Step? {
+  proved require layout.is_valid() and id < @progress.size and @tracks(layout)
+  claim (result is none) == @progress[id].is_at_rest(layout.sections[id])
+  claim if result is some(step) { step.point.section == id and @can_pass(layout, step) }
+
   section = layout.sections[id]
   Progress { frame, front, back, .. } = @progress[id]
   last = section.child_ids.size - back
   if front > last { return none }
 
+  proof frame_is_sound(layout, id, frame, front)
+  proof frame_is_sound(layout, id, frame, last)
   first_offset = section.offset_in(frame, 0, front)
   if first_offset.is_exact() {
     return Step { point: Point { section: id, children: front }, offset: first_offset }
@@ -114,17 +158,124 @@ fn Frontier.next_certain(self, layout: Layout, id: SectionId) -> Step? {
 
 // A point is where one child starts, and where the one before it ends.
 fn Frontier.pass(edit self, layout: Layout, step: Step) {
+  proved require layout.is_valid() and @tracks(layout) and @progress.size == layout.sections.size
+  proved require @can_pass(layout, step) and @progress[step.point.section].is_stale
+  claim @tracks(layout) and @progress.size == layout.sections.size
+  claim @has_gained([step.point], layout, old self)
+
   Point { section: id, children } = step.point
   if children == @progress[id].front { @progress[id].front += 1 } else { @progress[id].back += 1 }
 
   child_ids = layout.sections[id].child_ids
   if child_ids.get(children) is some(next) {
+    proof ends_are_points(layout, next)
     @progress[next].frame.start = step.offset.plus(exactly(layout.sections[next].start.items))
     @mark_stale(next)
   }
 
   if child_ids.get(children - 1) is some(previous) {
+    proof ends_are_points(layout, previous)
     @progress[previous].frame.end = step.offset.plus(exactly(layout.sections[previous].start.items))
     @mark_stale(previous)
   }
+}
+
+// The claims are written in terms of these definitions, which are never compiled.
+
+pub spec fn Layout.has_point(self, point: Point) -> Bool {
+  point.section < @sections.size and point.children <= @child_count(point.section)
+}
+
+pub spec fn Frontier.is_unused(self) -> Bool { @progress.size == 0 and @stale.size == 0 }
+
+pub spec fn Frontier.is_past(self, layout: Layout, id: Int, children: Int) -> Bool {
+  progress = @progress.get(id) else return false
+  last = layout.child_count(id)
+  children < progress.front or last - progress.back < children <= last
+}
+
+// What it has found out is true of a layout, and only its stale sections can have more to find.
+pub spec fn Frontier.tracks(self, layout: Layout) -> Bool {
+  @progress.size <= layout.sections.size
+    and @lists_stale()
+    and (every id, progress in @progress { progress.is_true_of(layout, id) })
+    and (every id, progress in @progress {
+      progress.is_stale or progress.is_at_rest(layout.sections[id])
+    })
+    and (every id in 0..@progress.size {
+      every children in 0..=layout.child_count(id) {
+        if @is_past(layout, id, children) { layout.is_certain(id, children) }
+      }
+    })
+    and every id in 1..layout.sections.size { @has_told(layout, id) }
+}
+
+// The list has just the sections that are marked, once each.
+pub spec fn Frontier.lists_stale(self) -> Bool {
+  (every j, id in @stale {
+    id < @progress.size and @progress[id].is_stale and every i in 0..j { @stale[i] != id }
+  }) and every id, progress in @progress { not progress.is_stale or @stale.has(id) }
+}
+
+spec fn Progress.is_true_of(self, layout: Layout, id: Int) -> Bool {
+  section = layout.sections.get(id) else return false
+  @front + @back <= section.children.spans.size + 1
+    and (@back == 0 or not section.is_open)
+    and layout.ends(id).is_within(@frame.ends())
+    and (id != root or @frame.start.is_exact())
+}
+
+spec fn Ends.is_within(self, outer: Ends) -> Bool {
+  @start.is_within(outer.start) and @end.is_within(outer.end)
+}
+
+// By its own frame, there's no point for it to pass next.
+spec fn Progress.is_at_rest(self, section: Section) -> Bool {
+  last = section.children.spans.size - @back
+  @front > last
+    or (not @frame.settles(section, @front)
+      and (section.is_open or not @frame.settles(section, last)))
+}
+
+spec fn Frame.settles(self, section: Section, children: Int) -> Bool {
+  @ends().offset(section.sides_at(0, children)).is_exact()
+}
+
+// A section knows of each of its ends that has been passed in its parent.
+spec fn Frontier.has_told(self, layout: Layout, id: Int) -> Bool {
+  section = layout.sections.get(id) else return false
+  Place { section: parent, children, .. } = section.start
+  progress = @progress.get(id) else return not @is_past(layout, parent, children + 1)
+  (progress.frame.start.is_exact() or not @is_past(layout, parent, children))
+    and (progress.frame.end.is_exact() or not @is_past(layout, parent, children + 1))
+}
+
+spec fn Frontier.can_pass(self, layout: Layout, step: Step) -> Bool {
+  Point { section: id, children } = step.point
+  progress = @progress.get(id) else return false
+  last = layout.child_count(id) - progress.back
+  progress.front <= last
+    and (children == progress.front or (children == last and not layout.is_open(id)))
+    and step.offset.is_exact()
+    and step.offset.bounds() == layout.offset_at(id, 0, children)
+}
+
+// It has passed just what an earlier frontier had, and these points.
+pub spec fn Frontier.has_gained(self, points: [Point], layout: Layout, earlier: Frontier) -> Bool {
+  every point: Point {
+    @is_past(layout, point.section, point.children)
+      == (earlier.is_past(layout, point.section, point.children) or points.has(point))
+  }
+}
+
+// It differs from an earlier frontier only in having more stale sections.
+spec fn Frontier.only_marked(self, earlier: Frontier) -> Bool {
+  @lists_stale() and @progress.size == earlier.progress.size and every id, was in earlier.progress {
+    @progress[id] == was or @progress[id] == Progress { ..was, is_stale: true }
+  }
+}
+
+pub spec fn Frontier.has_noted(self, layout: Layout, gap: SectionId, earlier: Frontier) -> Bool {
+  @only_marked(earlier)
+    and every id, progress in @progress { progress.is_stale or not layout.is_inside(gap, id) }
 }

@@ -5,7 +5,12 @@
 // limits allow. A section's limits go on binding all that's inside it after it has been filled.
 
 part frames, frontier, meaning, proofs/layout, proofs/narrowing, proofs/endings, proofs/packing
-part proofs/filling, proofs/positions, proofs/swapping, proofs/frames, proofs/holdup
+part proofs/filling
+part proofs/positions
+part proofs/swapping
+part proofs/frames
+part proofs/holdup
+part proofs/frontier
 
 import ./bounds { Bounds, only, unlimited }
 import ./span { Span, any_length, exactly }

@@ -188,3 +188,14 @@ pub proof fn place_is_point(layout: Layout, place: Place) {
 
   offset_is_framed(layout, place.section, place.items, place.children)
 }
+
+pub proof fn places_are_points(layout: Layout) {
+  require layout.is_valid()
+  claim every place: Place {
+    if layout.has_place(place) {
+      layout.offset_bounds(place).is_exact() == layout.is_certain(place.section, place.children)
+    }
+  } by {
+    place_is_point(layout, place)
+  }
+}

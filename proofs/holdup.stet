@@ -189,14 +189,3 @@ proof fn climb_finds_holdup(layout: Layout, id: Int, children: Int) {
     }
   }
 }
-
-pub proof fn gaps_are_points(layout: Layout) {
-  require layout.is_valid()
-  claim every place: Place {
-    if layout.is_end(place) {
-      layout.offset_bounds(place).is_exact() == layout.is_certain(place.section, place.children)
-    }
-  } by {
-    place_is_point(layout, place)
-  }
-}
