@@ -134,6 +134,12 @@ pub type Change =
 
 fn apply(edit sequence: Sequence<Int>, change: Change) {
   claim sequence.narrows(old sequence) and sequence.keeps_positions(old sequence)
+  claim if change is not :collect {
+    every handle: Handle {
+      sequence.watches.turns.has(handle)
+        == ((old sequence).watches.turns.has(handle) or change == :watch(handle))
+    }
+  }
 
   match change {
     :extend(parts) => _ = sequence.extend(parts)
@@ -201,6 +207,47 @@ pub fn blank_ends_up_after_its_rows(
 
     apply(edit sequence, change)
   }
+}
+
+// Whatever is done to the sequence, a watch is collected by the first collection at which its
+// position is certain, and by no other unless it's begun again. That position is then final.
+pub fn watch_is_collected_once(
+  edit sequence: Sequence<Int>,
+  handle: Handle,
+  changes: [Change],
+) -> Bool {
+  claim result
+
+  sequence.watch(handle)
+  var is_watched = true, promised: i128? = none
+  for change in changes {
+    invariant sequence.has_handle(handle) and sequence.watches.turns.has(handle) == is_watched
+    invariant if promised is some(position) { sequence.range_of(handle).is_within(only(position)) }
+
+    if change is not :collect {
+      apply(edit sequence, change)
+      if change == :watch(handle) { is_watched = true }
+      continue
+    }
+
+    is_due = is_watched and position_of(sequence, handle).is_certain()
+    collection = sequence.collect()
+    first = collection.find_where(each => each.handle == handle)
+    if (first is not none) != is_due { return false }
+    at = first else continue
+    if collection[at + 1..].any(each => each.handle == handle) { return false }
+    is_watched = false
+    if promised is none { promised = collection[at].position }
+  }
+
+  position = promised else return true
+  proof earliest_is_reached(sequence, handle)
+  proof position_holds(sequence, handle, sequence.layout.packed(Packing {
+    toward: :front,
+    slack: 0,
+  }))
+
+  position_of(sequence, handle) == Position { earliest: position, latest: position }
 }
 
 // Fills the target, or appends if there's none. It returns none if the fill is refused.
