@@ -54,6 +54,7 @@ pub fn Backlog.is_open(self, blank: Blank) -> Bool {
 
 // Returns the open blank that has a gap, if there is one.
 pub fn Backlog.blank_of(self, gap: SectionId) -> Blank? {
+  claim (result is not none) == @has_gap(gap)
   claim every blank: Blank {
     (result == blank) == (has_blank(@entries(), blank) and blank.gap == gap)
   }
@@ -248,6 +249,19 @@ fn move_finished<T: Owned>(edit held: Chain<Entry<T>>, edit ready: List<T>) {
 
 // All that hasn't been released, in order.
 pub spec fn Backlog.entries(self) -> [Entry<T>] { as_entries(@ready) + @held.values }
+
+// Some open blank has the gap.
+pub spec fn Backlog.has_gap(self, gap: SectionId) -> Bool {
+  any entry in @entries() { entry is :blank(blank) and blank.gap == gap }
+}
+
+pub spec fn Backlog.covers(self, tree: Layout) -> Bool {
+  opaque
+
+  every gap: SectionId {
+    if gap != layout.root and tree.is_open(gap) { @has_gap(gap) }
+  }
+}
 
 // Its number has been given out, and it isn't open.
 pub spec fn Backlog.is_filled(self, blank: Blank) -> Bool {

@@ -128,6 +128,8 @@ pub type Sequence<T: Owned> {
       }
     }
   }
+  // Each open gap but the root's has a blank.
+  claim @backlog.covers(@layout)
 
 // The id tells its handles from those of other sequences. A copy keeps it. All sequences that are
 // made without one count as having the same id, which differs from every Int.
@@ -178,6 +180,7 @@ pub fn Sequence.extend(edit self, take parts: List<Part<T>>) -> ignorable Added 
   }
 
   proof shapes_keep_count(old parts, shapes, shapes.size)
+  proof gaps_stay_covered(@backlog, old @backlog, added.blanks, @layout, filling, old @layout)
   proof rows_are_entries(old parts, added.items, added.blanks)
   proof extend_keeps_layout(@layout, @rows, old parts, added, filling, old @layout)
   @rows = proof_only(@rows + rows_of(old parts, added.items, added.blanks))
@@ -281,6 +284,7 @@ pub fn Sequence.fill(edit self, blank: Blank, take parts: List<Part<T>>) -> igno
     blanks: @backlog.fill(blank, parts, placed.gaps, @layout),
   }
 
+  proof gaps_stay_covered(@backlog, old @backlog, added.blanks, @layout, filling, old @layout)
   proof totals_by_gap(@layout, added.blanks, placed.gaps)
   proof fill_keeps_entries(@rows, (old self).entries(), blank, old parts, added)
   proof fill_keeps_layout(
@@ -360,7 +364,7 @@ pub fn Sequence.waiting_on(self, handle: Handle) -> Blank? {
   @check_owner(handle)
   proof layout.places_are_points(@layout)
   gap = try @layout.holdup(handle.place())
-  @backlog.blank_of(gap) else panic("every open gap has a blank")
+  @backlog.blank_of(gap) else never
 }
 
 // Has `collect` return an item or a blank once its position is certain, which it may be already.

@@ -174,3 +174,20 @@ pub proof fn installment_goes_on(layout: Layout, filling: Filling, earlier: Layo
   claim if earlier.is_leaf(filling.gap) { added == 0 }
   claim if earlier.is_leaf(filling.gap) or added == 1 { layout.is_leaf(filling.gaps[0]) }
 }
+
+pub proof fn open_gap_is_old_or_given(
+  layout: Layout,
+  filling: Filling,
+  earlier: Layout,
+  gap: SectionId,
+) {
+  require layout.is_after(filling, earlier), layout.is_open(gap)
+  claim filling.gaps.has(gap) or (gap != filling.gap and earlier.is_open(gap))
+
+  written = earlier.written_of(filling)
+  if gap >= earlier.sections.size {
+    prove filling.gaps.get(gap - earlier.sections.size) == gap
+  } else if gap == filling.gap {
+    prove filling.gaps.get(blanks_in(written)) == gap
+  }
+}

@@ -97,3 +97,37 @@ proof fn totals_by_gap(now: Layout, handles: [Blank], gaps: [Size]) {
     totals_by_gap(now, handles[..gaps.size - 1], gaps[..gaps.size - 1])
   }
 }
+
+proof fn gaps_stay_covered<T: Owned>(
+  now: Backlog<T>,
+  then: Backlog<T>,
+  added: [Blank],
+  tree: Layout,
+  filling: Filling,
+  earlier: Layout,
+) {
+  require tree.is_after(filling, earlier), then.covers(earlier)
+  require backlog.have_gaps(added, filling.gaps)
+  require every n, gap in filling.gaps { n < added.size or gap == layout.root }
+  require every blank in added { has_blank(now.entries(), blank) }
+  require every blank: Blank {
+    if has_blank(then.entries(), blank) and blank.gap != filling.gap {
+      has_blank(now.entries(), blank)
+    }
+  }
+
+  claim now.covers(tree)
+
+  prove every gap: Size {
+    if gap != layout.root and tree.is_open(gap) { now.has_gap(gap) }
+  } by {
+    layout.open_gap_is_old_or_given(tree, filling, earlier, gap)
+    if filling.gaps.find(gap) is some(n) {
+      prove has_blank(now.entries(), added[n])
+    } else {
+      prove then.has_gap(gap)
+      at = then.entries().find_where(entry => entry is :blank(blank) and blank.gap == gap) else 0
+      prove then.entries()[at] is :blank(blank) and has_blank(then.entries(), blank)
+    }
+  }
+}
