@@ -107,6 +107,9 @@ pub type Sequence<T: Owned> {
   claim every pub method { @narrows(old self) and @backlog.keeps_filled(old @backlog) }
   // No call moves an item or a blank in any way of finishing that's left.
   claim every pub method { @keeps_positions(old self) }
+  // Items and blanks are in the same order in the tree of lengths as they end up in.
+  claim @layout.starts_in_order()
+  claim every pub method { @layout.keeps_order(old @layout) }
   // No watch can be missed, and only these two calls begin or end one.
   claim @watches.tracks(@layout)
   claim every pub method except [watch, collect] { identical(@watches.turns, old @watches.turns) }
@@ -173,6 +176,7 @@ pub fn Sequence.extend(edit self, take parts: List<Part<T>>) -> ignorable Added 
   @watches.note_write(@layout, layout.root, proof_only(Write { filling, earlier: old @layout }))
   proof endings_carry_back(@layout, filling, old @layout)
   proof layout.fill_keeps_positions(@layout, filling, old @layout)
+  proof layout.fill_keeps_order(@layout, filling, old @layout)
   proof layout.offsets_narrow(@layout, old @layout)
   added = Added {
     items: placed.items.map(place => Item { sequence_id: @id, place }),
@@ -191,6 +195,7 @@ pub fn Sequence.extend(edit self, take parts: List<Part<T>>) -> ignorable Added 
 pub fn Sequence.append(edit self, take value: T) -> ignorable Item {
   claim identical(@entries(), (old self).entries() + [Entry<T>.item(old value)])
   claim identical(@rows, old @rows + [Row<T>.item(result, old value)]) and @has(result)
+  claim @layout.is_in_order(result.place)
   claim @keeps_released(old self) and @refines(old self, none)
 
   @extend([:item(value)]).items[0]
@@ -279,6 +284,7 @@ pub fn Sequence.fill(edit self, blank: Blank, take parts: List<Part<T>>) -> igno
   proof layout.offsets_narrow(@layout, old @layout)
   proof endings_carry_back(@layout, filling, old @layout)
   proof layout.fill_keeps_positions(@layout, filling, old @layout)
+  proof layout.fill_keeps_order(@layout, filling, old @layout)
   added = Added {
     items: placed.items.map(place => Item { sequence_id: @id, place }),
     blanks: @backlog.fill(blank, parts, placed.gaps, @layout),

@@ -10,7 +10,7 @@ part proofs/positions
 part proofs/swapping
 part proofs/frames
 part proofs/holdup
-part proofs/frontier
+part proofs/frontier, proofs/preceding
 
 import ./bounds { Bounds, only, unlimited }
 import ./span { Span, any_length, exactly }
@@ -85,7 +85,7 @@ fn Section.limits_to_continue(self, shapes: [Shape]) -> Span? {
 pub type Layout { sections: List<Section> }
 
 pub fn Layout.new() -> Layout {
-  claim result.is_valid()
+  claim result.is_valid() and result.starts_in_order()
 
   start = Place { section: root, items: 0, children: 0 }
   Layout { sections: [Section { start, limits: any_length }] }

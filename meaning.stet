@@ -427,3 +427,25 @@ spec fn Layout.is_inside(self, id: Int, outer: Int) -> Bool {
 
   id == outer or (@has_parent(id) and @is_inside(@sections[id].start.section, outer))
 }
+
+// The place counts all the items that come before the children that it follows.
+pub spec fn Layout.is_in_order(self, place: Place) -> Bool {
+  @has_place(place) and every id in 1..@sections.size {
+    start = @sections[id].start
+    start.section != place.section or start.children >= place.children or start.items <= place.items
+  }
+}
+
+pub spec fn Layout.starts_in_order(self) -> Bool {
+  opaque
+
+  every id in 1..@sections.size { @is_in_order(@sections[id].start) }
+}
+
+pub spec fn Layout.keeps_order(self, earlier: Layout) -> Bool {
+  opaque
+
+  every place: Place {
+    if earlier.is_in_order(place) { @is_in_order(place) }
+  }
+}

@@ -134,6 +134,7 @@ pub type Change =
 
 fn apply(edit sequence: Sequence<Int>, change: Change) {
   claim sequence.narrows(old sequence) and sequence.keeps_positions(old sequence)
+  claim sequence.layout.keeps_order(old sequence.layout)
   claim if change is not :collect {
     every handle: Handle {
       sequence.watches.turns.has(handle)
@@ -437,6 +438,11 @@ pub type Request =
   | blocker
 
 fn handles_from(edit sequence: Sequence<Int>, request: Request) -> Added {
+  claim if succeeds {
+    result.items.all(item => sequence.has(item) and sequence.layout.is_in_order(item.place))
+      and every blank in result.blanks { has_blank(sequence.entries(), blank) }
+  }
+
   match request {
     :append(value) => Added { items: [sequence.append(value)], blanks: [] }
     :append_blank(limits) => Added { items: [], blanks: [sequence.append_blank(limits)] }
@@ -447,6 +453,48 @@ fn handles_from(edit sequence: Sequence<Int>, request: Request) -> Added {
       blanks: if sequence.blocker() is some(first) { [first] } else { [] },
     }
   }
+}
+
+fn has_given(added: Added, handle: Handle) -> Bool {
+  match handle {
+    :item(item) => added.items.has(item)
+    :blank(blank) => added.blanks.has(blank)
+  }
+}
+
+// Whichever call gave out a handle, and whatever has been done since, the blank that it's waiting
+// on ends before it, however the sequence is finished.
+pub fn awaited_blank_comes_first(
+  edit sequence: Sequence<Int>,
+  request: Request,
+  handle: Handle,
+  changes: [Change],
+  ending: ProofOnly<Ending>,
+) -> Blank? {
+  claim if succeeds and result is some(blank) and sequence.is_ending(ending) {
+    sequence.final_position(:blank(blank), ending) + sequence.final_length(blank, ending)
+      <= sequence.final_position(handle, ending)
+  }
+
+  added = handles_from(edit sequence, request)
+  if not has_given(added, handle) { return none }
+  proof if handle is :blank(given_blank) {
+    layout.end_is_in_order(sequence.layout, given_blank.place())
+  }
+
+  for change in changes {
+    invariant sequence.layout.is_in_order(handle.place())
+
+    apply(edit sequence, change)
+  }
+
+  blank = try sequence.waiting_on(handle)
+  proof if sequence.is_ending(ending) {
+    layout.end_is_gap_start(sequence.layout, blank.place(), ending.lengths)
+    layout.preceding_gap_ends_first(sequence.layout, blank.gap, handle.place(), ending.lengths)
+  }
+
+  blank
 }
 
 // Whichever call gave out a handle, it belongs to that sequence, and to a later copy whatever is
@@ -508,12 +556,7 @@ pub fn handle_has_no_answer_elsewhere(
   claim if succeeds { result }
 
   added = handles_from(edit giver, request)
-  was_given = match handle {
-    :item(item) => added.items.has(item)
-    :blank(blank) => added.blanks.has(blank)
-  }
-
-  if not was_given { return true }
+  if not has_given(added, handle) { return true }
   prove handle.sequence_id() == giver.id
   match question {
     :position => _ = position_of(other, handle)

@@ -32,7 +32,7 @@ internal spec fn Handle.sequence_id(self) -> Int? {
 spec fn Sequence.has_added(self, added: Added, parts: [Part<T>], earlier: Sequence<T>) -> Bool {
   added.blanks.size == count_blanks(parts)
     and added.items.size == parts.size - added.blanks.size
-    and added.items.all(item => @has(item))
+    and added.items.all(item => @has(item) and @layout.is_in_order(item.place))
     and every n, blank in added.blanks {
       has_blank(@entries(), blank)
         and not has_blank(earlier.entries(), blank)
