@@ -12,7 +12,7 @@ import ./bounds { Bounds, only, unlimited }
 import ./layout { Ending, Filling, Layout, Place, Shape }
 import ./parts as given
 import ./span
-import ./watches { Watches, Write }
+import ./watches { Turns, Watches, Write }
 
 // The lengths from min to max, inclusive. A max of none means that there's no upper bound.
 pub type Span = span.Span
@@ -95,7 +95,8 @@ pub type Sequence<T: Owned> {
   internal readonly id: Int?,
   backlog: Backlog<T>,
   internal readonly layout: Layout,
-  internal readonly watches: Watches,
+  // This is none until something is watched, so that other sequences stay small.
+  watches: Box<Watches>? = none,
   // Every item, released or not, and every open blank, in order.
   internal readonly rows: ProofOnly<List<Row<T>>> = proof_only([]),
 }
@@ -111,8 +112,8 @@ pub type Sequence<T: Owned> {
   claim @layout.starts_in_order()
   claim every pub method { @layout.keeps_order(old @layout) }
   // No watch can be missed, and only these two calls begin or end one.
-  claim @watches.tracks(@layout)
-  claim every pub method except [watch, collect] { identical(@watches.turns, old @watches.turns) }
+  claim if @watches is some(watched) { watched.tracks(@layout) }
+  claim every pub method except [watch, collect] { identical(@turns(), (old self).turns()) }
   // It keeps the id that it was made with.
   claim every pub method { @id == old @id }
   // Each open blank belongs to it, has a gap to itself, and starts where that does.
@@ -138,9 +139,9 @@ pub type Sequence<T: Owned> {
 // made without one count as having the same id, which differs from every Int.
 pub fn Sequence.new(id: Int? = none) -> Sequence<T> {
   claim result.id == id and result.entries().size == 0 and result.rows.size == 0
-  claim result.watches.turns.size == 0
+  claim result.turns().size == 0
 
-  Sequence { id, backlog: Backlog.new(), layout: Layout.new(), watches: Watches.new() }
+  Sequence { id, backlog: Backlog.new(), layout: Layout.new() }
 }
 
 // Returns whether an item came from a sequence with this one's id, even if it has been released.
@@ -173,7 +174,10 @@ pub fn Sequence.extend(edit self, take parts: List<Part<T>>) -> ignorable Added 
   placed = @layout.append(shapes)
   proof appended_rooms(@layout, parts, shapes, placed, old @layout)
   spec filling = layout.appending(shapes, placed.items, placed.gaps)
-  @watches.note_write(@layout, layout.root, proof_only(Write { filling, earlier: old @layout }))
+  if edit @watches is some(watched) {
+    watched.note_write(@layout, layout.root, proof_only(Write { filling, earlier: old @layout }))
+  }
+
   proof endings_carry_back(@layout, filling, old @layout)
   proof layout.fill_keeps_positions(@layout, filling, old @layout)
   proof layout.fill_keeps_order(@layout, filling, old @layout)
@@ -279,7 +283,10 @@ pub fn Sequence.fill(edit self, blank: Blank, take parts: List<Part<T>>) -> igno
 
   placed = @layout.fill(blank.gap, shapes)
   spec filling = Filling { gap: blank.gap, shapes, places: placed.items, gaps: placed.gaps }
-  @watches.note_write(@layout, blank.gap, proof_only(Write { filling, earlier: old @layout }))
+  if edit @watches is some(watched) {
+    watched.note_write(@layout, blank.gap, proof_only(Write { filling, earlier: old @layout }))
+  }
+
   proof new_rooms(@layout, parts, filling, old @layout)
   proof layout.offsets_narrow(@layout, old @layout)
   proof endings_carry_back(@layout, filling, old @layout)
@@ -377,19 +384,21 @@ pub fn Sequence.waiting_on(self, handle: Handle) -> Blank? {
 // It does nothing if that's watched already, and panics as `position` does.
 pub fn Sequence.watch(edit self, handle: Handle) {
   claim @has_handle(handle) and @only_watches_differ(old self)
-  claim @watches.has_begun(handle, old @watches)
+  claim watches.has_begun(@turns(), handle, (old self).turns())
 
   @check_owner(handle)
-  @watches.add(@layout, handle)
+  var watched = @watches.take() else Box.of(Watches.new())
+  watched.add(@layout, handle)
+  @watches = watched
 }
 
 // Returns all that's watched and has a certain position, and stops watching it. It's in order of
 // position, and then of when each watch began.
 pub fn Sequence.collect(edit self) -> List<Collected> {
   claim @only_watches_differ(old self)
-  claim @watches.has_collected(result, @layout, old @watches)
+  claim watches.has_collected(@turns(), result, @layout, (old self).turns())
 
-  @watches.collect(@layout)
+  if edit @watches is some(watched) { watched.collect(@layout) } else { [] }
 }
 
 // A handle whose place isn't here is from another sequence too, though it has the same id.

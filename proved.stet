@@ -137,8 +137,8 @@ fn apply(edit sequence: Sequence<Int>, change: Change) {
   claim sequence.layout.keeps_order(old sequence.layout)
   claim if change is not :collect {
     every handle: Handle {
-      sequence.watches.turns.has(handle)
-        == ((old sequence).watches.turns.has(handle) or change == :watch(handle))
+      sequence.turns().has(handle)
+        == ((old sequence).turns().has(handle) or change == :watch(handle))
     }
   }
 
@@ -222,7 +222,7 @@ pub fn watch_is_collected_once(
   sequence.watch(handle)
   var is_watched = true, promised: i128? = none
   for change in changes {
-    invariant sequence.has_handle(handle) and sequence.watches.turns.has(handle) == is_watched
+    invariant sequence.has_handle(handle) and sequence.turns().has(handle) == is_watched
     invariant if promised is some(position) { sequence.range_of(handle).is_within(only(position)) }
 
     if change is not :collect {

@@ -125,6 +125,11 @@ internal spec fn Sequence.keeps_positions(self, earlier: Sequence<T>) -> Bool {
   @layout.keeps_positions(earlier.layout)
 }
 
+// Each handle that's watched, and its turn. A watch that began later has a later turn.
+internal spec fn Sequence.turns(self) -> Turns {
+  if @watches is some(watched) { watched.turns } else { Turns() }
+}
+
 // Nothing differs from an earlier sequence but what's watched.
 internal spec fn Sequence.only_watches_differ(self, earlier: Sequence<T>) -> Bool {
   @id == earlier.id

@@ -4,9 +4,11 @@ import ./blanks { Collected, Handle }
 import ./bounds { only }
 import ./layout { Filling, Frontier, Layout, Point, SectionId }
 
+// Each handle that's watched, and how many watches had begun before its own.
+pub type Turns = Map<Handle, Size>
+
 pub type Watches {
-  // Each handle that's watched, and how many watches had begun before its own.
-  pub readonly turns: Map<Handle, Size>,
+  pub readonly turns: Turns,
   turn_count: Size,
   // Each of them is also in one of these two, by whether the frontier has passed its point.
   waiting: Map<Point, List<Handle>>,
@@ -19,14 +21,16 @@ pub type Watches {
   }
 
 pub fn Watches.new() -> Watches {
-  claim result.turns.size == 0 and result.tracks(Layout.new())
+  claim result.turns.size == 0 and every tree: Layout {
+    if tree.is_valid() { result.tracks(tree) }
+  }
 
   Watches { turns: Map(), turn_count: 0, waiting: Map(), due: [], frontier: Frontier.new() }
 }
 
 pub fn Watches.add(edit self, tree: Layout, handle: Handle) {
   proved require tree.is_valid() and @tracks(tree) and tree.has_place(handle.place())
-  claim @tracks(tree) and @has_begun(handle, old self)
+  claim @tracks(tree) and has_begun(@turns, handle, old @turns)
 
   if @turns.has(handle) { return }
   @turns[handle] = @turn_count
@@ -58,7 +62,7 @@ data Found { position: i128, turn: Size, handle: Handle }
 
 pub fn Watches.collect(edit self, tree: Layout) -> List<Collected> {
   proved require tree.is_valid() and @tracks(tree)
-  claim @tracks(tree) and @has_collected(result, tree, old self)
+  claim @tracks(tree) and has_collected(@turns, result, tree, old @turns)
 
   passed = @frontier.advance(tree)
   for done, point in passed {
@@ -134,43 +138,37 @@ spec fn Watches.is_filed_by_point(self, tree: Layout) -> Bool {
 }
 
 // The handle is watched, and no other watch has changed. If it's new, its turn is after theirs.
-pub spec fn Watches.has_begun(self, handle: Handle, earlier: Watches) -> Bool {
-  if earlier.turns.has(handle) { return identical(self, earlier) }
-  turn = @turns.get(handle) else return false
-  (every _, other_turn in earlier.turns { other_turn < turn }) and every other: Handle {
-    other == handle or @turns.get(other) == earlier.turns.get(other)
-  }
+pub spec fn has_begun(turns: Turns, handle: Handle, earlier: Turns) -> Bool {
+  if earlier.has(handle) { return identical(turns, earlier) }
+  turn = turns.get(handle) else return false
+  (every _, other_turn in earlier { other_turn < turn })
+    and every other: Handle { other == handle or turns.get(other) == earlier.get(other) }
 }
 
 // Just the watches that have certain positions have ended. The collection has each of them once,
 // with that position, in order of position and then of turn.
-pub spec fn Watches.has_collected(
-  self,
+pub spec fn has_collected(
+  turns: Turns,
   collection: [Collected],
   tree: Layout,
-  earlier: Watches,
+  earlier: Turns,
 ) -> Bool {
   (every handle: Handle {
-    @turns.get(handle)
-      == if tree.offset_bounds(handle.place()).is_exact() {
-        none
-      } else {
-        earlier.turns.get(handle)
-      }
+    turns.get(handle)
+      == if tree.offset_bounds(handle.place()).is_exact() { none } else { earlier.get(handle) }
   })
-    and (every handle, _ in earlier.turns {
-      @turns.has(handle) or any each in collection { each.handle == handle }
+    and (every handle, _ in earlier {
+      turns.has(handle) or any each in collection { each.handle == handle }
     })
     and (every each in collection {
-      earlier.turns.has(each.handle)
-        and tree.offset_bounds(each.handle.place()) == only(each.position)
+      earlier.has(each.handle) and tree.offset_bounds(each.handle.place()) == only(each.position)
     })
     and every j, later in collection {
-      every i in 0..j { earlier.are_in_order(collection[i], later) }
+      every i in 0..j { are_in_order(earlier, collection[i], later) }
     }
 }
 
-spec fn Watches.are_in_order(self, first: Collected, second: Collected) -> Bool {
+spec fn are_in_order(turns: Turns, first: Collected, second: Collected) -> Bool {
   if first.position != second.position { return first.position < second.position }
-  @turns.get(first.handle) is some(one) and @turns.get(second.handle) is some(other) and one < other
+  turns.get(first.handle) is some(one) and turns.get(second.handle) is some(other) and one < other
 }
