@@ -1,5 +1,5 @@
 # blanks
-A Stet package for a sequence with blanks of unknown length, such as a report that several workers write. You append items and blanks, and fill the blanks in any order, possibly with more blanks. It says where each item can still end up, releases the finished prefix, and names the blank that's holding back the rest.
+A Stet package for a sequence with blanks of unknown length, such as a report that several workers write. You append items and blanks, and fill the blanks in any order, possibly with more blanks. It says where each item and blank can still end up, tells you when that becomes certain, releases the finished prefix, and names the blank that's holding back the rest.
 
 Add it with `stet add DIR local/blanks`, where DIR is this folder.
 
@@ -35,6 +35,40 @@ fn main() {
 ```
 demo/main.stet is a longer program, which `stet build demo/main.stet -o tmp/demo` builds. tests/workers.tests shows tasks sharing a sequence.
 
+A table of contents can be filled as soon as it's certain where each chapter starts, which may be before they're all written.
+
+```stet
+import local/blanks { Blank, Limits, Part, Sequence }
+
+fn main() {
+  var book = Sequence<Text>.new(id: 7), names = Map<Blank, Text>()
+  book.append("Title")
+  contents = book.append_blank(Limits.exactly(2))
+  one = book.append_blank(Limits { min: 1 })
+  two = book.append_blank(Limits { min: 1 })
+  names[one] = "One"
+  names[two] = "Two"
+  for chapter, _ in names { book.watch(:blank(chapter)) }
+
+  Console.print("{book.blank_position(two)}")  // 4 or later
+  if book.waiting_on(:blank(two)) is some(late) {
+    Console.print("Chase {names[late]}")  // Chase One
+  }
+
+  book.fill(one, [:item("First"), :item("Second")])
+
+  // Collect after each fill. Here the first one already gives both chapters.
+  var lines = List<Part<Text>>()
+  for found in book.collect() {
+    if found.handle is :blank(chapter) { lines.push(:item("{names[chapter]} at {found.position}")) }
+  }
+
+  // The last chapter hasn't been written, but it's certain where it starts.
+  if lines.size == names.size { book.fill(contents, lines) }
+  Console.print(book.release().join(", "))  // Title, One at 3, Two at 5, First, Second
+}
+```
+
 | Call | What it does |
 |-|-|
 | `Sequence.new(id)` | Makes an empty sequence. The id is any Int that you choose, and can be left out. |
@@ -43,6 +77,10 @@ demo/main.stet is a longer program, which `stet build demo/main.stet -o tmp/demo
 | `extend(parts)` | Adds a list of `:item(value)` and `:blank(limits)`, and returns their handles as `items` and `blanks`. |
 | `fill(blank, parts)` | The same, in place of an open blank. It fails with `:other_sequence`, `:not_open`, `:too_short` or `:too_long`, and then changes nothing. |
 | `position(item)` | Returns the `earliest` and `latest` position of any of its items, even a released one. `is_certain()` says whether they're equal. |
+| `blank_position(blank)` | The same for a blank, open or filled: the number of items that end up before it. |
+| `watch(handle)` | Begins watching an `:item(item)` or a `:blank(blank)`, unless it's watched already. |
+| `collect()` | Returns the `handle` and `position` of all that's watched and certain, and stops watching those. They're in order of position, and then of when each watch began. |
+| `waiting_on(handle)` | Returns the blank to chase, or none if the handle's position is certain. Of the open blanks before it, that's the last whose own position is certain. A blank isn't before itself, and nor is anything inside it. |
 | `release()` | Takes out the items before the first open blank. |
 | `blocker()` | Returns the first open blank, or none. A `Blank` can be a Map's key, to find its name or its worker. |
 | `room(blank)` | Returns the `min` and `max` items that would fill a blank now, or none if it isn't open or belongs to another sequence. |
@@ -50,17 +88,20 @@ demo/main.stet is a longer program, which `stet build demo/main.stet -o tmp/demo
 | `owns_item(item)`, `owns_blank(blank)` | Returns whether a handle belongs to this sequence. It never fails, and releasing the item or filling the blank doesn't change the answer. |
 
 - **Positions** count from 0, and include released items. They're i128s, so that the largest limits can be added up. A `latest` or a `max` of none means that there's no upper bound.
+- **A watch lasts until it's collected,** whatever is filled or released. If its position is already certain, it comes in the next collection. A copy of a sequence starts with the same watches, and keeps its own from then on.
 - **A blank's limits bind all that ends up inside it.** Blanks in one fill share them, so filling one can leave another less room, or more to make up. If two fills can't both fit, the later one is refused. To prevent that, divide up the limits in every fill: its items and its blanks' limits have to add up to within the limits that were given for the blank that it fills. Going by `room` isn't enough, since a room that's shared can shrink.
-- **A handle belongs to the sequences that have the id of the one that gave it out.** A copy keeps its id. Sequences made without an id all share one, which differs from every id that you can give. In any other sequence, `fill` fails with `:other_sequence` before it looks for another reason, `room` returns none, and `position` panics with "the item belongs to another sequence". Handles with different ids are never equal, so one Map can hold the blanks of many sequences.
-- **Sequences that share an id can't be told apart.** That includes all those made without one, and copies that have gone separate ways. Their handles can be equal, so a mix-up among them can fill the wrong blank or give a wrong position without warning, and `position` may panic.
+- **A handle belongs to the sequences that have the id of the one that gave it out.** A copy keeps its id. Sequences made without an id all share one, which differs from every id that you can give. In any other sequence, `fill` fails with `:other_sequence` before it looks for another reason, `room` returns none, and `position`, `blank_position`, `watch` and `waiting_on` panic with "the item belongs to another sequence" or "the blank belongs to another sequence". Handles with different ids are never equal, so one Map can hold the blanks of many sequences.
+- **Sequences that share an id can't be told apart.** That includes all those made without one, and copies that have gone separate ways. Their handles can be equal, so a mix-up among them can fill the wrong blank or give a wrong position without warning, and those four calls may panic.
 - **A refused fill doesn't give its parts back.** If your items can't be copied, check `room` first.
 
 ## Cost
-Appending and releasing take constant time for each part, amortized. `fill`, `position` and `room` also visit each enclosing blank, in time logarithmic in the number of blanks beside it. Filling 200,000 blanks in random order takes about half a second. Nesting is slower: 2,000 blanks, each inside the last, take 50 ms in all, and 20,000 take 5 s.
+Appending and releasing take constant time for each part, amortized. `fill`, `position`, `blank_position` and `room` also visit each enclosing blank, in time logarithmic in the number of blanks beside it. Filling 200,000 blanks in random order takes about half a second. Nesting is slower: 2,000 blanks, each inside the last, take 50 ms in all, and 20,000 take 5 s.
+
+`collect` visits the blanks around each fill since the last collection, and what has become certain, but not what's still uncertain. Writing 200,000 chapters with watched headings, in any order and with a collection after each fill, takes under a second, or up to two if each heading is between two more blanks. `waiting_on` takes time in proportion to the number of blanks at worst.
 
 A worker can write in any number of installments, each of them some items and then a blank for the rest, with any limits. The whole run adds at most one level of nesting, and a blank with no limits at the very end of any fill adds none. Every other blank in a fill adds a level. So a worker that keeps handing out blanks should give the one for the rest no limits, and keep count of what's left by itself.
 
-A released item's memory is reused. A blank keeps a few hundred bytes until the sequence is dropped, so that old items still have positions. A run of installments keeps no more than two blanks do.
+A released item's memory is reused. A blank keeps a few hundred bytes until the sequence is dropped, so that old items still have positions. A run of installments keeps no more than two blanks do. A watch keeps a few hundred bytes, which are reused once it's collected.
 
 ## What's proved
 **Order**
@@ -69,11 +110,22 @@ A released item's memory is reused. A blank keeps a few hundred bytes until the 
 - If two blanks are open, and fills of them are accepted in one order, they're accepted in the other. Both orders leave the same items and blanks in the same order, with the same positions, rooms and length.
 
 **Positions**
-- An item's range never widens, whatever is appended, filled or released.
+- An item's or a blank's range never widens, whatever is done to the sequence.
 - An item's index, among all that `release` has handed out, is within every range that was given for its handle. Once it's out, its position is certain, and is that index.
-- Some way of finishing puts an item at its earliest position, and some at its latest, or as far on as you like if it has none.
-- `is_certain()` is true just when every way of finishing puts the item at its earliest position.
+- However the sequence is finished, a blank's position is the number of items before it, and is within its range. That stays so once the blank has been filled.
+- Some way of finishing puts an item or a blank at its earliest position, and some at its latest, or as far on as you like if it has none.
+- `is_certain()` is true just when every way of finishing puts the item or the blank at its earliest position.
 - However the sequence is finished, its length is within `length()`. Both ends of that can be reached in the same sense.
+
+**Watching**
+- Whatever else is done, a watch is collected exactly once, by the first collection at which its position is certain. It comes with that position, which never changes afterwards.
+- A collection holds nothing else. It's in order of position, and then of when each watch began.
+- Watching what's already watched changes no watch. Watching and collecting change nothing but the watches, and no other call begins or ends one.
+
+**Whom to chase**
+- `waiting_on` is none just when the position is certain.
+- Otherwise it's an open blank whose own position is certain, and which has room for more than one length. However the sequence is finished, that blank ends at or before the position that you asked about.
+- Of the open blanks that come earlier and have certain positions, it's the last. Here "earlier" goes by which blank was written where, as frames.stet defines it.
 
 **Limits**
 - A new blank's room is just what the limits that you gave allow, of the room that the other parts of its fill leave. Once it and all the blanks inside it are filled, the number of items that went into them is within those limits.
@@ -83,14 +135,14 @@ A released item's memory is reused. A blank keeps a few hundred bytes until the 
 
 **Handles**
 - A sequence keeps the id that it was made with.
-- Whichever call gave out a handle, it belongs to that sequence and its later copies, whatever is appended, filled or released. `owns_item` and `owns_blank` are true of just the sequences with that id, and never panic.
-- A handle does nothing in a sequence with another id. A fill is refused as `:other_sequence` and changes nothing, `room` is none, and `position` doesn't return.
+- Whichever call gave out a handle, it belongs to that sequence and its later copies, whatever is done to them. `owns_item` and `owns_blank` are true of just the sequences with that id, and never panic.
+- A handle does nothing in a sequence with another id. A fill is refused as `:other_sequence` and changes nothing, `room` is none, and `position`, `blank_position`, `watch` and `waiting_on` don't return.
 - Sequences with different ids never give out equal handles.
 
 **Cost**
 - However many installments a worker writes, they add at most one level of nesting.
 
-The claims are in blanks.stet and proved.stet. terms.stet and rows.stet define their words, and meaning.stet defines a way of finishing.
+The claims are in blanks.stet and proved.stet. terms.stet, rows.stet and watches.stet define their words, and meaning.stet defines a way of finishing.
 
 **Where the proofs stop:** They're checked for sequences of Int, and cover calls that return. They say nothing useful about a handle from another sequence with the same id. A way of finishing only fills blanks, so appending can take the length past an earlier `length()`.
 
@@ -98,8 +150,8 @@ The claims are in blanks.stet and proved.stet. terms.stet and rows.stet define t
 - That more than two fills can be made in any order. tests/any_order.tests writes whole reports in random orders.
 - That no call runs forever, or panics when it's given the sequence's own handles. Sums and indexes that aren't proved safe are checked as they run, so they can't give a wrong answer.
 - That blanks never crowd each other if every fill divides up its limits.
-- How a position, a span, a refusal or `position`'s panic is printed, and that large sequences don't take quadratic time, apart from nesting.
+- How a position, a span, a refusal or a panic is printed, and that large sequences and their collections don't take quadratic time, apart from nesting.
 
 The tests also compare every answer and every refusal with an independent model.
 
-**Checked at run time:** Making `Limits` with a negative minimum, or a maximum below the minimum, panics. So does asking for the position of an item that belongs to another sequence.
+**Checked at run time:** Making `Limits` with a negative minimum, or a maximum below the minimum, panics. So does watching a handle that belongs to another sequence, or asking for its position or what it's waiting on.
