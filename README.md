@@ -97,7 +97,7 @@ fn main() {
 ## Cost
 Appending and releasing take constant time for each part, amortized. `fill`, `position`, `blank_position` and `room` also visit each enclosing blank, in time logarithmic in the number of blanks beside it. Filling 200,000 blanks in random order takes about half a second. Nesting is slower: 2,000 blanks, each inside the last, take 50 ms in all, and 20,000 take 5 s.
 
-`collect` visits the blanks around each fill since the last collection, and what has become certain, but not what's still uncertain. Writing 200,000 chapters with watched headings, in any order and with a collection after each fill, takes under a second, or up to two if each heading is between two more blanks. `waiting_on` takes time in proportion to the number of blanks at worst.
+`collect` visits the blanks that are new since the last collection, those around each fill, and what has become certain, but not what's still uncertain. Writing 200,000 chapters with watched headings, in any order and with a collection after each fill, takes under a second, or up to two if each heading is between two more blanks. `waiting_on` takes time in proportion to the number of blanks at worst.
 
 A worker can write in any number of installments, each of them some items and then a blank for the rest, with any limits. The whole run adds at most one level of nesting, and a blank with no limits at the very end of any fill adds none. Every other blank in a fill adds a level. So a worker that keeps handing out blanks should give the one for the rest no limits, and keep count of what's left by itself.
 

@@ -55,7 +55,6 @@ pub fn Frontier.note_write(edit self, layout: Layout, gap: SectionId) {
 
   var id = gap
   while id != root {
-    invariant id < layout.sections.size and @only_marked(old self)
     invariant every outer, progress in @progress {
       if layout.is_inside(gap, outer) { progress.is_stale or layout.is_inside(id, outer) }
     }
@@ -89,7 +88,7 @@ pub fn Frontier.advance(edit self, layout: Layout) -> List<Point> {
   var passed = List<Point>()
   while @stale.last() is some(id) {
     invariant @tracks(layout) and @progress.size == layout.sections.size
-    invariant @has_gained(passed, layout, old self)
+    invariant @has_gained(passed, layout, old self)  // Each point is recorded as it's passed.
 
     if @next_certain(layout, id) is some(step) {
       @pass(layout, step)

@@ -198,16 +198,7 @@ pub fn blank_ends_up_after_its_rows(
   }
 
   proof blanks.open_blank_follows_rows(sequence, blank, at)
-  for change in changes {
-    invariant sequence.has_handle(:blank(blank)) and every ending: Ending {
-      if sequence.is_ending(ending) {
-        sequence.final_position(:blank(blank), ending)
-          == total_length((old sequence).rows[..at], (old sequence).layout, ending)
-      }
-    }
-
-    apply(edit sequence, change)
-  }
+  for change in changes { apply(edit sequence, change) }
 }
 
 // Whatever is done to the sequence, a watch is collected by the first collection at which its
@@ -379,18 +370,9 @@ pub fn limits_are_kept(
           proof stays_bound(sequence, earlier, blank, inside, count, allowed)
         }
       }
-      :release => {
-        _ = sequence.release()
-        proof stays_bound(sequence, earlier, none, inside, count, allowed)
-      }
-      :watch(handle) => {
-        sequence.watch(handle)
-        proof stays_bound(sequence, earlier, none, inside, count, allowed)
-      }
-      :collect => {
-        _ = sequence.collect()
-        proof stays_bound(sequence, earlier, none, inside, count, allowed)
-      }
+      :release => _ = sequence.release()
+      :watch(handle) => sequence.watch(handle)
+      :collect => _ = sequence.collect()
     }
   }
 
@@ -639,12 +621,6 @@ pub fn ending_can_be_followed(edit sequence: Sequence<Int>, fill: Fill, ending: 
     old sequence.layout,
     ending.lengths,
   )
-  proof layout.positions_are_kept(
-    sequence.layout,
-    fill.filling(added),
-    old sequence.layout,
-    ending.lengths,
-  )
 }
 
 // Some ending puts an item or a blank at its earliest position.
@@ -687,8 +663,9 @@ pub fn certain_means_settled(sequence: Sequence<Int>, handle: Handle) -> Bool {
     }
   }
 
-  // Every ending is within the range, so a range of one position settles it.
   spec range = sequence.range_of(handle)
+
+  // Every ending is within the range, so a range of one position settles it.
   prove every ending: Ending {
     if sequence.is_ending(ending) {
       range.has(sequence.layout.final_position(handle.place(), ending.lengths))

@@ -37,7 +37,6 @@ pub fn Watches.add(edit self, tree: Layout, handle: Handle) {
   @turn_count += 1
 
   point = handle.place().point()
-  proof layout.place_is_point(tree, handle.place())
   if @frontier.has_passed(tree, point) {
     @due.push(handle)
   } else {
@@ -53,10 +52,7 @@ pub fn Watches.note_write(edit self, tree: Layout, gap: SectionId, write: ProofO
 
   @frontier.note_write(tree, gap)
   proof layout.write_is_tracked(@frontier, old @frontier, tree, write.filling, write.earlier)
-  proof layout.offsets_narrow(tree, write.earlier)
 }
-
-pub spec data Write { filling: Filling, earlier: Layout }
 
 data Found { position: i128, turn: Size, handle: Handle }
 
@@ -103,6 +99,9 @@ pub fn Watches.collect(edit self, tree: Layout) -> List<Collected> {
 }
 
 // The claims are written in terms of these definitions, which are never compiled.
+
+// An append or a fill, and the layout that it was made to.
+pub spec data Write { filling: Filling, earlier: Layout }
 
 // Each watch is filed where `collect` will find it, once its position in a layout is certain.
 pub spec fn Watches.tracks(self, tree: Layout) -> Bool {

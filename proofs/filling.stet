@@ -184,10 +184,5 @@ pub proof fn open_gap_is_old_or_given(
   require layout.is_after(filling, earlier), layout.is_open(gap)
   claim filling.gaps.has(gap) or (gap != filling.gap and earlier.is_open(gap))
 
-  written = earlier.written_of(filling)
-  if gap >= earlier.sections.size {
-    prove filling.gaps.get(gap - earlier.sections.size) == gap
-  } else if gap == filling.gap {
-    prove filling.gaps.get(blanks_in(written)) == gap
-  }
+  if gap >= earlier.sections.size { prove filling.gaps.get(gap - earlier.sections.size) == gap }
 }

@@ -115,7 +115,6 @@ proof fn offset_is_framed(layout: Layout, id: Int, items: Int, children: Int) {
   section = layout.sections[id]
   ends_fit(layout, id)
   sides_add_up(section, items, children)
-  sides_add_up(section, 0, children)
   climb_is_framed(layout, id, section.sides_at(items, children))
   climb_is_framed(layout, id, section.sides_at(0, children))
 }

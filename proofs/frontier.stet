@@ -24,7 +24,6 @@ proof fn frame_is_complete(layout: Layout, id: Int, frame: Frame, children: Int)
   ends_fit(layout, id)
   sides_add_up(layout.sections[id], 0, children)
   offset_is_framed(layout, id, 0, children)
-  why_certain(layout, id, children)
 }
 
 proof fn nothing_is_missed(frontier: Frontier, layout: Layout) {
@@ -58,6 +57,8 @@ proof fn certain_is_past(frontier: Frontier, layout: Layout, id: Int, children: 
     Progress { frame, front, back, .. } = frontier.progress[id]
     last = layout.child_count(id) - back
     if layout.is_certain(id, front) { frame_is_complete(layout, id, frame, front) }
+
+    // The same, for the other end of the run.
     if layout.is_certain(id, last) { frame_is_complete(layout, id, frame, last) }
     uncertain_between(layout, id, front, children, last)
   }
@@ -76,7 +77,6 @@ proof fn elsewhere_is_unchanged(layout: Layout, filling: Filling, earlier: Layou
     child = earlier.sections[id].child_ids[at]
     if layout.is_inside(filling.gap, child) { is_inside_parent(layout, filling.gap, child) }
     elsewhere_is_unchanged(layout, filling, earlier, child)
-    prove layout.recorded(child) == earlier.recorded(child)
   }
 }
 

@@ -78,7 +78,7 @@ proof fn loose_child_is_holdup(layout: Layout, id: Int, to: Int) {
   at = spans.find_where(length => not length.is_exact()) else spans.size
   why_certain(layout, id, to)
   exact_run(spans, min(at, to))
-  prove at < to
+  prove at < to  // Or else the point would be certain.
 
   child = layout.sections[id].child_ids[at]
   gap = layout.first_loose(child)
@@ -92,7 +92,6 @@ proof fn loose_child_is_holdup(layout: Layout, id: Int, to: Int) {
   ends_are_points(layout, child)
   last_gap_inside(layout, child)
   branch_is_child(layout, gap, id)
-  prove gap == layout.first_loose(id) and layout.precedes(gap, id, to)
   prove every other in 0..layout.sections.size {
     if layout.precedes(other, id, to) and layout.has_certain_gap(other) {
       layout.is_inside(other, child) or layout.precedes(other, child, 0)
@@ -171,14 +170,12 @@ proof fn climb_finds_holdup(layout: Layout, id: Int, children: Int) {
   } else {
     start = layout.sections[id].start
     spans = layout.sections[id].children.spans
-    ends_are_points(layout, id)
     climb_finds_holdup(layout, start.section, start.children)
     why_certain(layout, id, 0)
     why_certain(layout, id, children)
     totals.total_splits(spans, 0, children, spans.size)
     totals.total_is_possible(spans, 0, children)
     totals.total_is_possible(spans, children, spans.size)
-    prove not layout.is_certain(id, 0)
     prove every other in 0..layout.sections.size {
       if layout.precedes(other, id, children) and layout.has_certain_gap(other) {
         layout.precedes(other, start.section, start.children)

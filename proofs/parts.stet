@@ -122,10 +122,7 @@ proof fn gaps_stay_covered<T: Owned>(
     if gap != layout.root and tree.is_open(gap) { now.has_gap(gap) }
   } by {
     layout.open_gap_is_old_or_given(tree, filling, earlier, gap)
-    if filling.gaps.find(gap) is some(n) {
-      prove has_blank(now.entries(), added[n])
-    } else {
-      prove then.has_gap(gap)
+    if filling.gaps.find(gap) is none {
       at = then.entries().find_where(entry => entry is :blank(blank) and blank.gap == gap) else 0
       prove then.entries()[at] is :blank(blank) and has_blank(then.entries(), blank)
     }

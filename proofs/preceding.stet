@@ -13,14 +13,7 @@ pub proof fn fill_keeps_order(layout: Layout, filling: Filling, earlier: Layout)
   claim every place in filling.places { layout.is_in_order(place) }
 
   written = earlier.written_of(filling)
-  prove every place: Place {
-    if earlier.is_in_order(place) { layout.is_in_order(place) }
-  }
-
   written_in_order(layout, filling.gap, written, filling.places, earlier, written.size)
-  prove every id in 1..layout.sections.size { layout.is_in_order(layout.sections[id].start) } by {
-    if id < earlier.sections.size { prove earlier.is_in_order(earlier.sections[id].start) }
-  }
 }
 
 // For the items and blanks among the first few shapes that were written.
@@ -73,7 +66,6 @@ pub proof fn preceding_gap_ends_first(
     final_total_grows(layout, place.section, at + 1, place.children, lengths)
   } else {
     preceding_gap_ends_first(layout, gap, section.start, lengths)
-    final_total_grows(layout, place.section, 0, place.children, lengths)
   }
 }
 
@@ -104,7 +96,4 @@ proof fn final_total_grows(layout: Layout, id: Int, from: Int, to: Int, lengths:
 
   spec ids = layout.sections[id].child_ids
   claim final_total(ids, from, lengths) <= final_total(ids, to, lengths)
-
-  total_holds(layout, lengths, id, from, to)
-  totals.total_is_possible(layout.sections[id].children.spans, from, to)
 }

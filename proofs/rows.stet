@@ -242,9 +242,6 @@ proof fn fill_keeps_entries<T: Owned>(
   }
 
   rows_are_entries(parts, added.items, added.blanks)
-  released = rows.size - entries.size
-  index = entries.find_where(entry => entry.as_blank() == blank) else entries.size
-  prove index < entries.size and rows[released + index].is_for(blank)
 }
 
 // In any ending, a row comes after just what the rows before it come to.
@@ -334,7 +331,6 @@ internal proof fn open_blank_follows_rows<T: Owned>(sequence: Sequence<T>, blank
     }
   } by {
     starts_after_total(sequence.rows, sequence.layout, at, ending)
-    layout.end_is_gap_start(sequence.layout, blank.place(), ending.lengths)
   }
 
   prove sequence.entries()[at - sequence.released_count()].as_blank() == blank
