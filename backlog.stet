@@ -9,7 +9,8 @@ pub type Blank {
   internal readonly sequence_id: Int?,
   // A gap is used again, but a number never is.
   number: Size,
-  internal readonly gap: SectionId,
+  // The gap that it was made with. That's the only one that the backlog knows of.
+  internal readonly first_gap: SectionId,
   // What the gap's section already held. Each blank in a run of installments has the same gap.
   items_before: Size,
   children_before: Size,
@@ -17,7 +18,7 @@ pub type Blank {
 
 // Where it starts, whether it's open or filled.
 internal fn Blank.place(self) -> Place {
-  Place { section: @gap, items: @items_before, children: @children_before }
+  Place { section: @first_gap, items: @items_before, children: @children_before }
 }
 
 Blank is Equal
@@ -33,7 +34,7 @@ pub type Backlog<T: Owned> {
   ready: List<T>,
   // The first open blank, and all that follows it.
   held: Chain<Entry<T>>,
-  // For each gap, the link of the last blank that had it.
+  // For each gap, the link of the last blank that was made with it.
   links: List<Link>,
   blank_count: Size,
 }
@@ -49,18 +50,18 @@ pub fn Backlog.new() -> Backlog<T> {
 pub fn Backlog.is_open(self, blank: Blank) -> Bool {
   claim result == has_blank(@entries(), blank)
 
-  @blank_of(blank.gap) == blank
+  @blank_of(blank.first_gap) == blank
 }
 
-// Returns the open blank that has a gap, if there is one.
+// Returns the open blank that was made with a gap, if there is one.
 pub fn Backlog.blank_of(self, gap: SectionId) -> Blank? {
   claim (result is not none) == @has_gap(gap)
   claim every blank: Blank {
-    (result == blank) == (has_blank(@entries(), blank) and blank.gap == gap)
+    (result == blank) == (has_blank(@entries(), blank) and blank.first_gap == gap)
   }
 
   blank = try blank_at(@held, try @links.get(gap))
-  if blank.gap == gap { blank } else { none }
+  if blank.first_gap == gap { blank } else { none }
 }
 
 pub fn Backlog.first_blank(self) -> Blank? {
@@ -78,7 +79,7 @@ pub fn Backlog.append(
   sequence_id: Int?,
 ) -> List<Blank> {
   proved require are_distinct(gaps) and every open: Blank {
-    if has_blank(@entries(), open) { not gaps.has(open.gap) }
+    if has_blank(@entries(), open) { not gaps.has(open.first_gap) }
   }
 
   claim result.size == count_blanks(old new_parts) and have_gaps(result, gaps)
@@ -113,7 +114,7 @@ pub fn Backlog.fill(
 ) -> List<Blank> {
   proved require has_blank(@entries(), blank)
   proved require are_distinct(gaps) and every open: Blank {
-    if has_blank(@entries(), open) and open != blank { not gaps.has(open.gap) }
+    if has_blank(@entries(), open) and open != blank { not gaps.has(open.first_gap) }
   }
 
   claim @keeps_filled(old self) and @is_filled(blank)
@@ -134,7 +135,7 @@ pub fn Backlog.fill(
     replaced((old self).entries(), blank, entries_of(old new_parts, result)),
   )
 
-  link = @links[blank.gap]
+  link = @links[blank.first_gap]
   next = @held.after(link)
   _ = @held.remove(link)
   added = insert_parts(
@@ -209,13 +210,13 @@ fn insert_parts<T: Owned>(
         blank = Blank {
           sequence_id,
           number: first_number + added.size,
-          gap: start.section,
+          first_gap: start.section,
           items_before: start.items,
           children_before: start.children,
         }
 
-        links.grow_to(blank.gap + 1, chain.end)
-        links[blank.gap] = held.next_link()
+        links.grow_to(blank.first_gap + 1, chain.end)
+        links[blank.first_gap] = held.next_link()
         added.push(blank)
         :blank(blank)
       }
@@ -250,9 +251,9 @@ fn move_finished<T: Owned>(edit held: Chain<Entry<T>>, edit ready: List<T>) {
 // All that hasn't been released, in order.
 pub spec fn Backlog.entries(self) -> [Entry<T>] { as_entries(@ready) + @held.values }
 
-// Some open blank has the gap.
+// Some open blank was made with the gap.
 pub spec fn Backlog.has_gap(self, gap: SectionId) -> Bool {
-  any entry in @entries() { entry is :blank(blank) and blank.gap == gap }
+  any entry in @entries() { entry is :blank(blank) and blank.first_gap == gap }
 }
 
 pub spec fn Backlog.covers(self, tree: Layout) -> Bool {
@@ -323,15 +324,15 @@ pub spec fn replaced<T: Owned>(
 internal spec fn Blank.is_at_gap(self, tree: Layout) -> Bool { tree.is_end(@place()) }
 
 pub spec fn have_gaps(handles: [Blank], gaps: [SectionId]) -> Bool {
-  handles.size <= gaps.size and every at, handle in handles { handle.gap == gaps[at] }
+  handles.size <= gaps.size and every at, handle in handles { handle.first_gap == gaps[at] }
 }
 
 // Each blank's link is on record for its gap, and its number has been given out.
 spec fn are_labeled<T: Owned>(held: Chain<Entry<T>>, links: [Link], blank_count: Int) -> Bool {
   every at, entry in held.values {
     if entry is :blank(blank) {
-      blank.gap < links.size
-        and held.links.get(at) == links[blank.gap]
+      blank.first_gap < links.size
+        and held.links.get(at) == links[blank.first_gap]
         and blank.number < blank_count
     }
   }
@@ -341,7 +342,7 @@ spec fn are_labeled<T: Owned>(held: Chain<Entry<T>>, links: [Link], blank_count:
 spec fn are_free<T: Owned>(gaps: [SectionId], entries: [Entry<T>]) -> Bool {
   every entry in entries {
     if entry is :blank(blank) {
-      every gap in gaps { gap != blank.gap }
+      every gap in gaps { gap != blank.first_gap }
     }
   }
 }

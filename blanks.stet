@@ -120,14 +120,16 @@ pub type Sequence<T: Owned> {
   claim every blank: Blank {
     if has_blank(@backlog.entries(), blank) {
       blank.sequence_id == @id
-        and blank.gap != layout.root
-        and @layout.is_open(blank.gap)
+        and blank.first_gap != layout.root
+        and @layout.is_open(blank.first_gap)
         and blank.is_at_gap(@layout)
     }
   }
   claim every a: Blank {
     every b: Blank {
-      if has_blank(@backlog.entries(), a) and has_blank(@backlog.entries(), b) and a.gap == b.gap {
+      if has_blank(@backlog.entries(), a)
+          and has_blank(@backlog.entries(), b)
+          and a.first_gap == b.first_gap {
         a == b
       }
     }
@@ -210,7 +212,7 @@ pub fn Sequence.append_blank(edit self, limits: Limits = Limits {}) -> Blank {
   claim identical(@entries(), (old self).entries() + [Entry<T>.blank(result)])
   claim identical(@rows, old @rows + [Row<T>.blank(result)])
   claim not has_blank((old self).entries(), result)
-  claim @layout.room_bounds(result.gap) == Bounds { min: limits.min, max: limits.max }
+  claim @layout.room_bounds(result.first_gap) == Bounds { min: limits.min, max: limits.max }
   claim @keeps_released(old self) and @refines(old self, none)
 
   @extend([:blank(limits)]).blanks[0]
@@ -224,7 +226,7 @@ pub fn Sequence.fill(edit self, blank: Blank, take parts: List<Part<T>>) -> igno
   // It's refused just when the blank isn't one of this sequence's open ones, or has no room for any
   // length that the parts can have.
   spec length = given.length_of(old parts)
-  spec room = (old @layout).room_bounds(blank.gap)
+  spec room = (old @layout).room_bounds(blank.first_gap)
   spec is_open = has_blank((old self).entries(), blank)
   claim succeeds == (is_open and length.overlap(room).is_possible())
 
@@ -278,13 +280,17 @@ pub fn Sequence.fill(edit self, blank: Blank, take parts: List<Part<T>>) -> igno
   if not @backlog.is_open(blank) { fail :not_open }
   shapes = parts.map(part => shape_of(part))
   proof shapes_keep_length(parts, shapes)
-  proof layout.room_is_possible(@layout, blank.gap)
-  check_fit(layout.length_of(shapes), @layout.room(blank.gap))
+  proof layout.room_is_possible(@layout, blank.first_gap)
+  check_fit(layout.length_of(shapes), @layout.room(blank.first_gap))
 
-  placed = @layout.fill(blank.gap, shapes)
-  spec filling = Filling { gap: blank.gap, shapes, places: placed.items, gaps: placed.gaps }
+  placed = @layout.fill(blank.first_gap, shapes)
+  spec filling = Filling { gap: blank.first_gap, shapes, places: placed.items, gaps: placed.gaps }
   if edit @watches is some(watched) {
-    watched.note_write(@layout, blank.gap, proof_only(Write { filling, earlier: old @layout }))
+    watched.note_write(
+      @layout,
+      blank.first_gap,
+      proof_only(Write { filling, earlier: old @layout }),
+    )
   }
 
   proof new_rooms(@layout, parts, filling, old @layout)
@@ -372,7 +378,7 @@ pub fn Sequence.waiting_on(self, handle: Handle) -> Blank? {
   }
 
   // So there's something that the blank's worker can still decide.
-  claim if result is some(blank) { not @layout.room_bounds(blank.gap).is_exact() }
+  claim if result is some(blank) { not @layout.room_bounds(blank.first_gap).is_exact() }
 
   @check_owner(handle)
   proof layout.places_are_points(@layout)
@@ -420,9 +426,9 @@ fn Sequence.check_owner(self, handle: Handle) {
 // sequence. That can be narrower than its own limits, because of those of the blanks around it.
 pub fn Sequence.room(self, blank: Blank) -> Span? {
   claim (result is not none) == has_blank(@entries(), blank)
-  claim if result is some(room) { room.bounds() == @layout.room_bounds(blank.gap) }
+  claim if result is some(room) { room.bounds() == @layout.room_bounds(blank.first_gap) }
 
-  if @backlog.is_open(blank) { @layout.room(blank.gap) } else { none }
+  if @backlog.is_open(blank) { @layout.room(blank.first_gap) } else { none }
 }
 
 // Returns how long the sequence can end up if nothing more is appended, counting released items.

@@ -98,7 +98,7 @@ spec fn agree_on_old(one: Sequence<Int>, other: Sequence<Int>, earlier: Sequence
     })
     and every blank: Blank {
       if has_blank(earlier.entries(), blank) {
-        one.layout.room_bounds(blank.gap) == other.layout.room_bounds(blank.gap)
+        one.layout.room_bounds(blank.first_gap) == other.layout.room_bounds(blank.first_gap)
       }
     }
 }
@@ -116,7 +116,8 @@ spec fn agree_on_new(
     and in_one.blanks.size == in_other.blanks.size
     and (every n, item in in_one.items { one.range(item) == other.range(in_other.items[n]) })
     and every n, blank in in_one.blanks {
-      one.layout.room_bounds(blank.gap) == other.layout.room_bounds(in_other.blanks[n].gap)
+      one.layout.room_bounds(blank.first_gap)
+        == other.layout.room_bounds(in_other.blanks[n].first_gap)
     }
 }
 
@@ -249,7 +250,7 @@ fn add(edit sequence: Sequence<Int>, target: Blank?, parts: List<Part<Int>>) -> 
       if part is :blank(_) {
         added.blanks.get(count_blanks(parts[..at])) is some(handle)
           and has_blank(sequence.entries(), handle)
-          and sequence.layout.room_bounds(handle.gap).is_within(part.bounds())
+          and sequence.layout.room_bounds(handle.first_gap).is_within(part.bounds())
       }
     }
   }
@@ -400,7 +401,7 @@ pub fn installments_do_not_nest(
   for installment in installments {
     invariant sequence.layout.section_count()
       <= (old sequence).layout.section_count()
-        + if sequence.layout.is_leaf(rest.gap) { 1 } else { 0 }
+        + if sequence.layout.is_leaf(rest.first_gap) { 1 } else { 0 }
 
     var parts = installment.items.map(value => Part<Int>.item(value))
     parts.push(:blank(installment.rest))
@@ -473,7 +474,12 @@ pub fn awaited_blank_comes_first(
   blank = try sequence.waiting_on(handle)
   proof if sequence.is_ending(ending) {
     layout.end_is_gap_start(sequence.layout, blank.place(), ending.lengths)
-    layout.preceding_gap_ends_first(sequence.layout, blank.gap, handle.place(), ending.lengths)
+    layout.preceding_gap_ends_first(
+      sequence.layout,
+      blank.first_gap,
+      handle.place(),
+      ending.lengths,
+    )
   }
 
   blank
@@ -583,10 +589,10 @@ pub proof fn position_holds(sequence: Sequence<Int>, handle: Handle, ending: [In
 pub proof fn room_holds(sequence: Sequence<Int>, blank: Blank, ending: [Int]) {
   require has_blank(sequence.entries(), blank), sequence.layout.is_ending(ending)
 
-  spec final = sequence.layout.final_gap(blank.gap, ending)
-  claim sequence.layout.room_bounds(blank.gap).has(final)
+  spec final = sequence.layout.final_gap(blank.first_gap, ending)
+  claim sequence.layout.room_bounds(blank.first_gap).has(final)
 
-  layout.room_holds(sequence.layout, ending, blank.gap)
+  layout.room_holds(sequence.layout, ending, blank.first_gap)
 }
 
 // No sequence is a dead end: there's always a way to finish it that keeps every limit.

@@ -54,7 +54,7 @@ internal spec fn Sequence.is_ending(self, ending: Ending) -> Bool {
 
 // How many items an open blank gets in an ending.
 internal spec fn Sequence.final_length(self, blank: Blank, ending: Ending) -> Int {
-  @layout.final_gap(blank.gap, ending.lengths)
+  @layout.final_gap(blank.first_gap, ending.lengths)
 }
 
 // How many items come before an item or a blank in an ending.
@@ -89,7 +89,7 @@ internal spec fn Sequence.binds(self, handles: [Blank], parts: [Part<T>], room: 
   every at, part in parts {
     if part is :blank(_) {
       handles.get(count_blanks(parts[..at])) is some(handle)
-        and @layout.room_bounds(handle.gap) == given.share_of(room, parts, at)
+        and @layout.room_bounds(handle.first_gap) == given.share_of(room, parts, at)
     }
   }
 }
@@ -103,10 +103,10 @@ internal spec fn shapes_of<T: Owned>(parts: [Part<T>]) -> [Shape] {
 
 internal spec fn filling_of<T: Owned>(blank: Blank, parts: [Part<T>], added: Added) -> Filling {
   Filling {
-    gap: blank.gap,
+    gap: blank.first_gap,
     shapes: shapes_of(parts),
     places: added.items.map(item => item.place),
-    gaps: added.blanks.map(handle => handle.gap),
+    gaps: added.blanks.map(handle => handle.first_gap),
   }
 }
 
@@ -140,7 +140,7 @@ internal spec fn Sequence.only_watches_differ(self, earlier: Sequence<T>) -> Boo
 
 // For an open blank. It isn't before itself, or before a blank that it's inside.
 internal spec fn Sequence.is_before(self, blank: Blank, handle: Handle) -> Bool {
-  @layout.precedes(blank.gap, handle.place().section, handle.place().children)
+  @layout.precedes(blank.first_gap, handle.place().section, handle.place().children)
 }
 
 // It's open, it's before the handle, and its own position is certain.

@@ -101,6 +101,6 @@ proof fn new_answers_agree(
 
   // Likewise for the blanks.
   prove every n, blank in in_one.blanks {
-    ab.first.gaps[n] == blank.gap and ba.second.gaps[n] == in_other.blanks[n].gap
+    ab.first.gaps[n] == blank.first_gap and ba.second.gaps[n] == in_other.blanks[n].first_gap
   }
 }

@@ -89,7 +89,7 @@ proof fn endings_carry_back(now: Layout, filling: Filling, earlier: Layout) {
 proof fn totals_by_gap(now: Layout, handles: [Blank], gaps: [Size]) {
   require backlog.have_gaps(handles, gaps), handles.size == gaps.size
   claim every ending: Ending {
-    handles.sum(blank => now.final_gap(blank.gap, ending.lengths))
+    handles.sum(blank => now.final_gap(blank.first_gap, ending.lengths))
       == gaps.sum(gap => now.final_gap(gap, ending.lengths))
   }
 
@@ -111,7 +111,7 @@ proof fn gaps_stay_covered<T: Owned>(
   require every n, gap in filling.gaps { n < added.size or gap == layout.root }
   require every blank in added { has_blank(now.entries(), blank) }
   require every blank: Blank {
-    if has_blank(then.entries(), blank) and blank.gap != filling.gap {
+    if has_blank(then.entries(), blank) and blank.first_gap != filling.gap {
       has_blank(now.entries(), blank)
     }
   }
@@ -123,7 +123,8 @@ proof fn gaps_stay_covered<T: Owned>(
   } by {
     layout.open_gap_is_old_or_given(tree, filling, earlier, gap)
     if filling.gaps.find(gap) is none {
-      at = then.entries().find_where(entry => entry is :blank(blank) and blank.gap == gap) else 0
+      at = then.entries().find_where(entry => entry is :blank(blank) and blank.first_gap == gap)
+        else 0
       prove then.entries()[at] is :blank(blank) and has_blank(then.entries(), blank)
     }
   }

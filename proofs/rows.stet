@@ -67,7 +67,7 @@ proof fn old_rows_stay<T: Owned>(
 ) {
   require now.is_after(filling, earlier), now.is_ending(ending.lengths)
   require every row in rows {
-    row.is_in(earlier) and not (row is :blank(blank) and blank.gap == filling.gap)
+    row.is_in(earlier) and not (row is :blank(blank) and blank.first_gap == filling.gap)
   }
 
   require lie_between(rows, from, to, earlier, ending)
@@ -125,7 +125,9 @@ proof fn extend_keeps_layout<T: Owned>(
   spec new_rows = rows_of(parts, added.items, added.blanks)
 
   require every item in added.items { now.has_place(item.place) }
-  require every blank in added.blanks { blank.gap != layout.root and now.is_open(blank.gap) }
+  require every blank in added.blanks {
+    blank.first_gap != layout.root and now.is_open(blank.first_gap)
+  }
 
   claim are_laid_out(rows + new_rows, now)
 
@@ -153,11 +155,13 @@ proof fn fill_keeps_layout<T: Owned>(
   require now.is_after(filling, earlier), added.is_from(parts, filling), are_laid_out(rows, earlier)
   require 0 <= cut < rows.size, filling.shapes.size == parts.size
   require every at, row in rows {
-    (row is :blank(blank) and blank.gap == filling.gap) == (at == cut)
+    (row is :blank(blank) and blank.first_gap == filling.gap) == (at == cut)
   }
 
   require every item in added.items { now.has_place(item.place) }
-  require every blank in added.blanks { blank.gap != layout.root and now.is_open(blank.gap) }
+  require every blank in added.blanks {
+    blank.first_gap != layout.root and now.is_open(blank.first_gap)
+  }
 
   spec new_rows = rows_of(parts, added.items, added.blanks)
   spec spliced = rows[..cut] + new_rows + rows[cut + 1..]
@@ -229,7 +233,7 @@ proof fn fill_keeps_entries<T: Owned>(
 
   require not has_blank(after, blank)
   require every other: Blank {
-    if has_blank(entries, other) and other.gap == blank.gap { other == blank }
+    if has_blank(entries, other) and other.first_gap == blank.first_gap { other == blank }
   }
 
   spec new_rows = rows_of(parts, added.items, added.blanks)
@@ -238,7 +242,7 @@ proof fn fill_keeps_entries<T: Owned>(
   claim end_with(with_filling(rows, blank, new_rows), after)
   claim with_filling(rows, blank, new_rows).size - after.size == rows.size - entries.size
   claim every at, row in rows {
-    (row is :blank(other) and other.gap == blank.gap) == (at == cut)
+    (row is :blank(other) and other.first_gap == blank.first_gap) == (at == cut)
   }
 
   rows_are_entries(parts, added.items, added.blanks)
