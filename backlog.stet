@@ -9,7 +9,8 @@ pub type Blank {
   internal readonly sequence_id: Int?,
   // A gap is used again, but a number never is.
   number: Size,
-  // The gap that it was made with. That's the only one that the backlog knows of.
+  // The gap that it was made with. That's the only one that the backlog knows of, though a
+  // revision may give it another, which `Layout.gap_at` finds.
   internal readonly first_gap: SectionId,
   // What the gap's section already held. Each blank in a run of installments has the same gap.
   items_before: Size,

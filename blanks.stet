@@ -60,7 +60,8 @@ pub data Collected { handle: Handle, position: i128 }
 // The handles of the parts that one call added, in order.
 pub data Added { items: List<Item>, blanks: List<Blank> }
 
-// The lengths that a fill could come to, and those that its blank has room for. None is in both.
+// The lengths that a fill could come to or a revision allows, and those that its blank has room
+// for. None is in both.
 pub data Misfit { length: Span, room: Span }
 
 pub type Refusal = other_sequence | not_open | too_short(Misfit) | too_long(Misfit)
@@ -78,10 +79,14 @@ Refusal is Shown {
   }
 }
 
+fn span_of(limits: Limits) -> Span {
+  Span { min: limits.min, max: limits.max.map(most => i128(most)) }
+}
+
 fn shape_of<T: Owned>(part: Part<T>) -> Shape {
   match part {
     :item(_) => :item
-    :blank(limits) => :blank(Span { min: limits.min, max: limits.max.map(most => i128(most)) })
+    :blank(limits) => :blank(span_of(limits))
   }
 }
 
@@ -278,19 +283,16 @@ pub fn Sequence.fill(edit self, blank: Blank, take parts: List<Part<T>>) -> igno
 
   if not @owns_blank(blank) { fail :other_sequence }
   if not @backlog.is_open(blank) { fail :not_open }
+  gap = @layout.gap_at(blank.place())
   shapes = parts.map(part => shape_of(part))
   proof shapes_keep_length(parts, shapes)
-  proof layout.room_is_possible(@layout, blank.first_gap)
-  check_fit(layout.length_of(shapes), @layout.room(blank.first_gap))
+  proof layout.room_is_possible(@layout, gap)
+  check_fit(layout.length_of(shapes), @layout.room(gap))
 
-  placed = @layout.fill(blank.first_gap, shapes)
-  spec filling = Filling { gap: blank.first_gap, shapes, places: placed.items, gaps: placed.gaps }
+  placed = @layout.fill(gap, shapes)
+  spec filling = Filling { gap, shapes, places: placed.items, gaps: placed.gaps }
   if edit @watches is some(watched) {
-    watched.note_write(
-      @layout,
-      blank.first_gap,
-      proof_only(Write { filling, earlier: old @layout }),
-    )
+    watched.note_write(@layout, gap, proof_only(Write { filling, earlier: old @layout }))
   }
 
   proof new_rooms(@layout, parts, filling, old @layout)
@@ -317,6 +319,28 @@ pub fn Sequence.fill(edit self, blank: Blank, take parts: List<Part<T>>) -> igno
   )
   @rows = proof_only(with_filling(@rows, blank, rows_of(old parts, added.items, added.blanks)))
   added
+}
+
+// Gives an open blank new limits, on all that ends up in it. It stays open, and keeps its handle.
+// Its earlier limits go on binding it, as do those around it, so its room can only narrow. It's
+// refused, and changes nothing, for the same reasons as a fill.
+pub fn Sequence.revise(edit self, blank: Blank, limits: Limits = Limits {}) fails Refusal {
+  if not @owns_blank(blank) { fail :other_sequence }
+  if not @backlog.is_open(blank) { fail :not_open }
+  gap = @layout.gap_at(blank.place())
+  (length, room) = (span_of(limits), @layout.room(gap))
+  check_fit(length, room)
+
+  // A room only narrows, so limits that rule out none of it never will, and needn't be kept.
+  if room.overlap(length) == room { return }
+
+  // To the layout, this is a fill of one blank. The backlog doesn't change, so the handle is kept.
+  shapes: List<Shape> = [:blank(length)]
+  placed = @layout.fill(gap, shapes)
+  spec filling = Filling { gap, shapes, places: placed.items, gaps: placed.gaps }
+  if edit @watches is some(watched) {
+    watched.note_write(@layout, gap, proof_only(Write { filling, earlier: old @layout }))
+  }
 }
 
 // Takes out the items before the first open blank. Each item is released once, in its final order.
@@ -383,7 +407,9 @@ pub fn Sequence.waiting_on(self, handle: Handle) -> Blank? {
   @check_owner(handle)
   proof layout.places_are_points(@layout)
   gap = try @layout.holdup(handle.place())
-  @backlog.blank_of(gap) else never
+
+  // If no blank was made with that gap, a revision has moved one there from its parent's.
+  @backlog.blank_of(gap) else @backlog.blank_of(@layout.parent_of(gap)) else never
 }
 
 // Has `collect` return an item or a blank once its position is certain, which it may be already.
@@ -428,7 +454,7 @@ pub fn Sequence.room(self, blank: Blank) -> Span? {
   claim (result is not none) == has_blank(@entries(), blank)
   claim if result is some(room) { room.bounds() == @layout.room_bounds(blank.first_gap) }
 
-  if @backlog.is_open(blank) { @layout.room(blank.first_gap) } else { none }
+  if @backlog.is_open(blank) { @layout.room(@layout.gap_at(blank.place())) } else { none }
 }
 
 // Returns how long the sequence can end up if nothing more is appended, counting released items.

@@ -105,6 +105,15 @@ pub fn Layout.contains(self, place: Place) -> Bool {
   place.items <= section.item_count and place.children <= section.children.spans.size
 }
 
+// The gap of the open blank that starts at a place. That's its section's own, unless the blank has
+// been revised to limits that the section couldn't take over. Then it's the section's last child's.
+pub fn Layout.gap_at(self, place: Place) -> SectionId {
+  section = @sections[place.section]
+  if section.is_open { place.section } else { section.child_ids[place.children] }
+}
+
+pub fn Layout.parent_of(self, id: SectionId) -> SectionId { @sections[id].start.section }
+
 // How many items an open section's gap can take, with every limit around it kept.
 pub fn Layout.room(self, gap: SectionId) -> Span {
   proved require @is_valid() and @is_open(gap)
