@@ -17,10 +17,14 @@ type Small = Int where 0 <= it <= 12
 // A blank has a minimum, and perhaps a maximum that's this much more.
 type Sketch = item | blank(Small, Small?)
 
+fn limits_of(least: Small, spread: Small?) -> Limits {
+  Limits { min: least, max: spread.map(n => least + n) }
+}
+
 fn Pair.parts(self, sketches: [Sketch]) -> List<Part<Int>> {
   List.filled_by(sketches.size, at => match sketches[at] {
     :item => Part<Int>.item(@handles.size + at)
-    :blank(least, spread) => Part<Int>.blank(Limits { min: least, max: spread.map(n => least + n) })
+    :blank(least, spread) => Part<Int>.blank(limits_of(least, spread))
   })
 }
 
@@ -78,7 +82,25 @@ fn Pair.fill(edit self, pick: Int, sketches: [Sketch]) -> ignorable Bool {
   true
 }
 
-// Tries to fill a blank that has been filled already, if there is one.
+// Tries to revise one of the open blanks, and returns whether it did.
+fn Pair.revise(edit self, pick: Int, limits: Limits) -> ignorable Bool {
+  open = @open_blanks()
+  if open.is_empty() { return false }
+  number = open[pick % open.size]
+  :blank(blank) = @handles[number] else panic("a blank has a blank's handle")
+  next = @model.revised(number, limits)
+  if not next.is_possible() {
+    expect @sequence.revise(blank, limits) fails refusal
+      and refusal == misfit_refusal(@model, number, [:blank(limits)])
+    return false
+  }
+
+  @model = next
+  @sequence.revise(blank, limits)
+  true
+}
+
+// Tries to fill and revise a blank that has been filled already, if there is one.
 fn Pair.fill_again(edit self, pick: Int, sketches: [Sketch]) {
   var filled = List<Blank>()
   for number, handle in @handles {
@@ -86,7 +108,9 @@ fn Pair.fill_again(edit self, pick: Int, sketches: [Sketch]) {
   }
 
   if filled.is_empty() { return }
-  expect @refusal(filled[pick % filled.size], @parts(sketches)) == :not_open
+  blank = filled[pick % filled.size]
+  expect @refusal(blank, @parts(sketches)) == :not_open
+  expect @sequence.revise(blank, Limits.exactly(sketches.size)) fails :not_open
 }
 
 // Returns none if the fill is accepted.
@@ -154,6 +178,7 @@ type Step =
   | extend(Sketches)
   | fill(u8, Sketches)
   | fill_again(u8, Sketches)
+  | revise(u8, Small, Small?)
   | release
   | watch(u8)
   | collect
@@ -166,6 +191,7 @@ fn Pair.apply(edit self, step: Step) {
     :extend(sketches) => @extend(sketches)
     :fill(pick, sketches) => @fill(pick, sketches)
     :fill_again(pick, sketches) => @fill_again(pick, sketches)
+    :revise(pick, least, spread) => @revise(pick, limits_of(least, spread))
     :release => @release()
     :watch(pick) => @watch(pick)
     :collect => @collect()
@@ -210,6 +236,7 @@ fn Pair.try_handles_of(edit self, giver: Pair, sketches: [Sketch]) {
         expect tasks.isolated(() => sequence.blank_position(blank)) fails tasks.StopReport { .. }
         expect @sequence.room(blank) is none
         expect @refusal(blank, @parts(sketches)) == :other_sequence
+        expect @sequence.revise(blank, Limits.exactly(sketches.size)) fails :other_sequence
       }
     }
   }
@@ -321,4 +348,39 @@ test "every collection agrees with the model, whenever watching and collecting b
   }
 
   pair.compare()
+}
+
+// Most fills here end in a blank with no limits, so that it often has other blanks before it in its
+// section when it's revised.
+test "every answer and collection agrees with the model, as blanks are revised and filled" {
+  var accepted = 0, refused = 0
+  for seed in 0..60 {
+    var rng = random.new(u64(seed)), pair = Pair {}
+    pair.extend([
+      random_sketch(edit rng),
+      :blank(Small(rng.below(13)), Small(rng.below(13))),
+      :item,
+    ])
+    for round in 0..20 {
+      if pair.sequence.blocker() is none { break }
+      pick = if rng.below(2) == 0 { pair.open_blanks().size - 1 } else { rng.below(100) }
+      if rng.below(5) < 2 {
+        var sketches = List.filled_by(rng.below(3), _ => random_sketch(edit rng))
+        if round < 12 and rng.below(4) > 0 { sketches.push(:blank(0, none)) }
+        pair.fill(pick, sketches)
+        pair.fill_again(rng.below(100), sketches)
+      } else {
+        spread = if rng.below(4) == 0 { none } else { some(Small(rng.below(5))) }
+        limits = limits_of(Small(rng.below(5)), spread)
+        if pair.revise(pick, limits) { accepted += 1 } else { refused += 1 }
+      }
+
+      for _ in 0..rng.below(4) { pair.watch(rng.below(1000)) }
+      if rng.below(4) > 0 { pair.collect() }
+      pair.compare()
+      pair.release()
+    }
+  }
+
+  expect accepted > 300 and refused > 100
 }

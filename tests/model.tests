@@ -13,6 +13,7 @@ pub type Model {
   stretches: List<Stretch> = [],
   // Each says that a fill ends where its blank did.
   joins: List<Stretch> = [],
+  revisions: List<Stretch> = [],
   // The items and the open blanks, from first to last.
   pub readonly order: List<Size> = [],
   // Every part, with a filled blank just ahead of all that's inside it.
@@ -43,6 +44,13 @@ pub fn Model.filled(self, blank: Size, parts: [Part<Int>]) -> Model {
   next
 }
 
+// The result may be impossible here too.
+pub fn Model.revised(self, blank: Size, limits: Limits) -> Model {
+  var next = copy self
+  next.revisions.push(Stretch { ..@stretches[blank], limits })
+  next
+}
+
 fn Model.outline_index(self, part: Size) -> Size {
   @outline.find(part) else panic("the part has been added")
 }
@@ -68,7 +76,7 @@ fn Model.insert(edit self, at: Size, outline_at: Size, start: Size, parts: [Part
 fn Model.reach(self, origin: Size) -> List<Int?>? {
   var reach = List<Int?>.filled(@point_count, none)
   reach[origin] = 0
-  stretches = @stretches + @joins
+  stretches = @stretches + @joins + @revisions
   for _ in 0..=@point_count {
     before = copy reach
     for Stretch { from, to, limits } in stretches {

@@ -11,9 +11,14 @@ type Draft {
 
 data Promise { item: Item, value: Int, position: Position }
 
-shared port Report = Draft { start, split, close, output }
+shared port Report = Draft { start, revise, split, close, output }
 
 fn Draft.start(edit self, size: Int) -> Blank { @sequence.append_blank(Limits { max: size + 2 }) }
+
+fn Draft.revise(edit self, blank: Blank, limits: Limits) fails Refusal {
+  @sequence.revise(blank, limits)
+  @catch_up()
+}
 
 fn Draft.split(edit self, blank: Blank, value: Int) -> List<Blank> fails Refusal {
   added = @sequence.fill(blank, [:blank(Limits {}), :item(value), :blank(Limits {})])
@@ -49,21 +54,31 @@ fn Draft.catch_up(edit self) {
   }
 }
 
-// Writes the middle number, and hands each half to another worker.
-fn write(blank: Blank, from: Int, to: Int, delays: [u8]) {
-  _ = tasks.sleep(Duration.from_ms(delays[from + to]))
+type Margin = Int where 0 <= it <= 2
+
+// Writes the middle number, and hands each half to another worker. First it may revise its
+// blank, to within some margin of what it will write.
+fn write(blank: Blank, from: Int, to: Int, delays: [u8], margins: [Margin?]) {
+  delay = Duration.from_ms(delays[from + to])
+  _ = tasks.sleep(delay)
+  if margins[from + to] is some(margin) {
+    Report.revise(blank, Limits { min: max(to - from - margin, 0), max: to - from + margin })
+    _ = tasks.sleep(delay)
+  }
+
   if from == to { return Report.close(blank) }
   middle = (from + to) / 2
   halves = Report.split(blank, middle)
   _ = tasks.all(
-    () => write(halves[0], from, middle, delays),
-    () => write(halves[1], middle + 1, to, delays),
+    () => write(halves[0], from, middle, delays, margins),
+    () => write(halves[1], middle + 1, to, delays, margins),
   )
 }
 
 test "however workers interleave, ranges narrow, watches end on time and the report is the same" (
   delays: [u8; 31],
+  margins: [Margin?; 31],
 ) with Report = Draft {} {
-  write(Report.start(15), 0, 15, delays)
+  write(Report.start(15), 0, 15, delays, if each(false, true) { margins } else { [none; 31] })
   expect Report.output() == List.filled_by(15, n => Int(n))
 }
