@@ -257,11 +257,16 @@ pub spec fn Backlog.has_gap(self, gap: SectionId) -> Bool {
   any entry in @entries() { entry is :blank(blank) and blank.first_gap == gap }
 }
 
+// Some open blank has the gap now.
+pub spec fn Backlog.has_gap_in(self, tree: Layout, gap: SectionId) -> Bool {
+  any entry in @entries() { entry is :blank(blank) and blank.gap_in(tree) == gap }
+}
+
 pub spec fn Backlog.covers(self, tree: Layout) -> Bool {
   opaque
 
   every gap: SectionId {
-    if gap != layout.root and tree.is_open(gap) { @has_gap(gap) }
+    if gap != layout.root and tree.is_open(gap) { @has_gap_in(tree, gap) }
   }
 }
 
@@ -321,6 +326,9 @@ pub spec fn replaced<T: Owned>(
   at = entries.find_where(entry => entry.as_blank() == blank) else return entries
   entries[..at] + filling + entries[at + 1..]
 }
+
+// The gap that an open blank has now.
+internal spec fn Blank.gap_in(self, tree: Layout) -> SectionId { tree.gap_from(@place()) }
 
 internal spec fn Blank.is_at_gap(self, tree: Layout) -> Bool { tree.is_end(@place()) }
 

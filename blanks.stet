@@ -124,17 +124,14 @@ pub type Sequence<T: Owned> {
   // Each open blank belongs to it, has a gap to itself, and starts where that does.
   claim every blank: Blank {
     if has_blank(@backlog.entries(), blank) {
-      blank.sequence_id == @id
-        and blank.first_gap != layout.root
-        and @layout.is_open(blank.first_gap)
-        and blank.is_at_gap(@layout)
+      blank.sequence_id == @id and @layout.has_gap_at(blank.place())
     }
   }
   claim every a: Blank {
     every b: Blank {
       if has_blank(@backlog.entries(), a)
           and has_blank(@backlog.entries(), b)
-          and a.first_gap == b.first_gap {
+          and a.gap_in(@layout) == b.gap_in(@layout) {
         a == b
       }
     }
@@ -185,6 +182,7 @@ pub fn Sequence.extend(edit self, take parts: List<Part<T>>) -> ignorable Added 
     watched.note_write(@layout, layout.root, proof_only(Write { filling, earlier: old @layout }))
   }
 
+  proof layout.other_gaps_stay(@layout, filling, old @layout)
   proof endings_carry_back(@layout, filling, old @layout)
   proof layout.fill_keeps_positions(@layout, filling, old @layout)
   proof layout.fill_keeps_order(@layout, filling, old @layout)
@@ -217,7 +215,7 @@ pub fn Sequence.append_blank(edit self, limits: Limits = Limits {}) -> Blank {
   claim identical(@entries(), (old self).entries() + [Entry<T>.blank(result)])
   claim identical(@rows, old @rows + [Row<T>.blank(result)])
   claim not has_blank((old self).entries(), result)
-  claim @layout.room_bounds(result.first_gap) == Bounds { min: limits.min, max: limits.max }
+  claim @room_of(result) == Bounds { min: limits.min, max: limits.max }
   claim @keeps_released(old self) and @refines(old self, none)
 
   @extend([:blank(limits)]).blanks[0]
@@ -231,7 +229,7 @@ pub fn Sequence.fill(edit self, blank: Blank, take parts: List<Part<T>>) -> igno
   // It's refused just when the blank isn't one of this sequence's open ones, or has no room for any
   // length that the parts can have.
   spec length = given.length_of(old parts)
-  spec room = (old @layout).room_bounds(blank.first_gap)
+  spec room = (old self).room_of(blank)
   spec is_open = has_blank((old self).entries(), blank)
   claim succeeds == (is_open and length.overlap(room).is_possible())
 
@@ -262,9 +260,10 @@ pub fn Sequence.fill(edit self, blank: Blank, take parts: List<Part<T>>) -> igno
   }
 
   claim if succeeds {
-    @layout.is_after(filling_of(blank, old parts, result), old @layout)
+    @layout.is_after(filling_of(blank.gap_in(old @layout), old parts, result), old @layout)
   }
 
+  claim if succeeds { @keeps_gaps(old self, blank) }
   claim @keeps_released(old self)
 
   // The new blanks are bound by their own limits, and all the parts by those of the old one.
@@ -297,6 +296,7 @@ pub fn Sequence.fill(edit self, blank: Blank, take parts: List<Part<T>>) -> igno
 
   proof new_rooms(@layout, parts, filling, old @layout)
   proof layout.offsets_narrow(@layout, old @layout)
+  proof layout.other_gaps_stay(@layout, filling, old @layout)
   proof endings_carry_back(@layout, filling, old @layout)
   proof layout.fill_keeps_positions(@layout, filling, old @layout)
   proof layout.fill_keeps_order(@layout, filling, old @layout)
@@ -307,7 +307,7 @@ pub fn Sequence.fill(edit self, blank: Blank, take parts: List<Part<T>>) -> igno
 
   proof gaps_stay_covered(@backlog, old @backlog, added.blanks, @layout, filling, old @layout)
   proof totals_by_gap(@layout, added.blanks, placed.gaps)
-  proof fill_keeps_entries(@rows, (old self).entries(), blank, old parts, added)
+  proof fill_keeps_entries(@rows, (old self).entries(), blank, old parts, added, old @layout)
   proof fill_keeps_layout(
     @layout,
     @rows,
@@ -325,10 +325,38 @@ pub fn Sequence.fill(edit self, blank: Blank, take parts: List<Part<T>>) -> igno
 // Its earlier limits go on binding it, as do those around it, so its room can only narrow. It's
 // refused, and changes nothing, for the same reasons as a fill.
 pub fn Sequence.revise(edit self, blank: Blank, limits: Limits = Limits {}) fails Refusal {
+  // It's refused just when the blank isn't one of this sequence's open ones, or has no room for any
+  // length that the limits allow.
+  spec allowed = Bounds { min: limits.min, max: limits.max }
+  spec old_room = (old self).room_of(blank)
+  spec is_open = has_blank((old self).entries(), blank)
+  claim succeeds == (is_open and allowed.overlap(old_room).is_possible())
+
+  // A refusal gives the true reason.
+  claim (fails :other_sequence) == (blank.sequence_id != @id)
+  claim (fails :not_open) == (blank.sequence_id == @id and not is_open)
+  claim if fails :too_short(misfit) {
+    misfit.is_of(allowed, old_room) and not allowed.reaches(old_room.min)
+  }
+
+  claim if fails :too_long(misfit) {
+    misfit.is_of(allowed, old_room) and not old_room.reaches(allowed.min)
+  }
+
+  claim if fails { identical(self, old self) }
+
+  // Every blank stays open, with its handle and its place, and nothing is ready to release early.
+  claim identical(@backlog, old @backlog) and identical(@rows, old @rows)
+
+  // It's left with just what the limits allow of its room, and there's no new way of finishing.
+  claim if succeeds { @room_of(blank) == allowed.overlap(old_room) }
+  claim @refines(old self, none)
+
   if not @owns_blank(blank) { fail :other_sequence }
   if not @backlog.is_open(blank) { fail :not_open }
   gap = @layout.gap_at(blank.place())
   (length, room) = (span_of(limits), @layout.room(gap))
+  proof layout.room_is_possible(@layout, gap)
   check_fit(length, room)
 
   // A room only narrows, so limits that rule out none of it never will, and needn't be kept.
@@ -341,6 +369,16 @@ pub fn Sequence.revise(edit self, blank: Blank, limits: Limits = Limits {}) fail
   if edit @watches is some(watched) {
     watched.note_write(@layout, gap, proof_only(Write { filling, earlier: old @layout }))
   }
+
+  proof layout.new_room(@layout, filling, old @layout, 0)
+  proof layout.offsets_narrow(@layout, old @layout)
+  proof layout.other_gaps_stay(@layout, filling, old @layout)
+  proof layout.revised_gap_is_found(@layout, filling, old @layout, blank.place())
+  proof endings_carry_back(@layout, filling, old @layout)
+  proof layout.fill_keeps_positions(@layout, filling, old @layout)
+  proof layout.fill_keeps_order(@layout, filling, old @layout)
+  proof gaps_stay_covered(@backlog, @backlog, [blank], @layout, filling, old @layout)
+  proof revision_keeps_layout(@layout, @rows, filling, old @layout)
 }
 
 // Takes out the items before the first open blank. Each item is released once, in its final order.
@@ -402,14 +440,18 @@ pub fn Sequence.waiting_on(self, handle: Handle) -> Blank? {
   }
 
   // So there's something that the blank's worker can still decide.
-  claim if result is some(blank) { not @layout.room_bounds(blank.first_gap).is_exact() }
+  claim if result is some(blank) { not @room_of(blank).is_exact() }
 
   @check_owner(handle)
   proof layout.places_are_points(@layout)
+  proof layout.gaps_are_at_places(@layout)
   gap = try @layout.holdup(handle.place())
 
   // If no blank was made with that gap, a revision has moved one there from its parent's.
-  @backlog.blank_of(gap) else @backlog.blank_of(@layout.parent_of(gap)) else never
+  proof gap_has_blank(self, gap)
+  blank = @backlog.blank_of(gap) else @backlog.blank_of(@layout.parent_of(gap)) else never
+  prove blank.gap_in(@layout) == gap
+  blank
 }
 
 // Has `collect` return an item or a blank once its position is certain, which it may be already.
@@ -452,7 +494,7 @@ fn Sequence.check_owner(self, handle: Handle) {
 // sequence. That can be narrower than its own limits, because of those of the blanks around it.
 pub fn Sequence.room(self, blank: Blank) -> Span? {
   claim (result is not none) == has_blank(@entries(), blank)
-  claim if result is some(room) { room.bounds() == @layout.room_bounds(blank.first_gap) }
+  claim if result is some(room) { room.bounds() == @room_of(blank) }
 
   if @backlog.is_open(blank) { @layout.room(@layout.gap_at(blank.place())) } else { none }
 }

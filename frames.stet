@@ -114,6 +114,7 @@ pub spec fn Layout.is_certain(self, id: Int, children: Int) -> Bool {
 // Which of a section's children another section is, or is inside.
 spec fn Layout.branch(self, id: Int, outer: Int) -> Int? {
   decreases max(id, 0)
+  claim if result is some(at) { at >= 0 }
 
   if not @has_parent(id) { return none }
   start = @sections[id].start

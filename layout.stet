@@ -10,7 +10,7 @@ part proofs/positions
 part proofs/swapping
 part proofs/frames
 part proofs/holdup
-part proofs/frontier, proofs/preceding
+part proofs/frontier, proofs/preceding, proofs/gaps
 
 import ./bounds { Bounds, only, unlimited }
 import ./span { Span, any_length, exactly }
@@ -108,6 +108,8 @@ pub fn Layout.contains(self, place: Place) -> Bool {
 // The gap of the open blank that starts at a place. That's its section's own, unless the blank has
 // been revised to limits that the section couldn't take over. Then it's the section's last child's.
 pub fn Layout.gap_at(self, place: Place) -> SectionId {
+  claim result == @gap_from(place)
+
   section = @sections[place.section]
   if section.is_open { place.section } else { section.child_ids[place.children] }
 }

@@ -176,6 +176,27 @@ pub spec fn Layout.is_open(self, id: SectionId) -> Bool {
   id < @sections.size and @sections[id].is_open
 }
 
+// This is `gap_at`, for any place.
+pub spec fn Layout.gap_from(self, place: Place) -> SectionId {
+  section = @sections.get(place.section) else return place.section
+  if section.is_open { return place.section }
+  section.child_ids.get(place.children) else place.section
+}
+
+// A blank's gap starts at the place. It's that section's own, or is all that there is of a child.
+pub spec fn Layout.has_gap_at(self, place: Place) -> Bool {
+  gap = @gap_from(place)
+  if place.section == root or gap == root or not (@has_place(place) and @is_open(gap)) {
+    return false
+  }
+
+  if gap == place.section {
+    @is_end(place)
+  } else {
+    @sections[gap].is_new() and @sections[gap].start == place
+  }
+}
+
 // Parents and children agree about each other.
 spec fn Layout.is_tree(self) -> Bool {
   @is_open(root)
@@ -398,6 +419,9 @@ pub spec data Filling {
 pub spec fn appending(shapes: [Shape], places: [Place], gaps: [SectionId]) -> Filling {
   Filling { gap: root, shapes: shapes + [Shape.blank(any_length)], places, gaps: gaps + [root] }
 }
+
+// A revision is a fill of one blank.
+pub spec fn Filling.is_revision(self) -> Bool { @shapes.size == 1 and @shapes[0] is :blank(_) }
 
 // It's what a fill has made of an earlier layout.
 pub spec fn Layout.is_after(self, filling: Filling, earlier: Layout) -> Bool {

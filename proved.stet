@@ -22,15 +22,15 @@ pub fn fills_fit_either_way(sequence: Sequence<Int>, a: Fill, b: Fill) -> Bool {
   b_second = one.fill(b.blank, b.parts) catch _ { return true }
   spec fills = TwoFills {
     base: sequence.layout,
-    first: a.filling(a_first),
+    first: a.filling(a_first, sequence.layout),
     once,
-    second: b.filling(b_second),
+    second: b.filling(b_second, sequence.layout),
     twice: one.layout,
   }
 
   proof layout.second_fits_first(fills)
   b_first = other.fill(b.blank, b.parts) catch _ { return false }
-  proof layout.first_fits_second(fills, b.filling(b_first), other.layout)
+  proof layout.first_fits_second(fills, b.filling(b_first, sequence.layout), other.layout)
   _ = other.fill(a.blank, a.parts) catch _ { return false }
   true
 }
@@ -65,17 +65,17 @@ pub fn fills_leave_the_same_answers(sequence: Sequence<Int>, a: Fill, b: Fill) -
   a_second = other.fill(a.blank, a.parts)
   spec ab = TwoFills {
     base: sequence.layout,
-    first: a.filling(a_first),
+    first: a.filling(a_first, sequence.layout),
     once: after_a,
-    second: b.filling(b_second),
+    second: b.filling(b_second, sequence.layout),
     twice: one.layout,
   }
 
   spec ba = TwoFills {
     base: sequence.layout,
-    first: b.filling(b_first),
+    first: b.filling(b_first, sequence.layout),
     once: after_b,
-    second: a.filling(a_second),
+    second: a.filling(a_second, sequence.layout),
     twice: other.layout,
   }
 
@@ -97,8 +97,8 @@ spec fn agree_on_old(one: Sequence<Int>, other: Sequence<Int>, earlier: Sequence
       if earlier.has(item) { one.range(item) == other.range(item) }
     })
     and every blank: Blank {
-      if has_blank(earlier.entries(), blank) {
-        one.layout.room_bounds(blank.first_gap) == other.layout.room_bounds(blank.first_gap)
+      if has_blank(earlier.entries(), blank) and has_blank(one.entries(), blank) {
+        one.room_of(blank) == other.room_of(blank)
       }
     }
 }
@@ -115,10 +115,7 @@ spec fn agree_on_new(
   in_one.items.size == in_other.items.size
     and in_one.blanks.size == in_other.blanks.size
     and (every n, item in in_one.items { one.range(item) == other.range(in_other.items[n]) })
-    and every n, blank in in_one.blanks {
-      one.layout.room_bounds(blank.first_gap)
-        == other.layout.room_bounds(in_other.blanks[n].first_gap)
-    }
+    and every n, blank in in_one.blanks { one.room_of(blank) == other.room_of(in_other.blanks[n]) }
 }
 
 // The entries without their blanks' handles, which do depend on the order of the calls.
@@ -250,7 +247,7 @@ fn add(edit sequence: Sequence<Int>, target: Blank?, parts: List<Part<Int>>) -> 
       if part is :blank(_) {
         added.blanks.get(count_blanks(parts[..at])) is some(handle)
           and has_blank(sequence.entries(), handle)
-          and sequence.layout.room_bounds(handle.first_gap).is_within(part.bounds())
+          and sequence.room_of(handle).is_within(part.bounds())
       }
     }
   }
@@ -401,13 +398,13 @@ pub fn installments_do_not_nest(
   for installment in installments {
     invariant sequence.layout.section_count()
       <= (old sequence).layout.section_count()
-        + if sequence.layout.is_leaf(rest.first_gap) { 1 } else { 0 }
+        + if sequence.layout.is_leaf(rest.gap_in(sequence.layout)) { 1 } else { 0 }
 
     var parts = installment.items.map(value => Part<Int>.item(value))
     parts.push(:blank(installment.rest))
     spec (earlier, fill) = (sequence.layout, Fill { blank: rest, parts })
     added = sequence.fill(rest, parts) catch _ { continue }
-    proof layout.installment_goes_on(sequence.layout, fill.filling(added), earlier)
+    proof layout.installment_goes_on(sequence.layout, fill.filling(added, earlier), earlier)
     rest = added.blanks[0]
   }
 }
@@ -462,7 +459,7 @@ pub fn awaited_blank_comes_first(
   added = handles_from(edit sequence, request)
   if not has_given(added, handle) { return none }
   proof if handle is :blank(given_blank) {
-    layout.end_is_in_order(sequence.layout, given_blank.place())
+    layout.gap_is_in_order(sequence.layout, given_blank.place())
   }
 
   for change in changes {
@@ -473,10 +470,10 @@ pub fn awaited_blank_comes_first(
 
   blank = try sequence.waiting_on(handle)
   proof if sequence.is_ending(ending) {
-    layout.end_is_gap_start(sequence.layout, blank.place(), ending.lengths)
+    layout.gap_starts_at_place(sequence.layout, blank.place(), ending.lengths)
     layout.preceding_gap_ends_first(
       sequence.layout,
-      blank.first_gap,
+      blank.gap_in(sequence.layout),
       handle.place(),
       ending.lengths,
     )
@@ -589,10 +586,10 @@ pub proof fn position_holds(sequence: Sequence<Int>, handle: Handle, ending: [In
 pub proof fn room_holds(sequence: Sequence<Int>, blank: Blank, ending: [Int]) {
   require has_blank(sequence.entries(), blank), sequence.layout.is_ending(ending)
 
-  spec final = sequence.layout.final_gap(blank.first_gap, ending)
-  claim sequence.layout.room_bounds(blank.first_gap).has(final)
+  spec final = sequence.layout.final_gap(blank.gap_in(sequence.layout), ending)
+  claim sequence.room_of(blank).has(final)
 
-  layout.room_holds(sequence.layout, ending, blank.first_gap)
+  layout.room_holds(sequence.layout, ending, blank.gap_in(sequence.layout))
 }
 
 // No sequence is a dead end: there's always a way to finish it that keeps every limit.
@@ -623,7 +620,7 @@ pub fn ending_can_be_followed(edit sequence: Sequence<Int>, fill: Fill, ending: 
   added = sequence.fill(fill.blank, fill.parts)
   proof layout.ending_carries_on(
     sequence.layout,
-    fill.filling(added),
+    fill.filling(added, old sequence.layout),
     old sequence.layout,
     ending.lengths,
   )

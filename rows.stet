@@ -60,7 +60,7 @@ spec fn end_with<T: Owned>(rows: [Row<T>], entries: [Entry<T>]) -> Bool {
 spec fn Row.is_in(self, tree: Layout) -> Bool {
   match self {
     :item(item, _) => tree.has_place(item.place)
-    :blank(blank) => blank.first_gap != layout.root and tree.is_open(blank.first_gap)
+    :blank(blank) => tree.has_gap_at(blank.place())
   }
 }
 
@@ -68,12 +68,12 @@ spec fn Row.is_in(self, tree: Layout) -> Bool {
 spec fn Row.final_start(self, tree: Layout, ending: Ending) -> Int {
   match self {
     :item(item, _) => tree.final_position(item.place, ending.lengths)
-    :blank(blank) => tree.gap_start(blank.first_gap, ending.lengths)
+    :blank(blank) => tree.gap_start(blank.gap_in(tree), ending.lengths)
   }
 }
 
 internal spec fn Row.final_length(self, tree: Layout, ending: Ending) -> Int {
-  if self is :blank(blank) { tree.final_gap(blank.first_gap, ending.lengths) } else { 1 }
+  if self is :blank(blank) { tree.final_gap(blank.gap_in(tree), ending.lengths) } else { 1 }
 }
 
 // The rows lie end to end, in their order, and cover just the positions between two points.

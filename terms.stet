@@ -48,13 +48,18 @@ internal spec fn Sequence.range_of(self, handle: Handle) -> Bounds {
   @layout.offset_bounds(handle.place())
 }
 
+// For an open blank.
+internal spec fn Sequence.room_of(self, blank: Blank) -> Bounds {
+  @layout.room_bounds(blank.gap_in(@layout))
+}
+
 internal spec fn Sequence.is_ending(self, ending: Ending) -> Bool {
   @layout.is_ending(ending.lengths)
 }
 
 // How many items an open blank gets in an ending.
 internal spec fn Sequence.final_length(self, blank: Blank, ending: Ending) -> Int {
-  @layout.final_gap(blank.first_gap, ending.lengths)
+  @layout.final_gap(blank.gap_in(@layout), ending.lengths)
 }
 
 // How many items come before an item or a blank in an ending.
@@ -83,13 +88,22 @@ internal spec fn Sequence.refines(self, earlier: Sequence<T>, filled: Blank?) ->
     }
 }
 
+// The blanks that were open in an earlier sequence, apart from one, have the same gaps.
+internal spec fn Sequence.keeps_gaps(self, earlier: Sequence<T>, filled: Blank) -> Bool {
+  every blank: Blank {
+    if has_blank(earlier.entries(), blank) and blank != filled {
+      blank.gap_in(@layout) == blank.gap_in(earlier.layout)
+    }
+  }
+}
+
 // The nth handle is for the nth blank in the parts. It has room for just what the limits given for
 // that blank allow, of the room that the other parts leave.
 internal spec fn Sequence.binds(self, handles: [Blank], parts: [Part<T>], room: Bounds) -> Bool {
   every at, part in parts {
     if part is :blank(_) {
       handles.get(count_blanks(parts[..at])) is some(handle)
-        and @layout.room_bounds(handle.first_gap) == given.share_of(room, parts, at)
+        and @room_of(handle) == given.share_of(room, parts, at)
     }
   }
 }
@@ -101,9 +115,13 @@ internal spec fn shapes_of<T: Owned>(parts: [Part<T>]) -> [Shape] {
   parts.map(part => shape_of(part))
 }
 
-internal spec fn filling_of<T: Owned>(blank: Blank, parts: [Part<T>], added: Added) -> Filling {
+internal spec fn filling_of<T: Owned>(
+  gap: layout.SectionId,
+  parts: [Part<T>],
+  added: Added,
+) -> Filling {
   Filling {
-    gap: blank.first_gap,
+    gap,
     shapes: shapes_of(parts),
     places: added.items.map(item => item.place),
     gaps: added.blanks.map(handle => handle.first_gap),
@@ -140,7 +158,7 @@ internal spec fn Sequence.only_watches_differ(self, earlier: Sequence<T>) -> Boo
 
 // For an open blank. It isn't before itself, or before a blank that it's inside.
 internal spec fn Sequence.is_before(self, blank: Blank, handle: Handle) -> Bool {
-  @layout.precedes(blank.first_gap, handle.place().section, handle.place().children)
+  @layout.precedes(blank.gap_in(@layout), handle.place().section, handle.place().children)
 }
 
 // It's open, it's before the handle, and its own position is certain.

@@ -16,8 +16,7 @@ spec fn is_bound(sequence: Sequence<Int>, inside: [Blank], count: Int, allowed: 
 }
 
 proof fn starts_within(sequence: Sequence<Int>, blank: Blank, allowed: Bounds) {
-  require has_blank(sequence.entries(), blank),
-    sequence.layout.room_bounds(blank.first_gap).is_within(allowed)
+  require has_blank(sequence.entries(), blank), sequence.room_of(blank).is_within(allowed)
   claim is_bound(sequence, [blank], 0, allowed)
 
   prove every ending: Ending {

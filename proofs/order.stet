@@ -2,7 +2,9 @@
 
 part of proved
 
-spec fn Fill.filling(self, added: Added) -> Filling { blanks.filling_of(@blank, @parts, added) }
+spec fn Fill.filling(self, added: Added, earlier: layout.Layout) -> Filling {
+  blanks.filling_of(@blank.gap_in(earlier), @parts, added)
+}
 
 spec fn outline_of(parts: [Part<Int>]) -> [Int?] {
   parts.map(part => if part is :item(value) { some(value) } else { none })
@@ -74,6 +76,12 @@ proof fn old_answers_agree(
 ) {
   require ab.is_swap_of(ba), identical(ab.base, earlier.layout)
   require identical(ab.twice, one.layout), identical(ba.twice, other.layout)
+  require every blank: Blank {
+    if has_blank(earlier.entries(), blank) and has_blank(one.entries(), blank) {
+      blank.gap_in(one.layout) == blank.gap_in(earlier.layout) == blank.gap_in(other.layout)
+    }
+  }
+
   claim agree_on_old(one, other, earlier)
 
   layout.swap_keeps_the_rest(ab, ba)
@@ -88,7 +96,9 @@ proof fn new_answers_agree(
   ab: TwoFills,
   ba: TwoFills,
 ) {
-  require ab.is_swap_of(ba), ab.first == fill.filling(in_one), ba.second == fill.filling(in_other)
+  require ab.is_swap_of(ba),
+    ab.first == fill.filling(in_one, ab.base),
+    ba.second == fill.filling(in_other, ab.base)
   require identical(ab.twice, one.layout), identical(ba.twice, other.layout)
   claim agree_on_new(one, in_one, other, in_other)
 

@@ -87,9 +87,9 @@ proof fn endings_carry_back(now: Layout, filling: Filling, earlier: Layout) {
 }
 
 proof fn totals_by_gap(now: Layout, handles: [Blank], gaps: [Size]) {
-  require backlog.have_gaps(handles, gaps), handles.size == gaps.size
+  require handles.size == gaps.size, every n, blank in handles { blank.gap_in(now) == gaps[n] }
   claim every ending: Ending {
-    handles.sum(blank => now.final_gap(blank.first_gap, ending.lengths))
+    handles.sum(blank => now.final_gap(blank.gap_in(now), ending.lengths))
       == gaps.sum(gap => now.final_gap(gap, ending.lengths))
   }
 
@@ -107,25 +107,47 @@ proof fn gaps_stay_covered<T: Owned>(
   earlier: Layout,
 ) {
   require tree.is_after(filling, earlier), then.covers(earlier)
-  require backlog.have_gaps(added, filling.gaps)
+  require every n, blank in added { filling.gaps.get(n) == blank.gap_in(tree) }
   require every n, gap in filling.gaps { n < added.size or gap == layout.root }
   require every blank in added { has_blank(now.entries(), blank) }
   require every blank: Blank {
-    if has_blank(then.entries(), blank) and blank.first_gap != filling.gap {
-      has_blank(now.entries(), blank)
+    if has_blank(then.entries(), blank) and blank.gap_in(earlier) != filling.gap {
+      has_blank(now.entries(), blank) and blank.gap_in(tree) == blank.gap_in(earlier)
     }
   }
 
   claim now.covers(tree)
 
   prove every gap: Size {
-    if gap != layout.root and tree.is_open(gap) { now.has_gap(gap) }
+    if gap != layout.root and tree.is_open(gap) { now.has_gap_in(tree, gap) }
   } by {
     layout.open_gap_is_old_or_given(tree, filling, earlier, gap)
     if filling.gaps.find(gap) is none {
-      at = then.entries().find_where(entry => entry is :blank(blank) and blank.first_gap == gap)
+      at = then.entries()
+          .find_where(entry => entry is :blank(blank) and blank.gap_in(earlier) == gap)
         else 0
       prove then.entries()[at] is :blank(blank) and has_blank(then.entries(), blank)
     }
   }
+}
+
+// The blank that has an open gap was made with that gap, or with its parent's.
+proof fn gap_has_blank<T: Owned>(sequence: Sequence<T>, gap: Size) {
+  spec tree = sequence.layout
+
+  require gap != layout.root, tree.is_open(gap)
+
+  claim any blank: Blank {
+    has_blank(sequence.entries(), blank)
+      and blank.gap_in(tree) == gap
+      and (blank.first_gap == gap or blank.first_gap == tree.parent_of(gap))
+  }
+
+  entries = sequence.entries()
+  at = entries.find_where(entry => entry is :blank(blank) and blank.gap_in(tree) == gap) else 0
+  prove sequence.backlog.has_gap_in(tree, gap)
+  prove entries[at] is :blank(blank)
+    and has_blank(entries, blank)
+    and blank.gap_in(tree) == gap
+    and tree.has_gap_at(blank.place())
 }

@@ -148,9 +148,3 @@ pub proof fn fill_keeps_positions(layout: Layout, filling: Filling, earlier: Lay
     positions_are_kept(layout, filling, earlier, ending.lengths)
   }
 }
-
-// A place at the end of a section is where its gap starts.
-pub proof fn end_is_gap_start(layout: Layout, place: Place, lengths: [Int]) {
-  require layout.is_valid(), layout.is_end(place)
-  claim layout.final_position(place, lengths) == layout.gap_start(place.section, lengths)
-}

@@ -2,8 +2,8 @@
 
 part of layout
 
-pub proof fn end_is_in_order(layout: Layout, place: Place) {
-  require layout.is_valid(), layout.is_end(place)
+pub proof fn gap_is_in_order(layout: Layout, place: Place) {
+  require layout.is_valid(), layout.starts_in_order(), layout.has_gap_at(place)
   claim layout.is_in_order(place)
 }
 

@@ -3,12 +3,13 @@
 part of blanks
 
 // The handles are those of a filling, which for an append has one more blank than the parts.
-spec fn Added.is_from<T: Owned>(self, parts: [Part<T>], filling: Filling) -> Bool {
+spec fn Added.is_from<T: Owned>(self, parts: [Part<T>], filling: Filling, now: Layout) -> Bool {
   parts.size <= filling.shapes.size
     and are_shapes_of(filling.shapes[..parts.size], parts)
     and @blanks.size == count_blanks(parts)
     and @items.size == parts.size - @blanks.size
     and backlog.have_gaps(@blanks, filling.gaps)
+    and (every blank in @blanks { now.is_open(blank.first_gap) })
     and every n, item in @items { filling.places.get(n) == item.place }
 }
 
@@ -20,7 +21,7 @@ proof fn row_is_part<T: Owned>(
   at: Int,
   ending: Ending,
 ) {
-  require added.is_from(parts, filling), 0 <= at < parts.size
+  require added.is_from(parts, filling, now), 0 <= at < parts.size
 
   spec row = rows_of(parts, added.items, added.blanks)[at]
   claim row.final_start(now, ending) == now.part_start(filling, at, ending.lengths)
@@ -39,7 +40,7 @@ proof fn new_rows_meet<T: Owned>(
 ) {
   require now.is_after(filling, earlier),
     now.is_ending(ending.lengths),
-    added.is_from(parts, filling)
+    added.is_from(parts, filling, now)
 
   spec rows = rows_of(parts, added.items, added.blanks)
   spec from = earlier.gap_start(filling.gap, ending.lengths)
@@ -67,13 +68,14 @@ proof fn old_rows_stay<T: Owned>(
 ) {
   require now.is_after(filling, earlier), now.is_ending(ending.lengths)
   require every row in rows {
-    row.is_in(earlier) and not (row is :blank(blank) and blank.first_gap == filling.gap)
+    row.is_in(earlier) and not (row is :blank(blank) and blank.gap_in(earlier) == filling.gap)
   }
 
   require lie_between(rows, from, to, earlier, ending)
   claim lie_between(rows, from, to, now, ending)
 
   // Each row keeps its length, and its start.
+  layout.other_gaps_stay(now, filling, earlier)
   layout.ending_carries_back(now, filling, earlier, ending.lengths)
   layout.positions_are_kept(now, filling, earlier, ending.lengths)
 }
@@ -117,7 +119,9 @@ proof fn extend_keeps_layout<T: Owned>(
   filling: Filling,
   earlier: Layout,
 ) {
-  require now.is_after(filling, earlier), added.is_from(parts, filling), are_laid_out(rows, earlier)
+  require now.is_after(filling, earlier),
+    added.is_from(parts, filling, now),
+    are_laid_out(rows, earlier)
   require filling.gap == layout.root,
     filling.shapes.get(parts.size) is some(:blank(_)),
     filling.gaps.get(added.blanks.size) == layout.root
@@ -125,12 +129,11 @@ proof fn extend_keeps_layout<T: Owned>(
   spec new_rows = rows_of(parts, added.items, added.blanks)
 
   require every item in added.items { now.has_place(item.place) }
-  require every blank in added.blanks {
-    blank.first_gap != layout.root and now.is_open(blank.first_gap)
-  }
+  require every blank in added.blanks { now.has_gap_at(blank.place()) }
 
   claim are_laid_out(rows + new_rows, now)
 
+  layout.other_gaps_stay(now, filling, earlier)
   prove every ending: Ending {
     if now.is_ending(ending.lengths) {
       lie_between(rows + new_rows, 0, now.gap_start(layout.root, ending.lengths), now, ending)
@@ -152,16 +155,16 @@ proof fn fill_keeps_layout<T: Owned>(
   filling: Filling,
   earlier: Layout,
 ) {
-  require now.is_after(filling, earlier), added.is_from(parts, filling), are_laid_out(rows, earlier)
+  require now.is_after(filling, earlier),
+    added.is_from(parts, filling, now),
+    are_laid_out(rows, earlier)
   require 0 <= cut < rows.size, filling.shapes.size == parts.size
   require every at, row in rows {
-    (row is :blank(blank) and blank.first_gap == filling.gap) == (at == cut)
+    (row is :blank(blank) and blank.gap_in(earlier) == filling.gap) == (at == cut)
   }
 
   require every item in added.items { now.has_place(item.place) }
-  require every blank in added.blanks {
-    blank.first_gap != layout.root and now.is_open(blank.first_gap)
-  }
+  require every blank in added.blanks { now.has_gap_at(blank.place()) }
 
   spec new_rows = rows_of(parts, added.items, added.blanks)
   spec spliced = rows[..cut] + new_rows + rows[cut + 1..]
@@ -169,6 +172,7 @@ proof fn fill_keeps_layout<T: Owned>(
 
   prove every row in rows { row.is_in(earlier) }
   prove filling.gap != layout.root
+  layout.other_gaps_stay(now, filling, earlier)
   prove every ending: Ending {
     if now.is_ending(ending.lengths) {
       lie_between(spliced, 0, now.gap_start(layout.root, ending.lengths), now, ending)
@@ -198,6 +202,45 @@ proof fn fill_keeps_layout<T: Owned>(
   }
 }
 
+proof fn revision_keeps_layout<T: Owned>(
+  now: Layout,
+  rows: [Row<T>],
+  filling: Filling,
+  earlier: Layout,
+) {
+  require now.is_after(filling, earlier),
+    filling.is_revision(),
+    filling.gap != layout.root,
+    are_laid_out(rows, earlier)
+  claim are_laid_out(rows, now)
+
+  layout.other_gaps_stay(now, filling, earlier)
+  prove every row in rows { row.is_in(now) } by {
+    if row is :blank(blank) and blank.gap_in(earlier) == filling.gap {
+      layout.revised_gap_is_found(now, filling, earlier, blank.place())
+    }
+  }
+
+  prove every ending: Ending {
+    if now.is_ending(ending.lengths) {
+      lie_between(rows, 0, now.gap_start(layout.root, ending.lengths), now, ending)
+    }
+  } by {
+    layout.ending_carries_back(now, filling, earlier, ending.lengths)
+    layout.positions_are_kept(now, filling, earlier, ending.lengths)
+    prove every row in rows {
+      row.final_start(now, ending) == row.final_start(earlier, ending)
+        and row.final_length(now, ending) == row.final_length(earlier, ending)
+    } by {
+      if row is :blank(blank) and blank.gap_in(earlier) == filling.gap {
+        layout.revised_gap_is_found(now, filling, earlier, blank.place())
+        layout.gap_starts_at_place(earlier, blank.place(), ending.lengths)
+        layout.gap_starts_at_place(now, blank.place(), ending.lengths)
+      }
+    }
+  }
+}
+
 proof fn rows_are_entries<T: Owned>(parts: [Part<T>], items: [Item], handles: [Blank]) {
   require handles.size == count_blanks(parts), items.size == parts.size - handles.size
   claim every at, entry in entries_of(parts, handles) {
@@ -224,6 +267,7 @@ proof fn fill_keeps_entries<T: Owned>(
   blank: Blank,
   parts: [Part<T>],
   added: Added,
+  tree: Layout,
 ) {
   require end_with(rows, entries), has_blank(entries, blank)
   require added.blanks.size == count_blanks(parts),
@@ -233,7 +277,7 @@ proof fn fill_keeps_entries<T: Owned>(
 
   require not has_blank(after, blank)
   require every other: Blank {
-    if has_blank(entries, other) and other.first_gap == blank.first_gap { other == blank }
+    if has_blank(entries, other) and other.gap_in(tree) == blank.gap_in(tree) { other == blank }
   }
 
   spec new_rows = rows_of(parts, added.items, added.blanks)
@@ -242,7 +286,7 @@ proof fn fill_keeps_entries<T: Owned>(
   claim end_with(with_filling(rows, blank, new_rows), after)
   claim with_filling(rows, blank, new_rows).size - after.size == rows.size - entries.size
   claim every at, row in rows {
-    (row is :blank(other) and other.first_gap == blank.first_gap) == (at == cut)
+    (row is :blank(other) and other.gap_in(tree) == blank.gap_in(tree)) == (at == cut)
   }
 
   rows_are_entries(parts, added.items, added.blanks)
@@ -335,6 +379,7 @@ internal proof fn open_blank_follows_rows<T: Owned>(sequence: Sequence<T>, blank
     }
   } by {
     starts_after_total(sequence.rows, sequence.layout, at, ending)
+    layout.gap_starts_at_place(sequence.layout, blank.place(), ending.lengths)
   }
 
   prove sequence.entries()[at - sequence.released_count()].as_blank() == blank

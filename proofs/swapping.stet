@@ -296,6 +296,8 @@ pub proof fn swap_keeps_the_new(one: TwoFills, other: TwoFills) {
   }
 
   claim one.first.gaps.size == other.second.gaps.size
+  claim every gap in one.first.gaps { one.twice.is_open(gap) }
+  claim every gap in other.second.gaps { other.twice.is_open(gap) }
   claim every n, gap in one.first.gaps {
     one.twice.room_bounds(gap) == other.twice.room_bounds(other.second.gaps[n])
   } by {

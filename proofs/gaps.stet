@@ -1,0 +1,83 @@
+// Why an open blank's gap can always be found from the place where it starts.
+
+part of layout
+
+// A fill or a revision leaves the gaps of the other blanks where they were.
+pub proof fn other_gaps_stay(layout: Layout, filling: Filling, earlier: Layout) {
+  require layout.is_after(filling, earlier)
+  claim every place: Place {
+    if earlier.has_gap_at(place) and earlier.gap_from(place) != filling.gap {
+      layout.has_gap_at(place)
+        and layout.gap_from(place) == earlier.gap_from(place)
+        and not filling.gaps.has(place.section)
+        and not filling.gaps.has(layout.gap_from(place))
+    }
+  } by {
+    if earlier.has_gap_at(place) and earlier.gap_from(place) != filling.gap {
+      other_gap_stays(layout, filling, earlier, place)
+    }
+  }
+}
+
+proof fn other_gap_stays(layout: Layout, filling: Filling, earlier: Layout, place: Place) {
+  require layout.is_after(filling, earlier), earlier.has_gap_at(place)
+  require earlier.gap_from(place) != filling.gap
+  claim layout.gap_from(place) == earlier.gap_from(place)
+  claim layout.has_gap_at(place)
+  claim not filling.gaps.has(place.section) and not filling.gaps.has(layout.gap_from(place))
+
+  gap = earlier.gap_from(place)
+  if gap != place.section { prove layout.is_in_parent(gap) }
+}
+
+// The revised blank's gap stays where it was too, or else is a new child that starts there.
+pub proof fn revised_gap_is_found(layout: Layout, filling: Filling, earlier: Layout, place: Place) {
+  require layout.is_after(filling, earlier), filling.is_revision()
+  require earlier.has_gap_at(place), earlier.gap_from(place) == filling.gap
+  claim filling.places.size == 0 and filling.gaps == [layout.gap_from(place)]
+  claim layout.has_gap_at(place)
+
+  prove blanks_in(filling.shapes) == 1
+
+  if earlier.written_of(filling).size == 1 {
+    prove layout.is_in_parent(earlier.sections.size)
+    prove layout.sections[earlier.sections.size].start == place
+  } else if filling.gap != place.section {
+    prove layout.is_in_parent(filling.gap)
+  }
+}
+
+// In any ending, a gap starts at its blank's place.
+pub proof fn gap_starts_at_place(layout: Layout, place: Place, lengths: [Int]) {
+  require layout.is_valid(), layout.has_gap_at(place)
+  claim layout.final_position(place, lengths) == layout.gap_start(layout.gap_from(place), lengths)
+}
+
+// So one is certain just when the other is, and the same gaps come before both.
+pub proof fn gaps_are_at_places(layout: Layout) {
+  require layout.is_valid()
+  claim every place: Place {
+    if layout.has_gap_at(place) { layout.gap_is_at(place) }
+  } by {
+    if layout.has_gap_at(place) { gap_is_at_place(layout, place) }
+  }
+}
+
+pub spec fn Layout.gap_is_at(self, place: Place) -> Bool {
+  gap = @gap_from(place)
+  @has_certain_gap(gap) == @offset_bounds(place).is_exact() and every other: SectionId {
+    @precedes(other, gap, @child_count(gap)) == @precedes(other, place.section, place.children)
+  }
+}
+
+proof fn gap_is_at_place(layout: Layout, place: Place) {
+  require layout.is_valid(), layout.has_gap_at(place)
+  claim layout.gap_is_at(place)
+
+  gap = layout.gap_from(place)
+  place_is_point(layout, place)
+  if gap != place.section {
+    ends_fit(layout, gap)
+    offset_is_framed(layout, gap, 0, 0)
+  }
+}
