@@ -126,6 +126,7 @@ spec fn outline(entries: [Entry<Int>]) -> [Int?] {
 pub type Change =
   | extend(List<Part<Int>>)
   | fill(Blank, List<Part<Int>>)
+  | revise(Blank, Limits)
   | release
   | watch(Handle)
   | collect
@@ -143,6 +144,7 @@ fn apply(edit sequence: Sequence<Int>, change: Change) {
   match change {
     :extend(parts) => _ = sequence.extend(parts)
     :fill(blank, parts) => _ = sequence.fill(blank, parts) catch _ { return }
+    :revise(blank, limits) => sequence.revise(blank, limits) catch _ { return }
     :release => _ = sequence.release()
     :watch(handle) => sequence.watch(handle)
     :collect => _ = sequence.collect()
@@ -273,6 +275,7 @@ fn Run.step(edit self, change: Change) {
   match change {
     :extend(parts) => _ = @add(none, parts)
     :fill(blank, parts) => _ = @add(blank, parts)
+    :revise(blank, limits) => @sequence.revise(blank, limits) catch _ { return }
     :release => @release()
     :watch(handle) => @sequence.watch(handle)
     :collect => _ = @sequence.collect()
@@ -344,10 +347,38 @@ pub fn limits_are_kept(
 
   :blank(limits) = parts.get(at) else return true
   first = add(edit sequence, target, parts) else return true
-  var inside: List<Blank> = [first.blanks[parts[..at].count(part => part is :blank(_))]]
-  var count = 0
-  spec allowed = parts[at].bounds()
-  proof starts_within(sequence, inside[0], allowed)
+  blank = first.blanks[parts[..at].count(part => part is :blank(_))]
+  ends_within(edit sequence, blank, limits, changes)
+}
+
+// It's also within the limits of each revision that was accepted, and so of the last.
+pub fn revision_is_kept(
+  edit sequence: Sequence<Int>,
+  blank: Blank,
+  limits: Limits,
+  changes: [Change],
+) -> Bool {
+  claim result
+
+  sequence.revise(blank, limits) catch _ { return true }
+  ends_within(edit sequence, blank, limits, changes)
+}
+
+// Makes the changes, and counts the items that go into a blank. It returns false if they finish
+// that blank, with a count that's outside the limits.
+fn ends_within(
+  edit sequence: Sequence<Int>,
+  outer: Blank,
+  limits: Limits,
+  changes: [Change],
+) -> Bool {
+  spec allowed = Bounds { min: limits.min, max: limits.max }
+
+  proved require has_blank(sequence.entries(), outer) and sequence.room_of(outer).is_within(allowed)
+  claim result
+
+  var inside: List<Blank> = [outer], count = 0
+  proof starts_within(sequence, outer, allowed)
   for change in changes {
     invariant is_bound(sequence, inside, count, allowed)
 
@@ -367,6 +398,10 @@ pub fn limits_are_kept(
         } else {
           proof stays_bound(sequence, earlier, blank, inside, count, allowed)
         }
+      }
+      :revise(blank, revised) => {
+        sequence.revise(blank, revised) catch _ { continue }
+        proof stays_bound(sequence, earlier, none, inside, count, allowed)
       }
       :release => _ = sequence.release()
       :watch(handle) => sequence.watch(handle)
@@ -508,13 +543,14 @@ pub fn handles_keep_their_owner(
 }
 
 // Whichever call gave out a blank, it has no room in a sequence with another id, and can't be
-// filled there or change anything.
+// filled or revised there, or change anything.
 pub fn blank_does_nothing_elsewhere(
   edit giver: Sequence<Int>,
   request: Request,
   at: Size,
   edit other: Sequence<Int>,
   parts: List<Part<Int>>,
+  limits: Limits?,
 ) -> Bool {
   proved require giver.id != other.id
   claim identical(other, old other) and if succeeds { result }
@@ -522,7 +558,12 @@ pub fn blank_does_nothing_elsewhere(
   added = handles_from(edit giver, request)
   blank = added.blanks.get(at) else return true
   if other.room(blank) is not none { return false }
-  _ = other.fill(blank, parts) catch _ { return true }
+  if limits is some(revised) {
+    other.revise(blank, revised) catch _ { return true }
+  } else {
+    _ = other.fill(blank, parts) catch _ { return true }
+  }
+
   false
 }
 
