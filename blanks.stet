@@ -352,6 +352,13 @@ pub fn Sequence.revise(edit self, blank: Blank, limits: Limits = Limits {}) fail
   claim if succeeds { @room_of(blank) == allowed.overlap(old_room) }
   claim @refines(old self, none)
 
+  // Each way of finishing that keeps the new limits is left, so no range narrows more than it must.
+  claim every ending: Ending {
+    if (old @layout).is_ending_with(blank.gap_in(old @layout), allowed, ending.lengths) {
+      @is_ending(ending)
+    }
+  }
+
   if not @owns_blank(blank) { fail :other_sequence }
   if not @backlog.is_open(blank) { fail :not_open }
   gap = @layout.gap_at(blank.place())
@@ -378,6 +385,7 @@ pub fn Sequence.revise(edit self, blank: Blank, limits: Limits = Limits {}) fail
   proof layout.fill_keeps_positions(@layout, filling, old @layout)
   proof layout.fill_keeps_order(@layout, filling, old @layout)
   proof gaps_stay_covered(@backlog, @backlog, [blank], @layout, filling, old @layout)
+  proof layout.revision_keeps_endings(@layout, filling, old @layout)
   proof revision_keeps_layout(@layout, @rows, filling, old @layout)
 }
 

@@ -53,6 +53,13 @@ pub spec fn Layout.final_gap(self, gap: SectionId, lengths: [Int]) -> Int {
   (lengths.get(gap) else 0) - section.final_written(lengths)
 }
 
+// It's an ending, and gives a gap one of the allowed lengths. It has the same for the next section
+// to be made, which means nothing yet, since a revision may move that gap there.
+pub spec fn Layout.is_ending_with(self, gap: SectionId, allowed: Bounds, lengths: [Int]) -> Bool {
+  length = @final_gap(gap, lengths)
+  @is_ending(lengths) and allowed.has(length) and lengths.get(@sections.size) == length
+}
+
 // How many items come before a section's gap in an ending.
 pub spec fn Layout.gap_start(self, gap: SectionId, lengths: [Int]) -> Int {
   section = @sections.get(gap) else return 0

@@ -163,6 +163,37 @@ pub proof fn ending_carries_on(layout: Layout, filling: Filling, earlier: Layout
   }
 }
 
+// A revision leaves each ending that gives the gap a length within its limits.
+pub proof fn revision_keeps_endings(layout: Layout, filling: Filling, earlier: Layout) {
+  require layout.is_after(filling, earlier), filling.is_revision()
+  claim every ending: Ending {
+    if earlier.is_ending_with(filling.gap, bounds_of(filling.shapes), ending.lengths) {
+      layout.is_ending(ending.lengths)
+    }
+  } by {
+    if earlier.is_ending_with(filling.gap, bounds_of(filling.shapes), ending.lengths) {
+      revision_keeps_ending(layout, filling, earlier, ending.lengths)
+    }
+  }
+}
+
+proof fn revision_keeps_ending(layout: Layout, filling: Filling, earlier: Layout, lengths: [Int]) {
+  require layout.is_after(filling, earlier), filling.is_revision()
+  require earlier.is_ending_with(filling.gap, bounds_of(filling.shapes), lengths)
+  claim layout.is_ending(lengths)
+
+  prove blanks_in(filling.shapes) == 1
+  prove every id, section in layout.sections { section.can_end(lengths[id], lengths) } by {
+    if id < earlier.sections.size {
+      children_are_kept(layout, earlier, id, earlier.sections[id].child_ids.size, lengths)
+    }
+
+    if layout.sections.size > earlier.sections.size {
+      prove layout.is_in_parent(earlier.sections.size)
+    }
+  }
+}
+
 // An installment adds no section to a leaf. If it does add one, the rest goes on in that, a new
 // leaf.
 pub proof fn installment_goes_on(layout: Layout, filling: Filling, earlier: Layout) {
