@@ -359,6 +359,9 @@ pub fn Sequence.revise(edit self, blank: Blank, limits: Limits = Limits {}) fail
     }
   }
 
+  // Revisions don't pile up.
+  claim @layout.goes_on(blank.gap_in(@layout), old @layout, blank.gap_in(old @layout))
+
   if not @owns_blank(blank) { fail :other_sequence }
   if not @backlog.is_open(blank) { fail :not_open }
   gap = @layout.gap_at(blank.place())
@@ -386,6 +389,7 @@ pub fn Sequence.revise(edit self, blank: Blank, limits: Limits = Limits {}) fail
   proof layout.fill_keeps_order(@layout, filling, old @layout)
   proof gaps_stay_covered(@backlog, @backlog, [blank], @layout, filling, old @layout)
   proof layout.revision_keeps_endings(@layout, filling, old @layout)
+  proof layout.installment_goes_on(@layout, filling, old @layout)
   proof revision_keeps_layout(@layout, @rows, filling, old @layout)
 }
 
@@ -457,9 +461,7 @@ pub fn Sequence.waiting_on(self, handle: Handle) -> Blank? {
 
   // If no blank was made with that gap, a revision has moved one there from its parent's.
   proof gap_has_blank(self, gap)
-  blank = @backlog.blank_of(gap) else @backlog.blank_of(@layout.parent_of(gap)) else never
-  prove blank.gap_in(@layout) == gap
-  blank
+  @backlog.blank_of(gap) else @backlog.blank_of(@layout.parent_of(gap)) else never
 }
 
 // Has `collect` return an item or a blank once its position is certain, which it may be already.

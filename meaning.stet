@@ -108,6 +108,14 @@ pub spec fn Layout.is_leaf(self, id: SectionId) -> Bool {
   @sections.get(id) is some(section) and section.children.spans.size == 0
 }
 
+// Since an earlier layout, a worker has gone on from one gap to another. That adds no section to a
+// leaf. If it does add one, the worker goes on in that, a new leaf.
+pub spec fn Layout.goes_on(self, gap: SectionId, earlier: Layout, earlier_gap: SectionId) -> Bool {
+  added = @section_count() - earlier.section_count()
+  if earlier.is_leaf(earlier_gap) { return added == 0 and @is_leaf(gap) }
+  added == 0 or (added == 1 and @is_leaf(gap))
+}
+
 pub spec fn Layout.length_bounds(self) -> Bounds {
   section = @sections.get(root) else return unlimited()
   section.bounds_written()

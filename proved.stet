@@ -420,20 +420,27 @@ fn ends_within(
 // Some items, and the limits of a blank for what's still to come.
 pub data Installment { items: List<Int>, rest: Limits }
 
-// However many installments a worker writes, and whatever their limits, they add at most one
-// section to the tree of lengths. So they don't pile up in memory, or in the way of later calls.
-pub fn installments_do_not_nest(
-  edit sequence: Sequence<Int>,
-  blank: Blank,
-  installments: [Installment],
-) {
+pub type Update = installment(Installment) | revision(Limits)
+
+// However many installments a worker writes, however often it revises what's still to come, and
+// whatever the limits, they add at most one section to the tree of lengths. So they don't pile up
+// in memory, or in the way of later calls.
+pub fn installments_do_not_nest(edit sequence: Sequence<Int>, blank: Blank, updates: [Update]) {
   claim sequence.layout.section_count() <= (old sequence).layout.section_count() + 1
 
   var rest = blank
-  for installment in installments {
+  for update in updates {
     invariant sequence.layout.section_count()
       <= (old sequence).layout.section_count()
         + if sequence.layout.is_leaf(rest.gap_in(sequence.layout)) { 1 } else { 0 }
+
+    installment = match update {
+      :installment(installment) => installment
+      :revision(limits) => {
+        sequence.revise(rest, limits) catch _ {}
+        continue
+      }
+    }
 
     var parts = installment.items.map(value => Part<Int>.item(value))
     parts.push(:blank(installment.rest))

@@ -194,16 +194,11 @@ proof fn revision_keeps_ending(layout: Layout, filling: Filling, earlier: Layout
   }
 }
 
-// An installment adds no section to a leaf. If it does add one, the rest goes on in that, a new
-// leaf.
+// This covers a revision, which is an installment with no items.
 pub proof fn installment_goes_on(layout: Layout, filling: Filling, earlier: Layout) {
   require layout.is_after(filling, earlier)
   require filling.shapes.last() is some(:blank(_)), blanks_in(filling.shapes) == 1
-
-  spec added = layout.section_count() - earlier.section_count()
-  claim filling.gaps.size == 1 and 0 <= added <= 1
-  claim if earlier.is_leaf(filling.gap) { added == 0 }
-  claim if earlier.is_leaf(filling.gap) or added == 1 { layout.is_leaf(filling.gaps[0]) }
+  claim filling.gaps.size == 1 and layout.goes_on(filling.gaps[0], earlier, filling.gap)
 }
 
 pub proof fn open_gap_is_old_or_given(
