@@ -372,10 +372,8 @@ pub fn Sequence.revise(edit self, blank: Blank, limits: Limits = Limits {}) fail
   // A room only narrows, so limits that rule out none of it never will, and needn't be kept.
   if room.overlap(length) == room { return }
 
-  // To the layout, this is a fill of one blank. The backlog doesn't change, so the handle is kept.
-  shapes: List<Shape> = [:blank(length)]
-  placed = @layout.fill(gap, shapes)
-  spec filling = Filling { gap, shapes, places: placed.items, gaps: placed.gaps }
+  @layout.revise(gap, length)
+  spec filling = (old @layout).revising(gap, length)
   if edit @watches is some(watched) {
     watched.note_write(@layout, gap, proof_only(Write { filling, earlier: old @layout }))
   }

@@ -241,6 +241,29 @@ pub fn Layout.fill(edit self, gap: SectionId, shapes: [Shape]) -> Placed {
   placed
 }
 
+// Puts limits on all that a gap takes. If the length before it in its section is known, they're
+// limits on that section. Otherwise the gap has to move to a child, as in a fill of one blank.
+pub fn Layout.revise(edit self, gap: SectionId, limits: Span) {
+  proved require @is_valid() and @is_open(gap) and gap != root and limits.bounds().is_possible()
+  proved require limits.bounds().overlap(@room_bounds(gap)).is_possible()
+  claim @is_valid() and @follows(old self)
+  claim @is_after((old self).revising(gap, limits), old self)
+
+  written = @sections[gap].written()
+  if not written.is_exact() {
+    _ = @fill(gap, [:blank(limits)])
+    return
+  }
+
+  @sections[gap].limits = @sections[gap].limits.overlap(written.plus(limits))
+  proof allowed_is_unchanged(self, old self, @sections[gap].start.section)
+  proof contents_are_allowed(old self, gap)
+  spec earlier = (old @sections)[gap]
+  proof parts_are_possible(earlier, earlier.item_count, earlier.children.spans.size)
+  prove @allowed(gap) == (old self).allowed(gap).overlap(written.bounds().plus(limits.bounds()))
+  @update_ancestors(gap)
+}
+
 fn Layout.write(edit self, id: SectionId, shapes: [Shape]) -> Placed {
   proved require every shape in shapes { shape.is_possible() }
   proved require @is_current_except(id) and @is_open(id)

@@ -419,7 +419,13 @@ spec fn Section.written_of(self, shapes: [Shape]) -> [Shape] {
 
 spec fn Layout.written_of(self, filling: Filling) -> [Shape] {
   section = @sections.get(filling.gap) else return []
-  section.written_of(filling.shapes)
+  if filling.is_merged { [] } else { section.written_of(filling.shapes) }
+}
+
+spec fn Layout.bound_by(self, filling: Filling) -> Bounds {
+  section = @sections.get(filling.gap) else return unlimited()
+  if not filling.is_merged { return section.bound_by(filling.shapes) }
+  section.bounds_written().plus(bounds_of(filling.shapes))
 }
 
 // A fill as the layout sees it, with the places of its items and the gaps of its blanks.
@@ -428,6 +434,8 @@ pub spec data Filling {
   shapes: List<Shape>,
   places: List<Place>,
   gaps: List<SectionId>,
+  // It's a revision, and its limits are merged with those of its section.
+  is_merged: Bool = false,
 }
 
 // Appending is filling the root's gap with the shapes, and a last blank that keeps it open.
@@ -438,21 +446,30 @@ pub spec fn appending(shapes: [Shape], places: [Place], gaps: [SectionId]) -> Fi
 // A revision is a fill of one blank.
 pub spec fn Filling.is_revision(self) -> Bool { @shapes.size == 1 and @shapes[0] is :blank(_) }
 
+// What `revise` does.
+pub spec fn Layout.revising(self, gap: SectionId, limits: Span) -> Filling {
+  is_merged = @sections.get(gap) is some(section) and section.bounds_written().is_exact()
+  next = if is_merged or limits == any_length { gap } else { @sections.size }
+  Filling { gap, shapes: [Shape.blank(limits)], places: [], gaps: [next], is_merged }
+}
+
 // It's what a fill has made of an earlier layout.
 pub spec fn Layout.is_after(self, filling: Filling, earlier: Layout) -> Bool {
   opaque
 
-  Filling { gap, shapes, places, gaps } = filling
+  Filling { gap, shapes, places, gaps, is_merged } = filling
   was = earlier.sections.get(gap) else return false
-  written = was.written_of(shapes)
+  written = earlier.written_of(filling)
+  bound = earlier.bound_by(filling)
   @is_valid()
     and earlier.is_valid()
     and @follows(earlier)
     and earlier.is_open(gap)
+    and (not is_merged or (filling.is_revision() and was.bounds_written().is_exact()))
     and @wrote(gap, written, places, earlier)
     and @is_open(gap) == (written.size < shapes.size)
-    and @sections[gap].limits.bounds() == was.limits.bounds().overlap(was.bound_by(shapes))
-    and @allowed(gap) == earlier.allowed(gap).overlap(was.bound_by(shapes))
+    and @sections[gap].limits.bounds() == was.limits.bounds().overlap(bound)
+    and @allowed(gap) == earlier.allowed(gap).overlap(bound)
     and gaps.size == blanks_in(shapes)
     and every n, id in gaps {
       id == if n < blanks_in(written) { earlier.sections.size + n } else { gap }

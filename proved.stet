@@ -61,6 +61,10 @@ pub fn fills_leave_the_same_answers(sequence: Sequence<Int>, a: Fill, b: Fill) -
   a_first = one.fill(a.blank, a.parts)
   b_first = other.fill(b.blank, b.parts)
   spec (after_a, after_b) = (one.layout, other.layout)
+
+  // Neither fill has moved the other's gap. These steps make the proof much quicker.
+  prove b.blank.gap_in(after_a) == b.blank.gap_in(sequence.layout)
+  prove a.blank.gap_in(after_b) == a.blank.gap_in(sequence.layout)
   b_second = one.fill(b.blank, b.parts)
   a_second = other.fill(a.blank, a.parts)
   spec ab = TwoFills {
@@ -79,6 +83,8 @@ pub fn fills_leave_the_same_answers(sequence: Sequence<Int>, a: Fill, b: Fill) -
     twice: other.layout,
   }
 
+  prove ab.is_valid()
+  prove ba.is_valid()
   proof old_answers_agree(one, other, sequence, ab, ba)
   proof new_answers_agree(one, a_first, other, a_second, a, ab, ba)
   proof new_answers_agree(other, b_first, one, b_second, b, ba, ab)

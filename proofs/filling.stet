@@ -183,6 +183,8 @@ proof fn revision_keeps_ending(layout: Layout, filling: Filling, earlier: Layout
   claim layout.is_ending(lengths)
 
   prove blanks_in(filling.shapes) == 1
+
+  total_holds(earlier, lengths, filling.gap, 0, earlier.child_count(filling.gap))
   prove every id, section in layout.sections { section.can_end(lengths[id], lengths) } by {
     if id < earlier.sections.size {
       children_are_kept(layout, earlier, id, earlier.sections[id].child_ids.size, lengths)

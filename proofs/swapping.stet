@@ -54,7 +54,8 @@ proof fn fill_is_held(
   earlier: Layout,
   base: Layout,
 ) {
-  require layout.is_after(filling, earlier), later.is_valid(), later.follows(layout)
+  require layout.is_after(filling, earlier), not filling.is_merged
+  require later.is_valid(), later.follows(layout)
   require filling.gap < base.sections.size,
     earlier.sections[filling.gap].is_as_written(base.sections[filling.gap])
   require later.sections[filling.gap].is_as_written(layout.sections[filling.gap])
@@ -130,6 +131,7 @@ pub spec fn TwoFills.is_valid(self) -> Bool {
     and @twice.is_after(@second, @once)
     and @base.is_open(@second.gap)
     and @first.gap != @second.gap
+    and not (@first.is_merged or @second.is_merged)
 }
 
 proof fn both_are_held(fills: TwoFills) {
@@ -171,7 +173,7 @@ pub proof fn second_fits_first(fills: TwoFills) {
 
 // If the second fill is made alone, the first still fits after it.
 pub proof fn first_fits_second(fills: TwoFills, filling: Filling, alone: Layout) {
-  require fills.is_valid(), alone.is_after(filling, fills.base)
+  require fills.is_valid(), alone.is_after(filling, fills.base), not filling.is_merged
   require filling.gap == fills.second.gap, filling.shapes == fills.second.shapes
   require bounds_of(fills.first.shapes).is_possible()
   claim alone.fits(fills.first.gap, fills.first.shapes)

@@ -62,6 +62,23 @@ fn nothing_new() {
   }
 }
 
+// A worker hands out blanks, and revises the rest once each one's length is known.
+fn handing_out() {
+  var draft = new_draft(Limits { max: count }, false)
+  for n in 1..count {
+    added = draft.sequence.fill(draft.blank, [:blank(Limits { max: 3 }), :blank(Limits {})])
+    if n % 2 == 0 {
+      draft.sequence.fill(added.blanks[0], [:item(n)])
+    } else {
+      draft.sequence.revise(added.blanks[0], Limits.exactly(1))
+    }
+
+    draft.blank = added.blanks[1]
+    draft.sequence.revise(draft.blank, Limits { min: 1 })
+    draft.collect(n == count - 1)
+  }
+}
+
 // Every chapter's position is collected, though none is written.
 fn side_by_side() {
   var sequence = Sequence<Int>.new(), rng = random.new(1), positions = List<i128>()
@@ -88,5 +105,6 @@ fn main() {
   timed("{count} installments, each revised", () => between_installments(false))
   timed("the same, after another blank", () => between_installments(true))
   timed("{count} revisions that say nothing new", nothing_new)
+  timed("{count} blanks handed out, with a revision after each", handing_out)
   timed("{count} blanks side by side, each revised", side_by_side)
 }
