@@ -2,6 +2,7 @@
 
 ## Open questions
 - **Should a revision ever loosen a blank's limits?** The ticket doesn't say whether the earlier limits still bind. Dropping them could widen a range, or move a position that has been collected, against rules 4 and 9. So they go on binding, just as they do when a blank is filled with one new blank: revising 2 to 5 as 4 to 9 is accepted, and leaves a room of 4 to 5. The other safe choice is to refuse such a revision, with a reason of its own.
+- **Does a worker need to hand out thousands of blanks, and revise the rest after each?** The ticket says that revisions don't slow later calls, and this is the one pattern in which they do. While the blanks that were handed out are of unknown length, each revision is a separate limit that has to be kept, and adds a level of nesting, as the same limits in a fill do. README.md gives the cost. Removing it means making deep nesting fast, which is a redesign of the layout.
 
 ## Rules that always hold
 1. The final order never depends on the order in which blanks were filled, and nor does whether all the fills are accepted.

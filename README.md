@@ -69,6 +69,25 @@ fn main() {
 }
 ```
 
+A worker that knows more about its length can say so before it writes anything, and keep its handle.
+
+```stet
+import local/blanks { Limits, Sequence }
+
+fn main() {
+  var book = Sequence<Text>.new(id: 8)
+  one = book.append_blank(Limits { min: 2, max: 5 })
+  two = book.append_blank()
+
+  book.revise(one, Limits { min: 4, max: 9 })
+  Console.print("{book.blank_position(two)}")  // 4 to 5, since the earlier limits still bind
+
+  book.revise(one, Limits.exactly(4))
+  Console.print("{book.blank_position(two)}")  // 4
+  Console.print("{book.blocker() == one}")  // true
+}
+```
+
 | Call | What it does |
 |-|-|
 | `Sequence.new(id)` | Makes an empty sequence. The id is any Int that you choose, and can be left out. |
@@ -76,6 +95,7 @@ fn main() {
 | `append_blank(limits)` | Adds a blank at the end, and returns its `Blank` handle. Either limit, or both, can be left out, and `Limits.exactly(n)` sets both. |
 | `extend(parts)` | Adds a list of `:item(value)` and `:blank(limits)`, and returns their handles as `items` and `blanks`. |
 | `fill(blank, parts)` | The same, in place of an open blank. It fails with `:other_sequence`, `:not_open`, `:too_short` or `:too_long`, and then changes nothing. |
+| `revise(blank, limits)` | Gives an open blank new limits. Either, or both, can be left out. It fails for the same reasons as `fill`, in the same order, and then changes nothing. |
 | `position(item)` | Returns the `earliest` and `latest` position of any of its items, even a released one. `is_certain()` says whether they're equal. |
 | `blank_position(blank)` | The same for a blank, open or filled: the number of items that end up before it. |
 | `watch(handle)` | Begins watching an `:item(item)` or a `:blank(blank)`, unless it's watched already. |
@@ -90,18 +110,22 @@ fn main() {
 - **Positions** count from 0, and include released items. They're i128s, so that the largest limits can be added up. A `latest` or a `max` of none means that there's no upper bound.
 - **A watch lasts until it's collected,** whatever is filled or released. If its position is already certain, it comes in the next collection. A copy of a sequence starts with the same watches, and keeps its own from then on.
 - **A blank's limits bind all that ends up inside it.** Blanks in one fill share them, so filling one can leave another less room, or more to make up. If two fills can't both fit, the later one is refused. To prevent that, divide up the limits in every fill: its items and its blanks' limits have to add up to within the limits that were given for the blank that it fills. Going by `room` isn't enough, since a room that's shared can shrink.
-- **A handle belongs to the sequences that have the id of the one that gave it out.** A copy keeps its id. Sequences made without an id all share one, which differs from every id that you can give. In any other sequence, `fill` fails with `:other_sequence` before it looks for another reason, `room` returns none, and `position`, `blank_position`, `watch` and `waiting_on` panic with "the item belongs to another sequence" or "the blank belongs to another sequence". Handles with different ids are never equal, so one Map can hold the blanks of many sequences.
-- **Sequences that share an id can't be told apart.** That includes all those made without one, and copies that have gone separate ways. Their handles can be equal, so a mix-up among them can fill the wrong blank or give a wrong position without warning, and those four calls may panic.
+- **A revision can only narrow a blank's room.** Its earlier limits go on binding it, and so do those of the blanks around it, so its new room is what the new limits allow of the old one. They may reach outside that room, and are too short or too long only if they miss it altogether. A revision can't be taken back, so give only limits that you're sure of. Like a fill, it can leave the blanks beside it less room.
+- **A revised blank stays open,** and keeps its handle, its place and any watch. It holds back what follows until it's filled, even if its limits are exactly 0. The new limits count all that ends up in that blank, which for the last of some installments is just what's still to come. Rooms, positions, the length and `waiting_on` reflect them at once, and what they make certain comes in the next collection, if it's watched.
+- **A handle belongs to the sequences that have the id of the one that gave it out.** A copy keeps its id. Sequences made without an id all share one, which differs from every id that you can give. In any other sequence, `fill` and `revise` fail with `:other_sequence` before they look for another reason, `room` returns none, and `position`, `blank_position`, `watch` and `waiting_on` panic with "the item belongs to another sequence" or "the blank belongs to another sequence". Handles with different ids are never equal, so one Map can hold the blanks of many sequences.
+- **Sequences that share an id can't be told apart.** That includes all those made without one, and copies that have gone separate ways. Their handles can be equal, so a mix-up among them can fill or revise the wrong blank or give a wrong position without warning, and those four calls may panic.
 - **A refused fill doesn't give its parts back.** If your items can't be copied, check `room` first.
 
 ## Cost
-Appending and releasing take constant time for each part, amortized. `fill`, `position`, `blank_position` and `room` also visit each enclosing blank, in time logarithmic in the number of blanks beside it. Filling 200,000 blanks in random order takes about half a second. Nesting is slower: 2,000 blanks, each inside the last, take 50 ms in all, and 20,000 take 5 s.
+Appending and releasing take constant time for each part, amortized. `fill`, `revise`, `position`, `blank_position` and `room` also visit each enclosing blank, in time logarithmic in the number of blanks beside it. Filling 200,000 blanks in random order takes about half a second. Nesting is slower: 2,000 blanks, each inside the last, take 50 ms in all, and 20,000 take 5 s.
 
-`collect` visits the blanks that are new since the last collection, those around each fill, and what has become certain, but not what's still uncertain. Writing 200,000 chapters with watched headings, in any order and with a collection after each fill, takes under a second, or up to two if each heading is between two more blanks. `waiting_on` takes time in proportion to the number of blanks at worst.
+`collect` visits the blanks that are new since the last collection, those around each fill or revision, and what has become certain, but not what's still uncertain. Writing 200,000 chapters with watched headings, in any order and with a collection after each fill, takes under a second, or up to two if each heading is between two more blanks. `waiting_on` takes time in proportion to the number of blanks at worst.
 
 A worker can write in any number of installments, each of them some items and then a blank for the rest, with any limits. The whole run adds at most one level of nesting, and a blank with no limits at the very end of any fill adds none. Every other blank in a fill adds a level. So a worker that keeps handing out blanks should give the one for the rest no limits, and keep count of what's left by itself.
 
-A released item's memory is reused. A blank keeps a few hundred bytes until the sequence is dropped, so that old items still have positions. A run of installments keeps no more than two blanks do. A watch keeps a few hundred bytes, which are reused once it's collected.
+A revision costs about what a fill does, and revisions of a blank don't pile up: 200,000 of them, with a collection after each, take under 0.1 s. A run of installments still adds at most one level, however often it's revised. But narrowing the room of a blank for the rest adds a level if the blanks that its worker handed out before it aren't yet of known length, just as giving it those limits in the fill would have. So a worker that hands out thousands of blanks should revise the rest only now and then, or once their lengths are known. With a level added each time, 2,000 rounds take 0.3 s, and 10,000 take 8 s.
+
+A released item's memory is reused. A blank keeps a few hundred bytes until the sequence is dropped, so that old items still have positions. A run of installments and revisions keeps no more than two blanks do. A watch keeps a few hundred bytes, which are reused once it's collected.
 
 ## What's proved
 **Order**
@@ -133,14 +157,21 @@ A released item's memory is reused. A blank keeps a few hundred bytes until the 
 - A fill is refused just when its blank belongs to another sequence, or isn't open, or none of its possible lengths is in the blank's room. No way of finishing gives a blank a length outside its room. A blank that has been filled is never open again.
 - A refusal gives the true reason, with the fill's lengths and the blank's room, and changes nothing.
 
+**Revisions**
+- A revision leaves every item and open blank in its place, with its handle, and makes nothing ready to release.
+- The blank's new room is just what the new limits allow of its old one. The ways of finishing that are left are just the earlier ones that keep those limits.
+- Once the blank and all the blanks inside it are filled, the number of items that went into them is within the limits of every revision of it that was accepted.
+- A revision is refused just when its blank belongs to another sequence, or isn't open, or none of the lengths that it allows is in the blank's room. The refusal gives the true reason, with those lengths and that room, and changes nothing.
+- The other rules here still hold after any revisions. So ranges never widen, there's always a way to finish, and watches are collected on time.
+
 **Handles**
 - A sequence keeps the id that it was made with.
 - Whichever call gave out a handle, it belongs to that sequence and its later copies, whatever is done to them. `owns_item` and `owns_blank` are true of just the sequences with that id, and never panic.
-- A handle does nothing in a sequence with another id. A fill is refused as `:other_sequence` and changes nothing, `room` is none, and `position`, `blank_position`, `watch` and `waiting_on` don't return.
+- A handle does nothing in a sequence with another id. A fill or a revision is refused as `:other_sequence` and changes nothing, `room` is none, and `position`, `blank_position`, `watch` and `waiting_on` don't return.
 - Sequences with different ids never give out equal handles.
 
 **Cost**
-- However many installments a worker writes, they add at most one level of nesting.
+- However many installments a worker writes, and however often it revises the blank for the rest, they add at most one level of nesting.
 
 The claims are in blanks.stet and proved.stet. terms.stet, rows.stet and watches.stet define their words, and meaning.stet defines a way of finishing.
 
@@ -150,7 +181,7 @@ The claims are in blanks.stet and proved.stet. terms.stet, rows.stet and watches
 - That more than two fills can be made in any order. tests/any_order.tests writes whole reports in random orders.
 - That no call runs forever, or panics when it's given the sequence's own handles. Sums and indexes that aren't proved safe are checked as they run, so they can't give a wrong answer.
 - That blanks never crowd each other if every fill divides up its limits.
-- How a position, a span, a refusal or a panic is printed, and that large sequences and their collections don't take quadratic time, apart from nesting.
+- How a position, a span, a refusal or a panic is printed, and that large sequences, their revisions and their collections don't take quadratic time, apart from nesting.
 
 The tests also compare every answer and every refusal with an independent model.
 
