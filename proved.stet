@@ -64,7 +64,7 @@ pub fn fills_leave_the_same_answers(sequence: Sequence<Int>, a: Fill, b: Fill) -
 
   // Neither fill has moved the other's gap. These steps make the proof much quicker.
   prove b.blank.gap_in(after_a) == b.blank.gap_in(sequence.layout)
-  prove a.blank.gap_in(after_b) == a.blank.gap_in(sequence.layout)
+  prove a.blank.gap_in(after_b) == a.blank.gap_in(sequence.layout)  // The same, the other way.
   b_second = one.fill(b.blank, b.parts)
   a_second = other.fill(a.blank, a.parts)
   spec ab = TwoFills {
@@ -84,7 +84,7 @@ pub fn fills_leave_the_same_answers(sequence: Sequence<Int>, a: Fill, b: Fill) -
   }
 
   prove ab.is_valid()
-  prove ba.is_valid()
+  prove ba.is_valid()  // The same, for the other order.
   proof old_answers_agree(one, other, sequence, ab, ba)
   proof new_answers_agree(one, a_first, other, a_second, a, ab, ba)
   proof new_answers_agree(other, b_first, one, b_second, b, ba, ab)
@@ -506,12 +506,14 @@ pub fn awaited_blank_comes_first(
 
   added = handles_from(edit sequence, request)
   if not has_given(added, handle) { return none }
+
+  // A new handle counts all the items before it in its section.
   proof if handle is :blank(given_blank) {
     layout.gap_is_in_order(sequence.layout, given_blank.place())
   }
 
   for change in changes {
-    invariant sequence.layout.is_in_order(handle.place())
+    invariant sequence.layout.is_in_order(handle.place())  // No change undoes that.
 
     apply(edit sequence, change)
   }
@@ -728,7 +730,7 @@ pub fn certain_means_settled(sequence: Sequence<Int>, handle: Handle) -> Bool {
       range.has(sequence.layout.final_position(handle.place(), ending.lengths))
     }
   } by {
-    position_holds(sequence, handle, ending.lengths)
+    position_holds(sequence, handle, ending.lengths)  // That's this law, for one ending.
   }
 
   // If the range is wider, some ending puts it later.

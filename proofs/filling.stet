@@ -146,7 +146,6 @@ proof fn new_children_add_up(
     new_children_add_up(layout, filling, earlier, count - 1, lengths)
     child = earlier.sections.size + count - 1
     prove layout.is_in_parent(child) and filling.gaps[count - 1] == child
-    prove ids[first + count - 1] == child
   }
 }
 

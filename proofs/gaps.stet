@@ -12,22 +12,7 @@ pub proof fn other_gaps_stay(layout: Layout, filling: Filling, earlier: Layout) 
         and not filling.gaps.has(place.section)
         and not filling.gaps.has(layout.gap_from(place))
     }
-  } by {
-    if earlier.has_gap_at(place) and earlier.gap_from(place) != filling.gap {
-      other_gap_stays(layout, filling, earlier, place)
-    }
   }
-}
-
-proof fn other_gap_stays(layout: Layout, filling: Filling, earlier: Layout, place: Place) {
-  require layout.is_after(filling, earlier), earlier.has_gap_at(place)
-  require earlier.gap_from(place) != filling.gap
-  claim layout.gap_from(place) == earlier.gap_from(place)
-  claim layout.has_gap_at(place)
-  claim not filling.gaps.has(place.section) and not filling.gaps.has(layout.gap_from(place))
-
-  gap = earlier.gap_from(place)
-  if gap != place.section { prove layout.is_in_parent(gap) }
 }
 
 // The revised blank's gap stays where it was too, or else is a new child that starts there.
@@ -39,12 +24,7 @@ pub proof fn revised_gap_is_found(layout: Layout, filling: Filling, earlier: Lay
 
   prove blanks_in(filling.shapes) == 1
 
-  if earlier.written_of(filling).size == 1 {
-    prove layout.is_in_parent(earlier.sections.size)
-    prove layout.sections[earlier.sections.size].start == place
-  } else if filling.gap != place.section {
-    prove layout.is_in_parent(filling.gap)
-  }
+  if filling.gap != place.section { prove layout.is_in_parent(filling.gap) }
 }
 
 // In any ending, a gap starts at its blank's place.

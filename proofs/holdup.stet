@@ -181,7 +181,6 @@ proof fn climb_finds_holdup(layout: Layout, id: Int, children: Int) {
         layout.precedes(other, start.section, start.children)
       }
     } by {
-      branch_is_child(layout, other, id)
       run_has_no_certain_gap(layout, id, 0, children, other)
     }
   }

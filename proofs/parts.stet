@@ -63,7 +63,7 @@ proof fn appended_rooms<T: Owned>(
         and now.room_bounds(gap) == part.bounds()
     }
   } by {
-    layout.new_room(now, filling, earlier, at)
+    layout.new_room(now, filling, earlier, at)  // The root's gap has room for any length.
     shapes_keep_count(parts, filling.shapes, at)
   }
 }
@@ -145,7 +145,6 @@ proof fn gap_has_blank<T: Owned>(sequence: Sequence<T>, gap: Size) {
 
   entries = sequence.entries()
   at = entries.find_where(entry => entry is :blank(blank) and blank.gap_in(tree) == gap) else 0
-  prove sequence.backlog.has_gap_in(tree, gap)
   prove entries[at] is :blank(blank)
     and has_blank(entries, blank)
     and blank.gap_in(tree) == gap

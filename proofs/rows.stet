@@ -74,8 +74,9 @@ proof fn old_rows_stay<T: Owned>(
   require lie_between(rows, from, to, earlier, ending)
   claim lie_between(rows, from, to, now, ending)
 
-  // Each row keeps its length, and its start.
   layout.other_gaps_stay(now, filling, earlier)
+
+  // Each row keeps its length, and its start.
   layout.ending_carries_back(now, filling, earlier, ending.lengths)
   layout.positions_are_kept(now, filling, earlier, ending.lengths)
 }
