@@ -109,7 +109,7 @@ fn main() {
 
 - **Positions** count from 0, and include released items. They're i128s, so that the largest limits can be added up. A `latest` or a `max` of none means that there's no upper bound.
 - **A watch lasts until it's collected,** whatever is filled or released. If its position is already certain, it comes in the next collection. A copy of a sequence starts with the same watches, and keeps its own from then on.
-- **A blank's limits bind all that ends up inside it.** Blanks in one fill share them, so filling one can leave another less room, or more to make up. If two fills can't both fit, the later one is refused. To prevent that, divide up the limits in every fill: its items and its blanks' limits have to add up to within the limits that were given for the blank that it fills. Going by `room` isn't enough, since a room that's shared can shrink.
+- **A blank's limits bind all that ends up inside it.** Blanks in one fill share them, so filling one can leave another less room, or more to make up. If two fills can't both fit, the later one is refused. To prevent that, divide up the limits in every fill: its items and its blanks' limits have to add up to within the limits that were given for the blank that it fills, and those of any revisions. Going by `room` isn't enough, since a room that's shared can shrink.
 - **A revision can only narrow a blank's room.** Its earlier limits go on binding it, and so do those of the blanks around it, so its new room is what the new limits allow of the old one. They may reach outside that room, and are too short or too long only if they miss it altogether. A revision can't be taken back, so give only limits that you're sure of. Like a fill, it can leave the blanks beside it less room.
 - **A revised blank stays open,** and keeps its handle, its place and any watch. It holds back what follows until it's filled, even if its limits are exactly 0. The new limits count all that ends up in that blank, which for the last of some installments is just what's still to come. Rooms, positions, the length and `waiting_on` reflect them at once, and what they make certain comes in the next collection, if it's watched.
 - **A handle belongs to the sequences that have the id of the one that gave it out.** A copy keeps its id. Sequences made without an id all share one, which differs from every id that you can give. In any other sequence, `fill` and `revise` fail with `:other_sequence` before they look for another reason, `room` returns none, and `position`, `blank_position`, `watch` and `waiting_on` panic with "the item belongs to another sequence" or "the blank belongs to another sequence". Handles with different ids are never equal, so one Map can hold the blanks of many sequences.
@@ -123,7 +123,7 @@ Appending and releasing take constant time for each part, amortized. `fill`, `re
 
 A worker can write in any number of installments, each of them some items and then a blank for the rest, with any limits. The whole run adds at most one level of nesting, and a blank with no limits at the very end of any fill adds none. Every other blank in a fill adds a level. So a worker that keeps handing out blanks should give the one for the rest no limits, and keep count of what's left by itself.
 
-A revision costs about what a fill does, and revisions of a blank don't pile up: 200,000 of them, with a collection after each, take under 0.1 s. A run of installments still adds at most one level, however often it's revised. But narrowing the room of a blank for the rest adds a level if the blanks that its worker handed out before it aren't yet of known length, just as giving it those limits in the fill would have. So a worker that hands out thousands of blanks should revise the rest only now and then, or once their lengths are known. With a level added each time, 2,000 rounds take 0.3 s, and 10,000 take 8 s.
+A revision costs about what a fill does, and revisions of a blank don't pile up: 200,000 of them, with a collection after each, take under 0.1 s. A run of installments still adds at most one level, however often it's revised. But narrowing the room of a blank for the rest adds a level if the blanks that its worker handed out before it aren't yet of known length, just as giving it those limits in the fill would have. So a worker that hands out thousands of blanks should revise the rest only now and then, or once their lengths are known. With a level added and a collection each time, 2,000 rounds take 0.3 s, and 10,000 take 8 s.
 
 A released item's memory is reused. A blank keeps a few hundred bytes until the sequence is dropped, so that old items still have positions. A run of installments and revisions keeps no more than two blanks do. A watch keeps a few hundred bytes, which are reused once it's collected.
 
