@@ -128,6 +128,8 @@ A revision costs about what a fill does, and revisions of a blank don't pile up:
 A released item's memory is reused. A blank keeps a few hundred bytes until the sequence is dropped, so that old items still have positions. A run of installments and revisions keeps no more than two blanks do. A watch keeps a few hundred bytes, which are reused once it's collected.
 
 ## What's proved
+A *way of finishing* gives each open blank a number of items, so that every limit is kept. It appends nothing.
+
 **Order**
 - `append`, `append_blank` and `extend` add their parts at the end, and a fill puts its parts where its blank was. Nothing else moves. The nth handle in `items` is for the nth item that you gave, and likewise for `blanks`.
 - `release` returns just the items before the first open blank, in order, and takes them out. `blocker` is that blank.
@@ -149,17 +151,17 @@ A released item's memory is reused. A blank keeps a few hundred bytes until the 
 **Whom to chase**
 - `waiting_on` is none just when the position is certain.
 - Otherwise it's an open blank whose own position is certain, and which has room for more than one length. However the sequence is finished, that blank ends at or before the position that you asked about.
-- Of the open blanks that come earlier and have certain positions, it's the last. Here "earlier" goes by which blank was written where, as frames.stet defines it.
+- Of the open blanks before the handle whose own positions are certain, it's the last. "Before" goes by their order in the sequence, even where two could end up at the same position.
 
 **Limits**
-- A new blank's room is just what the limits that you gave allow, of the room that the other parts of its fill leave. Once it and all the blanks inside it are filled, the number of items that went into them is within those limits.
+- A new blank has room for just the lengths that keep its own limits and fit beside the other parts of its fill. Once it and all the blanks inside it are filled, the number of items that went into them is within its limits.
 - There's always a way to finish that keeps every blank's limits, including those of filled blanks. Any such way can be carried out: filling an open blank with as many items as it gives that blank is accepted, and leaves the rest of it possible.
 - A fill is refused just when its blank belongs to another sequence, or isn't open, or none of its possible lengths is in the blank's room. No way of finishing gives a blank a length outside its room. A blank that has been filled is never open again.
 - A refusal gives the true reason, with the fill's lengths and the blank's room, and changes nothing.
 
 **Revisions**
 - A revision leaves every item and open blank in its place, with its handle, and makes nothing ready to release.
-- The blank's new room is just what the new limits allow of its old one. The ways of finishing that are left are just the earlier ones that keep those limits.
+- The blank's new room is just the lengths that are in both its old room and the new limits. The ways of finishing that are left are just the earlier ones that keep those limits.
 - Once the blank and all the blanks inside it are filled, the number of items that went into them is within the limits of every revision of it that was accepted.
 - A revision is refused just when its blank belongs to another sequence, or isn't open, or none of the lengths that it allows is in the blank's room. The refusal gives the true reason, with those lengths and that room, and changes nothing.
 - The other rules here still hold after any revisions. So ranges never widen, there's always a way to finish, and watches are collected on time.
@@ -171,17 +173,18 @@ A released item's memory is reused. A blank keeps a few hundred bytes until the 
 - Sequences with different ids never give out equal handles.
 
 **Cost**
-- However many installments a worker writes, and however often it revises the blank for the rest, they add at most one level of nesting.
+- An unbroken run of installments and revisions adds at most one level of nesting, however long it is. Each installment has to be just items and then one blank for the rest. A worker that also hands out blanks can add a level with every revision.
 
-The claims are in blanks.stet and proved.stet. terms.stet, rows.stet and watches.stet define their words, and meaning.stet defines a way of finishing.
+The claims are in blanks.stet and proved.stet. terms.stet, rows.stet, frames.stet and watches.stet define their words, and meaning.stet defines a way of finishing.
 
-**Where the proofs stop:** They're checked for sequences of Int, and cover calls that return. They say nothing useful about a handle from another sequence with the same id. A way of finishing only fills blanks, so appending can take the length past an earlier `length()`.
+**Where the proofs stop:** They're checked for sequences of Int, and cover calls that return. They say nothing useful about a handle from another sequence with the same id, and all sequences made without an id count as having the same one. Appending can take the length past an earlier `length()`.
 
 **Only tested:**
 - That more than two fills can be made in any order. tests/any_order.tests writes whole reports in random orders.
 - That no call runs forever, or panics when it's given the sequence's own handles. Sums and indexes that aren't proved safe are checked as they run, so they can't give a wrong answer.
 - That blanks never crowd each other if every fill divides up its limits.
-- How a position, a span, a refusal or a panic is printed, and that large sequences, their revisions and their collections don't take quadratic time, apart from nesting.
+- How a position, a span, a refusal or a panic is printed.
+- That large sequences, their revisions and their collections don't take quadratic time. The exceptions are deep nesting, which revisions can cause, and calling `waiting_on` after every fill.
 
 The tests also compare every answer and every refusal with an independent model.
 
