@@ -36,3 +36,20 @@ These are documented, and I saw each of them.
 - **Sequences made without an id take each other's handles.** Make two by `Sequence.new()`, and append a blank to each. The second accepts a fill through the first one's handle, and releases its text.
 
 These were settled earlier, and are as they were: a refused fill drops items that can't be copied, 20,000 nested blanks take 4.6 s, and 2 million filled and released blanks peak at 450 MB.
+
+## 2027-01-08, at c3cffaa
+I found no new bug. The code hasn't changed since the review above, so its bug and its questions stand.
+
+**Tried,** from a program that adds the package by `stet add`:
+- The rules that are only tested, with revisions mixed in. 1,000 nested plans, some of which break their limits, were each written in five random orders and checked against their known answers. In 2,000 runs that divide up their limits, no blank lost any room.
+- 3,000 runs in which copies go separate ways, and fill and revise through each other's handles. Nothing panicked, and each copy's collections and `waiting_on` agreed with its positions.
+- Items that are sequences, blanks, parts or NaN, ids just above 2^53, and positions above 2^64. These and the runs above pass natively, optimized, as JavaScript and as Wasm, and the caller's `stet release` passes.
+- Misuse. Bad `Limits` are stopped, even if they're edited or read from JSON, and a handle's id can't be changed. Items with a cleanup are cleaned up once each.
+- Fifteen patterns of use at two sizes, in optimized and development builds, such as a rolling window of open blanks, a stuck first blank, many refusals and 40,000 sequences at once. Only deep nesting and `waiting_on` were quadratic.
+- One fill of 5 million items. 20 million items held back in batches, and 5 million watched installments, each stayed under 14 MB.
+
+### For the owner to decide
+README.md or an earlier ticket allows each of these, and I saw each of them.
+- **Following README.md's advice to "divide up the limits in every fill" can take minutes, with no revisions.** Append a blank `rest` of exactly 2n. In each of n rounds, fill `rest` with a blank of exactly 2 and a new `rest` of exactly what's left, then fill the blank of 2, and release. 10,000 rounds take 1.9 s, and 100,000 take 312 s, though every length is known and at most two blanks are open. Making the new `rest` with no limits, and at once revising it to those same limits, takes 0.12 s. The section on cost advises giving the rest no limits, but the advice on dividing doesn't point to it, and neither mentions that revision.
+- **`waiting_on` slows down with blanks that were filled and released long ago.** In each round, append a blank of 1 to 3 and an item, fill the blank from eight rounds before, and ask what the new item is waiting on. At most nine blanks are open, but 200,000 rounds take 10 s, and 500,000 take 71 s. With watches and collections in place of the question, 500,000 take 0.6 s. So a long-running stream pays the cost that the review above saw with 200,000 open blanks.
+- **Going back to a saved copy lets an abandoned worker write into someone else's blank, even if every sequence is made with its own id.** Append a blank, and save a copy. Fill the blank with "Salaries" and a blank for Ann. Restore the copy, and fill it with "Public notice" and a blank for Bob. Ann's late fill is accepted, "Public notice, Ann's salary" is released, and Bob is told that his blank isn't open. No call gives a copy a new id.
