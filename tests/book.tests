@@ -355,3 +355,19 @@ test "a revision never loosens a blank's limits, so a position that was collecte
     and "{refusal}" == "a fill of 5 is too long for a blank that takes 4"
   expect rooms(sequence, [one]) == ["4"] and positions(sequence, [two]) == ["8"]
 }
+
+test "a refused revision isn't called a fill" {
+  var sequence = Sequence<Text>.new()
+  outer = sequence.append_blank(Limits.exactly(10))
+  added = sequence.fill(outer, [:blank(Limits {}), :item("x"), :blank(Limits { min: 1, max: 4 })])
+  p = added.blanks[0]
+  expect sequence.revise(p, Limits { min: 9 }) fails long
+    and "{long}" == "a revision to 9 or more is too long for a blank that takes 5 to 8"
+  expect sequence.revise(p, Limits { max: 4 }) fails short
+    and "{short}" == "a revision to 0 to 4 is too short for a blank that takes 5 to 8"
+  expect sequence.fill(p, [:blank(Limits { min: 9 })]) fails filled
+    and "{filled}" == "a fill of 9 or more is too long for a blank that takes 5 to 8"
+
+  sequence.fill(p, lines(5))
+  expect sequence.revise(p) fails closed and "{closed}" == "the blank isn't open"
+}
