@@ -1,4 +1,4 @@
-import blanks { Added, Blank, Collected, Handle, Limits, Misfit, Part, Position, Refusal, Sequence }
+import blanks { Added, Blank, Collected, Handle, Limits, Part, Position, Refusal, Sequence }
 import random
 import sim
 import tasks
@@ -72,7 +72,7 @@ fn Pair.fill(edit self, pick: Int, sketches: [Sketch]) -> ignorable Bool {
   parts = @parts(sketches)
   next = @model.filled(number, parts)
   if not next.is_possible() {
-    expect @refusal(blank, parts) == misfit_refusal(@model, number, parts)
+    check_misfit(@refusal(blank, parts), "a fill of", @model, number, parts)
     return false
   }
 
@@ -90,8 +90,9 @@ fn Pair.revise(edit self, pick: Int, limits: Limits) -> ignorable Bool {
   :blank(blank) = @handles[number] else panic("a blank has a blank's handle")
   next = @model.revised(number, limits)
   if not next.is_possible() {
-    expect @sequence.revise(blank, limits) fails refusal
-      and refusal == misfit_refusal(@model, number, [:blank(limits)])
+    check_misfit(@revision_refusal(blank, limits), "a revision to", @model, number, [
+      :blank(limits),
+    ])
     return false
   }
 
@@ -119,12 +120,24 @@ fn Pair.refusal(edit self, blank: Blank, parts: List<Part<Int>>) -> Refusal? {
   none
 }
 
-// The refusal for parts that the model has found not to fit.
-fn misfit_refusal(model: Model, blank: Size, parts: [Part<Int>]) -> Refusal {
+fn Pair.revision_refusal(edit self, blank: Blank, limits: Limits) -> Refusal? {
+  @sequence.revise(blank, limits) catch refusal { return refusal }
+  none
+}
+
+// Checks what a program and a reader get from a refusal, for parts that the model has found not to
+// fit. `call` is how the message begins.
+fn check_misfit(outcome: Refusal?, call: Str, model: Model, blank: Size, parts: [Part<Int>]) {
   var alone = Model.new()
   alone.extend(parts)
-  misfit = Misfit { length: alone.length(), room: model.room(blank) }
-  if misfit.length.min < misfit.room.min { :too_short(misfit) } else { :too_long(misfit) }
+  (length, room) = (alone.length(), model.room(blank))
+  is_short = length.min < room.min
+  refusal = outcome else panic("what doesn't fit is refused")
+  :too_short(misfit) | :too_long(misfit) = refusal else panic("it's refused for its length")
+  expect (refusal is :too_short(_)) == is_short and misfit.length == length and misfit.room == room
+
+  fault = if is_short { "short" } else { "long" }
+  expect "{refusal}" == "{call} {length} is too {fault} for a blank that takes {room}"
 }
 
 fn Pair.release(edit self) {
