@@ -10,7 +10,7 @@
 3. An item or a blank ends up within the range of positions that it was given, and could end up at either end of it.
 4. An item's or a blank's range of positions only narrows, even when a blank is revised.
 5. No blank ends up outside its limits, or those of any accepted revision, and there's always a way to finish. A fill or a revision is refused just when it would make that impossible, or its blank isn't one of the sequence's open blanks. A blank is filled only once.
-6. A refused fill or revision gives the true reason, and changes nothing.
+6. A refused fill or revision gives the true reason, never speaks of a call that wasn't made, and changes nothing.
 7. A handle from a sequence with another id never changes a sequence, is never watched by it, and never gets a position, a room or a blank to wait on from it, whichever call gave the handle out.
 8. A handle that a sequence gave out always belongs to it and to its later copies, and gets all its answers from them.
 9. What's watched is collected exactly once, by the first collection at which its position is certain, and that's the position that it ends up in.
@@ -20,4 +20,3 @@
 
 ## Other rules
 - A blank prints as its number alone, such as "blank 0", so blanks with different ids can print alike.
-- A refused revision prints as a refused fill does, such as "a fill of 9 or more is too long for a blank that takes 5 to 8".

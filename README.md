@@ -114,6 +114,7 @@ fn main() {
 - **A revised blank stays open,** and keeps its handle, its place and any watch. It holds back what follows until it's filled, even if its limits are exactly 0. The new limits count all that ends up in that blank, which for the last of some installments is just what's still to come. Rooms, positions, the length and `waiting_on` reflect them at once, and what they make certain comes in the next collection, if it's watched.
 - **A handle belongs to the sequences that have the id of the one that gave it out.** A copy keeps its id. Sequences made without an id all share one, which differs from every id that you can give. In any other sequence, `fill` and `revise` fail with `:other_sequence` before they look for another reason, `room` returns none, and `position`, `blank_position`, `watch` and `waiting_on` panic with "the item belongs to another sequence" or "the blank belongs to another sequence". Handles with different ids are never equal, so one Map can hold the blanks of many sequences.
 - **Sequences that share an id can't be told apart.** That includes all those made without one, and copies that have gone separate ways. Their handles can be equal, so a mix-up among them can fill or revise the wrong blank or give a wrong position without warning, and those four calls may panic.
+- **A refusal for length holds a `Misfit`,** with the `length` that was offered, the blank's `room`, and the `call`, which is `:fill` or `:revise`. A fill's prints as "a fill of 9 is too long for a blank that takes 5 to 8", and a revision's as "a revision to 9 is too long for a blank that takes 5 to 8".
 - **A refused fill doesn't give its parts back.** If your items can't be copied, check `room` first.
 
 ## Cost
@@ -157,13 +158,13 @@ A *way of finishing* gives each open blank a number of items, so that every limi
 - A new blank has room for just the lengths that keep its own limits and fit beside the other parts of its fill. Once it and all the blanks inside it are filled, the number of items that went into them is within its limits.
 - There's always a way to finish that keeps every blank's limits, including those of filled blanks. Any such way can be carried out: filling an open blank with as many items as it gives that blank is accepted, and leaves the rest of it possible.
 - A fill is refused just when its blank belongs to another sequence, or isn't open, or none of its possible lengths is in the blank's room. No way of finishing gives a blank a length outside its room. A blank that has been filled is never open again.
-- A refusal gives the true reason, with the fill's lengths and the blank's room, and changes nothing.
+- A refusal gives the true reason, with the call that was made, the fill's lengths and the blank's room, and changes nothing.
 
 **Revisions**
 - A revision leaves every item and open blank in its place, with its handle, and makes nothing ready to release.
 - The blank's new room is just the lengths that are in both its old room and the new limits. The ways of finishing that are left are just the earlier ones that keep those limits.
 - Once the blank and all the blanks inside it are filled, the number of items that went into them is within the limits of every revision of it that was accepted.
-- A revision is refused just when its blank belongs to another sequence, or isn't open, or none of the lengths that it allows is in the blank's room. The refusal gives the true reason, with those lengths and that room, and changes nothing.
+- A revision is refused just when its blank belongs to another sequence, or isn't open, or none of the lengths that it allows is in the blank's room. The refusal gives the true reason, with the call that was made, those lengths and that room, and changes nothing.
 - The other rules here still hold after any revisions. So ranges never widen, there's always a way to finish, and watches are collected on time.
 
 **Handles**

@@ -60,9 +60,19 @@ pub data Collected { handle: Handle, position: i128 }
 // The handles of the parts that one call added, in order.
 pub data Added { items: List<Item>, blanks: List<Blank> }
 
+// A call that can be refused.
+pub type Call = fill | revise
+
 // The lengths that a fill could come to or a revision allows, and those that its blank has room
 // for. None is in both.
-pub data Misfit { length: Span, room: Span }
+pub data Misfit { length: Span, room: Span, call: Call = :fill }
+
+fn Misfit.offer(self) -> Text {
+  match @call {
+    :fill => "a fill of {@length}"
+    :revise => "a revision to {@length}"
+  }
+}
 
 pub type Refusal = other_sequence | not_open | too_short(Misfit) | too_long(Misfit)
 
@@ -71,10 +81,8 @@ Refusal is Shown {
     match self {
       :other_sequence => "the blank belongs to another sequence"
       :not_open => "the blank isn't open"
-      :too_short(misfit) =>
-        "a fill of {misfit.length} is too short for a blank that takes {misfit.room}"
-      :too_long(misfit) =>
-        "a fill of {misfit.length} is too long for a blank that takes {misfit.room}"
+      :too_short(misfit) => "{misfit.offer()} is too short for a blank that takes {misfit.room}"
+      :too_long(misfit) => "{misfit.offer()} is too long for a blank that takes {misfit.room}"
     }
   }
 }
@@ -90,9 +98,10 @@ fn shape_of<T: Owned>(part: Part<T>) -> Shape {
   }
 }
 
-fn check_fit(length: Span, room: Span) fails Refusal {
-  if length.max is some(most) and most < room.min { fail :too_short(Misfit { length, room }) }
-  if room.max is some(most) and length.min > most { fail :too_long(Misfit { length, room }) }
+fn check_fit(call: Call, length: Span, room: Span) fails Refusal {
+  misfit = Misfit { length, room, call }
+  if length.max is some(most) and most < room.min { fail :too_short(misfit) }
+  if room.max is some(most) and length.min > most { fail :too_long(misfit) }
 }
 
 // The backlog decides the order, and the layout decides lengths and positions.
@@ -236,8 +245,14 @@ pub fn Sequence.fill(edit self, blank: Blank, take parts: List<Part<T>>) -> igno
   // A refusal gives the true reason.
   claim (fails :other_sequence) == (blank.sequence_id != @id)
   claim (fails :not_open) == (blank.sequence_id == @id and not is_open)
-  claim if fails :too_short(misfit) { misfit.is_of(length, room) and not length.reaches(room.min) }
-  claim if fails :too_long(misfit) { misfit.is_of(length, room) and not room.reaches(length.min) }
+  claim if fails :too_short(misfit) {
+    misfit.is_of(:fill, length, room) and not length.reaches(room.min)
+  }
+
+  claim if fails :too_long(misfit) {
+    misfit.is_of(:fill, length, room) and not room.reaches(length.min)
+  }
+
   claim if fails { identical(self, old self) }
 
   // The parts take the blank's place, each with its own handle, and nothing else moves.
@@ -286,7 +301,7 @@ pub fn Sequence.fill(edit self, blank: Blank, take parts: List<Part<T>>) -> igno
   shapes = parts.map(part => shape_of(part))
   proof shapes_keep_length(parts, shapes)
   proof layout.room_is_possible(@layout, gap)
-  check_fit(layout.length_of(shapes), @layout.room(gap))
+  check_fit(:fill, layout.length_of(shapes), @layout.room(gap))
 
   placed = @layout.fill(gap, shapes)
   spec filling = Filling { gap, shapes, places: placed.items, gaps: placed.gaps }
@@ -336,11 +351,11 @@ pub fn Sequence.revise(edit self, blank: Blank, limits: Limits = Limits {}) fail
   claim (fails :other_sequence) == (blank.sequence_id != @id)
   claim (fails :not_open) == (blank.sequence_id == @id and not is_open)
   claim if fails :too_short(misfit) {
-    misfit.is_of(allowed, old_room) and not allowed.reaches(old_room.min)
+    misfit.is_of(:revise, allowed, old_room) and not allowed.reaches(old_room.min)
   }
 
   claim if fails :too_long(misfit) {
-    misfit.is_of(allowed, old_room) and not old_room.reaches(allowed.min)
+    misfit.is_of(:revise, allowed, old_room) and not old_room.reaches(allowed.min)
   }
 
   claim if fails { identical(self, old self) }
@@ -367,7 +382,7 @@ pub fn Sequence.revise(edit self, blank: Blank, limits: Limits = Limits {}) fail
   gap = @layout.gap_at(blank.place())
   (length, room) = (span_of(limits), @layout.room(gap))
   proof layout.room_is_possible(@layout, gap)
-  check_fit(length, room)
+  check_fit(:revise, length, room)
 
   // A room only narrows, so limits that rule out none of it never will, and needn't be kept.
   if room.overlap(length) == room { return }

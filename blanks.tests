@@ -49,8 +49,18 @@ test "a fill has to be within its blank's limits" {
   var sequence = Sequence<Int>.new()
   blank = sequence.append_blank(Limits { min: 2, max: 3 })
   room = Span { min: 2, max: 3 }
-  expect sequence.fill(blank, items(1)) fails :too_short(Misfit { length: span.exactly(1), room })
-  expect sequence.fill(blank, items(4)) fails :too_long(Misfit { length: span.exactly(4), room })
+  expect sequence.fill(blank, items(1)) fails :too_short(Misfit {
+    length: span.exactly(1),
+    room,
+    call: :fill,
+  })
+
+  expect sequence.fill(blank, items(4)) fails :too_long(Misfit {
+    length: span.exactly(4),
+    room,
+    call: :fill,
+  })
+
   expect sequence.fill(blank, [:blank(Limits { max: 1 })]) fails :too_short(_)
   expect sequence.fill(blank, [:item(0), :blank(Limits { min: 3 })]) fails :too_long(_)
   expect sequence.room(blank) == room and sequence.release() == []

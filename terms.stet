@@ -128,8 +128,8 @@ internal spec fn filling_of<T: Owned>(
   }
 }
 
-spec fn Misfit.is_of(self, length: Bounds, room: Bounds) -> Bool {
-  @length.bounds() == length and @room.bounds() == room
+spec fn Misfit.is_of(self, call: Call, length: Bounds, room: Bounds) -> Bool {
+  @call == call and @length.bounds() == length and @room.bounds() == room
 }
 
 // It has all of an earlier sequence's items and blanks, and none of their ranges is wider.

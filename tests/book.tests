@@ -273,11 +273,13 @@ test "the limits around a revised blank go on binding it, and those beside it" {
   expect sequence.revise(p, Limits { max: 4 }) fails :too_short(Misfit {
     length: Span { min: 0, max: 4 },
     room,
+    call: :revise,
   })
 
   expect sequence.revise(p, Limits { min: 9 }) fails :too_long(Misfit {
     length: Span { min: 9, max: none },
     room,
+    call: :revise,
   })
 
   expect sequence.room(p) == room
@@ -352,7 +354,7 @@ test "a revision never loosens a blank's limits, so a position that was collecte
   sequence.revise(one)
   sequence.revise(one, Limits { min: 2, max: 5 })
   expect sequence.revise(one, Limits.exactly(5)) fails refusal
-    and "{refusal}" == "a fill of 5 is too long for a blank that takes 4"
+    and "{refusal}" == "a revision to 5 is too long for a blank that takes 4"
   expect rooms(sequence, [one]) == ["4"] and positions(sequence, [two]) == ["8"]
 }
 
