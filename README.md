@@ -120,7 +120,7 @@ fn main() {
 ## Cost
 Appending and releasing take constant time for each part, amortized. `fill`, `revise`, `position`, `blank_position` and `room` also visit each enclosing blank, in time logarithmic in the number of blanks beside it. Filling 200,000 blanks in random order takes about half a second. Nesting is slower: 2,000 blanks, each inside the last, take 50 ms in all, and 20,000 take 5 s.
 
-`collect` visits the blanks that are new since the last collection, those around each fill or revision, and what has become certain, but not what's still uncertain. Writing 200,000 chapters with watched headings, in any order and with a collection after each fill, takes under a second, or up to two if each heading is between two more blanks. `waiting_on` takes time in proportion to the number of blanks at worst.
+`collect` visits the blanks that are new since the last collection, those around each fill or revision, and what has become certain, but not what's still uncertain. Writing 200,000 chapters with watched headings, in any order and with a collection after each fill, takes under a second, or up to two if each heading is between two more blanks. `waiting_on` costs about as much as `position` of the handle, and of the blank that it names.
 
 A worker can write in any number of installments, each of them some items and then a blank for the rest, with any limits. The whole run adds at most one level of nesting, and a blank with no limits at the very end of any fill adds none. Every other blank in a fill adds a level. So a worker that keeps handing out blanks should give the one for the rest no limits, and keep count of what's left by itself.
 
@@ -185,7 +185,7 @@ The claims are in blanks.stet and proved.stet. terms.stet, rows.stet, frames.ste
 - That no call runs forever, or panics when it's given the sequence's own handles. Sums and indexes that aren't proved safe are checked as they run, so they can't give a wrong answer.
 - That blanks never crowd each other if every fill divides up its limits.
 - How a position, a span, a refusal or a panic is printed.
-- That large sequences, their revisions and their collections don't take quadratic time. The exceptions are deep nesting, which revisions can cause, and calling `waiting_on` after every fill.
+- That large sequences, their revisions and their collections don't take quadratic time. The exception is deep nesting, which revisions can cause.
 
 The tests also compare every answer and every refusal with an independent model.
 

@@ -27,7 +27,7 @@ pub fn Layout.holdup(self, place: Place) -> SectionId? {
 
   // Positions are certain from that section's start until its first child of unknown length.
   var id = @last_with_certain_start(place.section)
-  while @sections[id].children.spans.find_where(length => not length.is_exact()) is some(at) {
+  while @sections[id].children.first_inexact() is some(at) {
     invariant id < @sections.size and @first_loose(id) == @first_loose(@anchor(place.section))
     decreases @sections.size - id
 

@@ -1,4 +1,5 @@
-// A list of spans that can change one, or add up any run of them, in logarithmic time.
+// A list of spans that can change one, add up any run of them, or find the first that isn't exact,
+// in logarithmic time.
 
 import ./bounds { Bounds, only }
 import ./span { Span, exactly }
@@ -51,6 +52,18 @@ pub fn Totals.sum(self, from: Size, to: Size) -> Span {
   pairs = @pairs else panic("two spans make a pair")
   proof pairs_add_up(pairs.spans, @spans, from / 2, to / 2)
   pairs.sum(from / 2, to / 2)
+}
+
+// allow(deep-input): it makes one call at each level, and each level is half the size.
+pub fn Totals.first_inexact(self) -> Size? {
+  proved require every span in @spans { span.bounds().is_possible() }
+  claim result == @spans.find_where(span => not span.is_exact())
+  decreases @spans.size
+
+  // A pair is exact just if both its spans are. The last span may not be in a pair.
+  at = if @pairs is some(pairs) { 2 * (pairs.first_inexact() else pairs.spans.size) } else { 0 }
+  if at == @spans.size { return none }
+  if not @spans[at].is_exact() { at } else if at + 1 < @spans.size { at + 1 } else { none }
 }
 
 pub spec fn total(spans: [Span], from: Int, to: Int) -> Bounds {

@@ -1,7 +1,7 @@
 // It replaces the span at the position that it picks, or pushes one if it picks none.
 data Step { pick: u8?, least: u8, spread: u8? }
 
-test "every run adds up as it does in a plain list" (start_size: u8, steps: List<Step>) {
+test "every sum and search agrees with a plain list" (start_size: u8, steps: List<Step>) {
   var totals = Totals.new(), model = List.filled_by(start_size % 20, n => exactly(1 << n))
   for span in model { totals.push(span) }
   for step in steps {
@@ -16,6 +16,7 @@ test "every run adds up as it does in a plain list" (start_size: u8, steps: List
     }
   }
 
+  expect totals.first_inexact() == model.find_where(span => span.max != span.min)
   for from in 0..=model.size {
     var sum = exactly(0)
     for to in from..=model.size {
