@@ -1,6 +1,6 @@
 // Runs jobs of many rounds, each of which should take about a second. If a round went back over the
 // finished ones, it would take minutes.
-import blanks { Blank, Limits, Position, Sequence }
+import blanks { Blank, Collected, Limits, Part, Position, Sequence, Span }
 
 const count = 200_000
 
@@ -26,6 +26,80 @@ fn in_rounds(name: Str, last: Int, run: fn(Int) fails WrongAnswer | blanks.Refus
 fn at(position: Int) -> Position { Position { earliest: position, latest: position } }
 
 const one_to_three = Limits { min: 1, max: 3 }
+
+fn items(size: Size) -> List<Part<Int>> { List.filled(size, Part<Int>.item(0)) }
+
+// A worker hands out chapters, and revises the rest in every `period`th round. A blank for the
+// contents may hold back everything.
+fn revising_the_rest(period: Int, has_contents: Bool) {
+  var sequence = Sequence<Int>.new(), chapters = List<Blank>(), released = 0
+  contents = if has_contents { some(sequence.append_blank(Limits.exactly(3))) } else { none }
+  var rest = sequence.append_blank()
+  end = sequence.append(0)
+  sequence.watch(:item(end))
+  in_rounds("{count} rounds, revising every {period}, contents {has_contents}", count, round => {
+    added = sequence.fill(rest, [:blank(one_to_three), :blank(Limits {})]).blanks
+    if chapters.last() is some(previous) { sequence.fill(previous, items(1)) }
+    chapters.push(added[0])
+    rest = added[1]
+    left = count - round
+    if round % period == 0 { sequence.revise(rest, Limits { min: left, max: 3 * left }) }
+    check(sequence.collect() == [], "a collection")
+    released += sequence.release().size
+  })
+
+  start = if has_contents { 3 } else { 0 }
+  last = chapters[count - 1]
+  check(released == if has_contents { 0 } else { count - 1 }, "what was released")
+  check(
+    sequence.position(end) == Position { earliest: start + count, latest: start + count + 2 },
+    "the end",
+  )
+  check(sequence.waiting_on(:item(end)) == last, "whom to chase")
+  check(sequence.room(rest) == Span { min: 0, max: 0 }, "the room")
+  for n, chapter in chapters {
+    check(sequence.blank_position(chapter) == at(start + n), "a start")
+  }
+
+  sequence.fill(last, items(1))
+  check(
+    sequence.collect() == [Collected { handle: :item(end), position: start + count }],
+    "the end",
+  )
+  if contents is some(blank) {
+    sequence.fill(blank, items(3))
+    sequence.fill(rest, [])
+    check(sequence.release().size == count + 4, "the last release")
+  }
+}
+
+// Each chapter has these limits, and the rest has what they come to for the chapters that are left.
+fn dividing_up(least: Int, most: Int) {
+  var sequence = Sequence<Int>.new(), chapters = List<Blank>()
+  var rest = sequence.append_blank(Limits { min: least * count, max: most * count })
+  end = sequence.append(0)
+  in_rounds("{count} rounds, dividing up {least} to {most} for each", count, round => {
+    left = count - round
+    added = sequence.fill(rest, [
+      :blank(Limits { min: least, max: most }),
+      :blank(Limits { min: least * left, max: most * left }),
+    ]).blanks
+    chapters.push(added[0])
+    rest = added[1]
+    sequence.fill(added[0], items(2))
+    check(sequence.release().size == 2, "a release")
+    check(sequence.blank_position(rest) == at(2 * round), "the rest")
+    check(
+      sequence.position(end)
+        == Position { earliest: 2 * round + least * left, latest: 2 * round + most * left },
+      "the end",
+    )
+  })
+
+  for n, chapter in chapters {
+    check(sequence.blank_position(chapter) == at(2 * n), "a start")
+  }
+}
 
 fn chasing_in_a_stream() {
   var sequence = Sequence<Int>.new(), open = Deque<Blank>()
@@ -54,6 +128,12 @@ fn chasing_one_after_another() {
 }
 
 fn main() {
+  revising_the_rest(1, false)
+  revising_the_rest(100, false)
+  revising_the_rest(1, true)
+  revising_the_rest(100, true)
+  dividing_up(2, 2)
+  dividing_up(1, 3)
   chasing_in_a_stream()
   chasing_one_after_another()
 }

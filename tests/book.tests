@@ -373,3 +373,25 @@ test "a refused revision isn't called a fill" {
   sequence.fill(p, lines(5))
   expect sequence.revise(p) fails closed and "{closed}" == "the blank isn't open"
 }
+
+test "the limits of finished rounds go on binding, and their blanks keep their positions" {
+  var sequence = Sequence<Text>.new()
+  whole = sequence.append_blank(Limits { max: 9 })
+  end = sequence.append("End")
+  chapter = Part<Text>.blank(Limits { min: 1, max: 3 })
+  [a, r] = sequence.fill(whole, [chapter, :blank(Limits { min: 4, max: 7 })]).blanks else never
+  [b, s] = sequence.fill(r, [chapter, :blank(Limits {})]).blanks else never
+  sequence.fill(a, lines(3))
+  sequence.fill(b, lines(2))
+  expect sequence.release().size == 5
+  expect rooms(sequence, [s]) == ["2 to 4"] and "{sequence.position(end)}" == "7 to 9"
+  expect positions(sequence, [a, r, b, s]) == ["0", "3", "3", "5"]
+
+  [c, t] = sequence.fill(s, [chapter, :blank(Limits { max: 9 })]).blanks else never
+  sequence.fill(c, lines(1))
+  expect rooms(sequence, [t]) == ["1 to 3"]
+  expect sequence.fill(t, []) fails :too_short(_)
+  expect sequence.fill(t, lines(4)) fails :too_long(_)
+  sequence.fill(t, lines(3))
+  expect "{sequence.position(end)}" == "9"
+}
