@@ -20,25 +20,43 @@ fn Hint.limits(self, length: Int) -> Limits {
 fn draw_hint(edit rng: random.Rng) -> Hint { Hint.all[rng.below(Hint.all.size)] }
 
 // In each round, a worker writes an item and hands out a chapter, which is finished `lag` rounds
-// later.
+// later. Each of those may go before its blank for the rest, or after it.
 data Routine {
   // It appends, and doesn't fill its blank for the rest.
   appends: Bool,
-  chapter: Hint,
+  is_item_last: Bool,
+  is_chapter_last: Bool,
   lag: Int,
+  // The limits that each blank is given, and those that it's revised to.
+  chapter: Hint,
+  revised_chapter: Hint,
+  rest: Hint,
+  revised_rest: Hint,
 }
 
 fn draw_routine(edit rng: random.Rng) -> Routine {
-  Routine { appends: rng.below(3) == 0, chapter: draw_hint(edit rng), lag: rng.below(3) }
+  Routine {
+    appends: rng.below(6) == 0,
+    is_item_last: rng.below(3) == 0,
+    is_chapter_last: rng.below(3) == 0,
+    lag: rng.below(3),
+    chapter: draw_hint(edit rng),
+    revised_chapter: draw_hint(edit rng),
+    rest: draw_hint(edit rng),
+    revised_rest: draw_hint(edit rng),
+  }
 }
 
 const chapter_length = 2
 
 const round_count = 1000
 
-data Worker { routine: Routine, rest: Blank, chapters: Deque<Blank> = Deque() }
+// What's planned for each worker, who never quite gets to the end of it.
+const share = 4 * round_count
 
-type Call = extend | fill | room | position | waiting_on | watch | collect | release
+data Worker { routine: Routine, rest: Blank, left: Int = share, chapters: Deque<Blank> = Deque() }
+
+type Call = extend | fill | revise | room | position | waiting_on | watch | collect | release
 
 type Job {
   sequence: Sequence<Int> = Sequence.new(),
@@ -78,23 +96,40 @@ fn Job.add(edit self, target: Blank?, parts: List<Part<Int>>) -> ignorable List<
   added.blanks
 }
 
-fn Job.work(edit self, edit worker: Worker) {
+fn Job.hand_out(edit self, edit worker: Worker) {
   routine = worker.routine
-  var parts: List<Part<Int>> = [:item(0), :blank(routine.chapter.limits(chapter_length))]
+  chapter = Part<Int>.blank(routine.chapter.limits(chapter_length))
   if routine.appends {
-    worker.chapters.push_back(@add(none, parts)[0])
-  } else {
-    parts.push(:blank(Limits {}))
-    added = @add(worker.rest, parts)
-    worker.chapters.push_back(added[0])
-    worker.rest = added[1]
+    worker.chapters.push_back(@add(none, [:item(0), chapter])[0])
+    return
   }
 
-  if worker.chapters.size > routine.lag and worker.chapters.pop_front() is some(chapter) {
-    @add(chapter, List.filled(chapter_length, Part<Int>.item(0)))
-  }
+  worker.left -= 1 + chapter_length
+  chapter_at = if routine.is_chapter_last { 1 } else { 0 }
+  var parts: List<Part<Int>> = [:blank(routine.rest.limits(worker.left))]
+  parts.insert(chapter_at, chapter)
+  parts.insert(if routine.is_item_last { 2 } else { 0 }, :item(0))
+  added = @add(worker.rest, parts)
+  worker.chapters.push_back(added[chapter_at])
+  worker.rest = added[1 - chapter_at]
+  @revise(worker.rest, routine.revised_rest.limits(worker.left))
+}
 
-  @counting(:room, (edit sequence) => sequence.room(worker.rest))
+fn Job.revise(edit self, blank: Blank, limits: Limits) {
+  @counting(:revise, (edit sequence) => sequence.revise(blank, limits))
+  @counting(:room, (edit sequence) => sequence.room(blank))
+}
+
+fn Job.finish(edit self, chapter: Blank, routine: Routine) {
+  @revise(chapter, routine.revised_chapter.limits(chapter_length))
+  @add(chapter, List.filled(chapter_length, Part<Int>.item(0)))
+}
+
+fn Job.work(edit self, edit worker: Worker) {
+  @hand_out(edit worker)
+  if worker.chapters.size > worker.routine.lag and worker.chapters.pop_front() is some(chapter) {
+    @finish(chapter, worker.routine)
+  }
 }
 
 // Asks about the first handles, the last, and some between.
@@ -124,21 +159,65 @@ fn Job.run(edit self, edit workers: List<Worker>, rounds: Int) -> ignorable Map<
   @steps
 }
 
-test "no call slows down with the rounds that are finished" {
-  var rng = random.new(u64(each(0..40))), job = Job {}, workers = List<Worker>()
+// One or two workers, who may be inside one blank. A blank before or after them may stay open.
+fn Job.start(edit self, edit rng: random.Rng) -> List<Worker> {
+  var lengths = List.filled(1 + rng.below(2), share)
+  if rng.below(2) == 0 { lengths.insert(rng.below(lengths.size + 1), 3) }
 
-  // A blank at the front may stay open throughout.
-  if rng.below(3) == 0 { job.add(none, [:blank(draw_hint(edit rng).limits(3))]) }
-  for _ in 0..=rng.below(2) {
-    rest = job.add(none, [:blank(Limits {}), :item(0)])[0]
-    workers.push(Worker { routine: draw_routine(edit rng), rest })
+  var whole: Blank? = none
+  if rng.below(2) == 0 {
+    whole = @add(none, [:blank(draw_hint(edit rng).limits(lengths.sum() + 1))])[0]
   }
 
+  parts = lengths.map(length => Part<Int>.blank(draw_hint(edit rng).limits(length)))
+  added = @add(whole, parts + [Part<Int>.item(0)])
+  @add(none, [:item(0)])
+  var workers = List<Worker>()
+  for at, rest in added {
+    if lengths[at] == share {
+      workers.push(Worker { routine: draw_routine(edit rng), rest })
+    }
+  }
+
+  workers
+}
+
+// A cost that's logarithmic about doubles in these tests, and one that's linear grows far more.
+fn slowed(late: Map<Call, Int>, early: Map<Call, Int>) -> List<Call> {
+  late.keys().filter(call => late[call] > 3 * early[call])
+}
+
+test "no call slows down with the rounds that are finished" {
+  var rng = random.new(u64(each(0..100))), job = Job {}
+  var workers = job.start(edit rng)
   job.run(edit workers, 20)
   early = job.run(edit workers, 20)
   job.run(edit workers, round_count - 60)
-  late = job.run(edit workers, 20)
+  expect slowed(job.run(edit workers, 20), early) == []
+}
 
-  // A cost that's logarithmic about doubles, where one that's linear grows 30 times.
-  expect late.keys().filter(call => late[call] > 3 * early[call]) == []
+test "nor with nesting that was once deep and unfinished, in whatever order it was finished" {
+  var rng = random.new(u64(each(0..60))), job = Job {}
+  var workers = job.start(edit rng)
+  job.run(edit workers, 20)
+  early = job.run(edit workers, 20)
+  for edit worker in workers {
+    for _ in 0..200 { job.hand_out(edit worker) }
+    var chapters = List<Blank>()
+    while worker.chapters.pop_front() is some(chapter) { chapters.push(chapter) }
+    match rng.below(3) {
+      0 => chapters.reverse()
+      1 => rng.shuffle(edit chapters)
+      else => {}
+    }
+
+    for chapter in chapters { job.finish(chapter, worker.routine) }
+  }
+
+  // A question doesn't rely on a later fill to tidy up.
+  _ = job.sequence.collect()
+  job.steps = Map()
+  for _ in 0..20 { job.ask() }
+  expect slowed(job.steps, early) == []
+  expect slowed(job.run(edit workers, 20), early) == []
 }
