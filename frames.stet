@@ -8,8 +8,8 @@ data Frame { start: Span, end: Span }
 
 const root_frame = Frame { start: exactly(0), end: any_length }
 
-fn Section.offset_in(self, frame: Frame, items: Size, children: Size) -> Span {
-  claim result.bounds() == frame.ends().offset(@sides_at(items, children))
+fn Node.offset_in(self, frame: Frame, items: Size, children: Size) -> Span {
+  claim result.bounds() == frame.ends().offset(@section().sides_at(items, children))
 
   frame.start.plus(@before(items, children)).overlap(frame.end.minus(@after(items, children)))
 }
@@ -27,11 +27,11 @@ pub fn Layout.holdup(self, place: Place) -> SectionId? {
 
   // Positions are certain from that section's start until its first child of unknown length.
   var id = @last_with_certain_start(place.section)
-  while @sections[id].children.first_inexact() is some(at) {
+  while @nodes[id].children.first_inexact() is some(at) {
     invariant id < @sections.size and @first_loose(id) == @first_loose(@anchor(place.section))
-    decreases @sections.size - id
+    decreases @nodes.size - id
 
-    id = @sections[id].child_ids[at]
+    id = @nodes[id].child_ids[at]
   }
 
   id
@@ -52,7 +52,7 @@ fn Layout.last_with_certain_start(self, inner: SectionId) -> SectionId {
     decreases outer
 
     path.push(outer)
-    outer = @sections[outer].start.section
+    outer = @parent_of(outer)
   }
 
   var frame = root_frame, found = root
@@ -60,12 +60,12 @@ fn Layout.last_with_certain_start(self, inner: SectionId) -> SectionId {
     invariant frame.ends() == @ends(path.get(at) else root)
     invariant found == @anchor(path.get(at) else root) and found < @sections.size
 
-    Place { section: parent, items, children } = @sections[id].start
+    Place { section: parent, items, children } = @nodes[id].start
     proof offset_is_framed(self, parent, items, children)
     proof offset_is_framed(self, parent, items, children + 1)
     frame = Frame {
-      start: @sections[parent].offset_in(frame, items, children),
-      end: @sections[parent].offset_in(frame, items, children + 1),
+      start: @nodes[parent].offset_in(frame, items, children),
+      end: @nodes[parent].offset_in(frame, items, children + 1),
     }
 
     if frame.start.is_exact() { found = id }
@@ -86,7 +86,7 @@ spec fn Ends.offset(self, sides: Sides) -> Bounds {
 }
 
 spec fn Section.has_point(self, items: Int, children: Int) -> Bool {
-  0 <= items <= @item_count and 0 <= children <= @children.spans.size
+  0 <= items <= @item_count and 0 <= children <= @children.size
 }
 
 spec fn Section.sides_at(self, items: Int, children: Int) -> Sides {
@@ -132,7 +132,7 @@ pub spec fn Layout.precedes(self, gap: Int, id: Int, children: Int) -> Bool {
 
 spec fn Layout.child_count(self, id: Int) -> Int {
   section = @sections.get(id) else return 0
-  section.children.spans.size
+  section.children.size
 }
 
 spec fn Layout.has_certain_gap(self, id: Int) -> Bool { @is_certain(id, @child_count(id)) }
@@ -167,7 +167,7 @@ spec fn Layout.first_loose(self, id: Int) -> Int {
   decreases max(@sections.size - id, 0)
 
   section = @sections.get(id) else return id
-  at = section.children.spans.find_where(length => not length.is_exact()) else return id
+  at = section.children.find_where(length => not length.is_exact()) else return id
   child = section.child_ids.get(at) else return id
   if child > id { @first_loose(child) } else { id }
 }

@@ -42,7 +42,7 @@ pub fn Frontier.has_passed(self, layout: Layout, point: Point) -> Bool {
   claim result == @is_past(layout, point.section, point.children)
 
   progress = @progress.get(point.section) else return false
-  last = layout.sections[point.section].child_ids.size
+  last = layout.nodes[point.section].child_ids.size
   point.children < progress.front or last - progress.back < point.children <= last
 }
 
@@ -62,7 +62,7 @@ pub fn Frontier.note_write(edit self, layout: Layout, gap: SectionId) {
     decreases id
 
     if id < @progress.size { @mark_stale(id) }
-    id = layout.sections[id].start.section
+    id = layout.nodes[id].start.section
   }
 
   @mark_stale(root)
@@ -79,7 +79,7 @@ pub fn Frontier.advance(edit self, layout: Layout) -> List<Point> {
     }
   }
 
-  while @progress.size < layout.sections.size {
+  while @progress.size < layout.nodes.size {
     invariant @tracks(layout) and @has_gained([], layout, old self)
 
     @add_section(layout)
@@ -120,7 +120,7 @@ fn Frontier.add_section(edit self, layout: Layout) {
   id = @progress.size
   proof if id != root { ends_are_points(layout, id) }
   proof ends_fit(layout, id)
-  start = layout.sections[id].start
+  start = layout.nodes[id].start
   var frame = if id == root { root_frame } else { Frame { start: any_length, end: any_length } }
   if @has_passed(layout, start.point()) { frame.start = layout.offset(start) }
   @progress.push(Progress { frame })
@@ -136,21 +136,21 @@ fn Frontier.next_certain(self, layout: Layout, id: SectionId) -> Step? {
   claim (result is none) == @progress[id].is_at_rest(layout.sections[id])
   claim if result is some(step) { step.point.section == id and @can_pass(layout, step) }
 
-  section = layout.sections[id]
+  node = layout.nodes[id]
   Progress { frame, front, back, .. } = @progress[id]
-  last = section.child_ids.size - back
+  last = node.child_ids.size - back
   if front > last { return none }
 
   proof frame_is_sound(layout, id, frame, front)
   proof frame_is_sound(layout, id, frame, last)
-  first_offset = section.offset_in(frame, 0, front)
+  first_offset = node.offset_in(frame, 0, front)
   if first_offset.is_exact() {
     return Step { point: Point { section: id, children: front }, offset: first_offset }
   }
 
   // A gap keeps the points before it from being certain by way of the section's end.
-  if section.is_open { return none }
-  last_offset = section.offset_in(frame, 0, last)
+  if node.is_open { return none }
+  last_offset = node.offset_in(frame, 0, last)
   if not last_offset.is_exact() { return none }
   Step { point: Point { section: id, children: last }, offset: last_offset }
 }
@@ -165,16 +165,16 @@ fn Frontier.pass(edit self, layout: Layout, step: Step) {
   Point { section: id, children } = step.point
   if children == @progress[id].front { @progress[id].front += 1 } else { @progress[id].back += 1 }
 
-  child_ids = layout.sections[id].child_ids
+  child_ids = layout.nodes[id].child_ids
   if child_ids.get(children) is some(next) {
     proof ends_are_points(layout, next)
-    @progress[next].frame.start = step.offset.plus(exactly(layout.sections[next].start.items))
+    @progress[next].frame.start = step.offset.plus(exactly(layout.nodes[next].start.items))
     @mark_stale(next)
   }
 
   if child_ids.get(children - 1) is some(previous) {
     proof ends_are_points(layout, previous)
-    @progress[previous].frame.end = step.offset.plus(exactly(layout.sections[previous].start.items))
+    @progress[previous].frame.end = step.offset.plus(exactly(layout.nodes[previous].start.items))
     @mark_stale(previous)
   }
 }
@@ -218,7 +218,7 @@ pub spec fn Frontier.lists_stale(self) -> Bool {
 
 spec fn Progress.is_true_of(self, layout: Layout, id: Int) -> Bool {
   section = layout.sections.get(id) else return false
-  @front + @back <= section.children.spans.size + 1
+  @front + @back <= section.children.size + 1
     and (@back == 0 or not section.is_open)
     and layout.ends(id).is_within(@frame.ends())
     and (id != root or @frame.start.is_exact())
@@ -230,7 +230,7 @@ spec fn Ends.is_within(self, outer: Ends) -> Bool {
 
 // By its own frame, there's no point for it to pass next.
 spec fn Progress.is_at_rest(self, section: Section) -> Bool {
-  last = section.children.spans.size - @back
+  last = section.children.size - @back
   @front > last
     or (not @frame.settles(section, @front)
       and (section.is_open or not @frame.settles(section, last)))

@@ -30,7 +30,8 @@ pub type Shape = item | blank(Span)
 // Where each item was put, and which section's gap each blank is.
 pub data Placed { items: List<Place>, gaps: List<SectionId> }
 
-type Section {
+// What the code keeps of a section.
+type Node {
   // Where it starts in its parent. The root's isn't used.
   start: Place,
   // Those of the blank that it began as, and of any later ones that took over its gap.
@@ -44,31 +45,31 @@ type Section {
 
 // These four go by what's inside the section, and ignore the limits of the sections around it.
 
-fn Section.before(self, items: Size, children: Size) -> Span {
-  claim result.bounds() == @bounds_before(items, children)
+fn Node.before(self, items: Size, children: Size) -> Span {
+  claim result.bounds() == @section().bounds_before(items, children)
 
   exactly(items).plus(@children.sum(0, children))
 }
 
-fn Section.after(self, items: Size, children: Size) -> Span {
-  claim result.bounds() == @bounds_after(items, children)
+fn Node.after(self, items: Size, children: Size) -> Span {
+  claim result.bounds() == @section().bounds_after(items, children)
 
   written = exactly(@item_count - items).plus(@children.sum(children, @children.spans.size))
   if @is_open { written.plus(any_length) } else { written }
 }
 
-fn Section.written(self) -> Span { @before(@item_count, @children.spans.size) }
+fn Node.written(self) -> Span { @before(@item_count, @children.spans.size) }
 
-fn Section.length(self) -> Span { @after(0, 0).overlap(@limits) }
+fn Node.length(self) -> Span { @after(0, 0).overlap(@limits) }
 
 // A worker that writes in installments ends each with a blank for the rest. Where it can, that
 // blank becomes this section's gap again, so that the tree doesn't get deeper each time. Returns
 // the limits that the section then needs, or none if the shapes don't end in such a blank.
-fn Section.limits_to_continue(self, shapes: [Shape]) -> Span? {
-  proved require @is_well_formed()
-  claim (result is not none) == @continues(shapes)
+fn Node.limits_to_continue(self, shapes: [Shape]) -> Span? {
+  proved require @section().is_well_formed()
+  claim (result is not none) == @section().continues(shapes)
   claim if result is some(limits) {
-    limits.bounds() == @limits.bounds().overlap(@bound_by(shapes))
+    limits.bounds() == @limits.bounds().overlap(@section().bound_by(shapes))
   }
 
   :blank(rest) = shapes.last() else return none
@@ -82,27 +83,30 @@ fn Section.limits_to_continue(self, shapes: [Shape]) -> Span? {
 
 // A parent comes before its children. Nesting may be as deep as the caller likes, so every walk up
 // the tree is a loop.
-pub type Layout { sections: List<Section> }
+pub type Layout { nodes: List<Node>, sections: ProofOnly<List<Section>> }
+  claim @nodes.size == @sections.size and every id, node in @nodes { node.is_for(@sections[id]) }
 
 pub fn Layout.new() -> Layout {
   claim result.is_valid() and result.starts_in_order()
 
   start = Place { section: root, items: 0, children: 0 }
-  Layout { sections: [Section { start, limits: any_length }] }
+  node = Node { start, limits: any_length }
+  Layout { sections: proof_only([node.section()]), nodes: [node] }
 }
 
 // How long the whole can end up, if nothing more is appended.
 pub fn Layout.length(self) -> Span {
+  proved require @is_valid()
   claim result.bounds() == @length_bounds()
 
-  @sections[root].written()
+  @nodes[root].written()
 }
 
 pub fn Layout.contains(self, place: Place) -> Bool {
   claim result == @has_place(place)
 
-  section = @sections.get(place.section) else return false
-  place.items <= section.item_count and place.children <= section.children.spans.size
+  node = @nodes.get(place.section) else return false
+  place.items <= node.item_count and place.children <= node.children.spans.size
 }
 
 // The gap of the open blank that starts at a place. That's its section's own, unless the blank has
@@ -110,35 +114,31 @@ pub fn Layout.contains(self, place: Place) -> Bool {
 pub fn Layout.gap_at(self, place: Place) -> SectionId {
   claim result == @gap_from(place)
 
-  section = @sections[place.section]
-  if section.is_open { place.section } else { section.child_ids[place.children] }
+  node = @nodes[place.section]
+  if node.is_open { place.section } else { node.child_ids[place.children] }
 }
 
-pub fn Layout.parent_of(self, id: SectionId) -> SectionId { @sections[id].start.section }
+pub fn Layout.parent_of(self, id: SectionId) -> SectionId { @nodes[id].start.section }
 
 // How many items an open section's gap can take, with every limit around it kept.
 pub fn Layout.room(self, gap: SectionId) -> Span {
   proved require @is_valid() and @is_open(gap)
   claim result.bounds() == @room_bounds(gap)
 
-  proof parts_are_possible(
-    @sections[gap],
-    @sections[gap].item_count,
-    @sections[gap].children.spans.size,
-  )
+  proof parts_are_possible(@sections[gap], @sections[gap].item_count, @sections[gap].children.size)
 
   // rest is all that's in the current section apart from the gap.
-  var room = any_length, rest = @sections[gap].written(), id = gap
+  var room = any_length, rest = @nodes[gap].written(), id = gap
   while id != root {
     invariant id < @sections.size and rest.bounds().is_possible() and room.min >= 0
     invariant room.bounds().overlap(@allowed(id).minus(rest.bounds())) == @room_bounds(gap)
     decreases id
 
     proof parent_splits(self, id)
-    Section { start, limits, .. } = @sections[id]
+    Node { start, limits, .. } = @nodes[id]
     room = room.overlap(limits.minus(rest))
 
-    parent = @sections[start.section]
+    parent = @nodes[start.section]
     rest = rest.plus(parent.before(start.items, start.children))
     rest = rest.plus(parent.after(start.items, start.children + 1))
     id = start.section
@@ -156,17 +156,17 @@ pub fn Layout.offset(self, place: Place) -> Span {
   claim result.bounds() == @offset_bounds(place)
 
   var id = place.section
-  var before = @sections[id].before(place.items, place.children)
-  var after = @sections[id].after(place.items, place.children)
+  var before = @nodes[id].before(place.items, place.children)
+  var after = @nodes[id].after(place.items, place.children)
   while id != root {
     invariant @offset_from(id, Sides { before: before.bounds(), after: after.bounds() })
       == @offset_bounds(place)
     decreases id
 
-    Section { start, limits, .. } = @sections[id]
+    Node { start, limits, .. } = @nodes[id]
     (before, after) = (before.overlap(limits.minus(after)), after.overlap(limits.minus(before)))
 
-    parent = @sections[start.section]
+    parent = @nodes[start.section]
     before = before.plus(parent.before(start.items, start.children))
     after = after.plus(parent.after(start.items, start.children + 1))
     id = start.section
@@ -219,19 +219,20 @@ pub fn Layout.fill(edit self, gap: SectionId, shapes: [Shape]) -> Placed {
 
   claim @is_after(Filling { gap, shapes, places: result.items, gaps: result.gaps }, old self)
 
-  continued = @sections[gap].limits_to_continue(shapes)
+  continued = @nodes[gap].limits_to_continue(shapes)
   var placed = @write(gap, if continued is none { shapes } else { shapes[..shapes.size - 1] })
   if continued is some(limits) {
-    @sections[gap].limits = limits
+    @nodes[gap].limits = limits
     placed.gaps.push(gap)
   } else {
-    @sections[gap].is_open = false
+    @nodes[gap].is_open = false
   }
 
+  @sections = proof_only(@sections.with_item_at(gap, @nodes[gap].section()))
   proof allowed_is_unchanged(self, old self, @sections[gap].start.section)
   proof contents_are_allowed(old self, gap)
   spec earlier = (old @sections)[gap]
-  proof parts_are_possible(earlier, earlier.item_count, earlier.children.spans.size)
+  proof parts_are_possible(earlier, earlier.item_count, earlier.children.size)
   prove @allowed(gap) == (old self).allowed(gap).overlap(earlier.bound_by(shapes))
   prove @sections[gap].contents().overlap(earlier.bound_by(shapes))
     == earlier.bounds_written().plus(bounds_of(shapes))
@@ -249,25 +250,26 @@ pub fn Layout.revise(edit self, gap: SectionId, limits: Span) {
   claim @is_valid() and @follows(old self)
   claim @is_after((old self).revising(gap, limits), old self)
 
-  written = @sections[gap].written()
+  written = @nodes[gap].written()
   if not written.is_exact() {
     _ = @fill(gap, [:blank(limits)])
     return
   }
 
-  @sections[gap].limits = @sections[gap].limits.overlap(written.plus(limits))
+  @nodes[gap].limits = @nodes[gap].limits.overlap(written.plus(limits))
+  @sections = proof_only(@sections.with_item_at(gap, @nodes[gap].section()))
   proof allowed_is_unchanged(self, old self, @sections[gap].start.section)
   proof contents_are_allowed(old self, gap)
   spec earlier = (old @sections)[gap]
-  proof parts_are_possible(earlier, earlier.item_count, earlier.children.spans.size)
+  proof parts_are_possible(earlier, earlier.item_count, earlier.children.size)
   prove @allowed(gap) == (old self).allowed(gap).overlap(written.bounds().plus(limits.bounds()))
   @update_ancestors(gap)
 }
 
 fn Layout.write(edit self, id: SectionId, shapes: [Shape]) -> Placed {
   proved require every shape in shapes { shape.is_possible() }
-  proved require @is_current_except(id) and @is_open(id)
-  claim @is_current_except(id) and @only_grew(id, old self)
+  proved require @is_current_except(id) and @is_stored() and @is_open(id)
+  claim @is_current_except(id) and @is_stored() and @only_grew(id, old self)
   claim @sections[id].bounds_written()
     == (old @sections)[id].bounds_written().plus(bounds_of(shapes))
   claim @opened(result.gaps, old self) and result.items.all(place => @has_place(place))
@@ -291,34 +293,37 @@ fn Layout.write(edit self, id: SectionId, shapes: [Shape]) -> Placed {
 }
 
 fn Layout.add_item(edit self, id: SectionId) -> Place {
-  proved require @is_current_except(id) and @is_open(id)
-  claim @is_current_except(id) and @only_grew(id, old self)
+  proved require @is_current_except(id) and @is_stored() and @is_open(id)
+  claim @is_current_except(id) and @is_stored() and @only_grew(id, old self)
   claim @sections[id].bounds_written() == (old @sections)[id].bounds_written().plus(only(1))
 
   place = @end_of(id)
-  @sections[id].item_count += 1
+  @nodes[id].item_count += 1
+  @sections = proof_only(@sections.with_item_at(id, @nodes[id].section()))
   place
 }
 
 fn Layout.add_child(edit self, id: SectionId, limits: Span) -> SectionId {
   proved require limits.bounds().is_possible()
-  proved require @is_current_except(id) and @is_open(id)
-  claim @is_current_except(id) and @only_grew(id, old self)
+  proved require @is_current_except(id) and @is_stored() and @is_open(id)
+  claim @is_current_except(id) and @is_stored() and @only_grew(id, old self)
   claim @sections[id].bounds_written() == (old @sections)[id].bounds_written().plus(limits.bounds())
 
   start = @end_of(id)
-  proof totals.total_ignores_push(@sections[id].children.spans, limits, start.children)
-  @sections[id].children.push(limits)
-  child = @sections.size
-  @sections[id].child_ids.push(child)
-  @sections.push(Section { start, limits })
+  proof totals.total_ignores_push(@sections[id].children, limits.bounds(), start.children)
+  @nodes[id].children.push(limits)
+  child = @nodes.size
+  @nodes[id].child_ids.push(child)
+  @nodes.push(Node { start, limits })
+  @sections =
+    proof_only(@sections.with_item_at(id, @nodes[id].section()) + [@nodes[child].section()])
   child
 }
 
 // Where a section's gap starts.
 pub fn Layout.end_of(self, id: SectionId) -> Place {
-  section = @sections[id]
-  Place { section: id, items: section.item_count, children: section.children.spans.size }
+  node = @nodes[id]
+  Place { section: id, items: node.item_count, children: node.children.spans.size }
 }
 
 fn Layout.update_ancestors(edit self, changed: SectionId) {
@@ -344,7 +349,7 @@ fn Layout.update_ancestors(edit self, changed: SectionId) {
     @update_parent(id)
     proof allowed_inside_is_unchanged(self, earlier, old self, changed, id)
     proof is_inside_parent(old self, changed, id)
-    id = @sections[id].start.section
+    id = @parent_of(id)
   }
 }
 
@@ -354,16 +359,17 @@ fn Layout.update_parent(edit self, id: SectionId) {
   claim @is_as_written(old self) and @allowed(id) == (old self).allowed(id)
   claim every other in id..@sections.size { identical(@sections[other], (old @sections)[other]) }
 
-  start = @sections[id].start
+  start = @nodes[id].start
   proof parent_splits(self, id)
   proof contents_are_allowed(self, start.section)
-  length = @sections[id].length()
-  @sections[start.section].children.set(start.children, length)
+  length = @nodes[id].length()
+  @sections = proof_only(@passed_up(id))
+  @nodes[start.section].children.set(start.children, length)
   prove @is_tree()
   proof parent_splits(self, id)
   proof allowed_is_unchanged(self, old self, start.section)
-  spec spans = @sections[start.section].children.spans
-  spec earlier_spans = (old @sections)[start.section].children.spans
+  spec spans = @sections[start.section].children
+  spec earlier_spans = (old @sections)[start.section].children
   proof totals.totals_agree(spans, earlier_spans, 0, start.children)
   proof totals.totals_agree(spans, earlier_spans, start.children + 1, spans.size)
 }

@@ -14,8 +14,8 @@ fn random_shape(edit rng: random.Rng) -> Shape {
 
 fn certain_points(layout: Layout) -> Set<Point> {
   var points = Set<Point>()
-  for id, section in layout.sections {
-    for children in 0..=section.child_ids.size {
+  for id, node in layout.nodes {
+    for children in 0..=node.child_ids.size {
       place = Place { section: id, items: 0, children }
       if layout.offset(place).is_exact() { points.add(place.point()) }
     }
@@ -26,8 +26,7 @@ fn certain_points(layout: Layout) -> Set<Point> {
 
 // Writes some random shapes to a random gap, if they fit.
 fn write_somewhere(edit layout: Layout, edit frontier: Frontier, edit rng: random.Rng) {
-  open =
-    List.filled_by(layout.sections.size, id => Size(id)).filter(id => layout.sections[id].is_open)
+  open = List.filled_by(layout.nodes.size, id => Size(id)).filter(id => layout.nodes[id].is_open)
   gap = open[rng.below(open.size)]
   shapes = List.filled_by(rng.below(5), _ => random_shape(edit rng))
   fit = length_of(shapes).overlap(layout.room(gap))

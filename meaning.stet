@@ -4,6 +4,17 @@ part of layout
 
 // What a layout means
 
+// A Node as claims see it. Only `children` can differ, since these lengths are always the true
+// ones.
+spec data Section {
+  start: Place,
+  limits: Span,
+  item_count: Size,
+  children: List<Bounds>,
+  is_open: Bool,
+  child_ids: List<SectionId>,
+}
+
 // An ending gives every section a final length, in a way that keeps all the limits. It reads none
 // of the spans that the layout has worked out. It may go on to sections that don't exist yet, so
 // that it can be an ending both before a fill and after it.
@@ -69,15 +80,15 @@ pub spec fn Layout.gap_start(self, gap: SectionId, lengths: [Int]) -> Int {
 // What the code works out
 
 spec fn Section.bounds_before(self, items: Int, children: Int) -> Bounds {
-  only(items).plus(total(@children.spans, 0, children))
+  only(items).plus(total(@children, 0, children))
 }
 
 spec fn Section.bounds_after(self, items: Int, children: Int) -> Bounds {
-  written = only(@item_count - items).plus(total(@children.spans, children, @children.spans.size))
+  written = only(@item_count - items).plus(total(@children, children, @children.size))
   if @is_open { written.plus(unlimited()) } else { written }
 }
 
-spec fn Section.bounds_written(self) -> Bounds { @bounds_before(@item_count, @children.spans.size) }
+spec fn Section.bounds_written(self) -> Bounds { @bounds_before(@item_count, @children.size) }
 
 spec fn Section.contents(self) -> Bounds { @bounds_after(0, 0) }
 
@@ -105,7 +116,7 @@ spec fn Layout.allowed(self, id: Int) -> Bounds {
 pub spec fn Layout.section_count(self) -> Int { @sections.size }
 
 pub spec fn Layout.is_leaf(self, id: SectionId) -> Bool {
-  @sections.get(id) is some(section) and section.children.spans.size == 0
+  @sections.get(id) is some(section) and section.children.size == 0
 }
 
 // Since an earlier layout, a worker has gone on from one gap to another. That adds no section to a
@@ -179,7 +190,7 @@ pub spec fn Shape.is_possible(self) -> Bool {
 pub spec fn Layout.has_place(self, place: Place) -> Bool {
   place.section < @sections.size
     and place.items <= @sections[place.section].item_count
-    and place.children <= @sections[place.section].children.spans.size
+    and place.children <= @sections[place.section].children.size
 }
 
 // Nothing has been written after it in its section.
@@ -225,8 +236,8 @@ spec fn Layout.is_tree(self) -> Bool {
 
 spec fn Section.is_well_formed(self) -> Bool {
   @limits.bounds().is_possible()
-    and @child_ids.size == @children.spans.size
-    and every span in @children.spans { span.bounds().is_possible() }
+    and @child_ids.size == @children.size
+    and every span in @children { span.is_possible() }
 }
 
 spec fn Layout.is_in_parent(self, id: Int) -> Bool {
@@ -250,8 +261,8 @@ spec fn Layout.has_child(self, id: Int, at: Int) -> Bool {
 spec fn Layout.recorded(self, id: Int) -> Bounds {
   if not @has_parent(id) { return unlimited() }
   start = @sections[id].start
-  spans = @sections[start.section].children.spans
-  if start.children < spans.size { spans[start.children].bounds() } else { unlimited() }
+  spans = @sections[start.section].children
+  if start.children < spans.size { spans[start.children] } else { unlimited() }
 }
 
 spec fn Layout.is_current_except(self, changed: Int) -> Bool {
@@ -260,7 +271,45 @@ spec fn Layout.is_current_except(self, changed: Int) -> Bool {
 }
 
 // Every recorded length is current, and so every section can still meet its limits.
-pub spec fn Layout.is_valid(self) -> Bool { @is_current_except(root) }
+pub spec fn Layout.is_valid(self) -> Bool { @is_current_except(root) and @is_stored() }
+
+spec fn Node.section(self) -> Section {
+  Section {
+    start: @start,
+    limits: @limits,
+    item_count: @item_count,
+    children: @children.bounds(),
+    is_open: @is_open,
+    child_ids: @child_ids,
+  }
+}
+
+// They're the same section, whatever they have for its children's lengths.
+spec fn Node.is_for(self, section: Section) -> Bool {
+  @start == section.start
+    and @limits == section.limits
+    and @item_count == section.item_count
+    and @children.spans.size == section.children.size
+    and @is_open == section.is_open
+    and @child_ids == section.child_ids
+}
+
+// The nodes have the true lengths.
+spec fn Layout.is_stored(self) -> Bool {
+  opaque
+
+  every id, node in @nodes { node.children.bounds() == @sections[id].children }
+}
+
+// The sections, once one of their lengths has been recorded in its parent.
+spec fn Layout.passed_up(self, id: SectionId) -> [Section] {
+  if not @has_parent(id) { return @sections }
+  Place { section: parent, children: at, .. } = @sections[id].start
+  was = @sections[parent]
+  if at >= was.children.size { return @sections }
+  children = was.children.with_item_at(at, @sections[id].bounds())
+  @sections.with_item_at(parent, Section { ..was, children })
+}
 
 // Since an earlier layout, only open sections have grown, and lengths have only narrowed.
 pub spec fn Layout.follows(self, earlier: Layout) -> Bool {
@@ -276,16 +325,14 @@ spec fn Layout.follows_below(self, earlier: Layout, count: Int) -> Bool {
 }
 
 spec fn Section.follows(self, earlier: Section) -> Bool {
-  (spans, earlier_spans) = (@children.spans, earlier.children.spans)
+  (spans, earlier_spans) = (@children, earlier.children)
   @start == earlier.start
     and @limits.bounds().is_within(earlier.limits.bounds())
     and @item_count >= earlier.item_count
     and spans.size >= earlier_spans.size
     and (earlier.is_open
       or (not @is_open and @item_count == earlier.item_count and spans.size == earlier_spans.size))
-    and every at in 0..earlier_spans.size {
-      spans[at].bounds().is_within(earlier_spans[at].bounds())
-    }
+    and every at in 0..earlier_spans.size { spans[at].is_within(earlier_spans[at]) }
 }
 
 // It has each place of an earlier layout, with no wider a range.
@@ -323,6 +370,7 @@ spec fn Layout.only_grew(self, id: SectionId, earlier: Layout) -> Bool {
 spec fn Layout.can_pass_up(self, id: SectionId) -> Bool {
   id < @sections.size
     and @is_current_except(id)
+    and @is_stored()
     and @sections[id].bounds().is_within(@recorded(id))
     and @sections[id].contents().overlap(@allowed(id)).is_possible()
 }
@@ -341,13 +389,13 @@ pub spec fn blanks_in(shapes: [Shape]) -> Int { shapes.count(shape => shape is :
 // A place is where this section will end, once some more shapes have been written to it.
 spec fn Section.ends_at(self, place: Place, more: [Shape]) -> Bool {
   place.items == @item_count + more.size - blanks_in(more)
-    and place.children == @children.spans.size + blanks_in(more)
+    and place.children == @children.size + blanks_in(more)
 }
 
 // Nothing has been written to it since an earlier time, though its children may have narrowed.
 spec fn Section.is_as_written(self, earlier: Section) -> Bool {
   @item_count == earlier.item_count
-    and @children.spans.size == earlier.children.spans.size
+    and @children.size == earlier.children.size
     and @is_open == earlier.is_open
     and @limits == earlier.limits
 }
@@ -357,7 +405,7 @@ spec fn Layout.is_as_written(self, earlier: Layout) -> Bool {
     and every id in 0..@sections.size { @sections[id].is_as_written(earlier.sections[id]) }
 }
 
-spec fn Section.is_new(self) -> Bool { @item_count == 0 and @children.spans.size == 0 and @is_open }
+spec fn Section.is_new(self) -> Bool { @item_count == 0 and @children.size == 0 and @is_open }
 
 // Since an earlier layout, just these shapes have been written, at the end of one section. Each
 // blank has become a new section with that blank's limits, and each item has one of the places.
@@ -373,15 +421,15 @@ spec fn Layout.wrote(
   (section, was) = (@sections[id], earlier.sections[id])
   places.size == shapes.size - blanks_in(shapes)
     and section.item_count == was.item_count + places.size
-    and section.children.spans.size == was.children.spans.size + blanks_in(shapes)
-    and was.children.spans.is_prefix_of(section.children.spans)
+    and section.children.size == was.children.size + blanks_in(shapes)
+    and was.children.is_prefix_of(section.children)
     and (every other in 0..first {
       other == id or @sections[other].is_as_written(earlier.sections[other])
     })
     and (every child in first..@sections.size {
       @sections[child].is_new()
         and @sections[child].start.section == id
-        and @sections[child].start.children == was.children.spans.size + child - first
+        and @sections[child].start.children == was.children.size + child - first
     })
     and every at, shape in shapes {
       match shape {
@@ -399,7 +447,7 @@ spec fn Layout.wrote(
 spec fn Section.absorbs(self, shapes: [Shape]) -> Bool {
   shapes.last() is some(:blank(rest))
     and rest != any_length
-    and @children.spans.size + blanks_in(shapes) == 1
+    and @children.size + blanks_in(shapes) == 1
 }
 
 // A fill's last blank is left as this section's own gap.

@@ -9,12 +9,16 @@ pub type Totals {
   // The sums of spans 0 and 1, of 2 and 3, and so on. It's none until there's a pair.
   pairs: Box<Totals>?,
 }
-  claim if @pairs is some(pairs) { are_pairs_of(pairs.spans, @spans) } else { @spans.size < 2 }
+  claim if @pairs is some(pairs) {
+    are_pairs_of(pairs.bounds(), @bounds())
+  } else {
+    @spans.size < 2
+  }
 
 pub fn Totals.new() -> Totals { Totals { spans: [], pairs: none } }
 
 pub fn Totals.push(edit self, span: Span) {
-  claim @spans == old @spans + [span]
+  claim @bounds() == (old self).bounds() + [span.bounds()]
 
   @spans.push(span)
   if @spans.size % 2 == 1 { return }
@@ -29,7 +33,7 @@ pub fn Totals.push(edit self, span: Span) {
 
 pub fn Totals.set(edit self, at: Size, span: Span) {
   require at < @spans.size
-  claim @spans == (old @spans).with_item_at(at, span)
+  claim @bounds() == (old self).bounds().with_item_at(at, span.bounds())
 
   @spans[at] = span
   pair = at / 2
@@ -42,22 +46,22 @@ pub fn Totals.set(edit self, at: Size, span: Span) {
 // allow(deep-input): it makes at most three calls at each level, and each level is half the size.
 pub fn Totals.sum(self, from: Size, to: Size) -> Span {
   require from <= to <= @spans.size
-  claim result.bounds() == total(@spans, from, to)
+  claim result.bounds() == total(@bounds(), from, to)
   decreases to - from
 
   if from == to { return exactly(0) }
-  proof total_splits(@spans, from, from + 1, to)
+  proof total_splits(@bounds(), from, from + 1, to)
   if from % 2 == 1 { return @spans[from].plus(@sum(from + 1, to)) }
   if to % 2 == 1 { return @sum(from, to - 1).plus(@spans[to - 1]) }
   pairs = @pairs else panic("two spans make a pair")
-  proof pairs_add_up(pairs.spans, @spans, from / 2, to / 2)
+  proof pairs_add_up(pairs.bounds(), @bounds(), from / 2, to / 2)
   pairs.sum(from / 2, to / 2)
 }
 
 // allow(deep-input): it makes one call at each level, and each level is half the size.
 pub fn Totals.first_inexact(self) -> Size? {
-  proved require every span in @spans { span.bounds().is_possible() }
-  claim result == @spans.find_where(span => not span.is_exact())
+  proved require every span in @bounds() { span.is_possible() }
+  claim result == @bounds().find_where(span => not span.is_exact())
   decreases @spans.size
 
   // A pair is exact just if both its spans are. The last span may not be in a pair.
@@ -66,54 +70,55 @@ pub fn Totals.first_inexact(self) -> Size? {
   if not @spans[at].is_exact() { at } else if at + 1 < @spans.size { at + 1 } else { none }
 }
 
-pub spec fn total(spans: [Span], from: Int, to: Int) -> Bounds {
+pub spec fn Totals.bounds(self) -> [Bounds] { @spans.map(span => span.bounds()) }
+
+pub spec fn total(spans: [Bounds], from: Int, to: Int) -> Bounds {
   if not 0 <= from < to <= spans.size { return only(0) }
-  total(spans, from, to - 1).plus(spans[to - 1].bounds())
+  total(spans, from, to - 1).plus(spans[to - 1])
 }
 
-spec fn are_pairs_of(pairs: [Span], spans: [Span]) -> Bool {
-  pairs.size == spans.size / 2 and every i, pair in pairs {
-    pair.bounds() == spans[2 * i].bounds().plus(spans[2 * i + 1].bounds())
-  }
+spec fn are_pairs_of(pairs: [Bounds], spans: [Bounds]) -> Bool {
+  pairs.size == spans.size / 2
+    and every i, pair in pairs { pair == spans[2 * i].plus(spans[2 * i + 1]) }
 }
 
-pub proof fn total_splits(spans: [Span], from: Int, middle: Int, to: Int) {
+pub proof fn total_splits(spans: [Bounds], from: Int, middle: Int, to: Int) {
   require 0 <= from <= middle <= to <= spans.size
   claim total(spans, from, to) == total(spans, from, middle).plus(total(spans, middle, to))
 
   if middle < to { total_splits(spans, from, middle, to - 1) }
 }
 
-proof fn pairs_add_up(pairs: [Span], spans: [Span], from: Int, to: Int) {
+proof fn pairs_add_up(pairs: [Bounds], spans: [Bounds], from: Int, to: Int) {
   require are_pairs_of(pairs, spans), 0 <= from <= to <= pairs.size
   claim total(pairs, from, to) == total(spans, 2 * from, 2 * to)
 
   if from < to { pairs_add_up(pairs, spans, from, to - 1) }
 }
 
-pub proof fn total_is_possible(spans: [Span], from: Int, to: Int) {
-  require every span in spans { span.bounds().is_possible() }
+pub proof fn total_is_possible(spans: [Bounds], from: Int, to: Int) {
+  require every span in spans { span.is_possible() }
   claim total(spans, from, to).is_possible()
 
   if 0 <= from < to { total_is_possible(spans, from, to - 1) }
 }
 
-pub proof fn total_ignores_push(spans: [Span], span: Span, to: Int) {
+pub proof fn total_ignores_push(spans: [Bounds], span: Bounds, to: Int) {
   require 0 <= to <= spans.size
   claim total(spans + [span], 0, to) == total(spans, 0, to)
 
   if to > 0 { total_ignores_push(spans, span, to - 1) }
 }
 
-pub proof fn total_narrows(spans: [Span], earlier: [Span], from: Int, to: Int) {
+pub proof fn total_narrows(spans: [Bounds], earlier: [Bounds], from: Int, to: Int) {
   require 0 <= from <= to <= earlier.size <= spans.size
-  require every at in 0..earlier.size { spans[at].bounds().is_within(earlier[at].bounds()) }
+  require every at in 0..earlier.size { spans[at].is_within(earlier[at]) }
   claim total(spans, from, to).is_within(total(earlier, from, to))
 
   if from < to { total_narrows(spans, earlier, from, to - 1) }
 }
 
-pub proof fn totals_agree(spans: [Span], others: [Span], from: Int, to: Int) {
+pub proof fn totals_agree(spans: [Bounds], others: [Bounds], from: Int, to: Int) {
   require 0 <= from <= to <= spans.size, to <= others.size
   require every at in from..to { spans[at] == others[at] }
   claim total(spans, from, to) == total(others, from, to)

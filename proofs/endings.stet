@@ -78,7 +78,7 @@ proof fn total_holds(layout: Layout, lengths: [Int], id: Int, from: Int, to: Int
   require 0 <= from <= to <= ids.size
 
   spec final = final_total(ids, to, lengths) - final_total(ids, from, lengths)
-  claim total(section.children.spans, from, to).has(final)
+  claim total(section.children, from, to).has(final)
 
   decreases (layout.sections.size - id, to)
 

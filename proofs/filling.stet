@@ -19,8 +19,8 @@ pub proof fn new_room(layout: Layout, filling: Filling, earlier: Layout, at: Int
 
   written = earlier.written_of(filling)
   (section, was) = (layout.sections[filling.gap], earlier.sections[filling.gap])
-  (spans, count) = (section.children.spans, was.children.spans.size)
-  totals.totals_agree(spans, was.children.spans, 0, count)
+  (spans, count) = (section.children, was.children.size)
+  totals.totals_agree(spans, was.children, 0, count)
   parts_are_possible(was, was.item_count, count)
   contents_are_allowed(earlier, filling.gap)
   prove written[..at] == shapes[..at]
@@ -59,12 +59,12 @@ proof fn run_is_recorded(
     layout.wrote(id, shapes, places, earlier),
     0 <= from <= to <= shapes.size
 
-  spec count = earlier.sections[id].children.spans.size
+  spec count = earlier.sections[id].children.size
   spec first = blanks_in(shapes[..from])
   spec last = blanks_in(shapes[..to])
   claim first <= last <= blanks_in(shapes)
   claim bounds_of(shapes[from..to]) == only(to - last - (from - first))
-    .plus(total(layout.sections[id].children.spans, count + first, count + last))
+    .plus(total(layout.sections[id].children, count + first, count + last))
 
   decreases to
 

@@ -73,7 +73,7 @@ proof fn sides_add_up(section: Section, items: Int, children: Int) {
   claim sides.can_lean(section.contents())
 
   parts_are_possible(section, items, children)
-  totals.total_splits(section.children.spans, 0, children, section.children.spans.size)
+  totals.total_splits(section.children, 0, children, section.children.size)
 }
 
 // Each start goes with some end, and each end with some start. The root's end is left unbounded.
@@ -152,7 +152,7 @@ proof fn uncertain_between(layout: Layout, id: Int, from: Int, at: Int, to: Int)
     or layout.sections[id].is_open
   claim not layout.is_certain(id, at)
 
-  spans = layout.sections[id].children.spans
+  spans = layout.sections[id].children
   why_certain(layout, id, from)
   why_certain(layout, id, at)
   why_certain(layout, id, to)

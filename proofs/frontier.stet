@@ -69,10 +69,10 @@ proof fn elsewhere_is_unchanged(layout: Layout, filling: Filling, earlier: Layou
   require layout.is_after(filling, earlier), 0 <= id < earlier.sections.size
   require not layout.is_inside(filling.gap, id)
   claim layout.sections[id].is_as_written(earlier.sections[id])
-  claim layout.sections[id].children.spans == earlier.sections[id].children.spans
+  claim layout.sections[id].children == earlier.sections[id].children
   decreases earlier.sections.size - id
 
-  (spans, earlier_spans) = (layout.sections[id].children.spans, earlier.sections[id].children.spans)
+  (spans, earlier_spans) = (layout.sections[id].children, earlier.sections[id].children)
   prove every at, span in earlier_spans { spans[at] == span } by {
     child = earlier.sections[id].child_ids[at]
     if layout.is_inside(filling.gap, child) { is_inside_parent(layout, filling.gap, child) }

@@ -59,7 +59,7 @@ proof fn run_has_no_certain_gap(layout: Layout, id: Int, from: Int, to: Int, gap
   }
 }
 
-proof fn exact_run(spans: [Span], to: Int) {
+proof fn exact_run(spans: [Bounds], to: Int) {
   require 0 <= to <= spans.size, every at in 0..to { spans[at].is_exact() }
   claim total(spans, 0, to).is_exact()
 
@@ -74,7 +74,7 @@ proof fn loose_child_is_holdup(layout: Layout, id: Int, to: Int) {
     and layout.is_inside(layout.first_loose(id), id)
   decreases (layout.sections.size - id, 0)
 
-  spans = layout.sections[id].children.spans
+  spans = layout.sections[id].children
   at = spans.find_where(length => not length.is_exact()) else spans.size
   why_certain(layout, id, to)
   exact_run(spans, min(at, to))
@@ -120,7 +120,7 @@ proof fn last_gap_inside(layout: Layout, id: Int) {
 
   decreases (layout.sections.size - id, 1)
 
-  spans = layout.sections[id].children.spans
+  spans = layout.sections[id].children
   why_certain(layout, id, spans.size)
   if spans.find_where(length => not length.is_exact()) is some(at) {
     totals.total_splits(spans, 0, at + 1, spans.size)
@@ -169,7 +169,7 @@ proof fn climb_finds_holdup(layout: Layout, id: Int, children: Int) {
     loose_child_is_holdup(layout, id, children)
   } else {
     start = layout.sections[id].start
-    spans = layout.sections[id].children.spans
+    spans = layout.sections[id].children
     climb_finds_holdup(layout, start.section, start.children)
     why_certain(layout, id, 0)
     why_certain(layout, id, children)

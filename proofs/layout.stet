@@ -7,7 +7,7 @@ proof fn parts_are_possible(section: Section, items: Int, children: Int) {
   claim section.bounds_before(items, children).is_possible()
   claim section.bounds_after(items, children).is_possible()
 
-  totals.total_is_possible(section.children.spans, 0, children)
+  totals.total_is_possible(section.children, 0, children)
 }
 
 // A parent's contents are one child and what's around it.
@@ -22,7 +22,7 @@ proof fn parent_splits(layout: Layout, id: Int) {
   claim parent.bounds_before(start.items, start.children).is_possible()
   claim parent.bounds_after(start.items, start.children + 1).is_possible()
 
-  spans = parent.children.spans
+  spans = parent.children
   totals.total_splits(spans, 0, start.children + 1, spans.size)
   parts_are_possible(parent, start.items, start.children)
 }
@@ -58,7 +58,7 @@ pub proof fn room_is_possible(layout: Layout, gap: SectionId) {
   claim layout.room_bounds(gap).is_possible()
 
   section = layout.sections[gap]
-  parts_are_possible(section, section.item_count, section.children.spans.size)
+  parts_are_possible(section, section.item_count, section.children.size)
   contents_are_allowed(layout, gap)
 }
 

@@ -39,11 +39,11 @@ proof fn climb_narrows(layout: Layout, earlier: Layout, id: Int, now: Sides, the
 }
 
 proof fn sides_narrow(now: Section, then: Section, items: Int, children: Int) {
-  require now.is_well_formed(), now.follows(then), 0 <= children <= then.children.spans.size
+  require now.is_well_formed(), now.follows(then), 0 <= children <= then.children.size
   claim now.bounds_before(items, children).is_within(then.bounds_before(items, children))
   claim now.bounds_after(items, children).is_within(then.bounds_after(items, children))
 
-  (spans, earlier_spans) = (now.children.spans, then.children.spans)
+  (spans, earlier_spans) = (now.children, then.children)
 
   // The old children have narrowed on both sides, and any new ones are where the gap was.
   totals.total_narrows(spans, earlier_spans, 0, children)
@@ -71,6 +71,6 @@ proof fn room_narrows(layout: Layout, earlier: Layout, gap: SectionId) {
   claim layout.room_bounds(gap).is_within(earlier.room_bounds(gap))
 
   was = earlier.sections[gap]
-  sides_narrow(layout.sections[gap], was, was.item_count, was.children.spans.size)
+  sides_narrow(layout.sections[gap], was, was.item_count, was.children.size)
   allowed_narrows(layout, earlier, gap)
 }

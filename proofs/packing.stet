@@ -90,13 +90,13 @@ proof fn packed_length_fits(layout: Layout, packing: Packing, id: Int) {
 }
 
 proof fn child_is_between(section: Section, at: Int) {
-  require section.is_well_formed(), 0 <= at < section.children.spans.size
+  require section.is_well_formed(), 0 <= at < section.children.size
 
-  spec child = section.children.spans[at].bounds()
+  spec child = section.children[at]
   claim section.bounds_before(0, at + 1) == section.bounds_before(0, at).plus(child)
   claim section.bounds_after(0, at) == section.bounds_after(0, at + 1).plus(child)
 
-  totals.total_splits(section.children.spans, at, at + 1, section.children.spans.size)
+  totals.total_splits(section.children, at, at + 1, section.children.size)
 }
 
 proof fn packed_total_is_cut(layout: Layout, packing: Packing, id: Int, count: Int) {
@@ -136,7 +136,7 @@ pub proof fn packed_offset(layout: Layout, packing: Packing, place: Place) {
   Place { section: id, items, children } = place
   section = layout.sections[id]
   parts_are_possible(section, items, children)
-  totals.total_splits(section.children.spans, 0, children, section.children.spans.size)
+  totals.total_splits(section.children, 0, children, section.children.size)
   packed_total_is_cut(layout, packing, id, children)
   packed_climb(layout, packing, id, section.sides(place))
 }

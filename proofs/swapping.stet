@@ -16,15 +16,14 @@ spec fn limits_in(shapes: [Shape]) -> [Span] {
 spec fn Layout.holds(self, gap: SectionId, shapes: [Shape], base: Layout) -> Bool {
   if not (gap < base.sections.size and gap < @sections.size) { return false }
   (section, was) = (@sections[gap], base.sections[gap])
-  (written, count) = (was.written_of(shapes), was.children.spans.size)
+  (written, count) = (was.written_of(shapes), was.children.size)
   was.is_open
     and section.is_open == (written.size < shapes.size)
     and section.limits.bounds() == was.limits.bounds().overlap(was.bound_by(shapes))
     and section.item_count == was.item_count + written.size - blanks_in(written)
-    and section.children.spans.size == count + blanks_in(written)
-    and every at in count..section.children.spans.size {
-      limits_in(written).get(at - count) is some(limits)
-        and section.children.spans[at].bounds() == limits.bounds()
+    and section.children.size == count + blanks_in(written)
+    and every at in count..section.children.size {
+      limits_in(written).get(at - count) is some(limits) and section.children[at] == limits.bounds()
     }
 }
 
@@ -66,17 +65,17 @@ proof fn fill_is_held(
   claim later.holds(filling.gap, filling.shapes, base)
 
   written = earlier.written_of(filling)
-  spans = later.sections[filling.gap].children.spans
-  count = base.sections[filling.gap].children.spans.size
+  spans = later.sections[filling.gap].children
+  count = base.sections[filling.gap].children.size
   new_limits(layout, filling.gap, written, filling.places, earlier, written.size)
   prove every at in count..spans.size {
-    limits_in(written).get(at - count) is some(limits) and spans[at].bounds() == limits.bounds()
+    limits_in(written).get(at - count) is some(limits) and spans[at] == limits.bounds()
   } by {
     child = earlier.sections.size + at - count
     prove later.sections[child].is_new()
       and later.is_in_parent(child)
       and later.sections[child].is_well_formed()
-    prove later.recorded(child) == spans[at].bounds()
+    prove later.recorded(child) == spans[at]
     prove later.sections[child].limits == layout.sections[child].limits
   }
 }
@@ -84,17 +83,15 @@ proof fn fill_is_held(
 // Of the sections in a base layout, one layout has written at least what another has.
 spec fn Layout.includes(self, other: Layout, base: Layout) -> Bool {
   @follows(base) and other.follows(base) and every id, was in base.sections {
-    @sections[id].includes(other.sections[id], was.children.spans.size)
+    @sections[id].includes(other.sections[id], was.children.size)
   }
 }
 
 spec fn Section.includes(self, other: Section, old_children: Int) -> Bool {
   (@is_as_written(other) or (other.is_open and other.item_count <= @item_count))
     and @limits.bounds().is_within(other.limits.bounds())
-    and 0 <= old_children <= other.children.spans.size <= @children.spans.size
-    and every at in old_children..other.children.spans.size {
-      @children.spans[at].bounds() == other.children.spans[at].bounds()
-    }
+    and 0 <= old_children <= other.children.size <= @children.size
+    and every at in old_children..other.children.size { @children[at] == other.children[at] }
 }
 
 // Then its recorded lengths are no wider, since they depend only on what has been written.
@@ -106,10 +103,8 @@ proof fn included_is_followed(layout: Layout, other: Layout, base: Layout, from:
 
   if from < base.sections.size {
     included_is_followed(layout, other, base, from + 1)
-    (spans, others) = (layout.sections[from].children.spans, other.sections[from].children.spans)
-    prove every at in 0..base.sections[from].child_ids.size {
-      spans[at].bounds().is_within(others[at].bounds())
-    } by {
+    (spans, others) = (layout.sections[from].children, other.sections[from].children)
+    prove every at in 0..base.sections[from].child_ids.size { spans[at].is_within(others[at]) } by {
       child = base.sections[from].child_ids[at]
       sides_narrow(layout.sections[child], other.sections[child], 0, 0)
     }
@@ -190,13 +185,13 @@ pub proof fn first_fits_second(fills: TwoFills, filling: Filling, alone: Layout)
 
   // That length is what was in the section already, and one that the first fill can have.
   was = alone.sections[gap]
-  count = was.children.spans.size
-  spans = twice.sections[gap].children.spans
+  count = was.children.size
+  spans = twice.sections[gap].children
   written = base.written_of(fills.first)
   prove was.is_as_written(base.sections[gap])
   sides_narrow(twice.sections[gap], was, was.item_count, count)
   run_is_recorded(fills.once, gap, written, fills.first.places, base, 0, written.size)
-  totals.total_narrows(spans, fills.once.sections[gap].children.spans, count, spans.size)
+  totals.total_narrows(spans, fills.once.sections[gap].children, count, spans.size)
   totals.total_splits(spans, 0, count, spans.size)
   filled = was.bounds_written().plus(bounds_of(fills.first.shapes))
   if base.sections[gap].absorbs(fills.first.shapes) {
