@@ -438,7 +438,7 @@ pub fn Sequence.position(self, item: Item) -> Position {
   claim result.earliest == @range(item).min and result.latest == @range(item).max
   claim item.sequence_id == @id
 
-  if not @owns_item(item) { panic("the item belongs to another sequence") }
+  @check_owner(:item(item))
   offset = @layout.offset(item.place)
   Position { earliest: offset.min, latest: offset.max }
 }

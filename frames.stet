@@ -8,10 +8,17 @@ data Frame { start: Span, end: Span }
 
 const root_frame = Frame { start: exactly(0), end: any_length }
 
+// Where a point can be, given what's before it and after it in the section.
+fn Frame.offset(self, before: Span, after: Span) -> Span {
+  claim result.bounds() == @ends().offset(Sides { before: before.bounds(), after: after.bounds() })
+
+  @start.plus(before).overlap(@end.minus(after))
+}
+
 fn Node.offset_in(self, frame: Frame, items: Size, children: Size) -> Span {
   claim result.bounds() == frame.ends().offset(@section().sides_at(items, children))
 
-  frame.start.plus(@before(items, children)).overlap(frame.end.minus(@after(items, children)))
+  frame.offset(@before(items, children), @after(items, children))
 }
 
 // Returns the last open gap before a place that starts at a certain position, or none if the
@@ -60,12 +67,10 @@ fn Layout.last_with_certain_start(self, inner: SectionId) -> SectionId {
     invariant frame.ends() == @ends(path.get(at) else root)
     invariant found == @anchor(path.get(at) else root) and found < @sections.size
 
-    Place { section: parent, items, children } = @nodes[id].start
-    proof offset_is_framed(self, parent, items, children)
-    proof offset_is_framed(self, parent, items, children + 1)
+    Surroundings { before, after, length, .. } = @surroundings(id)
     frame = Frame {
-      start: @nodes[parent].offset_in(frame, items, children),
-      end: @nodes[parent].offset_in(frame, items, children + 1),
+      start: frame.offset(before, after.plus(length)),
+      end: frame.offset(before.plus(length), after),
     }
 
     if frame.start.is_exact() { found = id }
@@ -83,6 +88,11 @@ spec fn Frame.ends(self) -> Ends { Ends { start: @start.bounds(), end: @end.boun
 
 spec fn Ends.offset(self, sides: Sides) -> Bounds {
   @start.plus(sides.before).overlap(@end.minus(sides.after))
+}
+
+// The frame of a part that has these sides and this length.
+spec fn Ends.inside(self, around: Sides, length: Bounds) -> Ends {
+  Ends { start: @offset(around.at_start(length)), end: @offset(around.at_end(length)) }
 }
 
 spec fn Section.has_point(self, items: Int, children: Int) -> Bool {
@@ -104,6 +114,25 @@ spec fn Layout.ends(self, id: Int) -> Ends {
   if not @has_parent(id) { return Ends { start: only(0), end: unlimited() } }
   Place { section: parent, items, children } = @sections[id].start
   Ends { start: @offset_at(parent, items, children), end: @offset_at(parent, items, children + 1) }
+}
+
+// The lengths that a section can end up with. The root's gap takes whatever is left over.
+spec fn Layout.final_bounds(self, id: Int) -> Bounds {
+  if not @has_parent(id) { return unlimited() }
+  @sections[id].contents().overlap(@allowed(id))
+}
+
+// With these surroundings, a section's frame and its length follow from the outer section's.
+spec fn Layout.is_surrounded(self, id: Int, around: Surroundings) -> Bool {
+  sides = Sides { before: around.before.bounds(), after: around.after.bounds() }
+  (outer, length) = (around.outer, around.length.bounds())
+  outer < id
+    and sides.before.is_possible()
+    and sides.after.is_possible()
+    and length.is_possible()
+    and @ends(id) == @ends(outer).inside(sides, length)
+    and @final_bounds(id)
+      == length.overlap(@final_bounds(outer).minus(sides.before.plus(sides.after)))
 }
 
 // The places that follow so many of a section's children are at certain positions.

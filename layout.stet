@@ -120,6 +120,30 @@ pub fn Layout.gap_at(self, place: Place) -> SectionId {
 
 pub fn Layout.parent_of(self, id: SectionId) -> SectionId { @nodes[id].start.section }
 
+// What a walk up the tree finds when it goes from a section to one that's around it.
+data Surroundings {
+  outer: SectionId,
+  // The rest of the outer section.
+  before: Span,
+  after: Span,
+  // The inner section's length, by its contents and by the limits that are inside the outer one.
+  length: Span,
+}
+
+fn Layout.surroundings(self, id: SectionId) -> Surroundings {
+  proved require @is_valid() and root < id < @sections.size
+  claim @is_surrounded(id, result)
+
+  Place { section: outer, items, children } = @nodes[id].start
+  node = @nodes[outer]
+  Surroundings {
+    outer,
+    before: node.before(items, children),
+    after: node.after(items, children + 1),
+    length: node.children.spans[children],
+  }
+}
+
 // How many items an open section's gap can take, with every limit around it kept.
 pub fn Layout.room(self, gap: SectionId) -> Span {
   proved require @is_valid() and @is_open(gap)
@@ -131,17 +155,13 @@ pub fn Layout.room(self, gap: SectionId) -> Span {
   var room = any_length, rest = @nodes[gap].written(), id = gap
   while id != root {
     invariant id < @sections.size and rest.bounds().is_possible() and room.min >= 0
-    invariant room.bounds().overlap(@allowed(id).minus(rest.bounds())) == @room_bounds(gap)
+    invariant room.bounds().overlap(@final_bounds(id).minus(rest.bounds())) == @room_bounds(gap)
     decreases id
 
-    proof parent_splits(self, id)
-    Node { start, limits, .. } = @nodes[id]
-    room = room.overlap(limits.minus(rest))
-
-    parent = @nodes[start.section]
-    rest = rest.plus(parent.before(start.items, start.children))
-    rest = rest.plus(parent.after(start.items, start.children + 1))
-    id = start.section
+    around = @surroundings(id)
+    room = room.overlap(around.length.minus(rest))
+    rest = rest.plus(around.before).plus(around.after)
+    id = around.outer
   }
 
   room
@@ -152,24 +172,25 @@ pub fn Layout.room(self, gap: SectionId) -> Span {
 // What follows it matters too: under a minimum, what can't go after the place has to go before it,
 // and under a maximum, what has to go after it leaves less room before.
 pub fn Layout.offset(self, place: Place) -> Span {
-  proved require @is_valid()
+  proved require @is_valid() and @has_place(place)
   claim result.bounds() == @offset_bounds(place)
 
   var id = place.section
   var before = @nodes[id].before(place.items, place.children)
   var after = @nodes[id].after(place.items, place.children)
   while id != root {
-    invariant @offset_from(id, Sides { before: before.bounds(), after: after.bounds() })
+    invariant id < @sections.size and before.min >= 0 and after.min >= 0
+    invariant @ends(id).offset(Sides { before: before.bounds(), after: after.bounds() })
       == @offset_bounds(place)
     decreases id
 
-    Node { start, limits, .. } = @nodes[id]
-    (before, after) = (before.overlap(limits.minus(after)), after.overlap(limits.minus(before)))
+    around = @surroundings(id)
+    (before, after) = (
+      before.overlap(around.length.minus(after)).plus(around.before),
+      after.overlap(around.length.minus(before)).plus(around.after),
+    )
 
-    parent = @nodes[start.section]
-    before = before.plus(parent.before(start.items, start.children))
-    after = after.plus(parent.after(start.items, start.children + 1))
-    id = start.section
+    id = around.outer
   }
 
   before

@@ -60,6 +60,17 @@ test "asking for the position of another sequence's item stops the program, and 
     and stop.message.contains("the item belongs to another sequence")
 }
 
+test "so does asking about what a copy has added, if the original has no such place" {
+  a = report(1, "A", 3)
+  var draft = copy a.sequence
+  draft.append("x")
+  last = draft.append("y")
+  sim.allow_panics(1)
+  expect tasks.isolated(() => a.sequence.position(last)) fails tasks.StopReport { .. }
+  expect runtime.last_stop() is some(stop)
+    and stop.message.contains("the item belongs to another sequence")
+}
+
 test "one Map can hold the handles of two sequences that were built alike" {
   (a, b) = a_and_b()
   expect a.body != b.body and a.title != b.title
