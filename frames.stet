@@ -38,7 +38,7 @@ pub fn Layout.holdup(self, place: Place) -> SectionId? {
     invariant id < @sections.size and @first_loose(id) == @first_loose(@anchor(place.section))
     decreases @nodes.size - id
 
-    id = @nodes[id].child_ids[at]
+    id = @shortcuts.bottom(@nodes[id].child_ids[at])
   }
 
   id
@@ -59,7 +59,7 @@ fn Layout.last_with_certain_start(self, inner: SectionId) -> SectionId {
     decreases outer
 
     path.push(outer)
-    outer = @parent_of(outer)
+    outer = @next_up(outer)
   }
 
   var frame = root_frame, found = root

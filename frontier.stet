@@ -47,6 +47,7 @@ pub fn Frontier.has_passed(self, layout: Layout, point: Point) -> Bool {
 }
 
 // This has to follow each write to a gap, which may change the length of every section around it.
+// Wrappers can be skipped, since their points only become certain when one of their ends does.
 pub fn Frontier.note_write(edit self, layout: Layout, gap: SectionId) {
   proved require layout.is_valid() and gap < layout.section_count() and @lists_stale()
   claim @has_noted(layout, gap, old self)
@@ -62,7 +63,7 @@ pub fn Frontier.note_write(edit self, layout: Layout, gap: SectionId) {
     decreases id
 
     if id < @progress.size { @mark_stale(id) }
-    id = layout.nodes[id].start.section
+    id = layout.next_up(id)
   }
 
   @mark_stale(root)

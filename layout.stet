@@ -4,7 +4,8 @@
 // blank. An open section has a gap at its end, which may yet take any number of items that the
 // limits allow. A section's limits go on binding all that's inside it after it has been filled.
 
-part frames, frontier, meaning, proofs/layout, proofs/narrowing, proofs/endings, proofs/packing
+part frames, frontier, meaning, wrappers
+part proofs/layout, proofs/narrowing, proofs/endings, proofs/packing
 part proofs/filling
 part proofs/positions
 part proofs/swapping
@@ -13,6 +14,7 @@ part proofs/holdup
 part proofs/frontier, proofs/preceding, proofs/gaps
 
 import ./bounds { Bounds, only, unlimited }
+import ./shortcuts { Shortcut, Shortcuts }
 import ./span { Span, any_length, exactly }
 import ./totals { Totals, total }
 
@@ -37,7 +39,8 @@ type Node {
   // Those of the blank that it began as, and of any later ones that took over its gap.
   limits: Span,
   item_count: Size = 0,
-  // The length of each child. `update_ancestors` keeps these current.
+  // The length of each child. `update_ancestors` keeps these current, except that it may skip a
+  // child that this section wraps, whose length here is then wider than the true one.
   children: Totals = Totals.new(),
   is_open: Bool = true,
   child_ids: List<SectionId> = [],
@@ -83,7 +86,11 @@ fn Node.limits_to_continue(self, shapes: [Shape]) -> Span? {
 
 // A parent comes before its children. Nesting may be as deep as the caller likes, so every walk up
 // the tree is a loop.
-pub type Layout { nodes: List<Node>, sections: ProofOnly<List<Section>> }
+pub type Layout {
+  nodes: List<Node>,
+  sections: ProofOnly<List<Section>>,
+  shortcuts: Shortcuts = Shortcuts.new(),
+}
   claim @nodes.size == @sections.size and every id, node in @nodes { node.is_for(@sections[id]) }
 
 pub fn Layout.new() -> Layout {
@@ -134,13 +141,14 @@ fn Layout.surroundings(self, id: SectionId) -> Surroundings {
   proved require @is_valid() and root < id < @sections.size
   claim @is_surrounded(id, result)
 
-  Place { section: outer, items, children } = @nodes[id].start
+  Shortcut { top, before, after, .. } = @shortcuts.get(id)
+  Place { section: outer, items, children } = @nodes[top].start
   node = @nodes[outer]
   Surroundings {
     outer,
-    before: node.before(items, children),
-    after: node.after(items, children + 1),
-    length: node.children.spans[children],
+    before: node.before(items, children).plus(exactly(before)),
+    after: node.after(items, children + 1).plus(exactly(after)),
+    length: node.children.spans[children].minus(exactly(before + after)),
   }
 }
 
@@ -259,6 +267,11 @@ pub fn Layout.fill(edit self, gap: SectionId, shapes: [Shape]) -> Placed {
     == earlier.bounds_written().plus(bounds_of(shapes))
   prove @wrote(gap, earlier.written_of(shapes), placed.items, old self)
   @update_ancestors(gap)
+  if continued is none {
+    @add_shortcut(gap)
+    @add_shortcuts(gap)
+  }
+
   prove @wrote(gap, earlier.written_of(shapes), placed.items, old self)
   placed
 }
@@ -366,31 +379,16 @@ fn Layout.update_ancestors(edit self, changed: SectionId) {
     invariant (old self).is_inside(changed, id)  // And this one is on the way up.
     decreases id
 
-    spec earlier = self
-    @update_parent(id)
-    proof allowed_inside_is_unchanged(self, earlier, old self, changed, id)
-    proof is_inside_parent(old self, changed, id)
-    id = @parent_of(id)
+    // An exact length is stored in each wrapper, which can then wrap its other children too. That
+    // only happens once.
+    own = @nodes[id].length()
+    shortcut = if own.is_exact() { Shortcut { top: id } } else { @shortcuts.get(id) }
+    length = shortcut.wrap(own)
+    Place { section: parent, children: at, .. } = @nodes[shortcut.top].start
+    if length == @nodes[parent].children.spans[at] { return }
+
+    @nodes[parent].children.set(at, length)
+    if length.is_exact() { @add_shortcuts(parent) }
+    id = parent
   }
-}
-
-fn Layout.update_parent(edit self, id: SectionId) {
-  proved require id != root and @can_pass_up(id)
-  claim @follows(old self) and @can_pass_up(@sections[id].start.section)
-  claim @is_as_written(old self) and @allowed(id) == (old self).allowed(id)
-  claim every other in id..@sections.size { identical(@sections[other], (old @sections)[other]) }
-
-  start = @nodes[id].start
-  proof parent_splits(self, id)
-  proof contents_are_allowed(self, start.section)
-  length = @nodes[id].length()
-  @sections = proof_only(@passed_up(id))
-  @nodes[start.section].children.set(start.children, length)
-  prove @is_tree()
-  proof parent_splits(self, id)
-  proof allowed_is_unchanged(self, old self, start.section)
-  spec spans = @sections[start.section].children
-  spec earlier_spans = (old @sections)[start.section].children
-  proof totals.totals_agree(spans, earlier_spans, 0, start.children)
-  proof totals.totals_agree(spans, earlier_spans, start.children + 1, spans.size)
 }

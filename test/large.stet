@@ -67,7 +67,6 @@ fn in_installments(limits: fn(Size) -> Limits) {
   check_finished(edit sequence, count)
 }
 
-// A fill visits each blank around it, so this shape is quadratic, and is kept smaller.
 fn nested(depth: Size) {
   var sequence = Sequence<Int>.new()
   var middle = sequence.append_blank(Limits.exactly(2 * depth))
@@ -98,5 +97,5 @@ fn main() {
   timed("the same, with minimums", () => in_installments(left => Limits { min: min(left, 1) }))
   timed("the same, with maximums", () => in_installments(left => Limits { max: left }))
   timed("the same, with both", () => in_installments(left => Limits.exactly(left)))
-  timed("2000 nested blanks", () => nested(2000))
+  timed("{count} nested blanks", () => nested(count))
 }

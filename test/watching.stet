@@ -98,7 +98,6 @@ fn write(cover: Cover, has_headings_inside: Bool, order: Order) {
   check(book.headings.is_empty(), "the headings that are left")
 }
 
-// A collection visits each blank around the last fill, as the fill did, so this is kept smaller.
 // No heading is certain until the innermost blank has been filled.
 fn nested(depth: Size) {
   var book = Book { sequence: Sequence.new(), open: [], headings: Map() }
@@ -134,5 +133,5 @@ fn main() {
   }
 
   timed("{count} chapters, under a maximum", () => write(:maximum, true, :at_random))
-  timed("2000 nested blanks", () => nested(2000))
+  timed("{count} nested blanks", () => nested(count))
 }

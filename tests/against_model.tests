@@ -397,3 +397,40 @@ test "every answer and collection agrees with the model, as blanks are revised a
 
   expect accepted > 300 and refused > 100
 }
+
+// Here a worker keeps splitting its blank for the rest, and the blanks beside that are finished in
+// any order, so that runs of wrappers grow, join and are squeezed by their limits.
+test "every answer and collection agrees with the model, as deep nesting is finished" {
+  var rng = random.new(u64(each(0..150))), pair = Pair {}
+  pair.extend([random_sketch(edit rng), :blank(Small(rng.below(13)), Small(rng.below(13))), :item])
+  var rest = Size(1)
+  for round in 0..26 {
+    open = pair.open_blanks()
+    if open.is_empty() { break }
+    if round < 16 and rng.below(2) == 0 and open.find(rest) is some(pick) {
+      var sketches = List.filled_by(rng.below(3), _ => small_sketch(edit rng))
+      at = rng.below(sketches.size + 1)
+      sketches.insert(at, :blank(Small(rng.below(7)), Small(rng.below(13))))
+      next = Size(pair.handles.size + at)
+      if pair.fill(pick, sketches) { rest = next }
+    } else {
+      pick = rng.below(open.size)
+      length = Small(min(pair.model.room(open[pick]).min + rng.below(2), 12))
+      if round < 16 and open[pick] == rest {
+        pair.revise(pick, limits_of(length, Small(rng.below(13))))
+      } else if rng.below(4) == 0 {
+        pair.revise(pick, limits_of(length, 0))
+      } else {
+        pair.fill(pick, List.filled(length, Sketch.item))
+      }
+    }
+
+    for _ in 0..rng.below(4) { pair.watch(rng.below(1000)) }
+    if rng.below(4) > 0 { pair.collect() }
+    if round % 2 == 1 { pair.compare() }
+  }
+}
+
+fn small_sketch(edit rng: random.Rng) -> Sketch {
+  if rng.below(3) == 0 { :item } else { :blank(Small(rng.below(2)), Small(rng.below(3))) }
+}
