@@ -34,13 +34,21 @@ pub fn Layout.holdup(self, place: Place) -> SectionId? {
 
   // Positions are certain from that section's start until its first child of unknown length.
   var id = @last_with_certain_start(place.section)
+  proof anchor_is_unsettled(self, place.section, place.children)
+  proof stored_is_well_formed(self, id)
   while @nodes[id].children.first_inexact() is some(at) {
-    invariant id < @sections.size and @first_loose(id) == @first_loose(@anchor(place.section))
+    invariant @is_unsettled(id) and @first_loose(id) == @first_loose(@anchor(place.section))
+    invariant @nodes[id].section().is_well_formed()
     decreases @nodes.size - id
 
-    id = @shortcuts.bottom(@nodes[id].child_ids[at])
+    child = @nodes[id].child_ids[at]
+    proof stored_child_is_loose(self, id)
+    id = @shortcuts.bottom(child)
+    proof run_has_one_holdup(self, child, id)
+    proof stored_is_well_formed(self, id)
   }
 
+  proof stored_child_is_loose(self, id)
   id
 }
 
@@ -53,11 +61,12 @@ fn Layout.last_with_certain_start(self, inner: SectionId) -> SectionId {
   while outer != root {
     invariant outer < @sections.size and (path.first() else outer) == inner
     invariant every at, id in path {
-      @has_parent(id) and @sections[id].start.section == (path.get(at + 1) else outer)
+      root < id < @sections.size and @next_up(id) == (path.get(at + 1) else outer)
     }
 
     decreases outer
 
+    proof way_ends_below_root(self, outer, @shortcuts.get(outer).top)
     path.push(outer)
     outer = @next_up(outer)
   }
@@ -67,6 +76,7 @@ fn Layout.last_with_certain_start(self, inner: SectionId) -> SectionId {
     invariant frame.ends() == @ends(path.get(at) else root)
     invariant found == @anchor(path.get(at) else root) and found < @sections.size
 
+    proof way_keeps_anchor(self, id, @shortcuts.get(id).top)
     Surroundings { before, after, length, .. } = @surroundings(id)
     frame = Frame {
       start: frame.offset(before, after.plus(length)),
@@ -122,14 +132,22 @@ spec fn Layout.final_bounds(self, id: Int) -> Bounds {
   @sections[id].contents().overlap(@allowed(id))
 }
 
-// With these surroundings, a section's frame and its length follow from the outer section's.
+spec fn Surroundings.sides(self) -> Sides {
+  Sides { before: @before.bounds(), after: @after.bounds() }
+}
+
 spec fn Layout.is_surrounded(self, id: Int, around: Surroundings) -> Bool {
-  sides = Sides { before: around.before.bounds(), after: around.after.bounds() }
-  (outer, length) = (around.outer, around.length.bounds())
-  outer < id
+  @lies_in(id, around.outer, around.sides(), around.length.bounds())
+}
+
+// With these sides and this length, a section's frame and its final length follow from those of one
+// that's around it.
+spec fn Layout.lies_in(self, id: Int, outer: Int, sides: Sides, length: Bounds) -> Bool {
+  0 <= outer < id
     and sides.before.is_possible()
     and sides.after.is_possible()
     and length.is_possible()
+    and @ends(outer).start.min >= 0
     and @ends(id) == @ends(outer).inside(sides, length)
     and @final_bounds(id)
       == length.overlap(@final_bounds(outer).minus(sides.before.plus(sides.after)))
@@ -181,6 +199,14 @@ pub spec fn Layout.is_holdup(self, gap: Int, id: Int, children: Int) -> Bool {
       other == gap or @precedes(other, gap, @child_count(gap))
     }
   }
+}
+
+// Its start is certain, but not its end, or not every point in it.
+spec fn Layout.is_unsettled(self, id: Int) -> Bool {
+  ends = @ends(id)
+  0 <= id < @sections.size
+    and ends.start.is_exact()
+    and (not ends.end.is_exact() or any at in 0..=@child_count(id) { not @is_certain(id, at) })
 }
 
 // What `last_with_certain_start` finds.

@@ -57,12 +57,13 @@ pub fn Frontier.note_write(edit self, layout: Layout, gap: SectionId) {
   var id = gap
   while id != root {
     invariant every outer, progress in @progress {
-      if layout.is_inside(gap, outer) { progress.is_stale or layout.is_inside(id, outer) }
+      if layout.disturbs(gap, outer) { progress.is_stale or layout.disturbs(id, outer) }
     }
 
     decreases id
 
     if id < @progress.size { @mark_stale(id) }
+    proof way_disturbs_nothing(layout, id, layout.shortcuts.get(id).top)
     id = layout.next_up(id)
   }
 
@@ -134,7 +135,7 @@ data Step { point: Point, offset: Span }
 // Tries each end of the run of points that haven't been passed in a section.
 fn Frontier.next_certain(self, layout: Layout, id: SectionId) -> Step? {
   proved require layout.is_valid() and id < @progress.size and @tracks(layout)
-  claim (result is none) == @progress[id].is_at_rest(layout.sections[id])
+  claim if result is none { @progress[id].is_at_rest(layout.sections[id]) }
   claim if result is some(step) { step.point.section == id and @can_pass(layout, step) }
 
   node = layout.nodes[id]
@@ -144,6 +145,7 @@ fn Frontier.next_certain(self, layout: Layout, id: SectionId) -> Step? {
 
   proof frame_is_sound(layout, id, frame, front)
   proof frame_is_sound(layout, id, frame, last)
+  proof node_rests(layout, id, @progress[id])
   first_offset = node.offset_in(frame, 0, front)
   if first_offset.is_exact() {
     return Step { point: Point { section: id, children: front }, offset: first_offset }
@@ -229,8 +231,23 @@ spec fn Ends.is_within(self, outer: Ends) -> Bool {
   @start.is_within(outer.start) and @end.is_within(outer.end)
 }
 
-// By its own frame, there's no point for it to pass next.
 spec fn Progress.is_at_rest(self, section: Section) -> Bool {
+  @is_stuck(section) or @awaits_an_end(section)
+}
+
+// Each point that's left is a fixed distance from an end that it doesn't know, as in a wrapper.
+spec fn Progress.awaits_an_end(self, section: Section) -> Bool {
+  last = section.children.size - @back
+  (has_start, has_end) = (@frame.start.is_exact(), @frame.end.is_exact())
+  not section.is_open
+    and @front <= last
+    and not (has_start and has_end)
+    and (not has_start or section.bounds_after(0, @front).is_exact())
+    and (not has_end or section.bounds_before(0, last).is_exact())
+}
+
+// By its own frame, there's no point for it to pass next.
+spec fn Progress.is_stuck(self, section: Section) -> Bool {
   last = section.children.size - @back
   @front > last
     or (not @frame.settles(section, @front)
@@ -275,7 +292,15 @@ spec fn Frontier.only_marked(self, earlier: Frontier) -> Bool {
   }
 }
 
+// A section is another, or is inside one of its children that it doesn't wrap.
+spec fn Layout.disturbs(self, id: Int, outer: Int) -> Bool {
+  id == outer
+    or (@branch(id, outer) is some(at)
+      and @sections.get(outer) is some(section)
+      and not section.wraps(at))
+}
+
 pub spec fn Frontier.has_noted(self, layout: Layout, gap: SectionId, earlier: Frontier) -> Bool {
   @only_marked(earlier)
-    and every id, progress in @progress { progress.is_stale or not layout.is_inside(gap, id) }
+    and every id, progress in @progress { progress.is_stale or not layout.disturbs(gap, id) }
 }

@@ -11,10 +11,11 @@ part proofs/positions
 part proofs/swapping
 part proofs/frames
 part proofs/holdup
+part proofs/wrappers
 part proofs/frontier, proofs/preceding, proofs/gaps
 
 import ./bounds { Bounds, only, unlimited }
-import ./shortcuts { Shortcut, Shortcuts }
+import ./shortcuts { Shortcut, Shortcuts, Way }
 import ./span { Span, any_length, exactly }
 import ./totals { Totals, total }
 
@@ -140,8 +141,10 @@ data Surroundings {
 fn Layout.surroundings(self, id: SectionId) -> Surroundings {
   proved require @is_valid() and root < id < @sections.size
   claim @is_surrounded(id, result)
+  claim result.outer == @sections[@shortcuts.get(id).top].start.section
 
   Shortcut { top, before, after, .. } = @shortcuts.get(id)
+  proof shortcut_leads_out(self, id)
   Place { section: outer, items, children } = @nodes[top].start
   node = @nodes[outer]
   Surroundings {
@@ -158,6 +161,9 @@ pub fn Layout.room(self, gap: SectionId) -> Span {
   claim result.bounds() == @room_bounds(gap)
 
   proof parts_are_possible(@sections[gap], @sections[gap].item_count, @sections[gap].children.size)
+  proof totals.total_splits(@sections[gap].children, 0, 0, @sections[gap].children.size)
+  proof contents_are_allowed(self, gap)
+  proof open_is_stored(self, gap)
 
   // rest is all that's in the current section apart from the gap.
   var room = any_length, rest = @nodes[gap].written(), id = gap
@@ -183,6 +189,7 @@ pub fn Layout.offset(self, place: Place) -> Span {
   proved require @is_valid() and @has_place(place)
   claim result.bounds() == @offset_bounds(place)
 
+  proof stored_offset_is_true(self, place.section, place.items, place.children)
   var id = place.section
   var before = @nodes[id].before(place.items, place.children)
   var after = @nodes[id].after(place.items, place.children)
@@ -193,6 +200,11 @@ pub fn Layout.offset(self, place: Place) -> Span {
     decreases id
 
     around = @surroundings(id)
+    proof offset_steps_out(@ends(around.outer), around.sides(), around.length.bounds(), Sides {
+      before: before.bounds(),
+      after: after.bounds(),
+    })
+
     (before, after) = (
       before.overlap(around.length.minus(after)).plus(around.before),
       after.overlap(around.length.minus(before)).plus(around.after),
@@ -266,6 +278,8 @@ pub fn Layout.fill(edit self, gap: SectionId, shapes: [Shape]) -> Placed {
   prove @sections[gap].contents().overlap(earlier.bound_by(shapes))
     == earlier.bounds_written().plus(bounds_of(shapes))
   prove @wrote(gap, earlier.written_of(shapes), placed.items, old self)
+  prove @is_tree()
+  proof shortcuts_stay_true(self, old self)
   @update_ancestors(gap)
   if continued is none {
     @add_shortcut(gap)
@@ -297,6 +311,7 @@ pub fn Layout.revise(edit self, gap: SectionId, limits: Span) {
   spec earlier = (old @sections)[gap]
   proof parts_are_possible(earlier, earlier.item_count, earlier.children.size)
   prove @allowed(gap) == (old self).allowed(gap).overlap(written.bounds().plus(limits.bounds()))
+  proof shortcuts_stay_true(self, old self)
   @update_ancestors(gap)
 }
 
@@ -361,22 +376,18 @@ pub fn Layout.end_of(self, id: SectionId) -> Place {
 }
 
 fn Layout.update_ancestors(edit self, changed: SectionId) {
-  proved require @can_pass_up(changed)
+  proved require @can_pass_up(changed) and @is_stored() and @has_true_shortcuts()
+  proved require identical(@nodes[changed].section(), @sections[changed])
   claim @is_valid() and @follows(old self)
   claim identical(@sections[changed], (old @sections)[changed])
   claim @is_as_written(old self) and @allowed(changed) == (old self).allowed(changed)
 
   var id = changed
   while id != root {
-    // Only this section's recorded length is out of date.
-    invariant @can_pass_up(id) and @follows(old self)
+    invariant @has_passed_up(changed, id, old self) and @is_stored() and @has_true_shortcuts()
 
-    // The walk only goes up, so it never comes back to the changed section.
-    invariant id <= changed and identical(@sections[changed], (old @sections)[changed])
-
-    // What that section is allowed depends on no length that's on the way up from it.
-    invariant @is_as_written(old self) and @allowed(changed) == (old self).allowed(changed)
-    invariant (old self).is_inside(changed, id)  // And this one is on the way up.
+    // This section's own node has the true lengths.
+    invariant identical(@nodes[id].section(), @sections[id])
     decreases id
 
     // An exact length is stored in each wrapper, which can then wrap its other children too. That
@@ -384,11 +395,40 @@ fn Layout.update_ancestors(edit self, changed: SectionId) {
     own = @nodes[id].length()
     shortcut = if own.is_exact() { Shortcut { top: id } } else { @shortcuts.get(id) }
     length = shortcut.wrap(own)
-    Place { section: parent, children: at, .. } = @nodes[shortcut.top].start
-    if length == @nodes[parent].children.spans[at] { return }
+    proof wrappers_pass_up(self, id, shortcut.top, changed, old self)
+    spec wrapped = @passed_up_to(id, shortcut.top)
+    @sections = proof_only(wrapped.sections)
+    prove identical(self, wrapped)
 
-    @nodes[parent].children.set(at, length)
+    Place { section: parent, children: at, .. } = @nodes[shortcut.top].start
+    if length == @nodes[parent].children.spans[at] {
+      proof stored_length_is_current(self, shortcut.top)
+      return
+    }
+
+    proof parent_is_passed_to(self, shortcut.top, changed, old self)
+    @store(shortcut.top, length)
     if length.is_exact() { @add_shortcuts(parent) }
+    proof sections_decide(self, wrapped.passed_up(shortcut.top), changed, parent, old self)
     id = parent
   }
+}
+
+// Stores a section's new length in its parent.
+fn Layout.store(edit self, id: SectionId, length: Span) {
+  spec start = (old @sections)[id].start
+
+  proved require id != root and @can_pass_up(id) and @is_stored() and @has_true_shortcuts()
+  proved require length.bounds() == @sections[id].bounds()
+    and length != @nodes[start.section].children.spans[start.children]
+  claim identical(@sections, (old self).passed_up(id).sections)
+  claim @is_stored() and @has_true_shortcuts()
+  claim identical(@nodes[start.section].section(), @sections[start.section])
+
+  Place { section: parent, children: at, .. } = @nodes[id].start
+  proof parent_splits(self, id)
+  proof parent_can_pass_up(self, id)
+  @sections = proof_only(@passed_up(id).sections)
+  @nodes[parent].children.set(at, length)
+  proof shortcuts_stay_true(self, old self)
 }

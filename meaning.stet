@@ -271,7 +271,9 @@ spec fn Layout.is_current_except(self, changed: Int) -> Bool {
 }
 
 // Every recorded length is current, and so every section can still meet its limits.
-pub spec fn Layout.is_valid(self) -> Bool { @is_current_except(root) and @is_stored() }
+pub spec fn Layout.is_valid(self) -> Bool {
+  @is_current_except(root) and @is_stored() and @has_true_shortcuts()
+}
 
 spec fn Node.section(self) -> Section {
   Section {
@@ -294,21 +296,22 @@ spec fn Node.is_for(self, section: Section) -> Bool {
     and @child_ids == section.child_ids
 }
 
-// The nodes have the true lengths.
-spec fn Layout.is_stored(self) -> Bool {
-  opaque
-
-  every id, node in @nodes { node.children.bounds() == @sections[id].children }
-}
-
-// The sections, once one of their lengths has been recorded in its parent.
-spec fn Layout.passed_up(self, id: SectionId) -> [Section] {
-  if not @has_parent(id) { return @sections }
+// The layout once a section's length has been recorded in its parent, though no node stores it yet.
+spec fn Layout.passed_up(self, id: Int) -> Layout {
+  if not @has_parent(id) { return self }
   Place { section: parent, children: at, .. } = @sections[id].start
   was = @sections[parent]
-  if at >= was.children.size { return @sections }
+  if at >= was.children.size { return self }
   children = was.children.with_item_at(at, @sections[id].bounds())
-  @sections.with_item_at(parent, Section { ..was, children })
+  Layout { ..self, sections: @sections.with_item_at(parent, Section { ..was, children }) }
+}
+
+// The same, for each section on the way to one that's around it.
+spec fn Layout.passed_up_to(self, id: Int, top: Int) -> Layout {
+  decreases max(id, 0)
+
+  if id == top or not @has_parent(id) { return self }
+  @passed_up(id).passed_up_to(@sections[id].start.section, top)
 }
 
 // Since an earlier layout, only open sections have grown, and lengths have only narrowed.
@@ -370,9 +373,19 @@ spec fn Layout.only_grew(self, id: SectionId, earlier: Layout) -> Bool {
 spec fn Layout.can_pass_up(self, id: SectionId) -> Bool {
   id < @sections.size
     and @is_current_except(id)
-    and @is_stored()
     and @sections[id].bounds().is_within(@recorded(id))
     and @sections[id].contents().overlap(@allowed(id)).is_possible()
+}
+
+// A change to one section of an earlier layout has been passed up as far as another.
+spec fn Layout.has_passed_up(self, changed: SectionId, id: SectionId, earlier: Layout) -> Bool {
+  @can_pass_up(id)
+    and @follows(earlier)
+    and @is_as_written(earlier)
+    and changed < @sections.size
+    and earlier.is_inside(changed, id)
+    and identical(@sections[changed], earlier.sections[changed])
+    and @allowed(changed) == earlier.allowed(changed)
 }
 
 // These sections are open, new since an earlier layout, and in the order that they were made.

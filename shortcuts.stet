@@ -42,7 +42,7 @@ pub type Shortcuts {
   runs: Map<SectionId, List<SectionId>>,
 }
   claim every top, run in @runs {
-    are_distinct(run) and every id in run { id != top and leads_to(@by_section, id, top) }
+    are_distinct(run) and every id in run { top < id and leads_to(@by_section, id, top) }
   }
 
 pub fn Shortcuts.new() -> Shortcuts {
@@ -76,7 +76,18 @@ pub fn Shortcuts.add(edit self, id: SectionId, onward: Shortcut) {
   @by_section.grow_to(id + 1, none)
   @by_section[id] = Box.of(onward)
   inside = @runs.swap_remove(id) else []
-  for inner in inside {
+  spec earlier = @by_section
+  for done, inner in inside {
+    invariant @by_section.size == earlier.size and every other, was in earlier {
+      if inside[..done].has(other) {
+        was is some(short)
+          and @by_section[other] is some(long)
+          and long.value.is_continued(short.value, id, onward)
+      } else {
+        @by_section[other] == was
+      }
+    }
+
     edit shortcut = @by_section[inner] else panic("each section in a run has a shortcut")
     shortcut.value = shortcut.value.then(onward)
   }

@@ -125,3 +125,11 @@ pub proof fn totals_agree(spans: [Bounds], others: [Bounds], from: Int, to: Int)
 
   if from < to { totals_agree(spans, others, from, to - 1) }
 }
+
+pub proof fn total_is_exact(spans: [Bounds], from: Int, to: Int) {
+  require 0 <= from <= to <= spans.size, every span in spans { span.is_possible() }
+  claim total(spans, from, to).is_possible()
+  claim total(spans, from, to).is_exact() == every at in from..to { spans[at].is_exact() }
+
+  if from < to { total_is_exact(spans, from, to - 1) }
+}

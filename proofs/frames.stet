@@ -87,6 +87,9 @@ spec fn Ends.fit(self, contents: Bounds) -> Bool {
 proof fn ends_fit(layout: Layout, id: Int) {
   require layout.is_valid(), 0 <= id < layout.sections.size
   claim layout.ends(id).fit(layout.sections[id].contents())
+  claim id == root
+    or layout.ends(id).end.is_within(layout.ends(id).start.plus(layout.sections[id].contents()))
+
   decreases id
 
   parts_are_possible(layout.sections[id], 0, 0)

@@ -7,10 +7,65 @@ proof fn frame_is_sound(layout: Layout, id: Int, frame: Frame, children: Int) {
   require layout.is_valid(), 0 <= id < layout.sections.size, 0 <= children <= layout.child_count(id)
   require layout.ends(id).is_within(frame.ends())
 
-  spec offset = frame.ends().offset(layout.sections[id].sides_at(0, children))
+  spec offset = frame.ends().offset(layout.nodes[id].section().sides_at(0, children))
   claim if offset.is_exact() { offset == layout.offset_at(id, 0, children) }
 
   offset_is_framed(layout, id, 0, children)
+  stored_offset_is_true(layout, id, 0, children)
+}
+
+// A node that has no point to pass by the lengths that it stores is at rest by the true ones.
+proof fn node_rests(layout: Layout, id: Int, progress: Progress) {
+  require layout.is_valid(), 0 <= id < layout.sections.size, progress.is_true_of(layout, id)
+
+  spec stored = layout.nodes[id].section()
+  claim if progress.is_stuck(stored) { progress.is_at_rest(layout.sections[id]) }
+
+  stored_is_well_formed(layout, id)
+  if range_list(0, stored.children.size).find_where(at => stored.wraps(at)) is some(at) {
+    if progress.is_stuck(stored) { wrapper_rests(layout, id, progress, stored, at) }
+  } else {
+    prove stored.children == layout.sections[id].children
+  }
+}
+
+// A wrapper that was at rest with a wider length for its child is at rest with the true one.
+proof fn wrapper_rests(layout: Layout, id: Int, progress: Progress, wider: Section, at: Int) {
+  require layout.is_valid(), 0 <= id < layout.sections.size, progress.is_true_of(layout, id)
+  require wider.is_well_formed(), wider.wraps(at), layout.sections[id].follows(wider)
+  require progress.is_at_rest(wider)
+  claim progress.is_at_rest(layout.sections[id])
+
+  section = layout.sections[id]
+  (front, last) = (progress.front, section.children.size - progress.back)
+  if front <= last {
+    ends_fit(layout, id)
+    wrapper_has_exact_side(wider, at, 0, front)
+    wrapper_has_exact_side(wider, at, 0, last)
+    sides_narrow(section, wider, 0, front)
+    sides_narrow(section, wider, 0, last)
+    parts_are_possible(section, 0, front)
+    parts_are_possible(section, 0, last)
+    offset_is_framed(layout, id, 0, front)
+    offset_is_framed(layout, id, 0, last)
+  }
+}
+
+// Between a section and the top of its run, there are only wrappers.
+proof fn way_disturbs_nothing(layout: Layout, id: Int, top: Int) {
+  require layout.is_tree(), 0 < id < layout.sections.size, layout.way(id, top) is not none
+  claim layout.has_parent(top)
+  claim every outer in 0..layout.sections.size {
+    if outer != id and layout.disturbs(id, outer) {
+      layout.disturbs(layout.sections[top].start.section, outer)
+    }
+  }
+
+  decreases id
+
+  if id != top {
+    way_disturbs_nothing(layout, layout.sections[id].start.section, top)
+  }
 }
 
 // It settles all that's certain, so long as it has each end that's certain.
@@ -56,6 +111,15 @@ proof fn certain_is_past(frontier: Frontier, layout: Layout, id: Int, children: 
   if not frontier.is_past(layout, id, children) {
     Progress { frame, front, back, .. } = frontier.progress[id]
     last = layout.child_count(id) - back
+    why_certain(layout, id, front)
+    why_certain(layout, id, last)
+    ends_fit(layout, id)
+    sides_add_up(layout.sections[id], 0, front)
+    sides_add_up(layout.sections[id], 0, last)
+    totals.total_is_exact(layout.sections[id].children, 0, front)
+    totals.total_is_exact(layout.sections[id].children, 0, last)
+    totals.total_is_exact(layout.sections[id].children, front, layout.child_count(id))
+    totals.total_is_exact(layout.sections[id].children, last, layout.child_count(id))
     if layout.is_certain(id, front) { frame_is_complete(layout, id, frame, front) }
 
     // The same, for the other end of the run.
@@ -77,6 +141,36 @@ proof fn elsewhere_is_unchanged(layout: Layout, filling: Filling, earlier: Layou
     child = earlier.sections[id].child_ids[at]
     if layout.is_inside(filling.gap, child) { is_inside_parent(layout, filling.gap, child) }
     elsewhere_is_unchanged(layout, filling, earlier, child)
+  }
+}
+
+// So a section that it doesn't disturb is unchanged, or was already a wrapper.
+proof fn undisturbed_rests(
+  layout: Layout,
+  filling: Filling,
+  earlier: Layout,
+  id: Int,
+  progress: Progress,
+) {
+  require layout.is_after(filling, earlier), 0 <= id < earlier.sections.size
+  require not layout.disturbs(filling.gap, id), progress.is_true_of(layout, id)
+  require progress.is_at_rest(earlier.sections[id])
+  claim progress.is_at_rest(layout.sections[id])
+
+  was = earlier.sections[id]
+  branch_is_child(layout, filling.gap, id)
+  if layout.branch(filling.gap, id) is some(at) {
+    prove every other, length in was.children {
+      other == at or length == layout.sections[id].children[other]
+    } by {
+      if other != at {
+        elsewhere_is_unchanged(layout, filling, earlier, was.child_ids[other])
+      }
+    }
+
+    wrapper_rests(layout, id, progress, was, at)
+  } else {
+    elsewhere_is_unchanged(layout, filling, earlier, id)
   }
 }
 
@@ -129,7 +223,7 @@ pub proof fn write_is_tracked(
   prove every id, progress in frontier.progress {
     progress.is_stale or progress.is_at_rest(layout.sections[id])
   } by {
-    if not progress.is_stale { elsewhere_is_unchanged(layout, filling, earlier, id) }
+    if not progress.is_stale { undisturbed_rests(layout, filling, earlier, id, progress) }
   }
 
   certain_stays_certain(layout, earlier)

@@ -185,3 +185,100 @@ proof fn climb_finds_holdup(layout: Layout, id: Int, children: Int) {
     }
   }
 }
+
+// A section with an uncertain start is in a run that has no certain one.
+proof fn way_keeps_anchor(layout: Layout, id: Int, top: Int) {
+  require layout.is_valid(), 0 < id < layout.sections.size, layout.way(id, top) is not none
+  claim layout.has_parent(top)
+  claim layout.ends(id).start.is_exact()
+    or layout.anchor(id) == layout.anchor(layout.sections[top].start.section)
+
+  decreases id
+
+  if id != top {
+    wrapper_shifts(layout, id)
+    way_keeps_anchor(layout, layout.sections[id].start.section, top)
+  }
+}
+
+proof fn anchor_is_unsettled(layout: Layout, id: Int, children: Int) {
+  require layout.is_valid(), 0 <= id < layout.sections.size
+  require 0 <= children <= layout.child_count(id), not layout.is_certain(id, children)
+  claim layout.is_unsettled(layout.anchor(id))
+  decreases id
+
+  if not layout.ends(id).start.is_exact() {
+    ends_are_points(layout, id)
+    anchor_is_unsettled(
+      layout,
+      layout.sections[id].start.section,
+      layout.sections[id].start.children,
+    )
+  }
+}
+
+// In an unsettled section, the first child of unknown length is the one that its node has first.
+proof fn stored_child_is_loose(layout: Layout, id: Int) {
+  require layout.is_valid(), layout.is_unsettled(id)
+
+  spec section = layout.sections[id]
+  spec first = section.children.find_where(length => not length.is_exact())
+  claim layout.nodes[id].children.bounds().find_where(length => not length.is_exact()) == first
+  claim if first is some(at) {
+    section.child_ids.get(at) is some(child)
+      and id < child < layout.sections.size
+      and layout.ends(child).start.is_exact()
+      and not layout.ends(child).end.is_exact()
+  }
+
+  spans = section.children
+  stored_is_well_formed(layout, id)
+  ends_fit(layout, id)
+  totals.total_is_exact(spans, 0, spans.size)
+  to = range_list(0, spans.size + 1).find_where(at => not layout.is_certain(id, at)) else spans.size
+  why_certain(layout, id, to)
+  totals.total_is_exact(spans, 0, to)
+  totals.total_is_exact(spans, to, spans.size)
+  prove not section.contents().is_exact()
+  if first is some(at) {
+    why_certain(layout, id, at)
+    why_certain(layout, id, at + 1)
+    totals.total_is_exact(spans, 0, at)
+    totals.total_is_exact(spans, 0, at + 1)
+    totals.total_is_exact(spans, at + 1, spans.size)
+    prove layout.is_certain(id, at) and not layout.is_certain(id, at + 1)
+    ends_are_points(layout, section.child_ids[at])
+  }
+}
+
+// For two sections in one run. The first has a certain start, and an uncertain end.
+proof fn run_has_one_holdup(layout: Layout, id: SectionId, other: SectionId) {
+  require layout.is_valid(), 0 < id < layout.sections.size, id <= other
+  require layout.shortcuts.get(id).top == layout.shortcuts.get(other).top
+  require layout.ends(id).start.is_exact(), not layout.ends(id).end.is_exact()
+  claim layout.is_unsettled(other) and layout.first_loose(other) == layout.first_loose(id)
+
+  top = layout.shortcuts.get(id).top
+  prove layout.way(other, top) is not none and other < layout.sections.size
+  way_shifts(layout, id, top)
+  way_shifts(layout, other, top)
+  way_keeps_holdup(layout, id, top)
+  way_keeps_holdup(layout, other, top)
+}
+
+proof fn way_keeps_holdup(layout: Layout, id: Int, top: Int) {
+  require layout.is_valid(), 0 < id < layout.sections.size, layout.way(id, top) is not none
+  require layout.ends(id).start.is_exact(), not layout.ends(id).end.is_exact()
+  claim layout.first_loose(id) == layout.first_loose(top)
+  decreases id
+
+  if id != top {
+    start = layout.sections[id].start
+    wrapper_shifts(layout, id)
+    section_lies_in_parent(layout, id)
+    prove not layout.sections[id].bounds().is_exact()
+    prove layout.sections[start.section].children.find_where(length => not length.is_exact())
+      == start.children
+    way_keeps_holdup(layout, start.section, top)
+  }
+}
