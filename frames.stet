@@ -38,7 +38,6 @@ pub fn Layout.holdup(self, place: Place) -> SectionId? {
   proof stored_is_well_formed(self, id)
   while @nodes[id].children.first_inexact() is some(at) {
     invariant @is_unsettled(id) and @first_loose(id) == @first_loose(@anchor(place.section))
-    invariant @nodes[id].section().is_well_formed()
     decreases @nodes.size - id
 
     child = @nodes[id].child_ids[at]

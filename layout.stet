@@ -161,8 +161,6 @@ pub fn Layout.room(self, gap: SectionId) -> Span {
   claim result.bounds() == @room_bounds(gap)
 
   proof parts_are_possible(@sections[gap], @sections[gap].item_count, @sections[gap].children.size)
-  proof totals.total_splits(@sections[gap].children, 0, 0, @sections[gap].children.size)
-  proof contents_are_allowed(self, gap)
   proof open_is_stored(self, gap)
 
   // rest is all that's in the current section apart from the gap.
@@ -194,7 +192,6 @@ pub fn Layout.offset(self, place: Place) -> Span {
   var before = @nodes[id].before(place.items, place.children)
   var after = @nodes[id].after(place.items, place.children)
   while id != root {
-    invariant id < @sections.size and before.min >= 0 and after.min >= 0
     invariant @ends(id).offset(Sides { before: before.bounds(), after: after.bounds() })
       == @offset_bounds(place)
     decreases id
@@ -400,6 +397,8 @@ fn Layout.update_ancestors(edit self, changed: SectionId) {
     @sections = proof_only(wrapped.sections)
     prove identical(self, wrapped)
 
+    // If nothing has changed, the walk has to stop, since the parent may wrap another child, and
+    // have too wide a length for that.
     Place { section: parent, children: at, .. } = @nodes[shortcut.top].start
     if length == @nodes[parent].children.spans[at] {
       proof stored_length_is_current(self, shortcut.top)

@@ -17,7 +17,6 @@ fn Layout.add_shortcuts(edit self, outer: SectionId) {
   proved require @is_tree() and @is_stored() and @has_true_shortcuts() and outer < @sections.size
   claim @has_true_shortcuts() and @only_shortcuts_differ(old self)
 
-  proof stored_is_well_formed(self, outer)
   if @nodes[outer].is_open { return }
 
   // If a child's length is unknown, no other is wrapped.

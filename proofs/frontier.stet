@@ -112,14 +112,12 @@ proof fn certain_is_past(frontier: Frontier, layout: Layout, id: Int, children: 
     Progress { frame, front, back, .. } = frontier.progress[id]
     last = layout.child_count(id) - back
     why_certain(layout, id, front)
-    why_certain(layout, id, last)
     ends_fit(layout, id)
     sides_add_up(layout.sections[id], 0, front)
     sides_add_up(layout.sections[id], 0, last)
     totals.total_is_exact(layout.sections[id].children, 0, front)
     totals.total_is_exact(layout.sections[id].children, 0, last)
     totals.total_is_exact(layout.sections[id].children, front, layout.child_count(id))
-    totals.total_is_exact(layout.sections[id].children, last, layout.child_count(id))
     if layout.is_certain(id, front) { frame_is_complete(layout, id, frame, front) }
 
     // The same, for the other end of the run.

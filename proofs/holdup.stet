@@ -262,7 +262,7 @@ proof fn run_has_one_holdup(layout: Layout, id: SectionId, other: SectionId) {
   prove layout.way(other, top) is not none and other < layout.sections.size
   way_shifts(layout, id, top)
   way_shifts(layout, other, top)
-  way_keeps_holdup(layout, id, top)
+  way_keeps_holdup(layout, id, top)  // Each has the same holdup as the top.
   way_keeps_holdup(layout, other, top)
 }
 
@@ -276,9 +276,6 @@ proof fn way_keeps_holdup(layout: Layout, id: Int, top: Int) {
     start = layout.sections[id].start
     wrapper_shifts(layout, id)
     section_lies_in_parent(layout, id)
-    prove not layout.sections[id].bounds().is_exact()
-    prove layout.sections[start.section].children.find_where(length => not length.is_exact())
-      == start.children
     way_keeps_holdup(layout, start.section, top)
   }
 }

@@ -23,7 +23,6 @@ proof fn wrapper_has_exact_side(section: Section, at: Int, items: Int, children:
     section.bounds_after(items, children).is_exact()
   }
 
-  totals.total_is_exact(section.children, 0, children)
   totals.total_is_exact(section.children, children, section.children.size)
 }
 
@@ -56,7 +55,6 @@ proof fn stored_sides_are_true(layout: Layout, id: Int) {
   }
 
   parent_splits(layout, id)
-  stored_is_well_formed(layout, start.section)
   sides_narrow(parent, stored, start.items, start.children)
   sides_narrow(parent, stored, start.items, start.children + 1)
   wrapper_has_exact_sides(parent, start.items, start.children)
@@ -76,13 +74,10 @@ proof fn stored_is_true_or_wraps(layout: Layout, id: Int, items: Int, children: 
   claim identical(stored, section)
     or (not section.is_open and (sides.before.is_exact() or sides.after.is_exact()))
 
-  stored_is_well_formed(layout, id)
   sides_narrow(section, stored, items, children)
   parts_are_possible(stored, items, children)
   if range_list(0, stored.children.size).find_where(at => stored.wraps(at)) is some(at) {
     wrapper_has_exact_side(stored, at, items, children)
-  } else {
-    prove stored.children == section.children
   }
 }
 
@@ -101,6 +96,8 @@ proof fn stored_offset_is_true(layout: Layout, id: Int, items: Int, children: In
   if not identical(layout.nodes[id].section(), section) {
     sides_add_up(section, items, children)
     ends_fit(layout, id)
+
+    // The node wraps a child, so one of the sides that it stores is exact.
     exact_side_decides(layout.ends(id), section.sides_at(items, children), sides)
   }
 }
@@ -156,7 +153,6 @@ proof fn section_lies_in_parent(layout: Layout, id: Int) {
   parent_splits(layout, id)
   ends_fit(layout, start.section)
   contents_are_allowed(layout, id)
-  contents_are_allowed(layout, start.section)
   child_is_between(parent, start.children)
   offset_is_framed(layout, start.section, start.items, start.children)
   offset_is_framed(layout, start.section, start.items, start.children + 1)
@@ -358,7 +354,6 @@ proof fn parent_can_pass_up(layout: Layout, id: SectionId) {
 
   parent_splits(layout, id)
   contents_are_allowed(layout, start.section)
-  prove next.is_tree()
   parent_splits(next, id)
   allowed_is_unchanged(next, layout, start.section)
   spans = next.sections[start.section].children
@@ -396,14 +391,12 @@ proof fn wrappers_pass_up(
 
   decreases id
 
-  parts_are_possible(layout.sections[id], 0, 0)
   if id != top {
     start = layout.sections[id].start
     next = layout.passed_up(id)
-    parent_can_pass_up(layout, id)
     parent_is_passed_to(layout, id, changed, first)
     wrapper_passes_up(layout, id)
-    shortcuts_stay_true(next, layout)
+    shortcuts_stay_true(next, layout)  // Only a wrapped child's length has changed.
     way_stays(next, layout, start.section, top)
     wrappers_pass_up(next, start.section, top, changed, first)
   }
@@ -458,5 +451,4 @@ proof fn sections_decide(
   claim layout.has_passed_up(changed, id, first)
 
   allowed_is_unchanged(layout, other, changed)
-  allowed_is_unchanged(layout, other, id)
 }
