@@ -1,9 +1,5 @@
 # Notes
 
-## Open questions
-- **Should a revision ever loosen a blank's limits?** The ticket doesn't say whether the earlier limits still bind. Dropping them could widen a range, or move a position that has been collected, against rules 4 and 9. So they go on binding, just as they do when a blank is filled with one new blank: revising 2 to 5 as 4 to 9 is accepted, and leaves a room of 4 to 5. The other safe choice is to refuse such a revision, with a reason of its own.
-- **Does a worker need to hand out thousands of blanks, and revise the rest after each?** The ticket says that revisions don't slow later calls, and this is the one pattern in which they do. While the blanks that were handed out are of unknown length, each revision is a separate limit that has to be kept, and adds a level of nesting, as the same limits in a fill do. README.md gives the cost. Removing it means making deep nesting fast, which is a redesign of the layout.
-
 ## Rules that always hold
 1. The final order never depends on the order in which blanks were filled, and nor does whether all the fills are accepted.
 2. Nothing is released while an open blank precedes it. Everything before the first open blank is released, once, and that blank is the one named as holding back the rest.
@@ -16,7 +12,9 @@
 9. What's watched is collected exactly once, by the first collection at which its position is certain, and that's the position that it ends up in.
 10. Watching and collecting change no other answer.
 11. Whatever is uncertain is waiting on an open blank before it, which has room for more than one length.
-12. A revised blank stays open, and keeps its handle, its place and any watch.
+12. A revised blank stays open, and keeps its handle, its place and any watch. A revision never loosens its limits.
+13. While only a few blanks are open, a late round takes about as long as an early one, whatever limits and revisions the finished rounds had.
+14. The limits of finished rounds go on binding what's still to come, and their items and blanks keep their positions.
 
 ## Other rules
 - A blank prints as its number alone, such as "blank 0", so blanks with different ids can print alike.

@@ -109,8 +109,8 @@ fn main() {
 
 - **Positions** count from 0, and include released items. They're i128s, so that the largest limits can be added up. A `latest` or a `max` of none means that there's no upper bound.
 - **A watch lasts until it's collected,** whatever is filled or released. If its position is already certain, it comes in the next collection. A copy of a sequence starts with the same watches, and keeps its own from then on.
-- **A blank's limits bind all that ends up inside it.** Blanks in one fill share them, so filling one can leave another less room, or more to make up. If two fills can't both fit, the later one is refused. To prevent that, divide up the limits in every fill: its items and its blanks' limits have to add up to within the limits that were given for the blank that it fills, and those of any revisions. Going by `room` isn't enough, since a room that's shared can shrink.
-- **A revision can only narrow a blank's room.** Its earlier limits go on binding it, and so do those of the blanks around it, so its new room is what the new limits allow of the old one. They may reach outside that room, and are too short or too long only if they miss it altogether. A revision can't be taken back, so give only limits that you're sure of. Like a fill, it can leave the blanks beside it less room.
+- **A blank's limits bind all that ends up inside it.** Blanks in one fill share them, so filling one can leave another less room, or more to make up. If two fills can't both fit, the later one is refused. To prevent that, divide up the limits in every fill: its items and its blanks' limits have to add up to within the limits that were given for the blank that it fills, and those of any revisions. Going by `room` isn't enough, since a room that's shared can shrink. Dividing up is quick for any number of rounds, unless you keep thousands of handed-out blanks of unknown length unfinished at once (see [Cost](#cost)).
+- **A revision can only narrow a blank's room.** Its earlier limits go on binding it, and so do those of the blanks around it, so its new room is what the new limits allow of the old one. They may reach outside that room, and are too short or too long only if they miss it altogether. A revision can't be taken back, so give only limits that you're sure of. Like a fill, it can leave the blanks beside it less room. Revise as often as you like, unless it's the rest after each of thousands of blanks that are all still of unknown length (see [Cost](#cost)).
 - **A revised blank stays open,** and keeps its handle, its place and any watch. It holds back what follows until it's filled, even if its limits are exactly 0. The new limits count all that ends up in that blank, which for the last of some installments is just what's still to come. Rooms, positions, the length and `waiting_on` reflect them at once, and what they make certain comes in the next collection, if it's watched.
 - **A handle belongs to the sequences that have the id of the one that gave it out.** A copy keeps its id. Sequences made without an id all share one, which differs from every id that you can give. In any other sequence, `fill` and `revise` fail with `:other_sequence` before they look for another reason, `room` returns none, and `position`, `blank_position`, `watch` and `waiting_on` panic with "the item belongs to another sequence" or "the blank belongs to another sequence". Handles with different ids are never equal, so one Map can hold the blanks of many sequences.
 - **Sequences that share an id can't be told apart.** That includes all those made without one, and copies that have gone separate ways. Their handles can be equal, so a mix-up among them can fill or revise the wrong blank or give a wrong position without warning, and those four calls may panic.
@@ -118,13 +118,19 @@ fn main() {
 - **A refused fill doesn't give its parts back.** If your items can't be copied, check `room` first.
 
 ## Cost
-Appending and releasing take constant time for each part, amortized. `fill`, `revise`, `position`, `blank_position` and `room` also visit each enclosing blank, in time logarithmic in the number of blanks beside it. Filling 200,000 blanks in random order takes about half a second. Nesting is slower: 2,000 blanks, each inside the last, take 50 ms in all, and 20,000 take 5 s.
+While only a few blanks are open, a late round of a long job takes about as long as an early one, whatever limits and revisions the finished rounds had. A worker that hands out 200,000 chapters, a few at a time, and limits or revises the rest after each, takes under half a second.
 
-`collect` visits the blanks that are new since the last collection, those around each fill or revision, and what has become certain, but not what's still uncertain. Writing 200,000 chapters with watched headings, in any order and with a collection after each fill, takes under a second, or up to two if each heading is between two more blanks. `waiting_on` costs about as much as `position` of the handle, and of the blank that it names.
+Appending and releasing take constant time for each part, amortized. `fill`, `revise`, `position`, `blank_position` and `room` take time logarithmic in the number of blanks, and that again for each unfinished level of nesting around the blank or the item (see below). Filling 200,000 blanks in random order takes about half a second. `waiting_on` costs about as much as `position` of the handle, and of the blank that it names.
 
-A worker can write in any number of installments, each of them some items and then a blank for the rest, with any limits. The whole run adds at most one level of nesting, and a blank with no limits at the very end of any fill adds none. Every other blank in a fill adds a level. So a worker that keeps handing out blanks should give the one for the rest no limits, and keep count of what's left by itself.
+`collect` visits the blanks that are new since the last collection, the unfinished levels around each fill or revision, and what has become certain, but not what's still uncertain. Writing 200,000 chapters with watched headings, in any order and with a collection after each fill, takes under a second, or up to two if each heading is between two more blanks.
 
-A revision costs about what a fill does, and revisions of a blank don't pile up: 200,000 of them, with a collection after each, take under 0.1 s. A run of installments still adds at most one level, however often it's revised. But narrowing the room of a blank for the rest adds a level if the blanks that its worker handed out before it aren't yet of known length, just as giving it those limits in the fill would have. So a worker that hands out thousands of blanks should revise the rest only now and then, or once their lengths are known. With a level added and a collection each time, 2,000 rounds take 0.3 s, and 10,000 take 8 s.
+A revision costs about what a fill does, and revisions of a blank don't pile up: 200,000 of them, with a collection after each, take under 0.1 s. A worker can write in any number of installments, each of them some items and then a blank for the rest, with any limits and any revisions.
+
+**What's still slow is deep nesting that's unfinished.** Each blank in a fill is a level of nesting, except one with no limits at the very end. A level is unfinished while another blank from the same fill is still open or has open blanks inside it, and its own limits or contents don't fix its length. These two patterns pile up such levels, and take quadratic time: 2,000 rounds take 30 ms, 10,000 take 1 s, and 40,000 take 15 s.
+- **Handing out thousands of blanks of unknown length that are all unfinished at once, and limiting the rest after each,** whether in the fill or by a revision. To avoid that, give those blanks exact lengths, or give the rest no limits and keep count of what's left by yourself.
+- **Nesting thousands deep in any other way, with an unfinished blank left beside each level,** as when the blank for the rest comes before those that are handed out. A blank with no limits at the end of such a fill counts for as long as it's open.
+
+Calls are quick again once those blanks are finished, in any order.
 
 A released item's memory is reused. A blank keeps a few hundred bytes until the sequence is dropped, so that old items still have positions. A run of installments and revisions keeps no more than two blanks do. A watch keeps a few hundred bytes, which are reused once it's collected.
 
@@ -174,7 +180,7 @@ A *way of finishing* gives each open blank a number of items, so that every limi
 - Sequences with different ids never give out equal handles.
 
 **Cost**
-- An unbroken run of installments and revisions adds at most one level of nesting, however long it is. Each installment has to be just items and then one blank for the rest. A worker that also hands out blanks can add a level with every revision.
+- An unbroken run of installments and revisions adds at most one level of nesting, however long it is. Each installment has to be just items and then one blank for the rest. A worker that also hands out blanks can add a level with every revision. That later calls skip the finished levels is only tested, but the rules above hold whatever they skip.
 
 The claims are in blanks.stet and proved.stet. terms.stet, rows.stet, frames.stet and watches.stet define their words, and meaning.stet defines a way of finishing.
 
@@ -185,7 +191,7 @@ The claims are in blanks.stet and proved.stet. terms.stet, rows.stet, frames.ste
 - That no call runs forever, or panics when it's given the sequence's own handles. Sums and indexes that aren't proved safe are checked as they run, so they can't give a wrong answer.
 - That blanks never crowd each other if every fill divides up its limits.
 - How a position, a span, a refusal or a panic is printed.
-- That large sequences, their revisions and their collections don't take quadratic time. The exception is deep nesting, which revisions can cause.
+- That no call slows down with the finished rounds, and that large sequences don't take quadratic time, apart from the two patterns under Cost. tests/steady.tests counts each call's steps in jobs that it draws, and the scripts in test/ run at full size.
 
 The tests also compare every answer and every refusal with an independent model.
 

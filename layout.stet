@@ -3,6 +3,9 @@
 // The sequence is a tree of sections. The root is the whole, and each other section began as a
 // blank. An open section has a gap at its end, which may yet take any number of items that the
 // limits allow. A section's limits go on binding all that's inside it after it has been filled.
+//
+// The code keeps a Node for each section. The claims speak of Sections, which have the true lengths
+// even where a node's are out of date (see wrappers.stet).
 
 part frames, frontier, meaning, wrappers
 part proofs/layout, proofs/narrowing, proofs/endings, proofs/packing

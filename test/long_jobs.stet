@@ -101,6 +101,28 @@ fn dividing_up(least: Int, most: Int) {
   }
 }
 
+// Any number of chapters can be left open, if their lengths are exact.
+fn handing_out_exact_lengths() {
+  var sequence = Sequence<Int>.new(), chapters = List<Blank>()
+  var rest = sequence.append_blank()
+  in_rounds("{count} exact chapters handed out", count, round => {
+    parts: List<Part<Int>> = [
+      :blank(Limits.exactly(2)),
+      :blank(Limits { max: 2 * (count - round) }),
+    ]
+    added = sequence.fill(rest, parts).blanks
+    chapters.push(added[0])
+    rest = added[1]
+    check(sequence.blank_position(rest) == at(2 * round), "the rest")
+  })
+
+  in_rounds("and then filled from the last", count, round => {
+    sequence.fill(chapters[count - round], items(2))
+  })
+
+  check(sequence.release().size == 2 * count, "the release")
+}
+
 fn chasing_in_a_stream() {
   var sequence = Sequence<Int>.new(), open = Deque<Blank>()
   in_rounds("500000 rounds with nine blanks open", 500_000, round => {
@@ -134,6 +156,7 @@ fn main() {
   revising_the_rest(100, true)
   dividing_up(2, 2)
   dividing_up(1, 3)
+  handing_out_exact_lengths()
   chasing_in_a_stream()
   chasing_one_after_another()
 }
