@@ -89,16 +89,6 @@ test "a blank that can only be empty still holds back what follows" {
   expect sequence.release() == [] and sequence.blocker() == blank
 }
 
-test "a refusal says what was offered and what would fit" {
-  misfit = Misfit { length: span.exactly(4), room: Span { min: 2, max: 3 } }
-  expect "{Refusal.too_long(misfit)}" == "a fill of 4 is too long for a blank that takes 2 to 3"
-
-  short = Misfit { length: Span { min: 0, max: 1 }, room: Span { min: 2, max: none } }
-  expect "{Refusal.too_short(short)}"
-    == "a fill of 0 to 1 is too short for a blank that takes 2 or more"
-  expect "{Refusal.not_open}" == "the blank isn't open"
-}
-
 test "an item's range narrows as the blanks before it are filled" {
   var sequence = Sequence<Int>.new()
   bounded = sequence.append_blank(Limits { min: 1, max: 3 })

@@ -2,6 +2,7 @@ import blanks { Added, Blank, Collected, Handle, Limits, Part, Position, Refusal
 import random
 import sim
 import tasks
+import ./helpers { refusal_of, watch_in }
 import ./model { Model }
 
 // A sequence and its model. Each item's value is its number in the model.
@@ -72,7 +73,8 @@ fn Pair.fill(edit self, pick: Int, sketches: [Sketch]) -> ignorable Bool {
   parts = @parts(sketches)
   next = @model.filled(number, parts)
   if not next.is_possible() {
-    check_misfit(@refusal(blank, parts), "a fill of", @model, number, parts)
+    outcome = refusal_of(() => { _ = @sequence.fill(blank, parts) })
+    check_misfit(outcome, "a fill of", @model, number, parts)
     return false
   }
 
@@ -90,9 +92,8 @@ fn Pair.revise(edit self, pick: Int, limits: Limits) -> ignorable Bool {
   :blank(blank) = @handles[number] else panic("a blank has a blank's handle")
   next = @model.revised(number, limits)
   if not next.is_possible() {
-    check_misfit(@revision_refusal(blank, limits), "a revision to", @model, number, [
-      :blank(limits),
-    ])
+    outcome = refusal_of(() => @sequence.revise(blank, limits))
+    check_misfit(outcome, "a revision to", @model, number, [:blank(limits)])
     return false
   }
 
@@ -110,19 +111,8 @@ fn Pair.fill_again(edit self, pick: Int, sketches: [Sketch]) {
 
   if filled.is_empty() { return }
   blank = filled[pick % filled.size]
-  expect @refusal(blank, @parts(sketches)) == :not_open
+  expect @sequence.fill(blank, @parts(sketches)) fails :not_open
   expect @sequence.revise(blank, Limits.exactly(sketches.size)) fails :not_open
-}
-
-// Returns none if the fill is accepted.
-fn Pair.refusal(edit self, blank: Blank, parts: List<Part<Int>>) -> Refusal? {
-  _ = @sequence.fill(blank, parts) catch refusal { return refusal }
-  none
-}
-
-fn Pair.revision_refusal(edit self, blank: Blank, limits: Limits) -> Refusal? {
-  @sequence.revise(blank, limits) catch refusal { return refusal }
-  none
 }
 
 // Checks what a program and a reader get from a refusal, for parts that the model has found not to
@@ -221,11 +211,6 @@ test "every answer agrees with the model, after any steps" (steps: Steps) {
   pair.collect()
 }
 
-fn watching(take sequence: Sequence<Int>, handle: Handle) -> Sequence<Int> {
-  sequence.watch(handle)
-  sequence
-}
-
 // Tries each handle that a sequence has given out. Where the ids are the same, it only asks whether
 // the handle belongs, since nothing more is promised of a sequence that has gone its own way.
 fn Pair.try_handles_of(edit self, giver: Pair, sketches: [Sketch]) {
@@ -240,7 +225,7 @@ fn Pair.try_handles_of(edit self, giver: Pair, sketches: [Sketch]) {
     expect not @handles.has(handle)
     sequence = @sequence
     expect tasks.isolated(() => sequence.waiting_on(handle)) fails tasks.StopReport { .. }
-    expect tasks.isolated(() => watching(sequence, handle)) fails tasks.StopReport { .. }
+    expect tasks.isolated(() => watch_in(sequence, handle)) fails tasks.StopReport { .. }
     match handle {
       :item(item) => expect tasks.isolated(() => sequence.position(item)) fails tasks.StopReport {
         ..,
@@ -248,7 +233,7 @@ fn Pair.try_handles_of(edit self, giver: Pair, sketches: [Sketch]) {
       :blank(blank) => {
         expect tasks.isolated(() => sequence.blank_position(blank)) fails tasks.StopReport { .. }
         expect @sequence.room(blank) is none
-        expect @refusal(blank, @parts(sketches)) == :other_sequence
+        expect @sequence.fill(blank, @parts(sketches)) fails :other_sequence
         expect @sequence.revise(blank, Limits.exactly(sketches.size)) fails :other_sequence
       }
     }

@@ -1,8 +1,8 @@
 // Handles that are given to the wrong sequence.
-import blanks { Blank, Item, Limits, Part, Position, Sequence, Span }
-import runtime
+import blanks { Blank, Handle, Item, Limits, Part, Position, Sequence, Span }
 import sim
 import tasks
+import ./helpers { new_book, rooms, stopped_with, watch_in }
 
 // Reports from one outline differ only in their ids, their words and their limits.
 data Report { sequence: Sequence<Text>, title: Item, body: Blank, end: Item }
@@ -19,15 +19,9 @@ fn a_and_b() -> (Report, Report) { (report(1, "A", 3), report(2, "B", 9)) }
 
 const other_sequence = "the blank belongs to another sequence"
 
-// Tries a fill, and returns how its refusal is printed, or none if it's accepted.
-fn Report.refusal(edit self, blank: Blank, parts: List<Part<Text>>) -> Text? {
-  _ = @sequence.fill(blank, parts) catch refusal { return "{refusal}" }
-  none
-}
-
 test "one report's text doesn't go into another's blank" {
   var (a, b) = a_and_b()
-  expect b.refusal(a.body, [:item("x")]) == other_sequence
+  expect b.sequence.fill(a.body, [:item("x")]) fails refusal and "{refusal}" == other_sequence
   expect b.sequence.room(b.body) == Span { min: 1, max: 9 }
   expect b.sequence.position(b.end) == Position { earliest: 2, latest: 10 }
   expect b.sequence.release() == ["B"]
@@ -38,10 +32,10 @@ test "one report's text doesn't go into another's blank" {
 
 test "another sequence's blank is never called too long, too short or not open" {
   var (a, b) = a_and_b()
-  expect b.refusal(a.body, List.filled(20, Part<Text>.item("x"))) == other_sequence
-  expect b.refusal(a.body, []) == other_sequence
+  expect b.sequence.fill(a.body, List.filled(20, Part<Text>.item("x"))) fails :other_sequence
+  expect b.sequence.fill(a.body, []) fails :other_sequence
   b.sequence.fill(b.body, [:item("y")])
-  expect b.refusal(a.body, [:item("x")]) == other_sequence
+  expect b.sequence.fill(a.body, [:item("x")]) fails :other_sequence
 }
 
 test "another sequence's blank has no room" {
@@ -56,8 +50,7 @@ test "asking for the position of another sequence's item stops the program, and 
   asked = each(b.sequence, Sequence<Text>.new(3))
   sim.allow_panics(1)
   expect tasks.isolated(() => asked.position(a.end)) fails tasks.StopReport { .. }
-  expect runtime.last_stop() is some(stop)
-    and stop.message.contains("the item belongs to another sequence")
+  expect stopped_with("the item belongs to another sequence")
 }
 
 test "so does asking about what a copy has added, if the original has no such place" {
@@ -67,8 +60,52 @@ test "so does asking about what a copy has added, if the original has no such pl
   last = draft.append("y")
   sim.allow_panics(1)
   expect tasks.isolated(() => a.sequence.position(last)) fails tasks.StopReport { .. }
-  expect runtime.last_stop() is some(stop)
-    and stop.message.contains("the item belongs to another sequence")
+  expect stopped_with("the item belongs to another sequence")
+}
+
+test "asking for the position of another book's blank stops the program, and says why" {
+  (first, second) = (new_book(1), new_book(2))
+  sim.allow_panics(1)
+  expect tasks.isolated(() => second.sequence.blank_position(first.two)) fails tasks.StopReport {
+    ..,
+  }
+
+  expect stopped_with("the blank belongs to another sequence")
+}
+
+test "asking what another book's handle is waiting on stops the program, and says why" {
+  (first, second) = (new_book(1), new_book(2))
+  (handle, kind) = each((Handle.blank(first.two), "blank"), (Handle.item(first.index), "item"))
+  sim.allow_panics(1)
+  expect tasks.isolated(() => second.sequence.waiting_on(handle)) fails tasks.StopReport { .. }
+  expect stopped_with("the {kind} belongs to another sequence")
+}
+
+test "watching another book's handle stops the program, and says why" {
+  (first, second) = (new_book(1), new_book(2))
+  (handle, kind) = each((Handle.blank(first.two), "blank"), (Handle.item(first.index), "item"))
+  sim.allow_panics(1)
+  expect tasks.isolated(() => watch_in(second.sequence, handle)) fails tasks.StopReport { .. }
+  expect stopped_with("the {kind} belongs to another sequence")
+}
+
+test "so does watching what a copy has added, if the original has no such place" {
+  book = new_book()
+  var draft = copy book.sequence
+  afterword = draft.append_blank()
+  sim.allow_panics(1)
+  expect tasks.isolated(() => watch_in(book.sequence, :blank(afterword))) fails tasks.StopReport {
+    ..,
+  }
+
+  expect stopped_with("the blank belongs to another sequence")
+}
+
+test "another book's blank can't be revised" {
+  var (first, second) = (new_book(1), new_book(2))
+  limits = each(Limits.exactly(3), Limits.exactly(9))
+  expect second.sequence.revise(first.one, limits) fails :other_sequence
+  for book in [first, second] { expect rooms(book.sequence, [book.one]) == ["2 to 5"] }
 }
 
 test "one Map can hold the handles of two sequences that were built alike" {
@@ -92,7 +129,7 @@ test "a handle belongs to its own sequence alone, even once it's released or fil
     expect a.sequence.owns_blank(blank) and not b.sequence.owns_blank(blank)
   }
 
-  expect b.refusal(blocker, [:item("x")]) == other_sequence
+  expect b.sequence.fill(blocker, [:item("x")]) fails :other_sequence
   expect a.sequence.room(blocker) == Span { min: 0, max: 2 }
 }
 

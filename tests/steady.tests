@@ -1,8 +1,9 @@
-// While only a few blanks are open, no call costs much more in a late round than in an early one.
-// This draws a routine, repeats it, and counts each call's steps.
+// The finished rounds of a long job still bind what's to come, but don't slow it down. To see that,
+// this draws a routine, repeats it with only a few blanks open, and counts each call's steps.
 import blanks { Added, Blank, Handle, Limits, Part, Sequence }
 import random
 import runtime
+import ./helpers { lines, positions, rooms }
 
 // How much a blank's limits give away about the length that's planned for it.
 type Hint = nothing | least | most | both | exact
@@ -220,4 +221,26 @@ test "nor with nesting that was once deep and unfinished, in whatever order it w
   for _ in 0..20 { job.ask() }
   expect slowed(job.steps, early) == []
   expect slowed(job.run(edit workers, 20), early) == []
+}
+
+test "the limits of finished rounds go on binding, and their blanks keep their positions" {
+  var sequence = Sequence<Text>.new()
+  whole = sequence.append_blank(Limits { max: 9 })
+  end = sequence.append("End")
+  chapter = Part<Text>.blank(Limits { min: 1, max: 3 })
+  [a, r] = sequence.fill(whole, [chapter, :blank(Limits { min: 4, max: 7 })]).blanks else never
+  [b, s] = sequence.fill(r, [chapter, :blank(Limits {})]).blanks else never
+  sequence.fill(a, lines(3))
+  sequence.fill(b, lines(2))
+  expect sequence.release().size == 5
+  expect rooms(sequence, [s]) == ["2 to 4"] and "{sequence.position(end)}" == "7 to 9"
+  expect positions(sequence, [a, r, b, s]) == ["0", "3", "3", "5"]
+
+  [c, t] = sequence.fill(s, [chapter, :blank(Limits { max: 9 })]).blanks else never
+  sequence.fill(c, lines(1))
+  expect rooms(sequence, [t]) == ["1 to 3"]
+  expect sequence.fill(t, []) fails :too_short(_)
+  expect sequence.fill(t, lines(4)) fails :too_long(_)
+  sequence.fill(t, lines(3))
+  expect "{sequence.position(end)}" == "9"
 }
