@@ -2,14 +2,7 @@
 // minutes.
 import blanks { Blank, Item, Limits, Part, Position, Sequence }
 import random
-
-const count = 200_000
-
-data WrongAnswer { about: Text }
-
-fn check(is_right: Bool, about: Str) {
-  if not is_right { fail WrongAnswer { about } }
-}
+import ./harness { check, count, timed }
 
 // Each shape ends up as the numbers from 0, in order.
 fn check_finished(edit sequence: Sequence<Int>, size: Size) {
@@ -82,12 +75,6 @@ fn nested(depth: Size) {
 
   sequence.fill(middle, [])
   check_finished(edit sequence, 2 * depth)
-}
-
-fn timed<E>(name: Str, run: fn() fails E) fails E {
-  start = Clock.monotonic()
-  run()
-  Console.print("{name}: {Clock.monotonic() - start}")
 }
 
 fn main() {

@@ -1,27 +1,7 @@
 // Runs jobs of many rounds, each of which should take about a second. If a round went back over the
 // finished ones, it would take minutes.
 import blanks { Blank, Collected, Limits, Part, Position, Sequence, Span }
-
-const count = 200_000
-
-data WrongAnswer { about: Text }
-
-data TooSlow { rounds_done: Int }
-
-fn check(is_right: Bool, about: Str) {
-  if not is_right { fail WrongAnswer { about } }
-}
-
-// Runs the rounds from 1 to `last`. The time limit leaves room for a slow or busy machine.
-fn in_rounds(name: Str, last: Int, run: fn(Int) fails WrongAnswer | blanks.Refusal) {
-  start = Clock.monotonic()
-  for round in 1..=last {
-    run(round)
-    if Clock.monotonic() - start > 30s { fail TooSlow { rounds_done: round } }
-  }
-
-  Console.print("{name}: {Clock.monotonic() - start}")
-}
+import ./harness { check, count, in_rounds }
 
 fn at(position: Int) -> Position { Position { earliest: position, latest: position } }
 

@@ -2,14 +2,7 @@
 // these would run for many minutes.
 import blanks { Blank, Collected, Item, Limits, Sequence }
 import random
-
-const count = 200_000
-
-data WrongAnswer { about: Text }
-
-fn check(is_right: Bool, about: Str) {
-  if not is_right { fail WrongAnswer { about } }
-}
+import ./harness { check, count, timed }
 
 // The end is watched.
 data Draft { sequence: Sequence<Int>, blank: Blank, end: Item }
@@ -91,12 +84,6 @@ fn side_by_side() {
   }
 
   check(positions == List.filled_by(count, n => i128(2 * n)), "the positions")
-}
-
-fn timed<E>(name: Str, run: fn() fails E) fails E {
-  start = Clock.monotonic()
-  run()
-  Console.print("{name}: {Clock.monotonic() - start}")
 }
 
 fn main() {

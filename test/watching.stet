@@ -2,14 +2,7 @@
 // uncertain, each of these would run for hours.
 import blanks { Blank, Collected, Handle, Limits, Part, Sequence }
 import random
-
-const count = 200_000
-
-data WrongAnswer { about: Text }
-
-fn check(is_right: Bool, about: Str) {
-  if not is_right { fail WrongAnswer { about } }
-}
+import ./harness { check, count, timed }
 
 type Order = forwards | backwards | at_random
 
@@ -115,12 +108,6 @@ fn nested(depth: Size) {
   book.sequence.fill(middle, [])
   book.collect()
   check(book.headings.is_empty(), "the headings that are left")
-}
-
-fn timed<E>(name: Str, run: fn() fails E) fails E {
-  start = Clock.monotonic()
-  run()
-  Console.print("{name}: {Clock.monotonic() - start}")
 }
 
 fn main() {
