@@ -193,8 +193,8 @@ pub fn Sequence.extend(edit self, take parts: List<Part<T>>) -> ignorable Added 
 
   proof layout.other_gaps_stay(@layout, filling, old @layout)
   proof endings_carry_back(@layout, filling, old @layout)
-  proof layout.fill_keeps_positions(@layout, filling, old @layout)
-  proof layout.fill_keeps_order(@layout, filling, old @layout)
+  proof layout.write_keeps_positions(@layout, filling, old @layout)
+  proof layout.write_keeps_order(@layout, filling, old @layout)
   proof layout.offsets_narrow(@layout, old @layout)
   added = Added {
     items: placed.items.map(place => Item { sequence_id: @id, place }),
@@ -313,8 +313,8 @@ pub fn Sequence.fill(edit self, blank: Blank, take parts: List<Part<T>>) -> igno
   proof layout.offsets_narrow(@layout, old @layout)
   proof layout.other_gaps_stay(@layout, filling, old @layout)
   proof endings_carry_back(@layout, filling, old @layout)
-  proof layout.fill_keeps_positions(@layout, filling, old @layout)
-  proof layout.fill_keeps_order(@layout, filling, old @layout)
+  proof layout.write_keeps_positions(@layout, filling, old @layout)
+  proof layout.write_keeps_order(@layout, filling, old @layout)
   added = Added {
     items: placed.items.map(place => Item { sequence_id: @id, place }),
     blanks: @backlog.fill(blank, parts, placed.gaps, @layout),
@@ -398,8 +398,8 @@ pub fn Sequence.revise(edit self, blank: Blank, limits: Limits = Limits {}) fail
   proof layout.other_gaps_stay(@layout, filling, old @layout)
   proof layout.revised_gap_is_found(@layout, filling, old @layout, blank.place())
   proof endings_carry_back(@layout, filling, old @layout)
-  proof layout.fill_keeps_positions(@layout, filling, old @layout)
-  proof layout.fill_keeps_order(@layout, filling, old @layout)
+  proof layout.write_keeps_positions(@layout, filling, old @layout)
+  proof layout.write_keeps_order(@layout, filling, old @layout)
   proof gaps_stay_covered(@backlog, @backlog, [blank], @layout, filling, old @layout)
   proof layout.revision_keeps_endings(@layout, filling, old @layout)
   proof layout.installment_goes_on(@layout, filling, old @layout)

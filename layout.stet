@@ -4,8 +4,10 @@
 // blank. An open section has a gap at its end, which may yet take any number of items that the
 // limits allow. A section's limits go on binding all that's inside it after it has been filled.
 //
-// The code keeps a Node for each section. The claims speak of Sections, which have the true lengths
-// even where a node's are out of date (see wrappers.stet).
+// A *write* is an append, a fill or a revision. Each changes one open section.
+//
+// The code keeps a Node for each section, and the lengths that a node *stores* may be out of date
+// (see wrappers.stet). The claims speak of Sections, which have the *true* lengths.
 
 part frames, frontier, meaning, wrappers
 part proofs/layout, proofs/narrowing, proofs/endings, proofs/packing

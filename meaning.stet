@@ -16,7 +16,7 @@ spec data Section {
 }
 
 // An ending gives every section a final length, in a way that keeps all the limits. It reads none
-// of the spans that the layout has worked out. It may go on to sections that don't exist yet, so
+// of the bounds that the layout has worked out. It may go on to sections that don't exist yet, so
 // that it can be an ending both before a fill and after it.
 pub spec fn Layout.is_ending(self, lengths: [Int]) -> Bool {
   lengths.size >= @sections.size
@@ -237,7 +237,7 @@ spec fn Layout.is_tree(self) -> Bool {
 spec fn Section.is_well_formed(self) -> Bool {
   @limits.bounds().is_possible()
     and @child_ids.size == @children.size
-    and every span in @children { span.is_possible() }
+    and every length in @children { length.is_possible() }
 }
 
 spec fn Layout.is_in_parent(self, id: Int) -> Bool {
@@ -257,20 +257,26 @@ spec fn Layout.has_child(self, id: Int, at: Int) -> Bool {
     and @sections[child].start.children == at
 }
 
-// The length that a section's parent has on record for it.
-spec fn Layout.recorded(self, id: Int) -> Bounds {
+// The length that a section's parent has for it. That's its true one, except partway through a
+// write. What the parent's node stores may be wider (see `is_stored`).
+spec fn Layout.length_in_parent(self, id: Int) -> Bounds {
   if not @has_parent(id) { return unlimited() }
   start = @sections[id].start
-  spans = @sections[start.section].children
-  if start.children < spans.size { spans[start.children] } else { unlimited() }
+  child_bounds = @sections[start.section].children
+  if start.children < child_bounds.size { child_bounds[start.children] } else { unlimited() }
 }
 
+// It's a tree, and each parent has its children's true lengths, apart from one section's.
 spec fn Layout.is_current_except(self, changed: Int) -> Bool {
-  @is_tree()
-    and every id in 1..@sections.size { id == changed or @recorded(id) == @sections[id].bounds() }
+  @is_tree() and every id in 1..@sections.size {
+    id == changed or @length_in_parent(id) == @sections[id].bounds()
+  }
 }
 
-// Every recorded length is current, and so every section can still meet its limits.
+// Three things hold between calls:
+// - Each section has its children's true lengths, and so every one can still meet its limits.
+// - Each node stores those lengths too, except that a wrapped child's may be wider.
+// - Each shortcut leads through wrappers alone, and has their true lengths and limits.
 pub spec fn Layout.is_valid(self) -> Bool {
   @is_current_except(root) and @is_stored() and @has_true_shortcuts()
 }
@@ -296,7 +302,7 @@ spec fn Node.is_for(self, section: Section) -> Bool {
     and @child_ids == section.child_ids
 }
 
-// The layout once a section's length has been recorded in its parent, though no node stores it yet.
+// The layout once a section's parent has its new length, though no node stores that yet.
 spec fn Layout.passed_up(self, id: Int) -> Layout {
   if not @has_parent(id) { return self }
   Place { section: parent, children: at, .. } = @sections[id].start
@@ -328,14 +334,16 @@ spec fn Layout.follows_below(self, earlier: Layout, count: Int) -> Bool {
 }
 
 spec fn Section.follows(self, earlier: Section) -> Bool {
-  (spans, earlier_spans) = (@children, earlier.children)
+  (child_bounds, earlier_bounds) = (@children, earlier.children)
   @start == earlier.start
     and @limits.bounds().is_within(earlier.limits.bounds())
     and @item_count >= earlier.item_count
-    and spans.size >= earlier_spans.size
+    and child_bounds.size >= earlier_bounds.size
     and (earlier.is_open
-      or (not @is_open and @item_count == earlier.item_count and spans.size == earlier_spans.size))
-    and every at in 0..earlier_spans.size { spans[at].is_within(earlier_spans[at]) }
+      or (not @is_open
+        and @item_count == earlier.item_count
+        and child_bounds.size == earlier_bounds.size))
+    and every at in 0..earlier_bounds.size { child_bounds[at].is_within(earlier_bounds[at]) }
 }
 
 // It has each place of an earlier layout, with no wider a range.
@@ -373,7 +381,7 @@ spec fn Layout.only_grew(self, id: SectionId, earlier: Layout) -> Bool {
 spec fn Layout.can_pass_up(self, id: SectionId) -> Bool {
   id < @sections.size
     and @is_current_except(id)
-    and @sections[id].bounds().is_within(@recorded(id))
+    and @sections[id].bounds().is_within(@length_in_parent(id))
     and @sections[id].contents().overlap(@allowed(id)).is_possible()
 }
 
@@ -395,7 +403,7 @@ pub spec fn Layout.opened(self, ids: [SectionId], earlier: Layout) -> Bool {
   }
 }
 
-// What a call records
+// What a write does
 
 pub spec fn blanks_in(shapes: [Shape]) -> Int { shapes.count(shape => shape is :blank(_)) }
 
@@ -489,7 +497,8 @@ spec fn Layout.bound_by(self, filling: Filling) -> Bounds {
   section.bounds_written().plus(bounds_of(filling.shapes))
 }
 
-// A fill as the layout sees it, with the places of its items and the gaps of its blanks.
+// A write as the layout sees it, with the places of its items and the gaps of its blanks. Appends
+// and revisions are described as fills too, by `appending` and `revising`.
 pub spec data Filling {
   gap: SectionId,
   shapes: List<Shape>,
@@ -514,7 +523,7 @@ pub spec fn Layout.revising(self, gap: SectionId, limits: Span) -> Filling {
   Filling { gap, shapes: [Shape.blank(limits)], places: [], gaps: [next], is_merged }
 }
 
-// It's what a fill has made of an earlier layout.
+// It's what a write has made of an earlier layout.
 pub spec fn Layout.is_after(self, filling: Filling, earlier: Layout) -> Bool {
   opaque
 

@@ -60,8 +60,8 @@ pub fn Totals.sum(self, from: Size, to: Size) -> Span {
 
 // allow(deep-input): it makes one call at each level, and each level is half the size.
 pub fn Totals.first_inexact(self) -> Size? {
-  proved require every span in @bounds() { span.is_possible() }
-  claim result == @bounds().find_where(span => not span.is_exact())
+  proved require every length in @bounds() { length.is_possible() }
+  claim result == @bounds().find_where(length => not length.is_exact())
   decreases @spans.size
 
   // A pair is exact just if both its spans are. The last span may not be in a pair.
@@ -72,64 +72,64 @@ pub fn Totals.first_inexact(self) -> Size? {
 
 pub spec fn Totals.bounds(self) -> [Bounds] { @spans.map(span => span.bounds()) }
 
-pub spec fn total(spans: [Bounds], from: Int, to: Int) -> Bounds {
-  if not 0 <= from < to <= spans.size { return only(0) }
-  total(spans, from, to - 1).plus(spans[to - 1])
+pub spec fn total(bounds: [Bounds], from: Int, to: Int) -> Bounds {
+  if not 0 <= from < to <= bounds.size { return only(0) }
+  total(bounds, from, to - 1).plus(bounds[to - 1])
 }
 
-spec fn are_pairs_of(pairs: [Bounds], spans: [Bounds]) -> Bool {
-  pairs.size == spans.size / 2
-    and every i, pair in pairs { pair == spans[2 * i].plus(spans[2 * i + 1]) }
+spec fn are_pairs_of(pairs: [Bounds], bounds: [Bounds]) -> Bool {
+  pairs.size == bounds.size / 2
+    and every i, pair in pairs { pair == bounds[2 * i].plus(bounds[2 * i + 1]) }
 }
 
-pub proof fn total_splits(spans: [Bounds], from: Int, middle: Int, to: Int) {
-  require 0 <= from <= middle <= to <= spans.size
-  claim total(spans, from, to) == total(spans, from, middle).plus(total(spans, middle, to))
+pub proof fn total_splits(bounds: [Bounds], from: Int, middle: Int, to: Int) {
+  require 0 <= from <= middle <= to <= bounds.size
+  claim total(bounds, from, to) == total(bounds, from, middle).plus(total(bounds, middle, to))
 
-  if middle < to { total_splits(spans, from, middle, to - 1) }
+  if middle < to { total_splits(bounds, from, middle, to - 1) }
 }
 
-proof fn pairs_add_up(pairs: [Bounds], spans: [Bounds], from: Int, to: Int) {
-  require are_pairs_of(pairs, spans), 0 <= from <= to <= pairs.size
-  claim total(pairs, from, to) == total(spans, 2 * from, 2 * to)
+proof fn pairs_add_up(pairs: [Bounds], bounds: [Bounds], from: Int, to: Int) {
+  require are_pairs_of(pairs, bounds), 0 <= from <= to <= pairs.size
+  claim total(pairs, from, to) == total(bounds, 2 * from, 2 * to)
 
-  if from < to { pairs_add_up(pairs, spans, from, to - 1) }
+  if from < to { pairs_add_up(pairs, bounds, from, to - 1) }
 }
 
-pub proof fn total_is_possible(spans: [Bounds], from: Int, to: Int) {
-  require every span in spans { span.is_possible() }
-  claim total(spans, from, to).is_possible()
+pub proof fn total_is_possible(bounds: [Bounds], from: Int, to: Int) {
+  require every length in bounds { length.is_possible() }
+  claim total(bounds, from, to).is_possible()
 
-  if 0 <= from < to { total_is_possible(spans, from, to - 1) }
+  if 0 <= from < to { total_is_possible(bounds, from, to - 1) }
 }
 
-pub proof fn total_ignores_push(spans: [Bounds], span: Bounds, to: Int) {
-  require 0 <= to <= spans.size
-  claim total(spans + [span], 0, to) == total(spans, 0, to)
+pub proof fn total_ignores_push(bounds: [Bounds], length: Bounds, to: Int) {
+  require 0 <= to <= bounds.size
+  claim total(bounds + [length], 0, to) == total(bounds, 0, to)
 
-  if to > 0 { total_ignores_push(spans, span, to - 1) }
+  if to > 0 { total_ignores_push(bounds, length, to - 1) }
 }
 
-pub proof fn total_narrows(spans: [Bounds], earlier: [Bounds], from: Int, to: Int) {
-  require 0 <= from <= to <= earlier.size <= spans.size
-  require every at in 0..earlier.size { spans[at].is_within(earlier[at]) }
-  claim total(spans, from, to).is_within(total(earlier, from, to))
+pub proof fn total_narrows(bounds: [Bounds], earlier: [Bounds], from: Int, to: Int) {
+  require 0 <= from <= to <= earlier.size <= bounds.size
+  require every at in 0..earlier.size { bounds[at].is_within(earlier[at]) }
+  claim total(bounds, from, to).is_within(total(earlier, from, to))
 
-  if from < to { total_narrows(spans, earlier, from, to - 1) }
+  if from < to { total_narrows(bounds, earlier, from, to - 1) }
 }
 
-pub proof fn totals_agree(spans: [Bounds], others: [Bounds], from: Int, to: Int) {
-  require 0 <= from <= to <= spans.size, to <= others.size
-  require every at in from..to { spans[at] == others[at] }
-  claim total(spans, from, to) == total(others, from, to)
+pub proof fn totals_agree(bounds: [Bounds], others: [Bounds], from: Int, to: Int) {
+  require 0 <= from <= to <= bounds.size, to <= others.size
+  require every at in from..to { bounds[at] == others[at] }
+  claim total(bounds, from, to) == total(others, from, to)
 
-  if from < to { totals_agree(spans, others, from, to - 1) }
+  if from < to { totals_agree(bounds, others, from, to - 1) }
 }
 
-pub proof fn total_is_exact(spans: [Bounds], from: Int, to: Int) {
-  require 0 <= from <= to <= spans.size, every span in spans { span.is_possible() }
-  claim total(spans, from, to).is_possible()
-  claim total(spans, from, to).is_exact() == every at in from..to { spans[at].is_exact() }
+pub proof fn total_is_exact(bounds: [Bounds], from: Int, to: Int) {
+  require 0 <= from <= to <= bounds.size, every length in bounds { length.is_possible() }
+  claim total(bounds, from, to).is_possible()
+  claim total(bounds, from, to).is_exact() == every at in from..to { bounds[at].is_exact() }
 
-  if from < to { total_is_exact(spans, from, to - 1) }
+  if from < to { total_is_exact(bounds, from, to - 1) }
 }

@@ -44,7 +44,7 @@ pub fn Watches.add(edit self, tree: Layout, handle: Handle) {
   }
 }
 
-// This has to follow each append and each fill.
+// This has to follow each append, fill and revision.
 pub fn Watches.note_write(edit self, tree: Layout, gap: SectionId, write: ProofOnly<Write>) {
   proved require tree.is_after(write.filling, write.earlier) and write.filling.gap == gap
   proved require @tracks(write.earlier)
@@ -100,7 +100,7 @@ pub fn Watches.collect(edit self, tree: Layout) -> List<Collected> {
 
 // The claims are written in terms of these definitions, which are never compiled.
 
-// An append or a fill, and the layout that it was made to.
+// An append, a fill or a revision, and the layout that it was made to.
 pub spec data Write { filling: Filling, earlier: Layout }
 
 // Each watch is filed where `collect` will find it, once its position in a layout is certain.

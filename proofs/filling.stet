@@ -1,4 +1,4 @@
-// What a fill means for the blanks that it adds, and for the ways of finishing.
+// What a write means for the blanks that it adds, and for the ways of finishing.
 
 part of layout
 
@@ -19,15 +19,15 @@ pub proof fn new_room(layout: Layout, filling: Filling, earlier: Layout, at: Int
 
   written = earlier.written_of(filling)
   (section, was) = (layout.sections[filling.gap], earlier.sections[filling.gap])
-  (spans, count) = (section.children, was.children.size)
-  totals.totals_agree(spans, was.children, 0, count)
+  (child_bounds, count) = (section.children, was.children.size)
+  totals.totals_agree(child_bounds, was.children, 0, count)
   parts_are_possible(was, was.item_count, count)
   contents_are_allowed(earlier, filling.gap)
   prove written[..at] == shapes[..at]
-  run_is_recorded(layout, filling.gap, written, filling.places, earlier, 0, at)
-  totals.total_splits(spans, 0, count, count + blanks_in(shapes[..at]))
+  run_adds_up(layout, filling.gap, written, filling.places, earlier, 0, at)
+  totals.total_splits(child_bounds, 0, count, count + blanks_in(shapes[..at]))
   if at < written.size and shapes[at] is :blank(limits) {
-    run_is_recorded(layout, filling.gap, written, filling.places, earlier, at + 1, written.size)
+    run_adds_up(layout, filling.gap, written, filling.places, earlier, at + 1, written.size)
     child = earlier.sections.size + blanks_in(shapes[..at])
     start = layout.sections[child].start
     prove layout.sections[child].limits == limits
@@ -45,8 +45,8 @@ pub proof fn new_room(layout: Layout, filling: Filling, earlier: Layout, at: Int
   }
 }
 
-// A section has a run of its new shapes on record at their own limits.
-proof fn run_is_recorded(
+// A run of a section's new shapes comes to just what their own limits do.
+proof fn run_adds_up(
   layout: Layout,
   id: SectionId,
   shapes: [Shape],
@@ -69,16 +69,16 @@ proof fn run_is_recorded(
   decreases to
 
   if from < to {
-    run_is_recorded(layout, id, shapes, places, earlier, from, to - 1)
+    run_adds_up(layout, id, shapes, places, earlier, from, to - 1)
     if shapes[to - 1] is :blank(limits) {
       child = earlier.sections.size + last - 1
       prove layout.sections[child].is_new() and layout.sections[child].limits == limits
-      prove layout.recorded(child) == limits.bounds()
+      prove layout.length_in_parent(child) == limits.bounds()
     }
   }
 }
 
-// A way of finishing after a fill was one before it too, in which the gap took all the new parts.
+// A way of finishing after a write was one before it too, in which the gap took all the new parts.
 pub proof fn ending_carries_back(
   layout: Layout,
   filling: Filling,

@@ -26,7 +26,7 @@ proof fn climb_is_framed(layout: Layout, id: Int, sides: Sides) {
       after: layout.sections[parent].bounds_after(items, children + 1),
     }
 
-    (limits, length) = (layout.sections[id].limits.bounds(), layout.recorded(id))
+    (limits, length) = (layout.sections[id].limits.bounds(), layout.length_in_parent(id))
     prove layout.sections[parent].sides_at(items, children) == around.at_start(length)
     prove layout.sections[parent].sides_at(items, children + 1) == around.at_end(length)
     frames_nest(layout.ends(parent), around, limits, layout.sections[id].contents(), sides)
@@ -155,16 +155,16 @@ proof fn uncertain_between(layout: Layout, id: Int, from: Int, at: Int, to: Int)
     or layout.sections[id].is_open
   claim not layout.is_certain(id, at)
 
-  spans = layout.sections[id].children
+  child_bounds = layout.sections[id].children
   why_certain(layout, id, from)
   why_certain(layout, id, at)
   why_certain(layout, id, to)
-  totals.total_splits(spans, 0, from, at)
-  totals.total_is_possible(spans, 0, from)
-  totals.total_is_possible(spans, from, at)
-  totals.total_splits(spans, at, to, spans.size)
-  totals.total_is_possible(spans, at, to)
-  totals.total_is_possible(spans, to, spans.size)
+  totals.total_splits(child_bounds, 0, from, at)
+  totals.total_is_possible(child_bounds, 0, from)
+  totals.total_is_possible(child_bounds, from, at)
+  totals.total_splits(child_bounds, at, to, child_bounds.size)
+  totals.total_is_possible(child_bounds, at, to)
+  totals.total_is_possible(child_bounds, to, child_bounds.size)
 }
 
 // A child's ends are two points of its parent.

@@ -134,8 +134,8 @@ proof fn elsewhere_is_unchanged(layout: Layout, filling: Filling, earlier: Layou
   claim layout.sections[id].children == earlier.sections[id].children
   decreases earlier.sections.size - id
 
-  (spans, earlier_spans) = (layout.sections[id].children, earlier.sections[id].children)
-  prove every at, span in earlier_spans { spans[at] == span } by {
+  (child_bounds, earlier_bounds) = (layout.sections[id].children, earlier.sections[id].children)
+  prove every at, length in earlier_bounds { child_bounds[at] == length } by {
     child = earlier.sections[id].child_ids[at]
     if layout.is_inside(filling.gap, child) { is_inside_parent(layout, filling.gap, child) }
     elsewhere_is_unchanged(layout, filling, earlier, child)

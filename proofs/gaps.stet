@@ -2,7 +2,7 @@
 
 part of layout
 
-// A fill or a revision leaves the gaps of the other blanks where they were.
+// A write leaves the gaps of the other blanks where they were.
 pub proof fn other_gaps_stay(layout: Layout, filling: Filling, earlier: Layout) {
   require layout.is_after(filling, earlier)
   claim every place: Place {

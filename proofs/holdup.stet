@@ -59,11 +59,11 @@ proof fn run_has_no_certain_gap(layout: Layout, id: Int, from: Int, to: Int, gap
   }
 }
 
-proof fn exact_run(spans: [Bounds], to: Int) {
-  require 0 <= to <= spans.size, every at in 0..to { spans[at].is_exact() }
-  claim total(spans, 0, to).is_exact()
+proof fn exact_run(child_bounds: [Bounds], to: Int) {
+  require 0 <= to <= child_bounds.size, every at in 0..to { child_bounds[at].is_exact() }
+  claim total(child_bounds, 0, to).is_exact()
 
-  if to > 0 { exact_run(spans, to - 1) }
+  if to > 0 { exact_run(child_bounds, to - 1) }
 }
 
 // In a section with a certain start, the first uncertain point follows the first loose child.
@@ -74,19 +74,19 @@ proof fn loose_child_is_holdup(layout: Layout, id: Int, to: Int) {
     and layout.is_inside(layout.first_loose(id), id)
   decreases (layout.sections.size - id, 0)
 
-  spans = layout.sections[id].children
-  at = spans.find_where(length => not length.is_exact()) else spans.size
+  child_bounds = layout.sections[id].children
+  at = child_bounds.find_where(length => not length.is_exact()) else child_bounds.size
   why_certain(layout, id, to)
-  exact_run(spans, min(at, to))
+  exact_run(child_bounds, min(at, to))
   prove at < to  // Or else the point would be certain.
 
   child = layout.sections[id].child_ids[at]
   gap = layout.first_loose(child)
   why_certain(layout, id, at)
   why_certain(layout, id, at + 1)
-  totals.total_is_possible(spans, at + 1, to)
-  totals.total_is_possible(spans, to, spans.size)
-  totals.total_splits(spans, at + 1, to, spans.size)
+  totals.total_is_possible(child_bounds, at + 1, to)
+  totals.total_is_possible(child_bounds, to, child_bounds.size)
+  totals.total_splits(child_bounds, at + 1, to, child_bounds.size)
   prove layout.is_certain(id, at) and not layout.is_certain(id, at + 1)
 
   ends_are_points(layout, child)
@@ -120,15 +120,15 @@ proof fn last_gap_inside(layout: Layout, id: Int) {
 
   decreases (layout.sections.size - id, 1)
 
-  spans = layout.sections[id].children
-  why_certain(layout, id, spans.size)
-  if spans.find_where(length => not length.is_exact()) is some(at) {
-    totals.total_splits(spans, 0, at + 1, spans.size)
-    totals.total_is_possible(spans, 0, at)
-    totals.total_is_possible(spans, at + 1, spans.size)
-    loose_child_is_holdup(layout, id, spans.size)
+  child_bounds = layout.sections[id].children
+  why_certain(layout, id, child_bounds.size)
+  if child_bounds.find_where(length => not length.is_exact()) is some(at) {
+    totals.total_splits(child_bounds, 0, at + 1, child_bounds.size)
+    totals.total_is_possible(child_bounds, 0, at)
+    totals.total_is_possible(child_bounds, at + 1, child_bounds.size)
+    loose_child_is_holdup(layout, id, child_bounds.size)
   } else {
-    exact_run(spans, spans.size)
+    exact_run(child_bounds, child_bounds.size)
     room_is_loose(layout, id)
   }
 }
@@ -169,13 +169,13 @@ proof fn climb_finds_holdup(layout: Layout, id: Int, children: Int) {
     loose_child_is_holdup(layout, id, children)
   } else {
     start = layout.sections[id].start
-    spans = layout.sections[id].children
+    child_bounds = layout.sections[id].children
     climb_finds_holdup(layout, start.section, start.children)
     why_certain(layout, id, 0)
     why_certain(layout, id, children)
-    totals.total_splits(spans, 0, children, spans.size)
-    totals.total_is_possible(spans, 0, children)
-    totals.total_is_possible(spans, children, spans.size)
+    totals.total_splits(child_bounds, 0, children, child_bounds.size)
+    totals.total_is_possible(child_bounds, 0, children)
+    totals.total_is_possible(child_bounds, children, child_bounds.size)
     prove every other in 0..layout.sections.size {
       if layout.precedes(other, id, children) and layout.has_certain_gap(other) {
         layout.precedes(other, start.section, start.children)
@@ -231,21 +231,22 @@ proof fn stored_child_is_loose(layout: Layout, id: Int) {
       and not layout.ends(child).end.is_exact()
   }
 
-  spans = section.children
+  child_bounds = section.children
   stored_is_well_formed(layout, id)
   ends_fit(layout, id)
-  totals.total_is_exact(spans, 0, spans.size)
-  to = range_list(0, spans.size + 1).find_where(at => not layout.is_certain(id, at)) else spans.size
+  totals.total_is_exact(child_bounds, 0, child_bounds.size)
+  to = range_list(0, child_bounds.size + 1).find_where(at => not layout.is_certain(id, at))
+    else child_bounds.size
   why_certain(layout, id, to)
-  totals.total_is_exact(spans, 0, to)
-  totals.total_is_exact(spans, to, spans.size)
+  totals.total_is_exact(child_bounds, 0, to)
+  totals.total_is_exact(child_bounds, to, child_bounds.size)
   prove not section.contents().is_exact()
   if first is some(at) {
     why_certain(layout, id, at)
     why_certain(layout, id, at + 1)
-    totals.total_is_exact(spans, 0, at)
-    totals.total_is_exact(spans, 0, at + 1)
-    totals.total_is_exact(spans, at + 1, spans.size)
+    totals.total_is_exact(child_bounds, 0, at)
+    totals.total_is_exact(child_bounds, 0, at + 1)
+    totals.total_is_exact(child_bounds, at + 1, child_bounds.size)
     prove layout.is_certain(id, at) and not layout.is_certain(id, at + 1)
     ends_are_points(layout, section.child_ids[at])
   }

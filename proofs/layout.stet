@@ -17,13 +17,13 @@ proof fn parent_splits(layout: Layout, id: Int) {
   spec start = layout.sections[id].start
   claim layout.is_in_parent(id)
   spec parent = layout.sections[start.section]
-  claim parent.contents() == layout.recorded(id).plus(parent.bounds_around(start))
-  claim layout.recorded(id).is_possible()
+  claim parent.contents() == layout.length_in_parent(id).plus(parent.bounds_around(start))
+  claim layout.length_in_parent(id).is_possible()
   claim parent.bounds_before(start.items, start.children).is_possible()
   claim parent.bounds_after(start.items, start.children + 1).is_possible()
 
-  spans = parent.children
-  totals.total_splits(spans, 0, start.children + 1, spans.size)
+  child_bounds = parent.children
+  totals.total_splits(child_bounds, 0, start.children + 1, child_bounds.size)
   parts_are_possible(parent, start.items, start.children)
 }
 
@@ -43,7 +43,10 @@ proof fn allowed_is_unchanged(layout: Layout, earlier: Layout, id: Int) {
 
 proof fn contents_are_allowed(layout: Layout, id: Int) {
   require layout.is_tree(), 0 <= id < layout.sections.size
-  require every other in 1..=id { layout.recorded(other) == layout.sections[other].bounds() }
+  require every other in 1..=id {
+    layout.length_in_parent(other) == layout.sections[other].bounds()
+  }
+
   claim layout.sections[id].contents().overlap(layout.allowed(id)).is_possible()
   decreases id
 

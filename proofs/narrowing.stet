@@ -43,13 +43,13 @@ proof fn sides_narrow(now: Section, then: Section, items: Int, children: Int) {
   claim now.bounds_before(items, children).is_within(then.bounds_before(items, children))
   claim now.bounds_after(items, children).is_within(then.bounds_after(items, children))
 
-  (spans, earlier_spans) = (now.children, then.children)
+  (child_bounds, earlier_bounds) = (now.children, then.children)
 
   // The old children have narrowed on both sides, and any new ones are where the gap was.
-  totals.total_narrows(spans, earlier_spans, 0, children)
-  totals.total_narrows(spans, earlier_spans, children, earlier_spans.size)
-  totals.total_splits(spans, children, earlier_spans.size, spans.size)
-  totals.total_is_possible(spans, earlier_spans.size, spans.size)
+  totals.total_narrows(child_bounds, earlier_bounds, 0, children)
+  totals.total_narrows(child_bounds, earlier_bounds, children, earlier_bounds.size)
+  totals.total_splits(child_bounds, children, earlier_bounds.size, child_bounds.size)
+  totals.total_is_possible(child_bounds, earlier_bounds.size, child_bounds.size)
 }
 
 proof fn allowed_narrows(layout: Layout, earlier: Layout, id: Int) {

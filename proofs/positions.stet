@@ -1,8 +1,8 @@
-// Why a fill's parts lie end to end where its gap was, and nothing else moves.
+// Why a write's parts lie end to end where its gap was, and nothing else moves.
 
 part of layout
 
-// Where one of a fill's parts starts in an ending.
+// Where one of a write's parts starts in an ending.
 pub spec fn Layout.part_start(self, filling: Filling, at: Int, lengths: [Int]) -> Int {
   shape = filling.shapes.get(at) else return 0
   blanks = blanks_in(filling.shapes[..at])
@@ -56,7 +56,7 @@ pub proof fn parts_meet(
   if 0 < at <= written.size { part_is_at_mark(layout, filling, earlier, at - 1, lengths) }
 }
 
-// Where a fill's section has got to, after the first few of its parts.
+// Where a write's section has got to, after the first few of its parts.
 spec fn Layout.mark(self, filling: Filling, earlier: Layout, at: Int, lengths: [Int]) -> Int {
   section = @sections.get(filling.gap) else return 0
   was = earlier.sections.get(filling.gap) else return 0
@@ -130,7 +130,7 @@ proof fn start_is_kept(layout: Layout, earlier: Layout, id: Int, lengths: [Int])
   }
 }
 
-pub proof fn fill_keeps_positions(layout: Layout, filling: Filling, earlier: Layout) {
+pub proof fn write_keeps_positions(layout: Layout, filling: Filling, earlier: Layout) {
   require layout.is_after(filling, earlier)
   claim layout.keeps_positions(earlier)
 

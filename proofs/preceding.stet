@@ -7,7 +7,7 @@ pub proof fn gap_is_in_order(layout: Layout, place: Place) {
   claim layout.is_in_order(place)
 }
 
-pub proof fn fill_keeps_order(layout: Layout, filling: Filling, earlier: Layout) {
+pub proof fn write_keeps_order(layout: Layout, filling: Filling, earlier: Layout) {
   require layout.is_after(filling, earlier), earlier.starts_in_order()
   claim layout.keeps_order(earlier) and layout.starts_in_order()
   claim every place in filling.places { layout.is_in_order(place) }

@@ -45,7 +45,7 @@ proof fn new_limits(
   if to > 0 { new_limits(layout, id, shapes, places, earlier, to - 1) }
 }
 
-// A fill is on record in the layout that it makes, and in any later one that leaves it alone.
+// The layout that a fill makes holds that fill, and so does any later one that leaves it alone.
 proof fn fill_is_held(
   later: Layout,
   layout: Layout,
@@ -65,17 +65,17 @@ proof fn fill_is_held(
   claim later.holds(filling.gap, filling.shapes, base)
 
   written = earlier.written_of(filling)
-  spans = later.sections[filling.gap].children
+  child_bounds = later.sections[filling.gap].children
   count = base.sections[filling.gap].children.size
   new_limits(layout, filling.gap, written, filling.places, earlier, written.size)
-  prove every at in count..spans.size {
-    limits_in(written).get(at - count) is some(limits) and spans[at] == limits.bounds()
+  prove every at in count..child_bounds.size {
+    limits_in(written).get(at - count) is some(limits) and child_bounds[at] == limits.bounds()
   } by {
     child = earlier.sections.size + at - count
     prove later.sections[child].is_new()
       and later.is_in_parent(child)
       and later.sections[child].is_well_formed()
-    prove later.recorded(child) == spans[at]
+    prove later.length_in_parent(child) == child_bounds[at]
     prove later.sections[child].limits == layout.sections[child].limits
   }
 }
@@ -94,7 +94,7 @@ spec fn Section.includes(self, other: Section, old_children: Int) -> Bool {
     and every at in old_children..other.children.size { @children[at] == other.children[at] }
 }
 
-// Then its recorded lengths are no wider, since they depend only on what has been written.
+// Then its sections' lengths are no wider, since they depend only on what has been written.
 proof fn included_is_followed(layout: Layout, other: Layout, base: Layout, from: Int) {
   require layout.is_valid(), other.is_valid(), base.is_tree(), layout.includes(other, base)
   require 0 <= from <= base.sections.size
@@ -103,8 +103,10 @@ proof fn included_is_followed(layout: Layout, other: Layout, base: Layout, from:
 
   if from < base.sections.size {
     included_is_followed(layout, other, base, from + 1)
-    (spans, others) = (layout.sections[from].children, other.sections[from].children)
-    prove every at in 0..base.sections[from].child_ids.size { spans[at].is_within(others[at]) } by {
+    (child_bounds, others) = (layout.sections[from].children, other.sections[from].children)
+    prove every at in 0..base.sections[from].child_ids.size {
+      child_bounds[at].is_within(others[at])
+    } by {
       child = base.sections[from].child_ids[at]
       sides_narrow(layout.sections[child], other.sections[child], 0, 0)
     }
@@ -143,7 +145,7 @@ proof fn both_are_held(fills: TwoFills) {
 
   follows_twice(twice, fills.once, base)
 
-  // The second fill leaves the first on record.
+  // The second fill leaves the first in place.
   fill_is_held(twice, fills.once, fills.first, base, base)
   fill_is_held(twice, twice, fills.second, fills.once, base)
 }
@@ -186,13 +188,13 @@ pub proof fn first_fits_second(fills: TwoFills, filling: Filling, alone: Layout)
   // That length is what was in the section already, and one that the first fill can have.
   was = alone.sections[gap]
   count = was.children.size
-  spans = twice.sections[gap].children
+  child_bounds = twice.sections[gap].children
   written = base.written_of(fills.first)
   prove was.is_as_written(base.sections[gap])
   sides_narrow(twice.sections[gap], was, was.item_count, count)
-  run_is_recorded(fills.once, gap, written, fills.first.places, base, 0, written.size)
-  totals.total_narrows(spans, fills.once.sections[gap].children, count, spans.size)
-  totals.total_splits(spans, 0, count, spans.size)
+  run_adds_up(fills.once, gap, written, fills.first.places, base, 0, written.size)
+  totals.total_narrows(child_bounds, fills.once.sections[gap].children, count, child_bounds.size)
+  totals.total_splits(child_bounds, 0, count, child_bounds.size)
   filled = was.bounds_written().plus(bounds_of(fills.first.shapes))
   if base.sections[gap].absorbs(fills.first.shapes) {
     prove twice.sections[gap].limits.bounds().is_within(filled)

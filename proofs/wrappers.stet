@@ -356,10 +356,10 @@ proof fn parent_can_pass_up(layout: Layout, id: SectionId) {
   contents_are_allowed(layout, start.section)
   parent_splits(next, id)
   allowed_is_unchanged(next, layout, start.section)
-  spans = next.sections[start.section].children
-  earlier_spans = layout.sections[start.section].children
-  totals.totals_agree(spans, earlier_spans, 0, start.children)
-  totals.totals_agree(spans, earlier_spans, start.children + 1, spans.size)
+  child_bounds = next.sections[start.section].children
+  earlier_bounds = layout.sections[start.section].children
+  totals.totals_agree(child_bounds, earlier_bounds, 0, start.children)
+  totals.totals_agree(child_bounds, earlier_bounds, start.children + 1, child_bounds.size)
 }
 
 proof fn parent_is_passed_to(layout: Layout, id: SectionId, changed: SectionId, first: Layout) {
@@ -418,9 +418,9 @@ proof fn wrapper_passes_up(layout: Layout, id: SectionId) {
   parent_can_pass_up(layout, id)
   parent_splits(next, id)
   wrapper_has_exact_sides(parent, start.items, start.children)
-  spans = next.sections[start.section].children
-  totals.totals_agree(spans, parent.children, 0, start.children)
-  totals.totals_agree(spans, parent.children, start.children + 1, spans.size)
+  child_bounds = next.sections[start.section].children
+  totals.totals_agree(child_bounds, parent.children, 0, start.children)
+  totals.totals_agree(child_bounds, parent.children, start.children + 1, child_bounds.size)
   stored_is_well_formed(layout, start.section)
   prove layout.nodes[start.section].section().stands_for(next.sections[start.section])
 }
