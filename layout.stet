@@ -9,7 +9,7 @@
 // The code keeps a Node for each section, and the lengths that a node *stores* may be out of date
 // (see wrappers.stet). The claims speak of Sections, which have the *true* lengths.
 
-part frames, frontier, meaning, wrappers
+part frames, frontier, holdup, meaning, wrappers
 part proofs/layout, proofs/narrowing, proofs/endings, proofs/packing
 part proofs/filling
 part proofs/positions
