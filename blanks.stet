@@ -212,7 +212,8 @@ pub fn Sequence.extend(edit self, take parts: List<Part<T>>) -> ignorable Added 
 // Adds an item at the end.
 pub fn Sequence.append(edit self, take value: T) -> ignorable Item {
   claim identical(@entries(), (old self).entries() + [Entry<T>.item(old value)])
-  claim identical(@rows, old @rows + [Row<T>.item(result, old value)]) and @has(result)
+  claim identical(@rows, old @rows + [Row<T>.item(result, old value)])
+    and @has_handle(:item(result))
   claim @layout.is_in_order(result.place)
   claim @keeps_released(old self) and @refines(old self, none)
 
@@ -418,7 +419,7 @@ pub fn Sequence.release(edit self) -> List<T> {
   claim every n, value in result {
     @rows[first + n] is :item(item, own)
       and identical(own, value)
-      and @range(item) == only(first + n)
+      and @range_of(:item(item)) == only(first + n)
   }
 
   proof prefix_is_certain(@rows, @layout)
@@ -435,7 +436,8 @@ pub fn Sequence.blocker(self) -> Blank? {
 // Returns the earliest and latest position that an item can end up in. Later calls never widen it.
 // It panics if the item belongs to another sequence, which `owns_item` can tell you first.
 pub fn Sequence.position(self, item: Item) -> Position {
-  claim result.earliest == @range(item).min and result.latest == @range(item).max
+  claim result.earliest == @range_of(:item(item)).min
+    and result.latest == @range_of(:item(item)).max
   claim item.sequence_id == @id
 
   @check_owner(:item(item))

@@ -10,7 +10,7 @@ const root_frame = Frame { start: exactly(0), end: any_length }
 
 // Where a point can be, given what's before it and after it in the section.
 fn Frame.offset(self, before: Span, after: Span) -> Span {
-  claim result.bounds() == @ends().offset(Sides { before: before.bounds(), after: after.bounds() })
+  claim result.bounds() == @ends().offset(sides_of(before, after))
 
   @start.plus(before).overlap(@end.minus(after))
 }
@@ -41,10 +41,6 @@ spec fn Section.has_point(self, items: Int, children: Int) -> Bool {
   0 <= items <= @item_count and 0 <= children <= @children.size
 }
 
-spec fn Section.sides_at(self, items: Int, children: Int) -> Sides {
-  Sides { before: @bounds_before(items, children), after: @bounds_after(items, children) }
-}
-
 // This is `offset_bounds`, for numbers that needn't fit in a Place.
 spec fn Layout.offset_at(self, id: Int, items: Int, children: Int) -> Bounds {
   section = @sections.get(id) else return unlimited()
@@ -64,9 +60,7 @@ spec fn Layout.final_bounds(self, id: Int) -> Bounds {
   @sections[id].contents().overlap(@allowed(id))
 }
 
-spec fn Surroundings.sides(self) -> Sides {
-  Sides { before: @before.bounds(), after: @after.bounds() }
-}
+spec fn Surroundings.sides(self) -> Sides { sides_of(@before, @after) }
 
 spec fn Layout.is_surrounded(self, id: Int, around: Surroundings) -> Bool {
   @lies_in(id, around.outer, around.sides(), around.length.bounds())
@@ -81,8 +75,7 @@ spec fn Layout.lies_in(self, id: Int, outer: Int, sides: Sides, length: Bounds) 
     and length.is_possible()
     and @ends(outer).start.min >= 0
     and @ends(id) == @ends(outer).inside(sides, length)
-    and @final_bounds(id)
-      == length.overlap(@final_bounds(outer).minus(sides.before.plus(sides.after)))
+    and @final_bounds(id) == length.overlap(@final_bounds(outer).minus(sides.together()))
 }
 
 // The places that follow so many of a section's children are at certain positions.

@@ -197,15 +197,16 @@ pub fn Layout.offset(self, place: Place) -> Span {
   var before = @nodes[id].before(place.items, place.children)
   var after = @nodes[id].after(place.items, place.children)
   while id != root {
-    invariant @ends(id).offset(Sides { before: before.bounds(), after: after.bounds() })
-      == @offset_bounds(place)
+    invariant @ends(id).offset(sides_of(before, after)) == @offset_bounds(place)
     decreases id
 
     around = @surroundings(id)
-    proof offset_steps_out(@ends(around.outer), around.sides(), around.length.bounds(), Sides {
-      before: before.bounds(),
-      after: after.bounds(),
-    })
+    proof offset_steps_out(
+      @ends(around.outer),
+      around.sides(),
+      around.length.bounds(),
+      sides_of(before, after),
+    )
 
     (before, after) = (
       before.overlap(around.length.minus(after)).plus(around.before),

@@ -94,9 +94,44 @@ spec fn Section.contents(self) -> Bounds { @bounds_after(0, 0) }
 
 spec fn Section.bounds(self) -> Bounds { @contents().overlap(@limits.bounds()) }
 
-// All that's in a section apart from the child that starts at a place.
-spec fn Section.bounds_around(self, start: Place) -> Bounds {
-  @bounds_before(start.items, start.children).plus(@bounds_after(start.items, start.children + 1))
+// What's before a point or a child and what's after it, within one section.
+spec data Sides { before: Bounds, after: Bounds }
+
+spec fn sides_of(before: Span, after: Span) -> Sides {
+  Sides { before: before.bounds(), after: after.bounds() }
+}
+
+// The sides of the point that follows so many items and children.
+spec fn Section.sides_at(self, items: Int, children: Int) -> Sides {
+  Sides { before: @bounds_before(items, children), after: @bounds_after(items, children) }
+}
+
+// The sides of the child that starts at a place.
+spec fn Section.sides_around(self, start: Place) -> Sides {
+  Sides {
+    before: @bounds_before(start.items, start.children),
+    after: @bounds_after(start.items, start.children + 1),
+  }
+}
+
+spec fn Sides.together(self) -> Bounds { @before.plus(@after) }
+
+// These two take the sides of a child, and give those of the point where it starts, or ends.
+
+spec fn Sides.at_start(self, length: Bounds) -> Sides {
+  Sides { before: @before, after: @after.plus(length) }
+}
+
+spec fn Sides.at_end(self, length: Bounds) -> Sides {
+  Sides { before: @before.plus(length), after: @after }
+}
+
+// The sides of the same point, further out than a section that has this length and these sides.
+spec fn Sides.step_out(self, length: Bounds, around: Sides) -> Sides {
+  Sides {
+    before: @before.overlap(length.minus(@after)).plus(around.before),
+    after: @after.overlap(length.minus(@before)).plus(around.after),
+  }
 }
 
 spec fn Layout.has_parent(self, id: Int) -> Bool {
@@ -109,7 +144,7 @@ spec fn Layout.allowed(self, id: Int) -> Bounds {
 
   if not @has_parent(id) { return unlimited() }
   Section { start, limits, .. } = @sections[id]
-  siblings = @sections[start.section].bounds_around(start)
+  siblings = @sections[start.section].sides_around(start).together()
   limits.bounds().overlap(@allowed(start.section).minus(siblings))
 }
 
@@ -137,27 +172,11 @@ pub spec fn Layout.room_bounds(self, gap: SectionId) -> Bounds {
   @allowed(gap).minus(section.bounds_written())
 }
 
-// What's before a point and what's after it, within one section.
-spec data Sides { before: Bounds, after: Bounds }
-
-spec fn Section.sides(self, place: Place) -> Sides {
-  Sides {
-    before: @bounds_before(place.items, place.children),
-    after: @bounds_after(place.items, place.children),
-  }
-}
-
 // The sides of the same point, one section further out.
 spec fn Layout.in_parent(self, id: Int, sides: Sides) -> Sides {
   if not @has_parent(id) { return sides }
   Section { start, limits, .. } = @sections[id]
-  before = sides.before.overlap(limits.bounds().minus(sides.after))
-  after = sides.after.overlap(limits.bounds().minus(sides.before))
-  parent = @sections[start.section]
-  Sides {
-    before: before.plus(parent.bounds_before(start.items, start.children)),
-    after: after.plus(parent.bounds_after(start.items, start.children + 1)),
-  }
+  sides.step_out(limits.bounds(), @sections[start.section].sides_around(start))
 }
 
 spec fn Layout.offset_from(self, id: Int, sides: Sides) -> Bounds {
@@ -169,7 +188,7 @@ spec fn Layout.offset_from(self, id: Int, sides: Sides) -> Bounds {
 
 pub spec fn Layout.offset_bounds(self, place: Place) -> Bounds {
   section = @sections.get(place.section) else return unlimited()
-  @offset_from(place.section, section.sides(place))
+  @offset_from(place.section, section.sides_at(place.items, place.children))
 }
 
 pub spec fn bounds_of(shapes: [Shape]) -> Bounds {

@@ -100,7 +100,9 @@ spec fn agree_on_old(one: Sequence<Int>, other: Sequence<Int>, earlier: Sequence
 
   one.lengths() == other.lengths()
     and (every item: Item {
-      if earlier.has(item) { one.range(item) == other.range(item) }
+      if earlier.has_handle(:item(item)) {
+        one.range_of(:item(item)) == other.range_of(:item(item))
+      }
     })
     and every blank: Blank {
       if has_blank(earlier.entries(), blank) and has_blank(one.entries(), blank) {
@@ -120,7 +122,9 @@ spec fn agree_on_new(
 
   in_one.items.size == in_other.items.size
     and in_one.blanks.size == in_other.blanks.size
-    and (every n, item in in_one.items { one.range(item) == other.range(in_other.items[n]) })
+    and (every n, item in in_one.items {
+      one.range_of(:item(item)) == other.range_of(:item(in_other.items[n]))
+    })
     and every n, blank in in_one.blanks { one.room_of(blank) == other.room_of(in_other.blanks[n]) }
 }
 
@@ -467,8 +471,9 @@ pub type Request =
 
 fn handles_from(edit sequence: Sequence<Int>, request: Request) -> Added {
   claim if succeeds {
-    result.items.all(item => sequence.has(item) and sequence.layout.is_in_order(item.place))
-      and every blank in result.blanks { has_blank(sequence.entries(), blank) }
+    result.items.all(
+      item => sequence.has_handle(:item(item)) and sequence.layout.is_in_order(item.place)
+    ) and every blank in result.blanks { has_blank(sequence.entries(), blank) }
   }
 
   match request {
@@ -665,7 +670,7 @@ pub fn ending_can_be_followed(edit sequence: Sequence<Int>, fill: Fill, ending: 
   claim succeeds and not has_blank(sequence.entries(), fill.blank)
   claim sequence.is_ending(ending) and sequence.refines(old sequence, fill.blank)
   claim every item: Item {
-    if (old sequence).has(item) {
+    if (old sequence).has_handle(:item(item)) {
       sequence.layout.final_position(item.place, ending.lengths)
         == (old sequence).layout.final_position(item.place, ending.lengths)
     }

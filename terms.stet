@@ -13,10 +13,6 @@ internal spec fn Sequence.keeps_released(self, earlier: Sequence<T>) -> Bool {
     and every at in 0..@released_count() { identical(@rows[at], earlier.rows[at]) }
 }
 
-internal spec fn Sequence.has(self, item: Item) -> Bool {
-  item.sequence_id == @id and @layout.has_place(item.place)
-}
-
 internal spec fn Sequence.has_handle(self, handle: Handle) -> Bool {
   handle.sequence_id() == @id and @layout.has_place(handle.place())
 }
@@ -32,7 +28,7 @@ internal spec fn Handle.sequence_id(self) -> Int? {
 spec fn Sequence.has_added(self, added: Added, parts: [Part<T>], earlier: Sequence<T>) -> Bool {
   added.blanks.size == count_blanks(parts)
     and added.items.size == parts.size - added.blanks.size
-    and added.items.all(item => @has(item) and @layout.is_in_order(item.place))
+    and added.items.all(item => @has_handle(:item(item)) and @layout.is_in_order(item.place))
     and every n, blank in added.blanks {
       has_blank(@entries(), blank)
         and not has_blank(earlier.entries(), blank)
@@ -41,8 +37,6 @@ spec fn Sequence.has_added(self, added: Added, parts: [Part<T>], earlier: Sequen
 }
 
 internal spec fn Sequence.lengths(self) -> Bounds { @layout.length_bounds() }
-
-internal spec fn Sequence.range(self, item: Item) -> Bounds { @layout.offset_bounds(item.place) }
 
 internal spec fn Sequence.range_of(self, handle: Handle) -> Bounds {
   @layout.offset_bounds(handle.place())

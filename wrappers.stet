@@ -54,11 +54,8 @@ spec fn Section.wraps(self, at: Int) -> Bool {
 
 // The way out of a wrapper's child that starts at a place.
 spec fn Section.way_from(self, start: Place) -> Way {
-  Way {
-    before: @bounds_before(start.items, start.children).min,
-    after: @bounds_after(start.items, start.children + 1).min,
-    limits: @limits.bounds(),
-  }
+  Sides { before, after } = @sides_around(start)
+  Way { before: before.min, after: after.min, limits: @limits.bounds() }
 }
 
 // The way from a section to one around it, if there are only wrappers on it.

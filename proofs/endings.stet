@@ -10,7 +10,7 @@ pub proof fn offset_holds(layout: Layout, lengths: [Int], place: Place) {
   section = layout.sections[id]
   sides_hold(layout, lengths, id, items, children, children)
   inside = items + final_total(section.child_ids, children, lengths)
-  climb_holds(layout, lengths, id, section.sides(place), inside)
+  climb_holds(layout, lengths, id, section.sides_at(place.items, place.children), inside)
 }
 
 pub proof fn room_holds(layout: Layout, lengths: [Int], gap: SectionId) {

@@ -21,47 +21,26 @@ proof fn climb_is_framed(layout: Layout, id: Int, sides: Sides) {
     climb_is_framed(layout, parent, layout.sections[parent].sides_at(items, children))
     climb_is_framed(layout, parent, layout.sections[parent].sides_at(items, children + 1))
 
-    around = Sides {
-      before: layout.sections[parent].bounds_before(items, children),
-      after: layout.sections[parent].bounds_after(items, children + 1),
-    }
-
-    (limits, length) = (layout.sections[id].limits.bounds(), layout.length_in_parent(id))
+    around = layout.sections[parent].sides_around(layout.sections[id].start)
+    length = layout.length_in_parent(id)
     prove layout.sections[parent].sides_at(items, children) == around.at_start(length)
     prove layout.sections[parent].sides_at(items, children + 1) == around.at_end(length)
-    frames_nest(layout.ends(parent), around, limits, layout.sections[id].contents(), sides)
+
+    // The sides already allow for the section's contents, so only its limits can narrow them.
+    prove layout.in_parent(id, sides) == sides.step_out(length, around)
+    offset_steps_out(layout.ends(parent), around, length, sides)
   }
 }
 
-// These take the sides of a child, and give those of the point where it starts, or ends.
+// It's the same to take a point's sides out to a section that's around it, as to bring that
+// section's frame in.
+proof fn offset_steps_out(outer: Ends, around: Sides, length: Bounds, sides: Sides) {
+  require outer.start.min >= 0, around.before.min >= 0, around.after.min >= 0
+  require length.min >= 0, sides.before.min >= 0, sides.after.min >= 0
 
-spec fn Sides.at_start(self, length: Bounds) -> Sides {
-  Sides { before: @before, after: @after.plus(length) }
-}
-
-spec fn Sides.at_end(self, length: Bounds) -> Sides {
-  Sides { before: @before.plus(length), after: @after }
-}
-
-// It's the same to take a point's sides out to the parent, as to bring the parent's frame in.
-proof fn frames_nest(outer: Ends, around: Sides, limits: Bounds, contents: Bounds, sides: Sides) {
-  spec length = contents.overlap(limits)
-
-  require outer.start.min >= 0, around.before.is_possible(), around.after.is_possible()
-  require limits.is_possible(), length.is_possible(), sides.can_lean(contents)
-
-  spec inner = Ends {
-    start: outer.offset(around.at_start(length)),
-    end: outer.offset(around.at_end(length)),
-  }
-
-  spec climbed = Sides {
-    before: sides.before.overlap(limits.minus(sides.after)).plus(around.before),
-    after: sides.after.overlap(limits.minus(sides.before)).plus(around.after),
-  }
-
-  claim outer.offset(climbed).min == inner.offset(sides).min
-  claim outer.offset(climbed).max == inner.offset(sides).max
+  spec climbed = sides.step_out(length, around)
+  claim outer.offset(climbed).min == outer.inside(around, length).offset(sides).min
+  claim outer.offset(climbed).max == outer.inside(around, length).offset(sides).max
 }
 
 proof fn sides_add_up(section: Section, items: Int, children: Int) {
@@ -69,7 +48,7 @@ proof fn sides_add_up(section: Section, items: Int, children: Int) {
 
   spec sides = section.sides_at(items, children)
   claim sides.before.is_possible() and sides.after.is_possible()
-  claim sides.before.plus(sides.after) == section.contents()
+  claim sides.together() == section.contents()
   claim sides.can_lean(section.contents())
 
   parts_are_possible(section, items, children)

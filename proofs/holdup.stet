@@ -59,13 +59,6 @@ proof fn run_has_no_certain_gap(layout: Layout, id: Int, from: Int, to: Int, gap
   }
 }
 
-proof fn exact_run(child_bounds: [Bounds], to: Int) {
-  require 0 <= to <= child_bounds.size, every at in 0..to { child_bounds[at].is_exact() }
-  claim total(child_bounds, 0, to).is_exact()
-
-  if to > 0 { exact_run(child_bounds, to - 1) }
-}
-
 // In a section with a certain start, the first uncertain point follows the first loose child.
 proof fn loose_child_is_holdup(layout: Layout, id: Int, to: Int) {
   require layout.is_valid(), 0 <= id < layout.sections.size, 0 <= to <= layout.child_count(id)
@@ -77,7 +70,7 @@ proof fn loose_child_is_holdup(layout: Layout, id: Int, to: Int) {
   child_bounds = layout.sections[id].children
   at = child_bounds.find_where(length => not length.is_exact()) else child_bounds.size
   why_certain(layout, id, to)
-  exact_run(child_bounds, min(at, to))
+  totals.total_is_exact(child_bounds, 0, min(at, to))
   prove at < to  // Or else the point would be certain.
 
   child = layout.sections[id].child_ids[at]
@@ -128,7 +121,7 @@ proof fn last_gap_inside(layout: Layout, id: Int) {
     totals.total_is_possible(child_bounds, at + 1, child_bounds.size)
     loose_child_is_holdup(layout, id, child_bounds.size)
   } else {
-    exact_run(child_bounds, child_bounds.size)
+    totals.total_is_exact(child_bounds, 0, child_bounds.size)
     room_is_loose(layout, id)
   }
 }

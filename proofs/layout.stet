@@ -17,10 +17,10 @@ proof fn parent_splits(layout: Layout, id: Int) {
   spec start = layout.sections[id].start
   claim layout.is_in_parent(id)
   spec parent = layout.sections[start.section]
-  claim parent.contents() == layout.length_in_parent(id).plus(parent.bounds_around(start))
+  spec sides = parent.sides_around(start)
+  claim parent.contents() == layout.length_in_parent(id).plus(sides.together())
   claim layout.length_in_parent(id).is_possible()
-  claim parent.bounds_before(start.items, start.children).is_possible()
-  claim parent.bounds_after(start.items, start.children + 1).is_possible()
+  claim sides.before.is_possible() and sides.after.is_possible()
 
   child_bounds = parent.children
   totals.total_splits(child_bounds, 0, start.children + 1, child_bounds.size)

@@ -15,13 +15,15 @@ pub proof fn offsets_narrow(layout: Layout, earlier: Layout) {
 }
 
 proof fn offset_narrows(layout: Layout, earlier: Layout, place: Place) {
-  require layout.is_valid(), earlier.is_valid(), layout.follows(earlier), earlier.has_place(place)
+  require layout.is_tree(), earlier.is_tree(), earlier.has_place(place)
+  require layout.follows_below(earlier, place.section + 1)
   claim layout.has_place(place)
   claim layout.offset_bounds(place).is_within(earlier.offset_bounds(place))
 
-  (now, then) = (layout.sections[place.section], earlier.sections[place.section])
-  sides_narrow(now, then, place.items, place.children)
-  climb_narrows(layout, earlier, place.section, now.sides(place), then.sides(place))
+  Place { section: id, items, children } = place
+  (now, then) = (layout.sections[id], earlier.sections[id])
+  sides_narrow(now, then, items, children)
+  climb_narrows(layout, earlier, id, now.sides_at(items, children), then.sides_at(items, children))
 }
 
 proof fn climb_narrows(layout: Layout, earlier: Layout, id: Int, now: Sides, then: Sides) {

@@ -14,7 +14,7 @@ spec fn keeps_items(now: Sequence<Int>, earlier: Sequence<Int>) -> Bool {
 proof fn is_out_or_later(run: Run, item: Item, value: Int) {
   require run.sequence.rows.has(Row<Int>.item(item, value))
 
-  spec range = run.sequence.range(item)
+  spec range = run.sequence.range_of(:item(item))
   claim if range.min < run.output.size {
     range == only(range.min) and run.output.get(range.min) == value
   } else {

@@ -28,9 +28,7 @@ spec fn Layout.packed_length(self, id: Int, packing: Packing) -> Int {
 
 // How much of a section's length goes to its first few children.
 spec fn Section.cut(self, children: Int, length: Int, toward: Toward) -> Int {
-  Sides { before: @bounds_before(0, children), after: @bounds_after(0, children) }.cut(
-    length, toward,
-  )
+  @sides_at(0, children).cut(length, toward)
 }
 
 // How much of a length goes before a point.
@@ -49,7 +47,7 @@ spec fn Sides.cut(self, length: Int, toward: Toward) -> Int {
 spec fn Sides.can_lean(self, whole: Bounds) -> Bool {
   @before.is_possible()
     and @after.is_possible()
-    and whole.is_within(@before.plus(@after))
+    and whole.is_within(@together())
     and can_be_longest(@before, @after, whole)
     and can_be_longest(@after, @before, whole)
 }
@@ -138,7 +136,7 @@ pub proof fn packed_offset(layout: Layout, packing: Packing, place: Place) {
   parts_are_possible(section, items, children)
   totals.total_splits(section.children, 0, children, section.children.size)
   packed_total_is_cut(layout, packing, id, children)
-  packed_climb(layout, packing, id, section.sides(place))
+  packed_climb(layout, packing, id, section.sides_at(place.items, place.children))
 }
 
 pub proof fn packed_whole(layout: Layout, packing: Packing) {

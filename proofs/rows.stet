@@ -341,7 +341,7 @@ proof fn item_is_certain<T: Owned>(rows: [Row<T>], tree: Layout, at: Int) {
 
 internal proof fn released_is_certain<T: Owned>(sequence: Sequence<T>, at: Int) {
   require 0 <= at < sequence.released_count()
-  claim sequence.rows[at] is :item(item, _) and sequence.range(item) == only(at)
+  claim sequence.rows[at] is :item(item, _) and sequence.range_of(:item(item)) == only(at)
 
   item_is_certain(sequence.rows, sequence.layout, at)
 }
@@ -350,7 +350,7 @@ internal proof fn released_is_certain<T: Owned>(sequence: Sequence<T>, at: Int) 
 internal proof fn comes_after_released<T: Owned>(sequence: Sequence<T>, at: Int) {
   require sequence.released_count() <= at < sequence.rows.size
   claim if sequence.rows[at] is :item(item, _) {
-    sequence.range(item).min >= sequence.released_count()
+    sequence.range_of(:item(item)).min >= sequence.released_count()
   }
 
   (rows, tree, released) = (sequence.rows, sequence.layout, sequence.released_count())

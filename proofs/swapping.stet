@@ -239,11 +239,8 @@ proof fn swap_keeps_offset(one: TwoFills, other: TwoFills, place: Place) {
 
   swap_follows(one, other)
   swap_follows(other, one)
-  (left, right) = (one.twice.sections[place.section], other.twice.sections[place.section])
-  sides_narrow(left, right, place.items, place.children)
-  sides_narrow(right, left, place.items, place.children)
-  climb_narrows(one.twice, other.twice, place.section, left.sides(place), right.sides(place))
-  climb_narrows(other.twice, one.twice, place.section, right.sides(place), left.sides(place))
+  offset_narrows(other.twice, one.twice, place)
+  offset_narrows(one.twice, other.twice, place)
 }
 
 proof fn swap_keeps_room(one: TwoFills, other: TwoFills, gap: SectionId) {
@@ -365,6 +362,6 @@ proof fn twin_room_narrows(layout: Layout, other: Layout, id: SectionId, twin: S
   allowed_narrows(layout, other, parent)
   sides_narrow(layout.sections[parent], other.sections[parent], items, children)
   sides_narrow(layout.sections[parent], other.sections[parent], items, children + 1)
-  prove layout.sections[parent].bounds_around(left.start)
-    == layout.sections[parent].bounds_around(right.start)
+  prove layout.sections[parent].sides_around(left.start).together()
+    == layout.sections[parent].sides_around(right.start).together()
 }

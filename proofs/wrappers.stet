@@ -49,8 +49,8 @@ proof fn stored_sides_are_true(layout: Layout, id: Int) {
   claim layout.is_in_parent(id)
   spec stored = layout.nodes[start.section].section()
   spec parent = layout.sections[start.section]
-  claim if stored.bounds_before(start.items, start.children).is_exact()
-      and stored.bounds_after(start.items, start.children + 1).is_exact() {
+  spec sides = stored.sides_around(start)
+  claim if sides.before.is_exact() and sides.after.is_exact() {
     parent.wraps(start.children) and stored.way_from(start) == parent.way_from(start)
   }
 
@@ -103,7 +103,7 @@ proof fn stored_offset_is_true(layout: Layout, id: Int, items: Int, children: In
 }
 
 proof fn exact_side_decides(ends: Ends, sides: Sides, wider: Sides) {
-  spec contents = sides.before.plus(sides.after)
+  spec contents = sides.together()
 
   require sides.before.is_possible(), sides.after.is_possible()
   require ends.fit(contents), ends.end.is_within(ends.start.plus(contents))
@@ -117,28 +117,6 @@ proof fn exact_side_decides(ends: Ends, sides: Sides, wider: Sides) {
 }
 
 // Steps out of a section
-
-// It's the same to take a point's sides out to a section that's around it, as to bring that
-// section's frame in.
-proof fn offset_steps_out(outer: Ends, around: Sides, length: Bounds, sides: Sides) {
-  require outer.start.min >= 0, around.before.min >= 0, around.after.min >= 0
-  require length.min >= 0, sides.before.min >= 0, sides.after.min >= 0
-
-  spec climbed = Sides {
-    before: sides.before.overlap(length.minus(sides.after)).plus(around.before),
-    after: sides.after.overlap(length.minus(sides.before)).plus(around.after),
-  }
-
-  claim outer.offset(climbed).min == outer.inside(around, length).offset(sides).min
-  claim outer.offset(climbed).max == outer.inside(around, length).offset(sides).max
-}
-
-spec fn Section.sides_around(self, start: Place) -> Sides {
-  Sides {
-    before: @bounds_before(start.items, start.children),
-    after: @bounds_after(start.items, start.children + 1),
-  }
-}
 
 proof fn section_lies_in_parent(layout: Layout, id: Int) {
   require layout.is_valid(), 0 < id < layout.sections.size
