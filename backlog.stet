@@ -7,19 +7,10 @@ import ./parts { Part }
 
 pub type Blank {
   internal readonly sequence_id: Int?,
-  // A gap is used again, but a number never is.
+  // A section is used again, by each blank in a run of installments, but a number never is.
   number: Size,
-  // The gap that it was made with. That's the only one that the backlog knows of, though a
-  // revision may give it another, which `Layout.gap_at` finds.
-  internal readonly first_gap: SectionId,
-  // What the gap's section already held. Each blank in a run of installments has the same gap.
-  items_before: Size,
-  children_before: Size,
-}
-
-// Where it starts, whether it's open or filled.
-internal fn Blank.place(self) -> Place {
-  Place { section: @first_gap, items: @items_before, children: @children_before }
+  // Where it starts, whether it's open or filled. gaps.stet finds its gap from this.
+  internal readonly place: Place,
 }
 
 Blank is Equal
@@ -35,7 +26,7 @@ pub type Backlog<T: Owned> {
   ready: List<T>,
   // The first open blank, and all that follows it.
   held: Chain<Entry<T>>,
-  // For each gap, the link of the last blank that was made with it.
+  // For each section, the link of the last blank to start in it.
   links: List<Link>,
   blank_count: Size,
 }
@@ -51,18 +42,18 @@ pub fn Backlog.new() -> Backlog<T> {
 pub fn Backlog.is_open(self, blank: Blank) -> Bool {
   claim result == has_blank(@entries(), blank)
 
-  @blank_of(blank.first_gap) == blank
+  @blank_in(blank.place.section) == blank
 }
 
-// Returns the open blank that was made with a gap, if there is one.
-pub fn Backlog.blank_of(self, gap: SectionId) -> Blank? {
-  claim (result is not none) == @has_gap(gap)
+// Returns the open blank that starts in a section, if there is one.
+pub fn Backlog.blank_in(self, section: SectionId) -> Blank? {
+  claim (result is not none) == @has_blank_in(section)
   claim every blank: Blank {
-    (result == blank) == (has_blank(@entries(), blank) and blank.first_gap == gap)
+    (result == blank) == (has_blank(@entries(), blank) and blank.place.section == section)
   }
 
-  blank = try blank_at(@held, try @links.get(gap))
-  if blank.first_gap == gap { blank } else { none }
+  blank = try blank_at(@held, try @links.get(section))
+  if blank.place.section == section { blank } else { none }
 }
 
 pub fn Backlog.first_blank(self) -> Blank? {
@@ -80,7 +71,7 @@ pub fn Backlog.append(
   sequence_id: Int?,
 ) -> List<Blank> {
   proved require are_distinct(gaps) and every open: Blank {
-    if has_blank(@entries(), open) { not gaps.has(open.first_gap) }
+    if has_blank(@entries(), open) { not gaps.has(open.place.section) }
   }
 
   claim result.size == count_blanks(old new_parts) and have_gaps(result, gaps)
@@ -115,7 +106,7 @@ pub fn Backlog.fill(
 ) -> List<Blank> {
   proved require has_blank(@entries(), blank)
   proved require are_distinct(gaps) and every open: Blank {
-    if has_blank(@entries(), open) and open != blank { not gaps.has(open.first_gap) }
+    if has_blank(@entries(), open) and open != blank { not gaps.has(open.place.section) }
   }
 
   claim @keeps_filled(old self) and @is_filled(blank)
@@ -136,7 +127,7 @@ pub fn Backlog.fill(
     replaced((old self).entries(), blank, entries_of(old new_parts, result)),
   )
 
-  link = @links[blank.first_gap]
+  link = @links[blank.place.section]
   next = @held.after(link)
   _ = @held.remove(link)
   added = insert_parts(
@@ -207,17 +198,10 @@ fn insert_parts<T: Owned>(
     entry: Entry<T> = match take part {
       :item(value) => :item(value)
       :blank(_) => {
-        start = tree.end_of(gaps[added.size])
-        blank = Blank {
-          sequence_id,
-          number: first_number + added.size,
-          first_gap: start.section,
-          items_before: start.items,
-          children_before: start.children,
-        }
-
-        links.grow_to(blank.first_gap + 1, chain.end)
-        links[blank.first_gap] = held.next_link()
+        place = tree.end_of(gaps[added.size])
+        blank = Blank { sequence_id, number: first_number + added.size, place }
+        links.grow_to(place.section + 1, chain.end)
+        links[place.section] = held.next_link()
         added.push(blank)
         :blank(blank)
       }
@@ -252,9 +236,9 @@ fn move_finished<T: Owned>(edit held: Chain<Entry<T>>, edit ready: List<T>) {
 // All that hasn't been released, in order.
 pub spec fn Backlog.entries(self) -> [Entry<T>] { as_entries(@ready) + @held.values }
 
-// Some open blank was made with the gap.
-pub spec fn Backlog.has_gap(self, gap: SectionId) -> Bool {
-  any entry in @entries() { entry is :blank(blank) and blank.first_gap == gap }
+// Some open blank starts in the section.
+pub spec fn Backlog.has_blank_in(self, section: SectionId) -> Bool {
+  any entry in @entries() { entry is :blank(blank) and blank.place.section == section }
 }
 
 // Some open blank has the gap now.
@@ -328,30 +312,30 @@ pub spec fn replaced<T: Owned>(
 }
 
 // The gap that an open blank has now.
-internal spec fn Blank.gap_in(self, tree: Layout) -> SectionId { tree.gap_from(@place()) }
+internal spec fn Blank.gap_in(self, tree: Layout) -> SectionId { tree.gap_from(@place) }
 
-internal spec fn Blank.is_at_gap(self, tree: Layout) -> Bool { tree.is_end(@place()) }
+internal spec fn Blank.is_at_gap(self, tree: Layout) -> Bool { tree.is_end(@place) }
 
 pub spec fn have_gaps(handles: [Blank], gaps: [SectionId]) -> Bool {
-  handles.size <= gaps.size and every at, handle in handles { handle.first_gap == gaps[at] }
+  handles.size <= gaps.size and every at, handle in handles { handle.place.section == gaps[at] }
 }
 
-// Each blank's link is on record for its gap, and its number has been given out.
+// Each blank's link is filed by the section that it starts in, and its number has been given out.
 spec fn are_labeled<T: Owned>(held: Chain<Entry<T>>, links: [Link], blank_count: Int) -> Bool {
   every at, entry in held.values {
     if entry is :blank(blank) {
-      blank.first_gap < links.size
-        and held.links.get(at) == links[blank.first_gap]
+      blank.place.section < links.size
+        and held.links.get(at) == links[blank.place.section]
         and blank.number < blank_count
     }
   }
 }
 
-// No blank among the entries has any of the gaps.
+// No blank among the entries starts in any of these gaps' sections.
 spec fn are_free<T: Owned>(gaps: [SectionId], entries: [Entry<T>]) -> Bool {
   every entry in entries {
     if entry is :blank(blank) {
-      every gap in gaps { gap != blank.first_gap }
+      every gap in gaps { gap != blank.place.section }
     }
   }
 }

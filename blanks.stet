@@ -3,13 +3,13 @@
 
 pub module
 
-part terms, rows, proofs/parts, proofs/rows
+part gaps, terms, rows, proofs/parts, proofs/rows
 
 import ./backlog {
   Backlog, Entry, as_entries, count_blanks, entries_of, first_blank_in, has_blank, replaced,
 }
 import ./bounds { Bounds, only, unlimited }
-import ./layout { Ending, Filling, Layout, Place, Shape }
+import ./layout { Ending, Filling, Layout, Place, SectionId, Shape }
 import ./parts as given
 import ./span
 import ./watches { Turns, Watches, Write }
@@ -37,7 +37,7 @@ pub type Handle = item(Item) | blank(Blank)
 internal fn Handle.place(self) -> Place {
   match self {
     :item(item) => item.place
-    :blank(blank) => blank.place()
+    :blank(blank) => blank.place
   }
 }
 
@@ -133,7 +133,7 @@ pub type Sequence<T: Owned> {
   // Each open blank belongs to it, has a gap to itself, and starts where that does.
   claim every blank: Blank {
     if has_blank(@backlog.entries(), blank) {
-      blank.sequence_id == @id and @layout.has_gap_at(blank.place())
+      blank.sequence_id == @id and @layout.has_gap_at(blank.place)
     }
   }
   claim every a: Blank {
@@ -298,7 +298,7 @@ pub fn Sequence.fill(edit self, blank: Blank, take parts: List<Part<T>>) -> igno
 
   if not @owns_blank(blank) { fail :other_sequence }
   if not @backlog.is_open(blank) { fail :not_open }
-  gap = @layout.gap_at(blank.place())
+  gap = @gap_of(blank)
   shapes = parts.map(part => shape_of(part))
   proof shapes_keep_length(parts, shapes)
   proof layout.room_is_possible(@layout, gap)
@@ -380,7 +380,7 @@ pub fn Sequence.revise(edit self, blank: Blank, limits: Limits = Limits {}) fail
 
   if not @owns_blank(blank) { fail :other_sequence }
   if not @backlog.is_open(blank) { fail :not_open }
-  gap = @layout.gap_at(blank.place())
+  gap = @gap_of(blank)
   (length, room) = (span_of(limits), @layout.room(gap))
   proof layout.room_is_possible(@layout, gap)
   check_fit(:revise, length, room)
@@ -397,7 +397,7 @@ pub fn Sequence.revise(edit self, blank: Blank, limits: Limits = Limits {}) fail
   proof layout.new_room(@layout, filling, old @layout, 0)
   proof layout.offsets_narrow(@layout, old @layout)
   proof layout.other_gaps_stay(@layout, filling, old @layout)
-  proof layout.revised_gap_is_found(@layout, filling, old @layout, blank.place())
+  proof layout.revised_gap_is_found(@layout, filling, old @layout, blank.place)
   proof endings_carry_back(@layout, filling, old @layout)
   proof layout.write_keeps_positions(@layout, filling, old @layout)
   proof layout.write_keeps_order(@layout, filling, old @layout)
@@ -452,7 +452,7 @@ pub fn Sequence.blank_position(self, blank: Blank) -> Position {
   claim @has_handle(:blank(blank))
 
   @check_owner(:blank(blank))
-  offset = @layout.offset(blank.place())
+  offset = @layout.offset(blank.place)
   Position { earliest: offset.min, latest: offset.max }
 }
 
@@ -472,11 +472,7 @@ pub fn Sequence.waiting_on(self, handle: Handle) -> Blank? {
   @check_owner(handle)
   proof layout.places_are_points(@layout)
   proof layout.gaps_are_at_places(@layout)
-  gap = try @layout.holdup(handle.place())
-
-  // If no blank was made with that gap, a revision has moved one there from its parent's.
-  proof gap_has_blank(self, gap)
-  @backlog.blank_of(gap) else @backlog.blank_of(@layout.parent_of(gap)) else never
+  @blank_with(try @layout.holdup(handle.place()))
 }
 
 // Has `collect` return an item or a blank once its position is certain, which it may be already.
@@ -521,7 +517,7 @@ pub fn Sequence.room(self, blank: Blank) -> Span? {
   claim (result is not none) == has_blank(@entries(), blank)
   claim if result is some(room) { room.bounds() == @room_of(blank) }
 
-  if @backlog.is_open(blank) { @layout.room(@layout.gap_at(blank.place())) } else { none }
+  if @backlog.is_open(blank) { @layout.room(@gap_of(blank)) } else { none }
 }
 
 // Returns how long the sequence can end up if nothing more is appended, counting released items.

@@ -71,9 +71,20 @@ fn Node.written(self) -> Span { @before(@item_count, @children.spans.size) }
 
 fn Node.length(self) -> Span { @after(0, 0).overlap(@limits) }
 
-// A worker that writes in installments ends each with a blank for the rest. Where it can, that
-// blank becomes this section's gap again, so that the tree doesn't get deeper each time. Returns
-// the limits that the section then needs, or none if the shapes don't end in such a blank.
+// New limits on a gap can *merge* into its section's if the length before the gap is exact, since
+// they're then limits on the whole section. That keeps the tree from getting deeper. The next two
+// functions each return the merged limits, or none if the new ones need a child of their own.
+
+// A revision merges whenever it can.
+fn Node.limits_to_revise(self, limits: Span) -> Span? {
+  written = @written()
+  if written.is_exact() { @limits.overlap(written.plus(limits)) } else { none }
+}
+
+// A fill that ends in a blank for the rest keeps this section's gap for that blank, if it has no
+// limits or they merge. This asks for no children, which is more than an exact length. Another fill
+// may be what makes a child's length exact, and two fills have to merge alike in either order,
+// since proofs/swapping.stet compares their trees section by section.
 fn Node.limits_to_continue(self, shapes: [Shape]) -> Span? {
   proved require @section().is_well_formed()
   claim (result is not none) == @section().continues(shapes)
@@ -84,7 +95,6 @@ fn Node.limits_to_continue(self, shapes: [Shape]) -> Span? {
   :blank(rest) = shapes.last() else return none
   if rest == any_length { return @limits }
 
-  // A limit on the rest is a limit on the whole only if the length before it is fixed.
   before = shapes[..shapes.size - 1]
   if @children.spans.size > 0 or before.any(shape => shape is :blank(_)) { return none }
   @limits.overlap(exactly(@item_count + before.size).plus(rest))
@@ -122,13 +132,11 @@ pub fn Layout.contains(self, place: Place) -> Bool {
   place.items <= node.item_count and place.children <= node.children.spans.size
 }
 
-// The gap of the open blank that starts at a place. That's its section's own, unless the blank has
-// been revised to limits that the section couldn't take over. Then it's the section's last child's.
-pub fn Layout.gap_at(self, place: Place) -> SectionId {
-  claim result == @gap_from(place)
+pub fn Layout.is_closed(self, id: SectionId) -> Bool { not @nodes[id].is_open }
 
-  node = @nodes[place.section]
-  if node.is_open { place.section } else { node.child_ids[place.children] }
+// The section that starts at a place.
+pub fn Layout.child_at(self, place: Place) -> SectionId {
+  @nodes[place.section].child_ids[place.children]
 }
 
 pub fn Layout.parent_of(self, id: SectionId) -> SectionId { @nodes[id].start.section }
@@ -293,27 +301,27 @@ pub fn Layout.fill(edit self, gap: SectionId, shapes: [Shape]) -> Placed {
   placed
 }
 
-// Puts limits on all that a gap takes. If the length before it in its section is known, they're
-// limits on that section. Otherwise the gap has to move to a child, as in a fill of one blank.
+// Puts limits on all that a gap takes. If they don't merge, the gap moves to a new child, as in a
+// fill of one blank (see gaps.stet).
 pub fn Layout.revise(edit self, gap: SectionId, limits: Span) {
   proved require @is_valid() and @is_open(gap) and gap != root and limits.bounds().is_possible()
   proved require limits.bounds().overlap(@room_bounds(gap)).is_possible()
   claim @is_valid() and @follows(old self)
   claim @is_after((old self).revising(gap, limits), old self)
 
-  written = @nodes[gap].written()
-  if not written.is_exact() {
+  merged = @nodes[gap].limits_to_revise(limits) else {
     _ = @fill(gap, [:blank(limits)])
     return
   }
 
-  @nodes[gap].limits = @nodes[gap].limits.overlap(written.plus(limits))
+  @nodes[gap].limits = merged
   @sections = proof_only(@sections.with_item_at(gap, @nodes[gap].section()))
   proof allowed_is_unchanged(self, old self, @sections[gap].start.section)
   proof contents_are_allowed(old self, gap)
   spec earlier = (old @sections)[gap]
   proof parts_are_possible(earlier, earlier.item_count, earlier.children.size)
-  prove @allowed(gap) == (old self).allowed(gap).overlap(written.bounds().plus(limits.bounds()))
+  prove @allowed(gap)
+    == (old self).allowed(gap).overlap(earlier.bounds_written().plus(limits.bounds()))
   proof shortcuts_stay_true(self, old self)
   @update_ancestors(gap)
 }

@@ -221,7 +221,7 @@ pub spec fn Layout.is_open(self, id: SectionId) -> Bool {
   id < @sections.size and @sections[id].is_open
 }
 
-// This is `gap_at`, for any place.
+// The gap of the open blank that starts at a place. gaps.stet explains the two cases.
 pub spec fn Layout.gap_from(self, place: Place) -> SectionId {
   section = @sections.get(place.section) else return place.section
   if section.is_open { return place.section }

@@ -514,7 +514,7 @@ pub fn awaited_blank_comes_first(
 
   // A new handle counts all the items before it in its section.
   proof if handle is :blank(given_blank) {
-    layout.gap_is_in_order(sequence.layout, given_blank.place())
+    layout.gap_is_in_order(sequence.layout, given_blank.place)
   }
 
   for change in changes {
@@ -525,7 +525,7 @@ pub fn awaited_blank_comes_first(
 
   blank = try sequence.waiting_on(handle)
   proof if sequence.is_ending(ending) {
-    layout.gap_starts_at_place(sequence.layout, blank.place(), ending.lengths)
+    layout.gap_starts_at_place(sequence.layout, blank.place, ending.lengths)
     layout.preceding_gap_ends_first(
       sequence.layout,
       blank.gap_in(sequence.layout),

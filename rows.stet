@@ -60,7 +60,7 @@ spec fn end_with<T: Owned>(rows: [Row<T>], entries: [Entry<T>]) -> Bool {
 spec fn Row.is_in(self, tree: Layout) -> Bool {
   match self {
     :item(item, _) => tree.has_place(item.place)
-    :blank(blank) => tree.has_gap_at(blank.place())
+    :blank(blank) => tree.has_gap_at(blank.place)
   }
 }
 

@@ -109,16 +109,12 @@ internal spec fn shapes_of<T: Owned>(parts: [Part<T>]) -> [Shape] {
   parts.map(part => shape_of(part))
 }
 
-internal spec fn filling_of<T: Owned>(
-  gap: layout.SectionId,
-  parts: [Part<T>],
-  added: Added,
-) -> Filling {
+internal spec fn filling_of<T: Owned>(gap: SectionId, parts: [Part<T>], added: Added) -> Filling {
   Filling {
     gap,
     shapes: shapes_of(parts),
     places: added.items.map(item => item.place),
-    gaps: added.blanks.map(handle => handle.first_gap),
+    gaps: added.blanks.map(handle => handle.place.section),
   }
 }
 

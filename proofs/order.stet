@@ -111,6 +111,7 @@ proof fn new_answers_agree(
 
   // Likewise for the blanks.
   prove every n, blank in in_one.blanks {
-    ab.first.gaps[n] == blank.first_gap and ba.second.gaps[n] == in_other.blanks[n].first_gap
+    ab.first.gaps[n] == blank.place.section
+      and ba.second.gaps[n] == in_other.blanks[n].place.section
   }
 }

@@ -131,7 +131,7 @@ proof fn gaps_stay_covered<T: Owned>(
   }
 }
 
-// The blank that has an open gap was made with that gap, or with its parent's.
+// The blank that has an open gap starts in that gap's section, or in its parent.
 proof fn gap_has_blank<T: Owned>(sequence: Sequence<T>, gap: Size) {
   spec tree = sequence.layout
 
@@ -140,7 +140,7 @@ proof fn gap_has_blank<T: Owned>(sequence: Sequence<T>, gap: Size) {
   claim any blank: Blank {
     has_blank(sequence.entries(), blank)
       and blank.gap_in(tree) == gap
-      and (blank.first_gap == gap or blank.first_gap == tree.parent_of(gap))
+      and (blank.place.section == gap or blank.place.section == tree.parent_of(gap))
   }
 
   entries = sequence.entries()
@@ -148,5 +148,5 @@ proof fn gap_has_blank<T: Owned>(sequence: Sequence<T>, gap: Size) {
   prove entries[at] is :blank(blank)
     and has_blank(entries, blank)
     and blank.gap_in(tree) == gap
-    and tree.has_gap_at(blank.place())
+    and tree.has_gap_at(blank.place)
 }

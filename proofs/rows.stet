@@ -9,7 +9,7 @@ spec fn Added.is_from<T: Owned>(self, parts: [Part<T>], filling: Filling, now: L
     and @blanks.size == count_blanks(parts)
     and @items.size == parts.size - @blanks.size
     and backlog.have_gaps(@blanks, filling.gaps)
-    and (every blank in @blanks { now.is_open(blank.first_gap) })
+    and (every blank in @blanks { now.is_open(blank.place.section) })
     and every n, item in @items { filling.places.get(n) == item.place }
 }
 
@@ -130,7 +130,7 @@ proof fn extend_keeps_layout<T: Owned>(
   spec new_rows = rows_of(parts, added.items, added.blanks)
 
   require every item in added.items { now.has_place(item.place) }
-  require every blank in added.blanks { now.has_gap_at(blank.place()) }
+  require every blank in added.blanks { now.has_gap_at(blank.place) }
 
   claim are_laid_out(rows + new_rows, now)
 
@@ -165,7 +165,7 @@ proof fn fill_keeps_layout<T: Owned>(
   }
 
   require every item in added.items { now.has_place(item.place) }
-  require every blank in added.blanks { now.has_gap_at(blank.place()) }
+  require every blank in added.blanks { now.has_gap_at(blank.place) }
 
   spec new_rows = rows_of(parts, added.items, added.blanks)
   spec spliced = rows[..cut] + new_rows + rows[cut + 1..]
@@ -218,7 +218,7 @@ proof fn revision_keeps_layout<T: Owned>(
   layout.other_gaps_stay(now, filling, earlier)
   prove every row in rows { row.is_in(now) } by {
     if row is :blank(blank) and blank.gap_in(earlier) == filling.gap {
-      layout.revised_gap_is_found(now, filling, earlier, blank.place())
+      layout.revised_gap_is_found(now, filling, earlier, blank.place)
     }
   }
 
@@ -234,9 +234,9 @@ proof fn revision_keeps_layout<T: Owned>(
         and row.final_length(now, ending) == row.final_length(earlier, ending)
     } by {
       if row is :blank(blank) and blank.gap_in(earlier) == filling.gap {
-        layout.revised_gap_is_found(now, filling, earlier, blank.place())
-        layout.gap_starts_at_place(earlier, blank.place(), ending.lengths)
-        layout.gap_starts_at_place(now, blank.place(), ending.lengths)
+        layout.revised_gap_is_found(now, filling, earlier, blank.place)
+        layout.gap_starts_at_place(earlier, blank.place, ending.lengths)
+        layout.gap_starts_at_place(now, blank.place, ending.lengths)
       }
     }
   }
@@ -380,7 +380,7 @@ internal proof fn open_blank_follows_rows<T: Owned>(sequence: Sequence<T>, blank
     }
   } by {
     starts_after_total(sequence.rows, sequence.layout, at, ending)
-    layout.gap_starts_at_place(sequence.layout, blank.place(), ending.lengths)
+    layout.gap_starts_at_place(sequence.layout, blank.place, ending.lengths)
   }
 
   prove sequence.entries()[at - sequence.released_count()].as_blank() == blank
