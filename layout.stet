@@ -281,16 +281,9 @@ pub fn Layout.fill(edit self, gap: SectionId, shapes: [Shape]) -> Placed {
   }
 
   @sections = proof_only(@sections.with_item_at(gap, @nodes[gap].section()))
-  proof allowed_is_unchanged(self, old self, @sections[gap].start.section)
-  proof contents_are_allowed(old self, gap)
   spec earlier = (old @sections)[gap]
-  proof parts_are_possible(earlier, earlier.item_count, earlier.children.size)
-  prove @allowed(gap) == (old self).allowed(gap).overlap(earlier.bound_by(shapes))
-  prove @sections[gap].contents().overlap(earlier.bound_by(shapes))
-    == earlier.bounds_written().plus(bounds_of(shapes))
   prove @wrote(gap, earlier.written_of(shapes), placed.items, old self)
-  prove @is_tree()
-  proof shortcuts_stay_true(self, old self)
+  proof write_can_pass_up(self, old self, gap, bounds_of(shapes), earlier.bound_by(shapes))
   @update_ancestors(gap)
   if continued is none {
     @add_shortcut(gap)
@@ -316,13 +309,8 @@ pub fn Layout.revise(edit self, gap: SectionId, limits: Span) {
 
   @nodes[gap].limits = merged
   @sections = proof_only(@sections.with_item_at(gap, @nodes[gap].section()))
-  proof allowed_is_unchanged(self, old self, @sections[gap].start.section)
-  proof contents_are_allowed(old self, gap)
-  spec earlier = (old @sections)[gap]
-  proof parts_are_possible(earlier, earlier.item_count, earlier.children.size)
-  prove @allowed(gap)
-    == (old self).allowed(gap).overlap(earlier.bounds_written().plus(limits.bounds()))
-  proof shortcuts_stay_true(self, old self)
+  spec bound = (old @sections)[gap].bounds_written().plus(limits.bounds())
+  proof write_can_pass_up(self, old self, gap, limits.bounds(), bound)
   @update_ancestors(gap)
 }
 

@@ -65,6 +65,35 @@ pub proof fn room_is_possible(layout: Layout, gap: SectionId) {
   contents_are_allowed(layout, gap)
 }
 
+// A gap has taken parts that it had room for, and its section's limits have gained a bound. Nothing
+// around that section knows yet, and `update_ancestors` is ready to tell them.
+proof fn write_can_pass_up(
+  layout: Layout,
+  earlier: Layout,
+  gap: SectionId,
+  added: Bounds,
+  bound: Bounds,
+) {
+  require earlier.is_valid(), earlier.is_open(gap), gap != root
+  require added.is_possible(), added.overlap(earlier.room_bounds(gap)).is_possible()
+  require layout.is_current_except(gap), layout.keeps_closed(earlier)
+  require identical(layout.shortcuts, earlier.shortcuts)
+  require every other in 0..gap { identical(layout.sections[other], earlier.sections[other]) }
+
+  spec (section, was) = (layout.sections[gap], earlier.sections[gap])
+
+  require section.limits.bounds() == was.limits.bounds().overlap(bound)
+  require section.contents().overlap(bound) == was.bounds_written().plus(added)
+
+  claim layout.allowed(gap) == earlier.allowed(gap).overlap(bound)
+  claim layout.can_pass_up(gap) and layout.has_true_shortcuts()
+
+  allowed_is_unchanged(layout, earlier, was.start.section)
+  contents_are_allowed(earlier, gap)
+  parts_are_possible(was, was.item_count, was.children.size)
+  shortcuts_stay_true(layout, earlier)
+}
+
 proof fn is_inside_parent(layout: Layout, id: Int, outer: Int) {
   require layout.is_inside(id, outer), layout.has_parent(outer)
   claim layout.is_inside(id, layout.sections[outer].start.section)
