@@ -3,7 +3,7 @@
 
 pub module
 
-part gaps, terms, rows, proofs/parts, proofs/rows
+part gaps, terms, rows, proofs/parts, proofs/rows, proofs/writes
 
 import ./backlog {
   Backlog, Entry, as_entries, count_blanks, entries_of, first_blank_in, has_blank, replaced,
@@ -185,26 +185,27 @@ pub fn Sequence.extend(edit self, take parts: List<Part<T>>) -> ignorable Added 
 
   shapes = parts.map(part => shape_of(part))
   placed = @layout.append(shapes)
-  proof appended_rooms(@layout, parts, shapes, placed, old @layout)
-  spec filling = layout.appending(shapes, placed.items, placed.gaps)
-  if edit @watches is some(watched) {
-    watched.note_write(@layout, layout.root, proof_only(Write { filling, earlier: old @layout }))
-  }
-
-  proof layout.other_gaps_stay(@layout, filling, old @layout)
-  proof endings_carry_back(@layout, filling, old @layout)
-  proof layout.write_keeps_positions(@layout, filling, old @layout)
-  proof layout.write_keeps_order(@layout, filling, old @layout)
-  proof layout.offsets_narrow(@layout, old @layout)
   added = Added {
     items: placed.items.map(place => Item { sequence_id: @id, place }),
     blanks: @backlog.append(parts, placed.gaps, @layout, @id),
   }
 
-  proof shapes_keep_count(old parts, shapes, shapes.size)
-  proof gaps_stay_covered(@backlog, old @backlog, added.blanks, @layout, filling, old @layout)
-  proof rows_are_entries(old parts, added.items, added.blanks)
-  proof extend_keeps_layout(@layout, @rows, old parts, added, filling, old @layout)
+  spec filling = layout.appending(shapes, placed.items, placed.gaps)
+  tell_watches(
+    edit @watches,
+    @layout,
+    layout.root,
+    proof_only(Write { filling, earlier: old @layout }),
+  )
+
+  proof {
+    write_keeps_rules(@layout, @backlog, added.blanks, filling, old self)
+    appended_rooms(@layout, old parts, shapes, placed, old @layout)
+    shapes_keep_count(old parts, shapes, shapes.size)
+    rows_are_entries(old parts, added.items, added.blanks)
+    extend_keeps_layout(@layout, @rows, old parts, added, filling, old @layout)
+  }
+
   @rows = proof_only(@rows + rows_of(old parts, added.items, added.blanks))
   added
 }
@@ -296,43 +297,29 @@ pub fn Sequence.fill(edit self, blank: Blank, take parts: List<Part<T>>) -> igno
     }
   }
 
-  if not @owns_blank(blank) { fail :other_sequence }
-  if not @backlog.is_open(blank) { fail :not_open }
-  gap = @gap_of(blank)
+  gap = @open_gap_of(blank)
   shapes = parts.map(part => shape_of(part))
   proof shapes_keep_length(parts, shapes)
-  proof layout.room_is_possible(@layout, gap)
   check_fit(:fill, layout.length_of(shapes), @layout.room(gap))
 
   placed = @layout.fill(gap, shapes)
-  spec filling = Filling { gap, shapes, places: placed.items, gaps: placed.gaps }
-  if edit @watches is some(watched) {
-    watched.note_write(@layout, gap, proof_only(Write { filling, earlier: old @layout }))
-  }
-
-  proof new_rooms(@layout, parts, filling, old @layout)
-  proof layout.offsets_narrow(@layout, old @layout)
-  proof layout.other_gaps_stay(@layout, filling, old @layout)
-  proof endings_carry_back(@layout, filling, old @layout)
-  proof layout.write_keeps_positions(@layout, filling, old @layout)
-  proof layout.write_keeps_order(@layout, filling, old @layout)
   added = Added {
     items: placed.items.map(place => Item { sequence_id: @id, place }),
     blanks: @backlog.fill(blank, parts, placed.gaps, @layout),
   }
 
-  proof gaps_stay_covered(@backlog, old @backlog, added.blanks, @layout, filling, old @layout)
-  proof totals_by_gap(@layout, added.blanks, placed.gaps)
-  proof fill_keeps_entries(@rows, (old self).entries(), blank, old parts, added, old @layout)
-  proof fill_keeps_layout(
-    @layout,
-    @rows,
-    row_of(@rows, blank),
-    old parts,
-    added,
-    filling,
-    old @layout,
-  )
+  spec filling = Filling { gap, shapes, places: placed.items, gaps: placed.gaps }
+  tell_watches(edit @watches, @layout, gap, proof_only(Write { filling, earlier: old @layout }))
+
+  proof {
+    write_keeps_rules(@layout, @backlog, added.blanks, filling, old self)
+    new_rooms(@layout, old parts, filling, old @layout)
+    totals_by_gap(@layout, added.blanks, placed.gaps)
+    fill_keeps_entries(@rows, (old self).entries(), blank, old parts, added, old @layout)
+    cut = row_of(@rows, blank)
+    fill_keeps_layout(@layout, @rows, cut, old parts, added, filling, old @layout)
+  }
+
   @rows = proof_only(with_filling(@rows, blank, rows_of(old parts, added.items, added.blanks)))
   added
 }
@@ -378,11 +365,8 @@ pub fn Sequence.revise(edit self, blank: Blank, limits: Limits = Limits {}) fail
   // Revisions don't pile up.
   claim @layout.goes_on(blank.gap_in(@layout), old @layout, blank.gap_in(old @layout))
 
-  if not @owns_blank(blank) { fail :other_sequence }
-  if not @backlog.is_open(blank) { fail :not_open }
-  gap = @gap_of(blank)
+  gap = @open_gap_of(blank)
   (length, room) = (span_of(limits), @layout.room(gap))
-  proof layout.room_is_possible(@layout, gap)
   check_fit(:revise, length, room)
 
   // A room only narrows, so limits that rule out none of it never will, and needn't be kept.
@@ -390,21 +374,43 @@ pub fn Sequence.revise(edit self, blank: Blank, limits: Limits = Limits {}) fail
 
   @layout.revise(gap, length)
   spec filling = (old @layout).revising(gap, length)
-  if edit @watches is some(watched) {
-    watched.note_write(@layout, gap, proof_only(Write { filling, earlier: old @layout }))
+  tell_watches(edit @watches, @layout, gap, proof_only(Write { filling, earlier: old @layout }))
+
+  proof {
+    layout.revised_gap_is_found(@layout, filling, old @layout, blank.place)
+    write_keeps_rules(@layout, @backlog, [blank], filling, old self)
+    layout.new_room(@layout, filling, old @layout, 0)
+    layout.revision_keeps_endings(@layout, filling, old @layout)
+    layout.installment_goes_on(@layout, filling, old @layout)
+    revision_keeps_layout(@layout, @rows, filling, old @layout)
+  }
+}
+
+// The gap of a blank that's to be filled or revised.
+fn Sequence.open_gap_of(self, blank: Blank) -> SectionId fails Refusal {
+  claim succeeds == has_blank(@entries(), blank)
+  claim if succeeds {
+    result == blank.gap_in(@layout) and @room_of(blank).is_possible()
   }
 
-  proof layout.new_room(@layout, filling, old @layout, 0)
-  proof layout.offsets_narrow(@layout, old @layout)
-  proof layout.other_gaps_stay(@layout, filling, old @layout)
-  proof layout.revised_gap_is_found(@layout, filling, old @layout, blank.place)
-  proof endings_carry_back(@layout, filling, old @layout)
-  proof layout.write_keeps_positions(@layout, filling, old @layout)
-  proof layout.write_keeps_order(@layout, filling, old @layout)
-  proof gaps_stay_covered(@backlog, @backlog, [blank], @layout, filling, old @layout)
-  proof layout.revision_keeps_endings(@layout, filling, old @layout)
-  proof layout.installment_goes_on(@layout, filling, old @layout)
-  proof revision_keeps_layout(@layout, @rows, filling, old @layout)
+  if not @owns_blank(blank) { fail :other_sequence }
+  if not @backlog.is_open(blank) { fail :not_open }
+  proof layout.room_is_possible(@layout, blank.gap_in(@layout))
+  @gap_of(blank)
+}
+
+// Every write has to call this, and its proof starts from `write_keeps_rules`. It can't be a
+// method, since a sequence's claims don't hold partway through a write.
+fn tell_watches(
+  edit watches: Box<Watches>?,
+  tree: Layout,
+  gap: SectionId,
+  write: ProofOnly<Write>,
+) {
+  proved require tree.is_after(write.filling, write.earlier) and write.filling.gap == gap
+  proved require if watches is some(watched) { watched.tracks(write.earlier) }
+
+  if edit watches is some(watched) { watched.note_write(tree, gap, write) }
 }
 
 // Takes out the items before the first open blank. Each item is released once, in its final order.

@@ -79,6 +79,17 @@ proof fn run_adds_up(
 }
 
 // A way of finishing after a write was one before it too, in which the gap took all the new parts.
+pub spec fn Layout.carries_back(self, filling: Filling, earlier: Layout, lengths: [Int]) -> Bool {
+  earlier.is_ending(lengths)
+    and earlier.final_gap(filling.gap, lengths)
+      == filling.places.size + filling.gaps.sum(id => @final_gap(id, lengths))
+    and every id: SectionId {
+      if earlier.is_open(id) and id != filling.gap {
+        @final_gap(id, lengths) == earlier.final_gap(id, lengths)
+      }
+    }
+}
+
 pub proof fn ending_carries_back(
   layout: Layout,
   filling: Filling,
@@ -86,15 +97,7 @@ pub proof fn ending_carries_back(
   lengths: [Int],
 ) {
   require layout.is_after(filling, earlier), layout.is_ending(lengths)
-  claim earlier.is_ending(lengths)
-  claim every id: SectionId {
-    if earlier.is_open(id) and id != filling.gap {
-      layout.final_gap(id, lengths) == earlier.final_gap(id, lengths)
-    }
-  }
-
-  claim earlier.final_gap(filling.gap, lengths)
-    == filling.places.size + filling.gaps.sum(id => layout.final_gap(id, lengths))
+  claim layout.carries_back(filling, earlier, lengths)
 
   prove every id, section in earlier.sections {
     id == filling.gap

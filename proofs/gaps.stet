@@ -3,16 +3,20 @@
 part of layout
 
 // A write leaves the gaps of the other blanks where they were.
-pub proof fn other_gaps_stay(layout: Layout, filling: Filling, earlier: Layout) {
-  require layout.is_after(filling, earlier)
-  claim every place: Place {
+pub spec fn Layout.keeps_other_gaps(self, filling: Filling, earlier: Layout) -> Bool {
+  every place: Place {
     if earlier.has_gap_at(place) and earlier.gap_from(place) != filling.gap {
-      layout.has_gap_at(place)
-        and layout.gap_from(place) == earlier.gap_from(place)
+      @has_gap_at(place)
+        and @gap_from(place) == earlier.gap_from(place)
         and not filling.gaps.has(place.section)
-        and not filling.gaps.has(layout.gap_from(place))
+        and not filling.gaps.has(@gap_from(place))
     }
   }
+}
+
+pub proof fn other_gaps_stay(layout: Layout, filling: Filling, earlier: Layout) {
+  require layout.is_after(filling, earlier)
+  claim layout.keeps_other_gaps(filling, earlier)
 }
 
 // The revised blank's gap stays where it was too, or else is a new child that starts there.

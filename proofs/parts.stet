@@ -68,24 +68,6 @@ proof fn appended_rooms<T: Owned>(
   }
 }
 
-proof fn endings_carry_back(now: Layout, filling: Filling, earlier: Layout) {
-  require now.is_after(filling, earlier)
-  claim every ending: Ending {
-    if now.is_ending(ending.lengths) {
-      earlier.is_ending(ending.lengths)
-        and earlier.final_gap(filling.gap, ending.lengths)
-          == filling.places.size + filling.gaps.sum(id => now.final_gap(id, ending.lengths))
-        and every id: Size {
-          if earlier.is_open(id) and id != filling.gap {
-            now.final_gap(id, ending.lengths) == earlier.final_gap(id, ending.lengths)
-          }
-        }
-    }
-  } by {
-    layout.ending_carries_back(now, filling, earlier, ending.lengths)
-  }
-}
-
 proof fn totals_by_gap(now: Layout, handles: [Blank], gaps: [Size]) {
   require handles.size == gaps.size, every n, blank in handles { blank.gap_in(now) == gaps[n] }
   claim every ending: Ending {
@@ -95,39 +77,6 @@ proof fn totals_by_gap(now: Layout, handles: [Blank], gaps: [Size]) {
 
   if gaps.size > 0 {
     totals_by_gap(now, handles[..gaps.size - 1], gaps[..gaps.size - 1])
-  }
-}
-
-proof fn gaps_stay_covered<T: Owned>(
-  now: Backlog<T>,
-  then: Backlog<T>,
-  added: [Blank],
-  tree: Layout,
-  filling: Filling,
-  earlier: Layout,
-) {
-  require tree.is_after(filling, earlier), then.covers(earlier)
-  require every n, blank in added { filling.gaps.get(n) == blank.gap_in(tree) }
-  require every n, gap in filling.gaps { n < added.size or gap == layout.root }
-  require every blank in added { has_blank(now.entries(), blank) }
-  require every blank: Blank {
-    if has_blank(then.entries(), blank) and blank.gap_in(earlier) != filling.gap {
-      has_blank(now.entries(), blank) and blank.gap_in(tree) == blank.gap_in(earlier)
-    }
-  }
-
-  claim now.covers(tree)
-
-  prove every gap: Size {
-    if gap != layout.root and tree.is_open(gap) { now.has_gap_in(tree, gap) }
-  } by {
-    layout.open_gap_is_old_or_given(tree, filling, earlier, gap)
-    if filling.gaps.find(gap) is none {
-      at = then.entries()
-          .find_where(entry => entry is :blank(blank) and blank.gap_in(earlier) == gap)
-        else 0
-      prove then.entries()[at] is :blank(blank) and has_blank(then.entries(), blank)
-    }
   }
 }
 
