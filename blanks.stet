@@ -237,24 +237,9 @@ pub fn Sequence.append_blank(edit self, limits: Limits = Limits {}) -> Blank {
 // left to keep every blank's limits.
 pub fn Sequence.fill(edit self, blank: Blank, take parts: List<Part<T>>) -> ignorable Added
     fails Refusal {
-  // It's refused just when the blank isn't one of this sequence's open ones, or has no room for any
-  // length that the parts can have.
   spec length = given.length_of(old parts)
-  spec room = (old self).room_of(blank)
-  spec is_open = has_blank((old self).entries(), blank)
-  claim succeeds == (is_open and length.overlap(room).is_possible())
-
-  // A refusal gives the true reason.
-  claim (fails :other_sequence) == (blank.sequence_id != @id)
-  claim (fails :not_open) == (blank.sequence_id == @id and not is_open)
-  claim if fails :too_short(misfit) {
-    misfit.is_of(:fill, length, room) and not length.reaches(room.min)
-  }
-
-  claim if fails :too_long(misfit) {
-    misfit.is_of(:fill, length, room) and not room.reaches(length.min)
-  }
-
+  claim succeeds == (old self).can_take(blank, length)
+  claim if fails refusal { refusal.is_true_of(:fill, blank, length, old self) }
   claim if fails { identical(self, old self) }
 
   // The parts take the blank's place, each with its own handle, and nothing else moves.
@@ -262,39 +247,13 @@ pub fn Sequence.fill(edit self, blank: Blank, take parts: List<Part<T>>) -> igno
     @has_added(result, old parts, old self) and @backlog.is_filled(blank)
   }
 
-  claim if succeeds {
-    identical(
-      @entries(),
-      replaced((old self).entries(), blank, entries_of(old parts, result.blanks)),
-    )
-  }
-
-  claim if succeeds {
-    identical(
-      @rows,
-      with_filling(old @rows, blank, rows_of(old parts, result.items, result.blanks)),
-    )
-  }
-
-  claim if succeeds {
-    @layout.is_after(filling_of(blank.gap_in(old @layout), old parts, result), old @layout)
-  }
-
-  claim if succeeds { @keeps_gaps(old self, blank) }
+  claim if succeeds { @has_replaced(blank, old parts, result, old self) }
   claim @keeps_released(old self)
 
   // The new blanks are bound by their own limits, and all the parts by those of the old one.
+  claim if succeeds { @binds(result.blanks, old parts, (old self).room_of(blank)) }
   claim if succeeds {
-    @binds(result.blanks, old parts, room) and @refines(old self, blank)
-  }
-
-  claim if succeeds {
-    every ending: Ending {
-      if @is_ending(ending) {
-        (old self).final_length(blank, ending)
-          == result.items.size + @final_total(result.blanks, ending)
-      }
-    }
+    @refines(old self, blank) and @adds_up(result, blank, old self)
   }
 
   gap = @open_gap_of(blank)
@@ -328,31 +287,19 @@ pub fn Sequence.fill(edit self, blank: Blank, take parts: List<Part<T>>) -> igno
 // Its earlier limits go on binding it, as do those around it, so its room can only narrow. It's
 // refused, and changes nothing, for the same reasons as a fill.
 pub fn Sequence.revise(edit self, blank: Blank, limits: Limits = Limits {}) fails Refusal {
-  // It's refused just when the blank isn't one of this sequence's open ones, or has no room for any
-  // length that the limits allow.
   spec allowed = Bounds { min: limits.min, max: limits.max }
-  spec old_room = (old self).room_of(blank)
-  spec is_open = has_blank((old self).entries(), blank)
-  claim succeeds == (is_open and allowed.overlap(old_room).is_possible())
-
-  // A refusal gives the true reason.
-  claim (fails :other_sequence) == (blank.sequence_id != @id)
-  claim (fails :not_open) == (blank.sequence_id == @id and not is_open)
-  claim if fails :too_short(misfit) {
-    misfit.is_of(:revise, allowed, old_room) and not allowed.reaches(old_room.min)
-  }
-
-  claim if fails :too_long(misfit) {
-    misfit.is_of(:revise, allowed, old_room) and not old_room.reaches(allowed.min)
-  }
-
+  claim succeeds == (old self).can_take(blank, allowed)
+  claim if fails refusal { refusal.is_true_of(:revise, blank, allowed, old self) }
   claim if fails { identical(self, old self) }
 
   // Every blank stays open, with its handle and its place, and nothing is ready to release early.
   claim identical(@backlog, old @backlog) and identical(@rows, old @rows)
 
   // It's left with just what the limits allow of its room, and there's no new way of finishing.
-  claim if succeeds { @room_of(blank) == allowed.overlap(old_room) }
+  claim if succeeds {
+    @room_of(blank) == allowed.overlap((old self).room_of(blank))
+  }
+
   claim @refines(old self, none)
 
   // Each way of finishing that keeps the new limits is left, so no range narrows more than it must.

@@ -36,6 +36,23 @@ spec fn Sequence.has_added(self, added: Added, parts: [Part<T>], earlier: Sequen
     }
 }
 
+// The parts are where an earlier sequence had the blank, in the backlog, the rows and the layout.
+spec fn Sequence.has_replaced(
+  self,
+  blank: Blank,
+  parts: [Part<T>],
+  added: Added,
+  earlier: Sequence<T>,
+) -> Bool {
+  identical(@entries(), replaced(earlier.entries(), blank, entries_of(parts, added.blanks)))
+    and identical(
+      @rows,
+      with_filling(earlier.rows, blank, rows_of(parts, added.items, added.blanks)),
+    )
+    and @layout.is_after(filling_of(blank.gap_in(earlier.layout), parts, added), earlier.layout)
+    and @keeps_gaps(earlier, blank)
+}
+
 internal spec fn Sequence.lengths(self) -> Bounds { @layout.length_bounds() }
 
 internal spec fn Sequence.range_of(self, handle: Handle) -> Bounds {
@@ -63,6 +80,15 @@ internal spec fn Sequence.final_position(self, handle: Handle, ending: Ending) -
 
 internal spec fn Sequence.final_total(self, handles: [Blank], ending: Ending) -> Int {
   handles.sum(blank => @final_length(blank, ending))
+}
+
+// In each of its endings, the added parts come to the length that an earlier sequence's blank gets.
+spec fn Sequence.adds_up(self, added: Added, blank: Blank, earlier: Sequence<T>) -> Bool {
+  every ending: Ending {
+    if @is_ending(ending) {
+      earlier.final_length(blank, ending) == added.items.size + @final_total(added.blanks, ending)
+    }
+  }
 }
 
 // Each of its endings is also one of an earlier sequence. The blanks that were open then, apart
@@ -115,6 +141,29 @@ internal spec fn filling_of<T: Owned>(gap: SectionId, parts: [Part<T>], added: A
     shapes: shapes_of(parts),
     places: added.items.map(item => item.place),
     gaps: added.blanks.map(handle => handle.place.section),
+  }
+}
+
+// The blank is one of its open ones, and has room for one of these lengths.
+internal spec fn Sequence.can_take(self, blank: Blank, length: Bounds) -> Bool {
+  has_blank(@entries(), blank) and length.overlap(@room_of(blank)).is_possible()
+}
+
+// It's the true reason why a sequence refuses a call that offers a blank these lengths.
+spec fn Refusal.is_true_of<T: Owned>(
+  self,
+  call: Call,
+  blank: Blank,
+  length: Bounds,
+  sequence: Sequence<T>,
+) -> Bool {
+  if blank.sequence_id != sequence.id { return self is :other_sequence }
+  if not has_blank(sequence.entries(), blank) { return self is :not_open }
+  room = sequence.room_of(blank)
+  match self {
+    :other_sequence | :not_open => false
+    :too_short(misfit) => misfit.is_of(call, length, room) and not length.reaches(room.min)
+    :too_long(misfit) => misfit.is_of(call, length, room) and not room.reaches(length.min)
   }
 }
 
