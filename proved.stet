@@ -51,7 +51,7 @@ pub fn fills_commute(sequence: Sequence<Int>, a: Fill, b: Fill) -> ProofOnly<Boo
   proof_only(outline(one.entries()) == outline(other.entries()))
 }
 
-// They also leave the same positions, rooms and length.
+// They also leave the same positions, for items and blanks alike, and the same rooms and length.
 pub fn fills_leave_the_same_answers(sequence: Sequence<Int>, a: Fill, b: Fill) -> ProofOnly<Bool> {
   proved require has_blank(sequence.entries(), a.blank) and has_blank(sequence.entries(), b.blank)
   proved require a.blank != b.blank
@@ -99,10 +99,8 @@ spec fn agree_on_old(one: Sequence<Int>, other: Sequence<Int>, earlier: Sequence
   opaque
 
   one.lengths() == other.lengths()
-    and (every item: Item {
-      if earlier.has_handle(:item(item)) {
-        one.range_of(:item(item)) == other.range_of(:item(item))
-      }
+    and (every handle: Handle {
+      if earlier.has_handle(handle) { one.range_of(handle) == other.range_of(handle) }
     })
     and every blank: Blank {
       if has_blank(earlier.entries(), blank) and has_blank(one.entries(), blank) {
@@ -125,7 +123,10 @@ spec fn agree_on_new(
     and (every n, item in in_one.items {
       one.range_of(:item(item)) == other.range_of(:item(in_other.items[n]))
     })
-    and every n, blank in in_one.blanks { one.room_of(blank) == other.room_of(in_other.blanks[n]) }
+    and every n, blank in in_one.blanks {
+      one.range_of(:blank(blank)) == other.range_of(:blank(in_other.blanks[n]))
+        and one.room_of(blank) == other.room_of(in_other.blanks[n])
+    }
 }
 
 // The entries without their blanks' handles, which do depend on the order of the calls.

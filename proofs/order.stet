@@ -100,6 +100,8 @@ proof fn new_answers_agree(
     ab.first == fill.filling(in_one, ab.base),
     ba.second == fill.filling(in_other, ab.base)
   require identical(ab.twice, one.layout), identical(ba.twice, other.layout)
+  require every blank in in_one.blanks { has_blank(one.entries(), blank) }
+  require every blank in in_other.blanks { has_blank(other.entries(), blank) }
   claim agree_on_new(one, in_one, other, in_other)
 
   layout.swap_keeps_the_new(ab, ba)
@@ -114,4 +116,8 @@ proof fn new_answers_agree(
     ab.first.gaps[n] == blank.place.section
       and ba.second.gaps[n] == in_other.blanks[n].place.section
   }
+
+  // Each of those starts where its gap does.
+  prove every blank in in_one.blanks { blank.place == one.layout.end_of(blank.place.section) }
+  prove every blank in in_other.blanks { blank.place == other.layout.end_of(blank.place.section) }
 }

@@ -277,6 +277,14 @@ pub proof fn swap_keeps_the_rest(one: TwoFills, other: TwoFills) {
   }
 }
 
+// A gap has the same position and room as one in another layout.
+pub spec fn Layout.agrees_on_gap(self, gap: SectionId, other: Layout, twin: SectionId) -> Bool {
+  @is_open(gap)
+    and other.is_open(twin)
+    and @offset_bounds(@end_of(gap)) == other.offset_bounds(other.end_of(twin))
+    and @room_bounds(gap) == other.room_bounds(twin)
+}
+
 // They also agree about what the fill that's first in one of them adds.
 pub proof fn swap_keeps_the_new(one: TwoFills, other: TwoFills) {
   require one.is_swap_of(other)
@@ -295,16 +303,19 @@ pub proof fn swap_keeps_the_new(one: TwoFills, other: TwoFills) {
   claim every gap in one.first.gaps { one.twice.is_open(gap) }
   claim every gap in other.second.gaps { other.twice.is_open(gap) }
   claim every n, gap in one.first.gaps {
-    one.twice.room_bounds(gap) == other.twice.room_bounds(other.second.gaps[n])
+    one.twice.agrees_on_gap(gap, other.twice, other.second.gaps[n])
   } by {
     if n < blanks_in(one.base.written_of(one.first)) {
-      swap_keeps_new_room(one, other, n)
+      swap_keeps_new_gap(one, other, n)
     } else {
+      swap_follows(one, other)
+      swap_keeps_offset(one, other, one.twice.end_of(gap))
       swap_keeps_room(one, other, gap)
     }
   }
 }
 
+// The first few parts of the fill start at the same places.
 proof fn places_agree(one: TwoFills, other: TwoFills, to: Int) {
   spec written = one.base.written_of(one.first)
 
@@ -317,18 +328,24 @@ proof fn places_agree(one: TwoFills, other: TwoFills, to: Int) {
       and one.once.has_place(place)
   }
 
+  claim every n in 0..blanks_in(written[..to]) {
+    one.once.sections.get(one.base.sections.size + n) is some(child)
+      and other.twice.sections.get(other.once.sections.size + n) is some(twin)
+      and child.start == twin.start
+  }
+
   decreases to
 
   if to > 0 { places_agree(one, other, to - 1) }
 }
 
-proof fn swap_keeps_new_room(one: TwoFills, other: TwoFills, n: Int) {
+proof fn swap_keeps_new_gap(one: TwoFills, other: TwoFills, n: Int) {
   spec written = one.base.written_of(one.first)
 
   require one.is_swap_of(other), 0 <= n < blanks_in(written)
 
   claim n < one.first.gaps.size and n < other.second.gaps.size
-  claim one.twice.room_bounds(one.first.gaps[n]) == other.twice.room_bounds(other.second.gaps[n])
+  claim one.twice.agrees_on_gap(one.first.gaps[n], other.twice, other.second.gaps[n])
 
   gap = one.first.gap
   (left, right) = (one.first.gaps[n], other.second.gaps[n])
@@ -341,27 +358,29 @@ proof fn swap_keeps_new_room(one: TwoFills, other: TwoFills, n: Int) {
     and other.twice.sections[right].limits == limits_in(written)[n]
   prove one.twice.sections[left].is_new() and other.twice.sections[right].is_new()
   prove other.once.sections[gap].is_as_written(one.base.sections[gap])
-  twin_room_narrows(one.twice, other.twice, left, right)
-  twin_room_narrows(other.twice, one.twice, right, left)
+  places_agree(one, other, written.size)
+  twin_narrows(one.twice, other.twice, left, right)
+  twin_narrows(other.twice, one.twice, right, left)
 }
 
 // For two new sections with the same limits, which are the same child of the same parent.
-proof fn twin_room_narrows(layout: Layout, other: Layout, id: SectionId, twin: SectionId) {
+proof fn twin_narrows(layout: Layout, other: Layout, id: SectionId, twin: SectionId) {
   require layout.is_tree(), other.is_tree(), layout.has_parent(id), other.has_parent(twin)
 
   spec left = layout.sections[id]
   spec right = other.sections[twin]
 
   require left.is_new(), right.is_new(), left.limits == right.limits
-  require left.start.section == right.start.section, left.start.children == right.start.children
+  require left.start == right.start
   require layout.follows_below(other, left.start.section + 1)
 
   claim layout.room_bounds(id).is_within(other.room_bounds(twin))
+  claim layout.offset_bounds(layout.end_of(id)).is_within(other.offset_bounds(other.end_of(twin)))
 
   Place { section: parent, items, children } = right.start
   allowed_narrows(layout, other, parent)
   sides_narrow(layout.sections[parent], other.sections[parent], items, children)
   sides_narrow(layout.sections[parent], other.sections[parent], items, children + 1)
-  prove layout.sections[parent].sides_around(left.start).together()
-    == layout.sections[parent].sides_around(right.start).together()
+  sides = left.sides_at(0, 0)
+  climb_narrows(layout, other, parent, layout.in_parent(id, sides), other.in_parent(twin, sides))
 }
