@@ -15,7 +15,6 @@ proof fn climb_is_framed(layout: Layout, id: Int, sides: Sides) {
     parent_splits(layout, id)
     cuts_nest(layout, id, sides, layout.sections[parent].contents().min, :front)
     child_is_between(layout.sections[parent], children)
-    sides_add_up(layout.sections[parent], items, children)
     sides_add_up(layout.sections[parent], items, children + 1)
     climb_is_framed(layout, parent, layout.in_parent(id, sides))
     climb_is_framed(layout, parent, layout.sections[parent].sides_at(items, children))

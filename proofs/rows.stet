@@ -53,6 +53,8 @@ proof fn new_rows_meet<T: Owned>(
   claim every at in 0..=rows.size { meet_at(rows, at, from, to, now, ending) } by {
     layout.parts_meet(now, filling, earlier, at, ending.lengths)
     if at > 0 { row_is_part(now, parts, added, filling, at - 1, ending) }
+
+    // The same, for the row that starts there.
     if at < parts.size { row_is_part(now, parts, added, filling, at, ending) }
   }
 }

@@ -244,7 +244,6 @@ proof fn shortcut_leads_out(layout: Layout, id: SectionId) {
   section_lies_in_parent(layout, id)
   ends_fit(layout, id)
   stored_is_well_formed(layout, start.section)
-  prove layout.sections[shortcut.top].bounds().is_within(stored.children[start.children])
   section_lies_in_node(layout, shortcut.top, length.plus(fixed))
 }
 
